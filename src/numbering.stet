@@ -1,0 +1,136 @@
+// The numbers in front of sections and questions, such as `2.`, `3.1.4`, `(b)` and `Section IV:`.
+
+pub type Style = digits | lower_roman | upper_roman | lower_letter | upper_letter
+
+type Parts = List<Text> where it.size > 0
+
+pub data Number {
+  written: Text,  // as it stands in the file
+  word: Text,     // "section" for `Section 2`, and otherwise empty
+  parts: Parts,   // ["3", "1", "a"] for `3.1(a)`
+}
+
+const number_words: List<Text> = ["section", "part", "question"]
+const roman_units: List<Text> = ["", "i", "ii", "iii", "iv", "v", "vi", "vii", "viii", "ix"]
+
+fn roman_value(part: Str) -> Int? {
+  units = part.trim_start_chars("x")
+  10 * (part.size - units.size) + try roman_units.find_where(unit => unit == units)
+}
+
+// Returns the place of `part` in a style's sequence, or none if it isn't written in that style.
+fn value_in(style: Style, part: Str) -> Int? {
+  first = try part.get(0)
+  match style {
+    :digits => Int(try u32.of(try part.parse_digits(10)))
+    :lower_roman => roman_value(part)
+    :upper_roman if part == part.upper_ascii() => roman_value(part.lower_ascii())
+    :lower_letter if part.size == 1 and first is 'a'..='z' => Int(first - 'a') + 1
+    :upper_letter if part.size == 1 and first is 'A'..='Z' => Int(first - 'A') + 1
+    else => none
+  }
+}
+
+fn style_of(part: Str) -> Style? {
+  Style.all[try Style.all.find_where(style => value_in(style, part) is not none)]
+}
+
+fn is_digits(part: Str) -> Bool { style_of(part) == :digits }
+
+// Splits at dots and wherever digits meet letters, so that `3.1a` has three parts.
+fn split_parts(text: Str) -> List<Text> {
+  var parts = List<Text>()
+  for piece in text.split('.') {
+    if piece.is_empty() { parts.push("") }
+    for run in piece.bytes.chunks_by(byte => byte.is_digit()) { parts.push(run.utf8_lossy()) }
+  }
+
+  parts
+}
+
+// Letters may only come first, as in `A.1`, or last after digits, as in `3.1a`. That rules out
+// `e.g.` and `24x7`.
+fn is_well_formed(parts: Parts) -> Bool {
+  for at, part in parts {
+    style = style_of(part) else return false
+    if at == 0 or style == :digits { continue }
+    if at < parts.size - 1 or not is_digits(parts[at - 1]) or part != part.lower_ascii() {
+      return false
+    }
+  }
+
+  true
+}
+
+// Cuts off the first word. It also ends where the space was left out, as in `2.Continuity`.
+fn first_word(text: Str) -> (Str, Str) {
+  end = text.bytes.find_or_end(' ')
+  for at in 1..end - 1 {
+    if text[at - 1] is '.' | ')' and text[at] is 'A'..='Z' and text[at + 1] is 'a'..='z' {
+      return (text[..at], text[at..])
+    }
+  }
+
+  (text[..end], text[end..].trim_start())
+}
+
+// Reads the number that starts a line, and returns it with the rest of the line. The line's words
+// have single spaces between them.
+pub fn split_number(line: Str) -> (Number, Str)? {
+  (first, after_first) = first_word(line)
+  has_word = number_words.has(first.lower_ascii())
+  (token, rest) = if has_word { first_word(after_first) } else { (first, after_first) }
+  core = token.trim_end_chars(ascii_set(".):"))
+  parts = try Parts.of(split_parts(core.trim_prefix("(").replace("(", ".")))
+  if not is_well_formed(parts) { return none }
+
+  // Without punctuation, it takes more to tell a number from the start of "30 days" or "A list".
+  has_digits = parts.any(part => is_digits(part))
+  is_title = rest.get(0) is some('A'..='Z' | '[' | '-')
+  is_number = match token.bytes.last() {
+    some('.' | ')') => true
+    some(':') => has_digits or has_word
+    else => token.has('.') or (has_digits or has_word) and is_title or has_word and rest.is_empty()
+  }
+
+  if not is_number or token.starts_with("(") and not token.contains(")") { return none }
+
+  word = if has_word { first.lower_ascii() } else { "" }
+  (Number { written: line[..line.size - rest.size].trim_end(), word, parts }, rest)
+}
+
+fn Number.last(self) -> Str { @parts[@parts.size - 1] }
+
+// The number without its closing punctuation, for use in a sentence.
+pub fn Number.name(self) -> Str { @written.trim_end_chars(ascii_set(".:")) }
+
+// Says whether it's a bare count such as the 2 of "2 Type II", which prose can have as well.
+pub fn Number.is_bare(self) -> Bool { is_digits(@written) }
+
+pub fn Number.starts_with_digit(self) -> Bool { @written.get(0) is some('0'..='9') }
+
+// Says whether it can start a simple list, as `1.`, `(a)` and `i)` can.
+pub fn Number.is_first(self) -> Bool {
+  @parts.size == 1 and Style.all.any(style => value_in(style, @last()) == 1)
+}
+
+// Says whether two numbers are written alike, as `(b)` and `(f)` are.
+pub fn Number.is_like(self, other: Number) -> Bool {
+  @word == other.word
+    and @parts.size == other.parts.size
+    and style_of(@last()) == style_of(other.last())
+}
+
+// Says whether it comes next after `earlier` or one of its sections, as 2.4 and 3 do after 2.3.
+pub fn Number.follows(self, earlier: Number) -> Bool {
+  last = @parts.size - 1
+  if last >= earlier.parts.size or @parts[..last] != earlier.parts[..last] { return false }
+  Style.all.any(style => {
+    value_in(style, earlier.parts[last]) is some(value) and value_in(style, @last()) == value + 1
+  })
+}
+
+// Says whether it extends `outer`, as 2.3 extends 2.
+pub fn Number.is_inside(self, outer: Number) -> Bool {
+  @parts.size > outer.parts.size and @parts[..outer.parts.size] == outer.parts[..]
+}
