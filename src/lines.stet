@@ -1,0 +1,144 @@
+// Says what each line of a file looks like. Whether a numbered line really starts a question
+// depends on the lines around it, and is left to the outline module.
+import unicode
+import ./numbering { Number }
+
+// The start of a section or a question, as in `2.1 [SEC-4] Do you encrypt backups?`.
+pub data Heading { number: Number? = none, tag: Text? = none, wording: Text }
+
+pub type Role =
+  | blank
+  | prose
+  | heading(Heading)
+  | marker(Text)  // opens an answer, and holds what follows `Answer:`
+
+pub data Line {
+  number: Int,  // counted from 1
+  indent: Int,
+  text: Text,  // with single spaces between its words
+  role: Role,
+}
+
+const tab_width = 8
+
+// A line this long that stops in mid-sentence was probably wrapped.
+const long_line = 50
+
+const markers: List<Text> = ["answer", "response", "reply", "vendor answer", "vendor response"]
+const tag_characters = ascii_set_where(c => c.is_letter() or c.is_digit() or c is '-' | '_' | '.')
+
+fn indent_of(line: Str) -> Int {
+  var indent = 0
+  for c in line.chars {
+    if not c.is_space() { break }
+    indent += if c == '\t' { tab_width - indent % tab_width } else { 1 }
+  }
+
+  indent
+}
+
+// Returns what follows the marker, if the text starts with one.
+fn after_marker(text: Str) -> Str? {
+  (word, rest) = text.cut(':')
+  if markers.has(word.trim_end().lower_ascii()) { (try rest).trim_start() } else { none }
+}
+
+fn split_tag(text: Str) -> (Str, Str)? {
+  (tag, rest) = (try text.strip_prefix("[")).cut(']')
+  if tag.size < 2 or not tag[0].is_letter() or tag.bytes.skip(0, tag_characters) < tag.size {
+    return none
+  }
+
+  (tag, (try rest).trim_start())
+}
+
+fn read_heading(text: Str) -> Heading? {
+  if numbering.split_number(text) is some((number, rest)) {
+    (tag, wording) = split_tag(rest) else return Heading { number, wording: rest }
+    return Heading { number, tag, wording }
+  }
+
+  (tag, rest) = try split_tag(text)
+  (number, wording) = numbering.split_number(rest) else return Heading { tag, wording: rest }
+  Heading { number, tag, wording }
+}
+
+fn role_of(text: Str) -> Role {
+  if text.is_empty() { return :blank }
+  if after_marker(text) is some(answer) { return :marker(answer) }
+  if read_heading(text) is some(heading) { :heading(heading) } else { :prose }
+}
+
+// Splits a line such as "Do you encrypt? Answer: Yes" in two.
+fn split_before_marker(text: Str) -> List<Str> {
+  if after_marker(text) is none
+      and text.find_bytes(" Answer:") is some(at)
+      and ends_sentence(text[..at]) {
+    return [text[..at], text[at + 1..]]
+  }
+
+  [text]
+}
+
+pub fn ends_sentence(text: Str) -> Bool {
+  text.bytes.last() is some('?' | '.' | ':' | ';' | '!' | ')')
+}
+
+pub fn Heading.starts_in_lower_case(self) -> Bool { @wording.get(0) is some('a'..='z') }
+
+// Says whether a number is the middle of a sentence that `before` began, as in "Do you hold a SOC"
+// and then "2 Type II report?". `latest` is the number of the last heading that had digits.
+fn is_wrapped(heading: Heading, before: Str, latest: Number) -> Bool {
+  number = heading.number else return false
+  if ends_sentence(before) or not number.starts_with_digit() or heading.tag is not none {
+    return false
+  }
+
+  if number.is_inside(latest) or number.is_first() and not number.is_bare() { return false }
+  if number.is_bare() or heading.starts_in_lower_case() or heading.wording.is_empty() {
+    return true
+  }
+
+  before.size >= long_line and not number.follows(latest)
+}
+
+// Turns the numbers that only start a line because a question was wrapped there into prose.
+fn rejoin_wrapped(edit lines: List<Line>) {
+  var latest: Number? = none, is_in_answer = false
+  for at in 0..lines.size {
+    if lines[at].role is :marker(_) { is_in_answer = true }
+    :heading(heading) = lines[at].role else continue
+    if not is_in_answer
+        and latest is some(earlier)
+        and lines[at - 1].role is not :blank
+        and is_wrapped(heading, lines[at - 1].text, earlier) {
+      lines[at].role = :prose
+      continue
+    }
+
+    is_in_answer = false
+    if heading.number is some(number) and number.starts_with_digit() { latest = number }
+  }
+}
+
+// `A:` is too common inside answers to count as a marker, unless the file has no other kind.
+fn accept_short_markers(edit lines: List<Line>) {
+  if lines.any(line => line.role is :marker(_)) { return }
+  for edit line in lines {
+    if line.text.strip_prefix("A:") is some(rest) { line.role = :marker(rest.trim_start()) }
+  }
+}
+
+pub fn read(file: Str) -> List<Line> {
+  var lines = List<Line>()
+  for at, raw in file.trim_prefix("\u{feff}").replace("\r\n", "\n").replace("\r", "\n").lines() {
+    spaced = unicode.words(raw).join(" ")
+    for text in split_before_marker(spaced) {
+      lines.push(Line { number: at + 1, indent: indent_of(raw), text, role: role_of(text) })
+    }
+  }
+
+  accept_short_markers(edit lines)
+  rejoin_wrapped(edit lines)
+  lines
+}
