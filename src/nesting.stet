@@ -1,0 +1,90 @@
+// Works out how deep each heading is. Numbers count for more than indentation, which editing
+// spoils.
+import ./numbering { Number }
+
+// What there is to go by for one heading.
+pub data Clues { number: Number?, indent: Int, has_answer: Bool }
+
+// In these functions, `open` is the chain of headings from a top-level section down to the latest
+// one, and the result is how many of them the new heading is inside.
+
+fn deepest(open: [Clues], fits: fn(Number) -> Bool) -> Size? {
+  open.find_last_where(outer => outer.number is some(number) and fits(number))
+}
+
+// Of the open headings that fit, finds the one whose indentation is closest, or else the deepest.
+fn closest(open: [Clues], indent: Int, fits: fn(Number) -> Bool) -> Size? {
+  var best: Size? = none
+  for at, outer in open {
+    number = outer.number else continue
+    if not fits(number) { continue }
+    if best is some(other) and (open[other].indent - indent).abs() < (outer.indent - indent).abs() {
+      continue
+    }
+
+    best = at
+  }
+
+  best
+}
+
+// For a number such as 2.3, which may have been left over from where the question used to be.
+fn level_of_dotted(open: [Clues], number: Number) -> Int {
+  if deepest(open, outer => number.is_inside(outer)) is some(at) { return at + 1 }
+  if deepest(open, outer => number.is_like(outer)) is some(at) { return at }
+  open.find_where(outer => outer.number is some(n) and n.parts.size > number.parts.size)
+    else open.size
+}
+
+// For a number such as 2 or (b), which doesn't say what it's inside.
+fn level_of_simple(open: [Clues], number: Number, indent: Int, has_dotted: Bool) -> Int {
+  latest = open.last() else return 0
+  is_indented_under_title = not latest.has_answer and indent > latest.indent + 1
+  if is_indented_under_title and not has_dotted { return open.size }
+
+  previous = closest(open, indent, outer => {
+    outer.parts.size == 1 and outer.word == number.word and number.follows(outer)
+  })
+
+  if previous is some(at) { return at }
+  if number.is_first() and not latest.has_answer { return open.size }
+  if closest(open, indent, outer => number.is_like(outer)) is some(at) {
+    return if number.is_first() and indent > latest.indent { open.size } else { at }
+  }
+
+  if number.is_first() or not number.starts_with_digit() and number.word.is_empty() {
+    return open.size
+  }
+
+  open.find_where(outer => outer.has_answer or outer.number is some(n) and n.parts.size > 1)
+    else open.size
+}
+
+// For a heading with no number. At the same indentation, it's still inside a numbered title.
+fn level_by_indent(open: [Clues], indent: Int) -> Int {
+  at = open.find_last_where(outer => {
+    outer.indent < indent
+      or outer.indent == indent and outer.number is not none and not outer.has_answer
+  }) else return 0
+
+  at + 1
+}
+
+// Returns each heading's depth, which is 1 at the top level.
+pub fn depths(headings: [Clues]) -> List<Int> {
+  has_dotted = headings.any(heading => heading.number is some(number) and number.parts.size > 1)
+  var open = List<Clues>(), found = List<Int>()
+  for heading in headings {
+    level = match heading.number {
+      none => level_by_indent(open, heading.indent)
+      some(number) if number.parts.size > 1 => level_of_dotted(open, number)
+      some(number) => level_of_simple(open, number, heading.indent, has_dotted)
+    }
+
+    open.truncate(level)
+    open.push(heading)
+    found.push(open.size)
+  }
+
+  found
+}
