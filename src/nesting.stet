@@ -3,7 +3,7 @@
 import ./numbering { Number }
 
 // What there is to go by for one heading.
-pub data Clues { number: Number?, indent: Int, has_answer: Bool }
+pub data Clues { item: Size, number: Number?, indent: Int, has_answer: Bool = false }
 
 // In these functions, `open` is the chain of headings from a top-level section down to the latest
 // one, and the result is how many of them the new heading is inside.
@@ -70,21 +70,31 @@ fn level_by_indent(open: [Clues], indent: Int) -> Int {
   at + 1
 }
 
-// Returns each heading's depth, which is 1 at the top level.
-pub fn depths(headings: [Clues]) -> List<Int> {
-  has_dotted = headings.any(heading => heading.number is some(number) and number.parts.size > 1)
-  var open = List<Clues>(), found = List<Int>()
-  for heading in headings {
-    level = match heading.number {
-      none => level_by_indent(open, heading.indent)
-      some(number) if number.parts.size > 1 => level_of_dotted(open, number)
-      some(number) => level_of_simple(open, number, heading.indent, has_dotted)
-    }
+// The headings that are open at some point in a file.
+pub type Nest {
+  open: List<Clues> = [],
+  has_dotted: Bool,  // whether the file has numbers such as 2.3
+}
 
-    open.truncate(level)
-    open.push(heading)
-    found.push(open.size)
+pub fn Nest.new(has_dotted: Bool) -> Nest { Nest { has_dotted } }
+
+// Opens a heading. Returns the item that it's inside, or 0 for none, and its depth, from 1.
+pub fn Nest.enter(edit self, heading: Clues) -> (Size, Int) {
+  level = match heading.number {
+    none => level_by_indent(@open, heading.indent)
+    some(number) if number.parts.size > 1 => level_of_dotted(@open, number)
+    some(number) => level_of_simple(@open, number, heading.indent, @has_dotted)
   }
 
-  found
+  @open.truncate(level)
+  parent = @open.last()?.item else 0
+  @open.push(heading)
+  (parent, @open.size)
 }
+
+// Records that the latest heading has an answer, and so isn't just a title.
+pub fn Nest.note_answer(edit self) {
+  if not @open.is_empty() { @open[@open.size - 1].has_answer = true }
+}
+
+pub fn Nest.numbers(self) -> List<Number> { @open.filter_map(heading => heading.number) }

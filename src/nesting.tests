@@ -1,12 +1,16 @@
 // Takes headings such as " 1.1?", with their indentation, and with "?" if they have an answer.
 fn depths_of(headings: Str) -> Text {
-  clues = headings.split('|').map(heading => Clues {
-    number: numbering.split_number(heading.trim().trim_suffix("?")).map(found => found.0),
-    indent: heading.size - heading.trim_start().size,
-    has_answer: heading.ends_with("?"),
-  })
+  var nest = Nest.new(has_dotted: headings.contains("1.1") or headings.contains("Q1"))
+  var depths = List<Text>()
+  for heading in headings.split('|') {
+    number = numbering.split_number(heading.trim().trim_suffix("?")).map(found => found.0)
+    indent = heading.size - heading.trim_start().size
+    (_, depth) = nest.enter(Clues { item: depths.size + 1, number, indent })
+    if heading.ends_with("?") { nest.note_answer() }
+    depths.push("{depth}")
+  }
 
-  depths(clues).map(depth => "{depth}").join(" ")
+  depths.join(" ")
 }
 
 test "dotted numbers give the depth, whatever the indentation" {

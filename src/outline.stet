@@ -1,0 +1,159 @@
+// Recovers the tree of sections, questions and answers from a file's lines.
+import ./lines { Heading, Line }
+import ./nesting
+import ./numbering { Number }
+
+// A section or a question. An answer block with no question above it is an item with no wording.
+pub data Item {
+  line: Int,
+  number: Number? = none,
+  tag: Text? = none,
+  wording: Text = "",          // on one line, with single spaces
+  answer: List<Text>? = none,  // its lines, or none if the item has no answer block
+  depth: Int = 0,
+  parent: Size = 0,
+}
+
+// The items in the file's order. The first is the root, whose wording is the text above the first
+// heading, and which is its own parent.
+pub type Outline = List<Item> where it.size > 0
+
+pub fn Item.answer_lines(self) -> List<Text> { @answer else [] }
+
+pub fn Item.is_stray_answer(self) -> Bool {
+  @depth > 0 and @number is none and @tag is none and @wording.is_empty()
+}
+
+// The item's number and tag as they were written, such as `2.1 [SEC-4]`.
+pub fn Item.label(self) -> Text {
+  tag = @tag.map(tag => "[{tag}]") else ""
+  "{@number?.written else ""} {tag}".trim()
+}
+
+fn Item.add(edit self, text: Str) {
+  if edit @answer is some(answer) {
+    // Blank lines are kept only between paragraphs, and one is enough.
+    if not text.is_empty() or answer.last() is some(last) and not last.is_empty() {
+      answer.push(text)
+    }
+  } else if not text.is_empty() {
+    if not @wording.is_empty() { @wording.push(' ') }
+    @wording.add(text)
+  }
+}
+
+// What's known of the answer that is being read.
+data OpenAnswer {
+  indent: Int,
+  listed: List<Number> = [],  // the latest number of each kind in the answer's own lists
+}
+
+fn OpenAnswer.note_listed(edit self, number: Number) {
+  @listed.retain(earlier => not earlier.is_like(number))
+  @listed.push(number)
+}
+
+// Returns the role of the next heading or marker.
+fn next_landmark(rest: [Line]) -> lines.Role? {
+  rest.first_where(line => line.role is :heading(_) | :marker(_))?.role
+}
+
+// Says whether the numbered line at `at` ends the open answer, or is just part of its text.
+// `around` has the numbers of the answer's question and of the headings that it's inside.
+fn ends_answer(
+  file: [Line],
+  at: Size,
+  heading: Heading,
+  open: OpenAnswer,
+  around: [Number],
+) -> Bool {
+  next = next_landmark(file[at + 1..])
+  has_own_answer = next is some(:marker(_))
+  number = heading.number else return has_own_answer
+  is_asking = heading.wording.ends_with("?")
+  continues_outline = around.any(outer => number.follows(outer))
+  continues_list = open.listed.any(listed => number.follows(listed))
+  if has_own_answer { return not continues_list or continues_outline or is_asking }
+
+  // The title of a new section is followed by its first question.
+  if next is some(:heading(inner))
+      and inner.number?.is_inside(number) == true
+      and not around.any(outer => outer.is_inside(number)) {
+    return true
+  }
+
+  if continues_list or number.is_first() or heading.starts_in_lower_case() { return false }
+  before = file[at - 1].text
+  stands_apart = before.is_empty() or lines.ends_sentence(before) or is_asking
+  stands_apart
+    and file[at].indent <= open.indent
+    and (continues_outline or not number.word.is_empty())
+}
+
+// The outline as far as it has been read.
+type Reader {
+  items: List<Item> = [Item { line: 1 }],
+  nest: nesting.Nest,
+  answer: OpenAnswer? = none,
+}
+
+fn Reader.add_text(edit self, text: Str) { @items[@items.size - 1].add(text) }
+
+fn Reader.start_item(edit self, line: Line, heading: Heading) {
+  Heading { number, tag, wording } = heading
+  (parent, depth) = @nest.enter(nesting.Clues { item: @items.size, number, indent: line.indent })
+  @items.push(Item { line: line.number, number, tag, wording, parent, depth })
+  @answer = none
+}
+
+fn Reader.start_answer(edit self, line: Line) {
+  // A second block may belong to a question that was deleted, so it's never joined to the first.
+  if @answer is not none {
+    latest = @items[@items.size - 1]
+    @items.push(Item { line: line.number, parent: latest.parent, depth: max(latest.depth, 1) })
+  }
+
+  @items[@items.size - 1].answer = []
+  @nest.note_answer()
+  @answer = OpenAnswer { indent: line.indent }
+}
+
+// An answer can have a line such as "99.9 percent", so only lines with answers of their own count.
+fn has_dotted_questions(file: [Line]) -> Bool {
+  has_markers = file.any(line => line.role is :marker(_))
+  for at, line in file {
+    :heading(Heading { number: some(number), .. }) = line.role else continue
+    is_question = not has_markers or next_landmark(file[at + 1..]) is some(:marker(_))
+    if number.parts.size > 1 and is_question { return true }
+  }
+
+  false
+}
+
+pub fn read(file: [Line]) -> Outline {
+  var reader = Reader { nest: nesting.Nest.new(has_dotted_questions(file)) }
+  for at, line in file {
+    match line.role {
+      :blank | :prose => reader.add_text(line.text)
+      :marker(text) => {
+        reader.start_answer(line)
+        reader.add_text(text)
+      }
+      :heading(heading) => {
+        if edit reader.answer is some(open)
+            and not ends_answer(file, at, heading, open, reader.nest.numbers()) {
+          if heading.number is some(number) { open.note_listed(number) }
+          reader.add_text(line.text)
+        } else {
+          reader.start_item(line, heading)
+        }
+      }
+    }
+  }
+
+  for edit item in reader.items {
+    if edit item.answer is some(answer) and answer.last() == "" { _ = answer.pop() }
+  }
+
+  reader.items
+}
