@@ -12,11 +12,17 @@ pub type Role =
   | heading(Heading)
   | marker(Text)  // opens an answer, and holds what follows `Answer:`
 
+// What the original says about a heading that it has, perhaps in other words.
+pub data Known { is_exact: Bool, depth: Int? }
+
 pub data Line {
   number: Int,  // counted from 1
   indent: Int,
   text: Text,  // with single spaces between its words
   role: Role,
+  // The guide module fills these in for a vendor's copy.
+  known: Known? = none,
+  ends_wording: Bool = false,  // whether what follows is an answer, though it has no marker
 }
 
 const tab_width = 8
@@ -82,6 +88,11 @@ fn split_before_marker(text: Str) -> List<Str> {
 
 pub fn ends_sentence(text: Str) -> Bool {
   text.bytes.last() is some('?' | '.' | ':' | ';' | '!' | ')')
+}
+
+// Returns the role of the next heading or marker.
+pub fn next_landmark(rest: [Line]) -> Role? {
+  rest.first_where(line => line.role is :heading(_) | :marker(_))?.role
 }
 
 pub fn Heading.starts_in_lower_case(self) -> Bool { @wording.get(0) is some('a'..='z') }

@@ -3,7 +3,13 @@
 import ./numbering { Number }
 
 // What there is to go by for one heading.
-pub data Clues { item: Size, number: Number?, indent: Int, has_answer: Bool = false }
+pub data Clues {
+  item: Size,
+  number: Number?,
+  indent: Int,
+  depth: Int? = none,  // that of the same heading in the original
+  has_answer: Bool = false,
+}
 
 // In these functions, `open` is the chain of headings from a top-level section down to the latest
 // one, and the result is how many of them the new heading is inside.
@@ -80,10 +86,13 @@ pub fn Nest.new(has_dotted: Bool) -> Nest { Nest { has_dotted } }
 
 // Opens a heading. Returns the item that it's inside, or 0 for none, and its depth, from 1.
 pub fn Nest.enter(edit self, heading: Clues) -> (Size, Int) {
-  level = match heading.number {
-    none => level_by_indent(@open, heading.indent)
-    some(number) if number.parts.size > 1 => level_of_dotted(@open, number)
-    some(number) => level_of_simple(@open, number, heading.indent, @has_dotted)
+  level = match (heading.number, heading.depth) {
+    (none, some(depth)) => depth - 1
+    (none, none) => level_by_indent(@open, heading.indent)
+    (some(number), _) if number.parts.size > 1 => level_of_dotted(@open, number)
+    // A copy that's numbered 1, 2, 3 throughout says nothing about depth.
+    (some(number), some(depth)) if number.starts_with_digit() and not @has_dotted => depth - 1
+    (some(number), _) => level_of_simple(@open, number, heading.indent, @has_dotted)
   }
 
   @open.truncate(level)

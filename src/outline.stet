@@ -30,6 +30,18 @@ pub fn Item.label(self) -> Text {
   "{@number?.written else ""} {tag}".trim()
 }
 
+// Says for each item whether it asks for an answer. If there are no answer blocks at all, that's
+// the items that have nothing inside them.
+pub fn which_are_questions(items: Outline) -> List<Bool> {
+  if items.any(item => item.answer is not none) {
+    return items.map(item => item.answer is not none)
+  }
+
+  var is_leaf = List.filled(items.size, true)
+  for item in items { is_leaf[item.parent] = false }
+  is_leaf
+}
+
 fn Item.add(edit self, text: Str) {
   if edit @answer is some(answer) {
     // Blank lines are kept only between paragraphs, and one is enough.
@@ -53,11 +65,6 @@ fn OpenAnswer.note_listed(edit self, number: Number) {
   @listed.push(number)
 }
 
-// Returns the role of the next heading or marker.
-fn next_landmark(rest: [Line]) -> lines.Role? {
-  rest.first_where(line => line.role is :heading(_) | :marker(_))?.role
-}
-
 // Says whether the numbered line at `at` ends the open answer, or is just part of its text.
 // `around` has the numbers of the answer's question and of the headings that it's inside.
 fn ends_answer(
@@ -67,13 +74,17 @@ fn ends_answer(
   open: OpenAnswer,
   around: [Number],
 ) -> Bool {
-  next = next_landmark(file[at + 1..])
+  next = lines.next_landmark(file[at + 1..])
   has_own_answer = next is some(:marker(_))
-  number = heading.number else return has_own_answer
+  is_known = file[at].known is not none
+  is_exact = file[at].known?.is_exact == true
+  number = heading.number else return has_own_answer or is_exact
   is_asking = heading.wording.ends_with("?")
   continues_outline = around.any(outer => number.follows(outer))
   continues_list = open.listed.any(listed => number.follows(listed))
-  if has_own_answer { return not continues_list or continues_outline or is_asking }
+  if has_own_answer {
+    return not continues_list or continues_outline or is_asking or is_known
+  }
 
   // The title of a new section is followed by its first question.
   if next is some(:heading(inner))
@@ -82,12 +93,15 @@ fn ends_answer(
     return true
   }
 
-  if continues_list or number.is_first() or heading.starts_in_lower_case() { return false }
+  is_indented = file[at].indent > open.indent
+  if continues_list or number.is_first() { return is_exact and (is_asking or not is_indented) }
+  if is_exact { return true }
+
+  // What's left may be a sentence of the answer that was wrapped just before a number.
   before = file[at - 1].text
   stands_apart = before.is_empty() or lines.ends_sentence(before) or is_asking
-  stands_apart
-    and file[at].indent <= open.indent
-    and (continues_outline or not number.word.is_empty())
+  if not stands_apart or heading.starts_in_lower_case() { return false }
+  is_known or not is_indented and (continues_outline or not number.word.is_empty())
 }
 
 // The outline as far as it has been read.
@@ -101,7 +115,8 @@ fn Reader.add_text(edit self, text: Str) { @items[@items.size - 1].add(text) }
 
 fn Reader.start_item(edit self, line: Line, heading: Heading) {
   Heading { number, tag, wording } = heading
-  (parent, depth) = @nest.enter(nesting.Clues { item: @items.size, number, indent: line.indent })
+  clues = nesting.Clues { item: @items.size, number, indent: line.indent, depth: line.known?.depth }
+  (parent, depth) = @nest.enter(clues)
   @items.push(Item { line: line.number, number, tag, wording, parent, depth })
   @answer = none
 }
@@ -123,7 +138,7 @@ fn has_dotted_questions(file: [Line]) -> Bool {
   has_markers = file.any(line => line.role is :marker(_))
   for at, line in file {
     :heading(Heading { number: some(number), .. }) = line.role else continue
-    is_question = not has_markers or next_landmark(file[at + 1..]) is some(:marker(_))
+    is_question = not has_markers or lines.next_landmark(file[at + 1..]) is some(:marker(_))
     if number.parts.size > 1 and is_question { return true }
   }
 
@@ -149,6 +164,8 @@ pub fn read(file: [Line]) -> Outline {
         }
       }
     }
+
+    if line.ends_wording and reader.answer is none { reader.start_answer(line) }
   }
 
   for edit item in reader.items {

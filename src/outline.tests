@@ -1,10 +1,6 @@
-// Shows each item as its parent's index, its label, its wording, and its answer in angle brackets.
-fn sketch(file: Str) -> List<Text> {
-  read(lines.read(file)).map(item => {
-    answer = item.answer.map(found => " <{found.join("/")}>") else ""
-    "{item.parent}|{item.label()}|{item.wording}{answer}"
-  })
-}
+import ./sketches
+
+fn sketch(file: Str) -> List<Text> { sketches.of(read(lines.read(file))) }
 
 test "reads the title, wrapped questions and answers of several paragraphs" {
   file = """

@@ -1,0 +1,57 @@
+import ./sketches
+
+const original = """
+  1. Security
+     1.1 Do you encrypt customer data?
+         Name the cipher.
+         Answer:
+     1.2 List your data centres.
+         Answer:
+  2. Staff
+     2.1 Are new employees screened?
+         Answer:
+  """
+
+fn sketch(copy_text: Str) -> List<Text> {
+  copy sketches.of(Guide.new(outline.read(lines.read(original))).read_copy(copy_text))[1..]
+}
+
+test "finds the answer of a question that lost its marker" {
+  file = """
+    1.1 Do you encrypt customer data?
+    Name the cipher.
+    Yes, AES.
+    1.2 List your main data centres.
+    1. Paris
+    2. Rome
+
+    1.3 Do you sell pens?
+    Blue ones.
+    """
+  expect sketch(file) == [
+    "0|1.1|Do you encrypt customer data? Name the cipher. <Yes, AES.>",
+    "0|1.2|List your main data centres. <1. Paris/2. Rome>",
+    "0|1.3|Do you sell pens? <Blue ones.>",
+  ]
+}
+
+test "text that's added above a marker, or under a title, is part of the wording" {
+  expect sketch(
+    "2. Staff\n\nUK only.\n2.1 Are new employees screened?\n\nIf practical.\nAnswer: Yes"
+  ) == ["0|2.|Staff UK only.", "1|2.1|Are new employees screened? If practical. <Yes>"]
+}
+
+test "a copy that's numbered straight through gets the original's depths" {
+  file = "1. Security\n2. List all data centres.\nAnswer: Rome\n3. Staff\n4. Are new employees screened?\nAnswer: No"
+  expect sketch(file) == [
+    "0|1.|Security",
+    "1|2.|List all data centres. <Rome>",
+    "0|3.|Staff",
+    "3|4.|Are new employees screened? <No>",
+  ]
+}
+
+test "an answer's indented list may name a section" {
+  expect sketch("1.2 List your data centres.\nAnswer:\n  1. Security\n  2. Staff")
+    == ["0|1.2|List your data centres. <1. Security/2. Staff>"]
+}
