@@ -1,5 +1,6 @@
 // Uses the original to read a copy whose layout has been damaged.
 import ./lines { Known, Line }
+import ./numbering { Number }
 import ./outline { Outline }
 import ./wording
 
@@ -83,7 +84,7 @@ fn Guide.best_fit(self, readings: [(Size, Text)]) -> Fit? {
 
 // Notes which numbered lines the original knows. Where a question has lost its `Answer:`, this also
 // finds the end of its wording, so that the rest is read as its answer.
-pub fn Guide.annotate(self, edit file: List<Line>) {
+fn Guide.annotate(self, edit file: List<Line>) {
   for at in 0..file.size {
     :heading(heading) = file[at].role else continue
     readings = @readings(file, at, heading.wording)
@@ -100,8 +101,93 @@ pub fn Guide.annotate(self, edit file: List<Line>) {
   }
 }
 
+// The part of the guide that no numbered line of the file has word for word.
+fn Guide.missing_from(self, file: [Line]) -> Guide {
+  var present = Set<Text>()
+  for at, line in file {
+    :heading(heading) = line.role else continue
+    if @exact_fit(@readings(file, at, heading.wording)) is some(fit) { present.add(fit.original) }
+  }
+
+  var entries = copy @entries
+  entries.retain((original, _) => not present.has(original))
+  Guide { entries, longest: @longest }
+}
+
+fn is_before_marker(file: [Line], last: Size) -> Bool {
+  file[last + 1..].first_where(line => line.role is not :blank)?.role is some(:marker(_))
+}
+
+fn without_bullet(text: Str) -> Str {
+  text.strip_prefix("- ") else text.strip_prefix("* ") else text.strip_prefix("• ") else text
+}
+
+// Says how like one of the guide's wordings the rest of a paragraph is, if a marker comes next.
+fn Guide.likeness_above_marker(self, file: [Line], at: Size) -> Int {
+  if file[at].role is not :prose { return 0 }
+  readings = @readings(file, at, file[at].text)
+  (last, text) = readings[readings.size - 1]
+  is_one_paragraph = readings.size == last - at + 1
+  if not is_one_paragraph or not is_before_marker(file, last) { return 0 }
+  @closest(last, text)?.likeness else 0
+}
+
+// Says whether the prose at `at` is a heading that has lost its number.
+fn Guide.starts_heading(self, file: [Line], at: Size) -> Bool {
+  if @exact_fit(@readings(file, at, without_bullet(file[at].text))) is some(fit) {
+    // A short question such as "Other" could well be an answer too.
+    is_title = not @entry(fit).is_question
+    if is_title or fit.original.has('?') or is_before_marker(file, fit.last) { return true }
+  }
+
+  // If in doubt, start early. Words that are taken for part of the question get marked as a
+  // change, while a condition that's left in the answer above would go unnoticed.
+  likeness = @likeness_above_marker(file, at)
+  starts_paragraph = at == 0 or file[at - 1].role is :blank
+  likeness > 0 and (starts_paragraph or likeness >= @likeness_above_marker(file, at + 1))
+}
+
+// Finds headings that have no number, as when a word processor's numbering is lost in pasting. A
+// wording that's been changed is never split, since that could hide the change.
+fn Guide.find_unnumbered(self, edit file: List<Line>) {
+  missing = @missing_from(file)
+  var at = 0, may_start = true, is_in_answer = false, listed: Number? = none
+  while at < file.size {
+    if file[at].role is :prose and may_start and missing.starts_heading(file, at) {
+      file[at].role = :heading(lines.Heading { wording: without_bullet(file[at].text) })
+    }
+
+    if file[at].role is :marker(_) {
+      may_start = true
+      is_in_answer = true
+      listed = none
+    } else if file[at].role is :heading(heading) {
+      exact = @exact_fit(@readings(file, at, heading.wording))
+      is_in_answer = is_in_answer and exact is none and is_next_in_list(heading.number, listed)
+      listed = heading.number
+      may_start = is_in_answer or exact is not none
+      if exact is some(fit) { at = fit.last }
+    }
+
+    at += 1
+  }
+}
+
+fn is_next_in_list(number: Number?, listed: Number?) -> Bool {
+  some(next) = number else return false
+  next.is_first() or listed is some(earlier) and next.follows(earlier)
+}
+
+pub fn read_original(text: Str) -> Outline {
+  var file = lines.read(text)
+  lines.find_asking_paragraphs(edit file)
+  outline.read(file)
+}
+
 pub fn Guide.read_copy(self, text: Str) -> Outline {
   var file = lines.read(text)
+  @find_unnumbered(edit file)
+  lines.find_asking_paragraphs(edit file)
   @annotate(edit file)
   outline.read(file)
 }

@@ -13,7 +13,7 @@ const original = """
   """
 
 fn sketch(copy_text: Str) -> List<Text> {
-  copy sketches.of(Guide.new(outline.read(lines.read(original))).read_copy(copy_text))[1..]
+  copy sketches.of(Guide.new(read_original(original)).read_copy(copy_text))[1..]
 }
 
 test "finds the answer of a question that lost its marker" {
@@ -54,4 +54,44 @@ test "a copy that's numbered straight through gets the original's depths" {
 test "an answer's indented list may name a section" {
   expect sketch("1.2 List your data centres.\nAnswer:\n  1. Security\n  2. Staff")
     == ["0|1.2|List your data centres. <1. Security/2. Staff>"]
+}
+
+test "finds headings that lost their numbers" {
+  file = """
+    Security
+    - Do you encrypt customer data?
+    Name the cipher.
+    Answer: AES
+    1. At rest
+    List your main data centres.
+    Answer: Paris
+    and Rome
+    Staff
+    Are new employees screened?
+    Answer: Yes
+
+    Do you want
+    a discount?
+    Answer: Ten percent
+    """
+  expect sketch(file) == [
+    "0||Security",
+    "1||Do you encrypt customer data? Name the cipher. <AES/1. At rest>",
+    "1||List your main data centres. <Paris/and Rome>",
+    "0||Staff",
+    "4||Are new employees screened? <Yes>",
+    "0||Do you want a discount? <Ten percent>",
+  ]
+}
+
+test "a condition in front of an intact question stays part of it" {
+  expect sketch("2.1 In the UK only:\nAre new employees screened?\nAnswer: Yes")
+    == ["0|2.1|In the UK only: Are new employees screened? <Yes>"]
+  expect sketch("Answer: No\n\nIn the UK:\nAre new employees screened?\nAnswer: Yes")
+    == ["0||In the UK: Are new employees screened? <Yes>"]
+}
+
+test "an answer may repeat its question" {
+  expect sketch("2.1 Are new employees screened?\nAnswer:\nAre new employees screened?\nYes")
+    == ["0|2.1|Are new employees screened? <Are new employees screened?/Yes>"]
 }

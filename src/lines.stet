@@ -140,6 +140,34 @@ fn accept_short_markers(edit lines: List<Line>) {
   }
 }
 
+// Where an answer runs into a second marker, and its last paragraph ends with a question mark,
+// makes that paragraph a heading. If no blank line sets it apart, it's just the last line.
+pub fn find_asking_paragraphs(edit lines: List<Line>) {
+  var is_in_answer = false, start = 0, last: Size? = none
+  for at in 0..lines.size {
+    match lines[at].role {
+      :blank => {}
+      :prose => {
+        is_set_apart = start > 0 and lines[start - 1].role is :blank
+        if last != at - 1 or not is_set_apart { start = at }
+        last = at
+      }
+      :heading(_) => {
+        is_in_answer = false
+        last = none
+      }
+      :marker(_) => {
+        if is_in_answer and last is some(end) and lines[end].text.ends_with("?") {
+          lines[start].role = :heading(Heading { wording: lines[start].text })
+        }
+
+        is_in_answer = true
+        last = none
+      }
+    }
+  }
+}
+
 pub fn read(file: Str) -> List<Line> {
   var lines = List<Line>()
   for at, raw in file.trim_prefix("\u{feff}").replace("\r\n", "\n").replace("\r", "\n").lines() {
