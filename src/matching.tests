@@ -1,0 +1,74 @@
+import ./guide
+
+// Takes files with `|` between the lines, and an answer block after each question mark. Returns the
+// label that each of the original's items has in the copy, or `-` if it wasn't paired.
+fn matched(original_text: Str, copy_text: Str) -> Text {
+  original = guide.read_original(expand(original_text))
+  returned = guide.Guide.new(original).read_copy(expand(copy_text))
+  paired = pairing.settle(scores(original, returned), returned.size)
+  paired.column_of[1..].map(partner => partner.map(at => returned[at].label()) else "-").join(" ")
+}
+
+fn expand(text: Str) -> Text { text.replace("?", "?\nAnswer:").replace("|", "\n") }
+
+test "wording counts for more than a number" {
+  expect matched("1. Who audits you?|2. Where is data held?", "1. Where is your data held?")
+    == "- 1."
+}
+
+test "a tag identifies a question that was rewritten and moved" {
+  expect matched("1. [A-1] Who audits you?|2. Where?", "1. Where?|2. [A-1] Any reviews?")
+    == "2. [A-1] 1."
+}
+
+test "an intact wording counts for more than a tag that was renumbered" {
+  expect matched(
+    "1. [A-1] Is data encrypted?|2. [A-2] Is backup data encrypted?",
+    "1. [A-1] Is backup data encrypted?",
+  ) == "- 1. [A-1]"
+}
+
+test "a rewritten question is known by its number and its neighbors" {
+  expect matched("1. Who?|2. Is data encrypted?|3. Why?", "1. Who?|2. Got locks?|3. Why?")
+    == "1. 2. 3."
+}
+
+test "a number says nothing where the neighbors were renumbered" {
+  expect matched(
+    "1. Who?|2. Is data encrypted?|3. Why?",
+    "1. Who?|2. Got locks?|3. Got pens?|4. Why?",
+  ) == "1. - 4."
+}
+
+test "a repeated question goes with the question before it" {
+  expect matched("1. Audited?|2. When?|3. Insured?|4. When?", "1. Insured?|2. When?") == "- - 1. 2."
+}
+
+test "a repeated question goes with its section" {
+  expect matched(
+    "1. Europe|1.1 Where?|2. Asia|2.1 Where?",
+    "1. Asia|1.1 Where?|2. Europe|2.1 Where?",
+  ) == "2. 2.1 1. 1.1"
+}
+
+test "identical questions keep their order if none was added or removed" {
+  expect matched("1. Referee?|2. Referee?", "7. Referee?|8. Referee?") == "7. 8."
+}
+
+test "a renamed and renumbered section is known by its questions" {
+  expect matched("1. Money|1.1 Insured?|2. Staff|2.1 Screened?", "1. People|1.1 Screened?")
+    == "- - 1. 1.1"
+}
+
+test "a question that comes back twice isn't paired" {
+  expect matched("1. Who?|2. Insured?|3. Why?", "1. Who?|2. Insured?|3. Insured?|4. Why?")
+    == "1. - 4."
+  expect matched("1. Insured?", "1. Insured?|1. Insured?") == "-"
+}
+
+test "two questions that were merged into one aren't paired" {
+  expect matched(
+    "1. Encrypt disks?|2. Encrypt tapes?|3. Why?",
+    "1. Encrypt disks and tapes?|2. Why?",
+  ) == "- - 2."
+}
