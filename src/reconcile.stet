@@ -1,0 +1,158 @@
+// Says what became of each item of the original in one vendor's copy, and what's left over.
+import diff
+import ./matching
+import ./outline { Outline }
+import ./pairing { Pairing }
+import ./wording
+
+pub type Move = to_other_section | within_section
+
+// An item of the original, as it came back.
+pub data Reply {
+  source: Size,  // its index in the copy
+  answer: List<Text>,
+  rewording: Text?,  // both wordings, with the changes marked
+  move: Move?,
+}
+
+pub type Outcome =
+  | found(Reply)
+  | removed
+  | undecided(choices: List<Size>)  // its best matches in the copy
+
+// An item of the copy that wasn't paired.
+pub data Leftover {
+  source: Size,
+  answer: List<Text>,
+  choices: List<Size>,  // its best matches in the original, if it has any
+}
+
+pub data Reconciled {
+  returned: Outline,
+  outcomes: List<Outcome>,  // one for each item of the original
+  leftovers: List<Leftover>,
+}
+
+// Finds the items that are under another heading now, and the fewest that explain a new order.
+fn moves(original: Outline, returned: Outline, paired: Pairing) -> List<Move?> {
+  var found: List<Move?> = List.filled(original.size, none), stayed = Map<Size, List<Size>>()
+  for column in 1..returned.size {
+    row = paired.row_of[column] else continue
+    if paired.row_of[returned[column].parent] == original[row].parent {
+      stayed.get_or_insert(original[row].parent, []).push(row)
+    } else {
+      found[row] = :to_other_section
+    }
+  }
+
+  for _, rows in stayed {
+    for change in diff.items(rows.sorted(), rows) {
+      if change is :added(at) { found[rows[at]] = :within_section }
+    }
+  }
+
+  found
+}
+
+// The reply has all of its item's answer, and has the change if the wordings differ at all.
+spec fn is_faithful(reply: Reply, asked: outline.Item, returned: [outline.Item]) -> Bool {
+  reply.source < returned.size
+    and reply.answer == (returned[reply.source].answer else [])
+    and (reply.rewording is none) == (returned[reply.source].wording == asked.wording)
+}
+
+fn reply_to(asked: outline.Item, returned: Outline, source: Size, move: Move?) -> Reply {
+  claim result.source == source and is_faithful(result, asked, returned)
+
+  item = returned[source]
+  rewording = if item.wording != asked.wording {
+    wording.marked_changes(asked.wording, item.wording)
+  } else {
+    none
+  }
+
+  Reply { source, answer: item.answer_lines(), rewording, move }
+}
+
+spec fn source_of(outcome: Outcome) -> Size? {
+  if outcome is :found(reply) { reply.source } else { none }
+}
+
+fn outcomes_of(
+  original: Outline,
+  returned: Outline,
+  scores: [List<pairing.Score>],
+  paired: Pairing,
+) -> List<Outcome> {
+  claim result.size == original.size
+  claim every row, outcome in result {
+    row < paired.column_of.size and source_of(outcome) == paired.column_of[row]
+  }
+
+  claim every row, outcome in result {
+    if outcome is :found(reply) { is_faithful(reply, original[row], returned) }
+  }
+
+  moved = moves(original, returned, paired)
+  var outcomes = List<Outcome>()
+  for row, asked in original {
+    if paired.column_of[row] is some(source) {
+      outcomes.push(:found(reply_to(asked, returned, source, moved[row])))
+    } else {
+      choices = pairing.open_choices(scores[row], paired.row_of)
+      outcomes.push(if choices.is_empty() { :removed } else { :undecided(choices) })
+    }
+  }
+
+  outcomes
+}
+
+fn leftovers_of(
+  returned: Outline,
+  scores: [List<pairing.Score>],
+  paired: Pairing,
+) -> List<Leftover> {
+  require paired.row_of.size == returned.size
+  claim every at in 0..returned.size {
+    result.count(leftover => leftover.source == at) == if paired.row_of[at] is none { 1 } else { 0 }
+  }
+
+  claim every leftover in result {
+    leftover.source < returned.size
+      and leftover.answer == (returned[leftover.source].answer else [])
+  }
+
+  var leftovers = List<Leftover>()
+  for source, item in returned {
+    if paired.row_of[source] is not none { continue }
+    choices = pairing.open_choices(scores.map(line => line[source]), paired.column_of)
+    leftovers.push(Leftover { source, answer: item.answer_lines(), choices })
+  }
+
+  leftovers
+}
+
+pub fn reconcile(original: Outline, returned: Outline) -> Reconciled {
+  claim result.outcomes.size == original.size and result.returned == returned
+
+  // Each item of the copy is in exactly one place, with its whole answer.
+  claim every at in 0..returned.size {
+    result.outcomes.count(outcome => source_of(outcome) == at)
+        + result.leftovers.count(leftover => leftover.source == at)
+      == 1
+  }
+
+  claim every leftover in result.leftovers {
+    leftover.source < returned.size
+      and leftover.answer == (returned[leftover.source].answer else [])
+  }
+
+  claim every row, outcome in result.outcomes {
+    if outcome is :found(reply) { is_faithful(reply, original[row], returned) }
+  }
+
+  scores = matching.scores(original, returned)
+  paired = pairing.settle(scores, returned.size)
+  outcomes = outcomes_of(original, returned, scores, paired)
+  Reconciled { returned, outcomes, leftovers: leftovers_of(returned, scores, paired) }
+}
