@@ -1,0 +1,68 @@
+import ./guide
+
+const original_text =
+  "1. Data\n1.1 [D-1] Is it encrypted?\nAnswer:\n2. Staff\n2.1 Screened?\nAnswer:"
+
+// Returns the cells for the original's item at `row` and for the leftovers, as text.
+fn said(copy_text: Str, row: Size) -> (Text, Text) {
+  original = guide.read_original(original_text)
+  vendor = reconcile.reconcile(original, guide.Guide.new(original).read_copy(copy_text))
+  leftovers = vendor.leftovers.flat_map(leftover => leftover_cell(original, vendor, leftover))
+  cell = outcome_cell(original, vendor, row, is_question: true)
+  (layout.paragraphs(cell, 200), layout.paragraphs(leftovers, 200))
+}
+
+test "an answer comes after every change to its question" {
+  expect said(
+    "1. Data\n2. Staff\n2.1 Screened?\nAnswer:\n2.2 Is it mostly encrypted?\nAnswer: Yes",
+    2,
+  ).0 == """
+    ! renumbered 2.2
+    ! tag removed
+    ! MOVED: now under "2. Staff"
+    ! REWORDED: Is it \{+mostly+} encrypted?
+    > Yes
+
+    """
+}
+
+test "an answer points to a reworded heading above it" {
+  expect said("2. Staff in the UK\n2.1 Screened?\nAnswer: Yes", 4).0
+    == "! inside reworded 2 (line 4)\n> Yes\n"
+}
+
+test "says when a question is unanswered or gone" {
+  expect said("2. Staff\n2.1 Screened?\nAnswer:", 4).0 == "! no answer\n"
+  expect said("2. Staff\n2.1 Screened?\nAnswer:", 2).0 == "! REMOVED\n"
+}
+
+test "a tied answer is shown with its change too" {
+  (cell, leftovers) =
+    said("2. Staff\n2.2 Often screened?\nAnswer: Yes\n2.3 Once screened?\nAnswer: No", 4)
+  expect cell == "! TO PLACE: see the leftovers for 2.2 (line 2) or 2.3 (line 4)\n"
+  expect leftovers == """
+    * line 2: 2.2 Often screened?
+    ! TO PLACE: may be the original's 2.1 (line 5), REWORDED: [-Screened?-] \{+Often screened?+}
+    > Yes
+    * line 4: 2.3 Once screened?
+    ! TO PLACE: may be the original's 2.1 (line 5), REWORDED: [-Screened?-] \{+Once screened?+}
+    > No
+
+    """
+}
+
+test "a vendor can't forge a remark" {
+  expect said("2.1 Screened?\nAnswer:\n! REMOVED", 4).0.ends_with("\n> ! REMOVED\n")
+}
+
+test "an answer with no question, and an added question, are explained" {
+  expect said("2. Staff\n2.1 Screened?\nAnswer:\nAnswer: No\n2.2 Pens?\nAnswer: Blue", 4).1 == """
+    * line 4:
+    ! an answer with no question, under "2. Staff"
+    > No
+    * line 5: 2.2 Pens?
+    ! ADDED under "2. Staff"
+    > Blue
+
+    """
+}
