@@ -9,13 +9,15 @@ const recognizable = 60
 
 data Entry {
   profile: wording.Profile,
-  depth: Int?,  // none if the wording occurs at several depths
-  is_question: Bool,
+  depth: Int?,        // none if the wording occurs at several depths
+  is_question: Bool,  // whether it asks for an answer wherever it occurs
 }
 
 pub type Guide {
   entries: Map<Text, Entry>,  // by wording
-  longest: Int,               // the size of the longest wording
+  introduction: Text,
+  hints: Set<Text>,  // the lines in the original's own answer blocks, which aren't headings
+  longest: Int,      // the size of the longest wording
 }
 
 // Says that the lines from a heading's own to `last` are a version of one of the guide's wordings.
@@ -33,10 +35,12 @@ pub fn Guide.new(original: Outline) -> Guide {
     })
 
     if entry.depth != item.depth { entry.depth = none }
+    if not is_question[at] { entry.is_question = false }
     longest = max(longest, item.wording.size)
   }
 
-  Guide { entries, longest }
+  hints = Set.of(original.flat_map(item => item.answer_lines()))
+  Guide { entries, introduction: original[0].wording, hints, longest }
 }
 
 // Lists the wordings that a heading at `at` could have: `first` alone, then with the next line of
@@ -87,6 +91,7 @@ fn Guide.best_fit(self, readings: [(Size, Text)]) -> Fit? {
 fn Guide.annotate(self, edit file: List<Line>) {
   for at in 0..file.size {
     :heading(heading) = file[at].role else continue
+    if @hints.has(file[at].text) { continue }
     readings = @readings(file, at, heading.wording)
     has_marker = lines.next_landmark(file[at + 1..]) is some(:marker(_))
     fit = @best_fit(if has_marker { readings.last_items(1) } else { readings[..] })
@@ -111,7 +116,7 @@ fn Guide.missing_from(self, file: [Line]) -> Guide {
 
   var entries = copy @entries
   entries.retain((original, _) => not present.has(original))
-  Guide { entries, longest: @longest }
+  Guide { ..self, entries }
 }
 
 fn is_before_marker(file: [Line], last: Size) -> Bool {
@@ -134,6 +139,7 @@ fn Guide.likeness_above_marker(self, file: [Line], at: Size) -> Int {
 
 // Says whether the prose at `at` is a heading that has lost its number.
 fn Guide.starts_heading(self, file: [Line], at: Size) -> Bool {
+  if @hints.has(file[at].text) { return false }
   if @exact_fit(@readings(file, at, without_bullet(file[at].text))) is some(fit) {
     // A short question such as "Other" could well be an answer too.
     is_title = not @entry(fit).is_question
@@ -147,11 +153,22 @@ fn Guide.starts_heading(self, file: [Line], at: Size) -> Bool {
   likeness > 0 and (starts_paragraph or likeness >= @likeness_above_marker(file, at + 1))
 }
 
+// Returns how many of the file's first lines repeat the original's introduction.
+fn Guide.introduction_end(self, file: [Line]) -> Int {
+  var rest = @introduction[..]
+  for at, line in file {
+    if line.role is :heading(_) | :marker(_) { return at }
+    rest = (rest.strip_prefix(line.text) else return at).trim_start()
+  }
+
+  file.size
+}
+
 // Finds headings that have no number, as when a word processor's numbering is lost in pasting. A
 // wording that's been changed is never split, since that could hide the change.
 fn Guide.find_unnumbered(self, edit file: List<Line>) {
   missing = @missing_from(file)
-  var at = 0, may_start = true, is_in_answer = false, listed: Number? = none
+  var at = @introduction_end(file), may_start = true, is_in_answer = false, listed: Number? = none
   while at < file.size {
     if file[at].role is :prose and may_start and missing.starts_heading(file, at) {
       file[at].role = :heading(lines.Heading { wording: without_bullet(file[at].text) })

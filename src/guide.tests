@@ -95,3 +95,25 @@ test "an answer may repeat its question" {
   expect sketch("2.1 Are new employees screened?\nAnswer:\nAre new employees screened?\nYes")
     == ["0|2.1|Are new employees screened? <Are new employees screened?/Yes>"]
 }
+
+test "a line from the original's own answer block isn't taken for a heading" {
+  file = "1. Security\nAnswer: Tick one\n1. Security"
+  expect Guide.new(read_original(file)).read_copy(file) == read_original(file)
+}
+
+test "a title may have the same words as a heading" {
+  file = "Why?\nAnswer:\nWhy?\nAnswer:"
+  expect Guide.new(read_original(file)).read_copy(file) == read_original(file)
+}
+
+test "a section whose number would continue an answer's list is still found" {
+  file =
+    "1. Security\n(a) List your data centres.\nAnswer:\n1. Rome\n  2. Staff\n(a) Who?\nAnswer: Us"
+  expect sketch(file)[1..]
+    == ["1|(a)|List your data centres. <1. Rome>", "0|2.|Staff", "3|(a)|Who? <Us>"]
+}
+
+test "a wording that's both a question and a title gets no answer of its own" {
+  file = "1. Security\nAnswer:\n2. Security\n(a) Locks"
+  expect Guide.new(read_original(file)).read_copy(file) == read_original(file)
+}

@@ -105,7 +105,9 @@ fn is_wrapped(heading: Heading, before: Str, latest: Number) -> Bool {
     return false
   }
 
-  if number.is_inside(latest) or number.is_first() and not number.is_bare() { return false }
+  is_list_item =
+    number.written != number.parts.join(".") and (number.is_first() or number.follows(latest))
+  if is_list_item or number.is_inside(latest) { return false }
   if number.is_bare() or heading.starts_in_lower_case() or heading.wording.is_empty() {
     return true
   }

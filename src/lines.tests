@@ -45,3 +45,7 @@ test "copes with a byte-order mark, any line ending, tabs and no-break spaces" {
   expect found.map(line => "{line.number} {line.indent} {line.text}")
     == ["1 0 1. A", "2 8 2. B", "3 1 c"]
 }
+
+test "the next item of a list in lower case is not a wrapped line" {
+  expect read("1. paris\n2. rome")[1].role is :heading(_)
+}

@@ -96,14 +96,23 @@ fn places(items: Outline, anchors: [Size?]) -> List<Place> {
   found
 }
 
-fn position_points(a: Place, b: Place, is_same_number: Bool) -> Int {
+// Says for each item of the copy whether the vendor has repeated it. One of the repeats may fill
+// the gap that another question left, so counting places mustn't choose between them.
+fn surplus(original: Outline, returned: Outline) -> List<Bool> {
+  var asked = Map<Text, Int>(), given = Map<Text, Int>()
+  for item in original[1..] { asked.increment(item.wording) }
+  for item in returned[1..] { given.increment(item.wording) }
+  returned.map(item => (given.get(item.wording) else 0) > max(asked.get(item.wording) else 0, 1))
+}
+
+fn position_points(a: Place, b: Place, is_same_number: Bool, is_surplus: Bool) -> Int {
   is_same_gap = a.before == b.before and a.after == b.after
   is_same_distance =
     a.steps_from_before == b.steps_from_before and a.steps_to_after == b.steps_to_after
   points_if(a.section == b.section, :same_section)
     + points_if(a.before == b.before, :same_before)
     + points_if(a.after == b.after, :same_after)
-    + points_if(is_same_gap and is_same_distance, :same_slot)
+    + points_if(is_same_gap and is_same_distance and not is_surplus, :same_slot)
     + points_if(a.section == b.section and is_same_number, :same_number)
     + points_if(a.after == b.after and a.holds_after and b.holds_after, :same_content)
 }
@@ -119,6 +128,7 @@ pub fn scores(original: Outline, returned: Outline) -> List<List<Score>> {
   anchor_rows = List.filled_by(original.size, row => anchors.column_of[row].map(_ => Size(row)))
   original_places = places(original, anchor_rows)
   returned_places = places(returned, anchors.row_of)
+  is_surplus = surplus(original, returned)
   for row in 1..original.size {
     place = original_places[row]
 
@@ -129,7 +139,8 @@ pub fn scores(original: Outline, returned: Outline) -> List<List<Score>> {
     for column in 1..returned.size {
       is_same_number = is_number_telling and has_same_number(original[row], returned[column])
       edit score = grid[row][column]
-      score = possible(score + position_points(place, returned_places[column], is_same_number))
+      points = position_points(place, returned_places[column], is_same_number, is_surplus[column])
+      score = possible(score + points)
     }
   }
 

@@ -64,6 +64,7 @@ test "a question that comes back twice isn't paired" {
   expect matched("1. Who?|2. Insured?|3. Why?", "1. Who?|2. Insured?|3. Insured?|4. Why?")
     == "1. - 4."
   expect matched("1. Insured?", "1. Insured?|1. Insured?") == "-"
+  expect matched("1. Insured?|2. Why?", "1. Insured?|1. Insured?") == "- -"
 }
 
 test "two questions that were merged into one aren't paired" {

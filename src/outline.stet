@@ -81,6 +81,7 @@ fn ends_answer(
   number = heading.number else return has_own_answer or is_exact
   is_asking = heading.wording.ends_with("?")
   continues_outline = around.any(outer => number.follows(outer))
+    or around.last() is some(question) and number.is_inside(question)
   continues_list = open.listed.any(listed => number.follows(listed))
   if has_own_answer {
     return not continues_list or continues_outline or is_asking or is_known
@@ -94,7 +95,12 @@ fn ends_answer(
   }
 
   is_indented = file[at].indent > open.indent
-  if continues_list or number.is_first() { return is_exact and (is_asking or not is_indented) }
+  if continues_list or number.is_first() {
+    leads_on = next is some(:heading(Heading { number: some(inner), .. }))
+      and (inner.is_first() or inner.follows(number))
+    return is_exact and (is_asking or not is_indented or continues_outline and leads_on)
+  }
+
   if is_exact { return true }
 
   // What's left may be a sentence of the answer that was wrapped just before a number.

@@ -1,0 +1,155 @@
+// Generated copies, checked against what was done to them by reading the printed report.
+import ./guide
+
+fn printed(original_text: Str, copy_text: Str) -> Text {
+  original = guide.read_original(original_text)
+  returned = guide.Guide.new(original).read_copy(copy_text)
+  text(
+    original,
+    [Vendor { name: "copy", reconciled: reconcile.reconcile(original, returned) }],
+    400,
+  )
+}
+
+// Each section has two questions.
+const sections: List<Text> = ["Security", "Continuity", "Staff"]
+
+const questions: List<Text> = [
+  "Do you encrypt all customer data at rest?",
+  "Do you encrypt all customer data in transit?",
+  "Describe how you test the recovery plan every year.",
+  "Will you report each outage within 24 hours?",
+  "Are all new employees screened before they start?",
+  "List the subcontractors who handle customer data.",
+]
+
+type Edit = keep | soften | remove | repeat
+type Numbers = dotted | shifted | straight | lettered | lost
+type Shape = one_line | below | paragraphs | list
+
+data Treatment { edit_made: Edit, shape: Shape, indent: u8, is_wrapped: Bool }
+
+fn original_text() -> Text {
+  var file = ""
+  for at, question in questions {
+    if at % 2 == 0 { file.add("{at / 2 + 1}. {sections[at / 2]}\n") }
+    file.add("  {at / 2 + 1}.{at % 2 + 1} {question}\n    Answer:\n")
+  }
+
+  file
+}
+
+// `place` is 0 for a section's title, and `count` is the number of headings so far.
+fn label(numbers: Numbers, section: Int, place: Int, count: Int) -> Text {
+  first = if numbers == :shifted { section + 2 } else { section + 1 }
+  match numbers {
+    :lost => ""
+    :straight => "{count + 1}. "
+    _ if place == 0 => "{first}. "
+    :lettered => "({["a", "b", "c", "d"][place - 1]}) "
+    :dotted | :shifted => "{first}.{place} "
+  }
+}
+
+fn answer_text(shape: Shape, token: Str) -> Text {
+  match shape {
+    :one_line => "Answer: {token}x {token}y"
+    :below => "Answer:\n{token}x\n{token}y"
+    :paragraphs => "Response: {token}x\n\n{token}y\n"
+    :list => "Answer:\n1. {token}x\n2. {token}y"
+  }
+}
+
+fn copy_text(numbers: Numbers, treatments: [Treatment]) -> Text {
+  var file = "", count = 0, place = 0
+  for at, treatment in treatments {
+    indent = " ".repeat(treatment.indent % 9)
+    if at % 2 == 0 {
+      file.add("{indent}{label(numbers, at / 2, 0, count)}{sections[at / 2]}\n")
+      count += 1
+      place = 0
+    }
+
+    var words = copy questions[at]
+    if treatment.edit_made == :soften { words = words.replace_first(" ", " normally ") }
+    if treatment.is_wrapped { words = words.replace_first(" ", "\n{indent}") }
+    copies = match treatment.edit_made {
+      :remove => 0
+      :repeat => 2
+      :keep | :soften => 1
+    }
+
+    if copies > 0 { place += 1 }
+    for which in 0..copies {
+      file.add("{indent}{label(numbers, at / 2, place, count)}{words}\n")
+      file.add("{answer_text(treatment.shape, "reply{at}{which}")}\n")
+    }
+
+    if copies > 0 { count += 1 }
+  }
+
+  file
+}
+
+test "each edit is reported, and each answer is printed once in the right place" (
+  numbers: Numbers,
+  treatments: [Treatment; 6],
+) {
+  report = printed(original_text(), copy_text(numbers, treatments))
+  rows = report.split_text("─\n")
+  for at, treatment in treatments {
+    row = rows.first_where(each_row => each_row.contains(".{at % 2 + 1} {questions[at]}"))
+      else panic("no row")
+    is_found = treatment.edit_made is :keep | :soften
+    expect row.contains("reply{at}0x") == is_found and row.contains("reply{at}0y") == is_found
+    expect row.contains(`{+normally+}`) == (treatment.edit_made == :soften)
+    expect row.contains("REWORDED") == (treatment.edit_made == :soften)
+    expect not row.contains("MOVED ") and not row.contains("MOVED:")
+    if treatment.edit_made == :repeat { expect row.contains("TO PLACE") }
+
+    // The twin of a removed question may be a choice for it, if that one has to be placed.
+    if treatment.edit_made == :remove {
+      expect row.contains("REMOVED") or treatments[at ^ 1].edit_made == :repeat
+    }
+
+    for part in ["x", "y"] {
+      expect report.count("reply{at}0{part}") == if treatment.edit_made == :remove { 0 } else { 1 }
+      expect report.count("reply{at}1{part}") == if treatment.edit_made == :repeat { 1 } else { 0 }
+    }
+  }
+}
+
+// Lines that are hard to tell apart. A `#` is replaced by a word that no other line has.
+table Scrap  | text: Str {
+  blank      | ""
+  title      | "1. Security"
+  second     | "2. Other #"
+  question   | "1.1 Do you encrypt all customer data at rest?"
+  reworded   | "  1.2 Do you encrypt # customer data?"
+  unnumbered | "Do you encrypt all customer data in transit?"
+  letter     | "    (a) #"
+  tagged     | "[T-1] #?"
+  prose      | "#"
+  asking     | "Why #?"
+  empty      | "  Answer:"
+  answer     | "Answer: #"
+}
+
+fn scrap_text(scraps: [Scrap]) -> Text {
+  List.filled_by(scraps.size, at => scraps[at].text.replace("#", "w{at}z")).join("\n")
+}
+
+test "however garbled a copy is, none of its text is lost and no answer is doubled" (
+  scraps: List<Scrap>,
+) {
+  report = printed(original_text(), scrap_text(scraps))
+  for at, scrap in scraps {
+    if scrap.text.has('#') { expect report.contains("w{at}z") }
+    if scrap == :answer { expect report.count("w{at}z") == 1 }
+  }
+}
+
+test "a file that comes back untouched has no changes" (scraps: List<Scrap>) {
+  file = scrap_text(scraps)
+  expect printed(file, file).contains("0 reworded, 0 moved, 0 removed, 0 to place, 0 left over")
+}
