@@ -139,12 +139,14 @@ fn Guide.likeness_above_marker(self, file: [Line], at: Size) -> Int {
 
 // Says whether the prose at `at` is a heading that has lost its number.
 fn Guide.starts_heading(self, file: [Line], at: Size) -> Bool {
-  if @hints.has(file[at].text) { return false }
+  is_hint = @hints.has(file[at].text)
   if @exact_fit(@readings(file, at, without_bullet(file[at].text))) is some(fit) {
     // A short question such as "Other" could well be an answer too.
-    is_title = not @entry(fit).is_question
-    if is_title or fit.original.has('?') or is_before_marker(file, fit.last) { return true }
+    stands_alone = not @entry(fit).is_question or fit.original.has('?')
+    if stands_alone and not is_hint or is_before_marker(file, fit.last) { return true }
   }
+
+  if is_hint { return false }
 
   // If in doubt, start early. Words that are taken for part of the question get marked as a
   // change, while a condition that's left in the answer above would go unnoticed.

@@ -117,3 +117,8 @@ test "a wording that's both a question and a title gets no answer of its own" {
   file = "1. Security\nAnswer:\n2. Security\n(a) Locks"
   expect Guide.new(read_original(file)).read_copy(file) == read_original(file)
 }
+
+test "a question may start with a line that an answer block has too" {
+  file = "Answer:\nIf so\n\nIf so\nwhich locks are used?\nAnswer:"
+  expect Guide.new(read_original(file)).read_copy(file) == read_original(file)
+}
