@@ -1,4 +1,5 @@
 // Uses the original to read a copy whose layout has been damaged.
+import fnv
 import ./lines { Known, Line }
 import ./numbering { Number }
 import ./outline { Outline }
@@ -15,6 +16,7 @@ data Entry {
 
 pub type Guide {
   entries: Map<Text, Entry>,  // by wording
+  beginnings: Set<u64>,       // the hash of each wording's first word, its first two, and so on
   introduction: Text,
   hints: Set<Text>,  // the lines in the original's own answer blocks, which aren't headings
   longest: Int,      // the size of the longest wording
@@ -23,9 +25,15 @@ pub type Guide {
 // Says that the lines from a heading's own to `last` are a version of one of the guide's wordings.
 data Fit { last: Size, original: Text, likeness: Int, is_exact: Bool }
 
+const no_words: u64 = fnv.hash_64("")
+
+fn with_words(hash: u64, text: Str) -> u64 {
+  if text.is_empty() { hash } else { fnv.hash_64(" ", fnv.hash_64(text, hash)) }
+}
+
 pub fn Guide.new(original: Outline) -> Guide {
   is_question = outline.which_are_questions(original)
-  var entries = Map<Text, Entry>(), longest = 0
+  var entries = Map<Text, Entry>(), beginnings = Set<u64>(), longest = 0
   for at, item in original {
     if at == 0 or item.wording.is_empty() { continue }
     edit entry = entries.get_or_insert(item.wording, Entry {
@@ -37,24 +45,35 @@ pub fn Guide.new(original: Outline) -> Guide {
     if entry.depth != item.depth { entry.depth = none }
     if not is_question[at] { entry.is_question = false }
     longest = max(longest, item.wording.size)
+
+    var hash = no_words
+    for word in item.wording.words() {
+      hash = with_words(hash, word)
+      beginnings.add(hash)
+    }
   }
 
   hints = Set.of(original.flat_map(item => item.answer_lines()))
-  Guide { entries, introduction: original[0].wording, hints, longest }
+  Guide { entries, beginnings, introduction: original[0].wording, hints, longest }
 }
 
-// Lists the wordings that a heading at `at` could have: `first` alone, then with the next line of
-// prose, and so on. Each comes with the index of its last line.
-fn Guide.readings(self, file: [Line], at: Size, first: Str) -> List<(Size, Text)> {
-  var found: List<(Size, Text)> = [(at, first)], text = copy first
+// Lists the lines at which a wording that starts at `at` could end.
+fn Guide.possible_ends(self, file: [Line], at: Size) -> List<Size> {
+  var ends: List<Size> = [at], size = 0
   for next in at + 1..file.size {
     if file[next].role is :blank { continue }
-    if file[next].role is not :prose or text.size > 2 * @longest { break }
-    text = "{text} {file[next].text}".trim_start()
-    found.push((next, text))
+    if file[next].role is not :prose or size > 2 * @longest { break }
+    size += file[next].text.size
+    ends.push(next)
   }
 
-  found
+  ends
+}
+
+// Returns the wording that's made of `first` and the lines after `at`, as far as `last`.
+fn joined(file: [Line], at: Size, first: Str, last: Size) -> Text {
+  pieces = [copy first] + file[at + 1..last + 1].map(line => line.text)
+  pieces.filter(piece => not piece.is_empty()).join(" ")
 }
 
 fn Guide.closest(self, last: Size, text: Str) -> Fit? {
@@ -74,15 +93,26 @@ fn Guide.entry(self, fit: Fit) -> read Entry {
   @entries.get(fit.original) else panic("a fit names one of the guide's wordings")
 }
 
-// Finds the longest reading that is word for word in the original.
-fn Guide.exact_fit(self, readings: [(Size, Text)]) -> Fit? {
-  (last, original) = try readings.last_where(reading => @entries.has(reading.1))
-  Fit { last, original, likeness: 100, is_exact: true }
+// Finds the longest wording of the original that starts with `first` and goes on below `at`. This
+// is asked of nearly every line, so it stops as soon as no wording begins that way.
+fn Guide.exact_fit(self, file: [Line], at: Size, first: Str) -> Fit? {
+  var ends: List<Size> = [at], hash = with_words(no_words, first)
+  if not first.is_empty() and not @beginnings.has(hash) { return none }
+  for next in at + 1..file.size {
+    if file[next].role is :blank { continue }
+    hash = with_words(hash, file[next].text)
+    if file[next].role is not :prose or not @beginnings.has(hash) { break }
+    ends.push(next)
+  }
+
+  last = try ends.last_where(end => @entries.has(joined(file, at, first, end)))
+  Fit { last, original: joined(file, at, first, last), likeness: 100, is_exact: true }
 }
 
-fn Guide.best_fit(self, readings: [(Size, Text)]) -> Fit? {
-  if @exact_fit(readings) is some(fit) { return fit }
-  fits = readings.filter_map(((last, text)) => @closest(last, text))
+// Finds the best fit for a wording that has to stop at one of `ends`.
+fn Guide.best_fit(self, file: [Line], at: Size, first: Str, ends: [Size]) -> Fit? {
+  if @exact_fit(file, at, first) is some(fit) and ends.has(fit.last) { return fit }
+  fits = ends.filter_map(last => @closest(last, joined(file, at, first, last)))
   fits.max_by(fit => (fit.likeness, fit.last))
 }
 
@@ -92,10 +122,15 @@ fn Guide.annotate(self, edit file: List<Line>) {
   for at in 0..file.size {
     :heading(heading) = file[at].role else continue
     if @hints.has(file[at].text) { continue }
-    readings = @readings(file, at, heading.wording)
+    ends = @possible_ends(file, at)
     has_marker = lines.next_landmark(file[at + 1..]) is some(:marker(_))
-    fit = @best_fit(if has_marker { readings.last_items(1) } else { readings[..] })
-    var last_line = readings.first_where(reading => reading.1.ends_with("?"))?.0
+    fit = @best_fit(
+      file,
+      at,
+      heading.wording,
+      if has_marker { ends.last_items(1) } else { ends[..] },
+    )
+    var last_line = ends.first_where(end => file[end].text.ends_with("?"))
     if fit is some(found) {
       entry = @entry(found)
       file[at].known = Known { is_exact: found.is_exact, depth: entry.depth }
@@ -111,7 +146,7 @@ fn Guide.missing_from(self, file: [Line]) -> Guide {
   var present = Set<Text>()
   for at, line in file {
     :heading(heading) = line.role else continue
-    if @exact_fit(@readings(file, at, heading.wording)) is some(fit) { present.add(fit.original) }
+    if @exact_fit(file, at, heading.wording) is some(fit) { present.add(fit.original) }
   }
 
   var entries = copy @entries
@@ -130,17 +165,17 @@ fn without_bullet(text: Str) -> Str {
 // Says how like one of the guide's wordings the rest of a paragraph is, if a marker comes next.
 fn Guide.likeness_above_marker(self, file: [Line], at: Size) -> Int {
   if file[at].role is not :prose { return 0 }
-  readings = @readings(file, at, file[at].text)
-  (last, text) = readings[readings.size - 1]
-  is_one_paragraph = readings.size == last - at + 1
+  ends = @possible_ends(file, at)
+  last = ends[ends.size - 1]
+  is_one_paragraph = ends.size == last - at + 1
   if not is_one_paragraph or not is_before_marker(file, last) { return 0 }
-  @closest(last, text)?.likeness else 0
+  @closest(last, joined(file, at, file[at].text, last))?.likeness else 0
 }
 
 // Says whether the prose at `at` is a heading that has lost its number.
 fn Guide.starts_heading(self, file: [Line], at: Size) -> Bool {
   is_hint = @hints.has(file[at].text)
-  if @exact_fit(@readings(file, at, without_bullet(file[at].text))) is some(fit) {
+  if @exact_fit(file, at, without_bullet(file[at].text)) is some(fit) {
     // A short question such as "Other" could well be an answer too.
     stands_alone = not @entry(fit).is_question or fit.original.has('?')
     if stands_alone and not is_hint or is_before_marker(file, fit.last) { return true }
@@ -181,7 +216,7 @@ fn Guide.find_unnumbered(self, edit file: List<Line>) {
       is_in_answer = true
       listed = none
     } else if file[at].role is :heading(heading) {
-      exact = @exact_fit(@readings(file, at, heading.wording))
+      exact = @exact_fit(file, at, heading.wording)
       is_in_answer = is_in_answer and exact is none and is_next_in_list(heading.number, listed)
       listed = heading.number
       may_start = is_in_answer or exact is not none

@@ -1,0 +1,42 @@
+#!/bin/sh
+# Runs the built program, $PROGRAM, on a very large questionnaire and on very long text.
+set -eu
+
+expect_summary() {
+  head -n 1 out | grep -qF -- "$1" || { echo "expected '$1', but got: $(head -n 1 out)"; exit 1; }
+}
+
+# 2,000 questions that differ in few words. The copy drops the first of each section, so the rest
+# are renumbered, and softens the last.
+awk 'BEGIN {
+  for (s = 1; s <= 100; s++) {
+    print s ". Area " s > "original"
+    print "    " s ". Area " s > "copy"
+    for (q = 1; q <= 20; q++) {
+      n = 20 * s + q
+      text = "review control " n " of standard " (n + 5000) " every year?"
+      print "  " s "." q " Do you " text "\n  Answer:" > "original"
+      if (q == 1) continue
+      print s "." (q - 1) " Do you " (q == 20 ? "usually " : "") text > "copy"
+      print "Answer:\n1. reply" n "\n2. More" > "copy"
+    }
+  }
+}'
+"$PROGRAM" original copy > out
+expect_summary '1900 of 2000 answered, 100 reworded, 0 moved, 100 removed, 0 to place, 0 left over'
+test "$(grep -o 'reply[0-9]*' out | sort | uniq -u | wc -l)" -eq 1900
+
+# A section with pages of terms, and an answer of 50,000 lines.
+awk 'BEGIN {
+  print "1. Insured?\nAnswer:\n2. Terms" > "original"
+  print "1. Insured?\nAnswer:" > "copy"
+  for (n = 0; n < 50000; n++) print "reply" n " of many" > "copy"
+  print "\n2. Terms" > "copy"
+  for (n = 0; n < 300; n++) {
+    print "The supplier must keep clause " n " at all times." > "original"
+    print "The supplier " (n == 150 ? "may" : "must") " keep clause " n " at all times." > "copy"
+  }
+}'
+"$PROGRAM" original copy > out
+expect_summary '1 of 1 answered, 1 reworded, 0 moved, 0 removed, 0 to place, 0 left over'
+test "$(grep -o 'reply[0-9]*' out | sort | uniq -u | wc -l)" -eq 50000
