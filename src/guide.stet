@@ -175,10 +175,15 @@ fn Guide.likeness_above_marker(self, file: [Line], at: Size) -> Int {
 // Says whether the prose at `at` is a heading that has lost its number.
 fn Guide.starts_heading(self, file: [Line], at: Size) -> Bool {
   is_hint = @hints.has(file[at].text)
+  starts_paragraph = at == 0 or file[at - 1].role is :blank
   if @exact_fit(file, at, without_bullet(file[at].text)) is some(fit) {
     // A short question such as "Other" could well be an answer too.
     stands_alone = not @entry(fit).is_question or fit.original.has('?')
-    if stands_alone and not is_hint or is_before_marker(file, fit.last) { return true }
+    if stands_alone and not is_hint { return true }
+
+    // A hint only starts a question where it would have in the original.
+    may_start = not is_hint or starts_paragraph or fit.last == at
+    if may_start and is_before_marker(file, fit.last) { return true }
   }
 
   if is_hint { return false }
@@ -186,7 +191,6 @@ fn Guide.starts_heading(self, file: [Line], at: Size) -> Bool {
   // If in doubt, start early. Words that are taken for part of the question get marked as a
   // change, while a condition that's left in the answer above would go unnoticed.
   likeness = @likeness_above_marker(file, at)
-  starts_paragraph = at == 0 or file[at - 1].role is :blank
   likeness > 0 and (starts_paragraph or likeness >= @likeness_above_marker(file, at + 1))
 }
 

@@ -119,6 +119,9 @@ test "a wording that's both a question and a title gets no answer of its own" {
 }
 
 test "a question may start with a line that an answer block has too" {
-  file = "Answer:\nIf so\n\nIf so\nwhich locks are used?\nAnswer:"
+  file = each(
+    "Answer:\nIf so\n\nIf so\nwhich locks are used?\nAnswer:",
+    "Answer:\n\nWhy?\nWhy?\nAnswer:\nWhy?\nWhy?\nAnswer:",
+  )
   expect Guide.new(read_original(file)).read_copy(file) == read_original(file)
 }
