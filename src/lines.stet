@@ -79,7 +79,7 @@ fn role_of(text: Str) -> Role {
 fn split_before_marker(text: Str) -> List<Str> {
   if after_marker(text) is none
       and text.find_bytes(" Answer:") is some(at)
-      and ends_sentence(text[..at]) {
+      and (ends_sentence(text[..at]) or read_heading(text[..at]) is not none) {
     return [text[..at], text[at + 1..]]
   }
 

@@ -56,6 +56,7 @@ fn Item.add(edit self, text: Str) {
 
 // What's known of the answer that is being read.
 data OpenAnswer {
+  marker: Text?,  // the word that opened it, in lower case
   indent: Int,
   listed: List<Number> = [],  // the latest number of each kind in the answer's own lists
 }
@@ -127,6 +128,10 @@ fn Reader.start_item(edit self, line: Line, heading: Heading) {
   @answer = none
 }
 
+fn marker_word(line: Line) -> Text? {
+  if line.role is :marker(_) { line.text.cut(':').0.trim_end().lower_ascii() } else { none }
+}
+
 fn Reader.start_answer(edit self, line: Line) {
   // A second block may belong to a question that was deleted, so it's never joined to the first.
   if @answer is not none {
@@ -136,7 +141,7 @@ fn Reader.start_answer(edit self, line: Line) {
 
   @items[@items.size - 1].answer = []
   @nest.note_answer()
-  @answer = OpenAnswer { indent: line.indent }
+  @answer = OpenAnswer { marker: marker_word(line), indent: line.indent }
 }
 
 // An answer can have a line such as "99.9 percent", so only lines with answers of their own count.
@@ -156,6 +161,9 @@ pub fn read(file: [Line]) -> Outline {
   for at, line in file {
     match line.role {
       :blank | :prose => reader.add_text(line.text)
+      // An answer about incidents may well have a line that starts with "Response:".
+      :marker(_) if reader.answer?.marker is some(word) and marker_word(line) != word =>
+        reader.add_text(line.text)
       :marker(text) => {
         reader.start_answer(line)
         reader.add_text(text)

@@ -51,3 +51,8 @@ test "a second answer block isn't given to the question above it" {
 }
 
 test "an empty file has only a root" { expect sketch("") == ["0||"] }
+
+test "a marker of another kind is part of the answer" {
+  expect sketch("1. Incidents?\nAnswer:\nDetection: alarms\nResponse: on call")[1..]
+    == ["0|1.|Incidents? <Detection: alarms/Response: on call>"]
+}
