@@ -10,6 +10,7 @@ pub data Item {
   tag: Text? = none,
   wording: Text = "",          // on one line, with single spaces
   answer: List<Text>? = none,  // its lines, or none if the item has no answer block
+  is_unmarked: Bool = false,   // whether the answer was found without a marker
   depth: Int = 0,
   parent: Size = 0,
 }
@@ -140,6 +141,7 @@ fn Reader.start_answer(edit self, line: Line) {
   }
 
   @items[@items.size - 1].answer = []
+  @items[@items.size - 1].is_unmarked = line.role is not :marker(_)
   @nest.note_answer()
   @answer = OpenAnswer { marker: marker_word(line), indent: line.indent }
 }

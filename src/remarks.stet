@@ -59,6 +59,11 @@ fn reworded_headings(original: Outline, vendor: Reconciled, row: Size) -> Cell {
   cell
 }
 
+// A block that still holds only the original's hint hasn't been answered.
+pub fn is_answered(asked: Item, reply: Reply) -> Bool {
+  not reply.answer.is_empty() and reply.answer != asked.answer_lines()
+}
+
 fn reply_cell(
   original: Outline,
   vendor: Reconciled,
@@ -71,16 +76,27 @@ fn reply_cell(
   match reply.move {
     some(:to_other_section) =>
       cell.push(remark("MOVED: now {whereabouts(returned, vendor.returned)}"))
-    some(:within_section) => cell.push(remark("MOVED within its section"))
+    some(:within_section) => cell.push(remark("MOVED: out of order"))
     none => {}
   }
 
   if reply.rewording is some(change) { cell.push(remark("REWORDED: {change}")) }
-  if not reply.answer.is_empty() {
+  if is_answered(original[row], reply) {
     cell.append(reworded_headings(original, vendor, row))
-    cell.append(quoted(reply.answer))
+
+    // Without its marker, the answer's first lines could be an addition to the question.
+    if returned.is_unmarked and original[row].answer is not none {
+      cell.push(remark("not marked as an answer"))
+    }
   } else if is_question {
     cell.push(remark("no answer"))
+  }
+
+  cell.append(quoted(reply.answer))
+  if vendor.returned.get(reply.source + 1) is some(next)
+      and next.is_stray_answer()
+      and vendor.leftovers.any(leftover => leftover.source == reply.source + 1) {
+    cell.push(remark("another answer follows: see the leftovers for {name(next)}"))
   }
 
   cell

@@ -66,3 +66,10 @@ test "an answer with no question, and an added question, are explained" {
 
     """
 }
+
+test "warns of an answer that may have been cut in the wrong place" {
+  expect said("2. Staff\n2.1 Screened?\nIf practical\nYes", 4).0
+    == "! not marked as an answer\n> If practical\n> Yes\n"
+  expect said("2. Staff\n2.1 Screened?\nAnswer:\nAnswer: Yes", 4).0
+    == "! no answer\n! another answer follows: see the leftovers for line 4\n"
+}

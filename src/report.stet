@@ -6,11 +6,11 @@ import ./remarks
 
 pub data Vendor { name: Text, reconciled: Reconciled }
 
-fn summary(vendor: Vendor, is_question: [Bool]) -> Paragraph {
+fn summary(original: Outline, vendor: Vendor, is_question: [Bool]) -> Paragraph {
   Reconciled { outcomes, leftovers, .. } = vendor.reconciled
   var answered = 0
   for row, outcome in outcomes {
-    if is_question[row] and outcome is :found(reply) and not reply.answer.is_empty() {
+    if is_question[row] and outcome is :found(reply) and remarks.is_answered(original[row], reply) {
       answered += 1
     }
   }
@@ -64,7 +64,8 @@ fn leftovers_text(original: Outline, vendor: Vendor, page_width: Int) -> Text {
 
 pub fn text(original: Outline, vendors: [Vendor], page_width: Int) -> Text {
   is_question = outline.which_are_questions(original)
-  summaries = layout.paragraphs(vendors.map(vendor => summary(vendor, is_question)), page_width)
+  summaries =
+    layout.paragraphs(vendors.map(vendor => summary(original, vendor, is_question)), page_width)
   leftovers = vendors.map(vendor => leftovers_text(original, vendor, page_width)).join("")
   "{summaries}\n{table_text(original, vendors, is_question, page_width)}{leftovers}"
 }

@@ -104,7 +104,7 @@ test "each edit is reported, and each answer is printed once in the right place"
     expect row.contains("reply{at}0x") == is_found and row.contains("reply{at}0y") == is_found
     expect row.contains(`{+normally+}`) == (treatment.edit_made == :soften)
     expect row.contains("REWORDED") == (treatment.edit_made == :soften)
-    expect not row.contains("MOVED ") and not row.contains("MOVED:")
+    expect not row.contains("! MOVED")
     if treatment.edit_made == :repeat { expect row.contains("TO PLACE") }
 
     // The twin of a removed question may be a choice for it, if that one has to be placed.
@@ -152,4 +152,10 @@ test "however garbled a copy is, none of its text is lost and no answer is doubl
 test "a file that comes back untouched has no changes" (scraps: List<Scrap>) {
   file = scrap_text(scraps)
   expect printed(file, file).contains("0 reworded, 0 moved, 0 removed, 0 to place, 0 left over")
+}
+
+test "a hint that was left as it stood isn't an answer" {
+  file = "1. Insured?\nAnswer: (yes or no)"
+  report = printed(file, file)
+  expect report.starts_with("copy: 0 of 1 answered") and report.contains("! no answer")
 }
