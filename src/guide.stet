@@ -172,25 +172,20 @@ fn Guide.likeness_above_marker(self, file: [Line], at: Size) -> Int {
   @closest(last, joined(file, at, file[at].text, last))?.likeness else 0
 }
 
-// Says whether the prose at `at` is a heading that has lost its number.
-fn Guide.starts_heading(self, file: [Line], at: Size) -> Bool {
-  is_hint = @hints.has(file[at].text)
-  starts_paragraph = at == 0 or file[at - 1].role is :blank
+// Says whether the prose at `at` is a heading that has lost its number. `is_asking` is whether the
+// original would have read it as one.
+fn Guide.starts_heading(self, file: [Line], at: Size, is_asking: Bool) -> Bool {
+  if @hints.has(file[at].text) and not is_asking { return false }
   if @exact_fit(file, at, without_bullet(file[at].text)) is some(fit) {
     // A short question such as "Other" could well be an answer too.
-    stands_alone = not @entry(fit).is_question or fit.original.has('?')
-    if stands_alone and not is_hint { return true }
-
-    // A hint only starts a question where it would have in the original.
-    may_start = not is_hint or starts_paragraph or fit.last == at
-    if may_start and is_before_marker(file, fit.last) { return true }
+    is_title = not @entry(fit).is_question
+    if is_title or fit.original.has('?') or is_before_marker(file, fit.last) { return true }
   }
-
-  if is_hint { return false }
 
   // If in doubt, start early. Words that are taken for part of the question get marked as a
   // change, while a condition that's left in the answer above would go unnoticed.
   likeness = @likeness_above_marker(file, at)
+  starts_paragraph = at == 0 or file[at - 1].role is :blank
   likeness > 0 and (starts_paragraph or likeness >= @likeness_above_marker(file, at + 1))
 }
 
@@ -209,9 +204,10 @@ fn Guide.introduction_end(self, file: [Line]) -> Int {
 // wording that's been changed is never split, since that could hide the change.
 fn Guide.find_unnumbered(self, edit file: List<Line>) {
   missing = @missing_from(file)
+  asking = Set.of(lines.asking_paragraphs(file))
   var at = @introduction_end(file), may_start = true, is_in_answer = false, listed: Number? = none
   while at < file.size {
-    if file[at].role is :prose and may_start and missing.starts_heading(file, at) {
+    if file[at].role is :prose and may_start and missing.starts_heading(file, at, asking.has(at)) {
       file[at].role = :heading(lines.Heading { wording: without_bullet(file[at].text) })
     }
 
@@ -236,16 +232,22 @@ fn is_next_in_list(number: Number?, listed: Number?) -> Bool {
   next.is_first() or listed is some(earlier) and next.follows(earlier)
 }
 
+fn accept_asking_paragraphs(edit file: List<Line>) {
+  for at in lines.asking_paragraphs(file) {
+    file[at].role = :heading(lines.Heading { wording: file[at].text })
+  }
+}
+
 pub fn read_original(text: Str) -> Outline {
   var file = lines.read(text)
-  lines.find_asking_paragraphs(edit file)
+  accept_asking_paragraphs(edit file)
   outline.read(file)
 }
 
 pub fn Guide.read_copy(self, text: Str) -> Outline {
   var file = lines.read(text)
   @find_unnumbered(edit file)
-  lines.find_asking_paragraphs(edit file)
+  accept_asking_paragraphs(edit file)
   @annotate(edit file)
   outline.read(file)
 }

@@ -122,6 +122,8 @@ test "a question may start with a line that an answer block has too" {
   file = each(
     "Answer:\nIf so\n\nIf so\nwhich locks are used?\nAnswer:",
     "Answer:\n\nWhy?\nWhy?\nAnswer:\nWhy?\nWhy?\nAnswer:",
+    "Answer:\nWhy?\nAnswer:\n1. Locks\n2. Keys\nWhy?\nAnswer:",
+    "Answer:\n\nWhy?\n\nWhy?\nAnswer:\n\nWhy?\nWhy?\nAnswer:",
   )
   expect Guide.new(read_original(file)).read_copy(file) == read_original(file)
 }

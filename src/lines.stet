@@ -142,9 +142,10 @@ fn accept_short_markers(edit lines: List<Line>) {
   }
 }
 
-// Where an answer runs into a second marker, and its last paragraph ends with a question mark,
-// makes that paragraph a heading. If no blank line sets it apart, it's just the last line.
-pub fn find_asking_paragraphs(edit lines: List<Line>) {
+// Finds the start of each paragraph that lies between two markers and ends with a question mark. If
+// no blank line sets it apart from the answer above, it's just the last line.
+pub fn asking_paragraphs(lines: [Line]) -> List<Size> {
+  var found = List<Size>()
   var is_in_answer = false, start = 0, last: Size? = none
   for at in 0..lines.size {
     match lines[at].role {
@@ -160,7 +161,7 @@ pub fn find_asking_paragraphs(edit lines: List<Line>) {
       }
       :marker(_) => {
         if is_in_answer and last is some(end) and lines[end].text.ends_with("?") {
-          lines[start].role = :heading(Heading { wording: lines[start].text })
+          found.push(start)
         }
 
         is_in_answer = true
@@ -168,6 +169,8 @@ pub fn find_asking_paragraphs(edit lines: List<Line>) {
       }
     }
   }
+
+  found
 }
 
 pub fn read(file: Str) -> List<Line> {
