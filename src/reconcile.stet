@@ -135,6 +135,12 @@ fn leftovers_of(
 pub fn reconcile(original: Outline, returned: Outline) -> Reconciled {
   claim result.outcomes.size == original.size and result.returned == returned
 
+  // Nothing is paired here but what `settle` pairs, so its rule about ties holds for the report.
+  claim every row, outcome in result.outcomes {
+    source_of(outcome)
+      == pairing.settle(matching.scores(original, returned), returned.size).column_of[row]
+  }
+
   // Each item of the copy is in exactly one place, with its whole answer.
   claim every at in 0..returned.size {
     result.outcomes.count(outcome => source_of(outcome) == at)
