@@ -16,3 +16,36 @@
    is marked.
 5. Renumbering, indenting or rewrapping a copy doesn't make a question look reworded.
 6. Nothing that a vendor writes can pass for the program's own remarks, or control the terminal.
+
+## Other rules
+Reading
+- A question's wording runs from its number to its marker or the next heading. Any difference but
+  white space is a rewording, even one of case or punctuation.
+- The text above the first heading is compared as if it were a question.
+- Lettered options above a marker are read as questions, so the answer appears beside the last one.
+- A numbered line inside an answer is a heading only with evidence: it has its own marker, its own
+  first question or a wording from the original, or it stands apart and has the outline's next number.
+- A second marker of the same kind under one question starts a leftover, since it may belong to a
+  deleted question. A marker of another kind is part of the answer.
+- `A:` is a marker only in a file that has no other kind.
+- If a copy's question has no marker, the lines after its wording are its answer, with the remark
+  "not marked as an answer". Unmarked text on the question's own line counts as a rewording.
+- Text in the original's own answer blocks is a hint. It's printed but not compared word by word, and
+  a block that holds nothing else counts as unanswered.
+- Where a copy has no dotted numbers, a question that's recognized keeps the original's depth.
+- One file that isn't UTF-8, or an original with no numbers or tags, stops the whole run.
+
+Matching
+- An intact wording outweighs a tag, and a tag outweighs position. A number counts only where the
+  neighboring questions kept theirs.
+- A wholly different question with the same number and place is shown as reworded.
+- Renumbering isn't a move. If questions change order, the fewest that explain it are marked.
+- The questions under a heading that was removed count as moved.
+- An item doesn't take its second-best match while its best one waits to be placed.
+
+Printing
+- Answers keep their line and paragraph breaks, but not their indentation or runs of spaces. A word
+  that's wider than its column is split.
+- Control characters and direction marks are printed as U+FFFD, and `│` as `|`.
+- A column is at least 24 wide, so many vendors make the table wider than the page.
+- At most five of an item's equally good matches are named, with a count of the rest.
