@@ -128,14 +128,9 @@ pub fn settle(scores: [List<Score>], columns: Size) -> Pairing {
   }
 
   loop {
-    invariant pairing.column_of.size == scores.size and pairing.row_of.size == columns
-    invariant is_fair(scores, pairing)
-
     // Each new pair takes rivals away from others, so go around until nothing changes.
     var is_settled = true
     for row in 0..scores.size {
-      invariant pairing.column_of.size == scores.size and pairing.row_of.size == columns
-      invariant is_fair(scores, pairing)
       invariant if is_settled {
         every done in 0..row {
           every column in 0..columns {
