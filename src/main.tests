@@ -64,3 +64,93 @@ test "a reader that goes away ends the tool with 141" with scenarios {
     expect process.wait_for_exit(1m) == 141
   })
 }
+
+const breaches = "Confirm that you report all breaches within 24 hours."
+
+const insurance = """
+  1. Security
+     1.1 Are you insured?
+         Answer:
+     1.2 {breaches}
+         Answer:
+  """
+
+// Expects the whole report. Each row has the original's item and then the vendor's lines.
+fn expect_report(original: Str, returned: Str, counts: Str, rows: [List<Text>]) {
+  rule = "{"─".repeat(91)}┼{"─".repeat(91)}\n"
+  var expected = "copy.txt: {counts}, 0 moved, 0 removed, 0 to place, 0 left over\n\n"
+  expected.add("{"Original".pad_end(90)} │ copy.txt\n{rule}")
+  for row in rows {
+    for at, right in row[1..] {
+      left = if at == 0 { row[0][..] } else { "" }
+      expected.add("{left.pad_end(90)} │ {right}".trim_end() + "\n")
+    }
+
+    expected.add(rule)
+  }
+
+  files: List<(Str, [u8])> = [("original.txt", original.bytes), ("copy.txt", returned.bytes)]
+  scenarios.run(main, autostart: false, files: files, () => {
+    expect run_command("original.txt copy.txt --width 183") == CommandResult { stdout: expected }
+  })
+}
+
+const unmarked = "! not marked as an answer"
+
+test "a softened question is shown after an answer with no full stop" with scenarios {
+  returned = """
+    1. Security
+       1.1 Are you insured?
+           Yes
+       1.2 Confirm that you report all breaches within 72 hours.
+           Confirmed
+    """
+  change = `! REWORDED: Confirm that you report all breaches within [-24-] {+72+} hours.`
+  expect_report(insurance, returned, "2 of 2 answered, 1 reworded", [
+    ["1. Security", ""],
+    ["  1.1 Are you insured?", unmarked, "> Yes"],
+    ["  1.2 {breaches}", change, unmarked, "> Confirmed"],
+  ])
+}
+
+test "a softened question is shown if it's wrapped and the original has no markers" with scenarios {
+  original = """
+    1. Security
+       1.1 Are you insured?
+       1.2 Is all bank data encrypted at rest?
+       1.3 List your data centres.
+    """
+  returned = """
+    1. Security
+    1.1 Are you insured?
+    Yes
+    1.2 Is most bank data encrypted
+    at rest?
+    It is
+    1.3 List your data centres.
+    Leeds
+    """
+  change = `! REWORDED: Is [-all-] {+most+} bank data encrypted at rest?`
+  expect_report(original, returned, "3 of 3 answered, 1 reworded", [
+    ["1. Security", ""],
+    ["  1.1 Are you insured?", "> Yes"],
+    ["  1.2 Is all bank data encrypted at rest?", change, "> It is"],
+    ["  1.3 List your data centres.", "> Leeds"],
+  ])
+}
+
+test "a line that's wrapped before the next question's number stays in its answer" with scenarios {
+  returned = """
+    1. Security
+    1.1 Are you insured?
+    Yes, for up to GBP
+    1.2 million a claim
+    1.2 {breaches}
+    Confirmed
+    """
+  expect_report(insurance, returned, "2 of 2 answered, 0 reworded", [
+    ["1. Security", ""],
+    ["  1.1 Are you insured?", unmarked, "> Yes, for up to GBP", "> 1.2 million a claim"],
+    ["  1.2 {breaches}", unmarked, "> Confirmed"],
+  ])
+}
