@@ -1,0 +1,114 @@
+// Generated copies whose answers may have lost their markers. Each question has to come back with
+// just the wording and the answer that the vendor gave it, so no line can cross to a neighbor.
+import ./guide
+import ./reconcile
+
+// Each section has three questions.
+const sections: List<Text> = ["Security", "Staff"]
+
+const questions: List<Text> = [
+  "Are you insured?",
+  "Confirm that you report all breaches within 24 hours.",
+  "Attach your latest SOC 2 Type II audit report.",
+  "List your data centres",
+  "Are all new employees screened before they start?",
+  "Describe how you test the recovery plan. Give the last date.",
+]
+
+type Numbers = dotted | shifted | scattered | straight | bare | lettered
+type Edit = keep | soften | lower_case | remove
+
+table Ending | text: Str {
+  nothing    | ""
+  word       | "Yes"
+  sentence   | "Yes."
+  blank_line | "Yes\n"
+  paragraphs | "Yes.\n\nLosses are excluded."
+  long_line  | "We have done so at each of our offices for more than ten years now"
+  wrapped    | "Yes, for up to GBP\n1.2 million a claim"
+  one_item   | "1. Paris"
+  two_items  | "These:\n1. Paris\n2. Rome"
+  letters    | "(a) Paris"
+  deep_list  | "These:\n          1. Paris\n          (a) North\n          2. Rome"
+}
+
+data Treatment { edit_made: Edit, ending: Ending, has_marker: Bool, indent: u8, wrap_after: u8 }
+
+// `place` is 0 for a section's title, and `count` is the number of headings so far.
+fn label(numbers: Numbers, section: Int, place: Int, count: Int) -> Text {
+  first = if numbers == :shifted { section + 5 } else { section + 1 }
+  match numbers {
+    :straight => "{count + 1}. "
+    :bare => "{count + 1} "
+    _ if place == 0 => "{first}. "
+    :lettered => "({["a", "b", "c"][place - 1]}) "
+    :scattered => "{first}.{3 * place} "
+    :dotted | :shifted => "{first}.{place} "
+  }
+}
+
+fn wording(numbers: Numbers, at: Size, edit_made: Edit) -> Text {
+  match edit_made {
+    :keep | :remove => questions[at]
+    // A bare number is only a number before a capital.
+    :lower_case if numbers != :bare => questions[at].lower_ascii()
+    :soften | :lower_case => questions[at].replace_first(" ", " normally ")
+  }
+}
+
+fn wrapped(text: Str, after: Int) -> Text {
+  words = text.words().list()
+  if not (0 < after < words.size) { return text }
+  "{words[..after].join(" ")}\n{words[after..].join(" ")}"
+}
+
+fn file_text(numbers: Numbers, treatments: [Treatment]) -> Text {
+  var file = "", count = 0, place = 0
+  for at, treatment in treatments {
+    if at % 3 == 0 {
+      file.add("{label(numbers, at / 3, 0, count)}{sections[at / 3]}\n")
+      count += 1
+      place = 0
+    }
+
+    if treatment.edit_made == :remove { continue }
+    place += 1
+    words = wrapped(wording(numbers, at, treatment.edit_made), treatment.wrap_after % 9)
+    file.add("{" ".repeat(treatment.indent % 9)}{label(numbers, at / 3, place, count)}{words}\n")
+    answer = "{if treatment.has_marker { "Answer:\n" } else { "" }}{treatment.ending.text}"
+    if not answer.is_empty() { file.add("{answer}\n") }
+    count += 1
+  }
+
+  file
+}
+
+test "each question keeps its own wording and answer, however the answer above it ends" (
+  original_numbers: Numbers,
+  has_markers: Bool,
+  numbers: Numbers,
+  treatments: [Treatment; 6],
+) {
+  blank = Treatment {
+    edit_made: :keep,
+    ending: :nothing,
+    has_marker: has_markers,
+    indent: 2,
+    wrap_after: 0,
+  }
+
+  original = guide.read_original(file_text(original_numbers, [blank; 6]))
+  file = file_text(numbers, treatments)
+  returned = guide.Guide.new(original).read_copy(file)
+  outcomes = reconcile.reconcile(original, returned).outcomes
+  for at, treatment in treatments {
+    if treatment.edit_made == :remove { continue }
+    :found(reply) = outcomes[at + at / 3 + 2] else panic("question {at} isn't found in:\n{file}")
+    answer = treatment.ending.text.lines().map(line => copy line.trim())
+    expect (file, returned[reply.source].wording, reply.answer)
+      == (file, wording(numbers, at, treatment.edit_made), answer)
+  }
+
+  kept = treatments.count(treatment => treatment.edit_made != :remove)
+  expect (file, returned.size) == (file, 1 + sections.size + kept)
+}
