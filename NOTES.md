@@ -16,6 +16,8 @@
    is marked.
 5. Renumbering, indenting or rewrapping a copy doesn't make a question look reworded.
 6. Nothing that a vendor writes can pass for the program's own remarks, or control the terminal.
+7. Whether a numbered, recognizable question is found, and its rewording shown, never depends on how
+   the answer above it ends.
 
 ## Other rules
 Reading
@@ -25,6 +27,10 @@ Reading
 - Lettered options above a marker are read as questions, so the answer appears beside the last one.
 - A numbered line inside an answer is a heading only with evidence: it has its own marker, its own
   first question or a wording from the original, or it stands apart and has the outline's next number.
+- A recognizable line that could also be an item of the answer's list, or the rest of a wrapped
+  sentence, is a question only if its number suits one and nothing else in the copy matches that
+  question. An item that lines up with its indented list stays there.
+- In the original, a bare number such as `2` after a line that ends in mid-sentence is a wrapped line.
 - A second marker of the same kind under one question starts a leftover, since it may belong to a
   deleted question. A marker of another kind is part of the answer.
 - `A:` is a marker only in a file that has no other kind.

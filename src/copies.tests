@@ -16,7 +16,7 @@ const questions: List<Text> = [
 ]
 
 type Numbers = dotted | shifted | scattered | straight | bare | lettered
-type Edit = keep | soften | lower_case | remove
+type Edit = keep | soften | condition | lower_case | remove
 
 table Ending | text: Str {
   nothing    | ""
@@ -50,6 +50,7 @@ fn label(numbers: Numbers, section: Int, place: Int, count: Int) -> Text {
 fn wording(numbers: Numbers, at: Size, edit_made: Edit) -> Text {
   match edit_made {
     :keep | :remove => questions[at]
+    :condition => "UK only. {questions[at]}"
     // A bare number is only a number before a capital.
     :lower_case if numbers != :bare => questions[at].lower_ascii()
     :soften | :lower_case => questions[at].replace_first(" ", " normally ")
@@ -97,7 +98,12 @@ test "each question keeps its own wording and answer, however the answer above i
     wrap_after: 0,
   }
 
-  original = guide.read_original(file_text(original_numbers, [blank; 6]))
+  var asked = file_text(original_numbers, [blank; 6])
+
+  // An original has no guide, so a bare number in mid-sentence is read as a wrapped line
+  // (NOTES.md).
+  if original_numbers == :bare { asked = asked.replace("\n", "\n\n") }
+  original = guide.read_original(asked)
   file = file_text(numbers, treatments)
   returned = guide.Guide.new(original).read_copy(file)
   outcomes = reconcile.reconcile(original, returned).outcomes
@@ -105,8 +111,10 @@ test "each question keeps its own wording and answer, however the answer above i
     if treatment.edit_made == :remove { continue }
     :found(reply) = outcomes[at + at / 3 + 2] else panic("question {at} isn't found in:\n{file}")
     answer = treatment.ending.text.lines().map(line => copy line.trim())
-    expect (file, returned[reply.source].wording, reply.answer)
-      == (file, wording(numbers, at, treatment.edit_made), answer)
+    if returned[reply.source].wording != wording(numbers, at, treatment.edit_made)
+        or reply.answer != answer {
+      panic("question {at} is read as {returned[reply.source].wording} {reply.answer} in:\n{file}")
+    }
   }
 
   kept = treatments.count(treatment => treatment.edit_made != :remove)

@@ -1,8 +1,12 @@
 // Uses the original to read a copy whose layout has been damaged.
+part numbered, overlooked
+
 import fnv
-import ./lines { Known, Line }
+import ./lines { Heading, Known, Line }
+import ./matching
 import ./numbering { Number }
 import ./outline { Outline }
+import ./pairing
 import ./wording
 
 // A wording at least this alike is taken for a version of the original's.
@@ -10,16 +14,17 @@ const recognizable = 60
 
 data Entry {
   profile: wording.Profile,
-  depth: Int?,        // none if the wording occurs at several depths
-  is_question: Bool,  // whether it asks for an answer wherever it occurs
+  depth: Int?,            // none if the wording occurs at several depths
+  is_question: Bool,      // whether it asks for an answer wherever it occurs
+  rows: List<Size> = [],  // where the original has it
 }
 
 pub type Guide {
+  original: Outline,
   entries: Map<Text, Entry>,  // by wording
-  beginnings: Set<u64>,       // the hash of each wording's first word, its first two, and so on
-  introduction: Text,
+  beginnings: Set<u64>,  // the hash of each wording's first word, its first two, and so on
   hints: Set<Text>,  // the lines in the original's own answer blocks, which aren't headings
-  longest: Int,      // the size of the longest wording
+  longest: Int,  // the size of the longest wording
 }
 
 // Says that the lines from a heading's own to `last` are a version of one of the guide's wordings.
@@ -42,6 +47,7 @@ pub fn Guide.new(original: Outline) -> Guide {
       is_question: is_question[at],
     })
 
+    entry.rows.push(at)
     if entry.depth != item.depth { entry.depth = none }
     if not is_question[at] { entry.is_question = false }
     longest = max(longest, item.wording.size)
@@ -54,7 +60,7 @@ pub fn Guide.new(original: Outline) -> Guide {
   }
 
   hints = Set.of(original.flat_map(item => item.answer_lines()))
-  Guide { entries, beginnings, introduction: original[0].wording, hints, longest }
+  Guide { original, entries, beginnings, hints, longest }
 }
 
 // Lists the lines at which a wording that starts at `at` could end.
@@ -117,8 +123,9 @@ fn Guide.best_fit(self, file: [Line], at: Size, first: Str, ends: [Size]) -> Fit
 }
 
 // Notes which numbered lines the original knows. Where a question has lost its `Answer:`, this also
-// finds the end of its wording, so that the rest is read as its answer.
-fn Guide.annotate(self, edit file: List<Line>) {
+// finds the end of its wording, so that the rest is read as its answer. Returns each line's fit.
+fn Guide.annotate(self, edit file: List<Line>) -> List<Fit?> {
+  var fits: List<Fit?> = List.filled(file.size, none)
   for at in 0..file.size {
     :heading(heading) = file[at].role else continue
     if @hints.has(file[at].text) { continue }
@@ -138,25 +145,37 @@ fn Guide.annotate(self, edit file: List<Line>) {
     }
 
     if not has_marker and last_line is some(last) { file[last].ends_wording = true }
+    fits[at] = fit
   }
+
+  fits
 }
 
-// The part of the guide that no numbered line of the file has word for word.
-fn Guide.missing_from(self, file: [Line]) -> Guide {
-  var present = Set<Text>()
-  for at, line in file {
-    :heading(heading) = line.role else continue
-    if @exact_fit(file, at, heading.wording) is some(fit) { present.add(fit.original) }
-  }
-
-  var entries = copy @entries
-  entries.retain((original, _) => not present.has(original))
+// The part of the guide that isn't among the wordings as often as the original has it.
+fn Guide.without(self, wordings: [Text]) -> Guide {
+  var present = Map<Text, Int>(), entries = copy @entries
+  for text in wordings { present.increment(text) }
+  entries.retain((original, entry) => (present.get(original) else 0) < entry.rows.size)
   Guide { ..self, entries }
 }
 
-fn is_before_marker(file: [Line], last: Size) -> Bool {
-  file[last + 1..].first_where(line => line.role is not :blank)?.role is some(:marker(_))
+// The part of the guide that the file's numbered lines don't have word for word.
+fn Guide.missing_from(self, file: [Line]) -> Guide {
+  var present = List<Text>()
+  for at, line in file {
+    :heading(heading) = line.role else continue
+    if @exact_fit(file, at, heading.wording) is some(fit) { present.push(fit.original) }
+  }
+
+  @without(present)
 }
+
+// Returns the role of the first line below `last` that isn't blank.
+fn next_role(file: [Line], last: Size) -> lines.Role? {
+  file[last + 1..].first_where(line => line.role is not :blank)?.role
+}
+
+fn is_before_marker(file: [Line], last: Size) -> Bool { next_role(file, last) is some(:marker(_)) }
 
 fn without_bullet(text: Str) -> Str {
   text.strip_prefix("- ") else text.strip_prefix("* ") else text.strip_prefix("• ") else text
@@ -191,7 +210,7 @@ fn Guide.starts_heading(self, file: [Line], at: Size, is_asking: Bool) -> Bool {
 
 // Returns how many of the file's first lines repeat the original's introduction.
 fn Guide.introduction_end(self, file: [Line]) -> Int {
-  var rest = @introduction[..]
+  var rest = @original[0].wording[..]
   for at, line in file {
     if line.role is :heading(_) | :marker(_) { return at }
     rest = (rest.strip_prefix(line.text) else return at).trim_start()
@@ -200,41 +219,49 @@ fn Guide.introduction_end(self, file: [Line]) -> Int {
   file.size
 }
 
-// Finds headings that have no number, as when a word processor's numbering is lost in pasting. A
-// wording that's been changed is never split, since that could hide the change.
-fn Guide.find_unnumbered(self, edit file: List<Line>) {
+// Finds the headings that were read as prose, as when a word processor's numbering is lost in
+// pasting. A wording that's been changed is never split, since that could hide the change.
+fn Guide.find_headings(self, edit file: List<Line>) {
   missing = @missing_from(file)
   asking = Set.of(lines.asking_paragraphs(file))
-  var at = @introduction_end(file), may_start = true, is_in_answer = false, listed: Number? = none
+  var at = @introduction_end(file), may_start = true, is_in_answer = false
+  var setting = Setting {}, latest: Size? = none
   while at < file.size {
-    if file[at].role is :prose and may_start and missing.starts_heading(file, at, asking.has(at)) {
-      file[at].role = :heading(lines.Heading { wording: without_bullet(file[at].text) })
+    if file[at].role is :prose {
+      if lines.read_heading(file[at].text) is some(heading)
+          and @starts_numbered(file, at, heading, setting, missing) {
+        file[at].role = :heading(heading)
+      } else if may_start and missing.starts_heading(file, at, asking.has(at)) {
+        file[at].role = :heading(Heading { wording: without_bullet(file[at].text) })
+      }
     }
 
     if file[at].role is :marker(_) {
       may_start = true
       is_in_answer = true
-      listed = none
+      if latest.take() is some(question) { setting.note_heading(file, question) }
     } else if file[at].role is :heading(heading) {
+      latest = at
       exact = @exact_fit(file, at, heading.wording)
-      is_in_answer = is_in_answer and exact is none and is_next_in_list(heading.number, listed)
-      listed = heading.number
-      may_start = is_in_answer or exact is not none
-      if exact is some(fit) { at = fit.last }
+      if exact is none and is_in_answer and missing.is_answer_text(file, at, heading, setting) {
+        setting.note_listed(file[at])
+      } else {
+        setting.note_heading(file, at)
+        may_start = exact is not none
+
+        // What follows a question may be its answer, with or without a marker.
+        is_in_answer = exact.map(fit => @entry(fit).is_question) else true
+        if exact is some(fit) { at = fit.last }
+      }
     }
 
     at += 1
   }
 }
 
-fn is_next_in_list(number: Number?, listed: Number?) -> Bool {
-  some(next) = number else return false
-  next.is_first() or listed is some(earlier) and next.follows(earlier)
-}
-
 fn accept_asking_paragraphs(edit file: List<Line>) {
   for at in lines.asking_paragraphs(file) {
-    file[at].role = :heading(lines.Heading { wording: file[at].text })
+    file[at].role = :heading(Heading { wording: file[at].text })
   }
 }
 
@@ -246,8 +273,15 @@ pub fn read_original(text: Str) -> Outline {
 
 pub fn Guide.read_copy(self, text: Str) -> Outline {
   var file = lines.read(text)
-  @find_unnumbered(edit file)
+  @find_headings(edit file)
   accept_asking_paragraphs(edit file)
-  @annotate(edit file)
-  outline.read(file)
+  fits = @annotate(edit file)
+
+  // Each round settles at least one more line, and most copies need just the first.
+  loop {
+    items = outline.read(file)
+    overlooked = @overlooked(file, fits, items)
+    if overlooked.is_empty() { return items }
+    for at in overlooked { file[at].starts_item = true }
+  }
 }

@@ -12,9 +12,11 @@ const original = """
          Answer:
   """
 
-fn sketch(copy_text: Str) -> List<Text> {
-  copy sketches.of(Guide.new(read_original(original)).read_copy(copy_text))[1..]
+fn sketch_against(asked: Str, copy_text: Str) -> List<Text> {
+  copy sketches.of(Guide.new(read_original(asked)).read_copy(copy_text))[1..]
 }
+
+fn sketch(copy_text: Str) -> List<Text> { sketch_against(original, copy_text) }
 
 test "finds the answer of a question that lost its marker" {
   file = """
@@ -126,4 +128,63 @@ test "a question may start with a line that an answer block has too" {
     "Answer:\n\nWhy?\n\nWhy?\nAnswer:\n\nWhy?\nWhy?\nAnswer:",
   )
   expect Guide.new(read_original(file)).read_copy(file) == read_original(file)
+}
+
+test "a numbered question is found however it's changed, and however the answer above ends" {
+  marker = each("", "Answer:\n")
+  ending = each("Yes", "Yes.", "1. Paris", "(a) Paris", "GBP\n1.2 million")
+  (first, second) = each(("1.2", "1.3"), ("1.2", "7.7"), ("1.", "2."), ("1", "2"), ("(a)", "(b)"))
+  asked = each(
+    "Are most new employees\nscreened?",
+    "are\nnew employees screened",
+    "Are normally\nnew employees screened?",
+    "UK\nonly. Are new employees screened?",
+  )
+
+  // A bare number is only a number before a capital.
+  if second == "2" and asked.starts_with("are") { return }
+  answer = each("No", "Answer: No")
+  expect sketch("{first} List your data centres.\n{marker}{ending}\n{second} {asked}\n{answer}")
+      .map(item => copy (item.cut('|').1 else ""))
+    == [
+      "{first}|List your data centres. <{ending.replace("\n", "/")}>",
+      "{second}|{asked.replace("\n", " ")} <No>",
+    ]
+}
+
+test "an answer's list or wrapped line may use a question's words" {
+  marker = each("", "Answer:\n")
+  answer = each(
+    "1. Paris\n2. New employees are screened there",
+    "1. New employees are screened there\n2. Paris",
+    "(a) Data centres in Paris",
+    "We list\n3 Data centres",
+    "About\n2.1 new employees are screened",
+  )
+  below = each("", "\n2. Staff\n2.1 Are new employees screened?\nYes")
+  expect sketch("1.2 List your data centres.\n{marker}{answer}{below}")[0]
+    == "0|1.2|List your data centres. <{answer.replace("\n", "/")}>"
+}
+
+test "an indented first sub-question isn't taken for the start of a list" {
+  asked = each("If yes, give the date.", "If yes, give the rough date.")
+  expect sketch_against(
+    "1. Tested?\nAnswer:\n(a) If yes, give the date.\nAnswer:",
+    "1. Tested?\n  Yes\n  (a) {asked}\n  May",
+  ) == ["0|1.|Tested? <Yes>", "1|(a)|{asked} <May>"]
+}
+
+test "a list that reaches the next question's number stays a list if that question is there too" {
+  expect sketch_against(
+    "1. Where?\n2. List your data centres.",
+    "1. Where?\n1. Paris\n2. Data centres\n2. List your main data centres.\nRome",
+  ) == ["0|1.|Where? <1. Paris/2. Data centres>", "0|2.|List your main data centres. <Rome>"]
+}
+
+test "a changed question that's wrapped before a number stays whole" {
+  ending = each("Yes", "1. Paris", "(a) Paris")
+  expect sketch_against(
+    "1. Where?\n2. Attach a SOC 2 Type II audit report.",
+    "1. Where?\n{ending}\n2. Attach any SOC\n2 Type II audit report.\nDone",
+  ) == ["0|1.|Where? <{ending}>", "0|2.|Attach any SOC 2 Type II audit report. <Done>"]
 }

@@ -23,6 +23,7 @@ pub data Line {
   // The guide module fills these in for a vendor's copy.
   known: Known? = none,
   ends_wording: Bool = false,  // whether what follows is an answer, though it has no marker
+  starts_item: Bool = false,   // whether it's a heading, whatever the answer above it looks like
 }
 
 const tab_width = 8
@@ -58,7 +59,7 @@ fn split_tag(text: Str) -> (Str, Str)? {
   (tag, (try rest).trim_start())
 }
 
-fn read_heading(text: Str) -> Heading? {
+pub fn read_heading(text: Str) -> Heading? {
   if numbering.split_number(text) is some((number, rest)) {
     (tag, wording) = split_tag(rest) else return Heading { number, wording: rest }
     return Heading { number, tag, wording }

@@ -121,6 +121,11 @@ pub fn Number.is_like(self, other: Number) -> Bool {
     and style_of(@last()) == style_of(other.last())
 }
 
+// Like `is_like`, but also tells the `2.` of a heading from a bare 2.
+pub fn Number.is_written_like(self, other: Number) -> Bool {
+  @is_like(other) and @is_bare() == other.is_bare()
+}
+
 // Says whether it comes next after `earlier` or one of its sections, as 2.4 and 3 do after 2.3.
 pub fn Number.follows(self, earlier: Number) -> Bool {
   last = @parts.size - 1

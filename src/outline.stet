@@ -76,6 +76,7 @@ fn ends_answer(
   open: OpenAnswer,
   around: [Number],
 ) -> Bool {
+  if file[at].starts_item { return true }
   next = lines.next_landmark(file[at + 1..])
   has_own_answer = next is some(:marker(_))
   is_known = file[at].known is not none
