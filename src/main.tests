@@ -154,3 +154,14 @@ test "a line that's wrapped before the next question's number stays in its answe
     ["  1.2 {breaches}", unmarked, "> Confirmed"],
   ])
 }
+
+const unnumbered = "! number removed"
+
+test "an untouched question is found with no number, marker or question mark" with scenarios {
+  returned = "Security\nAre you insured?\nYes\n{breaches}\nConfirmed\n"
+  expect_report(insurance, returned, "2 of 2 answered, 0 reworded", [
+    ["1. Security", unnumbered],
+    ["  1.1 Are you insured?", unnumbered, unmarked, "> Yes"],
+    ["  1.2 {breaches}", unnumbered, unmarked, "> Confirmed"],
+  ])
+}
