@@ -1,4 +1,4 @@
-// Generated copies whose answers may have lost their markers. Each question has to come back with
+// Generated copies that may have lost their markers or numbers. Each question has to come back with
 // just the wording and the answer that the vendor gave it, so no line can cross to a neighbor.
 import ./guide
 import ./reconcile
@@ -15,8 +15,9 @@ const questions: List<Text> = [
   "Describe how you test the recovery plan. Give the last date.",
 ]
 
-type Numbers = dotted | shifted | scattered | straight | bare | lettered
-type Edit = keep | soften | condition | lower_case | remove
+type Numbers = dotted | shifted | scattered | straight | bare | lettered | titles_only | lost
+type Numbered = Numbers where it is not :titles_only | :lost
+type Edit = keep | unnumber | soften | condition | lower_case | remove
 
 table Ending | text: Str {
   nothing    | ""
@@ -26,6 +27,7 @@ table Ending | text: Str {
   paragraphs | "Yes.\n\nLosses are excluded."
   long_line  | "We have done so at each of our offices for more than ten years now"
   wrapped    | "Yes, for up to GBP\n1.2 million a claim"
+  figure     | "2.5 million"
   one_item   | "1. Paris"
   two_items  | "These:\n1. Paris\n2. Rome"
   letters    | "(a) Paris"
@@ -38,9 +40,11 @@ data Treatment { edit_made: Edit, ending: Ending, has_marker: Bool, indent: u8, 
 fn label(numbers: Numbers, section: Int, place: Int, count: Int) -> Text {
   first = if numbers == :shifted { section + 5 } else { section + 1 }
   match numbers {
+    :lost => ""
     :straight => "{count + 1}. "
     :bare => "{count + 1} "
     _ if place == 0 => "{first}. "
+    :titles_only => ""
     :lettered => "({["a", "b", "c"][place - 1]}) "
     :scattered => "{first}.{3 * place} "
     :dotted | :shifted => "{first}.{place} "
@@ -48,8 +52,10 @@ fn label(numbers: Numbers, section: Int, place: Int, count: Int) -> Text {
 }
 
 fn wording(numbers: Numbers, at: Size, edit_made: Edit) -> Text {
+  // A changed question with no number can't be told from an answer.
+  if numbers is :titles_only | :lost { return questions[at] }
   match edit_made {
-    :keep | :remove => questions[at]
+    :keep | :unnumber | :remove => questions[at]
     :condition => "UK only. {questions[at]}"
     // A bare number is only a number before a capital.
     :lower_case if numbers != :bare => questions[at].lower_ascii()
@@ -75,7 +81,13 @@ fn file_text(numbers: Numbers, treatments: [Treatment]) -> Text {
     if treatment.edit_made == :remove { continue }
     place += 1
     words = wrapped(wording(numbers, at, treatment.edit_made), treatment.wrap_after % 9)
-    file.add("{" ".repeat(treatment.indent % 9)}{label(numbers, at / 3, place, count)}{words}\n")
+    number = if treatment.edit_made == :unnumber {
+      ""
+    } else {
+      label(numbers, at / 3, place, count)
+    }
+
+    file.add("{" ".repeat(treatment.indent % 9)}{number}{words}\n")
     answer = "{if treatment.has_marker { "Answer:\n" } else { "" }}{treatment.ending.text}"
     if not answer.is_empty() { file.add("{answer}\n") }
     count += 1
@@ -85,7 +97,7 @@ fn file_text(numbers: Numbers, treatments: [Treatment]) -> Text {
 }
 
 test "each question keeps its own wording and answer, however the answer above it ends" (
-  original_numbers: Numbers,
+  original_numbers: Numbered,
   has_markers: Bool,
   numbers: Numbers,
   treatments: [Treatment; 6],
