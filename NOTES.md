@@ -18,6 +18,8 @@
 6. Nothing that a vendor writes can pass for the program's own remarks, or control the terminal.
 7. Whether a numbered, recognizable question is found, and its rewording shown, never depends on how
    the answer above it ends.
+8. A question of three words or more that comes back word for word, on lines of its own, is never
+   called removed.
 
 ## Other rules
 Reading
@@ -30,7 +32,12 @@ Reading
 - A recognizable line that could also be an item of the answer's list, or the rest of a wrapped
   sentence, is a question only if its number suits one and nothing else in the copy matches that
   question. An item that lines up with its indented list stays there.
-- In the original, a bare number such as `2` after a line that ends in mid-sentence is a wrapped line.
+- An intact question with no number, marker or question mark is a quotation if something else in the
+  copy matches that question. Of several, the one that follows the same heading as in the original is
+  the question. If none does, they all count.
+- A line such as "1.2 million" just above an unnumbered, marked question is shown as a rewording of
+  it if that's the number to expect there, or if it stands as a sentence of its own.
+ number such as `2` after a line that ends in mid-sentence is a wrapped line.
 - A second marker of the same kind under one question starts a leftover, since it may belong to a
   deleted question. A marker of another kind is part of the answer.
 - `A:` is a marker only in a file that has no other kind.
@@ -44,6 +51,7 @@ Reading
 Matching
 - An intact wording outweighs a tag, and a tag outweighs position. A number counts only where the
   neighboring questions kept theirs.
+- An intact question of three words or more matches however many lines are added around it.
 - A wholly different question with the same number and place is shown as reworded.
 - Renumbering isn't a move. If questions change order, the fewest that explain it are marked.
 - The questions under a heading that was removed count as moved.

@@ -96,12 +96,40 @@ fn file_text(numbers: Numbers, treatments: [Treatment]) -> Text {
   file
 }
 
+// Leaves out the two cases that no reader could settle, which README.md gives as limits.
+fn decidable(numbers: Numbers, drawn: [Treatment]) -> List<Treatment> {
+  var treatments: List<Treatment> = copy drawn, above: Size? = none
+  for at, treatment in drawn {
+    if treatment.edit_made == :remove { continue }
+    previous = replace(edit above, at) else continue
+
+    // Under an unnumbered question, "(b)" and changed words may just as well go on with a list.
+    if numbers is :straight | :bare | :lettered
+        and treatments[previous].edit_made == :unnumber
+        and treatments[previous].ending is :one_item | :two_items | :letters | :deep_list
+        and treatment.edit_made != :unnumber {
+      treatments[at].edit_made = :keep
+    }
+
+    // "1.2 million" may be the number of the question below, with a condition in front of it.
+    if numbers is not :titles_only | :lost
+        and treatments[previous].edit_made != :unnumber
+        and treatments[previous].ending is :wrapped | :figure
+        and treatment.edit_made == :unnumber {
+      treatments[at].has_marker = false
+    }
+  }
+
+  treatments
+}
+
 test "each question keeps its own wording and answer, however the answer above it ends" (
   original_numbers: Numbered,
   has_markers: Bool,
   numbers: Numbers,
-  treatments: [Treatment; 6],
+  drawn: [Treatment; 6],
 ) {
+  treatments = decidable(numbers, drawn)
   blank = Treatment {
     edit_made: :keep,
     ending: :nothing,

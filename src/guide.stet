@@ -1,5 +1,5 @@
 // Uses the original to read a copy whose layout has been damaged.
-part numbered, overlooked
+part intact, numbered, overlooked
 
 import fnv
 import ./lines { Heading, Known, Line }
@@ -107,7 +107,7 @@ fn Guide.exact_fit(self, file: [Line], at: Size, first: Str) -> Fit? {
   for next in at + 1..file.size {
     if file[next].role is :blank { continue }
     hash = with_words(hash, file[next].text)
-    if file[next].role is not :prose or not @beginnings.has(hash) { break }
+    if not @beginnings.has(hash) { break }
     ends.push(next)
   }
 
@@ -124,14 +124,15 @@ fn Guide.best_fit(self, file: [Line], at: Size, first: Str, ends: [Size]) -> Fit
 
 // Notes which numbered lines the original knows. Where a question has lost its `Answer:`, this also
 // finds the end of its wording, so that the rest is read as its answer. Returns each line's fit.
-fn Guide.annotate(self, edit file: List<Line>) -> List<Fit?> {
+fn Guide.annotate(self, edit file: List<Line>, intact: Map<Size, Fit>) -> List<Fit?> {
   var fits: List<Fit?> = List.filled(file.size, none)
   for at in 0..file.size {
     :heading(heading) = file[at].role else continue
-    if @hints.has(file[at].text) { continue }
+    is_hint = @hints.has(file[at].text)
+    if is_hint and not intact.has(at) { continue }
     ends = @possible_ends(file, at)
-    has_marker = lines.next_landmark(file[at + 1..]) is some(:marker(_))
-    fit = @best_fit(
+    has_marker = is_marked(file, at)
+    fit = intact.get(at) else @best_fit(
       file,
       at,
       heading.wording,
@@ -140,12 +141,21 @@ fn Guide.annotate(self, edit file: List<Line>) -> List<Fit?> {
     var last_line = ends.first_where(end => file[end].text.ends_with("?"))
     if fit is some(found) {
       entry = @entry(found)
-      file[at].known = Known { is_exact: found.is_exact, depth: entry.depth }
+      file[at].known = Known {
+        is_exact: found.is_exact,
+        may_be_quoted: intact.has(at) and (is_hint or not has_marker),
+        depth: entry.depth,
+      }
+
       last_line = if entry.is_question { found.last } else { none }
     }
 
     if not has_marker and last_line is some(last) { file[last].ends_wording = true }
     fits[at] = fit
+    if (intact.get(at) else @exact_fit(file, at, heading.wording)) is some(found)
+        and is_distinctive(found) {
+      file[at].intact = found.original
+    }
   }
 
   fits
@@ -164,7 +174,8 @@ fn Guide.missing_from(self, file: [Line]) -> Guide {
   var present = List<Text>()
   for at, line in file {
     :heading(heading) = line.role else continue
-    if @exact_fit(file, at, heading.wording) is some(fit) { present.push(fit.original) }
+    fit = @exact_fit(file, at, heading.wording) else continue
+    if not @is_figure(file, at, Setting {}) { present.push(fit.original) }
   }
 
   @without(present)
@@ -175,9 +186,15 @@ fn next_role(file: [Line], last: Size) -> lines.Role? {
   file[last + 1..].first_where(line => line.role is not :blank)?.role
 }
 
+// Says whether a marker comes before the next heading.
+fn is_marked(file: [Line], at: Size) -> Bool {
+  lines.next_landmark(file[at + 1..]) is some(:marker(_))
+}
+
 fn is_before_marker(file: [Line], last: Size) -> Bool { next_role(file, last) is some(:marker(_)) }
 
-fn without_bullet(text: Str) -> Str {
+fn Guide.without_bullet(self, text: Str) -> Str {
+  if @beginnings.has(with_words(no_words, text)) { return text }
   text.strip_prefix("- ") else text.strip_prefix("* ") else text.strip_prefix("• ") else text
 }
 
@@ -195,7 +212,7 @@ fn Guide.likeness_above_marker(self, file: [Line], at: Size) -> Int {
 // original would have read it as one.
 fn Guide.starts_heading(self, file: [Line], at: Size, is_asking: Bool) -> Bool {
   if @hints.has(file[at].text) and not is_asking { return false }
-  if @exact_fit(file, at, without_bullet(file[at].text)) is some(fit) {
+  if @exact_fit(file, at, @without_bullet(file[at].text)) is some(fit) {
     // A short question such as "Other" could well be an answer too.
     is_title = not @entry(fit).is_question
     if is_title or fit.original.has('?') or is_before_marker(file, fit.last) { return true }
@@ -220,19 +237,26 @@ fn Guide.introduction_end(self, file: [Line]) -> Int {
 }
 
 // Finds the headings that were read as prose, as when a word processor's numbering is lost in
-// pasting. A wording that's been changed is never split, since that could hide the change.
-fn Guide.find_headings(self, edit file: List<Line>) {
+// pasting. Only an intact question ends a wording that's been changed, since splitting it could
+// hide the change. Returns the fits that rest on an intact wording alone, by their first lines.
+fn Guide.find_headings(self, edit file: List<Line>) -> Map<Size, Fit> {
   missing = @missing_from(file)
   asking = Set.of(lines.asking_paragraphs(file))
   var at = @introduction_end(file), may_start = true, is_in_answer = false
-  var setting = Setting {}, latest: Size? = none
+  var setting = Setting {}, latest: Size? = none, intact = Map<Size, Fit>()
   while at < file.size {
+    standing = missing.standing_at(file, at, asking)
+    if standing is not none or is_in_answer and @is_figure(file, at, setting) {
+      file[at].role = :prose
+    }
+
     if file[at].role is :prose {
       if lines.read_heading(file[at].text) is some(heading)
+          and standing is none
           and @starts_numbered(file, at, heading, setting, missing) {
         file[at].role = :heading(heading)
       } else if may_start and missing.starts_heading(file, at, asking.has(at)) {
-        file[at].role = :heading(Heading { wording: without_bullet(file[at].text) })
+        file[at].role = :heading(Heading { wording: @without_bullet(file[at].text) })
       }
     }
 
@@ -251,12 +275,38 @@ fn Guide.find_headings(self, edit file: List<Line>) {
 
         // What follows a question may be its answer, with or without a marker.
         is_in_answer = exact.map(fit => @entry(fit).is_question) else true
-        if exact is some(fit) { at = fit.last }
+        if exact is some(fit) { at = pass_wording(edit file, at, fit) }
       }
+    } else if standing is some(fit) {
+      changed = if not may_start and latest == setting.heading { latest } else { none }
+      match changed.map(start => @relation(file, start, at, fit, missing)) else :separate {
+        :part_of_other => {}
+        :own_wording(start) => intact[start] = Fit { ..fit, is_exact: false }
+        :separate => {
+          intact[at] = fit
+          latest = none
+          setting.note_heading(file, at)
+        }
+      }
+
+      may_start = true
+      is_in_answer = @entry(fit).is_question
+      at = pass_wording(edit file, at, fit)
     }
 
     at += 1
   }
+
+  intact
+}
+
+// Makes prose of the rest of a wording, whose lines may start like numbers. Returns its last line.
+fn pass_wording(edit file: List<Line>, at: Size, fit: Fit) -> Size {
+  for next in at + 1..=fit.last {
+    if file[next].role is not :blank { file[next].role = :prose }
+  }
+
+  fit.last
 }
 
 fn accept_asking_paragraphs(edit file: List<Line>) {
@@ -273,9 +323,17 @@ pub fn read_original(text: Str) -> Outline {
 
 pub fn Guide.read_copy(self, text: Str) -> Outline {
   var file = lines.read(text)
-  @find_headings(edit file)
+  intact = @find_headings(edit file)
   accept_asking_paragraphs(edit file)
-  fits = @annotate(edit file)
+
+  // These come last, so that they don't hide an added question from the step above.
+  for at, fit in intact {
+    if not fit.is_exact { continue }
+    file[at].role = :heading(Heading { wording: @without_bullet(file[at].text) })
+    _ = pass_wording(edit file, at, fit)
+  }
+
+  fits = @annotate(edit file, intact)
 
   // Each round settles at least one more line, and most copies need just the first.
   loop {

@@ -188,3 +188,89 @@ test "a changed question that's wrapped before a number stays whole" {
     "1. Where?\n{ending}\n2. Attach any SOC\n2 Type II audit report.\nDone",
   ) == ["0|1.|Where? <{ending}>", "0|2.|Attach any SOC 2 Type II audit report. <Done>"]
 }
+
+test "an intact question is found under any question and any answer" {
+  above = each(
+    "Are new employees screened?",
+    "2.1 Are most new employees screened?",
+    "7.1 Do you sell pens?",
+    "[T-1] What is your cover?",
+  )
+  marker = each("", "Answer:\n")
+  answer = each("Yes", "1. Paris\n(a) North\n2. Rome", "GBP\n9.5 million")
+  reply = each("Leeds", "Answer: Leeds")
+  found = sketch("{above}\n{marker}{answer}\n- List your\ndata centres.\n{reply}")
+  expect found.size == 2 and found[0].ends_with("<{answer.replace("\n", "/")}>")
+  expect found[1].ends_with("||List your data centres. <Leeds>")
+}
+
+test "an answer that's a figure isn't the number of the unnumbered question below" {
+  answer = each("99.9", "25.", "3 Agencies", "1.2 million")
+  expect sketch("Staff\nAre new employees screened?\n{answer}\nList your data centres.\nLeeds")[1..]
+    == ["1||Are new employees screened? <{answer}>", "1||List your data centres. <Leeds>"]
+}
+
+test "an answer may quote a question that's found elsewhere" {
+  asked = each(
+    "List your data centres.",
+    "1.2 List your data centres.",
+    "1.2 List your main data centres.",
+    "7.7 List your main data centres.",
+  )
+  marker = each("", "Answer:\n")
+  found = sketch("{asked}\n{marker}You wrote\nList your data centres.\nLeeds")
+  expect found.size == 1 and found[0].ends_with("<You wrote/List your data centres./Leeds>")
+}
+
+test "of a question and its quotation, the one in the question's place is taken" {
+  expect sketch_against(
+    "1. Who?\n2. Why?\n3. List your sites.",
+    "Who?\nSee\nList your sites.\nWhy?\nLaw\nList your sites.\nLeeds",
+  ) == ["0||Who? <See/List your sites.>", "0||Why? <Law>", "0||List your sites. <Leeds>"]
+}
+
+test "a question that the original asks twice is found twice" {
+  expect sketch_against(
+    "1. Give the date.\n2. Why?\n3. Give the date.",
+    "1. Give the date.\nMay\nWhy?\nLaw\nGive the date.\nJune",
+  ) == ["0|1.|Give the date. <May>", "0||Why? <Law>", "0||Give the date. <June>"]
+}
+
+test "a question of two words needs more than its words" {
+  expect sketch_against("1. Who?\n2. Other sites", "Who?\nUs\nOther sites\nLeeds")
+    == ["0||Who? <Us/Other sites/Leeds>"]
+}
+
+test "a changed question isn't split at a line that's another question too" {
+  expect sketch_against(
+    "1. Do you test your plan? Give the date.\nAnswer:\n2. Give the date.\nAnswer:",
+    "1. Do you ever test your plan?\nGive the date.\n{each("May", "Answer: May")}",
+  ) == ["0|1.|Do you ever test your plan? Give the date. <May>"]
+}
+
+test "an added question is still found under an unmarked one" {
+  expect sketch("Who?\nAnswer: Us\nList your data centres.\nLeeds\n\nPens?\nAnswer: Blue")
+    == ["0||List your data centres. <Leeds>", "0||Pens? <Blue>"]
+}
+
+test "a list under an unnumbered question doesn't open its own section again" {
+  file = "2. Staff\nList your data centres.\n1. Paris\n2. Rome\n2.2 Are new employees screened?"
+  expect sketch(file)[1] == "1||List your data centres. <1. Paris/2. Rome>"
+}
+
+test "a changed question may follow one that lost its number" {
+  answer = each("Yes", "2.5 million")
+  (title, number) = each(("1.", "3."), ("1", "3"), ("5.", "5.2"), ("1.", "(b)"))
+  asked = each("UK only.\nAre new employees screened?", "UK\nonly. Are new employees screened?")
+  found = sketch("{title} Security\nList your data centres.\n{answer}\n{number} {asked}\nNo")
+  expect found[2].ends_with("|{number}|UK only. Are new employees screened? <No>")
+}
+
+test "a hint may have the words of a question" {
+  file = each(
+    "Answer:\nQ\nText\nAnswer:\nQ\nAnswer:",
+    "Answer:\nQ\n\nQ\nQ\nAnswer:",
+    "Answer:\n1.2 Why?\n2. Other\nQ\nAnswer:\nQ\nAnswer:",
+  ).replace("Q", "Who are you?")
+  expect sketch_against(file, file) == sketches.of(read_original(file))[1..]
+}

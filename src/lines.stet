@@ -13,7 +13,11 @@ pub type Role =
   | marker(Text)  // opens an answer, and holds what follows `Answer:`
 
 // What the original says about a heading that it has, perhaps in other words.
-pub data Known { is_exact: Bool, depth: Int? }
+pub data Known {
+  is_exact: Bool,
+  may_be_quoted: Bool,  // whether its words are the only sign of a heading
+  depth: Int?,
+}
 
 pub data Line {
   number: Int,  // counted from 1
@@ -22,8 +26,9 @@ pub data Line {
   role: Role,
   // The guide module fills these in for a vendor's copy.
   known: Known? = none,
+  intact: Text? = none,  // a wording of the original that the heading's lines have word for word
   ends_wording: Bool = false,  // whether what follows is an answer, though it has no marker
-  starts_item: Bool = false,   // whether it's a heading, whatever the answer above it looks like
+  starts_item: Bool = false,  // whether it's a heading, whatever the answer above it looks like
 }
 
 const tab_width = 8
@@ -96,7 +101,9 @@ pub fn next_landmark(rest: [Line]) -> Role? {
   rest.first_where(line => line.role is :heading(_) | :marker(_))?.role
 }
 
-pub fn Heading.starts_in_lower_case(self) -> Bool { @wording.get(0) is some('a'..='z') }
+pub fn starts_in_lower_case(text: Str) -> Bool { text.get(0) is some('a'..='z') }
+
+pub fn Heading.starts_in_lower_case(self) -> Bool { starts_in_lower_case(@wording) }
 
 // Says whether a number is the middle of a sentence that `before` began, as in "Do you hold a SOC"
 // and then "2 Type II report?". `latest` is the number of the last heading that had digits.

@@ -37,9 +37,16 @@ pub fn has_same_number(a: Item, b: Item) -> Bool {
   }
 }
 
+// However many lines were added around an intact question, it's still that question.
+fn wording_points(original: Item, returned: Item, likeness: wording.Percent) -> Int {
+  intact = returned.intact else return likeness
+  if original.wording == intact { return max(likeness, enough) }
+  if original.wording.contains(intact) { likeness } else { 0 }
+}
+
 fn text_points(original: Item, returned: Item, likeness: wording.Percent) -> Int {
   has_wording = not returned.wording.is_empty()
-  likeness
+  wording_points(original, returned, likeness)
     + points_if(has_wording and original.wording == returned.wording, :same_wording)
     + points_if(original.tag is not none and original.tag == returned.tag, :same_tag)
     + points_if(not has_wording and has_same_number(original, returned), :only_number)

@@ -1,5 +1,5 @@
-// Tells a question's number from one in an answer, such as a list's. Nothing here looks at the
-// words or the punctuation that the answer ends with, which are the vendor's to choose.
+// Tells a question's number from one in an answer, such as a list's. A question's number is
+// never refused for the words or the punctuation that the answer ends with.
 part of guide
 
 data Listed { number: Number, indent: Int }
@@ -31,40 +31,47 @@ fn Setting.note_heading(edit self, file: [Line], at: Size) {
 }
 
 fn Setting.note_listed(edit self, line: Line) {
-  number = number_of(line) else return
+  :heading(heading) = line.role else return
+  number = heading.number else return
+
+  // A figure such as "2.5 million" starts no list.
+  if number.parts.size > 1 and heading.starts_in_lower_case() { return }
   @listed.retain(earlier => not earlier.number.is_like(number))
   @listed.push(Listed { number, indent: line.indent })
 }
 
 fn Setting.listed_before(self, number: Number) -> Listed? {
-  @listed.first_where(listed => number.follows(listed.number))
+  @listed.first_where(listed => {
+    number.parts.size == listed.number.parts.size and number.follows(listed.number)
+  })
 }
 
 // What a heading's number says for its being the question that it fits.
 data Signs {
-  is_own: Bool,       // the original gives the question this number, or this tag
-  is_like_own: Bool,  // it's written like the original's
-  is_alike: Bool,     // it's written like the original's, or like the latest heading's
-  is_expected: Bool,  // it's the question's own, or is alike and comes next in the copy's outline
+  is_own: Bool,               // the original gives the question this number, or this tag
+  is_like_own: Bool = false,  // it's written like the original's
+  // it's the question's own, or is written like a heading's, in a copy that has kept them
+  is_alike: Bool,
+  is_expected: Bool,  // it's the question's own, or comes next in the copy's outline
 }
 
 fn Guide.signs(self, heading: Heading, fit: Fit, setting: Setting) -> Signs {
   rows = @entry(fit).rows
   has_own_tag = heading.tag is not none and rows.any(row => @original[row].tag == heading.tag)
-  number = heading.number else return Signs {
-    is_own: has_own_tag,
-    is_like_own: false,
-    is_alike: false,
-    is_expected: has_own_tag,
-  }
-
+  number = heading.number
+    else return Signs { is_own: has_own_tag, is_alike: has_own_tag, is_expected: has_own_tag }
   like_own =
     rows.filter_map(row => @original[row].number).filter(own => own.is_written_like(number))
   is_own = has_own_tag or like_own.any(own => own.parts == number.parts)
   is_like_own = not like_own.is_empty()
-  is_alike = is_like_own or setting.number?.is_written_like(number) == true
+  is_like_question = is_like_own or setting.number?.is_written_like(number) == true
+  suits_outline = not number.starts_with_digit()
+    or setting.outline.any(outer => outer.is_written_like(number) or number.is_inside(outer))
+  is_alike = is_own
+    or is_like_question and setting.number is not none
+    or suits_outline and setting.number is none and lines.ends_sentence(heading.wording)
   is_next = setting.outline.any(outer => number.follows(outer) or number.is_inside(outer))
-  Signs { is_own, is_like_own, is_alike, is_expected: is_own or is_alike and is_next }
+  Signs { is_own, is_like_own, is_alike, is_expected: is_own or is_like_question and is_next }
 }
 
 fn starts_alike(heading: Heading, fit: Fit) -> Bool {
@@ -74,15 +81,22 @@ fn starts_alike(heading: Heading, fit: Fit) -> Bool {
 // Says whether a heading's own line is part of its fit, which could be all due to the lines below.
 fn Guide.starts_at(self, file: [Line], at: Size, heading: Heading, fit: Fit) -> Bool {
   rest = wording.profile(joined(file, at, "", fit.last))
-  starts_alike(heading, fit) or wording.likeness(rest, @entry(fit).profile) < fit.likeness
+  is_one_sentence = not heading.starts_in_lower_case()
+    and not lines.starts_in_lower_case(fit.original)
+    and file[at + 1..fit.last + 1].all(line => lines.starts_in_lower_case(line.text))
+  is_one_sentence
+    or starts_alike(heading, fit)
+    or wording.likeness(rest, @entry(fit).profile) < fit.likeness
 }
 
 // Says whether the words after a number read like the middle of a sentence, as in "1.2 million".
 fn reads_on(heading: Heading, fit: Fit) -> Bool {
   heading.starts_in_lower_case()
-    and fit.original.get(0) is not some('a'..='z')
+    and not lines.starts_in_lower_case(fit.original)
     and not starts_alike(heading, fit)
 }
+
+fn introduces(heading: Heading) -> Bool { heading.wording.bytes.last() is some(',' | ':') }
 
 // Finds the next line that starts like a heading, or else the file's end.
 fn next_numbered(file: [Line], at: Size) -> Size {
@@ -99,6 +113,7 @@ fn Guide.nearby_fit(self, file: [Line], at: Size, heading: Heading) -> Fit? {
   end = next_numbered(file, next_numbered(file, at))
   @exact_fit(file, at, heading.wording)
     else @best_fit(file, at, heading.wording, @possible_ends(file[..end], at))
+    else @intact_below(file, at)
 }
 
 // Says whether a numbered line that was taken for a wrapped one is a heading after all. Without the
@@ -113,41 +128,64 @@ fn Guide.starts_numbered(
 ) -> Bool {
   fit = @nearby_fit(file, at, heading) else return false
   signs = @signs(heading, fit, setting)
-  is_in_outline = signs.is_own or signs.is_alike and setting.number is not none
   is_likely = if @starts_at(file, at, heading, fit) {
-    is_in_outline or missing.entries.has(fit.original) and setting.number is not none
+    signs.is_alike
+      or missing.entries.has(fit.original)
+        and (not setting.outline.is_empty() or @entry(fit).is_question)
   } else {
-    is_in_outline
+    signs.is_alike
       and (fit.last < next_numbered(file, at) or signs.is_expected)
-      and not reads_on(heading, fit)
+      and (not reads_on(heading, fit) or signs.is_expected and introduces(heading))
   }
 
   if not is_likely { return false }
 
   // The wording above may really run on to here.
   above = setting.heading else return true
-  :heading(outer) = file[above].role else panic("a setting names a heading's line")
+  :heading(outer) = file[above].role else return true
   rival = @best_fit(file, above, outer.wording, @possible_ends(file, above)) else return true
   rival.last < at or rival.likeness <= fit.likeness
 }
 
-// Says whether a line in an answer is a list's item or a wrapped line, and starts no question.
+// Says whether a numbered line in an answer is part of it, and starts no question.
 fn Guide.is_answer_text(self, file: [Line], at: Size, heading: Heading, setting: Setting) -> Bool {
   number = heading.number else return false
-  is_list_item = number.is_first() or setting.listed_before(number) is not none
-  if not is_list_item and not heading.starts_in_lower_case() { return false }
-  if is_list_item {
-    question = setting.number else return true
-    is_next = number.is_like(question) and number.follows(question)
-    if not is_next and next_role(file, at) != :prose { return true }
+  if not number.is_first() and setting.listed_before(number) is none {
+    return @is_wrapped_text(file, at, heading, setting)
   }
 
+  question = setting.number else return true
+  is_next = number.is_like(question) and number.follows(question)
+  if not is_next and next_role(file, at) != :prose { return true }
   fit = @nearby_fit(file, at, heading) else return true
-  starts_here = @starts_at(file, at, heading, fit)
-  if not is_list_item { return not starts_here }
   signs = @signs(heading, fit, setting)
-  is_lettered = signs.is_like_own and not number.starts_with_digit()
-  not (signs.is_expected or is_lettered) or not starts_here and fit.last >= next_numbered(file, at)
+  if not @starts_at(file, at, heading, fit)
+      and (fit.last >= next_numbered(file, at) or not is_next and not signs.is_own) {
+    return true
+  }
+
+  not signs.is_expected and not (signs.is_like_own and not number.starts_with_digit())
+}
+
+// The same for a line that's no list's item, and so may be a sentence with a figure at its start.
+fn Guide.is_wrapped_text(self, file: [Line], at: Size, heading: Heading, setting: Setting) -> Bool {
+  is_numbered = setting.number is not none
+  fit = @nearby_fit(file, at, heading) else return heading.starts_in_lower_case() or not is_numbered
+  if @starts_at(file, at, heading, fit) { return false }
+  if reads_on(heading, fit) and fit.last >= next_numbered(file, at) { return true }
+
+  // It stands above a question's wording. If in doubt, it's shown as a change to that question.
+  signs = @signs(heading, fit, setting)
+  has_marker = is_before_marker(file, fit.last)
+  is_sentence = (file[at - 1].text.is_empty() or lines.ends_sentence(file[at - 1].text))
+    and (lines.ends_sentence(heading.wording) or introduces(heading))
+  is_condition = if reads_on(heading, fit) {
+    is_numbered and signs.is_expected and (has_marker or introduces(heading))
+  } else {
+    signs.is_alike or is_numbered and has_marker
+  }
+
+  not is_condition and not (has_marker and is_sentence)
 }
 
 type Verdict =
@@ -187,5 +225,5 @@ fn Guide.verdict(
     is_question and @starts_at(file, at, heading, fit)
   }
 
-  if is_possible { :doubtful } else { :answer }
+  if is_possible or file[at].intact is not none { :doubtful } else { :answer }
 }

@@ -9,6 +9,7 @@ pub data Item {
   number: Number? = none,
   tag: Text? = none,
   wording: Text = "",          // on one line, with single spaces
+  intact: Text? = none,        // a wording of the original that's intact in it, between added lines
   answer: List<Text>? = none,  // its lines, or none if the item has no answer block
   is_unmarked: Bool = false,   // whether the answer was found without a marker
   depth: Int = 0,
@@ -59,6 +60,7 @@ fn Item.add(edit self, text: Str) {
 data OpenAnswer {
   marker: Text?,  // the word that opened it, in lower case
   indent: Int,
+  is_numbered: Bool,          // whether its question is
   listed: List<Number> = [],  // the latest number of each kind in the answer's own lists
 }
 
@@ -81,7 +83,8 @@ fn ends_answer(
   has_own_answer = next is some(:marker(_))
   is_known = file[at].known is not none
   is_exact = file[at].known?.is_exact == true
-  number = heading.number else return has_own_answer or is_exact
+  may_be_quoted = file[at].known?.may_be_quoted == true
+  number = heading.number else return (has_own_answer or is_exact) and not may_be_quoted
   is_asking = heading.wording.ends_with("?")
   continues_outline = around.any(outer => number.follows(outer))
     or around.last() is some(question) and number.is_inside(question)
@@ -91,9 +94,13 @@ fn ends_answer(
   }
 
   // The title of a new section is followed by its first question.
+  is_open_section = around.any(outer => {
+    outer.is_inside(number) or outer.parts == number.parts and not open.is_numbered and not is_known
+  })
+
   if next is some(:heading(inner))
       and inner.number?.is_inside(number) == true
-      and not around.any(outer => outer.is_inside(number)) {
+      and not is_open_section {
     return true
   }
 
@@ -126,7 +133,7 @@ fn Reader.start_item(edit self, line: Line, heading: Heading) {
   Heading { number, tag, wording } = heading
   clues = nesting.Clues { item: @items.size, number, indent: line.indent, depth: line.known?.depth }
   (parent, depth) = @nest.enter(clues)
-  @items.push(Item { line: line.number, number, tag, wording, parent, depth })
+  @items.push(Item { line: line.number, number, tag, wording, intact: line.intact, parent, depth })
   @answer = none
 }
 
@@ -144,7 +151,8 @@ fn Reader.start_answer(edit self, line: Line) {
   @items[@items.size - 1].answer = []
   @items[@items.size - 1].is_unmarked = line.role is not :marker(_)
   @nest.note_answer()
-  @answer = OpenAnswer { marker: marker_word(line), indent: line.indent }
+  is_numbered = @items[@items.size - 1].number is not none
+  @answer = OpenAnswer { marker: marker_word(line), indent: line.indent, is_numbered }
 }
 
 // An answer can have a line such as "99.9 percent", so only lines with answers of their own count.
@@ -186,6 +194,7 @@ pub fn read(file: [Line]) -> Outline {
   }
 
   for edit item in reader.items {
+    if item.intact == item.wording { item.intact = none }
     if edit item.answer is some(answer) and answer.last() == "" { _ = answer.pop() }
   }
 

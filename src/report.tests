@@ -159,3 +159,17 @@ test "a hint that was left as it stood isn't an answer" {
   report = printed(file, file)
   expect report.starts_with("copy: 0 of 1 answered") and report.contains("! no answer")
 }
+
+test "an intact question isn't called removed, however much is added around it" {
+  added =
+    "This covers only those offices in Wales that our parent company opened since last spring."
+  asked = each(
+    "{added}\n{questions[5]}\n",
+    "{added}\n{questions[5]}\nAnswer:",
+    "{questions[5]}\n{added}\n{added}\nAnswer:",
+  )
+  report = printed(original_text(), "1. Security\n1.1 {questions[0]}\nYes\n1.2 {asked} None")
+  row = report.split_text("─\n").first_where(each_row => each_row.contains("3.2 "))
+    else panic("no row")
+  expect row.contains("REWORDED") and row.contains("> None") and report.contains("0 left over")
+}

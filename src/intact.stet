@@ -1,0 +1,77 @@
+// Finds the questions that stand word for word on lines of their own, with nothing else to show
+// that they're questions.
+part of guide
+
+// A shorter wording, such as "Other", could well be an answer too.
+const distinctive_words = 3
+
+fn is_distinctive(fit: Fit) -> Bool { fit.original.words().count() >= distinctive_words }
+
+fn Guide.intact_at(self, file: [Line], at: Size) -> Fit? {
+  if file[at].role is :blank { return none }
+  fit = try @exact_fit(file, at, @without_bullet(file[at].text))
+  if is_distinctive(fit) { fit } else { none }
+}
+
+// The same, unless it only comes of joining a hint to the question that's asked below it.
+fn Guide.standing_at(self, file: [Line], at: Size, asking: Set<Size>) -> Fit? {
+  fit = try @intact_at(file, at)
+  for next in at + 1..=fit.last {
+    if asking.has(next) and @hints.has(file[at].text) { return none }
+  }
+
+  fit
+}
+
+// Finds an intact wording in the text under a heading, however much comes before it.
+fn Guide.intact_below(self, file: [Line], at: Size) -> Fit? {
+  for next in at + 1..next_numbered(file, at) {
+    if file[next].role is :marker(_) { break }
+    if @intact_at(file, next) is some(fit) { return Fit { ..fit, likeness: 0, is_exact: false } }
+  }
+
+  none
+}
+
+// Says whether a lone figure such as "99.9" is an answer, and not the next question's number.
+fn Guide.is_figure(self, file: [Line], at: Size, setting: Setting) -> Bool {
+  :heading(heading) = file[at].role else return false
+  if setting.number is not none or heading.tag is not none or not heading.wording.is_empty() {
+    return false
+  }
+
+  @exact_fit(file, at, "") is some(fit) and not @signs(heading, fit, setting).is_own
+}
+
+// What an intact wording is to a changed heading, if no marker or number comes between them.
+type Relation =
+  | separate
+  | own_wording(heading: Size)  // the heading's earlier lines were put in front of it
+  | part_of_other               // the heading is a longer question that has the same lines
+
+fn Guide.relation(self, file: [Line], start: Size, at: Size, fit: Fit, missing: Guide) -> Relation {
+  :heading(heading) = file[start].role else panic("a changed wording starts at a heading")
+  if @hints.has(file[start].text) { return :separate }
+  if @best_fit(file, start, heading.wording, @possible_ends(file, start)) is some(whole)
+      and whole.last >= fit.last
+      and whole.original != fit.original
+      and whole.original.contains(fit.original) {
+    return :part_of_other
+  }
+
+  is_own = @signs(heading, fit, Setting {}).is_own
+  if @best_fit(file, start, heading.wording, @possible_ends(file[..at], start)) is some(above) {
+    if above.original == fit.original and is_marked(file, fit.last) { return :own_wording(start) }
+    if not is_own or missing.entries.has(above.original) { return :separate }
+  }
+
+  is_other = heading.tag is not none or is_asked_and_answered(file[start..at])
+  if is_other and not is_own { :separate } else { :own_wording(start) }
+}
+
+// Says whether some lines read as a question and then its answer.
+fn is_asked_and_answered(passage: [Line]) -> Bool {
+  last = passage.find_last_where(line => line.role is not :blank) else return false
+  is_fragment = not lines.ends_sentence(passage[last].text)
+  passage[..last].any(line => line.text.ends_with("?") or is_fragment and line.text.ends_with("."))
+}
