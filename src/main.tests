@@ -165,3 +165,36 @@ test "an untouched question is found with no number, marker or question mark" wi
     ["  1.2 {breaches}", unnumbered, unmarked, "> Confirmed"],
   ])
 }
+
+test "an answer keeps its last paragraph above an unnumbered question" with scenarios {
+  returned = """
+    Security
+    Are you insured?
+    Answer: Yes.
+
+    Cyber losses are excluded.
+    {breaches}
+    Answer: Confirmed
+    """
+  expect_report(insurance, returned, "2 of 2 answered, 0 reworded", [
+    ["1. Security", unnumbered],
+    ["  1.1 Are you insured?", unnumbered, "> Yes.", ">", "> Cyber losses are excluded."],
+    ["  1.2 {breaches}", unnumbered, "> Confirmed"],
+  ])
+}
+
+test "a sentence between a question's number and its wording is a rewording" with scenarios {
+  returned = """
+    1. Security
+    1.1 Are you insured?
+    Answer: Yes.
+    1.2 UK sites only.
+    {breaches}
+    Answer: Confirmed
+    """
+  expect_report(insurance, returned, "2 of 2 answered, 1 reworded", [
+    ["1. Security", ""],
+    ["  1.1 Are you insured?", "> Yes."],
+    ["  1.2 {breaches}", "! REWORDED: \{+UK sites only.+} {breaches}", "> Confirmed"],
+  ])
+}
