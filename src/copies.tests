@@ -160,3 +160,35 @@ test "each question keeps its own wording and answer, however the answer above i
   kept = treatments.count(treatment => treatment.edit_made != :remove)
   expect (file, returned.size) == (file, 1 + sections.size + kept)
 }
+
+type Lead = sentence | wrapped_sentence | condition
+
+test "text above an unnumbered question stays in the answer if it ends in a full stop" (
+  leads: List<Lead>,
+  has_marker: Bool,
+  is_repeat: Bool,
+  which: u8,
+  wrap_after: u8,
+) {
+  asked = (questions + ["Insurance cover"])[which % 7]
+  original = guide.read_original("1. Why not?\nAnswer:\n2. {asked}\nAnswer:")
+  var answer: List<Text> = ["Yes.", ""]
+  for lead in leads.first_items(3) {
+    match lead {
+      :sentence => answer.push("Mostly.")
+      :wrapped_sentence => answer.append(["Losses are", "excluded."])
+      :condition => answer.append(["In the UK:", "Never."])
+    }
+  }
+
+  above = if is_repeat { "2. {asked}\nAnswer: No\n" } else { "" }
+  marker = if has_marker { "Answer:\n" } else { "" }
+  file =
+    "{above}Why not?\n{marker}{answer.join("\n")}\n{wrapped(asked, wrap_after % 9)}\nAnswer: Us"
+
+  // A repeat is only looked for if it has a question mark, and lies between two markers.
+  if is_repeat and not (has_marker and asked.ends_with("?")) { return }
+  [first, second] = guide.Guide.new(original).read_copy(file).last_items(2) else panic("too few")
+  expect first.answer_lines().join("\n") == answer.join("\n").trim()
+  expect second.wording == asked and second.answer_lines() == ["Us"]
+}
