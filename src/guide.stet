@@ -210,7 +210,7 @@ fn Guide.likeness_above_marker(self, file: [Line], at: Size) -> Int {
 
 // Says whether the prose at `at` is a heading that has lost its number. `is_asking` is whether the
 // original would have read it as one.
-fn Guide.starts_heading(self, file: [Line], at: Size, is_asking: Bool) -> Bool {
+fn Guide.starts_heading(self, file: [Line], at: Size, is_asking: Bool, is_in_answer: Bool) -> Bool {
   if @hints.has(file[at].text) and not is_asking { return false }
   if @exact_fit(file, at, @without_bullet(file[at].text)) is some(fit) {
     // A short question such as "Other" could well be an answer too.
@@ -222,7 +222,9 @@ fn Guide.starts_heading(self, file: [Line], at: Size, is_asking: Bool) -> Bool {
   // change, while a condition that's left in the answer above would go unnoticed.
   likeness = @likeness_above_marker(file, at)
   starts_paragraph = at == 0 or file[at - 1].role is :blank
-  likeness > 0 and (starts_paragraph or likeness >= @likeness_above_marker(file, at + 1))
+  likeness > 0
+    and (starts_paragraph or likeness >= @likeness_above_marker(file, at + 1))
+    and not (is_in_answer and @after_full_stop(file, at) is not none)
 }
 
 // Returns how many of the file's first lines repeat the original's introduction.
@@ -255,7 +257,7 @@ fn Guide.find_headings(self, edit file: List<Line>) -> Map<Size, Fit> {
           and standing is none
           and @starts_numbered(file, at, heading, setting, missing) {
         file[at].role = :heading(heading)
-      } else if may_start and missing.starts_heading(file, at, asking.has(at)) {
+      } else if may_start and missing.starts_heading(file, at, asking.has(at), is_in_answer) {
         file[at].role = :heading(Heading { wording: @without_bullet(file[at].text) })
       }
     }
@@ -309,22 +311,21 @@ fn pass_wording(edit file: List<Line>, at: Size, fit: Fit) -> Size {
   fit.last
 }
 
-fn accept_asking_paragraphs(edit file: List<Line>) {
-  for at in lines.asking_paragraphs(file) {
-    file[at].role = :heading(Heading { wording: file[at].text })
-  }
-}
+fn make_heading(edit line: Line) { line.role = :heading(Heading { wording: line.text }) }
 
 pub fn read_original(text: Str) -> Outline {
   var file = lines.read(text)
-  accept_asking_paragraphs(edit file)
+  for at in lines.asking_paragraphs(file) { make_heading(edit file[at]) }
   outline.read(file)
 }
 
 pub fn Guide.read_copy(self, text: Str) -> Outline {
   var file = lines.read(text)
   intact = @find_headings(edit file)
-  accept_asking_paragraphs(edit file)
+  for at in lines.asking_paragraphs(file) {
+    start = @after_full_stop(file, at) else at
+    make_heading(edit file[start])
+  }
 
   // These come last, so that they don't hide an added question from the step above.
   for at, fit in intact {

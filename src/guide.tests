@@ -274,3 +274,15 @@ test "a hint may have the words of a question" {
   ).replace("Q", "Who are you?")
   expect sketch_against(file, file) == sketches.of(read_original(file))[1..]
 }
+
+test "a sentence under a title is no answer's, so it's a change to the question below" {
+  expect sketch("Staff\n\nUK only.\nAre new employees screened?\nAnswer: Yes")
+    == ["0||Staff", "1||UK only. Are new employees screened? <Yes>"]
+}
+
+test "a changed question keeps its first sentence, though its second is a question too" {
+  expect sketch_against(
+    "1. Who?\nAnswer:\n2. Describe your recovery plan. Give the date.\nAnswer:\n3. Give the date.\nAnswer:",
+    "Who?\nAnswer: Us\n\nDescribe any recovery plan.\nGive the date.\nAnswer: May",
+  ) == ["0||Who? <Us>", "0||Describe any recovery plan. Give the date. <May>"]
+}

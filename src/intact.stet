@@ -33,6 +33,20 @@ fn Guide.intact_below(self, file: [Line], at: Size) -> Fit? {
   none
 }
 
+// Finds where an intact question starts in the paragraph that goes on from `at`, if the text above
+// it ends in a full stop. That text is the end of an answer, and not a change to the question.
+fn Guide.after_full_stop(self, file: [Line], at: Size) -> Size? {
+  if @exact_fit(file, at, file[at].text) is not none { return none }
+  for next in at + 1..file.size {
+    if file[next].role is not :prose { break }
+    if not file[next - 1].text.ends_with(".") { continue }
+    fit = @exact_fit(file, next, @without_bullet(file[next].text)) else continue
+    if not @is_part_of_other(file, at, file[at].text, fit) { return next }
+  }
+
+  none
+}
+
 // Says whether a lone figure such as "99.9" is an answer, and not the next question's number.
 fn Guide.is_figure(self, file: [Line], at: Size, setting: Setting) -> Bool {
   :heading(heading) = file[at].role else return false
@@ -41,6 +55,15 @@ fn Guide.is_figure(self, file: [Line], at: Size, setting: Setting) -> Bool {
   }
 
   @exact_fit(file, at, "") is some(fit) and not @signs(heading, fit, setting).is_own
+}
+
+// Says whether the lines from `start` on are a version of a longer wording that has the fit's in
+// it.
+fn Guide.is_part_of_other(self, file: [Line], start: Size, first: Str, fit: Fit) -> Bool {
+  whole = @best_fit(file, start, first, @possible_ends(file, start)) else return false
+  whole.last >= fit.last
+    and whole.original != fit.original
+    and whole.original.contains(fit.original)
 }
 
 // What an intact wording is to a changed heading, if no marker or number comes between them.
@@ -52,12 +75,7 @@ type Relation =
 fn Guide.relation(self, file: [Line], start: Size, at: Size, fit: Fit, missing: Guide) -> Relation {
   :heading(heading) = file[start].role else panic("a changed wording starts at a heading")
   if @hints.has(file[start].text) { return :separate }
-  if @best_fit(file, start, heading.wording, @possible_ends(file, start)) is some(whole)
-      and whole.last >= fit.last
-      and whole.original != fit.original
-      and whole.original.contains(fit.original) {
-    return :part_of_other
-  }
+  if @is_part_of_other(file, start, heading.wording, fit) { return :part_of_other }
 
   is_own = @signs(heading, fit, Setting {}).is_own
   if @best_fit(file, start, heading.wording, @possible_ends(file[..at], start)) is some(above) {
