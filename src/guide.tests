@@ -286,3 +286,24 @@ test "a changed question keeps its first sentence, though its second is a questi
     "Who?\nAnswer: Us\n\nDescribe any recovery plan.\nGive the date.\nAnswer: May",
   ) == ["0||Who? <Us>", "0||Describe any recovery plan. Give the date. <May>"]
 }
+
+test "a numbered question is recognized by its tag, however the answer above ends" {
+  ending = each("Yes", "Yes.", "1. Paris")
+  expect sketch_against(
+    "1. Who?\nAnswer:\n2. [T-2] List your sites.\nAnswer:",
+    "1. Who?\n{ending}\n2. [T-2] Where do\nyou work?\nLeeds",
+  ) == ["0|1.|Who? <{ending}>", "0|2. [T-2]|Where do you work? <Leeds>"]
+}
+
+test "a changed question is found after a list, even if it's more like its twin" {
+  first = each("Encrypt all data at rest.", "Encrypt most data at rest.")
+  expect sketch_against(
+    "1. Encrypt all data at rest.\n2. Encrypt all data in transit.",
+    "1. {first}\n1. AES\n2. Encrypt all data.\nTLS",
+  ) == ["0|1.|{first} <1. AES>", "0|2.|Encrypt all data. <TLS>"]
+}
+
+test "a rewritten title isn't joined to the unnumbered question below it" {
+  expect sketch("2. People\nAre new employees screened?\n{each("Yes", "Answer: Yes")}")
+    == ["0|2.|People", "1||Are new employees screened? <Yes>"]
+}

@@ -173,3 +173,21 @@ test "an intact question isn't called removed, however much is added around it" 
     else panic("no row")
   expect row.contains("REWORDED") and row.contains("> None") and report.contains("0 left over")
 }
+
+test "however garbled a copy is, a question that's intact in it isn't called removed" (
+  before: List<Scrap>,
+  after: List<Scrap>,
+  which: u8,
+) {
+  at = which % 6
+  report = printed(original_text(), "{scrap_text(before)}\n{questions[at]}\n{scrap_text(after)}")
+  row = report.split_text("─\n")
+      .first_where(each_row => each_row.contains(".{at % 2 + 1} {questions[at]}"))
+    else panic("no row")
+  expect not row.contains("REMOVED")
+}
+
+test "an intact question isn't taken for the title that was above it" {
+  expect printed("1. Staff\n1.1 Who?\n1.2 List your sites.", "1.2 UK only.\nList your sites.\nWho?")
+    .contains(`REWORDED: {+UK only.+} List your sites.`)
+}
