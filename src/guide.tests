@@ -306,4 +306,6 @@ test "a changed question is found after a list, even if it's more like its twin"
 test "a rewritten title isn't joined to the unnumbered question below it" {
   expect sketch("2. People\nAre new employees screened?\n{each("Yes", "Answer: Yes")}")
     == ["0|2.|People", "1||Are new employees screened? <Yes>"]
+  expect sketch("1. Staff\n2. UK only.\nAre new employees screened?\nYes")
+    == ["0|1.|Staff", "1|2.|UK only. Are new employees screened? <Yes>"]
 }

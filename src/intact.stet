@@ -83,7 +83,14 @@ fn Guide.relation(self, file: [Line], start: Size, at: Size, fit: Fit, missing: 
     if not is_own or missing.entries.has(above.original) { return :separate }
   }
 
-  is_other = heading.tag is not none or is_asked_and_answered(file[start..at])
+  is_title = @entry(fit).rows.any(row => {
+    title = @original[@original[row].parent]
+    heading.number is not none
+      and heading.number == title.number
+      and missing.entries.has(title.wording)
+  })
+
+  is_other = is_title or heading.tag is not none or is_asked_and_answered(file[start..at])
   if is_other and not is_own { :separate } else { :own_wording(start) }
 }
 

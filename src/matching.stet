@@ -37,16 +37,16 @@ pub fn has_same_number(a: Item, b: Item) -> Bool {
   }
 }
 
-// However many lines were added around an intact question, it's still that question.
-fn wording_points(original: Item, returned: Item, likeness: wording.Percent) -> Int {
-  intact = returned.intact else return likeness
-  if original.wording == intact { return max(likeness, enough) }
-  if original.wording.contains(intact) { likeness } else { 0 }
+// However many lines were added around an intact question, it's still that question, unless the
+// original has a longer one with the same words in it.
+fn is_ruled_out(original: Item, returned: Item) -> Bool {
+  returned.intact is some(intact) and not original.wording.contains(intact)
 }
 
 fn text_points(original: Item, returned: Item, likeness: wording.Percent) -> Int {
+  if is_ruled_out(original, returned) { return 0 }
   has_wording = not returned.wording.is_empty()
-  wording_points(original, returned, likeness)
+  max(likeness, if returned.intact == original.wording { enough } else { 0 })
     + points_if(has_wording and original.wording == returned.wording, :same_wording)
     + points_if(original.tag is not none and original.tag == returned.tag, :same_tag)
     + points_if(not has_wording and has_same_number(original, returned), :only_number)
@@ -144,6 +144,7 @@ pub fn scores(original: Outline, returned: Outline) -> List<List<Score>> {
       and has_kept_number(original, returned, anchors, place.before)
       and has_kept_number(original, returned, anchors, place.after else 0)
     for column in 1..returned.size {
+      if is_ruled_out(original[row], returned[column]) { continue }
       is_same_number = is_number_telling and has_same_number(original[row], returned[column])
       edit score = grid[row][column]
       points = position_points(place, returned_places[column], is_same_number, is_surplus[column])

@@ -2,43 +2,64 @@
 // Each is either a question that lost its marker, or an answer that uses the question's words.
 part of guide
 
-// Returns the original's wordings that `items` has no match for.
-fn Guide.unmatched(self, items: Outline) -> Set<Text> {
+// A line that's a question unless the copy has that question somewhere else.
+data Doubt {
+  at: Size,
+  fit: Fit,
+  is_in_place: Bool,  // whether it follows the heading that it follows in the original
+}
+
+// Returns which of the guide's wordings a doubtful line would be. A changed question may have come
+// out more like a twin, which this part of the guide doesn't have.
+fn Guide.wording_for(self, file: [Line], doubt: Doubt) -> Text? {
+  if @entries.has(doubt.fit.original) { return doubt.fit.original }
+  if file[doubt.at].intact is not none { return none }
+  :heading(heading) = file[doubt.at].role else panic("a doubt is about a heading")
+  @closest(doubt.fit.last, joined(file, doubt.at, heading.wording, doubt.fit.last))?.original
+}
+
+// The part of the guide that `items` has no match for.
+fn Guide.unmatched(self, items: Outline) -> Guide {
   paired = pairing.settle(matching.scores(@original, items), items.size)
-  var found = Set<Text>()
-  for row, column in paired.column_of {
-    if column is none { found.add(@original[row].wording) }
+  @without(paired.row_of[1..].filter_map(row => @original[try row].wording))
+}
+
+// Returns the doubtful lines whose questions aren't found anywhere else. Where several could be the
+// same question, it keeps all of the likeliest, so that matching can report a tie.
+fn Guide.needed(self, file: [Line], doubts: [Doubt], items: Outline) -> List<Size> {
+  // Matching is slow, and needn't be asked about a wording that's there word for word.
+  changed = @without(items[1..].map(item => item.wording))
+  if doubts.all(doubt => changed.wording_for(file, doubt) is none) { return [] }
+
+  unmatched = @unmatched(items)
+  var rivals = Map<Text, List<Doubt>>(), found = List<Size>()
+  for doubt in doubts {
+    original = unmatched.wording_for(file, doubt) else continue
+    rivals.get_or_insert(original, []).push(doubt)
+  }
+
+  for _, group in rivals {
+    ranks = group.map(doubt => (doubt.is_in_place, file[doubt.at].intact is not none))
+    best = ranks.max()
+    for index, doubt in group {
+      if ranks[index] == best { found.push(doubt.at) }
+    }
   }
 
   found
 }
 
-// A doubtful line, and the wording that it may be a version of.
-data Doubt {
-  at: Size,
-  original: Text,
-  is_in_place: Bool,  // whether it follows the heading that it follows in the original
-  is_intact: Bool,
+// A numbered line that has one of the original's tags is recognizable, whatever its words.
+fn Guide.fit_by_tag(self, file: [Line], at: Size, heading: Heading) -> Fit? {
+  if heading.number is none or heading.tag is none or @hints.has(file[at].text) { return none }
+  item = try @original.first_where(item => item.tag == heading.tag and not item.wording.is_empty())
+  Fit { last: at, original: item.wording, likeness: 0, is_exact: false }
 }
 
-fn Doubt.rank(self) -> (Bool, Bool) { (@is_in_place, @is_intact) }
-
-// Returns the doubtful lines whose questions aren't found anywhere else. Where several could be the
-// same question, it keeps all of the likeliest, so that matching can report a tie.
-fn Guide.needed(self, doubts: [Doubt], items: Outline) -> List<Size> {
-  // Matching is slow, and needn't be asked about a wording that's there word for word.
-  changed = @without(items[1..].map(item => item.wording))
-  if not doubts.any(doubt => changed.entries.has(doubt.original)) { return [] }
-
-  unmatched = @unmatched(items)
-  var best = Map<Text, (Bool, Bool)>()
-  for doubt in doubts {
-    if not unmatched.has(doubt.original) { continue }
-    edit rank = best.get_or_insert(doubt.original, doubt.rank())
-    if doubt.rank() > rank { rank = doubt.rank() }
-  }
-
-  doubts.filter(doubt => best.get(doubt.original) == doubt.rank()).map(doubt => doubt.at)
+// Says whether a line repeats a doubtful one, number and all, and so has as good a place.
+fn Doubt.is_repeated_by(self, file: [Line], at: Size, fit: Fit) -> Bool {
+  (some(first), some(second)) = (number_of(file[@at]), number_of(file[at])) else return false
+  @fit.original == fit.original and first.is_like(second)
 }
 
 // Returns the lines that are in the answers of `items`, but should start questions.
@@ -46,39 +67,33 @@ fn Guide.overlooked(self, file: [Line], fits: [Fit?], items: Outline) -> List<Si
   missing = @missing_from(file)
   starts = Set.of(items[1..].filter(item => not item.is_stray_answer()).map(item => item.line))
   var questions = List<Size>(), doubts = List<Doubt>(), setting = Setting {}
-  var previous = @original[0].wording[..]
+  var previous = copy @original[0].wording
   for at, line in file {
     :heading(heading) = line.role else continue
     var is_heading = line.starts_item or starts.has(line.number)
-    if not is_heading and fits[at] is some(fit) {
-      match @verdict(file, at, heading, fit, setting, missing) {
-        :answer => {}
-        :doubtful => {
-          // A numbered repeat has as good a claim as the line that it repeats.
-          is_repeat = doubts.last() is some(doubt)
-            and doubt.is_in_place
-            and doubt.original == fit.original
-            and heading.number is some(number)
-            and number_of(file[doubt.at])?.is_like(number) == true
-          is_in_place =
-            is_repeat or @entry(fit).rows.any(row => @original[row - 1].wording == previous)
-          doubts.push(Doubt {
-            at,
-            original: fit.original,
-            is_in_place,
-            is_intact: line.intact is not none,
-          })
-        }
-        :question => {
-          questions.push(at)
-          is_heading = true
+    if (fits[at] else @fit_by_tag(file, at, heading)) is some(fit) {
+      if not is_heading {
+        match @verdict(file, at, heading, fit, setting, missing) {
+          :answer => {}
+          :doubtful => {
+            is_in_place = @entry(fit).rows.any(row => @original[row - 1].wording == previous)
+              or doubts.last() is some(last)
+                and last.is_in_place
+                and last.is_repeated_by(file, at, fit)
+            doubts.push(Doubt { at, fit, is_in_place })
+          }
+          :question => {
+            questions.push(at)
+            is_heading = true
+          }
         }
       }
+
+      previous = fit.original
     }
 
-    if fits[at] is some(fit) { previous = fit.original }
     if is_heading { setting.note_heading(file, at) } else { setting.note_listed(line) }
   }
 
-  if questions.is_empty() { @needed(doubts, items) } else { questions }
+  if questions.is_empty() { @needed(file, doubts, items) } else { questions }
 }
