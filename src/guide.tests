@@ -309,3 +309,11 @@ test "a rewritten title isn't joined to the unnumbered question below it" {
   expect sketch("1. Staff\n2. UK only.\nAre new employees screened?\nYes")
     == ["0|1.|Staff", "1|2.|UK only. Are new employees screened? <Yes>"]
 }
+
+test "an added question in its place doesn't make an intact question a quotation" {
+  asked = "1. Who?\nAnswer:\n2. List your sites.\nAnswer:"
+  expect sketch_against(asked, "1. Who?\nUs\nList your sites.\nLeeds\n2. Pens?\nAnswer: Blue")
+    == ["0|1.|Who? <Us>", "0||List your sites. <Leeds>", "0|2.|Pens? <Blue>"]
+  expect sketch_against(asked, "1. Who?\nUs\n2. Where?\nAnswer: You wrote\nList your sites.\nLeeds")
+    == ["0|1.|Who? <Us>", "0|2.|Where? <You wrote/List your sites./Leeds>"]
+}
