@@ -33,8 +33,8 @@ Reading
   sentence, is a question only if its number suits one and nothing else in the copy matches that
   question. An item that lines up with its indented list stays there.
 - An intact question with no number, marker or question mark is a quotation if something else in the
-  copy matches that question. Of several, the one that follows the same heading as in the original is
-  the question. If none does, they all count.
+  copy matches that question by wording or tag, or if it's in the answer of any match. Of several, the
+  one that follows the same heading as in the original is the question. If none does, they all count.
 - A line such as "1.2 million" just above an unnumbered, marked question is shown as a rewording of
   it if that's the number to expect there, or if it stands as a sentence of its own.
  number such as `2` after a line that ends in mid-sentence is a wrapped line.

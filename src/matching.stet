@@ -52,6 +52,12 @@ fn text_points(original: Item, returned: Item, likeness: wording.Percent) -> Int
     + points_if(not has_wording and has_same_number(original, returned), :only_number)
 }
 
+// Says whether two items would be a possible match wherever they stood.
+pub fn matches_by_text(original: Item, returned: Item) -> Bool {
+  likeness = wording.likeness(wording.profile(original.wording), wording.profile(returned.wording))
+  text_points(original, returned, likeness) >= enough
+}
+
 fn text_scores(original: Outline, returned: Outline) -> List<List<Score>> {
   profiles = returned.map(item => wording.profile(item.wording))
   List.filled_by(original.size, row => {

@@ -18,10 +18,22 @@ fn Guide.wording_for(self, file: [Line], doubt: Doubt) -> Text? {
   @closest(doubt.fit.last, joined(file, doubt.at, heading.wording, doubt.fit.last))?.original
 }
 
-// The part of the guide that `items` has no match for.
-fn Guide.unmatched(self, items: Outline) -> Guide {
+// The part of the guide that `items` has no match for. A match by position alone may be an added
+// question, so it only counts if the doubtful line is in its own answer.
+fn Guide.unmatched(self, file: [Line], doubts: [Doubt], items: Outline) -> Guide {
   paired = pairing.settle(matching.scores(@original, items), items.size)
-  @without(paired.row_of[1..].filter_map(row => @original[try row].wording))
+  var matched = List<Text>()
+  for row in 1..@original.size {
+    column = paired.column_of[row] else continue
+    asked = @original[row]
+    item = items[column]
+    is_quoted = doubts.any(
+      doubt => doubt.fit.original == asked.wording and item.answer_lines().has(file[doubt.at].text)
+    )
+    if is_quoted or matching.matches_by_text(asked, item) { matched.push(asked.wording) }
+  }
+
+  @without(matched)
 }
 
 // Returns the doubtful lines whose questions aren't found anywhere else. Where several could be the
@@ -31,7 +43,7 @@ fn Guide.needed(self, file: [Line], doubts: [Doubt], items: Outline) -> List<Siz
   changed = @without(items[1..].map(item => item.wording))
   if doubts.all(doubt => changed.wording_for(file, doubt) is none) { return [] }
 
-  unmatched = @unmatched(items)
+  unmatched = @unmatched(file, doubts, items)
   var rivals = Map<Text, List<Doubt>>(), found = List<Size>()
   for doubt in doubts {
     original = unmatched.wording_for(file, doubt) else continue
