@@ -244,8 +244,10 @@ fn Guide.introduction_end(self, file: [Line]) -> Int {
 fn Guide.find_headings(self, edit file: List<Line>) -> Map<Size, Fit> {
   missing = @missing_from(file)
   asking = Set.of(lines.asking_paragraphs(file))
-  var at = @introduction_end(file), may_start = true, is_in_answer = false
-  var setting = Setting {}, latest: Size? = none, intact = Map<Size, Fit>()
+  var at = @introduction_end(file), setting = Setting {}, intact = Map<Size, Fit>()
+  var may_start = true  // false while a changed wording may be running on
+  var is_in_answer = false
+  var latest: Size? = none  // the line that a marker here would belong to
   while at < file.size {
     standing = missing.standing_at(file, at, asking)
     if standing is not none or is_in_answer and @is_figure(file, at, setting) {

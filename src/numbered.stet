@@ -50,9 +50,8 @@ fn Setting.listed_before(self, number: Number) -> Listed? {
 data Signs {
   is_own: Bool,               // the original gives the question this number, or this tag
   is_like_own: Bool = false,  // it's written like the original's
-  // it's the question's own, or is written like a heading's, in a copy that has kept them
-  is_alike: Bool,
-  is_expected: Bool,  // it's the question's own, or comes next in the copy's outline
+  is_alike: Bool,             // it's the question's own, or is written like the copy's others
+  is_expected: Bool,          // it's the question's own, or comes next in the copy's outline
 }
 
 fn Guide.signs(self, heading: Heading, fit: Fit, setting: Setting) -> Signs {
@@ -65,6 +64,8 @@ fn Guide.signs(self, heading: Heading, fit: Fit, setting: Setting) -> Signs {
   is_own = has_own_tag or like_own.any(own => own.parts == number.parts)
   is_like_own = not like_own.is_empty()
   is_like_question = is_like_own or setting.number?.is_written_like(number) == true
+
+  // Under an unnumbered question most numbers are the answer's, so there it takes a whole sentence.
   suits_outline = not number.starts_with_digit()
     or setting.outline.any(outer => outer.is_written_like(number) or number.is_inside(outer))
   is_alike = is_own
@@ -96,6 +97,7 @@ fn reads_on(heading: Heading, fit: Fit) -> Bool {
     and not starts_alike(heading, fit)
 }
 
+// Says whether it leads into the line below, as "where practical," does.
 fn introduces(heading: Heading) -> Bool { heading.wording.bytes.last() is some(',' | ':') }
 
 // Finds the next line that starts like a heading, or else the file's end.
@@ -208,6 +210,8 @@ fn Guide.verdict(
   is_question = @entry(fit).is_question
   next = next_role(file, fit.last)
   is_answered = next == :prose
+
+  // An answer's list may well name a section, so a title needs its first question below it.
   is_wanted = is_question or next is some(:heading(inner)) and inner.number?.is_first() == true
   is_possible = if setting.listed_before(number) is some(listed) {
     is_in_indented_list = file[at].indent == listed.indent and listed.indent > setting.indent

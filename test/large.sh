@@ -40,3 +40,24 @@ awk 'BEGIN {
 "$PROGRAM" original copy > out
 expect_summary '1 of 1 answered, 1 reworded, 0 moved, 0 removed, 0 to place, 0 left over'
 test "$(grep -o 'reply[0-9]*' out | sort | uniq -u | wc -l)" -eq 50000
+
+# 2,000 questions with no markers. One copy softens them all, and the other has lost its numbers.
+awk 'BEGIN {
+  for (s = 1; s <= 100; s++) {
+    print s ". Area " s > "original"
+    print s ". Area " s > "softened"
+    print "Area " s > "unnumbered"
+    for (q = 1; q <= 20; q++) {
+      n = 20 * s + q
+      text = "control " n " of standard " (n + 5000) " every year."
+      print s "." q " Review " text "\nAnswer:" > "original"
+      print s "." q " Usually review " text "\nreply" n > "softened"
+      print "Review " text "\nreply" n > "unnumbered"
+    }
+  }
+}'
+"$PROGRAM" original softened > out
+expect_summary '2000 of 2000 answered, 2000 reworded, 0 moved, 0 removed, 0 to place, 0 left over'
+"$PROGRAM" original unnumbered > out
+expect_summary '2000 of 2000 answered, 0 reworded, 0 moved, 0 removed, 0 to place, 0 left over'
+test "$(grep -o 'reply[0-9]*' out | sort | uniq -u | wc -l)" -eq 2000
