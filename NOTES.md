@@ -1,13 +1,5 @@
 # Notes
 
-## Open questions about the spec
-- **What do the files look like?** The spec gives no format. They're taken to be UTF-8 text with
-  numbered lines, where `Answer:` opens an answer block.
-- **What is a question's identifier?** Copies come back renumbered, so a number can't be trusted.
-  An optional tag such as `[SEC-4]` is a strong identifier, and the number is a weak one.
-- **When are two matches equally good?** A near tie counts as a tie, since a person's minute costs
-  less than an answer under the wrong question.
-
 ## Rules that must always hold
 1. An answer to a reworded question is always shown with that change.
 2. A question with two equally good matches is left for a person to place.
@@ -23,6 +15,7 @@
 
 ## Other rules
 Reading
+- The files are UTF-8 text with numbered lines, where a marker such as `Answer:` opens an answer block.
 - A question's wording runs from its number to its marker or the next heading. Any difference but
   white space is a rewording, even one of case or punctuation.
 - The text above the first heading is compared as if it were a question.
@@ -49,6 +42,8 @@ Reading
 - One file that isn't UTF-8, or an original with no numbers or tags, stops the whole run.
 
 Matching
+- A tag such as `[SEC-4]` is a strong identifier, and a number is a weak one.
+- A near tie, which is two scores within 4 points, counts as a tie.
 - An intact wording outweighs a tag, and a tag outweighs position. A number counts only where the
   neighboring questions kept theirs.
 - An intact question of three words or more matches however many lines are added around it.
