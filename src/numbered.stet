@@ -158,7 +158,13 @@ fn Guide.is_answer_text(self, file: [Line], at: Size, heading: Heading, setting:
 
   question = setting.number else return true
   is_next = number.is_like(question) and number.follows(question)
-  if not is_next and next_role(file, at) != :prose { return true }
+
+  // Looking for a fit is slow, and most items of a list have nothing below them to split off.
+  may_run_on = next_role(file, at) == :prose
+    and (not number.starts_with_digit()
+      or is_marked(file, at)
+      or @intact_below(file, at) is not none)
+  if not is_next and not may_run_on { return true }
   fit = @nearby_fit(file, at, heading) else return true
   signs = @signs(heading, fit, setting)
   if not @starts_at(file, at, heading, fit)
