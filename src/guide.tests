@@ -308,6 +308,13 @@ test "a rewritten title isn't joined to the unnumbered question below it" {
     == ["0|2.|People", "1||Are new employees screened? <Yes>"]
   expect sketch("1. Staff\n2. UK only.\nAre new employees screened?\nYes")
     == ["0|1.|Staff", "1|2.|UK only. Are new employees screened? <Yes>"]
+  expect sketch_against(
+    "1 Who?\n\n3 Staff\n\n3.1 List your sites.",
+    "1 Who?\nUs\n2 Staff\n3 UK only.\nList your sites.\nLeeds",
+  )
+      .last()
+      ?.ends_with("|3|UK only. List your sites. <Leeds>")
+    == true
 }
 
 test "an added question in its place doesn't make an intact question a quotation" {

@@ -83,7 +83,7 @@ fn Guide.relation(self, file: [Line], start: Size, at: Size, fit: Fit, missing: 
     if not is_own or missing.entries.has(above.original) { return :separate }
   }
 
-  is_title = @entry(fit).rows.any(row => {
+  is_title = not lines.ends_sentence(heading.wording) and @entry(fit).rows.any(row => {
     title = @original[@original[row].parent]
     heading.number is not none
       and heading.number == title.number
