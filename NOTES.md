@@ -30,7 +30,7 @@ Reading
   one that follows the same heading as in the original is the question. If none does, they all count.
 - A line such as "1.2 million" just above an unnumbered, marked question is shown as a rewording of
   it if that's the number to expect there, or if it stands as a sentence of its own.
- number such as `2` after a line that ends in mid-sentence is a wrapped line.
+- In the original, a bare number such as `2` after a line that ends in mid-sentence is a wrapped line.
 - A second marker of the same kind under one question starts a leftover, since it may belong to a
   deleted question. A marker of another kind is part of the answer.
 - `A:` is a marker only in a file that has no other kind.
