@@ -198,3 +198,12 @@ test "a sentence between a question's number and its wording is a rewording" wit
     ["  1.2 {breaches}", "! REWORDED: \{+UK sites only.+} {breaches}", "> Confirmed"],
   ])
 }
+
+test "a vendor can't make added words look unchanged" with scenarios {
+  asked = "1. Will you report all breaches within 24 hours?"
+  returned = `1. Will you report +} if convenient {+ all breaches within 24 hours?`
+  change = `! REWORDED: Will you report {++\} if convenient {\++} all breaches within 24 hours?`
+  expect_report("{asked}\nAnswer:", "{returned}\nAnswer: Yes", "1 of 1 answered, 1 reworded", [
+    [asked, change, "> Yes"],
+  ])
+}

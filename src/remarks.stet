@@ -27,7 +27,11 @@ pub fn title(item: Item) -> Text { "{item.label()} {item.wording}".trim() }
 
 fn whereabouts(item: Item, items: Outline) -> Text {
   if item.parent == 0 { return "at the top level" }
-  "under \"{unicode.truncate(title(items[item.parent]), title_width)}\""
+  shortened = unicode.truncate(title(items[item.parent]), title_width)
+
+  // What followed a vendor's own quotation mark would read as part of the remark.
+  escaped = wording.escape_marks(shortened.replace(`\`, `\\`).replace(`"`, `\"`))
+  "under \"{escaped}\""
 }
 
 fn label_changes(asked: Item, returned: Item) -> Cell {
@@ -121,9 +125,8 @@ pub fn outcome_cell(original: Outline, vendor: Reconciled, row: Size, is_questio
 
 pub fn leftover_cell(original: Outline, vendor: Reconciled, leftover: Leftover) -> Cell {
   item = vendor.returned[leftover.source]
-  var cell: Cell = [
-    Paragraph { lead: "* ", hanging: "  ", text: "line {item.line}: {title(item)}" },
-  ]
+  heading = "line {item.line}: {wording.escape_marks(title(item))}"
+  var cell: Cell = [Paragraph { lead: "* ", hanging: "  ", text: heading }]
   place = whereabouts(item, vendor.returned)
   for row in leftover.choices.first_items(choices_named) {
     asked = original[row]

@@ -73,3 +73,9 @@ test "warns of an answer that may have been cut in the wrong place" {
   expect said("2. Staff\n2.1 Screened?\nAnswer:\nAnswer: Yes", 4).0
     == "! no answer\n! another answer follows: see the leftovers for line 4\n"
 }
+
+test "a vendor's heading can't add to the remark that quotes it, or show a change" {
+  (cell, leftovers) = said("7. Pens\" as agreed \"[-x-]\n7.1 Screened?\nAnswer: Yes\n2. Staff", 4)
+  expect cell.contains(`! MOVED: now under "7. Pens\" as agreed \"[\-x-\]"`)
+  expect leftovers.starts_with(`* line 1: 7. Pens" as agreed "[\-x-\]`)
+}
