@@ -30,6 +30,13 @@ Reading
   one that follows the same heading as in the original is the question. If none does, they all count.
 - A line such as "1.2 million" just above an unnumbered, marked question is shown as a rewording of
   it if that's the number to expect there, or if it stands as a sentence of its own.
+- A reworded question above a marker keeps a first or last line that looks like another heading, if the
+  lines fit it better together than apart. It also keeps a last line that looks like a title, if the
+  line above stops in mid-sentence. A first line that's exactly a title is that title, unless the next
+  line goes on in lower case.
+- A line just above an unnumbered, reworded question is part of it if it starts with the question's
+  missing first word, or ends in a comma and the question goes on in lower case.
+- An answer that repeats its own question's words stays an answer if another question starts below it.
 - In the original, a bare number such as `2` after a line that ends in mid-sentence is a wrapped line.
 - A second marker of the same kind under one question starts a leftover, since it may belong to a
   deleted question. A marker of another kind is part of the answer.

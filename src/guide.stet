@@ -1,5 +1,5 @@
 // Uses the original to read a copy whose layout has been damaged.
-part intact, numbered, overlooked
+part intact, numbered, overlooked, wrapped
 
 import fnv
 import ./lines { Heading, Known, Line }
@@ -198,19 +198,16 @@ fn Guide.without_bullet(self, text: Str) -> Str {
   text.strip_prefix("- ") else text.strip_prefix("* ") else text.strip_prefix("• ") else text
 }
 
-// Says how like one of the guide's wordings the rest of a paragraph is, if a marker comes next.
-fn Guide.likeness_above_marker(self, file: [Line], at: Size) -> Int {
-  if file[at].role is not :prose { return 0 }
-  ends = @possible_ends(file, at)
-  last = ends[ends.size - 1]
-  is_one_paragraph = ends.size == last - at + 1
-  if not is_one_paragraph or not is_before_marker(file, last) { return 0 }
-  @closest(last, joined(file, at, file[at].text, last))?.likeness else 0
-}
-
 // Says whether the prose at `at` is a heading that has lost its number. `is_asking` is whether the
 // original would have read it as one.
-fn Guide.starts_heading(self, file: [Line], at: Size, is_asking: Bool, is_in_answer: Bool) -> Bool {
+fn Guide.starts_heading(
+  self,
+  file: [Line],
+  at: Size,
+  is_asking: Bool,
+  is_in_answer: Bool,
+  setting: Setting,
+) -> Bool {
   if @hints.has(file[at].text) and not is_asking { return false }
   if @exact_fit(file, at, @without_bullet(file[at].text)) is some(fit) {
     // A short question such as "Other" could well be an answer too.
@@ -220,10 +217,10 @@ fn Guide.starts_heading(self, file: [Line], at: Size, is_asking: Bool, is_in_ans
 
   // If in doubt, start early. Words that are taken for part of the question get marked as a
   // change, while a condition that's left in the answer above would go unnoticed.
-  likeness = @likeness_above_marker(file, at)
+  whole = @fit_above_marker(file, at, file[at].text) else return false
   starts_paragraph = at == 0 or file[at - 1].role is :blank
-  likeness > 0
-    and (starts_paragraph or likeness >= @likeness_above_marker(file, at + 1))
+  (starts_paragraph or @is_first_line(file, at, whole))
+    and not @is_echo(file, at, whole, setting)
     and not (is_in_answer and @after_full_stop(file, at) is not none)
 }
 
@@ -259,7 +256,8 @@ fn Guide.find_headings(self, edit file: List<Line>) -> Map<Size, Fit> {
           and standing is none
           and @starts_numbered(file, at, heading, setting, missing) {
         file[at].role = :heading(heading)
-      } else if may_start and missing.starts_heading(file, at, asking.has(at), is_in_answer) {
+      } else if may_start
+          and missing.starts_heading(file, at, asking.has(at), is_in_answer, setting) {
         file[at].role = :heading(Heading { wording: @without_bullet(file[at].text) })
       }
     }
@@ -270,7 +268,7 @@ fn Guide.find_headings(self, edit file: List<Line>) -> Map<Size, Fit> {
       if latest.take() is some(question) { setting.note_heading(file, question) }
     } else if file[at].role is :heading(heading) {
       latest = at
-      exact = @exact_fit(file, at, heading.wording)
+      exact = @whole_exact_fit(file, at, heading.wording)
       if exact is none and is_in_answer and missing.is_answer_text(file, at, heading, setting) {
         setting.note_listed(file[at])
       } else {

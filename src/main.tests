@@ -207,3 +207,20 @@ test "a vendor can't make added words look unchanged" with scenarios {
     [asked, change, "> Yes"],
   ])
 }
+
+test "a softened question is shown though its last line looks like a title" with scenarios {
+  start = "Will you obtain the bank's written consent before adding any"
+  original = "1. Subcontractors\n1.1 Who?\nAnswer:\n1.2 {start} subcontractor?\nAnswer:"
+  returned = "Subcontractors\nWho?\nAnswer: Nobody\n{start} material\nsubcontractor?\nAnswer: Yes"
+  expect_report(original, returned, "2 of 2 answered, 1 reworded", [
+    ["1. Subcontractors", unnumbered],
+    ["  1.1 Who?", unnumbered, "> Nobody"],
+    [
+      "  1.2 {start} subcontractor?",
+      unnumbered,
+      "! REWORDED: {start} \{+material+}",
+      "  subcontractor?",
+      "> Yes",
+    ],
+  ])
+}

@@ -76,7 +76,7 @@ fn Guide.signs(self, heading: Heading, fit: Fit, setting: Setting) -> Signs {
 }
 
 fn starts_alike(heading: Heading, fit: Fit) -> Bool {
-  heading.wording.cut(' ').0.equals_no_case_ascii(fit.original.cut(' ').0)
+  has_same_start(heading.wording, fit.original)
 }
 
 // Says whether a heading's own line is part of its fit, which could be all due to the lines below.
