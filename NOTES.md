@@ -55,6 +55,7 @@ Matching
   neighboring questions kept theirs.
 - An intact question of three words or more matches however many lines are added around it.
 - A wholly different question with the same number and place is shown as reworded.
+- A renamed section is known by its first question, unless its title matches another item.
 - Renumbering isn't a move. If questions change order, the fewest that explain it are marked.
 - The questions under a heading that was removed count as moved.
 - An item doesn't take its second-best match while its best one waits to be placed.

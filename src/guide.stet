@@ -219,7 +219,7 @@ fn Guide.starts_heading(
   // change, while a condition that's left in the answer above would go unnoticed.
   whole = @fit_above_marker(file, at, file[at].text) else return false
   starts_paragraph = at == 0 or file[at - 1].role is :blank
-  (starts_paragraph or @is_first_line(file, at, whole))
+  (starts_paragraph or @is_first_line(file, at, file[at].text, whole))
     and not @is_echo(file, at, whole, setting)
     and not (is_in_answer and @after_full_stop(file, at) is not none)
 }

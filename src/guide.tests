@@ -324,3 +324,18 @@ test "an added question in its place doesn't make an intact question a quotation
   expect sketch_against(asked, "1. Who?\nUs\n2. Where?\nAnswer: You wrote\nList your sites.\nLeeds")
     == ["0|1.|Who? <Us>", "0|2.|Where? <You wrote/List your sites./Leeds>"]
 }
+
+test "a wrapped sub-question that was given a letter keeps its first line" {
+  expect sketch_against(
+    "1. Tested?\nAnswer:\n1.1 Which faults did the drill reveal?\nAnswer:",
+    "1. Tested?\nAnswer: Yes\n(a) Which major\nfaults did the drill reveal?\nAnswer: None",
+  ) == ["0|1.|Tested? <Yes>", "1|(a)|Which major faults did the drill reveal? <None>"]
+}
+
+test "a changed title is found at another depth, if its number comes next" {
+  number = each("1.1.1", "1.2")
+  expect sketch_against(
+    "1. Who?\nAnswer:\n2. Staff vetting",
+    "1.1 Who?\nAnswer: Us\n{number} UK staff vetting",
+  ) == ["0|1.1|Who? <Us>", "{Int(number == "1.1.1")}|{number}|UK staff vetting"]
+}

@@ -118,7 +118,13 @@ fn surplus(original: Outline, returned: Outline) -> List<Bool> {
   returned.map(item => (given.get(item.wording) else 0) > max(asked.get(item.wording) else 0, 1))
 }
 
-fn position_points(a: Place, b: Place, is_same_number: Bool, is_surplus: Bool) -> Int {
+fn position_points(
+  a: Place,
+  b: Place,
+  is_same_number: Bool,
+  is_surplus: Bool,
+  is_other: Bool,
+) -> Int {
   is_same_gap = a.before == b.before and a.after == b.after
   is_same_distance =
     a.steps_from_before == b.steps_from_before and a.steps_to_after == b.steps_to_after
@@ -127,7 +133,10 @@ fn position_points(a: Place, b: Place, is_same_number: Bool, is_surplus: Bool) -
     + points_if(a.after == b.after, :same_after)
     + points_if(is_same_gap and is_same_distance and not is_surplus, :same_slot)
     + points_if(a.section == b.section and is_same_number, :same_number)
-    + points_if(a.after == b.after and a.holds_after and b.holds_after, :same_content)
+    + points_if(
+      a.after == b.after and a.holds_after and b.holds_after and not is_other,
+      :same_content,
+    )
 }
 
 fn possible(points: Int) -> Score {
@@ -152,8 +161,17 @@ pub fn scores(original: Outline, returned: Outline) -> List<List<Score>> {
     for column in 1..returned.size {
       if is_ruled_out(original[row], returned[column]) { continue }
       is_same_number = is_number_telling and has_same_number(original[row], returned[column])
+
+      // If its text shows it to be another item, a first question in common has just moved.
+      is_other = anchors.row_of[column] is some(partner) and partner != row
       edit score = grid[row][column]
-      points = position_points(place, returned_places[column], is_same_number, is_surplus[column])
+      points = position_points(
+        place,
+        returned_places[column],
+        is_same_number,
+        is_surplus[column],
+        is_other,
+      )
       score = possible(score + points)
     }
   }

@@ -73,3 +73,14 @@ test "two questions that were merged into one aren't paired" {
     "1. Encrypt disks and tapes?|2. Why?",
   ) == "- - 2."
 }
+
+test "a reworded title isn't taken for the one whose first question it was given" {
+  expect matched(
+    "1. Cover held|1.1 Insured?|2. Staff vetting|2.1 Screened?",
+    "1. UK staff vetting|1.1 Insured?|1.2 Screened?|2. Cover usually held",
+  ) == "2. 1.1 1. 1.2"
+  expect matched(
+    "1. Audited?|1.1 When?|2. Staff vetting|2.1 Screened?",
+    "1. UK staff vetting|1.1 When?|1.2 Screened?",
+  ) == "- 1.1 1. 1.2"
+}

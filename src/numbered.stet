@@ -52,6 +52,7 @@ data Signs {
   is_like_own: Bool = false,  // it's written like the original's
   is_alike: Bool,             // it's the question's own, or is written like the copy's others
   is_expected: Bool,          // it's the question's own, or comes next in the copy's outline
+  is_next: Bool = false,      // it comes next in the copy's outline, at any depth
 }
 
 fn Guide.signs(self, heading: Heading, fit: Fit, setting: Setting) -> Signs {
@@ -72,7 +73,13 @@ fn Guide.signs(self, heading: Heading, fit: Fit, setting: Setting) -> Signs {
     or is_like_question and setting.number is not none
     or suits_outline and setting.number is none and lines.ends_sentence(heading.wording)
   is_next = setting.outline.any(outer => number.follows(outer) or number.is_inside(outer))
-  Signs { is_own, is_like_own, is_alike, is_expected: is_own or is_like_question and is_next }
+  Signs {
+    is_own,
+    is_like_own,
+    is_alike,
+    is_expected: is_own or is_like_question and is_next,
+    is_next,
+  }
 }
 
 fn starts_alike(heading: Heading, fit: Fit) -> Bool {
@@ -172,6 +179,14 @@ fn Guide.is_answer_text(self, file: [Line], at: Size, heading: Heading, setting:
     return true
   }
 
+  // Whatever its number, the first half of a marked question's sentence is no list's item.
+  if fit.last > at
+      and is_before_marker(file, fit.last)
+      and not lines.ends_sentence(heading.wording)
+      and @is_first_line(file, at, heading.wording, fit) {
+    return false
+  }
+
   not signs.is_expected and not (signs.is_like_own and not number.starts_with_digit())
 }
 
@@ -232,7 +247,8 @@ fn Guide.verdict(
       return :question
     }
 
-    is_question and @starts_at(file, at, heading, fit)
+    // A title that was moved to another depth has a number unlike its own.
+    (is_question or signs.is_next and not number.is_bare()) and @starts_at(file, at, heading, fit)
   }
 
   if is_possible or file[at].intact is not none { :doubtful } else { :answer }

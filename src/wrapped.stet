@@ -22,12 +22,11 @@ fn Guide.likeness_to(self, fit: Fit, text: Str) -> Int {
 
 fn has_same_start(a: Str, b: Str) -> Bool { a.cut(' ').0.equals_no_case_ascii(b.cut(' ').0) }
 
-// Says whether the wording that `whole` fits starts at `at`, and not on the line below.
-fn Guide.is_first_line(self, file: [Line], at: Size, whole: Fit) -> Bool {
+// Says whether the wording that `whole` fits starts with `first`, and not on the line below.
+fn Guide.is_first_line(self, file: [Line], at: Size, first: Str, whole: Fit) -> Bool {
   rival = @fit_of_rest(file, at, whole) else return true
   if whole.likeness >= rival.likeness { return true }
 
-  first = file[at].text
   rest = joined(file, at, "", whole.last)
   has_first_word =
     has_same_start(first, whole.original) and not has_same_start(rest, whole.original)
