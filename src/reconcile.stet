@@ -3,7 +3,7 @@ import diff
 import ./matching
 import ./outline { Outline }
 import ./pairing { Pairing }
-import ./wording
+import ./changes
 
 pub type Move = to_other_section | within_section
 
@@ -66,7 +66,7 @@ fn reply_to(asked: outline.Item, returned: Outline, source: Size, move: Move?) -
 
   item = returned[source]
   rewording = if item.wording != asked.wording {
-    wording.marked_changes(asked.wording, item.wording)
+    changes.marked_changes(asked.wording, item.wording)
   } else {
     none
   }

@@ -5,7 +5,7 @@ import ./layout { Cell, Paragraph }
 import ./matching
 import ./outline { Item, Outline }
 import ./reconcile { Leftover, Reconciled, Reply }
-import ./wording
+import ./changes
 
 // A question can tie with hundreds of identical ones, so only this many are named.
 const choices_named = 5
@@ -30,7 +30,7 @@ fn whereabouts(item: Item, items: Outline) -> Text {
   shortened = unicode.truncate(title(items[item.parent]), title_width)
 
   // What followed a vendor's own quotation mark would read as part of the remark.
-  escaped = wording.escape_marks(shortened.replace(`\`, `\\`).replace(`"`, `\"`))
+  escaped = changes.escape_marks(shortened.replace(`\`, `\\`).replace(`"`, `\"`))
   "under \"{escaped}\""
 }
 
@@ -125,7 +125,7 @@ pub fn outcome_cell(original: Outline, vendor: Reconciled, row: Size, is_questio
 
 pub fn leftover_cell(original: Outline, vendor: Reconciled, leftover: Leftover) -> Cell {
   item = vendor.returned[leftover.source]
-  heading = "line {item.line}: {wording.escape_marks(title(item))}"
+  heading = "line {item.line}: {changes.escape_marks(title(item))}"
   var cell: Cell = [Paragraph { lead: "* ", hanging: "  ", text: heading }]
   place = whereabouts(item, vendor.returned)
   for row in leftover.choices.first_items(choices_named) {
@@ -133,7 +133,7 @@ pub fn leftover_cell(original: Outline, vendor: Reconciled, leftover: Leftover) 
     change = if asked.wording == item.wording {
       "in the same words"
     } else {
-      "REWORDED: {wording.marked_changes(asked.wording, item.wording)}"
+      "REWORDED: {changes.marked_changes(asked.wording, item.wording)}"
     }
 
     cell.push(remark("TO PLACE: may be the original's {name(asked)}, {change}"))
