@@ -59,18 +59,14 @@ spec fn is_faithful(reply: Reply, asked: outline.Item, returned: [outline.Item])
   reply.source < returned.size
     and reply.answer == (returned[reply.source].answer else [])
     and (reply.rewording is none) == (returned[reply.source].wording == asked.wording)
+    and reply.rewording == changes.between(asked.wording, returned[reply.source].wording)
 }
 
 fn reply_to(asked: outline.Item, returned: Outline, source: Size, move: Move?) -> Reply {
   claim result.source == source and is_faithful(result, asked, returned)
 
   item = returned[source]
-  rewording = if item.wording != asked.wording {
-    changes.marked_changes(asked.wording, item.wording)
-  } else {
-    none
-  }
-
+  rewording = changes.between(asked.wording, item.wording)
   Reply { source, answer: item.answer_lines(), rewording, move }
 }
 
