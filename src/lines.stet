@@ -31,6 +31,15 @@ pub data Line {
   starts_item: Bool = false,  // whether it's a heading, whatever the answer above it looks like
 }
 
+// The line's text without its number and tag, its bullet or its marker.
+pub spec fn Line.after_lead(self) -> Text {
+  match @role {
+    :heading(heading) => heading.wording
+    :marker(rest) => rest
+    :blank | :prose => @text
+  }
+}
+
 const tab_width = 8
 
 // A line this long that stops in mid-sentence was probably wrapped.

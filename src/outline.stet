@@ -3,6 +3,9 @@ import ./lines { Heading, Line }
 import ./nesting
 import ./numbering { Number }
 
+// The lines that an item was read from, as indexes. Its wording ends where its answer starts.
+pub data Span { start: Size, answer_start: Size, end: Size }
+
 // A section or a question. An answer block with no question above it is an item with no wording.
 pub data Item {
   line: Int,
@@ -14,6 +17,7 @@ pub data Item {
   is_unmarked: Bool = false,   // whether the answer was found without a marker
   depth: Int = 0,
   parent: Size = 0,
+  span: Span = Span { start: 0, answer_start: 0, end: 0 },
 }
 
 // The items in the file's order. The first is the root, whose wording is the text above the first
@@ -44,14 +48,52 @@ pub fn which_are_questions(items: Outline) -> List<Bool> {
   is_leaf
 }
 
+// The texts of the lines from `start` to `end` that aren't blank. With `has_lead`, the first one
+// goes without its number and tag, or its marker.
+spec fn passage(file: [Line], start: Int, end: Int, has_lead: Bool) -> [Text] {
+  decreases end
+
+  if not (0 <= start < end <= file.size) { return [] }
+  text = if has_lead and end == start + 1 { file[start].after_lead() } else { file[end - 1].text }
+  passage(file, start, end - 1, has_lead) + if text.size == 0 { [] } else { [text] }
+}
+
+// The item has all the text of its span, in order, and no other.
+spec fn Item.is_read_from(self, file: [Line], is_root: Bool) -> Bool {
+  Span { start, answer_start, end } = @span
+  has_heading = not is_root and start < answer_start
+  has_marker = not @is_unmarked and @answer is not none
+  start <= answer_start <= end <= file.size
+    and @wording == passage(file, start, answer_start, not is_root).join(" ")
+    and (@answer else []).filter(text => text.size > 0)
+      == passage(file, answer_start, end, has_marker)
+    and (@answer is not none or answer_start == end and (is_root or has_heading))
+    and (not has_heading
+      or file[start].role is :heading(heading)
+        and heading.number == @number
+        and heading.tag == @tag)
+    and (not has_marker or answer_start < end and file[answer_start].role is :marker(_))
+}
+
+// Each line before `end` is in exactly one of the items, which are in the file's order.
+pub spec fn accounts_for(items: [Item], file: [Line], end: Int) -> Bool {
+  (items.last()?.span.end else 0) == end and every at, item in items {
+    item.span.start == (if at == 0 { 0 } else { items[at - 1].span.end })
+      and item.is_read_from(file, at == 0)
+  }
+}
+
+// Adds the next line's text.
 fn Item.add(edit self, text: Str) {
+  @span.end += 1
   if edit @answer is some(answer) {
     // Blank lines are kept only between paragraphs, and one is enough.
     if not text.is_empty() or answer.last() is some(last) and not last.is_empty() {
       answer.push(text)
     }
-  } else if not text.is_empty() {
-    if not @wording.is_empty() { @wording.push(' ') }
+  } else {
+    @span.answer_start = @span.end
+    if not text.is_empty() and not @wording.is_empty() { @wording.push(' ') }
     @wording.add(text)
   }
 }
@@ -122,18 +164,66 @@ fn ends_answer(
 
 // The outline as far as it has been read.
 type Reader {
-  items: List<Item> = [Item { line: 1 }],
+  finished: List<Item> = [],
+  item: Item = Item { line: 1 },
   nest: nesting.Nest,
   answer: OpenAnswer? = none,
 }
 
-fn Reader.add_text(edit self, text: Str) { @items[@items.size - 1].add(text) }
+spec fn Reader.has_read(self, file: [Line], end: Int) -> Bool {
+  accounts_for(@finished, file, @item.span.start)
+    and @item.is_read_from(file, @finished.size == 0)
+    and @item.span.end == end
+    and (@answer is none) == (@item.answer is none)
+}
 
-fn Reader.start_item(edit self, line: Line, heading: Heading) {
+fn Reader.add_line(edit self, file: [Line], at: Size) {
+  proved require @has_read(file, at)
+  claim @has_read(file, at + 1)
+
+  @item.add(file[at].text)
+}
+
+// Finishes the item that's being read, and goes on with `next`.
+fn Reader.finish_item(edit self, _file: [Line], take next: Item) {
+  proved require @has_read(_file, @item.span.end)
+  claim accounts_for(@finished, _file, old @item.span.end)
+    and @finished.size > 0
+    and @item == old next
+
+  var item = replace(edit @item, next)
+  if item.intact == item.wording { item.intact = none }
+  if edit item.answer is some(answer) and answer.last() == "" { _ = answer.pop() }
+  prove item.is_read_from(_file, @finished.size == 0)
+  @finished.push(item)
+}
+
+fn Reader.start_item(edit self, file: [Line], at: Size, heading: Heading) {
+  proved require @has_read(file, at), at < file.size and file[at].role == :heading(heading)
+  claim @has_read(file, at + 1)
+
+  line = file[at]
   Heading { number, tag, wording } = heading
-  clues = nesting.Clues { item: @items.size, number, indent: line.indent, depth: line.known?.depth }
+  clues = nesting.Clues {
+    item: @finished.size + 1,
+    number,
+    indent: line.indent,
+    depth: line.known?.depth,
+  }
+
   (parent, depth) = @nest.enter(clues)
-  @items.push(Item { line: line.number, number, tag, wording, intact: line.intact, parent, depth })
+  span = Span { start: at, answer_start: at + 1, end: at + 1 }
+  @finish_item(file, Item {
+    line: line.number,
+    number,
+    tag,
+    wording,
+    intact: line.intact,
+    parent,
+    depth,
+    span,
+  })
+
   @answer = none
 }
 
@@ -141,18 +231,32 @@ fn marker_word(line: Line) -> Text? {
   if line.role is :marker(_) { line.text.cut(':').0.trim_end().lower_ascii() } else { none }
 }
 
-fn Reader.start_answer(edit self, line: Line) {
+fn Reader.start_answer(edit self, line: Line, is_unmarked: Bool) {
+  @item.answer = []
+  @item.is_unmarked = is_unmarked
+  @nest.note_answer()
+  is_numbered = @item.number is not none
+  @answer = OpenAnswer { marker: marker_word(line), indent: line.indent, is_numbered }
+}
+
+fn Reader.add_marker(edit self, file: [Line], at: Size, text: Str) {
+  proved require @has_read(file, at),
+    at < file.size and file[at].role is :marker(rest) and rest == text
+  claim @has_read(file, at + 1)
+
   // A second block may belong to a question that was deleted, so it's never joined to the first.
   if @answer is not none {
-    latest = @items[@items.size - 1]
-    @items.push(Item { line: line.number, parent: latest.parent, depth: max(latest.depth, 1) })
+    span = Span { start: at, answer_start: at, end: at }
+    @finish_item(file, Item {
+      line: file[at].number,
+      parent: @item.parent,
+      depth: max(@item.depth, 1),
+      span,
+    })
   }
 
-  @items[@items.size - 1].answer = []
-  @items[@items.size - 1].is_unmarked = line.role is not :marker(_)
-  @nest.note_answer()
-  is_numbered = @items[@items.size - 1].number is not none
-  @answer = OpenAnswer { marker: marker_word(line), indent: line.indent, is_numbered }
+  @start_answer(file[at], is_unmarked: false)
+  @item.add(text)
 }
 
 // An answer can have a line such as "99.9 percent", so only lines with answers of their own count.
@@ -168,35 +272,32 @@ fn has_dotted_questions(file: [Line]) -> Bool {
 }
 
 pub fn read(file: [Line]) -> Outline {
+  claim accounts_for(result, file, file.size)
+
   var reader = Reader { nest: nesting.Nest.new(has_dotted_questions(file)) }
   for at, line in file {
+    invariant reader.has_read(file, at)
+
     match line.role {
-      :blank | :prose => reader.add_text(line.text)
+      :blank | :prose => reader.add_line(file, at)
       // An answer about incidents may well have a line that starts with "Response:".
       :marker(_) if reader.answer?.marker is some(word) and marker_word(line) != word =>
-        reader.add_text(line.text)
-      :marker(text) => {
-        reader.start_answer(line)
-        reader.add_text(text)
-      }
+        reader.add_line(file, at)
+      :marker(text) => reader.add_marker(file, at, text)
       :heading(heading) => {
         if edit reader.answer is some(open)
             and not ends_answer(file, at, heading, open, reader.nest.numbers()) {
           if heading.number is some(number) { open.note_listed(number) }
-          reader.add_text(line.text)
+          reader.add_line(file, at)
         } else {
-          reader.start_item(line, heading)
+          reader.start_item(file, at, heading)
         }
       }
     }
 
-    if line.ends_wording and reader.answer is none { reader.start_answer(line) }
+    if line.ends_wording and reader.answer is none { reader.start_answer(line, is_unmarked: true) }
   }
 
-  for edit item in reader.items {
-    if item.intact == item.wording { item.intact = none }
-    if edit item.answer is some(answer) and answer.last() == "" { _ = answer.pop() }
-  }
-
-  reader.items
+  reader.finish_item(file, Item { line: 0 })
+  reader.finished
 }

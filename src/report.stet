@@ -41,7 +41,10 @@ fn table_text(original: Outline, vendors: [Vendor], is_question: [Bool], page_wi
     replies = vendors.map(
       vendor => remarks.outcome_cell(original, vendor.reconciled, row, is_question[row])
     )
-    is_empty_root = row == 0 and item == Item { line: 1 } and replies.all(cell => cell.is_empty())
+    is_empty_root = row == 0
+      and item.wording.is_empty()
+      and item.answer is none
+      and replies.all(cell => cell.is_empty())
     if not is_empty_root {
       text.add(layout.row([question_cell(item, width)] + replies, width))
     }
