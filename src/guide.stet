@@ -193,9 +193,11 @@ fn is_marked(file: [Line], at: Size) -> Bool {
 
 fn is_before_marker(file: [Line], last: Size) -> Bool { next_role(file, last) is some(:marker(_)) }
 
+// A bullet stays if it's part of one of the original's wordings.
+fn Guide.drops_bullet(self, text: Str) -> Bool { not @beginnings.has(with_words(no_words, text)) }
+
 fn Guide.without_bullet(self, text: Str) -> Str {
-  if @beginnings.has(with_words(no_words, text)) { return text }
-  text.strip_prefix("- ") else text.strip_prefix("* ") else text.strip_prefix("• ") else text
+  if @drops_bullet(text) { lines.without_bullet(text) } else { text }
 }
 
 // Says whether the prose at `at` is a heading that has lost its number. `is_asking` is whether the
@@ -248,17 +250,17 @@ fn Guide.find_headings(self, edit file: List<Line>) -> Map<Size, Fit> {
   while at < file.size {
     standing = missing.standing_at(file, at, asking)
     if standing is not none or is_in_answer and @is_figure(file, at, setting) {
-      file[at].role = :prose
+      file[at].make_prose()
     }
 
     if file[at].role is :prose {
       if lines.read_heading(file[at].text) is some(heading)
           and standing is none
           and @starts_numbered(file, at, heading, setting, missing) {
-        file[at].role = :heading(heading)
+        file[at].restore_role()
       } else if may_start
           and missing.starts_heading(file, at, asking.has(at), is_in_answer, setting) {
-        file[at].role = :heading(Heading { wording: @without_bullet(file[at].text) })
+        file[at].make_unnumbered_heading(@drops_bullet(file[at].text))
       }
     }
 
@@ -305,17 +307,15 @@ fn Guide.find_headings(self, edit file: List<Line>) -> Map<Size, Fit> {
 // Makes prose of the rest of a wording, whose lines may start like numbers. Returns its last line.
 fn pass_wording(edit file: List<Line>, at: Size, fit: Fit) -> Size {
   for next in at + 1..=fit.last {
-    if file[next].role is not :blank { file[next].role = :prose }
+    if file[next].role is not :blank { file[next].make_prose() }
   }
 
   fit.last
 }
 
-fn make_heading(edit line: Line) { line.role = :heading(Heading { wording: line.text }) }
-
 pub fn read_original(text: Str) -> Outline {
   var file = lines.read(text)
-  for at in lines.asking_paragraphs(file) { make_heading(edit file[at]) }
+  for at in lines.asking_paragraphs(file) { file[at].make_unnumbered_heading() }
   outline.read(file)
 }
 
@@ -324,13 +324,13 @@ pub fn Guide.read_copy(self, text: Str) -> Outline {
   intact = @find_headings(edit file)
   for at in lines.asking_paragraphs(file) {
     start = @after_full_stop(file, at) else at
-    make_heading(edit file[start])
+    file[start].make_unnumbered_heading()
   }
 
   // These come last, so that they don't hide an added question from the step above.
   for at, fit in intact {
     if not fit.is_exact { continue }
-    file[at].role = :heading(Heading { wording: @without_bullet(file[at].text) })
+    file[at].make_unnumbered_heading(@drops_bullet(file[at].text))
     _ = pass_wording(edit file, at, fit)
   }
 

@@ -19,16 +19,57 @@ pub data Known {
   depth: Int?,
 }
 
-pub data Line {
-  number: Int,  // counted from 1
-  indent: Int,
-  text: Text,  // with single spaces between its words
-  role: Role,
+pub type Line {
+  pub number: Int,  // counted from 1
+  pub indent: Int,
+  pub readonly text: Text,  // with single spaces between its words
+  pub readonly role: Role,
   // The guide module fills these in for a vendor's copy.
-  known: Known? = none,
-  intact: Text? = none,  // a wording of the original that the heading's lines have word for word
-  ends_wording: Bool = false,  // whether what follows is an answer, though it has no marker
-  starts_item: Bool = false,  // whether it's a heading, whatever the answer above it looks like
+  pub known: Known? = none,
+  // a wording of the original that the heading's lines have word for word
+  pub intact: Text? = none,
+  pub ends_wording: Bool = false,  // whether what follows is an answer, though it has no marker
+  pub starts_item: Bool = false,  // whether it's a heading, whatever the answer above it looks like
+}
+  // Whatever a line is taken for, it loses only its number and tag, a bullet or a marker.
+  claim suits(@role, @text)
+
+spec fn without_number(text: [u8], number: Number?) -> [u8] {
+  written = number?.written else return text
+  if text.strip_prefix(written) is some(rest) { rest.trim_start() } else { text }
+}
+
+spec fn without_tag(text: [u8], tag: Text?) -> [u8] {
+  name = tag else return text
+  if text.strip_prefix("[" + name + "]") is some(rest) { rest.trim_start() } else { text }
+}
+
+spec fn is_split_from(heading: Heading, text: [u8]) -> Bool {
+  heading.wording == without_tag(without_number(text, heading.number), heading.tag)
+    or heading.wording == without_number(without_tag(text, heading.tag), heading.number)
+}
+
+spec fn suits(role: Role, text: Str) -> Bool {
+  match role {
+    :blank | :prose => true
+    :heading(heading) => is_split_from(heading, text) or heading.wording == without_bullet(text)
+    :marker(answer) => text.cut(':') is (word, some(rest))
+      and (word == "A" or markers.any(marker => marker == word.trim_end().lower_ascii()))
+      and answer == rest.trim_start()
+  }
+}
+
+pub fn without_bullet(text: Str) -> Str {
+  text.strip_prefix("- ") else text.strip_prefix("* ") else text.strip_prefix("• ") else text
+}
+
+pub fn Line.make_prose(edit self) { @role = :prose }
+
+// Gives a line that was taken for prose the role that it has by itself.
+pub fn Line.restore_role(edit self) { @role = role_of(@text) }
+
+pub fn Line.make_unnumbered_heading(edit self, drops_bullet: Bool = false) {
+  @role = :heading(Heading { wording: if drops_bullet { without_bullet(@text) } else { @text } })
 }
 
 // The line's text without its number and tag, its bullet or its marker.
@@ -65,6 +106,10 @@ fn after_marker(text: Str) -> Str? {
 }
 
 fn split_tag(text: Str) -> (Str, Str)? {
+  claim if result is some((name, after)) {
+    text.bytes.strip_prefix("[" + name + "]") is some(tail) and after == tail.trim_start()
+  }
+
   (tag, rest) = (try text.strip_prefix("[")).cut(']')
   if tag.size < 2 or not tag[0].is_letter() or tag.bytes.skip(0, tag_characters) < tag.size {
     return none
@@ -74,6 +119,8 @@ fn split_tag(text: Str) -> (Str, Str)? {
 }
 
 pub fn read_heading(text: Str) -> Heading? {
+  claim if result is some(heading) { is_split_from(heading, text) }
+
   if numbering.split_number(text) is some((number, rest)) {
     (tag, wording) = split_tag(rest) else return Heading { number, wording: rest }
     return Heading { number, tag, wording }
@@ -85,6 +132,8 @@ pub fn read_heading(text: Str) -> Heading? {
 }
 
 fn role_of(text: Str) -> Role {
+  claim suits(result, text)
+
   if text.is_empty() { return :blank }
   if after_marker(text) is some(answer) { return :marker(answer) }
   if read_heading(text) is some(heading) { :heading(heading) } else { :prose }

@@ -64,6 +64,8 @@ fn is_well_formed(parts: Parts) -> Bool {
 
 // Cuts off the first word. It also ends where the space was left out, as in `2.Continuity`.
 fn first_word(text: Str) -> (Str, Str) {
+  claim text.ends_with(result.1) and result.1.trim_start() == result.1
+
   end = text.bytes.find_or_end(' ')
   for at in 1..end - 1 {
     if text[at - 1] is '.' | ')' and text[at] is 'A'..='Z' and text[at + 1] is 'a'..='z' {
@@ -77,6 +79,10 @@ fn first_word(text: Str) -> (Str, Str) {
 // Reads the number that starts a line, and returns it with the rest of the line. The line's words
 // have single spaces between them.
 pub fn split_number(line: Str) -> (Number, Str)? {
+  claim if result is some((number, after)) {
+    line.strip_prefix(number.written) is some(tail) and after == tail.trim_start()
+  }
+
   (first, after_first) = first_word(line)
   has_word = number_words.has(first.lower_ascii())
   (token, rest) = if has_word { first_word(after_first) } else { (first, after_first) }
