@@ -125,6 +125,8 @@ fn Guide.best_fit(self, file: [Line], at: Size, first: Str, ends: [Size]) -> Fit
 // Notes which numbered lines the original knows. Where a question has lost its `Answer:`, this also
 // finds the end of its wording, so that the rest is read as its answer. Returns each line's fit.
 fn Guide.annotate(self, edit file: List<Line>, intact: Map<Size, Fit>) -> List<Fit?> {
+  claim lines.has_same_text(file, old file)
+
   var fits: List<Fit?> = List.filled(file.size, none)
   for at in 0..file.size {
     :heading(heading) = file[at].role else continue
@@ -241,6 +243,8 @@ fn Guide.introduction_end(self, file: [Line]) -> Int {
 // pasting. Only an intact question ends a wording that's been changed, since splitting it could
 // hide the change. Returns the fits that rest on an intact wording alone, by their first lines.
 fn Guide.find_headings(self, edit file: List<Line>) -> Map<Size, Fit> {
+  claim lines.has_same_text(file, old file)
+
   missing = @missing_from(file)
   asking = Set.of(lines.asking_paragraphs(file))
   var at = @introduction_end(file), setting = Setting {}, intact = Map<Size, Fit>()
@@ -306,6 +310,8 @@ fn Guide.find_headings(self, edit file: List<Line>) -> Map<Size, Fit> {
 
 // Makes prose of the rest of a wording, whose lines may start like numbers. Returns its last line.
 fn pass_wording(edit file: List<Line>, at: Size, fit: Fit) -> Size {
+  claim lines.has_same_text(file, old file)
+
   for next in at + 1..=fit.last {
     if file[next].role is not :blank { file[next].make_prose() }
   }
@@ -314,13 +320,20 @@ fn pass_wording(edit file: List<Line>, at: Size, fit: Fit) -> Size {
 }
 
 pub fn read_original(text: Str) -> Outline {
+  claim outline.has_all_of(result, text)
+
   var file = lines.read(text)
+  spec as_split = file
   for at in lines.asking_paragraphs(file) { file[at].make_unnumbered_heading() }
+  proof lines.same_text_same_characters(file, as_split)
   outline.read(file)
 }
 
 pub fn Guide.read_copy(self, text: Str) -> Outline {
+  claim outline.has_all_of(result, text)
+
   var file = lines.read(text)
+  spec as_split = file
   intact = @find_headings(edit file)
   for at in lines.asking_paragraphs(file) {
     start = @after_full_stop(file, at) else at
@@ -338,6 +351,9 @@ pub fn Guide.read_copy(self, text: Str) -> Outline {
 
   // Each round settles at least one more line, and most copies need just the first.
   loop {
+    invariant lines.has_same_text(file, as_split)
+
+    proof lines.same_text_same_characters(file, as_split)
     items = outline.read(file)
     overlooked = @overlooked(file, fits, items)
     if overlooked.is_empty() { return items }

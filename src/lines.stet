@@ -1,6 +1,5 @@
 // Says what each line of a file looks like. Whether a numbered line really starts a question
 // depends on the lines around it, and is left to the outline module.
-import unicode
 import ./numbering { Number }
 
 // The start of a section or a question, as in `2.1 [SEC-4] Do you encrypt backups?`.
@@ -140,14 +139,17 @@ fn role_of(text: Str) -> Role {
 }
 
 // Splits a line such as "Do you encrypt? Answer: Yes" in two.
-fn split_before_marker(text: Str) -> List<Str> {
+fn split_before_marker(text: Str) -> (Str, Str?) {
+  claim characters(result.0) + characters(result.1 else "") == characters(text)
+
   if after_marker(text) is none
       and text.find_bytes(" Answer:") is some(at)
       and (ends_sentence(text[..at]) or read_heading(text[..at]) is not none) {
-    return [text[..at], text[at + 1..]]
+    proof utf8_chars_around(text, at, code => is_printing(code))
+    return (text[..at], text[at + 1..])
   }
 
-  [text]
+  (text, none)
 }
 
 pub fn ends_sentence(text: Str) -> Bool {
@@ -183,6 +185,8 @@ fn is_wrapped(heading: Heading, before: Str, latest: Number) -> Bool {
 
 // Turns the numbers that only start a line because a question was wrapped there into prose.
 fn rejoin_wrapped(edit lines: List<Line>) {
+  claim has_same_text(lines, old lines)
+
   var latest: Number? = none, is_in_answer = false
   for at in 0..lines.size {
     if lines[at].role is :marker(_) { is_in_answer = true }
@@ -202,6 +206,8 @@ fn rejoin_wrapped(edit lines: List<Line>) {
 
 // `A:` is too common inside answers to count as a marker, unless the file has no other kind.
 fn accept_short_markers(edit lines: List<Line>) {
+  claim has_same_text(lines, old lines)
+
   if lines.any(line => line.role is :marker(_)) { return }
   for edit line in lines {
     if line.text.strip_prefix("A:") is some(rest) { line.role = :marker(rest.trim_start()) }
@@ -239,16 +245,83 @@ pub fn asking_paragraphs(lines: [Line]) -> List<Size> {
   found
 }
 
-pub fn read(file: Str) -> List<Line> {
-  var lines = List<Line>()
-  for at, raw in file.trim_prefix("\u{feff}").replace("\r\n", "\n").replace("\r", "\n").lines() {
-    spaced = unicode.words(raw).join(" ")
-    for text in split_before_marker(spaced) {
-      lines.push(Line { number: at + 1, indent: indent_of(raw), text, role: role_of(text) })
+spec fn is_printing(code: Int) -> Bool {
+  code is not 9..=13 | 0x20 | 0x85 | 0xa0 | 0x1680 | 0x2000..=0x200a | 0x2028 | 0x2029 | 0x202f
+    | 0x205f | 0x3000 | 0xfeff
+}
+
+// All of a text's characters but white space and byte-order marks.
+pub spec fn characters(text: [u8]) -> [Int] { utf8_chars(text).filter(code => is_printing(code)) }
+
+pub spec fn characters_in(lines: [Line]) -> [Int] { lines.flat_map(line => characters(line.text)) }
+
+pub spec fn has_same_text(a: [Line], b: [Line]) -> Bool {
+  a.size == b.size and every at in 0..a.size { a[at].text == b[at].text }
+}
+
+pub proof fn same_text_same_characters(a: [Line], b: [Line]) {
+  require has_same_text(a, b)
+  claim characters_in(a) == characters_in(b)
+}
+
+fn single_spaced(raw: Str) -> Text {
+  claim characters(result) == characters(raw)
+
+  var spaced = "", is_apart = false
+  for c in raw.chars {
+    invariant characters(spaced) + characters(_rest) == characters(raw)
+
+    if not c.is_space() {
+      if is_apart and not spaced.is_empty() { spaced.push(' ') }
+      spaced.push_char(c)
     }
+
+    is_apart = c.is_space()
   }
 
+  spaced
+}
+
+fn add_line(edit lines: List<Line>, number: Int, raw: Str) {
+  claim characters_in(lines) == characters_in(old lines) + characters(raw)
+
+  spaced = single_spaced(raw)
+  (first, second) = split_before_marker(spaced)
+  indent = indent_of(raw)
+  lines.push(Line { number, indent, text: first, role: role_of(first) })
+  if second is some(text) {
+    lines.push(Line { number, indent, text, role: role_of(text) })
+  }
+}
+
+fn with_plain_endings(file: Str) -> Text {
+  claim characters(result) == characters(file)
+
+  body = file.trim_prefix("\u{feff}")
+  proof utf8_chars_cut(file, file.size - body.size)
+  prove characters(body) == characters(file)
+  without_pairs = body.replace("\r\n", "\n")
+  proof utf8_chars_replaced(body, "\r\n", "\n", code => is_printing(code))
+  proof utf8_chars_replaced(without_pairs, "\r", "\n", code => is_printing(code))
+  without_pairs.replace("\r", "\n")
+}
+
+pub fn read(file: Str) -> List<Line> {
+  claim characters_in(result) == characters(file)
+
+  plain = with_plain_endings(file)
+  raw_lines = plain.lines()
+  var lines = List<Line>()
+  for at, raw in raw_lines {
+    invariant characters_in(lines) == raw_lines[..at].flat_map(line => characters(line))
+
+    add_line(edit lines, at + 1, raw)
+  }
+
+  proof utf8_chars_lines(plain, code => is_printing(code))
+  spec split = lines
   accept_short_markers(edit lines)
   rejoin_wrapped(edit lines)
+  proof same_text_same_characters(lines, split)
   lines
 }

@@ -83,6 +83,13 @@ pub spec fn accounts_for(items: [Item], file: [Line], end: Int) -> Bool {
   }
 }
 
+// The text can be cut into lines that have all of its characters, and that the items account for.
+pub spec fn has_all_of(items: [Item], text: Str) -> Bool {
+  any file: List<Line> {
+    lines.characters_in(file) == lines.characters(text) and accounts_for(items, file, file.size)
+  }
+}
+
 // Adds the next line's text.
 fn Item.add(edit self, text: Str) {
   @span.end += 1
