@@ -4,16 +4,75 @@ import unicode
 import ./layout { Cell, Paragraph }
 import ./matching
 import ./outline { Item, Outline }
-import ./reconcile { Leftover, Reconciled, Reply }
+import ./reconcile { Leftover, Outcome, Reconciled, Reply }
 import ./changes
 
 // A question can tie with hundreds of identical ones, so only this many are named.
 const choices_named = 5
 const title_width = 40
 
+// The lines that a cell prints as an answer.
+spec fn answer_in(cell: [Paragraph]) -> [Text] {
+  cell.flat_map(paragraph => if paragraph.lead == "> " { [paragraph.text] } else { [] })
+}
+
+spec fn is_remark(paragraph: Paragraph) -> Bool {
+  paragraph.lead == "! " and paragraph.hanging == "  "
+}
+
+spec fn is_quoted(paragraph: Paragraph) -> Bool {
+  paragraph.lead == "> " and paragraph.hanging == "> "
+}
+
+spec fn has_remark(cell: [Paragraph], start: [u8], end: [u8]) -> Bool {
+  any paragraph in cell {
+    is_remark(paragraph)
+      and paragraph.text.bytes.starts_with(start)
+      and paragraph.text.bytes.ends_with(end)
+  }
+}
+
+// The cell has the whole answer and no other, along with what was done to its question.
+pub spec fn shows_outcome(cell: [Paragraph], outcome: Outcome) -> Bool {
+  (every paragraph in cell { is_remark(paragraph) or is_quoted(paragraph) }) and match outcome {
+    :found(reply) => answer_in(cell) == reply.answer
+      and (if reply.rewording is some(change) { has_remark(cell, "REWORDED: ", change) })
+      and (reply.move is none or has_remark(cell, "MOVED: ", ""))
+    :removed => answer_in(cell).size == 0 and has_remark(cell, "REMOVED", "")
+    :undecided(_) => answer_in(cell).size == 0 and has_remark(cell, "TO PLACE: ", "")
+  }
+}
+
+// The cell has the leftover's answer, and how its wording differs from each of its first five
+// matches.
+pub spec fn shows_leftover(
+  cell: [Paragraph],
+  leftover: Leftover,
+  original: [Item],
+  returned: [Item],
+) -> Bool {
+  answer_in(cell) == leftover.answer
+    and (every at in 1..cell.size { is_remark(cell[at]) or is_quoted(cell[at]) })
+    and every row in leftover.choices.first_items(5) {
+      shows_choice(cell, original.get(row), returned.get(leftover.source))
+    }
+}
+
+spec fn shows_choice(cell: [Paragraph], choice: Item?, leftover: Item?) -> Bool {
+  choice is some(asked)
+    and leftover is some(item)
+    and has_remark(
+      cell,
+      "TO PLACE: ",
+      changes.between(asked.wording, item.wording) else "in the same words",
+    )
+}
+
 fn remark(text: Str) -> Paragraph { Paragraph { lead: "! ", hanging: "  ", text } }
 
 pub fn quoted(answer: [Text]) -> Cell {
+  claim answer_in(result) == answer and every paragraph in result { is_quoted(paragraph) }
+
   answer.map(text => Paragraph { lead: "> ", hanging: "> ", text })
 }
 
@@ -35,6 +94,8 @@ fn whereabouts(item: Item, items: Outline) -> Text {
 }
 
 fn label_changes(asked: Item, returned: Item) -> Cell {
+  claim every paragraph in result { is_remark(paragraph) }
+
   var cell = Cell()
   if not matching.has_same_number(asked, returned) {
     cell.push(
@@ -51,6 +112,8 @@ fn label_changes(asked: Item, returned: Item) -> Cell {
 
 // Softening a heading softens all that's inside it, so each answer there points to the change.
 fn reworded_headings(original: Outline, vendor: Reconciled, row: Size) -> Cell {
+  claim every paragraph in result { is_remark(paragraph) }
+
   var cell = Cell(), outer = original[row].parent
   while outer > 0 {
     if vendor.outcomes[outer] is :found(reply) and reply.rewording is not none {
@@ -75,6 +138,8 @@ fn reply_cell(
   reply: Reply,
   is_question: Bool,
 ) -> Cell {
+  claim shows_outcome(result, :found(reply))
+
   returned = vendor.returned[reply.source]
   var cell = label_changes(original[row], returned)
   match reply.move {
@@ -113,6 +178,8 @@ fn unnamed_choices(choices: [Size]) -> Cell {
 
 // What one vendor made of the original's item at `row`.
 pub fn outcome_cell(original: Outline, vendor: Reconciled, row: Size, is_question: Bool) -> Cell {
+  claim row < vendor.outcomes.size and shows_outcome(result, vendor.outcomes[row])
+
   match vendor.outcomes[row] {
     :found(reply) => reply_cell(original, vendor, row, reply, is_question)
     :removed => [remark("REMOVED")]
@@ -123,29 +190,51 @@ pub fn outcome_cell(original: Outline, vendor: Reconciled, row: Size, is_questio
   }
 }
 
-pub fn leftover_cell(original: Outline, vendor: Reconciled, leftover: Leftover) -> Cell {
-  item = vendor.returned[leftover.source]
-  heading = "line {item.line}: {changes.escape_marks(title(item))}"
-  var cell: Cell = [Paragraph { lead: "* ", hanging: "  ", text: heading }]
-  place = whereabouts(item, vendor.returned)
-  for row in leftover.choices.first_items(choices_named) {
-    asked = original[row]
-    change = if asked.wording == item.wording {
-      "in the same words"
-    } else {
-      "REWORDED: {changes.marked_changes(asked.wording, item.wording)}"
-    }
+fn choice_remark(asked: Item, item: Item) -> Paragraph {
+  claim is_remark(result) and shows_choice([result], asked, item)
 
-    cell.push(remark("TO PLACE: may be the original's {name(asked)}, {change}"))
+  change = changes.between(asked.wording, item.wording).map(marked => "REWORDED: {marked}")
+  remark("TO PLACE: may be the original's {name(asked)}, {change else "in the same words"}")
+}
+
+fn leftover_remarks(original: Outline, returned: Outline, leftover: Leftover) -> Cell {
+  claim every paragraph in result { is_remark(paragraph) }
+  claim every row in leftover.choices.first_items(5) {
+    shows_choice(result, original.get(row), returned.get(leftover.source))
   }
 
+  item = returned[leftover.source]
   if leftover.choices.is_empty() {
-    cell.push(
+    place = whereabouts(item, returned)
+    return [
       remark(
         if item.is_stray_answer() { "an answer with no question, {place}" } else { "ADDED {place}" }
-      )
-    )
+      ),
+    ]
   }
 
-  cell + unnamed_choices(leftover.choices) + quoted(leftover.answer)
+  named = leftover.choices.first_items(choices_named)
+  var cell = Cell()
+  for at, row in named {
+    invariant every done in named[..at] { shows_choice(cell, original.get(done), item) }
+
+    cell.push(choice_remark(original[row], item))
+  }
+
+  cell + unnamed_choices(leftover.choices)
+}
+
+pub fn leftover_cell(original: Outline, vendor: Reconciled, leftover: Leftover) -> Cell {
+  claim shows_leftover(result, leftover, original, vendor.returned)
+
+  item = vendor.returned[leftover.source]
+  heading = Paragraph {
+    lead: "* ",
+    hanging: "  ",
+    text: "line {item.line}: {changes.escape_marks(title(item))}",
+  }
+
+  said = leftover_remarks(original, vendor.returned, leftover)
+  prove answer_in([heading] + said).size == 0
+  [heading] + said + quoted(leftover.answer)
 }
