@@ -152,17 +152,33 @@ pub fn settle(scores: [List<Score>], columns: Size) -> Pairing {
   }
 }
 
+// Some candidate that could match the item has no partner.
+pub spec fn has_open_match(scores: [Score], partners: [Size?]) -> Bool {
+  any at, score in scores { score > 0 and at < partners.size and partners[at] is none }
+}
+
 // Lists the best matches that are still possible, given an item's scores and its candidates'
 // partners.
 pub fn open_choices(scores: [Score], partners: [Size?]) -> List<Size> {
   require scores.size == partners.size
+  claim (result.size > 0) == has_open_match(scores, partners)
 
   var top: Score = 0, choices = List<Size>()
   for at, score in scores {
+    invariant if top == 0 {
+      every done in 0..at { scores[done] == 0 or partners[done] is not none }
+    } else {
+      any done in 0..at { scores[done] == top and partners[done] is none }
+    }
+
     if partners[at] is none { top = max(top, score) }
   }
 
   for at, score in scores {
+    invariant if choices.size == 0 and top > 0 {
+      every done in 0..at { scores[done] != top or partners[done] is not none }
+    }
+
     if partners[at] is none and rivals(score, top) { choices.push(at) }
   }
 

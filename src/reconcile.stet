@@ -33,8 +33,29 @@ pub data Reconciled {
   leftovers: List<Leftover>,
 }
 
+spec fn has_other_parent(
+  original: Outline,
+  returned: Outline,
+  paired: Pairing,
+  row: Int,
+  column: Int,
+) -> Bool {
+  original.get(row) is some(asked)
+    and returned.get(column) is some(item)
+    and item.parent < paired.row_of.size
+    and paired.row_of[item.parent] != asked.parent
+}
+
 // Finds the items that are under another heading now, and the fewest that explain a new order.
 fn moves(original: Outline, returned: Outline, paired: Pairing) -> List<Move?> {
+  claim every row, partner in paired.column_of {
+    if partner is some(column)
+        and 0 < column < returned.size
+        and has_other_parent(original, returned, paired, row, column) {
+      row < result.size and result[row] is not none
+    }
+  }
+
   var found: List<Move?> = List.filled(original.size, none), stayed = Map<Size, List<Size>>()
   for column in 1..returned.size {
     row = paired.row_of[column] else continue
@@ -89,6 +110,21 @@ fn outcomes_of(
     if outcome is :found(reply) { is_faithful(reply, original[row], returned) }
   }
 
+  claim every row, outcome in result {
+    if outcome is :found(reply)
+        and reply.source > 0
+        and has_other_parent(original, returned, paired, row, reply.source) {
+      reply.move is not none
+    }
+  }
+
+  claim every row, outcome in result {
+    if source_of(outcome) is none {
+      row < scores.size
+        and (outcome is :undecided(_)) == pairing.has_open_match(scores[row], paired.row_of)
+    }
+  }
+
   moved = moves(original, returned, paired)
   var outcomes = List<Outcome>()
   for row, asked in original {
@@ -132,10 +168,9 @@ pub fn reconcile(original: Outline, returned: Outline) -> Reconciled {
   claim result.outcomes.size == original.size and result.returned == returned
 
   // Nothing is paired here but what `settle` pairs, so its rule about ties holds for the report.
-  claim every row, outcome in result.outcomes {
-    source_of(outcome)
-      == pairing.settle(matching.scores(original, returned), returned.size).column_of[row]
-  }
+  spec scored = matching.scores(original, returned)
+  spec settled = pairing.settle(scored, returned.size)
+  claim every row, outcome in result.outcomes { source_of(outcome) == settled.column_of[row] }
 
   // Each item of the copy is in exactly one place, with its whole answer.
   claim every at in 0..returned.size {
@@ -151,6 +186,22 @@ pub fn reconcile(original: Outline, returned: Outline) -> Reconciled {
 
   claim every row, outcome in result.outcomes {
     if outcome is :found(reply) { is_faithful(reply, original[row], returned) }
+  }
+
+  // An item that's under another heading than before is marked as moved.
+  claim every row, outcome in result.outcomes {
+    if outcome is :found(reply)
+        and reply.source > 0
+        and has_other_parent(original, returned, settled, row, reply.source) {
+      reply.move is not none
+    }
+  }
+
+  // An unmatched item is left to place, and not called removed, if a leftover could match it.
+  claim every row, outcome in result.outcomes {
+    if source_of(outcome) is none {
+      (outcome is :undecided(_)) == pairing.has_open_match(scored[row], settled.row_of)
+    }
   }
 
   scores = matching.scores(original, returned)
