@@ -3,6 +3,7 @@ import cli
 import io
 import system
 import ./guide
+import ./outline
 import ./reconcile
 import ./report
 
@@ -45,7 +46,38 @@ fn page_width(options: Options) -> Int {
   default_width
 }
 
+fn read_vendor(
+  original: outline.Outline,
+  reader: guide.Guide,
+  name: Str,
+  text: Str,
+) -> report.Vendor {
+  claim result.name == name and outline.has_all_of(result.reconciled.returned, text)
+  claim result.reconciled == reconcile.reconcile(original, result.reconciled.returned)
+
+  report.Vendor { name, reconciled: reconcile.reconcile(original, reader.read_copy(text)) }
+}
+
 fn run(options: Options) {
+  // The report is made from the files that were named, each under its own name.
+  claim before report.text(asked, columns, _) {
+    (any read_text(from) returned text {
+      from.text() == options.original.text() and outline.has_all_of(asked, text)
+    })
+      and columns.size == options.copies.size
+      and every at, vendor in columns {
+        vendor.name == options.copies[at].text()
+          and vendor.reconciled == reconcile.reconcile(asked, vendor.reconciled.returned)
+          and any read_text(from) returned text {
+            from.text() == vendor.name and outline.has_all_of(vendor.reconciled.returned, text)
+          }
+      }
+  }
+
+  claim if succeeds {
+    any report.text returned text { io.printed() == text.bytes }
+  }
+
   original = guide.read_original(read_text(options.original))
   if original.all(item => item.label().is_empty()) {
     fail Failure.bad_input(
@@ -56,8 +88,7 @@ fn run(options: Options) {
   reader = guide.Guide.new(original)
   var vendors = List<report.Vendor>()
   for file in options.copies {
-    reconciled = reconcile.reconcile(original, reader.read_copy(read_text(file)))
-    vendors.push(report.Vendor { name: file.text(), reconciled })
+    vendors.push(read_vendor(original, reader, file.text(), read_text(file)))
   }
 
   output = report.text(original, vendors, page_width(options))
