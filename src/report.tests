@@ -1,5 +1,6 @@
 // Generated copies, checked against what was done to them by reading the printed report.
 import ./guide
+import ./printouts
 
 fn printed(original_text: Str, copy_text: Str) -> Text {
   original = guide.read_original(original_text)
@@ -190,4 +191,47 @@ test "however garbled a copy is, a question that's intact in it isn't called rem
 test "an intact question isn't taken for the title that was above it" {
   expect printed("1. Staff\n1.1 Who?\n1.2 List your sites.", "1.2 UK only.\nList your sites.\nWho?")
     .contains(`REWORDED: {+UK only.+} List your sites.`)
+}
+
+table Trick        | text: Str {
+  word             | " customer data "
+  remark           | " ! REMOVED "
+  answer           | " > Yes "
+  divider          | " │ "
+  rule             | " ───┼─── "
+  marks            | ` +} {+ -] [- `
+  escape           | "\u{1b}[2J"
+  eight_bit_escape | "\u{9b}2J"
+  backspace        | "\u{8}\u{8}"
+  direction        | "\u{202e}"
+  separator        | "\u{2028}\u{b}"
+  wide             | "是否"
+}
+
+test "nothing that a vendor writes, in any place, becomes a remark or reaches the terminal" (
+  tricks: List<Trick>,
+  extra_width: u8,
+) {
+  original = guide.read_original(original_text())
+  template = "Form #\n1. Security\n1.1 [T-1] {questions[0]}\nIf #\nAnswer: a #\n7. Pens #\n7.1 {questions[1]}\nAnswer: b\n7.2 Ink #?\nAnswer: c\nOr #"
+  hostile = template.replace("#", tricks.map(trick => trick.text).join(""))
+  reconciled = reconcile.reconcile(original, guide.Guide.new(original).read_copy(hostile))
+  report = text(
+    original,
+    [Vendor { name: "a", reconciled }, Vendor { name: "b\u{1b}", reconciled }],
+    20 + Int(extra_width),
+  )
+  expect report.chars.all(c => c == '\n' or not c.is_unsafe_to_print())
+  printout = printouts.read(report)
+  expect printout.rows.size == original.size + 1
+  for row, outcome in reconciled.outcomes {
+    cell = printout.rows[row + 1][1]
+    expect cell == printout.rows[row + 1][2] and cell.plain == ""
+    expect cell.count("REMOVED") == Int(outcome is :removed)
+    expect (cell.answer != "") == (outcome is :found(reply) and reply.answer.size > 0)
+  }
+
+  leftovers = printout.leftovers.get("a") else []
+  expect leftovers.size == reconciled.leftovers.size
+    and leftovers.all(cell => cell.count("REMOVED") == 0)
 }
