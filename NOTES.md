@@ -46,6 +46,8 @@ Reading
 - Text in the original's own answer blocks is a hint. It's printed but not compared word by word, and
   a block that holds nothing else counts as unanswered.
 - Where a copy has no dotted numbers, a question that's recognized keeps the original's depth.
+- A section that's recognized stays at the top level if it's numbered like the others, as `1.` after `3.2`.
+- A dotted number is under the shorter one above it even if they don't agree, as `2.1.1` is after `2.2`.
 - One file that isn't UTF-8, or an original with no numbers or tags, stops the whole run.
 
 Matching

@@ -339,3 +339,9 @@ test "a changed title is found at another depth, if its number comes next" {
     "1.1 Who?\nAnswer: Us\n{number} UK staff vetting",
   ) == ["0|1.1|Who? <Us>", "{Int(number == "1.1.1")}|{number}|UK staff vetting"]
 }
+
+test "a first section is found further down, among questions that were moved" {
+  (above, below) = each(("1.2", "1.1"), ("2.1", "2.2"))
+  file = "2. Staff\n{above} Where?\nAnswer: Rome\n 1. Security\n{below} Why?\nAnswer: Law"
+  expect sketch(file)[1..] == ["1|{above}|Where? <Rome>", "0|1.|Security", "3|{below}|Why? <Law>"]
+}

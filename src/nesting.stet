@@ -36,7 +36,16 @@ fn closest(open: [Clues], indent: Int, fits: fn(Number) -> Bool) -> Size? {
 
 // For a number such as 2.3, which may have been left over from where the question used to be.
 fn level_of_dotted(open: [Clues], number: Number) -> Int {
-  if deepest(open, outer => number.is_inside(outer)) is some(at) { return at + 1 }
+  if deepest(open, outer => number.is_inside(outer)) is some(at) {
+    // A 2.1.1 that comes after 2.2 has been moved there.
+    var level = at + 1
+    while open.get(level)?.number is some(outer) and 1 < outer.parts.size < number.parts.size {
+      level += 1
+    }
+
+    return level
+  }
+
   if deepest(open, outer => number.is_like(outer)) is some(at) { return at }
   open.find_where(outer => outer.number is some(n) and n.parts.size > number.parts.size)
     else open.size
@@ -66,6 +75,11 @@ fn level_of_simple(open: [Clues], number: Number, indent: Int, has_dotted: Bool)
     else open.size
 }
 
+// Says whether one of the original's sections is still at the top level, as "1." is after "3.2".
+fn is_moved_section(open: [Clues], number: Number) -> Bool {
+  open.first()?.number?.is_like(number) == true
+}
+
 // For a heading with no number. At the same indentation, it's still inside a numbered title.
 fn level_by_indent(open: [Clues], indent: Int) -> Int {
   at = open.find_last_where(outer => {
@@ -92,6 +106,7 @@ pub fn Nest.enter(edit self, heading: Clues) -> (Size, Int) {
     (some(number), _) if number.parts.size > 1 => level_of_dotted(@open, number)
     // A copy that's numbered 1, 2, 3 throughout says nothing about depth.
     (some(number), some(depth)) if number.starts_with_digit() and not @has_dotted => depth - 1
+    (some(number), some(1)) if is_moved_section(@open, number) => 0
     (some(number), _) => level_of_simple(@open, number, heading.indent, @has_dotted)
   }
 

@@ -19,6 +19,7 @@ test "dotted numbers give the depth, whatever the indentation" {
 
 test "a question that kept its old number stays in its new section" {
   expect depths_of("1.|1.1?|2.4?|1.2?|2.|1.3?|2.1?") == "1 2 2 2 1 2 2"
+  expect depths_of("2.|2.1|2.2|2.1.1?|2.2.1?|2.3") == "1 2 2 3 3 2"
 }
 
 test "letters and roman numerals nest by their style" {

@@ -238,8 +238,13 @@ fn Guide.verdict(
     is_in_indented_list = file[at].indent == listed.indent and listed.indent > setting.indent
     is_wanted and signs.is_expected and not is_in_indented_list
   } else if number.is_first() {
-    is_wanted
-      and (signs.is_like_own and is_answered or signs.is_own and not number.starts_with_digit())
+    is_moved_section = signs.is_own
+      and next is some(:heading(Heading { number: some(below), .. }))
+      and below.parts.size > 1
+      and setting.outline.any(outer => outer.is_like(number) and outer.parts != number.parts)
+    is_moved_section
+      or is_wanted
+        and (signs.is_like_own and is_answered or signs.is_own and not number.starts_with_digit())
   } else if reads_on(heading, fit) {
     signs.is_expected and is_answered and @starts_at(file, at, heading, fit)
   } else {

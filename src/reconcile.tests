@@ -52,3 +52,11 @@ test "both sides of a tie, and an added question, are left over with their answe
     Leftover { source: 7, answer: ["Blue"], choices: [] },
   ]
 }
+
+test "a section that's moved with its old number isn't put inside the question above" {
+  expect summary("2. Staff|2.1 Screened?| 1. Data|1.1 Encrypted?|1.2 Backed up?|1.3 Deleted?")
+      .split_text(", ")
+      .list()
+      .sorted()
+    == ["same", "same", "same", "same", "same", "within_section"]
+}

@@ -27,7 +27,7 @@ const items: List<(Int, Text)> = [
 ]
 
 type Edit = keep | soften | remove | repeat
-type Numbers = dotted | shifted | lettered | straight | lost
+type Numbers = dotted | shifted | lettered | straight | lost | unchanged
 
 // A `#` is replaced by a word that no other answer has. A last paragraph is followed by a blank
 // line, or it could be read as the start of an unnumbered question (README.md).
@@ -57,6 +57,12 @@ fn ancestors(item: Int) -> List<Int> {
   if parent == 0 { [] } else { [parent] + ancestors(parent) }
 }
 
+fn original_path(item: Int) -> List<Int> {
+  if item == 0 { return [] }
+  parent = items[item].0
+  original_path(parent) + [items[1..item].count(earlier => earlier.0 == parent)]
+}
+
 // One vendor's copy, as a tree.
 data Model { name: Text, plan: Plan, children: List<List<Int>> }
 
@@ -77,11 +83,16 @@ fn Model.new(name: Str, plan: Plan) -> Model {
     to = if move.stays_in_section { from } else { Int(move.parent) % items.size }
     if model.is_within(to, item) { continue }
 
-    // Only dotted numbers can show that a question is at another depth.
+    // Only new dotted numbers can show that a question is at another depth.
     keeps_depth = ancestors(item).size == if to == 0 { 0 } else { ancestors(to).size + 1 }
     if not keeps_depth and plan.numbers is not :dotted | :shifted { continue }
     model.children[from].retain(other => other != item)
     model.children[to].insert(Int(move.place) % (model.children[to].size + 1), item)
+  }
+
+  // Further down, a section "1." with nothing in it looks just like an answer's list (README.md).
+  if plan.numbers == :unchanged and model.children[1].all(item => model.edit_of(item) == :remove) {
+    model.plan.numbers = :dotted
   }
 
   model
@@ -134,7 +145,8 @@ fn Model.write(self, parent: Int, path: [Int], edit headings: List<Text>) {
     treatment = @plan.treatments[item]
     words = @wording(item, "UK").replace_first(" ", if treatment.is_wrapped { "\n" } else { " " })
     for answer in @answers(item) {
-      number = label(@plan.numbers, path + [place], headings.size)
+      shown_path = if @plan.numbers == :unchanged { original_path(item) } else { path + [place] }
+      number = label(@plan.numbers, shown_path, headings.size)
       block = if is_question(item) { "Answer: {answer}\n" } else { "" }
       headings.push("{" ".repeat(treatment.indent % 9)}{number}{words}\n{block}")
     }
