@@ -67,7 +67,8 @@ Printing
   that's wider than its column is split.
 - Control characters and direction marks are printed as U+FFFD, and `│` as `|`.
 - In a rewording or a vendor's heading, text that looks like a mark gets a backslash inside it, as in
-  `+\}`. So does a mark that's written with wide forms or dashes, or has an invisible character in it.
-  Where a remark quotes a heading, its `"` and `\` get a backslash in front. Answers aren't escaped.
+  `+\}`. So does a mark that's written with wide, small or ornamental forms or with dashes, or that has
+  an invisible character in it.
+- Where a remark quotes a heading, its `"` and `\` get a backslash in front. Answers aren't escaped.
 - A column is at least 24 wide, so many vendors make the table wider than the page.
 - At most five of an item's equally good matches are named, with a count of the rest.
