@@ -323,9 +323,7 @@ pub fn read_original(text: Str) -> Outline {
   claim outline.has_all_of(result, text)
 
   var file = lines.read(text)
-  spec as_split = file
   for at in lines.asking_paragraphs(file) { file[at].make_unnumbered_heading() }
-  proof lines.same_text_same_characters(file, as_split)
   outline.read(file)
 }
 
@@ -333,7 +331,6 @@ pub fn Guide.read_copy(self, text: Str) -> Outline {
   claim outline.has_all_of(result, text)
 
   var file = lines.read(text)
-  spec as_split = file
   intact = @find_headings(edit file)
   for at in lines.asking_paragraphs(file) {
     start = @after_full_stop(file, at) else at
@@ -351,9 +348,6 @@ pub fn Guide.read_copy(self, text: Str) -> Outline {
 
   // Each round settles at least one more line, and most copies need just the first.
   loop {
-    invariant lines.has_same_text(file, as_split)
-
-    proof lines.same_text_same_characters(file, as_split)
     items = outline.read(file)
     overlooked = @overlooked(file, fits, items)
     if overlooked.is_empty() { return items }

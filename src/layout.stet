@@ -119,7 +119,6 @@ fn Paragraph.lines(self, width: Int) -> List<Text> {
   for at in 1..rows.size {
     invariant ink(rows[0]) + others.flat_map(line => ink_after(line, @hanging))
       == rows[..at].flat_map(line => ink(line))
-    invariant every line in others { line.starts_with(@hanging) }
 
     others.push(led(@hanging, rows[at]))
   }

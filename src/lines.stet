@@ -259,7 +259,7 @@ pub spec fn has_same_text(a: [Line], b: [Line]) -> Bool {
   a.size == b.size and every at in 0..a.size { a[at].text == b[at].text }
 }
 
-pub proof fn same_text_same_characters(a: [Line], b: [Line]) {
+proof fn same_text_same_characters(a: [Line], b: [Line]) {
   require has_same_text(a, b)
   claim characters_in(a) == characters_in(b)
 }
@@ -298,7 +298,6 @@ fn with_plain_endings(file: Str) -> Text {
   claim characters(result) == characters(file)
 
   body = file.trim_prefix("\u{feff}")
-  proof utf8_chars_cut(file, file.size - body.size)
   prove characters(body) == characters(file)
   without_pairs = body.replace("\r\n", "\n")
   proof utf8_chars_replaced(body, "\r\n", "\n", code => is_printing(code))

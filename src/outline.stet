@@ -201,7 +201,6 @@ fn Reader.finish_item(edit self, _file: [Line], take next: Item) {
   var item = replace(edit @item, next)
   if item.intact == item.wording { item.intact = none }
   if edit item.answer is some(answer) and answer.last() == "" { _ = answer.pop() }
-  prove item.is_read_from(_file, @finished.size == 0)
   @finished.push(item)
 }
 
@@ -283,6 +282,7 @@ pub fn read(file: [Line]) -> Outline {
 
   var reader = Reader { nest: nesting.Nest.new(has_dotted_questions(file)) }
   for at, line in file {
+    // The finished items and the open one have just the lines so far.
     invariant reader.has_read(file, at)
 
     match line.role {

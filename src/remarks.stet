@@ -82,7 +82,16 @@ fn name(item: Item) -> Text {
   "{label} (line {item.line})"
 }
 
-pub fn title(item: Item) -> Text { "{item.label()} {item.wording}".trim() }
+pub fn title(item: Item) -> Text {
+  claim result.ends_with(item.wording)
+
+  label = item.label()
+  if label.is_empty() or item.wording.is_empty() {
+    label + item.wording
+  } else {
+    "{label} {item.wording}"
+  }
+}
 
 fn whereabouts(item: Item, items: Outline) -> Text {
   if item.parent == 0 { return "at the top level" }
@@ -215,11 +224,7 @@ fn leftover_remarks(original: Outline, returned: Outline, leftover: Leftover) ->
 
   named = leftover.choices.first_items(choices_named)
   var cell = Cell()
-  for at, row in named {
-    invariant every done in named[..at] { shows_choice(cell, original.get(done), item) }
-
-    cell.push(choice_remark(original[row], item))
-  }
+  for row in named { cell.push(choice_remark(original[row], item)) }
 
   cell + unnamed_choices(leftover.choices)
 }

@@ -210,6 +210,17 @@ fn Model.check_leftovers(self, leftovers: [Cell]) {
   expect leftovers.all(cell => cell.count("TO PLACE") == 1)
 }
 
+// The counts that a reader would get by going down the vendor's column.
+fn Model.summary(self, column: [Cell], leftovers: [Cell]) -> Text {
+  asked = items.count(item => item.1.ends_with("?"))
+  var counts: List<Text> = ["{column.count(cell => cell.answer != "")} of {asked} answered"]
+  for remark in ["REWORDED", "MOVED", "REMOVED", "TO PLACE"] {
+    counts.push("{column.sum(cell => cell.count(remark))} {remark.lower_ascii()}")
+  }
+
+  squeezed("{@name}: {counts.join(", ")}, {leftovers.size} left over")
+}
+
 test "each vendor's edits and moves can be read back from its own column, at any width" (
   first: Plan,
   others: List<Plan>,
@@ -240,6 +251,8 @@ test "each vendor's edits and moves can be read back from its own column, at any
     }
 
     model.check_order(column)
-    model.check_leftovers(printout.leftovers.get(model.name) else [])
+    leftovers = printout.leftovers.get(model.name) else []
+    model.check_leftovers(leftovers)
+    expect printout.summary.contains(model.summary(column, leftovers))
   }
 }
