@@ -95,6 +95,14 @@ fn expect_report(original: Str, returned: Str, counts: Str, rows: [List<Text>]) 
   })
 }
 
+fn expect_in_report(original: Str, returned: Str, pieces: [Str]) {
+  files: List<(Str, [u8])> = [("original.txt", original.bytes), ("copy.txt", returned.bytes)]
+  scenarios.run(main, autostart: false, files: files, () => {
+    printed = run_command("original.txt copy.txt --width 300").stdout
+    for piece in pieces { expect printed.contains(piece) }
+  })
+}
+
 const unmarked = "! not marked as an answer"
 
 test "a softened question is shown after an answer with no full stop" with scenarios {
@@ -223,4 +231,20 @@ test "a softened question is shown though its last line looks like a title" with
       "> Yes",
     ],
   ])
+}
+
+test "a softened heading is shown though the original has a blank to fill above it" with scenarios {
+  original = "1. Insured?\nAnswer: ____\n2. At all sites:\n(a) Who guards them?\nAnswer:"
+  returned = "1. Insured?\nAnswer: Yes\n2. At most sites:\n(a) Who guards them?\nAnswer: Us"
+  expect_in_report(original, returned, [
+    "2 of 2 answered, 1 reworded",
+    `! REWORDED: At [-all-] {+most+} sites:`,
+    "! inside reworded 2",
+  ])
+}
+
+test "a softened requirement is shown though the original gives it no number" with scenarios {
+  original = "1. Insured?\nAnswer:\n\n{breaches}\nAnswer:"
+  returned = original.replace("Answer:", "Answer: Yes").replace("24", "72")
+  expect_in_report(original, returned, ["2 of 2 answered, 1 reworded", `[-24-] {+72+}`])
 }
