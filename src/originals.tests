@@ -1,0 +1,79 @@
+// Originals in many house styles. Whatever is misread in the original is never compared, so each
+// one has to give just the outline that was written, and to show a change to any of its items.
+import ./guide
+import ./reconcile
+
+// Each item's parent, its wording, and whether it has an answer block. A vendor softens the "all".
+const items: List<(Int, Text, Bool)> = [
+  (0, "Security of all premises", false),
+  (1, "Are all buildings insured?", true),
+  (2, "For all policies held, state:", false),
+  (3, "Who underwrites all of them?", true),
+  (1, "You must report all breaches promptly.", false),
+  (1, "Confirm at all entrances that:", false),
+  (6, "Guards log all visitors.", true),
+  (0, "Vetting of all staff", false),
+  (8, "List all agencies used.", true),
+]
+
+table Style | labels: Str {
+  dotted    | "1.|1.1|1.1.1|1.1.1.1|1.2|1.3|1.3.1|2.|2.1"
+  lettered  | "1.|1.1|(a)|(i)|1.2|1.3|(a)|2.|2.1"
+  gaps      | "1.|1.1|(a)|(i)|1.4|1.7|(a)|5.|5.1"
+  worded    | "Section 1:|Q1:|(a)|(i)|Q2:|Q3:|(a)|Section 2:|Q4:"
+  parts     | "Part A|1.|(a)|(i)|2.|3.|(a)|Part B|4."
+}
+
+table Hint | text: Str {
+  nothing  | ""
+  blank    | " ________"
+  choice   | " Yes / No"
+  wrapped  | " (state any limit above GBP\n2.5 million)"
+  slots    | "\n1. ____\n2. ____"
+  fields   | "\n1. Name:\n2. Address:"
+  stages   | "\nDetection:\nResponse:"
+}
+
+data Form { style: Style, hint: Hint, indent: u8, marker_indent: u8, is_spaced: Bool }
+
+fn Form.written(self, wordings: [Text], block: Str) -> Text {
+  var file = ""
+  for at, label in @style.labels.split('|').list() {
+    file.add("{" ".repeat(@indent % 5)}{label} {wordings[at]}\n")
+    if items[at].2 { file.add("{" ".repeat(@marker_indent % 5)}Answer:{block}\n") }
+    if @is_spaced { file.add("\n") }
+  }
+
+  file
+}
+
+test "each item of an original is compared, whatever its answer blocks hold" (
+  form: Form,
+  is_softened: [Bool; 9],
+) {
+  file = form.written(items.map(item => item.1), form.hint.text)
+  original = guide.read_original(file)
+  found = original[1..].map(item => (Int(item.parent), item.wording, item.answer is not none))
+  expect (file, found) == (file, items)
+
+  wordings = List.filled_by(items.size, at => {
+    items[at].1.replace(" all ", if is_softened[at] { " most " } else { " all " })
+  })
+
+  returned = form.written(wordings, " Yes")
+  outcomes = reconcile.reconcile(original, guide.Guide.new(original).read_copy(returned)).outcomes
+  for at, item in items {
+    :found(reply) = outcomes[at + 1] else panic("{item.1} isn't found in:\n{returned}")
+    expect reply.rewording
+      == if is_softened[at] { item.1.replace(" all ", ` [-all-] {+most+} `) } else { none }
+    expect reply.answer.join("\n") == (if item.2 { "Yes" } else { "" }) and reply.move is none
+  }
+}
+
+test "an unnumbered question of the original is whole, however it ends and is wrapped" {
+  words = "Confirm that you report all breaches{each("", ".", ":", "?")}".words().map(w => copy w)
+  wrapped_at = each(1..=6)
+  above = "Answer:{each(Hint.all).text}{each("\n", "\n\n")}"
+  file = "7. Who?\n{above}{words[..wrapped_at].join(" ")}\n{words[wrapped_at..].join(" ")}\nAnswer:"
+  expect guide.read_original(file)[1..].map(item => item.wording) == ["Who?", words.join(" ")]
+}
