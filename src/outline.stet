@@ -118,14 +118,32 @@ fn OpenAnswer.note_listed(edit self, number: Number) {
   @listed.push(number)
 }
 
+// Says whether the numbered lines below `number` run on from it, or open lists inside it, until one
+// of them has a marker.
+fn leads_to_marker(number: Number, below: [Line]) -> Bool {
+  var latest = copy number
+  for line in below {
+    if line.role is :marker(_) { return true }
+    :heading(heading) = line.role else continue
+    next = heading.number else return false
+    if not next.is_first() and not next.follows(latest) { return false }
+    latest = next
+  }
+
+  false
+}
+
 // Says whether the numbered line at `at` ends the open answer, or is just part of its text.
 // `around` has the numbers of the answer's question and of the headings that it's inside.
+// An original's answer blocks only hold hints, which are never compared, so there a line in doubt
+// is a heading.
 fn ends_answer(
   file: [Line],
   at: Size,
   heading: Heading,
   open: OpenAnswer,
   around: [Number],
+  is_original: Bool,
 ) -> Bool {
   if file[at].starts_item { return true }
   next = lines.next_landmark(file[at + 1..])
@@ -133,7 +151,12 @@ fn ends_answer(
   is_known = file[at].known is not none
   is_exact = file[at].known?.is_exact == true
   may_be_quoted = file[at].known?.may_be_quoted == true
-  number = heading.number else return (has_own_answer or is_exact) and not may_be_quoted
+  number = heading.number else {
+    // A hint such as "[Yes] [No]" has no digit.
+    is_identified = is_original and heading.tag?.bytes.any(byte => byte.is_digit()) == true
+    return is_identified or (has_own_answer or is_exact) and not may_be_quoted
+  }
+
   is_asking = heading.wording.ends_with("?")
   continues_outline = around.any(outer => number.follows(outer))
     or around.last() is some(question) and number.is_inside(question)
@@ -155,6 +178,10 @@ fn ends_answer(
 
   is_indented = file[at].indent > open.indent
   if continues_list or number.is_first() {
+    if is_original {
+      return not number.starts_with_digit() and leads_to_marker(number, file[at + 1..])
+    }
+
     leads_on = next is some(:heading(Heading { number: some(inner), .. }))
       and (inner.is_first() or inner.follows(number))
     return is_exact and (is_asking or not is_indented or continues_outline and leads_on)
@@ -163,6 +190,11 @@ fn ends_answer(
   if is_exact { return true }
 
   // What's left may be a sentence of the answer that was wrapped just before a number.
+  if is_original {
+    is_figure = number.starts_with_digit() and heading.starts_in_lower_case()
+    return continues_outline or not (is_figure or number.is_bare())
+  }
+
   before = file[at - 1].text
   stands_apart = before.is_empty() or lines.ends_sentence(before) or is_asking
   if not stands_apart or heading.starts_in_lower_case() { return false }
@@ -277,7 +309,7 @@ fn has_dotted_questions(file: [Line]) -> Bool {
   false
 }
 
-pub fn read(file: [Line]) -> Outline {
+pub fn read(file: [Line], is_original: Bool = false) -> Outline {
   claim accounts_for(result, file, file.size)
 
   var reader = Reader { nest: nesting.Nest.new(has_dotted_questions(file)) }
@@ -293,7 +325,7 @@ pub fn read(file: [Line]) -> Outline {
       :marker(text) => reader.add_marker(file, at, text)
       :heading(heading) => {
         if edit reader.answer is some(open)
-            and not ends_answer(file, at, heading, open, reader.nest.numbers()) {
+            and not ends_answer(file, at, heading, open, reader.nest.numbers(), is_original) {
           if heading.number is some(number) { open.note_listed(number) }
           reader.add_line(file, at)
         } else {
