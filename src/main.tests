@@ -248,3 +248,16 @@ test "a softened requirement is shown though the original gives it no number" wi
   returned = original.replace("Answer:", "Answer: Yes").replace("24", "72")
   expect_in_report(original, returned, ["2 of 2 answered, 1 reworded", `[-24-] {+72+}`])
 }
+
+test "a changed figure at the start of a line is a rewording, not a new number" with scenarios {
+  (asked, figure, softened) = each(
+    ("Q1: Do you require at least TLS\n# on every connection?", "1.3", "1.0"),
+    ("1. Confirm that you meet this level:\n# percent uptime.", "99.9", "95.0"),
+    ("1. Will you report breaches within a few\n# days?", "(2)", "(5)"),
+    ("[SLA-1] # percent uptime is required.", "99.9", "95.0"),
+  )
+
+  original = "{asked.replace("#", figure)}\nAnswer:"
+  returned = "{asked.replace("#", softened)}\nAnswer: Yes"
+  expect_in_report(original, returned, ["1 of 1 answered", "[-{figure}-] \{+{softened}+}"])
+}
