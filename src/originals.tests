@@ -82,3 +82,39 @@ test "an unnumbered question of the original is whole, however it ends and is wr
   expect guide.read_original(file)[1..].map(item => item.wording)
     == ["Who?", lead + words.join(" ")]
 }
+
+// Each has a `#` for the bank's figure and then the vendor's.
+const with_figures: List<(Text, Text, Text)> = [
+  ("Do you require at least TLS # on every connection?", "1.3", "1.0"),
+  ("Confirm that you meet this level: # percent uptime.", "99.9", "95.0"),
+  ("Will you report breaches within a few # working days?", "(2)", "(5)"),
+  ("Will you rehearse outages every # year?", "(1)", "(3)"),
+  ("Confirm that you will be certified by #", "2027.", "2030."),
+  ("Will you be ready by # March?", "15", "30"),
+  ("Do you encrypt # data on (a) disks and (b) tapes?", "all", "some"),
+  ("Confirm that you accept each of the terms that are in Annex # Say why not.", "B.", "D."),
+]
+
+fn wrapped(text: Str, at: Int) -> Text {
+  words = text.words().list()
+  "{words[..at].join(" ")}\n{words[at..].join(" ")}"
+}
+
+test "a question is one item wherever either file wraps it, whatever figures it has" {
+  (text, figure, softened) = with_figures[each(0..with_figures.size)]
+  (first, second) = each(("1.", "2."), ("3.1", "3.2"), ("Q1:", "Q2:"), ("[T-1]", "[T-2]"))
+  template = "{first} @\nAnswer: Yes\n{second} Who?\nAnswer: Us"
+  size = text.words().count()
+  for asked_at in 1..=size {
+    asked = template.replace("@", wrapped(text.replace("#", figure), asked_at))
+    original = guide.read_original(asked)
+    expect (asked, original[1..].map(item => item.wording))
+      == (asked, [text.replace("#", figure), "Who?"])
+    reader = guide.Guide.new(original)
+    for returned_at in 1..=size {
+      file = template.replace("@", wrapped(text.replace("#", softened), returned_at))
+      expect (file, reader.read_copy(file)[1..].map(item => item.wording))
+        == (file, [text.replace("#", softened), "Who?"])
+    }
+  }
+}
