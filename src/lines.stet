@@ -127,6 +127,12 @@ pub fn read_heading(text: Str) -> Heading? {
 
   (tag, rest) = try split_tag(text)
   (number, wording) = numbering.split_number(rest) else return Heading { tag, wording: rest }
+
+  // After a tag, the 99.9 of "99.9 percent" is part of the wording.
+  if number.written == number.parts.join(".") and starts_in_lower_case(wording) {
+    return Heading { tag, wording: rest }
+  }
+
   Heading { number, tag, wording }
 }
 
@@ -183,24 +189,71 @@ fn is_wrapped(heading: Heading, before: Str, latest: Number) -> Bool {
   before.size >= long_line and not number.follows(latest)
 }
 
+// Lists the numbers that stand inside a text, as in "on (a) disks and (b) tapes".
+fn inline_numbers(text: Str) -> List<Number> {
+  text.words()
+    .filter_map(word => numbering.split_number(word)?.0)
+    .filter(number => number.is_in_parentheses())
+}
+
+// Says whether a numbered line reads like the rest of the sentence that `before` began.
+fn reads_on_from(heading: Heading, number: Number, before: Str) -> Bool {
+  if inline_numbers(before).any(earlier => number.continues(earlier))
+      or inline_numbers(heading.wording).any(later => later.continues(number)) {
+    return not ends_sentence(before)
+  }
+
+  is_quantity = number.is_numeric()
+    and heading.starts_in_lower_case()
+    and (number.parts.size > 1 or number.is_in_parentheses())
+  if is_quantity { return not ends_sentence(before) or before.ends_with(":") }
+  if ends_sentence(before) or number.ends_in_first() { return false }
+  number.is_bare()
+    or heading.starts_in_lower_case()
+    or heading.wording.is_empty()
+    or before.size >= long_line
+}
+
+// Like `is_wrapped`, for a number of any kind that has no place in the outline. `earlier` has the
+// latest number of each kind among the headings.
+fn is_out_of_sequence(lines: [Line], at: Size, heading: Heading, earlier: [Number]) -> Bool {
+  number = heading.number else return false
+  if heading.tag is not none
+      or earlier.any(other => number.continues(other))
+      or not reads_on_from(heading, number, lines[at - 1].text) {
+    return false
+  }
+
+  below = lines[at + 1..].first_where(line => line.role is :heading(_))?.role
+  some(:heading(Heading { number: some(next), .. })) = below else return true
+  next.parts.size < number.parts.size or not next.continues(number)
+}
+
 // Turns the numbers that only start a line because a question was wrapped there into prose.
 fn rejoin_wrapped(edit lines: List<Line>) {
   claim has_same_text(lines, old lines)
 
-  var latest: Number? = none, is_in_answer = false
+  var latest: Number? = none, earlier = List<Number>(), is_in_answer = false
   for at in 0..lines.size {
     if lines[at].role is :marker(_) { is_in_answer = true }
     :heading(heading) = lines[at].role else continue
     if not is_in_answer
-        and latest is some(earlier)
+        and at > 0
         and lines[at - 1].role is not :blank
-        and is_wrapped(heading, lines[at - 1].text, earlier) {
+        and (latest is some(last) and is_wrapped(heading, lines[at - 1].text, last)
+          or is_out_of_sequence(lines, at, heading, earlier)) {
       lines[at].role = :prose
       continue
     }
 
     is_in_answer = false
-    if heading.number is some(number) and number.starts_with_digit() { latest = number }
+    number = heading.number else continue
+    if number.starts_with_digit() { latest = number }
+    earlier.retain(other => {
+      not other.is_like(number) or other.is_in_parentheses() != number.is_in_parentheses()
+    })
+
+    earlier.push(number)
   }
 }
 

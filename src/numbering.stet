@@ -116,9 +116,15 @@ pub fn Number.is_bare(self) -> Bool { is_digits(@written) }
 pub fn Number.starts_with_digit(self) -> Bool { @written.get(0) is some('0'..='9') }
 
 // Says whether it can start a simple list, as `1.`, `(a)` and `i)` can.
-pub fn Number.is_first(self) -> Bool {
-  @parts.size == 1 and Style.all.any(style => value_in(style, @last()) == 1)
-}
+pub fn Number.is_first(self) -> Bool { @parts.size == 1 and @ends_in_first() }
+
+// Says whether it's the first at its depth, as `(a)`, `2.1` and `Q1` are.
+pub fn Number.ends_in_first(self) -> Bool { Style.all.any(style => value_in(style, @last()) == 1) }
+
+// Says whether it's all digits, as a quantity such as `99.9` or `(5)` is.
+pub fn Number.is_numeric(self) -> Bool { @word.is_empty() and @parts.all(part => is_digits(part)) }
+
+pub fn Number.is_in_parentheses(self) -> Bool { @written.starts_with("(") }
 
 // Says whether two numbers are written alike, as `(b)` and `(f)` are.
 pub fn Number.is_like(self, other: Number) -> Bool {
@@ -144,4 +150,11 @@ pub fn Number.follows(self, earlier: Number) -> Bool {
 // Says whether it extends `outer`, as 2.3 extends 2.
 pub fn Number.is_inside(self, outer: Number) -> Bool {
   @parts.size > outer.parts.size and @parts[..outer.parts.size] == outer.parts[..]
+}
+
+// Says whether an outline could go straight on from `earlier` to it, as from 2.3 to 2.3.1, 2.4
+// or 3.
+pub fn Number.continues(self, earlier: Number) -> Bool {
+  @is_in_parentheses() == earlier.is_in_parentheses()
+    and (@follows(earlier) or @is_inside(earlier) and @ends_in_first())
 }
