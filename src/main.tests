@@ -261,3 +261,23 @@ test "a changed figure at the start of a line is a rewording, not a new number" 
   returned = "{asked.replace("#", softened)}\nAnswer: Yes"
   expect_in_report(original, returned, ["1 of 1 answered", "[-{figure}-] \{+{softened}+}"])
 }
+
+test "any kind of marker may follow a question on its line" with scenarios {
+  marker = each("Response:", "ANSWER:", "Vendor Answer:")
+  expect_report(
+    "1. Insured?\n{marker}",
+    "1. Insured? {marker} Yes",
+    "1 of 1 answered, 0 reworded",
+    [["1. Insured?", "> Yes"]],
+  )
+}
+
+test "a Response: inside an answer doesn't cut it" with scenarios {
+  marker = each("Answer:", "A:")
+  original = "Q1: Incidents?\n{marker}\nQ2: Who?\n{marker}"
+  returned = "Q1: Incidents?\n{marker}\n1. Phishing\nResponse: reset\nQ2: Who?\n{marker} Us"
+  expect_report(original, returned, "2 of 2 answered, 0 reworded", [
+    ["Q1: Incidents?", "> 1. Phishing", "> Response: reset"],
+    ["Q2: Who?", "> Us"],
+  ])
+}
