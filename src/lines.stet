@@ -86,6 +86,7 @@ const tab_width = 8
 const long_line = 50
 
 const markers: List<Text> = ["answer", "response", "reply", "vendor answer", "vendor response"]
+const longest_marker = "vendor response :".size
 const tag_characters = ascii_set_where(c => c.is_letter() or c.is_digit() or c is '-' | '_' | '.')
 
 fn indent_of(line: Str) -> Int {
@@ -144,18 +145,35 @@ fn role_of(text: Str) -> Role {
   if read_heading(text) is some(heading) { :heading(heading) } else { :prose }
 }
 
+// Finds the space in front of a marker that follows a question on its line.
+fn find_inline_marker(text: Str) -> Size? {
+  claim if result is some(at) { at < text.size and text[at] == ' ' }
+
+  if not text.has(':') or after_marker(text) is not none { return none }
+  wording_start = text.size - (read_heading(text)?.wording.size else 0)
+  has_options = text.contains(" B:")
+  answer_at = text.find_bytes(" Answer:")
+  for at in 1..(answer_at else text.size) {
+    if text[at] != ' ' or not (text[at - 1] == '?' or text[at - 1] == '.' and at > wording_start) {
+      continue
+    }
+
+    rest = text[at + 1..].first_bytes(longest_marker)
+    if after_marker(rest) is not none or rest.starts_with("A:") and not has_options { return at }
+  }
+
+  // This one is seldom anything else, so it needs less in front of it.
+  at = try answer_at
+  if ends_sentence(text[..at]) or read_heading(text[..at]) is not none { at } else { none }
+}
+
 // Splits a line such as "Do you encrypt? Answer: Yes" in two.
 fn split_before_marker(text: Str) -> (Str, Str?) {
   claim characters(result.0) + characters(result.1 else "") == characters(text)
 
-  if after_marker(text) is none
-      and text.find_bytes(" Answer:") is some(at)
-      and (ends_sentence(text[..at]) or read_heading(text[..at]) is not none) {
-    proof utf8_chars_around(text, at, code => is_printing(code))
-    return (text[..at], text[at + 1..])
-  }
-
-  (text, none)
+  at = find_inline_marker(text) else return (text, none)
+  proof utf8_chars_around(text, at, code => is_printing(code))
+  (text[..at], text[at + 1..])
 }
 
 pub fn ends_sentence(text: Str) -> Bool {
@@ -257,11 +275,16 @@ fn rejoin_wrapped(edit lines: List<Line>) {
   }
 }
 
-// `A:` is too common inside answers to count as a marker, unless the file has no other kind.
+// `A:` is too common inside answers to count as a marker, unless the file has no other kind, or
+// starts with it and has no `B:` to make it an option.
 fn accept_short_markers(edit lines: List<Line>) {
   claim has_same_text(lines, old lines)
 
-  if lines.any(line => line.role is :marker(_)) { return }
+  if lines.find_where(line => line.role is :marker(_)) is some(other) {
+    comes_first = lines[..other].any(line => line.text.starts_with("A:"))
+    if not comes_first or lines[..other].any(line => line.text.starts_with("B:")) { return }
+  }
+
   for edit line in lines {
     if line.text.strip_prefix("A:") is some(rest) { line.role = :marker(rest.trim_start()) }
   }

@@ -18,6 +18,8 @@ test "tells headings, markers and prose apart" {
 test "finds a marker on the question's own line" {
   expect roles("1. Why? Answer: Because") == "heading(:Why?) marker(Because)"
   expect roles("1.3 Answer: Yes") == "heading(:) marker(Yes)"
+  expect roles("3. Response: who leads?") == "heading(:Response: who leads?)"
+  expect roles("Which? A: Paris B: Rome") == "prose"
   expect roles("Write after the word Answer: below") == "prose"
   expect roles("Answer: No. Answer: 42") == "marker(No. Answer: 42)"
 }

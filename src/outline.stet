@@ -109,8 +109,13 @@ fn Item.add(edit self, text: Str) {
 data OpenAnswer {
   marker: Text?,  // the word that opened it, in lower case
   indent: Int,
-  is_numbered: Bool,          // whether its question is
-  listed: List<Number> = [],  // the latest number of each kind in the answer's own lists
+  is_numbered: Bool,               // whether its question is
+  listed: List<Number> = [],       // the latest number of each kind in the answer's own lists
+  has_other_marker: Bool = false,  // whether a line of it starts with a marker of another kind
+}
+
+fn OpenAnswer.is_other_marker(self, line: Line) -> Bool {
+  line.role is :marker(_) and @marker is some(word) and marker_word(line) != word
 }
 
 fn OpenAnswer.note_listed(edit self, number: Number) {
@@ -162,6 +167,14 @@ fn ends_answer(
     or around.last() is some(question) and number.is_inside(question)
   continues_list = open.listed.any(listed => number.follows(listed))
   if has_own_answer {
+    // In a list of incidents, each item may have its "Response:".
+    if not is_original
+        and (number.is_first() or continues_list and open.has_other_marker)
+        and file[at + 1..].first_where(line => line.role is :marker(_)) is some(marker)
+        and open.is_other_marker(marker) {
+      return is_asking or is_known or heading.tag is not none
+    }
+
     return not continues_list or continues_outline or is_asking or is_known
   }
 
@@ -320,9 +333,14 @@ pub fn read(file: [Line], is_original: Bool = false) -> Outline {
     match line.role {
       :blank | :prose => reader.add_line(file, at)
       // An answer about incidents may well have a line that starts with "Response:".
-      :marker(_) if reader.answer?.marker is some(word) and marker_word(line) != word =>
-        reader.add_line(file, at)
-      :marker(text) => reader.add_marker(file, at, text)
+      :marker(text) => {
+        if edit reader.answer is some(open) and open.is_other_marker(line) {
+          open.has_other_marker = true
+          reader.add_line(file, at)
+        } else {
+          reader.add_marker(file, at, text)
+        }
+      }
       :heading(heading) => {
         if edit reader.answer is some(open)
             and not ends_answer(file, at, heading, open, reader.nest.numbers(), is_original) {
