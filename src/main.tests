@@ -281,3 +281,15 @@ test "a Response: inside an answer doesn't cut it" with scenarios {
     ["Q2: Who?", "> Us"],
   ])
 }
+
+test "an invisible character in front of its number doesn't hide a question" with scenarios {
+  returned = insurance.replace("Answer:", "Answer: Yes").replace("24", "72")
+  expect_in_report(
+    insurance,
+    returned.replace("1.2", "\u{200b}1.2").replace("  Answer", "\u{200b}Answer"),
+    [
+      "2 of 2 answered, 1 reworded, 0 moved, 0 removed",
+      `! REWORDED: Confirm that you report all breaches within [-24-] {+72+} hours.`,
+    ],
+  )
+}
