@@ -235,3 +235,22 @@ test "nothing that a vendor writes, in any place, becomes a remark or reaches th
   expect leftovers.size == reconciled.leftovers.size
     and leftovers.all(cell => cell.count("REMOVED") == 0)
 }
+
+table Invisible    | text: Str {
+  zero_width_space | "\u{200b}"
+  left_to_right    | "\u{200e}"
+  right_to_left    | "\u{200f}"
+  word_joiner      | "\u{2060}"
+  byte_order_mark  | "\u{feff}"
+}
+
+test "the invisible characters that pasting leaves make no difference, wherever they are" (
+  numbers: Numbers,
+  treatments: [Treatment; 6],
+  pasted: List<(u16, Invisible)>,
+) {
+  file = copy_text(numbers, treatments)
+  var pieces = file.char_list().map(c => "{c}")
+  for (place, invisible) in pasted { pieces.insert(Int(place) % pieces.size, invisible.text) }
+  expect printed(original_text(), pieces.join("")) == printed(original_text(), file)
+}
