@@ -323,10 +323,10 @@ pub fn asking_paragraphs(lines: [Line]) -> List<Size> {
 
 spec fn is_printing(code: Int) -> Bool {
   code is not 9..=13 | 0x20 | 0x85 | 0xa0 | 0x1680 | 0x2000..=0x200a | 0x2028 | 0x2029 | 0x202f
-    | 0x205f | 0x3000 | 0xfeff
+    | 0x205f | 0x3000 | 0x200b | 0x200e | 0x200f | 0x2060 | 0xfeff
 }
 
-// All of a text's characters but white space and byte-order marks.
+// All of a text's characters but white space and five invisible ones.
 pub spec fn characters(text: [u8]) -> [Int] { utf8_chars(text).filter(code => is_printing(code)) }
 
 pub spec fn characters_in(lines: [Line]) -> [Int] { lines.flat_map(line => characters(line.text)) }
@@ -370,11 +370,26 @@ fn add_line(edit lines: List<Line>, number: Int, raw: Str) {
   }
 }
 
+// Drops what pasting leaves behind, since it would hide a number or a marker.
+fn without_invisible(file: Str) -> Text {
+  claim characters(result) == characters(file)
+
+  var visible = ""
+  for c in file.chars {
+    invariant characters(visible) + characters(_rest) == characters(file)
+
+    if c is not '\u{200b}' | '\u{200e}' | '\u{200f}' | '\u{2060}' | '\u{feff}' {
+      visible.push_char(c)
+    }
+  }
+
+  visible
+}
+
 fn with_plain_endings(file: Str) -> Text {
   claim characters(result) == characters(file)
 
-  body = file.trim_prefix("\u{feff}")
-  prove characters(body) == characters(file)
+  body = without_invisible(file)
   without_pairs = body.replace("\r\n", "\n")
   proof utf8_chars_replaced(body, "\r\n", "\n", code => is_printing(code))
   proof utf8_chars_replaced(without_pairs, "\r", "\n", code => is_printing(code))
