@@ -79,3 +79,12 @@ test "a vendor's heading can't add to the remark that quotes it, or show a chang
   expect cell.contains(`! MOVED: now under "7. Pens\" as agreed \"[\-x-\]"`)
   expect leftovers.starts_with(`* line 1: 7. Pens" as agreed "[\-x-\]`)
 }
+
+test "a leftover or a moved answer points to the reworded heading that it was given under" {
+  (cell, leftovers) = said(
+    "1. Data\n2. Staff in the UK\n2.1 Screened?\nAnswer: Yes\n2.1 Screened?\nAnswer: No\n2.2 [D-1] Is it encrypted?\nAnswer: Yes",
+    2,
+  )
+  expect leftovers.count("! inside reworded 2 (line 4)\n> ") == 2
+  expect cell.ends_with("! inside reworded 2 (line 4)\n> Yes\n")
+}
