@@ -174,11 +174,25 @@ fn as_printed(answer: Str) -> Text {
   squeezed(answer).replace("│", "|").replace("\u{1b}", "\u{fffd}")
 }
 
+// The softened headings that the item is inside, in the copy.
+fn Model.softened_around(self, item: Int) -> List<Int> {
+  List
+    .filled_by(items.size, outer => Int(outer))
+    .filter(
+      outer => outer != 0
+        and outer != item
+        and @is_within(item, outer)
+        and @edit_of(outer) == :soften
+    )
+}
+
 fn Model.is_right(self, item: Int, cell: Cell) -> Bool {
   edit_made = @edit_of(item)
   if edit_made == :remove { return cell == Cell { remarks: ["REMOVED"] } }
   if edit_made == :repeat { return cell.count("TO PLACE") == 1 and cell.answer == "" }
-  softened_above = ancestors(item).count(outer => @edit_of(outer) == :soften)
+  softened_above = Set.of(
+    @softened_around(item) + ancestors(item).filter(outer => @edit_of(outer) == :soften)
+  ).size
   cell.answer == as_printed(@answers(item)[0])
     and cell.plain == ""
     and cell.count("REMOVED") + cell.count("TO PLACE") == 0
@@ -208,6 +222,12 @@ fn Model.check_leftovers(self, leftovers: [Cell]) {
   expected = repeated.flat_map(answers => answers.map(answer => as_printed(answer)))
   expect leftovers.map(cell => cell.answer).sorted() == expected.sorted()
   expect leftovers.all(cell => cell.count("TO PLACE") == 1)
+  for item in 1..items.size {
+    for cell in leftovers {
+      if not @answers(item).any(answer => as_printed(answer) == cell.answer) { continue }
+      expect cell.count("inside reworded") == @softened_around(item).size
+    }
+  }
 }
 
 // The counts that a reader would get by going down the vendor's column.
