@@ -36,6 +36,17 @@ pub fn Item.label(self) -> Text {
   "{@number?.written else ""} {tag}".trim()
 }
 
+// Returns the items that the one at `at` is inside, apart from the root.
+pub fn headings_around(items: Outline, at: Size) -> Set<Size> {
+  var around = Set<Size>(), outer = items[at].parent
+  while outer > 0 {
+    around.add(outer)
+    outer = items[outer].parent
+  }
+
+  around
+}
+
 // Says for each item whether it asks for an answer. If there are no answer blocks at all, that's
 // the items that have nothing inside them.
 pub fn which_are_questions(items: Outline) -> List<Bool> {

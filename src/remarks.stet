@@ -120,16 +120,23 @@ fn label_changes(asked: Item, returned: Item) -> Cell {
 }
 
 // Softening a heading softens all that's inside it, so each answer there points to the change.
-fn reworded_headings(original: Outline, vendor: Reconciled, row: Size) -> Cell {
+// That's the headings around the copy's item at `source`, and the original's at `asked_under`.
+fn reworded_headings(
+  original: Outline,
+  vendor: Reconciled,
+  source: Size,
+  asked_under: Set<Size>,
+) -> Cell {
   claim every paragraph in result { is_remark(paragraph) }
 
-  var cell = Cell(), outer = original[row].parent
-  while outer > 0 {
-    if vendor.outcomes[outer] is :found(reply) and reply.rewording is not none {
-      cell.push(remark("inside reworded {name(original[outer])}"))
+  given_under = outline.headings_around(vendor.returned, source)
+  var cell = Cell()
+  for row, outcome in reverse vendor.outcomes {
+    if outcome is :found(reply)
+        and reply.rewording is not none
+        and (asked_under.has(row) or given_under.has(reply.source)) {
+      cell.push(remark("inside reworded {name(original[row])}"))
     }
-
-    outer = original[outer].parent
   }
 
   cell
@@ -160,7 +167,8 @@ fn reply_cell(
 
   if reply.rewording is some(change) { cell.push(remark("REWORDED: {change}")) }
   if is_answered(original[row], reply) {
-    cell.append(reworded_headings(original, vendor, row))
+    asked_under = outline.headings_around(original, row)
+    cell.append(reworded_headings(original, vendor, reply.source, asked_under))
 
     // Without its marker, the answer's first lines could be an addition to the question.
     if returned.is_unmarked and original[row].answer is not none {
@@ -240,6 +248,7 @@ pub fn leftover_cell(original: Outline, vendor: Reconciled, leftover: Leftover) 
   }
 
   said = leftover_remarks(original, vendor.returned, leftover)
+    + reworded_headings(original, vendor, leftover.source, Set())
   prove answer_in([heading] + said).size == 0
   [heading] + said + quoted(leftover.answer)
 }
