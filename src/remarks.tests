@@ -88,3 +88,15 @@ test "a leftover or a moved answer points to the reworded heading that it was gi
   expect leftovers.count("! inside reworded 2 (line 4)\n> ") == 2
   expect cell.ends_with("! inside reworded 2 (line 4)\n> Yes\n")
 }
+
+test "a leftover shows its change from each wording that it ties with, however many" {
+  sites = ["London", "Paris", "Rome", "Oslo", "Bern", "Riga", "Riga"]
+  original =
+    guide.read_original(sites.map(site => "1. Is the site in {site} guarded?\nAnswer:\n").join(""))
+  vendor = reconcile.reconcile(
+    original,
+    guide.Guide.new(original).read_copy("9. Is the site guarded?\nAnswer: Yes"),
+  )
+  printed = layout.paragraphs(leftover_cell(original, vendor, vendor.leftovers[0]), 200)
+  expect printed.ends_with("[-in Riga-] guarded?\n! or 1 more\n> Yes\n")
+}
