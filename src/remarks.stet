@@ -43,8 +43,7 @@ pub spec fn shows_outcome(cell: [Paragraph], outcome: Outcome) -> Bool {
   }
 }
 
-// The cell has the leftover's answer, and how its wording differs from each of its first five
-// matches.
+// The cell has the leftover's answer, and how its wording differs from each of its matches.
 pub spec fn shows_leftover(
   cell: [Paragraph],
   leftover: Leftover,
@@ -53,7 +52,7 @@ pub spec fn shows_leftover(
 ) -> Bool {
   answer_in(cell) == leftover.answer
     and (every at in 1..cell.size { is_remark(cell[at]) or is_quoted(cell[at]) })
-    and every row in leftover.choices.first_items(5) {
+    and every row in leftover.choices {
       shows_choice(cell, original.get(row), returned.get(leftover.source))
     }
 }
@@ -216,7 +215,7 @@ fn choice_remark(asked: Item, item: Item) -> Paragraph {
 
 fn leftover_remarks(original: Outline, returned: Outline, leftover: Leftover) -> Cell {
   claim every paragraph in result { is_remark(paragraph) }
-  claim every row in leftover.choices.first_items(5) {
+  claim every row in leftover.choices {
     shows_choice(result, original.get(row), returned.get(leftover.source))
   }
 
