@@ -187,9 +187,8 @@ fn reply_cell(
   cell
 }
 
-fn unnamed_choices(choices: [Size]) -> Cell {
-  if choices.size <= choices_named { return [] }
-  [remark("or {choices.size - choices_named} more")]
+fn unnamed_choices(count: Int) -> Cell {
+  if count == 0 { [] } else { [remark("or {count} more")] }
 }
 
 // What one vendor made of the original's item at `row`.
@@ -201,7 +200,8 @@ pub fn outcome_cell(original: Outline, vendor: Reconciled, row: Size, is_questio
     :removed => [remark("REMOVED")]
     :undecided(choices) => {
       names = choices.first_items(choices_named).map(at => name(vendor.returned[at]))
-      [remark("TO PLACE: see the leftovers for {names.join(" or ")}")] + unnamed_choices(choices)
+      [remark("TO PLACE: see the leftovers for {names.join(" or ")}")]
+        + unnamed_choices(choices.size - names.size)
     }
   }
 }
@@ -211,6 +211,29 @@ fn choice_remark(asked: Item, item: Item) -> Paragraph {
 
   change = changes.between(asked.wording, item.wording).map(marked => "REWORDED: {marked}")
   remark("TO PLACE: may be the original's {name(asked)}, {change else "in the same words"}")
+}
+
+// A choice is only left out if another has the same wording, and so shows the same change.
+fn choices_to_show(original: Outline, choices: [Size]) -> List<Size> {
+  claim every row in choices { has_wording_of(original, result, row) }
+
+  var named = List<Size>()
+  for at, row in choices {
+    invariant every done in choices[..at] { has_wording_of(original, named, done) }
+
+    wording = original[row].wording
+    if named.size < choices_named or not named.any(other => original[other].wording == wording) {
+      named.push(row)
+    }
+  }
+
+  named
+}
+
+spec fn has_wording_of(original: [Item], rows: [Size], row: Size) -> Bool {
+  row < original.size and any other in rows {
+    other < original.size and original[other].wording == original[row].wording
+  }
 }
 
 fn leftover_remarks(original: Outline, returned: Outline, leftover: Leftover) -> Cell {
@@ -229,11 +252,11 @@ fn leftover_remarks(original: Outline, returned: Outline, leftover: Leftover) ->
     ]
   }
 
-  named = leftover.choices.first_items(choices_named)
+  named = choices_to_show(original, leftover.choices)
   var cell = Cell()
   for row in named { cell.push(choice_remark(original[row], item)) }
 
-  cell + unnamed_choices(leftover.choices)
+  cell + unnamed_choices(leftover.choices.size - named.size)
 }
 
 pub fn leftover_cell(original: Outline, vendor: Reconciled, leftover: Leftover) -> Cell {
