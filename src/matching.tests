@@ -84,3 +84,10 @@ test "a reworded title isn't taken for the one whose first question it was given
     "1. UK staff vetting|1.1 When?|1.2 Screened?",
   ) == "- 1.1 1. 1.2"
 }
+
+test "a tag that several questions have doesn't make an added question one of them" {
+  expect matched(
+    "1. [Must] May we audit you?|2. [Must] Insured?",
+    "1. [Must] Insured?|2. [Must] Want pens?",
+  ) == "- 1. [Must]"
+}
