@@ -91,3 +91,25 @@ test "a tag that several questions have doesn't make an added question one of th
     "1. [Must] Insured?|2. [Must] Want pens?",
   ) == "- 1. [Must]"
 }
+
+data Labeled { is_uk: Bool, is_replaced: Bool }
+
+test "shared tags tell equal wordings apart, and never match unlike ones" (drawn: [Labeled; 3]) {
+  asked = ["Audited?", "Insured?", "Screened?"]
+  added = ["Pens?", "Ink?", "Paper?"]
+  var original = "1. [UK] Where?|2. [US] Where?", kept = "1. [US] Where?|2. [UK] Where?"
+  var extra = "", expected = "2. [UK] 1. [US]"
+  for at, question in drawn {
+    label = "{at + 3}. [{if question.is_uk { "UK" } else { "US" }}]"
+    original.add("|{label} {asked[at]}")
+    if question.is_replaced {
+      extra.add("|{label} {added[at]}")
+    } else {
+      kept.add("|{label} {asked[at]}")
+    }
+
+    expected.add(if question.is_replaced { " -" } else { " {label}" })
+  }
+
+  expect matched("{original}|9. Why?", "{kept}|9. Why?{extra}") == "{expected} 9."
+}
