@@ -43,33 +43,41 @@ fn is_ruled_out(original: Item, returned: Item) -> Bool {
   returned.intact is some(intact) and not original.wording.contains(intact)
 }
 
-fn text_points(original: Item, returned: Item, likeness: wording.Percent) -> Int {
+// A tag that several items have, such as `[Mandatory]`, identifies none of them.
+fn has_own_tag(original: Outline, row: Size) -> Bool {
+  tag = original[row].tag else return false
+  original.count(item => item.tag == tag) == 1
+}
+
+fn text_points(original: Item, returned: Item, likeness: wording.Percent, is_own_tag: Bool) -> Int {
   if is_ruled_out(original, returned) { return 0 }
   has_wording = not returned.wording.is_empty()
+  is_same_tag = original.tag is not none and original.tag == returned.tag
   max(likeness, if returned.intact == original.wording { enough } else { 0 })
     + points_if(has_wording and original.wording == returned.wording, :same_wording)
-    + points_if(original.tag is not none and original.tag == returned.tag, :same_tag)
+    + points_if(is_same_tag and (is_own_tag or likeness >= enough), :same_tag)
     + points_if(not has_wording and has_same_number(original, returned), :only_number)
 }
 
 // Says whether two items would be a possible match wherever they stood.
-pub fn matches_by_text(original: Item, returned: Item) -> Bool {
-  likeness = wording.likeness(wording.profile(original.wording), wording.profile(returned.wording))
-  text_points(original, returned, likeness) >= enough
+pub fn matches_by_text(original: Outline, row: Size, returned: Item) -> Bool {
+  asked = original[row]
+  likeness = wording.likeness(wording.profile(asked.wording), wording.profile(returned.wording))
+  text_points(asked, returned, likeness, has_own_tag(original, row)) >= enough
 }
 
 fn text_scores(original: Outline, returned: Outline) -> List<List<Score>> {
   profiles = returned.map(item => wording.profile(item.wording))
   List.filled_by(original.size, row => {
     profile = wording.profile(original[row].wording)
+    is_own_tag = has_own_tag(original, row)
     List.filled_by(returned.size, column => {
       if row == 0 or column == 0 {
         return Score(if row == column { root_score } else { 0 })
       }
 
-      Score(
-        text_points(original[row], returned[column], wording.likeness(profile, profiles[column]))
-      )
+      likeness = wording.likeness(profile, profiles[column])
+      Score(text_points(original[row], returned[column], likeness, is_own_tag))
     })
   })
 }

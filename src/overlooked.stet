@@ -30,7 +30,7 @@ fn Guide.unmatched(self, file: [Line], doubts: [Doubt], items: Outline) -> Guide
     is_quoted = doubts.any(
       doubt => doubt.fit.original == asked.wording and item.answer_lines().has(file[doubt.at].text)
     )
-    if is_quoted or matching.matches_by_text(asked, item) { matched.push(asked.wording) }
+    if is_quoted or matching.matches_by_text(@original, row, item) { matched.push(asked.wording) }
   }
 
   @without(matched)
