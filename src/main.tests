@@ -293,3 +293,18 @@ test "an invisible character in front of its number doesn't hide a question" wit
     ],
   )
 }
+
+test "what a vendor adds doesn't move the questions below it" with scenarios {
+  (returned, counts) = each(
+    (
+      "Security\nAre you insured?\nAnswer: Yes\n\nPens?\nAnswer: Blue\n{breaches}\nAnswer: Yes",
+      "1 left over",
+    ),
+    (
+      "1. Security\n1.1 Are you insured?\nAnswer: It says:\n  4. Cover\n  4.1 Cyber is excluded.\n1.2 {breaches}\nAnswer: Yes",
+      "0 left over",
+    ),
+  )
+
+  expect_in_report(insurance, returned, ["0 reworded, 0 moved, 0 removed, 0 to place, {counts}"])
+}
