@@ -254,3 +254,22 @@ test "the invisible characters that pasting leaves make no difference, wherever 
   for (place, invisible) in pasted { pieces.insert(Int(place) % pieces.size, invisible.text) }
   expect printed(original_text(), pieces.join("")) == printed(original_text(), file)
 }
+
+test "an added question or a quoted clause changes nothing else, wherever it's put" {
+  numbers = each(Numbers.all)
+  plain = Treatment { edit_made: :keep, shape: :one_line, indent: 0, is_wrapped: false }
+  (added, leftovers) = each(
+    ("\nWant pens?\nAnswer: Blue", 1),
+    ("  14. Cover\n  14.1 Fire is covered.\n  14.2 Cyber is excluded.", 0),
+    ("14. Cover\n14.1 Fire is covered.", 0),
+    ("  1. Fire\n  1.1 Stock\n  2. Cyber\n  2.1 Ransom\n  3. Theft\n  3.1 Cash", 0),
+  )
+
+  end = "reply{each(0..6)}0y\n"
+  file = copy_text(numbers, [plain; 6]).replace(end, "{end}{added}\n")
+  expect (file, printed(original_text(), file).lines()[0])
+    == (
+      file,
+      "copy: 6 of 6 answered, 0 reworded, 0 moved, 0 removed, 0 to place, {leftovers} left over",
+    )
+}
