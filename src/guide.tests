@@ -82,7 +82,7 @@ test "finds headings that lost their numbers" {
     "1||List your main data centres. <Paris/and Rome>",
     "0||Staff",
     "4||Are new employees screened? <Yes>",
-    "0||Do you want a discount? <Ten percent>",
+    "4||Do you want a discount? <Ten percent>",
   ]
 }
 

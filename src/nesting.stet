@@ -80,12 +80,13 @@ fn is_moved_section(open: [Clues], number: Number) -> Bool {
   open.first()?.number?.is_like(number) == true
 }
 
-// For a heading with no number. At the same indentation, it's still inside a numbered title.
+// For a heading with no number. At the same indentation, it's still inside a numbered title. If
+// nothing shows what it's inside, it goes beside the questions above.
 fn level_by_indent(open: [Clues], indent: Int) -> Int {
   at = open.find_last_where(outer => {
     outer.indent < indent
       or outer.indent == indent and outer.number is not none and not outer.has_answer
-  }) else return 0
+  }) else return open.find_where(outer => outer.has_answer) else 0
 
   at + 1
 }
@@ -110,9 +111,11 @@ pub fn Nest.enter(edit self, heading: Clues) -> (Size, Int) {
     (some(number), _) => level_of_simple(@open, number, heading.indent, @has_dotted)
   }
 
+  // A question that's added after (a) with no number stands in for it, so that (b) comes beside it.
+  number = heading.number else @open.get(level)?.number
   @open.truncate(level)
   parent = @open.last()?.item else 0
-  @open.push(heading)
+  @open.push(Clues { ..heading, number })
   (parent, @open.size)
 }
 

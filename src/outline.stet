@@ -149,6 +149,21 @@ fn leads_to_marker(number: Number, below: [Line]) -> Bool {
   false
 }
 
+// Says whether a question is among the lines that are numbered inside `section`. If not, they may
+// be clauses that an answer quotes.
+fn holds_question(section: Number, below: [Line]) -> Bool {
+  for line in below {
+    if line.role is :marker(_) { return true }
+    :heading(heading) = line.role else continue
+    if heading.number?.is_inside(section) != true { return false }
+    if line.known is not none or heading.tag is not none or heading.wording.ends_with("?") {
+      return true
+    }
+  }
+
+  false
+}
+
 // Says whether the numbered line at `at` ends the open answer, or is just part of its text.
 // `around` has the numbers of the answer's question and of the headings that it's inside.
 // An original's answer blocks only hold hints, which are never compared, so there a line in doubt
@@ -196,7 +211,8 @@ fn ends_answer(
 
   if next is some(:heading(inner))
       and inner.number?.is_inside(number) == true
-      and not is_open_section {
+      and not is_open_section
+      and (is_original or is_known or holds_question(number, file[at + 1..])) {
     return true
   }
 

@@ -262,7 +262,7 @@ test "an added question or a quoted clause changes nothing else, wherever it's p
     ("\nWant pens?\nAnswer: Blue", 1),
     ("  14. Cover\n  14.1 Fire is covered.\n  14.2 Cyber is excluded.", 0),
     ("14. Cover\n14.1 Fire is covered.", 0),
-    ("  1. Fire\n  1.1 Stock\n  2. Cyber\n  2.1 Ransom\n  3. Theft\n  3.1 Cash", 0),
+    ("  1. Fire\n  1.1 Stock\n  2. Cyber\n  2.1 Ransom\n  3. Theft\n  3.4 Cash", 0),
   )
 
   end = "reply{each(0..6)}0y\n"
