@@ -308,3 +308,10 @@ test "what a vendor adds doesn't move the questions below it" with scenarios {
 
   expect_in_report(insurance, returned, ["0 reworded, 0 moved, 0 removed, 0 to place, {counts}"])
 }
+
+test "a condition in front of an unnumbered question is shown as its change" with scenarios {
+  returned = "Security\nAre you insured?\nAnswer: Yes.\nWhere our directors think it wise\n{breaches.lower_ascii()}\nAnswer: Confirmed"
+  expect_in_report(insurance, returned, [
+    `[-Confirm-] {+Where our directors think it wise confirm+}`,
+  ])
+}
