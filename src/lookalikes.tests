@@ -90,3 +90,17 @@ test "a title isn't joined to a question that used to start with its words" {
   expect sketch(long_questions[3], "Subcontractors\n{asked}\nAnswer: Yes")
     == ["Subcontractors", "{asked} <Yes>"]
 }
+
+test "a question that goes on in lower case starts where its sentence does" {
+  asked = long_questions[each(0, 1, 4)]
+  above = each(" Yes", " Yes.", "\nYes, fully.", "\nYes\n")
+  condition = each(
+    "Where practical",
+    "In the UK:",
+    "Only so far as our directors think it wise\nand while the cost to us stays small,\nand not otherwise",
+  )
+
+  reworded = "{condition}\n{asked.lower_ascii()}"
+  expect sketch(asked, "Are you insured?\nAnswer:{above}\n{reworded}\nAnswer: No")
+    == ["Are you insured? <{above.trim()}>", "{reworded.replace("\n", " ")} <No>"]
+}
