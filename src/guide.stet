@@ -221,6 +221,7 @@ fn Guide.starts_heading(
 
   // If in doubt, start early. Words that are taken for part of the question get marked as a
   // change, while a condition that's left in the answer above would go unnoticed.
+  if @leads_into_question(file, at) { return true }
   whole = @fit_above_marker(file, at, file[at].text) else return false
   starts_paragraph = at == 0 or file[at - 1].role is :blank
   (starts_paragraph or @is_first_line(file, at, file[at].text, whole))

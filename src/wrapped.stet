@@ -54,6 +54,33 @@ fn Guide.is_first_line(self, file: [Line], at: Size, first: Str, whole: Fit) -> 
     and (is_title or runs_on and not has_same_start(rest, rival.original))
 }
 
+// Says whether a sentence starts at `at`, after an answer's own, and runs on into a marked question
+// that has lost its capital.
+fn Guide.leads_into_question(self, file: [Line], at: Size) -> Bool {
+  above = file.get(at - 1) else return false
+  is_after_answer = match above.role {
+    :blank => file[..at].last_where(line => line.role is not :blank)?.role != :marker("")
+    :marker(answer) => not answer.is_empty()
+    :prose => above.text.ends_with(".")
+    :heading(_) => false
+  }
+
+  if not is_after_answer or lines.starts_in_lower_case(file[at].text) { return false }
+  for next in @possible_ends(file, at)[1..] {
+    text = file[next].text
+    if file[next - 1].role is :blank
+        or file[next - 1].text.ends_with(".")
+        or not lines.starts_in_lower_case(text) {
+      break
+    }
+
+    fit = @fit_above_marker(file, next, text) else continue
+    if has_same_start(text, fit.original) { return not lines.starts_in_lower_case(fit.original) }
+  }
+
+  false
+}
+
 // Says whether `whole` only fits because an answer repeats the words of its own question, and
 // another question starts further down.
 fn Guide.is_echo(self, file: [Line], at: Size, whole: Fit, setting: Setting) -> Bool {
