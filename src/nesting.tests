@@ -37,3 +37,5 @@ test "plain numbers nest by restarting, and by indentation" {
 test "headings with no number nest by indentation" {
   expect depths_of("1.|x?|x?|  x?|2.|  x?") == "1 2 2 3 1 2"
 }
+
+test "a section may be numbered 1.0" { expect depths_of("1.0|1.1?|1.2?|2.0|2.1?") == "1 2 2 1 2" }
