@@ -20,6 +20,7 @@ table Style | labels: Str {
   dotted    | "1.|1.1|1.1.1|1.1.1.1|1.2|1.3|1.3.1|2.|2.1"
   lettered  | "1.|1.1|(a)|(i)|1.2|1.3|(a)|2.|2.1"
   gaps      | "1.|1.1|(a)|(i)|1.4|1.7|(a)|5.|5.1"
+  zeros     | "1.0|1.1|1.1.1|(a)|1.2|1.3|1.3.1|2.0|2.1"
   worded    | "Section 1:|Q1:|(a)|(i)|Q2:|Q3:|(a)|Section 2:|Q4:"
   parts     | "Part A|1.|(a)|(i)|2.|3.|(a)|Part B|4."
 }
