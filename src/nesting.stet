@@ -46,6 +46,11 @@ fn level_of_dotted(open: [Clues], number: Number) -> Int {
     return level
   }
 
+  // Where sections are numbered 1.0 and 2.0, a 2.1 goes inside one.
+  if deepest(open, outer => number.is_like(outer) and outer.ends_in_zero()) is some(at) {
+    return if number.ends_in_zero() { at } else { at + 1 }
+  }
+
   if deepest(open, outer => number.is_like(outer)) is some(at) { return at }
   open.find_where(outer => outer.number is some(n) and n.parts.size > number.parts.size)
     else open.size

@@ -121,6 +121,9 @@ pub fn Number.is_first(self) -> Bool { @parts.size == 1 and @ends_in_first() }
 // Says whether it's the first at its depth, as `(a)`, `2.1` and `Q1` are.
 pub fn Number.ends_in_first(self) -> Bool { Style.all.any(style => value_in(style, @last()) == 1) }
 
+// Says whether it's a section's own number, as 2.0 is.
+pub fn Number.ends_in_zero(self) -> Bool { @last() == "0" }
+
 // Says whether it's all digits, as a quantity such as `99.9` or `(5)` is.
 pub fn Number.is_numeric(self) -> Bool { @word.is_empty() and @parts.all(part => is_digits(part)) }
 

@@ -210,7 +210,9 @@ fn ends_answer(
   })
 
   if next is some(:heading(inner))
-      and inner.number?.is_inside(number) == true
+      and inner.number is some(first)
+      and first.is_inside(number)
+      and not first.ends_in_zero()
       and not is_open_section
       and (is_original or is_known or holds_question(number, file[at + 1..])) {
     return true
