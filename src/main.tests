@@ -315,3 +315,13 @@ test "a condition in front of an unnumbered question is shown as its change" wit
     `[-Confirm-] {+Where our directors think it wise confirm+}`,
   ])
 }
+
+test "a question with a follow-up has an answer, though the original has no markers"
+    with scenarios {
+  expect_report(
+    "1. Tested?\n(a) When?",
+    "1. Tested?\nYes\n(a) When?\nMay",
+    "2 of 2 answered, 0 reworded",
+    [["1. Tested?", "> Yes"], ["  (a) When?", "> May"]],
+  )
+}
