@@ -119,3 +119,21 @@ test "a question is one item wherever either file wraps it, whatever figures it 
     }
   }
 }
+
+test "with no markers, each question keeps its answer at any depth" (
+  style: Style,
+  is_answered: [Bool; 9],
+) {
+  var asked = "", file = "", expected = List<(Text, Text)>()
+  for at, label in style.labels.split('|').list() {
+    wording = items[at].1
+    answer = if items[at].2 and is_answered[at] { "Yes" } else { "" }
+    asked.add("{label} {wording}\n")
+    file.add("{label} {wording}\n{answer}\n")
+    expected.push((wording, answer))
+  }
+
+  returned = guide.Guide.new(guide.read_original(asked)).read_copy(file)
+  expect (file, returned[1..].map(item => (item.wording, item.answer_lines().join("\n"))))
+    == (file, expected)
+}
