@@ -48,7 +48,7 @@ pub fn headings_around(items: Outline, at: Size) -> Set<Size> {
 }
 
 // Says for each item whether it asks for an answer. If there are no answer blocks at all, that's
-// the items that have nothing inside them.
+// the items that have nothing inside them, or end in a question mark.
 pub fn which_are_questions(items: Outline) -> List<Bool> {
   if items.any(item => item.answer is not none) {
     return items.map(item => item.answer is not none)
@@ -56,7 +56,7 @@ pub fn which_are_questions(items: Outline) -> List<Bool> {
 
   var is_leaf = List.filled(items.size, true)
   for item in items { is_leaf[item.parent] = false }
-  is_leaf
+  List.filled_by(items.size, at => is_leaf[at] or at > 0 and items[at].wording.ends_with("?"))
 }
 
 // The texts of the lines from `start` to `end` that aren't blank. With `has_lead`, the first one
