@@ -273,3 +273,8 @@ test "an added question or a quoted clause changes nothing else, wherever it's p
       "copy: 6 of 6 answered, 0 reworded, 0 moved, 0 removed, 0 to place, {leftovers} left over",
     )
 }
+
+test "a hint that was only rewrapped isn't an answer" {
+  expect printed("1. Insured?\nAnswer: (yes\nor no)", "1. Insured?\nAnswer: (yes or no)")
+    .starts_with("copy: 0 of 1 answered")
+}
