@@ -278,3 +278,11 @@ test "a hint that was only rewrapped isn't an answer" {
   expect printed("1. Insured?\nAnswer: (yes\nor no)", "1. Insured?\nAnswer: (yes or no)")
     .starts_with("copy: 0 of 1 answered")
 }
+
+test "a block is answered just if its words differ from the hint's, however they're spaced" {
+  added = each("", " Yes")
+  hint = "(yes{each(" ", "\n", "\n\n")}or{each(" ", "\n")}no)"
+  block = "(yes{each(" ", "\n", "\n\n")}or{each(" ", "\n")}no){added}"
+  report = printed("1. Insured?\nAnswer: {hint}", "1. Insured?\nAnswer: {block}")
+  expect report.contains("! no answer") == added.is_empty()
+}
