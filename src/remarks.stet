@@ -141,9 +141,11 @@ fn reworded_headings(
   cell
 }
 
+fn unwrapped(block: [Text]) -> Text { block.filter(line => not line.is_empty()).join(" ") }
+
 // A block that still holds only the original's hint hasn't been answered.
 pub fn is_answered(asked: Item, reply: Reply) -> Bool {
-  not reply.answer.is_empty() and reply.answer != asked.answer_lines()
+  not reply.answer.is_empty() and unwrapped(reply.answer) != unwrapped(asked.answer_lines())
 }
 
 fn reply_cell(
