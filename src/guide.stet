@@ -122,6 +122,12 @@ fn Guide.best_fit(self, file: [Line], at: Size, first: Str, ends: [Size]) -> Fit
   fits.max_by(fit => (fit.likeness, fit.last))
 }
 
+// Says whether the original goes straight from this wording to the items inside it, so that a
+// numbered line below it starts no answer.
+fn Guide.is_unmarked_parent(self, entry: Entry) -> Bool {
+  entry.rows.any(row => @original[row].answer is none and @original.get(row + 1)?.parent == row)
+}
+
 // Notes which numbered lines the original knows. Where a question has lost its `Answer:`, this also
 // finds the end of its wording, so that the rest is read as its answer. Returns each line's fit.
 fn Guide.annotate(self, edit file: List<Line>, intact: Map<Size, Fit>) -> List<Fit?> {
@@ -149,7 +155,9 @@ fn Guide.annotate(self, edit file: List<Line>, intact: Map<Size, Fit>) -> List<F
         depth: entry.depth,
       }
 
-      last_line = if entry.is_question { found.last } else { none }
+      is_answered = entry.is_question
+        and (not @is_unmarked_parent(entry) or next_role(file, found.last) == :prose)
+      last_line = if is_answered { found.last } else { none }
     }
 
     if not has_marker and last_line is some(last) { file[last].ends_wording = true }

@@ -286,3 +286,8 @@ test "a block is answered just if its words differ from the hint's, however they
   report = printed("1. Insured?\nAnswer: {hint}", "1. Insured?\nAnswer: {block}")
   expect report.contains("! no answer") == added.is_empty()
 }
+
+test "an unanswered question with no marker keeps what's inside it" {
+  file = "{each("1.2", "2.", "(b)")} Which?\n  {each("1.", "(a)", "Section 2")} Fire cover"
+  expect printed(file, file).contains("0 reworded, 0 moved, 0 removed, 0 to place, 0 left over")
+}
