@@ -52,3 +52,7 @@ test "copes with a byte-order mark, any line ending, tabs and no-break spaces" {
 test "the next item of a list in lower case is not a wrapped line" {
   expect read("1. paris\n2. rome")[1].role is :heading(_)
 }
+
+test "a bare 2 in mid-sentence doesn't come next after Section 1" {
+  expect read("Section 1: Audit\nQ1: Attach your SOC\n2 Type II report.")[2].role == :prose
+}

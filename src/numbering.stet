@@ -159,5 +159,6 @@ pub fn Number.is_inside(self, outer: Number) -> Bool {
 // or 3.
 pub fn Number.continues(self, earlier: Number) -> Bool {
   @is_in_parentheses() == earlier.is_in_parentheses()
+    and (earlier.is_bare() or not @is_bare())
     and (@follows(earlier) or @is_inside(earlier) and @ends_in_first())
 }
