@@ -345,3 +345,9 @@ test "a first section is found further down, among questions that were moved" {
   file = "2. Staff\n{above} Where?\nAnswer: Rome\n 1. Security\n{below} Why?\nAnswer: Law"
   expect sketch(file)[1..] == ["1|{above}|Where? <Rome>", "0|1.|Security", "3|{below}|Why? <Law>"]
 }
+
+test "a softened (3) isn't the next item of a list that ends with 2." {
+  expect sketch(
+    "(1) List your data centres.\n1. Paris\n2. Rome\n(3) Are most new employees screened?\nNo"
+  ).size == 2
+}
