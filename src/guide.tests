@@ -351,3 +351,16 @@ test "a softened (3) isn't the next item of a list that ends with 2." {
     "(1) List your data centres.\n1. Paris\n2. Rome\n(3) Are most new employees screened?\nNo"
   ).size == 2
 }
+
+test "a question isn't an item of a list that's punctuated another way" {
+  listed = each("#.", "#)", "(#)")
+  asked = each("#.", "#)", "(#)", "#:", "Question #.")
+  if listed == asked { return }
+  answer = "{listed.replace("#", "1")} Paris\n{listed.replace("#", "2")} Rome"
+  number = asked.replace("#", "3")
+  found = sketch(
+    "{asked.replace("#", each("1", "2"))} List your data centres.\n{answer}\n{number} Are most new employees screened?\nNo"
+  )
+  expect found.size == 2 and found[0].ends_with("<{answer.replace("\n", "/")}>")
+  expect found[1].ends_with("|{number}|Are most new employees screened? <No>")
+}
