@@ -42,7 +42,9 @@ fn Setting.note_listed(edit self, line: Line) {
 
 fn Setting.listed_before(self, number: Number) -> Listed? {
   @listed.first_where(listed => {
-    number.parts.size == listed.number.parts.size and number.follows(listed.number)
+    number.parts.size == listed.number.parts.size
+      and number.follows(listed.number)
+      and number.is_punctuated_like(listed.number)
   })
 }
 

@@ -141,6 +141,13 @@ pub fn Number.is_written_like(self, other: Number) -> Bool {
   @is_like(other) and @is_bare() == other.is_bare()
 }
 
+// Says whether two numbers have the same word and brackets around them, as `2)` and `3.` don't.
+pub fn Number.is_punctuated_like(self, other: Number) -> Bool {
+  @word == other.word and @punctuation() == other.punctuation()
+}
+
+fn Number.punctuation(self) -> List<u8> { @written.bytes.filter(byte => byte is '(' | ')' | ':') }
+
 // Says whether it comes next after `earlier` or one of its sections, as 2.4 and 3 do after 2.3.
 pub fn Number.follows(self, earlier: Number) -> Bool {
   last = @parts.size - 1
