@@ -220,8 +220,10 @@ fn ends_answer(
 
   is_indented = file[at].indent > open.indent
   if continues_list or number.is_first() {
-    if is_original {
-      return not number.starts_with_digit() and leads_to_marker(number, file[at + 1..])
+    if (is_original or is_exact)
+        and not number.starts_with_digit()
+        and leads_to_marker(number, file[at + 1..]) {
+      return true
     }
 
     leads_on = next is some(:heading(Heading { number: some(inner), .. }))

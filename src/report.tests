@@ -155,6 +155,21 @@ test "a file that comes back untouched has no changes" (scraps: List<Scrap>) {
   expect printed(file, file).contains("0 reworded, 0 moved, 0 removed, 0 to place, 0 left over")
 }
 
+test "an untouched copy has the same lettered heading as its original" {
+  file = scrap_text([
+    :empty,
+    :unnumbered,
+    :answer,
+    :unnumbered,
+    :empty,
+    :letter,
+    :title,
+    :answer,
+    :unnumbered,
+  ])
+  expect printed(file, file).contains("0 reworded, 0 moved, 0 removed, 0 to place, 0 left over")
+}
+
 test "a hint that was left as it stood isn't an answer" {
   file = "1. Insured?\nAnswer: (yes or no)"
   report = printed(file, file)
