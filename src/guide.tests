@@ -364,3 +364,10 @@ test "a question isn't an item of a list that's punctuated another way" {
   expect found.size == 2 and found[0].ends_with("<{answer.replace("\n", "/")}>")
   expect found[1].ends_with("|{number}|Are most new employees screened? <No>")
 }
+
+test "an unnumbered, softened question may be wrapped before a figure" {
+  expect sketch_against(
+    "1. Who?\nAnswer:\n2. Do you require TLS 1.3 on every connection?\nAnswer:",
+    "Who?\nAnswer: Us\nDo you normally require TLS\n1.3 on every connection?\nAnswer: Yes",
+  ) == ["0||Who? <Us>", "0||Do you normally require TLS 1.3 on every connection? <Yes>"]
+}
