@@ -137,3 +137,12 @@ test "with no markers, each question keeps its answer at any depth" (
   expect (file, returned[1..].map(item => (item.wording, item.answer_lines().join("\n"))))
     == (file, expected)
 }
+
+test "a question with a figure is whole below an answer, though it has lost its number" {
+  (text, figure, softened) = with_figures[each(0..with_figures.size)]
+  original = guide.read_original("1. Who?\nAnswer:\n2. {text.replace("#", figure)}\nAnswer:")
+  changed = text.replace("#", softened)
+  file = "Who?\nAnswer: Us{each("", ".", ".\n")}\n{wrapped(changed, each(1..=text.words().count()))}\nAnswer: Yes"
+  expect (file, guide.Guide.new(original).read_copy(file)[1..].map(item => item.wording))
+    == (file, ["Who?", changed])
+}
