@@ -254,6 +254,10 @@ fn Guide.introduction_end(self, file: [Line]) -> Int {
 fn Guide.find_headings(self, edit file: List<Line>) -> Map<Size, Fit> {
   claim lines.has_same_text(file, old file)
 
+  for at in 0..file.size {
+    if @is_mid_question(file, at) { file[at].make_prose() }
+  }
+
   missing = @missing_from(file)
   asking = Set.of(unnumbered_questions(file))
   var at = @introduction_end(file), setting = Setting {}, intact = Map<Size, Fit>()

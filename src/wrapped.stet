@@ -81,6 +81,22 @@ fn Guide.leads_into_question(self, file: [Line], at: Size) -> Bool {
   false
 }
 
+// Says whether a line's number is the middle of a marked question that starts on the line above.
+fn Guide.is_mid_question(self, file: [Line], at: Size) -> Bool {
+  :heading(heading) = file[at].role else return false
+  above = file.get(at - 1) else return false
+  if above.role is not :prose or above.text.ends_with(".") or heading.tag is not none {
+    return false
+  }
+
+  whole = @fit_above_marker(file, at, "{above.text} {file[at].text}") else return false
+  has_same_start(above.text, whole.original)
+    and not starts_alike(heading, whole)
+    and @likeness_to(whole, joined(file, at, "{above.text} {heading.wording}", whole.last))
+      >= @likeness_to(whole, above.text)
+    and whole.likeness > (@fit_above_marker(file, at, heading.wording)?.likeness else 0)
+}
+
 // Says whether `whole` only fits because an answer repeats the words of its own question, and
 // another question starts further down.
 fn Guide.is_echo(self, file: [Line], at: Size, whole: Fit, setting: Setting) -> Bool {
