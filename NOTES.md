@@ -1,5 +1,22 @@
 # Notes
 
+## Open questions
+1. Should a change to a hint be marked? An unnumbered instruction or closing declaration after an
+   answer block counts as a hint, so a vendor can soften it and get "0 reworded". Both texts are
+   printed. Marking it would also flag each "Yes / No" that a vendor types over.
+2. Should a question that comes back twice always be left to place? Today the one that's clearly
+   closer in wording or position is matched, and the other is `ADDED`, even if the answers disagree.
+3. Should each answer point to a reworded introduction, or to a reworded option above its own? Today
+   the change is only in that text's row. A vendor's letterhead would put a remark on every answer.
+4. Is a change from `[Mandatory]` to `[Optional]` a rewording? Today a matched item says "tag is now",
+   and it isn't counted.
+5. Should a line such as "In the UK:" always go with the unnumbered question below it? With no blank
+   line above, it can stay in the answer, against rule 1. Taking it would cut some answers short.
+6. Should every brace and bracket in a rewording be escaped? Today only the lookalikes listed below
+   are, so `➕}` and `⁺}` aren't, against rule 6. Escaping all of them would clutter text like `[name]`.
+7. Should indentation alone show a move to another depth, or a lone `1. Security` under an answer be
+   that section? Today neither does, since copies are badly indented and answers have lists.
+
 ## Rules that must always hold
 1. An answer to a reworded question is always shown with that change.
 2. A question with two equally good matches is left for a person to place.
@@ -18,10 +35,16 @@ Reading
 - The files are UTF-8 text with numbered lines, where a marker such as `Answer:` opens an answer block.
 - A question's wording runs from its number to its marker or the next heading. Any difference but
   white space is a rewording, even one of case or punctuation.
+- Zero-width spaces, word joiners, byte-order marks and the two plain direction marks are dropped.
 - The text above the first heading is compared as if it were a question.
 - Lettered options above a marker are read as questions, so the answer appears beside the last one.
-- A numbered line inside an answer is a heading only with evidence: it has its own marker, its own
-  first question or a wording from the original, or it stands apart and has the outline's next number.
+- A numbered line inside an answer is a heading only with evidence: it has its own marker, a question
+  inside it or a wording from the original, or it stands apart and has the outline's next number.
+- In the original's answer blocks, a numbered line is a heading unless it's a figure or in a list of
+  options. So is a tag with a digit in it, and the text above a second marker.
+- A number that has no neighbor in the outline, and reads on from the line above, is part of a wording.
+- In an original with no markers, an item asks for an answer if it has nothing inside it, or ends in
+  a question mark.
 - A recognizable line that could also be an item of the answer's list, or the rest of a wrapped
   sentence, is a question only if its number suits one and nothing else in the copy matches that
   question. An item that lines up with its indented list stays there.
@@ -35,23 +58,27 @@ Reading
   line above stops in mid-sentence. A first line that's exactly a title is that title, unless the next
   line goes on in lower case.
 - A line just above an unnumbered, reworded question is part of it if it starts with the question's
-  missing first word, or ends in a comma and the question goes on in lower case.
+  missing first word, or if the question goes on from it in lower case. An answer's first line needs a
+  comma for that.
 - An answer that repeats its own question's words stays an answer if another question starts below it.
 - In the original, a bare number such as `2` after a line that ends in mid-sentence is a wrapped line.
 - A second marker of the same kind under one question starts a leftover, since it may belong to a
   deleted question. A marker of another kind is part of the answer.
-- `A:` is a marker only in a file that has no other kind.
+- `A:` is a marker only in a file that has no other kind, or that starts with it and has no `B:`
+  before the other kind.
+- A marker may be on its question's line, after a question mark or a numbered line's full stop.
 - If a copy's question has no marker, the lines after its wording are its answer, with the remark
   "not marked as an answer". Unmarked text on the question's own line counts as a rewording.
 - Text in the original's own answer blocks is a hint. It's printed but not compared word by word, and
-  a block that holds nothing else counts as unanswered.
+  a block that holds just its words counts as unanswered.
 - Where a copy has no dotted numbers, a question that's recognized keeps the original's depth.
 - A section that's recognized stays at the top level if it's numbered like the others, as `1.` after `3.2`.
 - A dotted number is under the shorter one above it even if they don't agree, as `2.1.1` is after `2.2`.
 - One file that isn't UTF-8, or an original with no numbers or tags, stops the whole run.
 
 Matching
-- A tag such as `[SEC-4]` is a strong identifier, and a number is a weak one.
+- A tag such as `[SEC-4]` is a strong identifier, and a number is a weak one. A tag that several
+  items share only counts where the wordings are alike.
 - A near tie, which is two scores within 4 points, counts as a tie.
 - An intact wording outweighs a tag, and a tag outweighs position. A number counts only where the
   neighboring questions kept theirs.
@@ -65,10 +92,11 @@ Matching
 Printing
 - Answers keep their line and paragraph breaks, but not their indentation or runs of spaces. A word
   that's wider than its column is split.
-- Control characters and direction marks are printed as U+FFFD, and `│` as `|`.
+- Control characters and other direction marks are printed as U+FFFD, and `│` as `|`.
 - In a rewording or a vendor's heading, text that looks like a mark gets a backslash inside it, as in
   `+\}`. So does a mark that's written with wide, small or ornamental forms or with dashes, or that has
   an invisible character in it.
 - Where a remark quotes a heading, its `"` and `\` get a backslash in front. Answers aren't escaped.
 - A column is at least 24 wide, so many vendors make the table wider than the page.
-- At most five of an item's equally good matches are named, with a count of the rest.
+- At most five of an item's equally good matches are named, with a count of the rest. A leftover also
+  names each further match that has another wording.
