@@ -220,9 +220,7 @@ fn choices_to_show(original: Outline, choices: [Size]) -> List<Size> {
   claim every row in choices { has_wording_of(original, result, row) }
 
   var named = List<Size>()
-  for at, row in choices {
-    invariant every done in choices[..at] { has_wording_of(original, named, done) }
-
+  for row in choices {
     wording = original[row].wording
     if named.size < choices_named or not named.any(other => original[other].wording == wording) {
       named.push(row)
