@@ -292,7 +292,7 @@ fn Guide.find_headings(self, edit file: List<Line>) -> Map<Size, Fit> {
         setting.note_listed(file[at])
       } else {
         setting.note_heading(file, at)
-        may_start = exact is not none
+        may_start = exact is not none or @hints.has(file[at].text)
 
         // What follows a question may be its answer, with or without a marker.
         is_in_answer = exact.map(fit => @entry(fit).is_question) else true

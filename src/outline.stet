@@ -164,6 +164,14 @@ fn holds_question(section: Number, below: [Line]) -> Bool {
   false
 }
 
+// Says whether the next heading is numbered inside this one.
+fn opens_section(heading: Heading, next: lines.Role?) -> Bool {
+  heading.number is some(number)
+    and next is some(:heading(Heading { number: some(inner), .. }))
+    and inner.is_inside(number)
+    and not inner.ends_in_zero()
+}
+
 // Says whether the numbered line at `at` ends the open answer, or is just part of its text.
 // `around` has the numbers of the answer's question and of the headings that it's inside.
 // An original's answer blocks only hold hints, which are never compared, so there a line in doubt
@@ -182,6 +190,11 @@ fn ends_answer(
   is_known = file[at].known is not none
   is_exact = file[at].known?.is_exact == true
   may_be_quoted = file[at].known?.may_be_quoted == true
+  is_empty_slot = heading.wording.is_empty() and file.get(at + 1)?.role != :prose
+  if is_original and is_empty_slot and not has_own_answer and not opens_section(heading, next) {
+    return false
+  }
+
   number = heading.number else {
     // A hint such as "[Yes] [No]" has no digit.
     is_identified = is_original and heading.tag?.bytes.any(byte => byte.is_digit()) == true
@@ -209,10 +222,7 @@ fn ends_answer(
     outer.is_inside(number) or outer.parts == number.parts and not open.is_numbered and not is_known
   })
 
-  if next is some(:heading(inner))
-      and inner.number is some(first)
-      and first.is_inside(number)
-      and not first.ends_in_zero()
+  if opens_section(heading, next)
       and not is_open_section
       and (is_original or is_known or holds_question(number, file[at + 1..])) {
     return true

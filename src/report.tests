@@ -306,3 +306,12 @@ test "an unanswered question with no marker keeps what's inside it" {
   file = "{each("1.2", "2.", "(b)")} Which?\n  {each("1.", "(a)", "Section 2")} Fire cover"
   expect printed(file, file).contains("0 reworded, 0 moved, 0 removed, 0 to place, 0 left over")
 }
+
+test "an original's empty slots and lists stay hints in an untouched copy" {
+  file = each(
+    "1. Referees?\nAnswer:\n1.1\n1.2\n2. Why?\nAnswer:",
+    "1. Referees?\nAnswer:\n[name1]\n[name2]\n2. Why?\nAnswer:",
+    "Answer:\n1. Security\n2. Other\nWhy?\nAnswer:\n1. Security\nAnswer:",
+  )
+  expect printed(file, file).contains("0 reworded, 0 moved, 0 removed, 0 to place, 0 left over")
+}
