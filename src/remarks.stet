@@ -119,15 +119,11 @@ fn label_changes(asked: Item, returned: Item) -> Cell {
 }
 
 // Softening a heading softens all that's inside it, so each answer there points to the change.
-// That's the headings around the copy's item at `source`, and the original's at `asked_under`.
-fn reworded_headings(
-  original: Outline,
-  vendor: Reconciled,
-  source: Size,
-  asked_under: Set<Size>,
-) -> Cell {
+// That's the headings around the copy's item at `source`, and the original's at `asked_at`.
+fn reworded_headings(original: Outline, vendor: Reconciled, source: Size, asked_at: Size?) -> Cell {
   claim every paragraph in result { is_remark(paragraph) }
 
+  asked_under = asked_at.map(row => outline.headings_around(original, row)) else Set<Size>()
   given_under = outline.headings_around(vendor.returned, source)
   var cell = Cell()
   for row, outcome in reverse vendor.outcomes {
@@ -168,8 +164,7 @@ fn reply_cell(
 
   if reply.rewording is some(change) { cell.push(remark("REWORDED: {change}")) }
   if is_answered(original[row], reply) {
-    asked_under = outline.headings_around(original, row)
-    cell.append(reworded_headings(original, vendor, reply.source, asked_under))
+    cell.append(reworded_headings(original, vendor, reply.source, row))
 
     // Without its marker, the answer's first lines could be an addition to the question.
     if returned.is_unmarked and original[row].answer is not none {
@@ -270,7 +265,7 @@ pub fn leftover_cell(original: Outline, vendor: Reconciled, leftover: Leftover) 
   }
 
   said = leftover_remarks(original, vendor.returned, leftover)
-    + reworded_headings(original, vendor, leftover.source, Set())
+    + reworded_headings(original, vendor, leftover.source, none)
   prove answer_in([heading] + said).size == 0
   [heading] + said + quoted(leftover.answer)
 }
