@@ -1,0 +1,124 @@
+// A vendor doctors a return without touching the words of its questions. The report is read back,
+// and has to say just what was done.
+import ./guide
+import ./printouts { Cell, Printout, squeezed }
+import ./reconcile
+import ./report
+
+const questions: List<Text> = [
+  "Have you had a data breach?",
+  "Who audits the accounts?",
+  "Are new employees screened?",
+]
+
+fn printout_of(original_text: Str, copy_text: Str) -> Printout {
+  original = guide.read_original(original_text)
+  reconciled = reconcile.reconcile(original, guide.Guide.new(original).read_copy(copy_text))
+  printouts.read(report.text(original, [report.Vendor { name: "copy", reconciled }], 120))
+}
+
+fn Printout.left_over(self) -> List<Cell> { @leftovers.get("copy") else [] }
+
+// What follows `start` in each of the cell's remarks that has it.
+fn Cell.after(self, start: Str) -> List<Text> {
+  @remarks.filter_map(remark => remark.strip_prefix(squeezed(start)).map(rest => copy rest))
+}
+
+table Hint    | text: Str                                 | is_prompt: Bool {
+  limit       | "(must not exceed 4 hours)"               | false
+  declaration | "We warrant that these answers are true." | false
+  minimum     | "At least 7"                              | false
+  figures     | "≥ 99.9%"                                 | false
+  greek       | "μόνο εγγράφως"                           | false
+  bracketed   | "[Name] must sign [here]"                 | false
+  unclosed    | "[Attach it [in full]"                    | false
+  condition   | "Yes or no exceptions"                    | false
+  letters     | "A or N"                                  | false
+  instruction | "[Type the name here]"                    | true
+  nested      | "[Give a name [and title]]"               | true
+  blank       | "____ / ____"                             | true
+  choice      | "Yes / No"                                | true
+  all_choices | "yes/NO or n/A"                           | true
+}
+
+table Gap    | text: Str {
+  space      | " "
+  spaces     | " \t\u{a0}"
+  line_break | "\n   "
+  empty_line | "\n\n"
+}
+
+table Fate    | is_kept: Bool {
+  intact      | true
+  surrounded  | true
+  dropped     | false
+  replaced    | false
+  shortened   | false
+  interrupted | false
+  swapped     | false
+  prefixed    | false
+  suffixed    | false
+}
+
+// A paragraph of a hint, and what the vendor does to it at one of its words.
+data Typed { hint: Hint, fate: Fate, word: u8, is_wrapped: Bool, gap: Gap }
+
+fn Typed.as_asked(self) -> Text {
+  @hint.text.replace_first(" ", if @is_wrapped { "\n" } else { " " })
+}
+
+fn Typed.as_returned(self) -> Text {
+  var words = @hint.text.words().map(word => copy word)
+  at = Int(@word) % words.size
+  match @fate {
+    :intact => {}
+    :surrounded => words = ["about"] + words + ["as", "a", "rule"]
+    :dropped => words.clear()
+    :replaced => words[at] = "some"
+    :shortened => _ = words.remove(at)
+    :interrupted => words.insert(max(at, 1), "often")
+    :swapped => words.swap(0, words.size - 1)
+    :prefixed => words[0] = "un{words[0]}"
+    :suffixed => words[words.size - 1].add("0")
+  }
+
+  words.join(@gap.text)
+}
+
+// A question that's doubled comes back twice in one place, so its answers are leftovers.
+data Block { drawn: List<Typed>, is_doubled: Bool }
+
+// No paragraph is in a hint twice, or the vendor could keep one and change the other.
+fn Block.paragraphs(self) -> List<Typed> {
+  Map.of(@drawn.first_items(4), typed => (typed.hint, typed)).values()
+}
+
+fn Block.not_kept(self) -> List<Text> {
+  @paragraphs()
+    .filter(typed => not typed.fate.is_kept and not typed.hint.is_prompt)
+    .map(typed => squeezed(typed.hint.text))
+}
+
+test "an answer is marked with just the paragraphs of its hint that it lacks" (blocks: [Block; 3]) {
+  var original = "", returned = ""
+  for at, block in blocks {
+    start = "Q{at + 1}: {questions[at]}\nAnswer: "
+    original.add("{start}{block.paragraphs().map(typed => typed.as_asked()).join("\n\n")}\n")
+    answer = block.paragraphs().map(typed => typed.as_returned()).join("\nalso\n")
+    returned.add("{start}{answer}\n".repeat(if block.is_doubled { 2 } else { 1 }))
+  }
+
+  printout = printout_of(original, returned)
+  var in_leftovers = List<List<Text>>(), marked = 0
+  for at, block in blocks {
+    in_row = if block.is_doubled { List<Text>() } else { block.not_kept() }
+    expect (returned, printout.rows[at + 1][1].after("HINT NOT KEPT:")) == (returned, in_row)
+    if not in_row.is_empty() { marked += 1 }
+    if block.is_doubled { in_leftovers.grow_by(2, block.not_kept()) }
+  }
+
+  expect printout.left_over().map(cell => cell.after("HINT NOT KEPT:")) == in_leftovers
+  expect printout.summary.ends_with(
+    squeezed(if marked == 0 { "left over" } else { "left over, {marked} with a hint not kept" })
+  )
+}
