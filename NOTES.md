@@ -1,9 +1,6 @@
 # Notes
 
 ## Open questions
-1. Should a change to a hint be marked? An unnumbered instruction or closing declaration after an
-   answer block counts as a hint, so a vendor can soften it and get "0 reworded". Both texts are
-   printed. Marking it would also flag each "Yes / No" that a vendor types over.
 2. Should a question that comes back twice always be left to place? Today the one that's clearly
    closer in wording or position is matched, and the other is `ADDED`, even if the answers disagree.
 3. Should each answer point to a reworded introduction, or to a reworded option above its own? Today
@@ -29,6 +26,7 @@
    the answer above it ends.
 8. A question of three words or more that comes back word for word, on lines of its own, is never
    called removed.
+9. A matched answer that lacks a paragraph of its hint, other than a prompt, always says so.
 
 ## Other rules
 Reading
@@ -69,8 +67,11 @@ Reading
 - A marker may be on its question's line, after a question mark or a numbered line's full stop.
 - If a copy's question has no marker, the lines after its wording are its answer, with the remark
   "not marked as an answer". Unmarked text on the question's own line counts as a rewording.
-- Text in the original's own answer blocks is a hint. It's printed but not compared word by word, and
-  a block that holds just its words counts as unanswered.
+- Text in the original's own answer blocks is a hint. A block that holds just its words counts as
+  unanswered.
+- A hint's words end at white space, so a change of case, or a full stop added to the last, loses the
+  paragraph. Its paragraphs may come back in any order.
+- A prompt's brackets may have other pairs inside them. `[Yes] [No]`, `Y/N` and `N / A` aren't prompts.
 - Where a copy has no dotted numbers, a question that's recognized keeps the original's depth.
 - A section that's recognized stays at the top level if it's numbered like the others, as `1.` after `3.2`.
 - A dotted number is under the shorter one above it even if they don't agree, as `2.1.1` is after `2.2`.
@@ -100,3 +101,7 @@ Printing
 - A column is at least 24 wide, so many vendors make the table wider than the page.
 - At most five of an item's equally good matches are named, with a count of the rest. A leftover also
   names each further match that has another wording.
+- `HINT NOT KEPT` comes after `MOVED` and `REWORDED`, and before `inside reworded`, "not marked as an
+  answer" and "no answer". If any of a vendor's rows have it, the counts end with their number.
+- A leftover has that remark, uncounted, below those that name the items that it may be. It covers
+  all of their hints, named or not, and each different paragraph once.

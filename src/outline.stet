@@ -174,8 +174,8 @@ fn opens_section(heading: Heading, next: lines.Role?) -> Bool {
 
 // Says whether the numbered line at `at` ends the open answer, or is just part of its text.
 // `around` has the numbers of the answer's question and of the headings that it's inside.
-// An original's answer blocks only hold hints, which are never compared, so there a line in doubt
-// is a heading.
+// An original's answer blocks only hold hints, whose changes aren't shown word by word, so there a
+// line in doubt is a heading.
 fn ends_answer(
   file: [Line],
   at: Size,

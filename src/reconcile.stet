@@ -1,5 +1,6 @@
 // Says what became of each item of the original in one vendor's copy, and what's left over.
 import diff
+import ./hints
 import ./matching
 import ./outline { Outline }
 import ./pairing { Pairing }
@@ -13,6 +14,7 @@ pub data Reply {
   answer: List<Text>,
   rewording: Text?,  // both wordings, with the changes marked
   move: Move?,
+  hints_not_kept: List<Text>,  // the paragraphs of its hint that the answer lacks
 }
 
 pub type Outcome =
@@ -24,7 +26,8 @@ pub type Outcome =
 pub data Leftover {
   source: Size,
   answer: List<Text>,
-  choices: List<Size>,  // its best matches in the original, if it has any
+  choices: List<Size>,              // its best matches in the original, if it has any
+  hints_not_kept: List<Text> = [],  // the paragraphs of their hints that the answer lacks
 }
 
 pub data Reconciled {
@@ -88,7 +91,9 @@ fn reply_to(asked: outline.Item, returned: Outline, source: Size, move: Move?) -
 
   item = returned[source]
   rewording = changes.between(asked.wording, item.wording)
-  Reply { source, answer: item.answer_lines(), rewording, move }
+  answer = item.answer_lines()
+  hints_not_kept = hints.not_kept(asked.answer_lines(), answer)
+  Reply { source, answer, rewording, move, hints_not_kept }
 }
 
 spec fn source_of(outcome: Outcome) -> Size? {
@@ -139,7 +144,13 @@ fn outcomes_of(
   outcomes
 }
 
+// Several items may have the same paragraph in their hints, and it's only listed once.
+fn not_kept_of_any(original: Outline, rows: [Size], answer: [Text]) -> List<Text> {
+  Set.of(rows.flat_map(row => hints.not_kept(original[row].answer_lines(), answer))).keys()
+}
+
 fn leftovers_of(
+  original: Outline,
   returned: Outline,
   scores: [List<pairing.Score>],
   paired: Pairing,
@@ -158,7 +169,9 @@ fn leftovers_of(
   for source, item in returned {
     if paired.row_of[source] is not none { continue }
     choices = pairing.open_choices(scores.map(line => line[source]), paired.column_of)
-    leftovers.push(Leftover { source, answer: item.answer_lines(), choices })
+    answer = item.answer_lines()
+    hints_not_kept = not_kept_of_any(original, choices, answer)
+    leftovers.push(Leftover { source, answer, choices, hints_not_kept })
   }
 
   leftovers
@@ -207,5 +220,5 @@ pub fn reconcile(original: Outline, returned: Outline) -> Reconciled {
   scores = matching.scores(original, returned)
   paired = pairing.settle(scores, returned.size)
   outcomes = outcomes_of(original, returned, scores, paired)
-  Reconciled { returned, outcomes, leftovers: leftovers_of(returned, scores, paired) }
+  Reconciled { returned, outcomes, leftovers: leftovers_of(original, returned, scores, paired) }
 }

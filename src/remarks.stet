@@ -1,6 +1,7 @@
 // What the report says about one item. A remark starts with `!` and a line of an answer with `>`,
 // so a vendor's text can't pass for a remark.
 import unicode
+import ./hints
 import ./layout { Cell, Paragraph }
 import ./matching
 import ./outline { Item, Outline }
@@ -137,11 +138,14 @@ fn reworded_headings(original: Outline, vendor: Reconciled, source: Size, asked_
   cell
 }
 
-fn unwrapped(block: [Text]) -> Text { block.filter(line => not line.is_empty()).join(" ") }
+fn hint_remarks(not_kept: [Text]) -> Cell {
+  not_kept.map(paragraph => remark("HINT NOT KEPT: {paragraph}"))
+}
 
 // A block that still holds only the original's hint hasn't been answered.
 pub fn is_answered(asked: Item, reply: Reply) -> Bool {
-  not reply.answer.is_empty() and unwrapped(reply.answer) != unwrapped(asked.answer_lines())
+  not reply.answer.is_empty()
+    and hints.unwrapped(reply.answer) != hints.unwrapped(asked.answer_lines())
 }
 
 fn reply_cell(
@@ -163,6 +167,7 @@ fn reply_cell(
   }
 
   if reply.rewording is some(change) { cell.push(remark("REWORDED: {change}")) }
+  cell.append(hint_remarks(reply.hints_not_kept))
   if is_answered(original[row], reply) {
     cell.append(reworded_headings(original, vendor, reply.source, row))
 
@@ -265,6 +270,7 @@ pub fn leftover_cell(original: Outline, vendor: Reconciled, leftover: Leftover) 
   }
 
   said = leftover_remarks(original, vendor.returned, leftover)
+    + hint_remarks(leftover.hints_not_kept)
     + reworded_headings(original, vendor, leftover.source, none)
   prove answer_in([heading] + said).size == 0
   [heading] + said + quoted(leftover.answer)

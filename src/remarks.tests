@@ -100,3 +100,28 @@ test "a leftover shows its change from each wording that it ties with, however m
   printed = layout.paragraphs(leftover_cell(original, vendor, vendor.leftovers[0]), 200)
   expect printed.ends_with("[-in Riga-] guarded?\n! or 1 more\n> Yes\n")
 }
+
+test "a hint that wasn't kept comes after the changes to its question, and before other remarks" {
+  original = guide.read_original(original_text + " All of them.\n\n[Name]\n\nAll of them.")
+  returned = guide.Guide.new(original).read_copy("1. Data in the UK\n1.1 Screened?\nSome\n2. Staff")
+  vendor = reconcile.reconcile(original, returned)
+  expect layout.paragraphs(outcome_cell(original, vendor, 4, is_question: true), 200) == """
+    ! renumbered 1.1
+    ! MOVED: now under "1. Data in the UK"
+    ! HINT NOT KEPT: All of them.
+    ! HINT NOT KEPT: All of them.
+    ! inside reworded 1 (line 1)
+    ! not marked as an answer
+    > Some
+
+    """
+}
+
+test "a leftover lacks each paragraph once, even those of the matches that aren't named" {
+  hinted = ["A", "A", "B", "A", "A", "A", "C"].map(hint => "1. Guarded?\nAnswer: Day\n\n{hint}\n")
+  original = guide.read_original(hinted.join(""))
+  returned = guide.Guide.new(original).read_copy("9. Guarded?\nAnswer: B")
+  vendor = reconcile.reconcile(original, returned)
+  expect layout.paragraphs(leftover_cell(original, vendor, vendor.leftovers[0]), 200)
+    .ends_with("! or 2 more\n! HINT NOT KEPT: Day\n! HINT NOT KEPT: A\n! HINT NOT KEPT: C\n> B\n")
+}

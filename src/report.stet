@@ -15,7 +15,7 @@ fn summary(original: Outline, vendor: Vendor, is_question: [Bool]) -> Paragraph 
     }
   }
 
-  counts = [
+  var counts: List<Text> = [
     "{answered} of {is_question.count(is_so => is_so)} answered",
     "{outcomes.count(outcome => outcome is :found(reply) and reply.rewording is not none)} reworded",
     "{outcomes.count(outcome => outcome is :found(reply) and reply.move is not none)} moved",
@@ -23,6 +23,8 @@ fn summary(original: Outline, vendor: Vendor, is_question: [Bool]) -> Paragraph 
     "{outcomes.count(outcome => outcome is :undecided(_))} to place",
     "{leftovers.size} left over",
   ]
+  lacking = outcomes.count(outcome => outcome is :found(reply) and reply.hints_not_kept.size > 0)
+  if lacking > 0 { counts.push("{lacking} with a hint not kept") }
   Paragraph { text: "{vendor.name}: {counts.join(", ")}" }
 }
 
