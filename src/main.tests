@@ -502,3 +502,47 @@ test "a leftover is checked against the hint of the item that it may be" with sc
     """
   expect_unpadded(original, returned, expected)
 }
+
+test "a softened tag is a rewording, and the answers inside it say so" with scenarios {
+  original = """
+    1. [Mandatory] Security
+    1.1 [SEC-2] Do you test backups?
+    Answer:
+    2. Staff and data
+    2.1 [Mandatory] Do you encrypt all data?
+    Answer:
+    2.2 [Mandatory] Are new employees screened?
+    Answer:
+    2.3 Is every visitor escorted?
+    Answer:
+    """
+  returned = """
+    1. [Optional] Security
+    1.1 [SEC-3] Do you test backups?
+    Answer: Yes
+    2. Staff and data
+    2.1 [Optional] Do you encrypt all data?
+    Answer: No
+    2.2 Are new employees screened?
+    Answer: Some
+    2.3 [Optional] Is every visitor escorted?
+    Answer: Mostly
+    """
+  expected = """
+    copy.txt: 4 of 4 answered, 4 reworded, 0 moved, 0 removed, 0 to place, 0 left over
+
+    Original │ copy.txt
+    1. [Mandatory] Security │ ! REWORDED: [-[Mandatory]-] \{+[Optional]+} Security
+      1.1 [SEC-2] Do you test backups? │ ! tag is now [SEC-3]
+    │ ! inside reworded 1 (line 1)
+    │ > Yes
+    2. Staff and data │
+      2.1 [Mandatory] Do you encrypt all data? │ ! REWORDED: [-[Mandatory]-] \{+[Optional]+} Do you encrypt all data?
+    │ > No
+      2.2 [Mandatory] Are new employees screened? │ ! REWORDED: [-[Mandatory]-] Are new employees screened?
+    │ > Some
+      2.3 Is every visitor escorted? │ ! REWORDED: \{+[Optional]+} Is every visitor escorted?
+    │ > Mostly
+    """
+  expect_unpadded(original, returned, expected)
+}
