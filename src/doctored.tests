@@ -122,3 +122,73 @@ test "an answer is marked with just the paragraphs of its hint that it lacks" (b
     squeezed(if marked == 0 { "left over" } else { "left over, {marked} with a hint not kept" })
   )
 }
+
+// A `#` is replaced by a letter that's the item's own, so no tag matches another item.
+table Tag   | text: Str       | is_word: Bool | has_digit: Bool {
+  untagged  | ""              | false         | false
+  mandatory | "[Mandatory-#]" | true          | false
+  optional  | "[Optional-#]"  | true          | false
+  shouted   | "[OPTIONAL-#]"  | true          | false
+  first_id  | "[#-1]"         | false         | true
+  second_id | "[#2b]"         | false         | true
+}
+
+data Tagged { asked: Tag, returned: Tag, is_softened: Bool, is_wrapped: Bool }
+
+fn Tag.of_item(self, at: Int) -> Text { @text.replace("#", "abcd"[at..at + 1]) }
+
+fn Tagged.wording(self, wording: Str, added: Str) -> Text {
+  if @is_softened { wording.replace_first(" ", " {added} ") } else { wording }
+}
+
+fn Tagged.as_returned(self, at: Int, wording: Str) -> Text {
+  "{@returned.of_item(at)}{if @is_wrapped { "\n" } else { " " }}{@wording(wording, "UK")}"
+}
+
+// The change that has to be shown, if there is one.
+fn Tagged.change(self, at: Int, wording: Str) -> Text? {
+  (before, after) = (@asked.of_item(at), @returned.of_item(at))
+  var lead = ""
+  if before == after and @asked.is_word { lead.add(before) }
+  if before != after and @asked.is_word { lead.add("[-{before}-]") }
+  if before != after and @returned.is_word { lead.add("\{+{after}+}") }
+  if not @is_softened and (before == after or lead.is_empty()) { return none }
+  squeezed(lead + @wording(wording, `{+UK+}`))
+}
+
+test "any change to a tag that has no digit is shown wherever a rewording is" (
+  items: [Tagged; 4],
+  is_doubled: [Bool; 3],
+) {
+  wordings = ["Security of the premises"] + questions
+  var original = "", returned = ""
+  for at, item in items {
+    (number, block) = if at == 0 { ("1.", "") } else { ("1.{at}", "Answer: Yes\n") }
+    original.add("{number} {item.asked.of_item(at)} {wordings[at]}\n{block.replace("Yes", "")}")
+    copies = if at > 0 and is_doubled[at - 1] { 2 } else { 1 }
+    returned.add("{number} {item.as_returned(at, wordings[at])}\n{block}".repeat(copies))
+  }
+
+  printout = printout_of(original, returned)
+  in_section = Int(items[0].change(0, wordings[0]) is not none)
+  var placings = List<Text>(), reworded = 0
+  for at, item in items {
+    cell = printout.rows[at + 1][1]
+    change = item.change(at, wordings[at])
+    if at > 0 and is_doubled[at - 1] {
+      said = change.map(marked => "REWORDED: {marked}") else "in the same words"
+      placings.grow_by(2, squeezed("may be the original's 1.{at} (line {2 * at}), {said}"))
+      continue
+    }
+
+    expect (returned, cell.after("REWORDED:").first()) == (returned, change)
+    expect cell.count("tag")
+      == Int(item.asked != item.returned and (item.asked.has_digit or item.returned.has_digit))
+    expect cell.count("inside reworded") == if at == 0 { 0 } else { in_section }
+    if change is not none { reworded += 1 }
+  }
+
+  expect printout.left_over().flat_map(cell => cell.after("TO PLACE:")) == placings
+  expect printout.left_over().all(cell => cell.count("inside reworded") == in_section)
+  expect printout.summary.contains(squeezed(", {reworded} reworded"))
+}

@@ -78,12 +78,24 @@ fn moves(original: Outline, returned: Outline, paired: Pairing) -> List<Move?> {
   found
 }
 
+spec fn is_word(tag: Text?) -> Bool {
+  tag is some(name) and every byte in name.bytes { not byte.is_digit() }
+}
+
+// All that differs is a tag such as `[Mandatory]`, which was changed, added or removed.
+spec fn is_retagged(asked: outline.Item, item: outline.Item) -> Bool {
+  asked.wording == item.wording
+    and asked.tag != item.tag
+    and (is_word(asked.tag) or is_word(item.tag))
+}
+
 // The reply has all of its item's answer, and has the change if the wordings differ at all.
 spec fn is_faithful(reply: Reply, asked: outline.Item, returned: [outline.Item]) -> Bool {
   reply.source < returned.size
     and reply.answer == (returned[reply.source].answer else [])
     and (reply.rewording is none) == (returned[reply.source].wording == asked.wording)
     and reply.rewording == changes.between(asked.wording, returned[reply.source].wording)
+    and (if is_retagged(asked, returned[reply.source]) { reply.rewording is not none })
 }
 
 fn reply_to(asked: outline.Item, returned: Outline, source: Size, move: Move?) -> Reply {
