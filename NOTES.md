@@ -5,8 +5,6 @@
    closer in wording or position is matched, and the other is `ADDED`, even if the answers disagree.
 3. Should each answer point to a reworded introduction, or to a reworded option above its own? Today
    the change is only in that text's row. A vendor's letterhead would put a remark on every answer.
-4. Is a change from `[Mandatory]` to `[Optional]` a rewording? Today a matched item says "tag is now",
-   and it isn't counted.
 5. Should a line such as "In the UK:" always go with the unnumbered question below it? With no blank
    line above, it can stay in the answer, against rule 1. Taking it would cut some answers short.
 6. Should every brace and bracket in a rewording be escaped? Today only the lookalikes listed below
@@ -15,7 +13,8 @@
    that section? Today neither does, since copies are badly indented and answers have lists.
 
 ## Rules that must always hold
-1. An answer to a reworded question is always shown with that change.
+1. An answer to a reworded question is always shown with that change, even if only a tag like
+   `[Mandatory]` changed.
 2. A question with two equally good matches is left for a person to place.
 3. Every answer's text appears exactly once, either matched or in the leftovers.
 4. Every question of the original is printed, in its order, and one that a vendor moved or removed
@@ -33,6 +32,8 @@ Reading
 - The files are UTF-8 text with numbered lines, where a marker such as `Answer:` opens an answer block.
 - A question's wording runs from its number to its marker or the next heading. Any difference but
   white space is a rewording, even one of case or punctuation.
+- A tag with no digit is compared as the wording's first word, but is still a tag in matching. "tag is
+  now" and "tag removed" are only said if either tag has a digit.
 - Zero-width spaces, word joiners, byte-order marks and the two plain direction marks are dropped.
 - The text above the first heading is compared as if it were a question.
 - Lettered options above a marker are read as questions, so the answer appears beside the last one.

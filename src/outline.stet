@@ -36,6 +36,18 @@ pub fn Item.label(self) -> Text {
   "{@number?.written else ""} {tag}".trim()
 }
 
+// A tag such as `[SEC-4]` only names its item, while one such as `[Mandatory]` says what's asked.
+pub fn is_identifier(tag: Text?) -> Bool {
+  tag is some(name) and name.bytes.any(byte => byte.is_digit())
+}
+
+// The wording as it's compared for changes. A tag that's no identifier is its first word.
+pub fn Item.full_wording(self) -> Text {
+  tag = @tag else return @wording
+  if is_identifier(@tag) { return @wording }
+  if @wording.is_empty() { "[{tag}]" } else { "[{tag}] {@wording}" }
+}
+
 // Returns the items that the one at `at` is inside, apart from the root.
 pub fn headings_around(items: Outline, at: Size) -> Set<Size> {
   var around = Set<Size>(), outer = items[at].parent
@@ -197,7 +209,7 @@ fn ends_answer(
 
   number = heading.number else {
     // A hint such as "[Yes] [No]" has no digit.
-    is_identified = is_original and heading.tag?.bytes.any(byte => byte.is_digit()) == true
+    is_identified = is_original and is_identifier(heading.tag)
     return is_identified or (has_own_answer or is_exact) and not may_be_quoted
   }
 

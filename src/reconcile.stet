@@ -93,8 +93,9 @@ spec fn is_retagged(asked: outline.Item, item: outline.Item) -> Bool {
 spec fn is_faithful(reply: Reply, asked: outline.Item, returned: [outline.Item]) -> Bool {
   reply.source < returned.size
     and reply.answer == (returned[reply.source].answer else [])
-    and (reply.rewording is none) == (returned[reply.source].wording == asked.wording)
-    and reply.rewording == changes.between(asked.wording, returned[reply.source].wording)
+    and (reply.rewording is none) == (returned[reply.source].full_wording() == asked.full_wording())
+    and reply.rewording
+      == changes.between(asked.full_wording(), returned[reply.source].full_wording())
     and (if is_retagged(asked, returned[reply.source]) { reply.rewording is not none })
 }
 
@@ -102,7 +103,7 @@ fn reply_to(asked: outline.Item, returned: Outline, source: Size, move: Move?) -
   claim result.source == source and is_faithful(result, asked, returned)
 
   item = returned[source]
-  rewording = changes.between(asked.wording, item.wording)
+  rewording = changes.between(asked.full_wording(), item.full_wording())
   answer = item.answer_lines()
   hints_not_kept = hints.not_kept(asked.answer_lines(), answer)
   Reply { source, answer, rewording, move, hints_not_kept }

@@ -64,7 +64,7 @@ spec fn shows_choice(cell: [Paragraph], choice: Item?, leftover: Item?) -> Bool 
     and has_remark(
       cell,
       "TO PLACE: ",
-      changes.between(asked.wording, item.wording) else "in the same words",
+      changes.between(asked.full_wording(), item.full_wording()) else "in the same words",
     )
 }
 
@@ -112,7 +112,8 @@ fn label_changes(asked: Item, returned: Item) -> Cell {
     )
   }
 
-  if asked.tag != returned.tag {
+  if asked.tag != returned.tag
+      and (outline.is_identifier(asked.tag) or outline.is_identifier(returned.tag)) {
     cell.push(remark(returned.tag.map(tag => "tag is now [{tag}]") else "tag removed"))
   }
 
@@ -211,7 +212,8 @@ pub fn outcome_cell(original: Outline, vendor: Reconciled, row: Size, is_questio
 fn choice_remark(asked: Item, item: Item) -> Paragraph {
   claim is_remark(result) and shows_choice([result], asked, item)
 
-  change = changes.between(asked.wording, item.wording).map(marked => "REWORDED: {marked}")
+  change =
+    changes.between(asked.full_wording(), item.full_wording()).map(marked => "REWORDED: {marked}")
   remark("TO PLACE: may be the original's {name(asked)}, {change else "in the same words"}")
 }
 
@@ -219,12 +221,10 @@ fn choice_remark(asked: Item, item: Item) -> Paragraph {
 fn choices_to_show(original: Outline, choices: [Size]) -> List<Size> {
   claim every row in choices { has_wording_of(original, result, row) }
 
-  var named = List<Size>()
+  var named = List<Size>(), wordings = Set<Text>()
   for row in choices {
-    wording = original[row].wording
-    if named.size < choices_named or not named.any(other => original[other].wording == wording) {
-      named.push(row)
-    }
+    is_new = wordings.add(original[row].full_wording())
+    if is_new or named.size < choices_named { named.push(row) }
   }
 
   named
@@ -232,7 +232,7 @@ fn choices_to_show(original: Outline, choices: [Size]) -> List<Size> {
 
 spec fn has_wording_of(original: [Item], rows: [Size], row: Size) -> Bool {
   row < original.size and any other in rows {
-    other < original.size and original[other].wording == original[row].wording
+    other < original.size and original[other].full_wording() == original[row].full_wording()
   }
 }
 

@@ -125,3 +125,21 @@ test "a leftover lacks each paragraph once, even those of the matches that aren'
   expect layout.paragraphs(leftover_cell(original, vendor, vendor.leftovers[0]), 200)
     .ends_with("! or 2 more\n! HINT NOT KEPT: Day\n! HINT NOT KEPT: A\n! HINT NOT KEPT: C\n> B\n")
 }
+
+test "a leftover shows its change from each tag that it ties with, however many" {
+  tags = ["Must", "Must", "Must", "Must", "Must", "Should", "Should", "G-1"]
+  original = guide.read_original(tags.map(tag => "1. [{tag}] Guarded?\nAnswer:\n").join(""))
+  returned = guide.Guide.new(original).read_copy("9. Guarded?\nAnswer: Yes")
+  vendor = reconcile.reconcile(original, returned)
+  printed = layout.paragraphs(leftover_cell(original, vendor, vendor.leftovers[0]), 200)
+  expect printed.count("REWORDED: [-[Must]-] Guarded?\n") == 5
+  expect printed.count("REWORDED: [-[Should]-] Guarded?\n") == 1
+  expect printed.ends_with("(line 15), in the same words\n! or 1 more\n> Yes\n")
+}
+
+test "a tag that's read as part of the wording, after a bullet, is no change" {
+  original = guide.read_original("1. [Must] Is the site guarded?\nAnswer:")
+  returned = guide.Guide.new(original).read_copy("* [Must] Is the site guarded?\nAnswer: Yes")
+  cell = outcome_cell(original, reconcile.reconcile(original, returned), 1, is_question: true)
+  expect layout.paragraphs(cell, 200) == "! number removed\n> Yes\n"
+}
