@@ -192,3 +192,83 @@ test "any change to a tag that has no digit is shown wherever a rewording is" (
   expect printout.left_over().all(cell => cell.count("inside reworded") == in_section)
   expect printout.summary.contains(squeezed(", {reworded} reworded"))
 }
+
+type Version = same | softened | retagged | only_tag | unrelated
+
+// An answer to one of `questions`, or to an added question, in one of two sections.
+data Asked { question: u8, version: Version, is_in_second: Bool }
+
+fn Asked.at(self) -> Int { Int(@question) % questions.size }
+
+fn Asked.heading(self) -> Text {
+  match @version {
+    :same => questions[@at()]
+    :softened => questions[@at()].replace_first(" ", " UK ")
+    :retagged => "[Optional] {questions[@at()]}"
+    :only_tag => "[T-{@at()}] Pens?"
+    :unrelated => "Want ink?"
+  }
+}
+
+fn Asked.change(self) -> Text {
+  match @version {
+    :same | :unrelated => "in the same words"
+    :softened => "REWORDED: {questions[@at()].replace_first(" ", ` {+UK+} `)}"
+    :retagged => "REWORDED: \{+[Optional]+} {questions[@at()]}"
+    :only_tag => "REWORDED: [-{questions[@at()]}-] \{+Pens?+}"
+  }
+}
+
+// Where the copy has one of those, and the answer that only it has.
+data Given { asked: Asked, name: Text, answer: Text }
+
+test "however often a question comes back, its row leads to each of its answers" (
+  is_softened: [Bool; 3],
+  extras: List<Asked>,
+) {
+  var original = "1. Security\n", drawn = List<Asked>()
+  for at, question in questions {
+    original.add("1.{at + 1} [T-{at}] {question}\nAnswer: Be exact.\n")
+    version: Version = if is_softened[at] { :softened } else { :same }
+    drawn.push(Asked { question: u8(at), version, is_in_second: false })
+  }
+
+  drawn.extend(extras.first_items(5))
+  var returned = "", given = List<Given>()
+  for section, title in ["Security", "Finance"] {
+    returned.add("{section + 1}. {title}\n")
+    for place, asked in drawn.filter(each_one => each_one.is_in_second == (section == 1)) {
+      (number, answer) = ("{section + 1}.{place + 1}", "reply{given.size}")
+      given.push(Given { asked, name: "{number} (line {returned.count("\n") + 1})", answer })
+      returned.add("{number} {asked.heading()}\nAnswer: {answer}\n")
+    }
+  }
+
+  printout = printout_of("{original}2. Finance", returned)
+  answers = printout.rows[1..].map(row => row[1].answer) + printout.left_over().map(c => c.answer)
+  expect given.all(one => answers.count(answer => answer == one.answer) == 1)
+  var pointers = List.filled(questions.size, List<Text>())
+  for one in given {
+    cell = printout.left_over().first_where(leftover => leftover.answer == one.answer) else continue
+    at = one.asked.at()
+    if one.asked.version == :unrelated {
+      expect cell.remarks.size == 1 and cell.count("ADDED") == 1
+      continue
+    }
+
+    item = "the original's 1.{at + 1} (line {2 * at + 2}), {one.asked.change()}"
+    var expected: List<Text> = ["TO PLACE: may be {item}"]
+    if printout.rows[at + 2][1].answer != "" {
+      section = if one.asked.is_in_second { "2. Finance" } else { "1. Security" }
+      expected = ["ADDED under \"{section}\"", "repeats {item}"]
+      pointers[at].push(squeezed("see the leftovers for {one.name}"))
+    }
+
+    expected.push("HINT NOT KEPT: Be exact.")
+    expect (returned, cell.remarks) == (returned, expected.map(remark => squeezed(remark)))
+  }
+
+  for at in 0..questions.size {
+    expect (returned, printout.rows[at + 2][1].after("repeated:")) == (returned, pointers[at])
+  }
+}
