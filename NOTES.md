@@ -1,8 +1,6 @@
 # Notes
 
 ## Open questions
-2. Should a question that comes back twice always be left to place? Today the one that's clearly
-   closer in wording or position is matched, and the other is `ADDED`, even if the answers disagree.
 3. Should each answer point to a reworded introduction, or to a reworded option above its own? Today
    the change is only in that text's row. A vendor's letterhead would put a remark on every answer.
 5. Should a line such as "In the UK:" always go with the unnumbered question below it? With no blank
@@ -90,6 +88,9 @@ Matching
 - Renumbering isn't a move. If questions change order, the fewest that explain it are marked.
 - The questions under a heading that was removed count as moved.
 - An item doesn't take its second-best match while its best one waits to be placed.
+- Of two answers to one question, the clearly better match keeps the row. An `ADDED` leftover repeats
+  the item that it would match best by wording and tag alone, even a section. If the best tie, or
+  nearly tie, it repeats none. Repeats don't change the counts.
 
 Printing
 - Answers keep their line and paragraph breaks, but not their indentation or runs of spaces. A word
@@ -104,5 +105,7 @@ Printing
   names each further match that has another wording.
 - `HINT NOT KEPT` comes after `MOVED` and `REWORDED`, and before `inside reworded`, "not marked as an
   answer" and "no answer". If any of a vendor's rows have it, the counts end with their number.
-- A leftover has that remark, uncounted, below those that name the items that it may be. It covers
-  all of their hints, named or not, and each different paragraph once.
+- A leftover has that remark, uncounted, below those that name the items that it may be or
+  repeats. It covers all of their hints, named or not, and each different paragraph once.
+- A repeated item's cell ends with a `repeated` remark for each repeat, in the copy's order. The
+  leftover's `repeats` is directly below `ADDED`, and has its change or "in the same words".

@@ -66,11 +66,31 @@ pub fn matches_by_text(original: Outline, row: Size, returned: Item) -> Bool {
   text_points(asked, returned, likeness, has_own_tag(original, row)) >= enough
 }
 
+// What an item of the original is recognized by. It's slow to work out for every pair.
+pub type Features { profile: wording.Profile, is_own_tag: Bool }
+
+pub fn features_of(original: Outline) -> List<Features> {
+  List.filled_by(original.size, row => Features {
+    profile: wording.profile(original[row].wording),
+    is_own_tag: has_own_tag(original, row),
+  })
+}
+
+// Scores an item of a copy against each item of the original, by wording and tag alone.
+pub fn scores_by_text(original: Outline, features: [Features], returned: Item) -> List<Score> {
+  profile = wording.profile(returned.wording)
+  List.filled_by(original.size, row => {
+    if row == 0 { return Score(0) }
+    likeness = wording.likeness(features[row].profile, profile)
+    possible(text_points(original[row], returned, likeness, features[row].is_own_tag))
+  })
+}
+
 fn text_scores(original: Outline, returned: Outline) -> List<List<Score>> {
+  features = features_of(original)
   profiles = returned.map(item => wording.profile(item.wording))
   List.filled_by(original.size, row => {
-    profile = wording.profile(original[row].wording)
-    is_own_tag = has_own_tag(original, row)
+    Features { profile, is_own_tag } = features[row]
     List.filled_by(returned.size, column => {
       if row == 0 or column == 0 {
         return Score(if row == column { root_score } else { 0 })

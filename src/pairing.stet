@@ -152,6 +152,12 @@ pub fn settle(scores: [List<Score>], columns: Size) -> Pairing {
   }
 }
 
+// Returns the one match that's clearly better than every other, if there is one.
+pub fn clear_best(scores: [Score]) -> Size? {
+  best = try scores.find_max_by(score => score)
+  if scores.count(score => rivals(score, scores[best])) == 1 { best } else { none }
+}
+
 // Some candidate that could match the item has no partner.
 pub spec fn has_open_match(scores: [Score], partners: [Size?]) -> Bool {
   any at, score in scores { score > 0 and at < partners.size and partners[at] is none }

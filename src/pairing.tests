@@ -27,3 +27,9 @@ test "the order of the columns makes no difference" (levels: [[Level; 3]; 3]) {
   expect partners(mirrored).map(partner => partner.map(column => 2 - column))
     == partners(scores).map(partner => partner.map(column => Int(column)))
 }
+
+test "the best of several matches is clear unless another ties or nearly ties with it" {
+  expect clear_best([70, 0, 75]) == 2
+  expect clear_best([70, 0, each(70, 74)]) is none
+  expect clear_best([0]) is none and clear_best([]) is none
+}

@@ -27,7 +27,8 @@ pub data Leftover {
   source: Size,
   answer: List<Text>,
   choices: List<Size>,              // its best matches in the original, if it has any
-  hints_not_kept: List<Text> = [],  // the paragraphs of their hints that the answer lacks
+  repeats: Size? = none,            // failing that, the matched item that it's another answer to
+  hints_not_kept: List<Text> = [],  // the paragraphs of those items' hints that the answer lacks
 }
 
 pub data Reconciled {
@@ -178,13 +179,23 @@ fn leftovers_of(
       and leftover.answer == (returned[leftover.source].answer else [])
   }
 
+  features = matching.features_of(original)
   var leftovers = List<Leftover>()
   for source, item in returned {
     if paired.row_of[source] is not none { continue }
     choices = pairing.open_choices(scores.map(line => line[source]), paired.column_of)
+
+    // If it has no choices, whatever its text would match is taken.
+    repeats = if choices.is_empty() {
+      pairing.clear_best(matching.scores_by_text(original, features, item))
+    } else {
+      none
+    }
+
     answer = item.answer_lines()
-    hints_not_kept = not_kept_of_any(original, choices, answer)
-    leftovers.push(Leftover { source, answer, choices, hints_not_kept })
+    hints_not_kept =
+      not_kept_of_any(original, if repeats is some(row) { [row] } else { choices }, answer)
+    leftovers.push(Leftover { source, answer, choices, repeats, hints_not_kept })
   }
 
   leftovers

@@ -149,6 +149,16 @@ pub fn is_answered(asked: Item, reply: Reply) -> Bool {
     and hints.unwrapped(reply.answer) != hints.unwrapped(asked.answer_lines())
 }
 
+fn repeat_remarks(vendor: Reconciled, row: Size) -> Cell {
+  var cell = Cell()
+  for leftover in vendor.leftovers {
+    if leftover.repeats != row { continue }
+    cell.push(remark("repeated: see the leftovers for {name(vendor.returned[leftover.source])}"))
+  }
+
+  cell
+}
+
 fn reply_cell(
   original: Outline,
   vendor: Reconciled,
@@ -187,7 +197,7 @@ fn reply_cell(
     cell.push(remark("another answer follows: see the leftovers for {name(next)}"))
   }
 
-  cell
+  cell + repeat_remarks(vendor, row)
 }
 
 fn unnamed_choices(count: Int) -> Cell {
@@ -209,12 +219,17 @@ pub fn outcome_cell(original: Outline, vendor: Reconciled, row: Size, is_questio
   }
 }
 
+// Names an item of the original, and says how a leftover's wording differs from it.
+fn compared_with(asked: Item, item: Item) -> Text {
+  change =
+    changes.between(asked.full_wording(), item.full_wording()).map(marked => "REWORDED: {marked}")
+  "the original's {name(asked)}, {change else "in the same words"}"
+}
+
 fn choice_remark(asked: Item, item: Item) -> Paragraph {
   claim is_remark(result) and shows_choice([result], asked, item)
 
-  change =
-    changes.between(asked.full_wording(), item.full_wording()).map(marked => "REWORDED: {marked}")
-  remark("TO PLACE: may be the original's {name(asked)}, {change else "in the same words"}")
+  remark("TO PLACE: may be {compared_with(asked, item)}")
 }
 
 // A choice is only left out if another has the same wording, and so shows the same change.
@@ -245,11 +260,9 @@ fn leftover_remarks(original: Outline, returned: Outline, leftover: Leftover) ->
   item = returned[leftover.source]
   if leftover.choices.is_empty() {
     place = whereabouts(item, returned)
-    return [
-      remark(
-        if item.is_stray_answer() { "an answer with no question, {place}" } else { "ADDED {place}" }
-      ),
-    ]
+    kind = if item.is_stray_answer() { "an answer with no question," } else { "ADDED" }
+    row = leftover.repeats else return [remark("{kind} {place}")]
+    return [remark("{kind} {place}"), remark("repeats {compared_with(original[row], item)}")]
   }
 
   named = choices_to_show(original, leftover.choices)

@@ -143,3 +143,32 @@ test "a tag that's read as part of the wording, after a bullet, is no change" {
   cell = outcome_cell(original, reconcile.reconcile(original, returned), 1, is_question: true)
   expect layout.paragraphs(cell, 200) == "! number removed\n> Yes\n"
 }
+
+test "a row ends by pointing to its repeats, each of which says what it was given under" {
+  (cell, leftovers) = said(
+    "2. Staff in the UK\n2.1 Screened?\nAnswer: Yes\nAnswer: So\n2.2 Often screened?\nAnswer: No",
+    4,
+  )
+  expect cell.ends_with("for line 4\n! repeated: see the leftovers for 2.2 (line 5)\n")
+  expect leftovers.ends_with("""
+    ! ADDED under "2. Staff in the UK"
+    ! repeats the original's 2.1 (line 5), REWORDED: [-Screened?-] \{+Often screened?+}
+    ! inside reworded 2 (line 4)
+    > No
+
+    """)
+}
+
+test "a leftover repeats the closest item by wording and tag, and never the introduction" {
+  asked = "Want pens?\n1. [UK] Who guards the site?\nAnswer:\n2. [US] Who guards the site?\nAnswer:\n3. Who guards the main site?\nAnswer:\n"
+  (added, repeats) = each<(Str, Size?)>(
+    ("[US] Who guards the site?", 2),
+    ("Who guards the main site at night?", 3),
+    ("Who guards the site?", none),
+    ("Want pens?", none),
+  )
+
+  original = guide.read_original(asked)
+  returned = guide.Guide.new(original).read_copy("{asked}4. Other\n4.1 {added}\nAnswer: Us")
+  expect reconcile.reconcile(original, returned).leftovers.last()?.repeats == repeats
+}
