@@ -39,12 +39,37 @@ fn paragraphs(block: [Text]) -> List<Text> {
 // An answer block's words on one line.
 pub fn unwrapped(block: [Text]) -> Text { block.filter(line => not line.is_empty()).join(" ") }
 
-// Returns the paragraphs of the hint, apart from prompts, that the answer lacks.
-pub fn not_kept(hint: [Text], answer: [Text]) -> List<Text> {
-  required = paragraphs(hint).filter(paragraph => not is_prompt(paragraph))
-  if required.is_empty() { return [] }
+// The passage starts at `at` in the text, and neither of its ends is inside a word.
+spec fn stands_at(passage: [u8], text: [u8], at: Int) -> Bool {
+  end = at + passage.size
+  0 <= at
+    and end <= text.size
+    and text[at..end] == passage
+    and (at == 0 or text[at - 1] == ' ')
+    and (end == text.size or text[end] == ' ')
+}
+
+spec fn stands_in(passage: [u8], text: [u8]) -> Bool {
+  any at in 0..=text.size { stands_at(passage, text, at) }
+}
+
+fn has_words(text: Str, passage: Str) -> Bool {
+  claim result == stands_in(passage, text)
 
   // With a space on each side, "at least 3" isn't found in "at least 30".
-  given = " {unwrapped(answer)} "
-  required.filter(paragraph => not given.contains(" {paragraph} "))
+  " {text} ".contains(" {passage} ")
+}
+
+// Returns the paragraphs of the hint, apart from prompts, that the answer lacks.
+pub fn not_kept(hint: [Text], answer: [Text]) -> List<Text> {
+  claim every paragraph in paragraphs(hint) {
+    result.has(paragraph) == not (is_prompt(paragraph) or stands_in(paragraph, unwrapped(answer)))
+  }
+
+  claim every paragraph in result { paragraphs(hint).has(paragraph) }
+
+  // Most items have no hint, and a long answer may be a choice for hundreds of them.
+  if hint.is_empty() { return [] }
+  given = unwrapped(answer)
+  paragraphs(hint).filter(paragraph => not is_prompt(paragraph) and not has_words(given, paragraph))
 }

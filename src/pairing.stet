@@ -154,6 +154,12 @@ pub fn settle(scores: [List<Score>], columns: Size) -> Pairing {
 
 // Returns the one match that's clearly better than every other, if there is one.
 pub fn clear_best(scores: [Score]) -> Size? {
+  claim every at, score in scores {
+    (result == at)
+      == (score > 0
+        and every other, rival in scores { other == at or rival == 0 or rival + 5 <= score })
+  }
+
   best = try scores.find_max_by(score => score)
   if scores.count(score => rivals(score, scores[best])) == 1 { best } else { none }
 }

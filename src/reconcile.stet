@@ -90,10 +90,12 @@ spec fn is_retagged(asked: outline.Item, item: outline.Item) -> Bool {
     and (is_word(asked.tag) or is_word(item.tag))
 }
 
-// The reply has all of its item's answer, and has the change if the wordings differ at all.
+// The reply has all of its item's answer, what that lacks of the hint, and the change if the
+// wordings differ at all.
 spec fn is_faithful(reply: Reply, asked: outline.Item, returned: [outline.Item]) -> Bool {
   reply.source < returned.size
     and reply.answer == (returned[reply.source].answer else [])
+    and reply.hints_not_kept == hints.not_kept(asked.answer_lines(), reply.answer)
     and (reply.rewording is none) == (returned[reply.source].full_wording() == asked.full_wording())
     and reply.rewording
       == changes.between(asked.full_wording(), returned[reply.source].full_wording())
@@ -158,8 +160,26 @@ fn outcomes_of(
   outcomes
 }
 
+spec fn lists_not_kept(listed: [Text], item: outline.Item?, answer: [Text]) -> Bool {
+  item is some(asked)
+    and every paragraph in hints.not_kept(asked.answer_lines(), answer) { listed.has(paragraph) }
+}
+
+// The leftover lists all that it lacks of the hints of the items that it may be or repeats.
+spec fn is_checked(leftover: Leftover, original: [outline.Item]) -> Bool {
+  (every row in leftover.choices {
+    lists_not_kept(leftover.hints_not_kept, original.get(row), leftover.answer)
+  })
+    and if leftover.repeats is some(row) {
+      leftover.choices.size == 0
+        and lists_not_kept(leftover.hints_not_kept, original.get(row), leftover.answer)
+    }
+}
+
 // Several items may have the same paragraph in their hints, and it's only listed once.
 fn not_kept_of_any(original: Outline, rows: [Size], answer: [Text]) -> List<Text> {
+  claim every row in rows { lists_not_kept(result, original.get(row), answer) }
+
   Set.of(rows.flat_map(row => hints.not_kept(original[row].answer_lines(), answer))).keys()
 }
 
@@ -178,6 +198,8 @@ fn leftovers_of(
     leftover.source < returned.size
       and leftover.answer == (returned[leftover.source].answer else [])
   }
+
+  claim every leftover in result { is_checked(leftover, original) }
 
   features = matching.features_of(original)
   var leftovers = List<Leftover>()
@@ -221,6 +243,7 @@ pub fn reconcile(original: Outline, returned: Outline) -> Reconciled {
       and leftover.answer == (returned[leftover.source].answer else [])
   }
 
+  claim every leftover in result.leftovers { is_checked(leftover, original) }
   claim every row, outcome in result.outcomes {
     if outcome is :found(reply) { is_faithful(reply, original[row], returned) }
   }

@@ -33,18 +33,24 @@ spec fn has_remark(cell: [Paragraph], start: [u8], end: [u8]) -> Bool {
   }
 }
 
-// The cell has the whole answer and no other, along with what was done to its question.
+spec fn shows_hints(cell: [Paragraph], not_kept: [Text]) -> Bool {
+  every paragraph in not_kept { has_remark(cell, "HINT NOT KEPT: ", paragraph) }
+}
+
+// The cell has the whole answer and no other, along with what was done to its question and hint.
 pub spec fn shows_outcome(cell: [Paragraph], outcome: Outcome) -> Bool {
   (every paragraph in cell { is_remark(paragraph) or is_quoted(paragraph) }) and match outcome {
     :found(reply) => answer_in(cell) == reply.answer
       and (if reply.rewording is some(change) { has_remark(cell, "REWORDED: ", change) })
       and (reply.move is none or has_remark(cell, "MOVED: ", ""))
+      and shows_hints(cell, reply.hints_not_kept)
     :removed => answer_in(cell).size == 0 and has_remark(cell, "REMOVED", "")
     :undecided(_) => answer_in(cell).size == 0 and has_remark(cell, "TO PLACE: ", "")
   }
 }
 
-// The cell has the leftover's answer, and how its wording differs from each of its matches.
+// The cell has the leftover's answer, and how its wording differs from each of its matches, or
+// from the item that it repeats.
 pub spec fn shows_leftover(
   cell: [Paragraph],
   leftover: Leftover,
@@ -54,16 +60,29 @@ pub spec fn shows_leftover(
   answer_in(cell) == leftover.answer
     and (every at in 1..cell.size { is_remark(cell[at]) or is_quoted(cell[at]) })
     and every row in leftover.choices {
-      shows_choice(cell, original.get(row), returned.get(leftover.source))
+      shows_choice(cell, "TO PLACE: ", original.get(row), returned.get(leftover.source))
     }
+    and shows_repeat(cell, leftover, original, returned)
+    and shows_hints(cell, leftover.hints_not_kept)
 }
 
-spec fn shows_choice(cell: [Paragraph], choice: Item?, leftover: Item?) -> Bool {
+spec fn shows_repeat(
+  cell: [Paragraph],
+  leftover: Leftover,
+  original: [Item],
+  returned: [Item],
+) -> Bool {
+  if leftover.choices.size == 0 and leftover.repeats is some(row) {
+    shows_choice(cell, "repeats ", original.get(row), returned.get(leftover.source))
+  }
+}
+
+spec fn shows_choice(cell: [Paragraph], start: [u8], choice: Item?, leftover: Item?) -> Bool {
   choice is some(asked)
     and leftover is some(item)
     and has_remark(
       cell,
-      "TO PLACE: ",
+      start,
       changes.between(asked.full_wording(), item.full_wording()) else "in the same words",
     )
 }
@@ -140,6 +159,8 @@ fn reworded_headings(original: Outline, vendor: Reconciled, source: Size, asked_
 }
 
 fn hint_remarks(not_kept: [Text]) -> Cell {
+  claim shows_hints(result, not_kept) and every paragraph in result { is_remark(paragraph) }
+
   not_kept.map(paragraph => remark("HINT NOT KEPT: {paragraph}"))
 }
 
@@ -149,8 +170,17 @@ pub fn is_answered(asked: Item, reply: Reply) -> Bool {
     and hints.unwrapped(reply.answer) != hints.unwrapped(asked.answer_lines())
 }
 
-fn repeat_remarks(vendor: Reconciled, row: Size) -> Cell {
+// Points to the leftovers that may answer the item at `row` too.
+fn other_answers(vendor: Reconciled, row: Size, reply: Reply) -> Cell {
+  claim every paragraph in result { is_remark(paragraph) }
+
   var cell = Cell()
+  if vendor.returned.get(reply.source + 1) is some(next)
+      and next.is_stray_answer()
+      and vendor.leftovers.any(leftover => leftover.source == reply.source + 1) {
+    cell.push(remark("another answer follows: see the leftovers for {name(next)}"))
+  }
+
   for leftover in vendor.leftovers {
     if leftover.repeats != row { continue }
     cell.push(remark("repeated: see the leftovers for {name(vendor.returned[leftover.source])}"))
@@ -190,14 +220,9 @@ fn reply_cell(
     cell.push(remark("no answer"))
   }
 
-  cell.append(quoted(reply.answer))
-  if vendor.returned.get(reply.source + 1) is some(next)
-      and next.is_stray_answer()
-      and vendor.leftovers.any(leftover => leftover.source == reply.source + 1) {
-    cell.push(remark("another answer follows: see the leftovers for {name(next)}"))
-  }
-
-  cell + repeat_remarks(vendor, row)
+  others = other_answers(vendor, row, reply)
+  prove answer_in(cell).size == 0 and answer_in(others).size == 0
+  cell + quoted(reply.answer) + others
 }
 
 fn unnamed_choices(count: Int) -> Cell {
@@ -227,7 +252,7 @@ fn compared_with(asked: Item, item: Item) -> Text {
 }
 
 fn choice_remark(asked: Item, item: Item) -> Paragraph {
-  claim is_remark(result) and shows_choice([result], asked, item)
+  claim is_remark(result) and shows_choice([result], "TO PLACE: ", asked, item)
 
   remark("TO PLACE: may be {compared_with(asked, item)}")
 }
@@ -238,6 +263,12 @@ fn choices_to_show(original: Outline, choices: [Size]) -> List<Size> {
 
   var named = List<Size>(), wordings = Set<Text>()
   for row in choices {
+    invariant every wording in wordings {
+      any other in named {
+        other < original.size and original[other].full_wording() == wording
+      }
+    }
+
     is_new = wordings.add(original[row].full_wording())
     if is_new or named.size < choices_named { named.push(row) }
   }
@@ -254,8 +285,10 @@ spec fn has_wording_of(original: [Item], rows: [Size], row: Size) -> Bool {
 fn leftover_remarks(original: Outline, returned: Outline, leftover: Leftover) -> Cell {
   claim every paragraph in result { is_remark(paragraph) }
   claim every row in leftover.choices {
-    shows_choice(result, original.get(row), returned.get(leftover.source))
+    shows_choice(result, "TO PLACE: ", original.get(row), returned.get(leftover.source))
   }
+
+  claim shows_repeat(result, leftover, original, returned)
 
   item = returned[leftover.source]
   if leftover.choices.is_empty() {
