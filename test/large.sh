@@ -61,3 +61,27 @@ expect_summary '2000 of 2000 answered, 2000 reworded, 0 moved, 0 removed, 0 to p
 "$PROGRAM" original unnumbered > out
 expect_summary '2000 of 2000 answered, 0 reworded, 0 moved, 0 removed, 0 to place, 0 left over'
 test "$(grep -o 'reply[0-9]*' out | sort | uniq -u | wc -l)" -eq 2000
+
+# 2,000 questions with tags and hints. The copy softens each of those, and then answers every
+# question again in other words.
+awk 'BEGIN {
+  for (s = 1; s <= 200; s++) {
+    if (s <= 100) print s ". Area " s > "original"
+    print s (s <= 100 ? ". Area " s : ". Other") > "copy"
+    for (q = 1; q <= 20; q++) {
+      n = 20 * (s % 100) + q
+      text = "review control " n " of standard " (n + 5000) "?"
+      if (s <= 100) {
+        print s "." q " [Must] Do you " text "\nAnswer: Within 4 hours" > "original"
+        print s "." q " [May] Do you " text "\nAnswer: Within 48 hours" > "copy"
+      } else {
+        print s "." q " Do you ever " text "\nAnswer: reply" n > "copy"
+      }
+    }
+  }
+}'
+"$PROGRAM" original copy > out
+expect_summary '2000 reworded, 0 moved, 0 removed, 0 to place, 2100 left over, 2000 with a hint not kept'
+test "$(grep -c '! repeated: ' out)" -eq 2000
+test "$(grep -c '^! repeats .*REWORDED' out)" -eq 2000
+test "$(grep -o 'reply[0-9]*' out | sort | uniq -u | wc -l)" -eq 2000
