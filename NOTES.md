@@ -1,24 +1,21 @@
 # Notes
 
-## Open questions
-3. Should each answer point to a reworded introduction, or to a reworded option above its own? Today
-   the change is only in that text's row. A vendor's letterhead would put a remark on every answer.
-5. Should a line such as "In the UK:" always go with the unnumbered question below it? With no blank
-   line above, it can stay in the answer, against rule 1. Taking it would cut some answers short.
-6. Should every brace and bracket in a rewording be escaped? Today only the lookalikes listed below
-   are, so `➕}` and `⁺}` aren't, against rule 6. Escaping all of them would clutter text like `[name]`.
-7. Should indentation alone show a move to another depth, or a lone `1. Security` under an answer be
-   that section? Today neither does, since copies are badly indented and answers have lists.
-
 ## Rules that must always hold
 1. An answer to a reworded question is always shown with that change, even if only a tag like
-   `[Mandatory]` changed.
+   `[Mandatory]` changed. The exceptions are:
+   - A change to the introduction, or to an option above the answer's own, is only in that text's row.
+   - A line such as "In the UK:" above an unnumbered question, with no blank line above it, can stay in
+     the answer before.
+   - A reworded question that has no number and no marker can be read as part of an answer.
+   - An `ADDED` leftover that's as close to several matched items shows no change from them.
 2. A question with two equally good matches is left for a person to place.
 3. Every answer's text appears exactly once, either matched or in the leftovers.
 4. Every question of the original is printed, in its order, and one that a vendor moved or removed
-   is marked.
+   is marked. But indentation alone shows no move to another depth, and a lone `1. Security` under an
+   answer can be read as that answer's list, so that the section is called removed.
 5. Renumbering, indenting or rewrapping a copy doesn't make a question look reworded.
-6. Nothing that a vendor writes can pass for the program's own remarks, or control the terminal.
+6. Nothing that a vendor writes can pass for the program's own remarks, or control the terminal. The
+   exception is a lookalike of a mark that isn't listed below, such as `➕}` or `⁺}`, which isn't escaped.
 7. Whether a numbered, recognizable question is found, and its rewording shown, never depends on how
    the answer above it ends.
 8. A question of three words or more that comes back word for word, on lines of its own, is never
