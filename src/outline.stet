@@ -43,6 +43,14 @@ pub fn is_identifier(tag: Text?) -> Bool {
 
 // The wording as it's compared for changes. A tag that's no identifier is its first word.
 pub fn Item.full_wording(self) -> Text {
+  claim result.ends_with(@wording)
+  claim if @tag is some(name) and every byte in name.bytes { not byte.is_digit() } {
+    result.starts_with("[" + name + "]")
+      and result.size == name.size + 2 + min(@wording.size, 1) + @wording.size
+  } else {
+    result == @wording
+  }
+
   tag = @tag else return @wording
   if is_identifier(@tag) { return @wording }
   if @wording.is_empty() { "[{tag}]" } else { "[{tag}] {@wording}" }

@@ -302,6 +302,9 @@ fn leftover_remarks(original: Outline, returned: Outline, leftover: Leftover) ->
   var cell = Cell()
   for row in named { cell.push(choice_remark(original[row], item)) }
 
+  // The proof is slow without this. Each choice that isn't named has the wording of one that is.
+  prove every row in named { shows_choice(cell, "TO PLACE: ", original.get(row), item) }
+
   cell + unnamed_choices(leftover.choices.size - named.size)
 }
 
