@@ -1,5 +1,13 @@
 # Notes
 
+## Open questions
+1. Should the sheet also put a `'` before a sign that follows a comma or semicolon with quotes or a space
+   in between, as in `;"=1+1` or `; =1+1`, or before a wide sign such as `＝`? The ticket says "directly
+   follows" and lists four signs, so it doesn't. The first two are harmless if the sheet is opened with
+   commas as the separator, but a spreadsheet that splits at semicolons might run them.
+2. What should the sheet do with text that's too long for a spreadsheet's cell, which in Excel is 32,767
+   characters? It's written whole, and a spreadsheet may cut it or spill the rest into other cells.
+
 ## Rules that must always hold
 1. An answer to a reworded question is always shown with that change, even if only a tag like
    `[Mandatory]` changed. The exceptions are:
@@ -21,6 +29,11 @@
 8. A question of three words or more that comes back word for word, on lines of its own, is never
    called removed.
 9. A matched answer that lacks a paragraph of its hint, other than a prompt, always says so.
+10. The sheet has every question and remark of the report, and every answer's text exactly once, under
+    its own vendor.
+11. An answer's row in the sheet shows, by itself, each rewording that the report shows or points to
+    beside that answer. Its status is then never `answered`. A repeat's own change is in the repeat's row.
+12. Nothing that a vendor writes can leave its cell in the sheet, or run as a formula.
 
 ## Other rules
 Reading
@@ -106,3 +119,11 @@ Printing
   repeats. It covers all of their hints, named or not, and each different paragraph once.
 - A repeated item's cell ends with a `repeated` remark for each repeat, in the copy's order. The
   leftover's `repeats` is directly below `ADDED`, and has its change or "in the same words".
+
+The sheet
+- The rules for `'` cover every cell, even the column names and the program's own marks, so a removed
+  "all," is `[-all,'-]`. A `'` that the vendor wrote doesn't count as the added one.
+- Letters and digits are those of any script, but a plain whole number has only 0 to 9. `0` is one.
+- A line break in a copy's name is replaced, as in the report.
+- A repeat has its item's `Section`, wherever the vendor put it.
+- The counts are the report's, unwrapped. They're printed after the sheet, and not if output was lost.
