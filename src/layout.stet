@@ -23,7 +23,7 @@ spec fn as_printed(c: Char) -> Char {
 }
 
 // Replaces what could control the terminal, or pass for the edge of a column.
-fn harmless(text: Str) -> Text {
+pub fn harmless(text: Str) -> Text {
   claim result.chars.remaining() == text.chars.remaining().map(c => as_printed(c))
 
   var safe = ""
