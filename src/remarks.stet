@@ -12,6 +12,9 @@ import ./changes
 const choices_named = 5
 const title_width = 40
 
+// What the remarks are printed in.
+pub type Medium = report | sheet
+
 // The lines that a cell prints as an answer.
 spec fn answer_in(cell: [Paragraph]) -> [Text] {
   cell.flat_map(paragraph => if paragraph.lead == "> " { [paragraph.text] } else { [] })
@@ -139,9 +142,23 @@ fn label_changes(asked: Item, returned: Item) -> Cell {
   cell
 }
 
+// In a sheet, a filter may hide the heading's own row, so the remark has the change too.
+fn heading_remark(heading: Item, change: Str, medium: Medium) -> Paragraph {
+  match medium {
+    :report => remark("inside reworded {name(heading)}")
+    :sheet => remark("inside reworded {name(heading)}: {change}")
+  }
+}
+
 // Softening a heading softens all that's inside it, so each answer there points to the change.
 // That's the headings around the copy's item at `source`, and the original's at `asked_at`.
-fn reworded_headings(original: Outline, vendor: Reconciled, source: Size, asked_at: Size?) -> Cell {
+fn reworded_headings(
+  original: Outline,
+  vendor: Reconciled,
+  source: Size,
+  asked_at: Size?,
+  medium: Medium,
+) -> Cell {
   claim every paragraph in result { is_remark(paragraph) }
 
   asked_under = asked_at.map(row => outline.headings_around(original, row)) else Set<Size>()
@@ -149,9 +166,9 @@ fn reworded_headings(original: Outline, vendor: Reconciled, source: Size, asked_
   var cell = Cell()
   for row, outcome in reverse vendor.outcomes {
     if outcome is :found(reply)
-        and reply.rewording is not none
+        and reply.rewording is some(change)
         and (asked_under.has(row) or given_under.has(reply.source)) {
-      cell.push(remark("inside reworded {name(original[row])}"))
+      cell.push(heading_remark(original[row], change, medium))
     }
   }
 
@@ -195,6 +212,7 @@ fn reply_cell(
   row: Size,
   reply: Reply,
   is_question: Bool,
+  medium: Medium,
 ) -> Cell {
   claim shows_outcome(result, :found(reply))
 
@@ -210,7 +228,7 @@ fn reply_cell(
   if reply.rewording is some(change) { cell.push(remark("REWORDED: {change}")) }
   cell.append(hint_remarks(reply.hints_not_kept))
   if is_answered(original[row], reply) {
-    cell.append(reworded_headings(original, vendor, reply.source, row))
+    cell.append(reworded_headings(original, vendor, reply.source, row, medium))
 
     // Without its marker, the answer's first lines could be an addition to the question.
     if returned.is_unmarked and original[row].answer is not none {
@@ -230,11 +248,17 @@ fn unnamed_choices(count: Int) -> Cell {
 }
 
 // What one vendor made of the original's item at `row`.
-pub fn outcome_cell(original: Outline, vendor: Reconciled, row: Size, is_question: Bool) -> Cell {
+pub fn outcome_cell(
+  original: Outline,
+  vendor: Reconciled,
+  row: Size,
+  is_question: Bool,
+  medium: Medium = :report,
+) -> Cell {
   claim row < vendor.outcomes.size and shows_outcome(result, vendor.outcomes[row])
 
   match vendor.outcomes[row] {
-    :found(reply) => reply_cell(original, vendor, row, reply, is_question)
+    :found(reply) => reply_cell(original, vendor, row, reply, is_question, medium)
     :removed => [remark("REMOVED")]
     :undecided(choices) => {
       names = choices.first_items(choices_named).map(at => name(vendor.returned[at]))
@@ -308,7 +332,12 @@ fn leftover_remarks(original: Outline, returned: Outline, leftover: Leftover) ->
   cell + unnamed_choices(leftover.choices.size - named.size)
 }
 
-pub fn leftover_cell(original: Outline, vendor: Reconciled, leftover: Leftover) -> Cell {
+pub fn leftover_cell(
+  original: Outline,
+  vendor: Reconciled,
+  leftover: Leftover,
+  medium: Medium = :report,
+) -> Cell {
   claim shows_leftover(result, leftover, original, vendor.returned)
 
   item = vendor.returned[leftover.source]
@@ -320,7 +349,7 @@ pub fn leftover_cell(original: Outline, vendor: Reconciled, leftover: Leftover) 
 
   said = leftover_remarks(original, vendor.returned, leftover)
     + hint_remarks(leftover.hints_not_kept)
-    + reworded_headings(original, vendor, leftover.source, none)
+    + reworded_headings(original, vendor, leftover.source, none, medium)
   prove answer_in([heading] + said).size == 0
   [heading] + said + quoted(leftover.answer)
 }

@@ -172,3 +172,17 @@ test "a leftover repeats the closest item by wording and tag, and never the intr
   returned = guide.Guide.new(original).read_copy("{asked}4. Other\n4.1 {added}\nAnswer: Us")
   expect reconcile.reconcile(original, returned).leftovers.last()?.repeats == repeats
 }
+
+test "in a sheet, an answer has the change of a heading that it was asked or given under" {
+  original = guide.read_original(original_text)
+  returned = guide.Guide.new(original).read_copy(
+    "1. Data in the UK\n1.1 Screened?\nAnswer: Yes\n1.2 Pens?\nAnswer: Blue\n2. Senior Staff"
+  )
+  vendor = reconcile.reconcile(original, returned)
+  asked_under = `! inside reworded 2 (line 4): {+Senior+} Staff`
+  given_under = `! inside reworded 1 (line 1): Data {+in the UK+}`
+  expect layout.paragraphs(outcome_cell(original, vendor, 4, true, :sheet), 200)
+    .ends_with("\n{asked_under}\n{given_under}\n> Yes\n")
+  expect layout.paragraphs(leftover_cell(original, vendor, vendor.leftovers[0], :sheet), 200)
+    .ends_with("\"\n{given_under}\n> Blue\n")
+}
