@@ -126,6 +126,9 @@ fn Paragraph.lines(self, width: Int) -> List<Text> {
   [first] + others
 }
 
+// The paragraph on one line. Its characters still have to be made harmless.
+pub fn Paragraph.unwrapped(self) -> Text { trimmed(@lead + @text) }
+
 fn cell_lines(cell: [Paragraph], width: Int) -> List<Text> {
   claim result == cell.flat_map(paragraph => paragraph.lines(width))
 

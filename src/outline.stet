@@ -67,6 +67,14 @@ pub fn headings_around(items: Outline, at: Size) -> Set<Size> {
   around
 }
 
+// Returns the top-level item that the one at `at` is, or is inside. The root has none.
+pub fn section_of(items: Outline, at: Size) -> Size? {
+  if at == 0 { return none }
+  var section = at
+  while items[section].parent > 0 { section = items[section].parent }
+  section
+}
+
 // Says for each item whether it asks for an answer. If there are no answer blocks at all, that's
 // the items that have nothing inside them, or end in a question mark.
 pub fn which_are_questions(items: Outline) -> List<Bool> {

@@ -98,6 +98,16 @@ pub fn quoted(answer: [Text]) -> Cell {
   answer.map(text => Paragraph { lead: "> ", hanging: "> ", text })
 }
 
+// The lines of a cell's answer, without their `>`.
+pub fn answer_lines(cell: [Paragraph]) -> List<Text> {
+  cell.filter(paragraph => paragraph.lead == "> ").map(paragraph => paragraph.text)
+}
+
+// The rest of the cell, with a line for each remark, and for a leftover's heading.
+pub fn remark_lines(cell: [Paragraph]) -> List<Text> {
+  cell.filter(paragraph => paragraph.lead != "> ").map(paragraph => paragraph.unwrapped())
+}
+
 // Names an item so that it can be found in its file, as in `1.2 (line 14)`.
 fn name(item: Item) -> Text {
   label = item.number?.name() else item.tag.map(tag => "[{tag}]") else return "line {item.line}"
