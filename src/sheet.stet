@@ -1,6 +1,6 @@
 // Puts the scoring sheet together. It says all that the report does, in rows that each stand alone.
 import ./outline { Outline }
-import ./reconcile { Reconciled }
+import ./reconcile { Leftover, Reconciled }
 import ./remarks
 import ./report { Vendor }
 import ./spreadsheet { Lines }
@@ -19,9 +19,9 @@ table Status | text: Str   | needs_review: Bool {
 data Entry { status: Status = :blank, remarks: Lines = [], answer: Lines = [] }
 
 data Row {
-  item: Size,  // its index in the original
-  question: Text,
-  hint: Lines,
+  item: Size?,  // the original's item that it shows, or that its leftover repeats
+  question: Text = "",
+  hint: Lines = [],
   entries: List<Entry>,  // one for each vendor
 }
 
@@ -61,14 +61,40 @@ fn Row.is_empty(self) -> Bool {
   @question.is_empty() and @hint.is_empty() and @entries.all(entry => entry == Entry {})
 }
 
-fn rows(original: Outline, vendors: [Vendor]) -> List<Row> {
+fn item_rows(original: Outline, vendors: [Vendor]) -> List<Row> {
   is_question = outline.which_are_questions(original)
-  var all =
+  var rows =
     List.filled_by(original.size, item => item_row(original, vendors, item, is_question[item]))
 
   // As in the report, an empty introduction has no row.
-  if all[0].is_empty() { _ = all.remove(0) }
-  all
+  if rows[0].is_empty() { _ = rows.remove(0) }
+  rows
+}
+
+fn leftover_row(original: Outline, vendors: [Vendor], owner: Size, leftover: Leftover) -> Row {
+  cell = remarks.leftover_cell(original, vendors[owner].reconciled, leftover, :sheet)
+  var entries = List.filled(vendors.size, Entry {})
+  entries[owner] = Entry {
+    status: :leftover,
+    remarks: remarks.remark_lines(cell),
+    answer: remarks.answer_lines(cell),
+  }
+
+  Row { item: leftover.repeats, entries }
+}
+
+fn leftover_rows(original: Outline, vendors: [Vendor], owner: Size) -> List<Row> {
+  leftovers = vendors[owner].reconciled.leftovers
+  leftovers.map(leftover => leftover_row(original, vendors, owner, leftover))
+}
+
+fn all_rows(original: Outline, vendors: [Vendor]) -> List<Row> {
+  var rows = item_rows(original, vendors)
+  for owner in 0..vendors.size { rows.append(leftover_rows(original, vendors, owner)) }
+
+  // The sort is stable, so an item comes before its repeats, and leftovers keep their order.
+  rows.sort_by(row => row.item else original.size)
+  rows
 }
 
 fn column_names(vendors: [Vendor]) -> List<Lines> {
@@ -80,9 +106,14 @@ fn column_names(vendors: [Vendor]) -> List<Lines> {
   names
 }
 
+fn Row.line_and_section(self, original: Outline) -> (Text, Text) {
+  item = @item else return ("", "Leftovers")
+  section = outline.section_of(original, item).map(at => remarks.title(original[at]))
+  ("{original[item].line}", section else "")
+}
+
 fn Row.cells(self, original: Outline) -> List<Lines> {
-  line = "{original[@item].line}"
-  section = outline.section_of(original, @item).map(at => remarks.title(original[at])) else ""
+  (line, section) = @line_and_section(original)
   to_review = @entries.count(entry => entry.status.needs_review)
   var cells: List<Lines> = [[line], [section], [@question], @hint, ["{to_review}"]]
   for entry in @entries {
@@ -94,6 +125,6 @@ fn Row.cells(self, original: Outline) -> List<Lines> {
 
 pub fn text(original: Outline, vendors: [Vendor]) -> Text {
   spreadsheet.file(
-    [column_names(vendors)] + rows(original, vendors).map(row => row.cells(original))
+    [column_names(vendors)] + all_rows(original, vendors).map(row => row.cells(original))
   )
 }

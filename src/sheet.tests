@@ -50,3 +50,37 @@ test "the introduction is line 1 and has no section, and has a row if any file h
   expect printed("\n\nForm\n{asked}", ["Form\n{asked}"])[0] == "1||Form||0|||"
   expect printed(asked, [asked, "Draft\n{asked}"])[0] == `1||||1||||check|! REWORDED: {+Draft+}|`
 }
+
+test "repeats go below their item and other leftovers last, by vendor and then as in the copy" {
+  asked = "1. Have you had a breach?\nAnswer:\n2. Who audits the accounts?\nAnswer:\n"
+  extras = """
+    3. Pens?
+    Answer: #1
+    4. Who audits the UK accounts?
+    Answer: #2
+    5. Have you had a minor breach?
+    Answer: #3
+    6. Ink?
+    Answer: #4
+    7. Have you had a major breach?
+    Answer: #5
+    """
+  rows = printed("Form\n{asked}", ["a", "b"].map(name => asked + extras.replace("#", name)))
+  expect rows.map(row => {
+    cells = row.split('|').list()
+    [0, 1, 2, 7, 10].map(at => cells[at].first_bytes(4)).join("|")
+  })
+    == [
+      "1||Form||",
+      "2|1. H|1. H||", "2|1. H||a3|", "2|1. H||a5|", "2|1. H|||b3", "2|1. H|||b5",
+      "4|2. W|2. W||", "4|2. W||a2|", "4|2. W|||b2",
+      "|Left||a1|", "|Left||a4|", "|Left|||b1", "|Left|||b4",
+    ]
+}
+
+test "an answer with no question has its own row, and the answer above it is to check" {
+  expect printed("1. Insured?\nAnswer:", ["1. Insured?\nAnswer: Yes\nAnswer: No"]) == [
+    "1|1. Insured?|1. Insured?||1|check|! another answer follows: see the leftovers for line 3|Yes",
+    "|Leftovers|||1|leftover|* line 3:\n! an answer with no question, at the top level|No",
+  ]
+}
