@@ -1,4 +1,4 @@
-// reconcile ORIGINAL COPY... [--width N]
+// reconcile ORIGINAL COPY... [--width N | --csv]
 import cli
 import io
 import system
@@ -6,6 +6,7 @@ import ./guide
 import ./outline
 import ./reconcile
 import ./report
+import ./sheet
 
 const default_width = 120
 
@@ -15,7 +16,8 @@ data Options {
   original: cli.File,
   copies: Copies,
   width: Width?,  // the page's width in columns (default: the terminal's, or 120)
-}
+  csv: Bool,      // print a sheet for a spreadsheet in place of the report
+} where not csv or width is none, "--width can't be used with --csv"
 
 type Copies = List<cli.File> where it.size > 0, "needs at least one vendor's copy"
 type Width = u16 where it >= 20, "must be at least 20"
@@ -58,9 +60,23 @@ fn read_vendor(
   report.Vendor { name, reconciled: reconcile.reconcile(original, reader.read_copy(text)) }
 }
 
+fn output_text(original: outline.Outline, vendors: [report.Vendor], options: Options) -> Text {
+  claim if options.csv {
+    result == sheet.text(original, vendors)
+  } else {
+    any page_width returned width { result == report.text(original, vendors, width) }
+  }
+
+  if options.csv {
+    sheet.text(original, vendors)
+  } else {
+    report.text(original, vendors, page_width(options))
+  }
+}
+
 fn run(options: Options) {
-  // The report is made from the files that were named, each under its own name.
-  claim before report.text(asked, columns, _) {
+  // The report or sheet is made from the files that were named, each under its own name.
+  claim before output_text(asked, columns, _) {
     (any read_text(from) returned text {
       from.text() == options.original.text() and outline.has_all_of(asked, text)
     })
@@ -75,7 +91,9 @@ fn run(options: Options) {
   }
 
   claim if succeeds {
-    any report.text returned text { io.printed() == text.bytes }
+    any output_text(_, _, given) returned text {
+      given.csv == options.csv and io.printed() == text.bytes
+    }
   }
 
   original = guide.read_original(read_text(options.original))
@@ -91,9 +109,13 @@ fn run(options: Options) {
     vendors.push(read_vendor(original, reader, file.text(), read_text(file)))
   }
 
-  output = report.text(original, vendors, page_width(options))
+  output = output_text(original, vendors, options)
   io.with_stdout(printer => printer(output)) catch e {
     fail Failure.write_failed("the output is incomplete: {e.text()}")
+  }
+
+  if options.csv {
+    io.print_error(report.summary_lines(original, vendors).join("\n"))
   }
 }
 

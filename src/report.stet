@@ -28,6 +28,12 @@ fn summary(original: Outline, vendor: Vendor, is_question: [Bool]) -> Paragraph 
   Paragraph { text: "{vendor.name}: {counts.join(", ")}" }
 }
 
+// The summary by itself, with one line for each vendor.
+pub fn summary_lines(original: Outline, vendors: [Vendor]) -> List<Text> {
+  is_question = outline.which_are_questions(original)
+  vendors.map(vendor => layout.harmless(summary(original, vendor, is_question).text))
+}
+
 // The original's item, with anything that its own answer block holds, such as a hint.
 fn question_cell(item: Item, width: Int) -> Cell {
   claim shows_question(result, item)
