@@ -1,5 +1,6 @@
 import csv
 import ./guide
+import ./printouts { squeezed }
 
 fn vendors_of(original: Outline, copies: [Text]) -> List<Vendor> {
   reader = guide.Guide.new(original)
@@ -83,4 +84,160 @@ test "an answer with no question has its own row, and the answer above it is to 
     "1|1. Insured?|1. Insured?||1|check|! another answer follows: see the leftovers for line 3|Yes",
     "|Leftovers|||1|leftover|* line 3:\n! an answer with no question, at the top level|No",
   ]
+}
+
+// The original's items, each with its line, its section and any answer block.
+const items: List<(Text, Int, Int, Text)> = [
+  ("Supplier form", 1, 0, ""),
+  ("1. [Must] Information security", 2, 1, ""),
+  ("1.1 Encryption of all data", 3, 1, ""),
+  ("1.1.1 [K-1] Who holds the master keys?", 4, 1, "Answer:\n"),
+  ("1.1.2 When were they last rotated?", 6, 1, "Answer: Be exact.\n"),
+  ("2. Do you rehearse outages every year?", 8, 5, "Answer: [Yes]\n"),
+  ("2.1 Which faults did the drill reveal?", 10, 5, "Answer:\n"),
+]
+
+type Edit =
+  | keep
+  | soften
+  | renumber
+  | remove
+  | double
+  | repeat
+  | move
+  | skip
+  | unmark
+  | answer_twice
+
+table Trick | text: Str {
+  formula   | "=1+1"
+  signs     | ",-a;+b,@c"
+  quotes    | `","answered",`
+  remark    | "! no answer"
+  marks     | `+} [-`
+  control   | "\u{1b}\u{202e}│"
+  separator | "\t\u{2028}\u{85}"
+}
+
+data Treatment { edit_made: Edit, trick: Trick }
+
+fn copy_text(name: Str, treatments: [Treatment]) -> Text {
+  var file = "", end = ""
+  for at, Treatment { edit_made, trick } in treatments {
+    (heading, _, _, block) = items[at]
+    softened = "{heading} {trick.text}UK"
+    answer = if block.is_empty() {
+      ""
+    } else {
+      "Answer: {trick.text}{name}i{at}\n\n{trick.text}.\n"
+    }
+
+    other = answer.replace(name, "other{name}")
+    match edit_made {
+      :keep => file.add("{heading}\n{answer}")
+      :soften => file.add("{softened}\n{answer}")
+      :renumber => file.add("3{heading}\n{answer}")
+      :remove => {}
+      :double => file.add("{softened}\n{answer}{softened}\n{other}")
+      :repeat => {
+        file.add("{heading}\n{answer}")
+        end.insert(0, "{softened}\n{other}")
+      }
+      :move => end.add("{heading}\n{answer}")
+      :skip => file.add("{heading}\n{block}")
+      :unmark => file.add("{heading}\n{answer.trim_prefix("Answer:")}")
+      :answer_twice => file.add("{heading}\n{answer}{other}")
+    }
+  }
+
+  file + end
+}
+
+// What the ticket makes of a cell of the report, as a status, remarks and an answer with no spaces.
+// `column` has the vendor's cell for each item.
+fn expected_entry(cell: printouts.Cell, column: [printouts.Cell]) -> List<Text> {
+  var said = copy cell.plain
+  for remark in cell.remarks {
+    said.add("!{remark}")
+    if not remark.starts_with("insidereworded") { continue }
+    heading = items.find_where(item => remark.ends_with("(line{item.1})")) else panic("no heading")
+    change = column[heading].remarks.first_where(other => other.starts_with("REWORDED"))
+      else panic("no change")
+    said.add(change.trim_prefix("REWORDED"))
+  }
+
+  routine = cell.count("renumbered") + cell.count("number removed") + cell.count("no answer")
+  statuses: List<(Text, Bool)> = [
+    ("leftover", cell.plain != ""),
+    ("removed", cell.says("REMOVED")),
+    ("to place", cell.count("TO PLACE") > 0),
+    ("check", cell.remarks.size > routine),
+    ("no answer", cell.says("no answer")),
+    ("answered", cell.answer != ""),
+  ]
+  [statuses.first_where(status => status.1)?.0 else "", said, cell.answer]
+}
+
+fn expected_row(start: [Text], entries: [List<Text>]) -> List<Text> {
+  to_review = entries.count(entry => entry[0] is not "" | "answered")
+  start + ["{to_review}"] + entries.flat_map(entry => entry)
+}
+
+// The rows for the leftovers that repeat the item on `line`, or that repeat none if it's empty.
+fn expected_leftovers(printout: printouts.Printout, line: Str, section: Str) -> List<List<Text>> {
+  var rows = List<List<Text>>()
+  names = printout.rows[0][1..].map(cell => cell.plain)
+  for owner, name in names {
+    for cell in printout.leftovers.get(name) else [] {
+      repeats = cell.remarks.first_where(remark => remark.starts_with("repeats")) else ""
+      if (repeats.cut_text("(line").1 else "").cut(')').0 != line { continue }
+      var entries: List<List<Text>> = List.filled(names.size, ["", "", ""])
+      entries[owner] = expected_entry(cell, printout.rows[1..].map(row => row[owner + 1]))
+      rows.push(expected_row([line, section, "", ""], entries))
+    }
+  }
+
+  rows
+}
+
+fn expected_rows(printout: printouts.Printout) -> List<List<Text>> {
+  var rows = List<List<Text>>()
+  columns = List.filled_by(printout.rows[0].size, at => printout.rows[1..].map(row => row[at]))
+  for at, asked in columns[0] {
+    line = "{items[at].1}"
+    section = if at == 0 { "" } else { items[items[at].2].0 }
+    entries = columns[1..].map(column => expected_entry(column[at], column))
+    rows.push(expected_row([line, section, asked.plain, asked.answer], entries))
+    rows.append(expected_leftovers(printout, line, section))
+  }
+
+  rows + expected_leftovers(printout, "", "Leftovers")
+}
+
+fn without_spaces_or_marks(rows: [List<Text>]) -> List<List<Text>> {
+  rows.map(cells => cells.map(cell => squeezed(cell).replace("'", "")))
+}
+
+test "whatever vendors do or write, the sheet says just what the report does, and has no formula" (
+  first: [Treatment; 7],
+  others: List<[Treatment; 7]>,
+) {
+  plans = [first] + others.first_items(2)
+  original = guide.read_original(items.map(item => "{item.0}\n{item.3}").join(""))
+  vendors = vendors_of(original, List.filled_by(plans.size, at => copy_text("v{at}", plans[at])))
+  sheet = text(original, vendors)
+  expected = expected_rows(printouts.read(report.text(original, vendors, 200)))
+  expect without_spaces_or_marks(csv.rows(sheet, ',')[1..]) == without_spaces_or_marks(expected)
+  expect sheet.chars.all(c => c == '\n' or not c.is_unsafe_to_print())
+  for cell in csv.rows(sheet, ',').flat_map(cells => cells) {
+    expect cell.split_in(ascii_set(",;\n"))
+      .all(piece => piece.get(0) is not some('=' | '+' | '-' | '@'))
+  }
+}
+
+test "a copy's name is made safe like any other text, and its counts stay on one line" {
+  original = guide.read_original("1. Insured?\nAnswer:")
+  vendors = [Vendor { name: "=a\"\nb", reconciled: reconcile.reconcile(original, original) }]
+  expect csv.rows(text(original, vendors), ',')[0][5] == "'=a\"\u{fffd}b status"
+  expect report.summary_lines(original, vendors)[0].starts_with("=a\"\u{fffd}b: 0 of 1 answered")
 }

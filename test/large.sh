@@ -40,6 +40,8 @@ awk 'BEGIN {
 "$PROGRAM" original copy > out
 expect_summary '1 of 1 answered, 1 reworded, 0 moved, 0 removed, 0 to place, 0 left over'
 test "$(grep -o 'reply[0-9]*' out | sort | uniq -u | wc -l)" -eq 50000
+"$PROGRAM" original copy --csv > sheet 2> err
+test "$(grep -o 'reply[0-9]*' sheet | sort | uniq -u | wc -l)" -eq 50000
 
 # 2,000 questions with no markers. One copy softens them all, and the other has lost its numbers.
 awk 'BEGIN {
@@ -85,3 +87,12 @@ expect_summary '2000 reworded, 0 moved, 0 removed, 0 to place, 2100 left over, 2
 test "$(grep -c '! repeated: ' out)" -eq 2000
 test "$(grep -c '^! repeats .*REWORDED' out)" -eq 2000
 test "$(grep -o 'reply[0-9]*' out | sort | uniq -u | wc -l)" -eq 2000
+
+# The same as a sheet, in which each repeat is directly below its item.
+"$PROGRAM" original copy --csv > sheet 2> err
+grep '^copy: ' err > out  # A development build prints its own notes there too.
+expect_summary '2000 reworded, 0 moved, 0 removed, 0 to place, 2100 left over, 2000 with a hint not kept'
+test "$(grep -c '"1","check"' sheet)" -eq 2000
+test "$(grep -c '"1","leftover"' sheet)" -eq 2100
+test "$(grep -o '^"[0-9][0-9]*"' sheet | uniq -d | wc -l)" -eq 2000
+test "$(grep -o 'reply[0-9]*' sheet | sort | uniq -u | wc -l)" -eq 2000
