@@ -127,7 +127,11 @@ fn Paragraph.lines(self, width: Int) -> List<Text> {
 }
 
 // The paragraph on one line. Its characters still have to be made harmless.
-pub fn Paragraph.unwrapped(self) -> Text { trimmed(@lead + @text) }
+pub fn Paragraph.unwrapped(self) -> Text {
+  claim ink(result) == ink(@lead) + ink(@text)
+
+  trimmed(@lead + @text)
+}
 
 fn cell_lines(cell: [Paragraph], width: Int) -> List<Text> {
   claim result == cell.flat_map(paragraph => paragraph.lines(width))

@@ -56,10 +56,28 @@ pub fn Item.full_wording(self) -> Text {
   if @wording.is_empty() { "[{tag}]" } else { "[{tag}] {@wording}" }
 }
 
+// The item at `at` is inside the one at `outer`, at any depth, and that isn't the root.
+pub spec fn is_inside(items: [Item], at: Int, outer: Int) -> Bool {
+  decreases at
+
+  parent = items.get(at)?.parent else return false
+  0 < parent < at and (parent == outer or is_inside(items, parent, outer))
+}
+
 // Returns the items that the one at `at` is inside, apart from the root.
 pub fn headings_around(items: Outline, at: Size) -> Set<Size> {
+  claim every heading: Size {
+    if is_inside(items, at, heading) { result.has(heading) }
+  }
+
   var around = Set<Size>(), outer = items[at].parent
   while outer > 0 {
+    invariant every heading: Size {
+      if is_inside(items, at, heading) {
+        around.has(heading) or outer > 0 and (heading == outer or is_inside(items, outer, heading))
+      }
+    }
+
     around.add(outer)
     outer = items[outer].parent
   }

@@ -16,7 +16,7 @@ const title_width = 40
 pub type Medium = report | sheet
 
 // The lines that a cell prints as an answer.
-spec fn answer_in(cell: [Paragraph]) -> [Text] {
+pub spec fn answer_in(cell: [Paragraph]) -> [Text] {
   cell.flat_map(paragraph => if paragraph.lead == "> " { [paragraph.text] } else { [] })
 }
 
@@ -28,7 +28,7 @@ spec fn is_quoted(paragraph: Paragraph) -> Bool {
   paragraph.lead == "> " and paragraph.hanging == "> "
 }
 
-spec fn has_remark(cell: [Paragraph], start: [u8], end: [u8]) -> Bool {
+pub spec fn has_remark(cell: [Paragraph], start: [u8], end: [u8]) -> Bool {
   any paragraph in cell {
     is_remark(paragraph)
       and paragraph.text.bytes.starts_with(start)
@@ -38,6 +38,25 @@ spec fn has_remark(cell: [Paragraph], start: [u8], end: [u8]) -> Bool {
 
 spec fn shows_hints(cell: [Paragraph], not_kept: [Text]) -> Bool {
   every paragraph in not_kept { has_remark(cell, "HINT NOT KEPT: ", paragraph) }
+}
+
+// The cell has the change of each reworded heading around the copy's item at `source`, or around
+// the original's at `asked_at`.
+pub spec fn shows_headings(
+  cell: [Paragraph],
+  original: Outline,
+  vendor: Reconciled,
+  source: Size,
+  asked_at: Size?,
+) -> Bool {
+  every row, outcome in vendor.outcomes {
+    if outcome is :found(reply)
+        and reply.rewording is some(change)
+        and (asked_at is some(at) and outline.is_inside(original, at, row)
+          or outline.is_inside(vendor.returned, source, reply.source)) {
+      has_remark(cell, "inside reworded ", change)
+    }
+  }
 }
 
 // The cell has the whole answer and no other, along with what was done to its question and hint.
@@ -100,11 +119,23 @@ pub fn quoted(answer: [Text]) -> Cell {
 
 // The lines of a cell's answer, without their `>`.
 pub fn answer_lines(cell: [Paragraph]) -> List<Text> {
+  claim result == answer_in(cell)
+
   cell.filter(paragraph => paragraph.lead == "> ").map(paragraph => paragraph.text)
+}
+
+proof fn answer_or_remark(cell: [Paragraph]) {
+  claim cell.filter(paragraph => paragraph.lead != "> ").size + answer_in(cell).size == cell.size
+
+  if cell.size > 0 { answer_or_remark(cell[..cell.size - 1]) }
 }
 
 // The rest of the cell, with a line for each remark, and for a leftover's heading.
 pub fn remark_lines(cell: [Paragraph]) -> List<Text> {
+  claim every paragraph in cell { paragraph.lead == "> " or result.has(paragraph.unwrapped()) }
+  claim result.size + answer_in(cell).size == cell.size
+
+  proof answer_or_remark(cell)
   cell.filter(paragraph => paragraph.lead != "> ").map(paragraph => paragraph.unwrapped())
 }
 
@@ -170,6 +201,7 @@ fn reworded_headings(
   medium: Medium,
 ) -> Cell {
   claim every paragraph in result { is_remark(paragraph) }
+  claim if medium == :sheet { shows_headings(result, original, vendor, source, asked_at) }
 
   asked_under = asked_at.map(row => outline.headings_around(original, row)) else Set<Size>()
   given_under = outline.headings_around(vendor.returned, source)
@@ -225,6 +257,9 @@ fn reply_cell(
   medium: Medium,
 ) -> Cell {
   claim shows_outcome(result, :found(reply))
+  claim if medium == :sheet and is_answered(original[row], reply) {
+    shows_headings(result, original, vendor, reply.source, row)
+  }
 
   returned = vendor.returned[reply.source]
   var cell = label_changes(original[row], returned)
@@ -266,6 +301,11 @@ pub fn outcome_cell(
   medium: Medium = :report,
 ) -> Cell {
   claim row < vendor.outcomes.size and shows_outcome(result, vendor.outcomes[row])
+  claim if medium == :sheet
+      and vendor.outcomes[row] is :found(reply)
+      and is_answered(original[row], reply) {
+    shows_headings(result, original, vendor, reply.source, row)
+  }
 
   match vendor.outcomes[row] {
     :found(reply) => reply_cell(original, vendor, row, reply, is_question, medium)
@@ -349,6 +389,9 @@ pub fn leftover_cell(
   medium: Medium = :report,
 ) -> Cell {
   claim shows_leftover(result, leftover, original, vendor.returned)
+  claim if medium == :sheet {
+    shows_headings(result, original, vendor, leftover.source, none)
+  }
 
   item = vendor.returned[leftover.source]
   heading = Paragraph {
