@@ -1,12 +1,11 @@
 # Notes
 
 ## Open questions
-1. Should the sheet also put a `'` before a sign that follows a comma or semicolon with quotes or a space
-   in between, as in `;"=1+1` or `; =1+1`, or before a wide sign such as `＝`? The ticket says "directly
-   follows" and lists four signs, so it doesn't. The first two are harmless if the sheet is opened with
-   commas as the separator, but a spreadsheet that splits at semicolons might run them.
-2. What should the sheet do with text that's too long for a spreadsheet's cell, which in Excel is 32,767
-   characters? It's written whole, and a spreadsheet may cut it or spill the rest into other cells.
+1. Is `Are you insured? Where practical.` an answer or a softened question? The file can't say, and
+   rules 1 and 13 pull opposite ways. It's taken for a rewording if the question clearly has another
+   answer (see "Typed answers"), and otherwise for an answer that's "not marked as an answer".
+2. Should `1.1 Do you subcontract? Yes` be an answer where the original has no answer block for 1.1, but
+   only for the sub-questions or options inside it? It's still a rewording, since it could soften those.
 
 ## Rules that must always hold
 1. An answer to a reworded question is always shown with that change, even if only a tag like
@@ -15,6 +14,7 @@
    - A line such as "In the UK:" above an unnumbered question, with no blank line above it, can stay in
      the answer before.
    - A reworded question that has no number and no marker can be read as part of an answer.
+   - Words that are added after a question mark can be read as the start of an unmarked answer.
    - An `ADDED` leftover that's as close to several matched items shows no change from them.
 2. A question with two equally good matches is left for a person to place.
 3. Every answer's text appears exactly once, either matched or in the leftovers.
@@ -33,7 +33,10 @@
     its own vendor.
 11. An answer's row in the sheet shows, by itself, each rewording that the report shows or points to
     beside that answer. Its status is then never `answered`. A repeat's own change is in the repeat's row.
-12. Nothing that a vendor writes can leave its cell in the sheet, or run as a formula.
+12. Nothing that a vendor writes can leave its cell in the sheet, or run as a formula. No cell starts
+    with `=`, `+`, `-` or `@`, even if the sheet is split at semicolons. README.md gives the limits.
+13. A numbered question that comes back intact, with just its answer typed after its question mark, is
+    never called reworded or unanswered.
 
 ## Other rules
 Reading
@@ -75,7 +78,8 @@ Reading
   before the other kind.
 - A marker may be on its question's line, after a question mark or a numbered line's full stop.
 - If a copy's question has no marker, the lines after its wording are its answer, with the remark
-  "not marked as an answer". Unmarked text on the question's own line counts as a rewording.
+  "not marked as an answer". Unmarked text on the question's own line counts as a rewording, unless
+  it's a typed answer.
 - Text in the original's own answer blocks is a hint. A block that holds just its words counts as
   unanswered.
 - A hint's words end at white space, so a change of case, or a full stop added to the last, loses the
@@ -85,6 +89,18 @@ Reading
 - A section that's recognized stays at the top level if it's numbered like the others, as `1.` after `3.2`.
 - A dotted number is under the shorter one above it even if they don't agree, as `2.1.1` is after `2.2`.
 - One file that isn't UTF-8, or an original with no numbers or tags, stops the whole run.
+
+Typed answers, which start on a numbered question's own line
+- One starts after a `?`, and not a wide `？`. It runs on to the next heading, like any other.
+- An intact question keeps all of its own sentences and question marks, so the answer follows the last,
+  as in `Insured? Give the limit. 5m`. Text between its sentences is a rewording. No space is needed
+  before the answer, but punctuation alone, as in `Insured??`, is a rewording.
+- A reworded question ends at the question mark that fits the original best, and an added one at its first.
+- A marker below it that's empty, or has just the question's hint, is part of the same answer.
+- The text is a rewording if the marker below has anything else. So is text that doesn't start with a
+  plain "Yes", "No" or "N/A", if the line after it does, or if it's a question with an answer after it.
+- It's "not marked as an answer" even if the original has no markers, where an answer below isn't.
+- An item of an answer's own list, such as `1. Is it safe? Yes`, stays whole in that answer.
 
 Matching
 - A tag such as `[SEC-4]` is a strong identifier, and a number is a weak one. A tag that several
@@ -123,6 +139,7 @@ Printing
 The sheet
 - The rules for `'` cover every cell, even the column names and the program's own marks, so a removed
   "all," is `[-all,'-]`. A `'` that the vendor wrote doesn't count as the added one.
+- A figure with a sign behind its opening quote gets both marks, so `"-5"` is `'"'-5"`.
 - Letters and digits are those of any script, but a plain whole number has only 0 to 9. `0` is one.
 - A line break in a copy's name is replaced, as in the report.
 - A repeat has its item's `Section`, wherever the vendor put it.
