@@ -967,3 +967,30 @@ test "an answer stays in its cell of the sheet, unwrapped" with scenarios {
     """
   expect_sheet([original, acme], expected)
 }
+
+const company = """
+  1. Company
+  1.1 Are you insured?
+  Answer:
+  1.2 Will you report a breach within 24 hours?
+  Answer:
+  """
+
+test "a sign that's behind quotes is marked in the sheet" with scenarios {
+  acme = """
+    1. Company
+    1.1 Are you insured?
+    Answer: Yes;"=1+1
+    1.2 Will you report a breach within 24 hours?
+    Answer: "@desk" will call, +44 20 7946 0000
+    ""-x
+    """
+  expected = """
+    "Line","Section","Question","Hint","To review","acme.txt status","acme.txt remarks","acme.txt answer"
+    "1","1. Company","1. Company","","0","","",""
+    "2","1. Company","1.1 Are you insured?","","0","answered","","Yes;""'=1+1"
+    "4","1. Company","1.2 Will you report a breach within 24 hours?","","0","answered","",""\"'@desk"" will call, +44 20 7946 0000
+    ""\""'-x"
+    """
+  expect_sheet([company, acme], expected)
+}

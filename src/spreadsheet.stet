@@ -24,16 +24,19 @@ fn may_be_converted(text: Str) -> Bool {
     and not is_plain_number(text)
 }
 
+// What follows the text could start a cell, once a spreadsheet has dropped the quotes.
+spec fn leads_to_cell(text: [u8]) -> Bool {
+  text.filter(byte => byte != '"').last() is none | some(',' | ';' | '\n')
+}
+
 spec fn has_formula_at(text: [u8], at: Int) -> Bool {
-  0 <= at < text.size
-    and text[at] is '=' | '+' | '-' | '@'
-    and (at == 0 or text[at - 1] is ',' | ';' | '\n')
+  0 <= at < text.size and text[at] is '=' | '+' | '-' | '@' and leads_to_cell(text[..at])
 }
 
 spec fn without_apostrophes(text: [u8]) -> [u8] { text.filter(byte => byte != '\'') }
 
 // Puts a `'` before each sign that could start a formula. A spreadsheet that's set to another
-// separator may start a cell after any comma, semicolon or line break.
+// separator may start a cell after any comma, semicolon or line break, and drop the quotes there.
 fn without_formulas(text: Str) -> Text {
   claim every at in 0..result.size { not has_formula_at(result, at) }
   claim without_apostrophes(result) == without_apostrophes(text)
@@ -41,15 +44,21 @@ fn without_formulas(text: Str) -> Text {
   var safe = "", may_start_cell = true
   for c in text.chars {
     invariant every at in 0..safe.size { not has_formula_at(safe, at) }
-    invariant if safe.bytes.last() is none | some(',' | ';' | '\n') { may_start_cell }
+    invariant if leads_to_cell(safe) { may_start_cell }
     invariant without_apostrophes(safe) + without_apostrophes(_rest) == without_apostrophes(text)
 
     if may_start_cell and c is '=' | '+' | '-' | '@' { safe.push('\'') }
     safe.push_char(c)
-    may_start_cell = c is ',' | ';' | '\n'
+    if c != '"' { may_start_cell = c is ',' | ';' | '\n' }
   }
 
   safe
+}
+
+proof fn apostrophe_starts_no_formula(text: [u8], at: Int) {
+  claim if has_formula_at("'" + text, at) { has_formula_at(text, at - 1) }
+
+  if 0 < at <= text.size { prove ("'" + text)[..at] == "'" + text[..at - 1] }
 }
 
 fn joined(lines: [Text]) -> Text { lines.map(line => layout.harmless(line)).join("\n") }
@@ -60,7 +69,13 @@ fn value(lines: [Text]) -> Text {
   claim without_apostrophes(result) == without_apostrophes(joined(lines))
 
   text = joined(lines)
-  without_formulas(if may_be_converted(text) { "'" + text } else { text })
+  safe = without_formulas(text)
+  prove every at in 0..=safe.size { not has_formula_at("'" + safe, at) } by {
+    apostrophe_starts_no_formula(safe, at)
+  }
+
+  starts_with_sign = text.get(0) is some('=' | '+' | '-' | '@')
+  if may_be_converted(text) and not starts_with_sign { "'" + safe } else { safe }
 }
 
 spec fn doubled(text: [u8]) -> [u8] {
