@@ -1,7 +1,8 @@
 // Uses the original to read a copy whose layout has been damaged.
-part intact, numbered, overlooked, wrapped
+part intact, numbered, overlooked, typed, wrapped
 
 import fnv
+import ./hints
 import ./lines { Heading, Known, Line }
 import ./matching
 import ./numbering { Number }
@@ -99,11 +100,11 @@ fn Guide.entry(self, fit: Fit) -> read Entry {
   @entries.get(fit.original) else panic("a fit names one of the guide's wordings")
 }
 
-// Finds the longest wording of the original that starts with `first` and goes on below `at`. This
-// is asked of nearly every line, so it stops as soon as no wording begins that way.
-fn Guide.exact_fit(self, file: [Line], at: Size, first: Str) -> Fit? {
+// Lists the lines at which an intact wording that starts with `first`, at `at`, could end. This is
+// asked of nearly every line, so it stops as soon as no wording begins that way.
+fn Guide.exact_ends(self, file: [Line], at: Size, first: Str) -> List<Size> {
   var ends: List<Size> = [at], hash = with_words(no_words, first)
-  if not first.is_empty() and not @beginnings.has(hash) { return none }
+  if not first.is_empty() and not @beginnings.has(hash) { return [] }
   for next in at + 1..file.size {
     if file[next].role is :blank { continue }
     hash = with_words(hash, file[next].text)
@@ -111,6 +112,12 @@ fn Guide.exact_fit(self, file: [Line], at: Size, first: Str) -> Fit? {
     ends.push(next)
   }
 
+  ends
+}
+
+// Finds the longest wording of the original that starts with `first` and goes on below `at`.
+fn Guide.exact_fit(self, file: [Line], at: Size, first: Str) -> Fit? {
+  ends = @exact_ends(file, at, first)
   last = try ends.last_where(end => @entries.has(joined(file, at, first, end)))
   Fit { last, original: joined(file, at, first, last), likeness: 100, is_exact: true }
 }
@@ -160,7 +167,8 @@ fn Guide.annotate(self, edit file: List<Line>, intact: Map<Size, Fit>) -> List<F
       last_line = if is_answered { found.last } else { none }
     }
 
-    if not has_marker and last_line is some(last) { file[last].ends_wording = true }
+    has_opening = has_marker or outline.has_typed_answer(file[at + 1..])
+    if not has_opening and last_line is some(last) { file[last].ends_wording = true }
     fits[at] = fit
     if (intact.get(at) else @exact_fit(file, at, heading.wording)) is some(found)
         and is_distinctive(found) {
@@ -365,10 +373,9 @@ pub fn read_original(text: Str) -> Outline {
   outline.read(file, is_original: true)
 }
 
-pub fn Guide.read_copy(self, text: Str) -> Outline {
-  claim outline.has_all_of(result, text)
+fn Guide.read_items(self, edit file: List<Line>) -> Outline {
+  claim lines.has_same_text(file, old file) and outline.accounts_for(result, file, file.size)
 
-  var file = lines.read(text)
   intact = @find_headings(edit file)
   for at in lines.asking_paragraphs(file) {
     start = @after_full_stop(file, at) else at
@@ -390,5 +397,21 @@ pub fn Guide.read_copy(self, text: Str) -> Outline {
     overlooked = @overlooked(file, fits, items)
     if overlooked.is_empty() { return items }
     for at in overlooked { file[at].starts_item = true }
+  }
+}
+
+pub fn Guide.read_copy(self, text: Str) -> Outline {
+  claim outline.has_all_of(result, text)
+
+  whole = lines.read(text)
+  var cuts = @possible_cuts(whole)
+
+  // Each round but the last undoes at least one cut.
+  loop {
+    var file = lines.with_cuts(whole, line => cuts.get(line.number)?.place.offset)
+    items = @read_items(edit file)
+    confirmed = @confirmed(file, items, cuts)
+    if confirmed.size == cuts.size { return items }
+    cuts = confirmed
   }
 }

@@ -8,7 +8,7 @@ const distinctive_words = 3
 fn is_distinctive(fit: Fit) -> Bool { fit.original.words().count() >= distinctive_words }
 
 fn Guide.intact_at(self, file: [Line], at: Size) -> Fit? {
-  if file[at].role is :blank { return none }
+  if file[at].role is :blank | :typed { return none }
   fit = try @exact_fit(file, at, @without_bullet(file[at].text))
   if is_distinctive(fit) { fit } else { none }
 }

@@ -10,6 +10,7 @@ pub type Role =
   | prose
   | heading(Heading)
   | marker(Text)  // opens an answer, and holds what follows `Answer:`
+  | typed         // opens an answer, and was cut from the end of its question's line
 
 // What the original says about a heading that it has, perhaps in other words.
 pub data Known {
@@ -50,7 +51,7 @@ spec fn is_split_from(heading: Heading, text: [u8]) -> Bool {
 
 spec fn suits(role: Role, text: Str) -> Bool {
   match role {
-    :blank | :prose => true
+    :blank | :prose | :typed => true
     :heading(heading) => is_split_from(heading, text) or heading.wording == without_bullet(text)
     :marker(answer) => text.cut(':') is (word, some(rest))
       and (word == "A" or markers.any(marker => marker == word.trim_end().lower_ascii()))
@@ -76,7 +77,7 @@ pub spec fn Line.after_lead(self) -> Text {
   match @role {
     :heading(heading) => heading.wording
     :marker(rest) => rest
-    :blank | :prose => @text
+    :blank | :prose | :typed => @text
   }
 }
 
@@ -100,7 +101,7 @@ fn indent_of(line: Str) -> Int {
 }
 
 // Returns what follows the marker, if the text starts with one.
-fn after_marker(text: Str) -> Str? {
+pub fn after_marker(text: Str) -> Str? {
   (word, rest) = text.cut(':')
   if markers.has(word.trim_end().lower_ascii()) { (try rest).trim_start() } else { none }
 }
@@ -303,7 +304,7 @@ pub fn asking_paragraphs(lines: [Line]) -> List<Size> {
         if last != at - 1 or not is_set_apart { start = at }
         last = at
       }
-      :heading(_) => {
+      :heading(_) | :typed => {
         is_in_answer = false
         last = none
       }
@@ -414,4 +415,33 @@ pub fn read(file: Str) -> List<Line> {
   rejoin_wrapped(edit lines)
   proof same_text_same_characters(lines, split)
   lines
+}
+
+// Cuts each line for which `offset_in` says where a typed answer starts.
+pub fn with_cuts(file: [Line], offset_in: fn(Line) -> Size?) -> List<Line> {
+  claim characters_in(result) == characters_in(file)
+
+  var lines = List<Line>()
+  for at, line in file {
+    invariant characters_in(lines) == characters_in(file[..at])
+
+    if offset_in(line) is some(offset) {
+      add_halves(edit lines, line, offset)
+    } else {
+      lines.push(line)
+    }
+  }
+
+  lines
+}
+
+fn add_halves(edit lines: List<Line>, line: Line, offset: Size) {
+  claim characters_in(lines) == characters_in(old lines) + characters(line.text)
+
+  Line { number, indent, text, .. } = line
+  question = text[..offset]
+  proof utf8_chars_cut(text, offset)
+  role = if line.role is :prose { Role.prose } else { role_of(question) }
+  lines.push(Line { number, indent, text: question, role })
+  lines.push(Line { number, indent, text: single_spaced(text[offset..]), role: :typed })
 }

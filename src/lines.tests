@@ -3,6 +3,7 @@ fn roles(file: Str) -> Text {
     .map(line => match line.role {
       :blank => "blank"
       :prose => "prose"
+      :typed => "typed"
       :heading(heading) => "heading({heading.tag else ""}:{heading.wording})"
       :marker(answer) => "marker({answer})"
     })

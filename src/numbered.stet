@@ -118,12 +118,16 @@ fn next_numbered(file: [Line], at: Size) -> Size {
   file.size
 }
 
-// Finds a heading's best fit. A changed wording may be wrapped before one number, since looking
-// past more of them would be slow in a long table.
+// A changed wording may be wrapped before one number, since looking past more of them would be slow
+// in a long table.
+fn Guide.nearby_ends(self, file: [Line], at: Size) -> List<Size> {
+  @possible_ends(file[..next_numbered(file, next_numbered(file, at))], at)
+}
+
+// Finds a heading's best fit.
 fn Guide.nearby_fit(self, file: [Line], at: Size, heading: Heading) -> Fit? {
-  end = next_numbered(file, next_numbered(file, at))
   @exact_fit(file, at, heading.wording)
-    else @best_fit(file, at, heading.wording, @possible_ends(file[..end], at))
+    else @best_fit(file, at, heading.wording, @nearby_ends(file, at))
     else @intact_below(file, at)
 }
 
@@ -232,7 +236,7 @@ fn Guide.verdict(
   signs = @signs(heading, fit, setting)
   is_question = @entry(fit).is_question
   next = next_role(file, fit.last)
-  is_answered = next == :prose
+  is_answered = next is some(:prose | :typed)
 
   // An answer's list may well name a section, so a title needs its first question below it.
   is_wanted = is_question or next is some(:heading(inner)) and inner.number?.is_first() == true

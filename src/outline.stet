@@ -4,7 +4,13 @@ import ./nesting
 import ./numbering { Number }
 
 // The lines that an item was read from, as indexes. Its wording ends where its answer starts.
-pub data Span { start: Size, answer_start: Size, end: Size }
+pub data Span { start: Size, answer_start: Size, end: Size, marker: Size? = none }
+
+// Where an answer starts.
+pub type Opening =
+  | marked    // at its marker
+  | unmarked  // on the line below its question
+  | typed     // on its question's own line, though a marker may come further down
 
 // A section or a question. An answer block with no question above it is an item with no wording.
 pub data Item {
@@ -14,7 +20,7 @@ pub data Item {
   wording: Text = "",          // on one line, with single spaces
   intact: Text? = none,        // a wording of the original that's intact in it, between added lines
   answer: List<Text>? = none,  // its lines, or none if the item has no answer block
-  is_unmarked: Bool = false,   // whether the answer was found without a marker
+  opening: Opening = :marked,
   depth: Int = 0,
   parent: Size = 0,
   span: Span = Span { start: 0, answer_start: 0, end: 0 },
@@ -105,31 +111,29 @@ pub fn which_are_questions(items: Outline) -> List<Bool> {
   List.filled_by(items.size, at => is_leaf[at] or at > 0 and items[at].wording.ends_with("?"))
 }
 
-// The texts of the lines from `start` to `end` that aren't blank. With `has_lead`, the first one
-// goes without its number and tag, or its marker.
-spec fn passage(file: [Line], start: Int, end: Int, has_lead: Bool) -> [Text] {
+// The texts of the lines from `start` to `end` that aren't blank. The one at `lead` goes without
+// its number and tag, or its marker.
+spec fn passage(file: [Line], start: Int, end: Int, lead: Size?) -> [Text] {
   decreases end
 
   if not (0 <= start < end <= file.size) { return [] }
-  text = if has_lead and end == start + 1 { file[start].after_lead() } else { file[end - 1].text }
-  passage(file, start, end - 1, has_lead) + if text.size == 0 { [] } else { [text] }
+  text = if lead is some(at) and at == end - 1 { file[at].after_lead() } else { file[end - 1].text }
+  passage(file, start, end - 1, lead) + if text.size == 0 { [] } else { [text] }
 }
 
 // The item has all the text of its span, in order, and no other.
 spec fn Item.is_read_from(self, file: [Line], is_root: Bool) -> Bool {
-  Span { start, answer_start, end } = @span
+  Span { start, answer_start, end, marker } = @span
   has_heading = not is_root and start < answer_start
-  has_marker = not @is_unmarked and @answer is not none
   start <= answer_start <= end <= file.size
-    and @wording == passage(file, start, answer_start, not is_root).join(" ")
-    and (@answer else []).filter(text => text.size > 0)
-      == passage(file, answer_start, end, has_marker)
+    and @wording == passage(file, start, answer_start, if is_root { none } else { start }).join(" ")
+    and (@answer else []).filter(text => text.size > 0) == passage(file, answer_start, end, marker)
     and (@answer is not none or answer_start == end and (is_root or has_heading))
     and (not has_heading
       or file[start].role is :heading(heading)
         and heading.number == @number
         and heading.tag == @tag)
-    and (not has_marker or answer_start < end and file[answer_start].role is :marker(_))
+    and (if marker is some(at) { answer_start <= at < end and file[at].role is :marker(_) })
 }
 
 // Each line before `end` is in exactly one of the items, which are in the file's order.
@@ -193,6 +197,11 @@ fn leads_to_marker(number: Number, below: [Line]) -> Bool {
   }
 
   false
+}
+
+// Says whether the heading above these lines has an answer typed after its wording.
+pub fn has_typed_answer(below: [Line]) -> Bool {
+  below.first_where(line => line.role is not :blank | :prose)?.role == :typed
 }
 
 // Says whether a question is among the lines that are numbered inside `section`. If not, they may
@@ -276,6 +285,8 @@ fn ends_answer(
 
   is_indented = file[at].indent > open.indent
   if continues_list or number.is_first() {
+    // A list may quote a question along with its answer. The guide takes a second look at those.
+    if has_typed_answer(file[at + 1..]) { return false }
     if (is_original or is_exact)
         and not number.starts_with_digit()
         and leads_to_marker(number, file[at + 1..]) {
@@ -369,9 +380,13 @@ fn marker_word(line: Line) -> Text? {
   if line.role is :marker(_) { line.text.cut(':').0.trim_end().lower_ascii() } else { none }
 }
 
-fn Reader.start_answer(edit self, line: Line, is_unmarked: Bool) {
-  @item.answer = []
-  @item.is_unmarked = is_unmarked
+fn Reader.start_answer(edit self, line: Line, opening: Opening) {
+  // The marker below a typed answer goes on with it.
+  if @item.answer is none {
+    @item.answer = []
+    @item.opening = opening
+  }
+
   @nest.note_answer()
   is_numbered = @item.number is not none
   @answer = OpenAnswer { marker: marker_word(line), indent: line.indent, is_numbered }
@@ -383,7 +398,7 @@ fn Reader.add_marker(edit self, file: [Line], at: Size, text: Str) {
   claim @has_read(file, at + 1)
 
   // A second block may belong to a question that was deleted, so it's never joined to the first.
-  if @answer is not none {
+  if @answer is not none and (@item.opening != :typed or @item.span.marker is not none) {
     span = Span { start: at, answer_start: at, end: at }
     @finish_item(file, Item {
       line: file[at].number,
@@ -393,7 +408,8 @@ fn Reader.add_marker(edit self, file: [Line], at: Size, text: Str) {
     })
   }
 
-  @start_answer(file[at], is_unmarked: false)
+  @start_answer(file[at], :marked)
+  @item.span.marker = at
   @item.add(text)
 }
 
@@ -419,6 +435,10 @@ pub fn read(file: [Line], is_original: Bool = false) -> Outline {
 
     match line.role {
       :blank | :prose => reader.add_line(file, at)
+      :typed => {
+        if reader.answer is none { reader.start_answer(line, :typed) }
+        reader.add_line(file, at)
+      }
       // An answer about incidents may well have a line that starts with "Response:".
       :marker(text) => {
         if edit reader.answer is some(open) and open.is_other_marker(line) {
@@ -439,7 +459,7 @@ pub fn read(file: [Line], is_original: Bool = false) -> Outline {
       }
     }
 
-    if line.ends_wording and reader.answer is none { reader.start_answer(line, is_unmarked: true) }
+    if line.ends_wording and reader.answer is none { reader.start_answer(line, :unmarked) }
   }
 
   reader.finish_item(file, Item { line: 0 })

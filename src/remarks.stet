@@ -276,7 +276,8 @@ fn reply_cell(
     cell.append(reworded_headings(original, vendor, reply.source, row, medium))
 
     // Without its marker, the answer's first lines could be an addition to the question.
-    if returned.is_unmarked and original[row].answer is not none {
+    if returned.opening == :typed
+        or returned.opening == :unmarked and original[row].answer is not none {
       cell.push(remark("not marked as an answer"))
     }
   } else if is_question {

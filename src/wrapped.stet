@@ -61,7 +61,7 @@ fn Guide.leads_into_question(self, file: [Line], at: Size) -> Bool {
   is_after_answer = match above.role {
     :blank => file[..at].last_where(line => line.role is not :blank)?.role != :marker("")
     :marker(answer) => not answer.is_empty()
-    :prose => above.text.ends_with(".")
+    :prose | :typed => above.text.ends_with(".")
     :heading(_) => false
   }
 

@@ -1,0 +1,94 @@
+import ./sketches
+
+const form = """
+  1. Company
+  1.1 Are you insured?
+  Answer:
+  1.2 Do you test the plan? How often?
+  Answer: (at least yearly)
+  1.3 Do you encrypt data? Name the cipher.
+  Answer:
+  1.4 List your data centres.
+  Answer:
+  2. Who works for you?
+  2.1 [HR-1] Will you report a breach within 24 hours?
+  Answer:
+  """
+
+// Shows the items of a copy, without their parents.
+fn items_in(copy_text: Str, asked: Str = form) -> List<Text> {
+  sketches.of(Guide.new(read_original(asked)).read_copy(copy_text))[1..].map(item => copy item[2..])
+}
+
+test "an intact question keeps its own sentences, and the rest of its line is the answer" {
+  asked = each(
+    "Are you insured?",
+    "Are\n\nyou insured?",
+    "Do you test the plan? How often?",
+    "Do you test the plan? How\noften?",
+    "Do you encrypt data?\nName the cipher.",
+  )
+  answer = each("Yes", "-", "Who isn't?", "1.2 million", "Company", "List your data centres.")
+  marker = each("", "\nAnswer:", "\n\nResponse:\n\n")
+  wording = asked.replace("\n\n", " ").replace("\n", " ")
+  expect items_in("7.1 {asked} {answer}{marker}") == ["7.1|{wording} <{answer}>"]
+  expect items_in("7.1 {asked}{marker}") == ["7.1|{wording} <>"]
+}
+
+test "an answer needs no space before it, but punctuation alone is no answer" {
+  expect items_in("1.1 Are you insured?£5m") == ["1.1|Are you insured? <£5m>"]
+  expect items_in("1.1 Are you insured??") == ["1.1|Are you insured?? <>"]
+}
+
+test "a hint that's left in its block is part of the typed answer" {
+  expect items_in("1.2 Do you test the plan? How often? Monthly\nAnswer: (at\nleast yearly)")
+    == ["1.2|Do you test the plan? How often? <Monthly/(at/least yearly)>"]
+}
+
+test "words after the question mark are a rewording if the marker has an answer" {
+  answer = each(" Yes", "\n\nYes", "\n1. Fire\n2. Theft", " (at least yearly)")
+  expect items_in("1.1 Are you insured? If{each(" ", "\n")}practical.\nAnswer:{answer}")
+    == ["1.1|Are you insured? If practical. <{answer.trim().replace("\n", "/")}>"]
+}
+
+test "a second marker under a typed answer still starts a leftover" {
+  expect items_in("1.1 Are you insured? Yes\nAnswer:\nAnswer: No")
+    == ["1.1|Are you insured? <Yes>", "| <No>"]
+}
+
+test "the marker of an unnumbered question below doesn't undo a typed answer" {
+  expect items_in("1.1 Are you insured? Yes\nList your data centres.\nAnswer: Leeds")
+    == ["1.1|Are you insured? <Yes>", "|List your data centres. <Leeds>"]
+}
+
+test "no answer is typed without a number or a question mark, before a marker, or after a title" {
+  expect items_in("[HR-1] Are you insured? Yes\nAnswer:") == ["[HR-1]|Are you insured? Yes <>"]
+  expect items_in("Are you insured? Yes\nAnswer:") == ["|Are you insured? Yes <>"]
+  expect items_in("1.4 List your data centres. Leeds") == ["1.4|List your data centres. Leeds <>"]
+  expect items_in("1.1 Are you insured? Yes Answer:") == ["1.1|Are you insured? Yes <>"]
+  expect items_in("2. Who works for you? UK only") == ["2.|Who works for you? UK only"]
+}
+
+test "the original's own words after a question mark are its wording" {
+  file = "1. Are you insured? Yes\nAnswer:"
+  expect items_in(file, file) == ["1.|Are you insured? Yes <>"]
+}
+
+test "an answer's list may quote a question with its answer" {
+  expect items_in(
+    "1.1 Are you insured? No\n1.4 List your data centres.\nAnswer: We ask each:\n1. Are you insured? Yes"
+  )
+    == [
+      "1.1|Are you insured? <No>",
+      "1.4|List your data centres. <We ask each:/1. Are you insured? Yes>",
+    ]
+}
+
+test "a question that starts like a shorter one isn't cut where that one ends" {
+  longer = "Are you insured? State the limit and excess."
+  asked = "1. Are you insured?\nAnswer:\n2. {longer}\nAnswer:"
+  expect items_in("1. Are you insured? Yes\n2. Are you insured? State the limit.\n5m", asked)
+    == ["1.|Are you insured? <Yes>", "2.|Are you insured? State the limit. <5m>"]
+  expect items_in("1. Are you insured? See limit and excess\n2. {longer} 5m", asked)
+    == ["1.|Are you insured? <See limit and excess>", "2.|{longer} <5m>"]
+}
