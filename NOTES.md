@@ -95,10 +95,12 @@ Typed answers, which start on a numbered question's own line
 - An intact question keeps all of its own sentences and question marks, so the answer follows the last,
   as in `Insured? Give the limit. 5m`. Text between its sentences is a rewording. No space is needed
   before the answer, but punctuation alone, as in `Insured??`, is a rewording.
-- A reworded question ends at the question mark that fits the original best, and an added one at its first.
+- A reworded question ends at the question mark that fits the original best, and an added one at its
+  first. Either keeps a further question that ends its line.
 - A marker below it that's empty, or has just the question's hint, is part of the same answer.
 - The text is a rewording if the marker below has anything else. So is text that doesn't start with a
-  plain "Yes", "No" or "N/A", if the line after it does, or if it's a question with an answer after it.
+  plain "Yes", "No" or "N/A", if the line after it does. A further question is a rewording if any answer
+  is below it, or a plain one is after it.
 - It's "not marked as an answer" even if the original has no markers, where an answer below isn't.
 - An item of an answer's own list, such as `1. Is it safe? Yes`, stays whole in that answer.
 

@@ -173,6 +173,7 @@ data OpenAnswer {
   is_numbered: Bool,               // whether its question is
   listed: List<Number> = [],       // the latest number of each kind in the answer's own lists
   has_other_marker: Bool = false,  // whether a line of it starts with a marker of another kind
+  awaits_marker: Bool,             // whether it's a typed answer, whose marker may be yet to come
 }
 
 fn OpenAnswer.is_other_marker(self, line: Line) -> Bool {
@@ -205,15 +206,15 @@ pub fn has_typed_answer(below: [Line]) -> Bool {
 }
 
 // Says whether a question is among the lines that are numbered inside `section`. If not, they may
-// be clauses that an answer quotes.
-fn holds_question(section: Number, below: [Line]) -> Bool {
-  for line in below {
+// be clauses that an answer quotes. `is_next` is whether the section has the outline's next number.
+fn holds_question(section: Number, is_next: Bool, below: [Line]) -> Bool {
+  for at, line in below {
     if line.role is :marker(_) { return true }
     :heading(heading) = line.role else continue
     if heading.number?.is_inside(section) != true { return false }
-    if line.known is not none or heading.tag is not none or heading.wording.ends_with("?") {
-      return true
-    }
+    is_asking =
+      heading.wording.ends_with("?") and (is_next or not has_typed_answer(below[at + 1..]))
+    if line.known is not none or heading.tag is not none or is_asking { return true }
   }
 
   false
@@ -269,7 +270,8 @@ fn ends_answer(
       return is_asking or is_known or heading.tag is not none
     }
 
-    return not continues_list or continues_outline or is_asking or is_known
+    is_spare_marker = open.awaits_marker and next == :marker("")
+    return not continues_list or continues_outline and not is_spare_marker or is_asking or is_known
   }
 
   // The title of a new section is followed by its first question.
@@ -279,7 +281,7 @@ fn ends_answer(
 
   if opens_section(heading, next)
       and not is_open_section
-      and (is_original or is_known or holds_question(number, file[at + 1..])) {
+      and (is_original or is_known or holds_question(number, continues_outline, file[at + 1..])) {
     return true
   }
 
@@ -389,7 +391,12 @@ fn Reader.start_answer(edit self, line: Line, opening: Opening) {
 
   @nest.note_answer()
   is_numbered = @item.number is not none
-  @answer = OpenAnswer { marker: marker_word(line), indent: line.indent, is_numbered }
+  @answer = OpenAnswer {
+    marker: marker_word(line),
+    indent: line.indent,
+    is_numbered,
+    awaits_marker: opening == :typed,
+  }
 }
 
 fn Reader.add_marker(edit self, file: [Line], at: Size, text: Str) {

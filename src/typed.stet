@@ -10,8 +10,10 @@ data Cut {
   rows: List<Size>,  // where the original has the question
 }
 
-// Says that a question's wording ends at a place.
-data Ending { place: Place, fit: Fit }
+// Where a question's wording ends. One that the original doesn't know has no fit.
+data Ending { place: Place, fit: Fit? }
+
+fn line_end(file: [Line], line: Size) -> Place { Place { line, offset: file[line].text.size } }
 
 fn text_after(file: [Line], place: Place) -> Str { file[place.line].text[place.offset..] }
 
@@ -26,13 +28,16 @@ fn Guide.stops(self, file: [Line], at: Size, first: Str, among: [Size]) -> List<
   for line in among {
     text = file[line].text
     start = if line == at { text.size - first.size } else { 0 }
-    for offset in start + 1..min(text.size, start + 2 * @longest) {
+    for offset in start + 1..text.size {
       if text[offset - 1] == '?' or text[offset] == ' ' and lines.ends_sentence(text[..offset]) {
         found.push(Place { line, offset })
+
+        // Past this, nothing fits a wording of the original.
+        if offset - start > 2 * @longest { break }
       }
     }
 
-    found.push(Place { line, offset: text.size })
+    found.push(line_end(file, line))
   }
 
   found
@@ -64,6 +69,53 @@ fn may_start_answer(file: [Line], place: Place) -> Bool {
   not has_marker and not rest.trim_chars(closing_marks).is_empty()
 }
 
+const plain_answers: List<Text> = ["yes", "no", "n/a"]
+
+// Says whether a text starts as "No, never" does, and "No later than May" doesn't.
+fn is_plain_answer(text: Str) -> Bool {
+  lowered = text.trim_start().lower_ascii()
+  plain_answers.any(word => {
+    lowered.strip_prefix(word) is some(rest)
+      and not lines.starts_in_lower_case(if word == "no" { rest.trim_start() } else { rest })
+  })
+}
+
+// Moves on past a question that was added, as in "Are you insured? Or will you be? Yes".
+fn past_added_question(file: [Line], place: Place) -> Place {
+  (added, some(rest)) = text_after(file, place).cut('?') else return place
+  if is_plain_answer(added) or added.contains(". ") or not is_plain_answer(rest) { return place }
+  Place { ..place, offset: place.offset + added.size + 1 }
+}
+
+// With no intact wording to go by, text that ends in a question mark is all question.
+fn past_last_question(file: [Line], place: Place) -> Place {
+  rest = text_after(file, place)
+  if rest.is_empty() or is_plain_answer(rest) { return place }
+  var last = place.line
+  while not lines.ends_sentence(file[last].text)
+      and file.get(last + 1) is some(next)
+      and next.role is :prose
+      and lines.starts_in_lower_case(next.text) {
+    last += 1
+  }
+
+  if file[last].text.ends_with("?") { line_end(file, last) } else { place }
+}
+
+// Says whether the place is outside a word such as "example.com/?page=2".
+fn ends_word(file: [Line], place: Place) -> Bool {
+  text_after(file, place).get(0) is none | some(' ' | 'A'..='Z')
+}
+
+// Says whether the next line has a marker and then something other than a hint.
+fn Guide.is_above_answer(self, file: [Line], place: Place) -> Bool {
+  next_role(file, place.line) is some(:marker(text))
+    and not text.is_empty()
+    and not @hints.any(
+      hint => hint.starts_with(text) or not hint.is_empty() and text.starts_with(hint)
+    )
+}
+
 // Says whether an intact wording is only the start of a longer one, which was reworded.
 fn Guide.starts_longer(self, file: [Line], at: Size, first: Str, fit: Fit, missing: Guide) -> Bool {
   if not missing.entries.any((original, _) => original.starts_with(fit.original)) { return false }
@@ -72,22 +124,72 @@ fn Guide.starts_longer(self, file: [Line], at: Size, first: Str, fit: Fit, missi
     and whole.likeness > @likeness_to(fit, joined(file, at, first, whole.last))
 }
 
+// Finds the end of a question that was reworded or added, if it has a question mark in mid-line.
+fn Guide.changed_ending(self, file: [Line], at: Size, first: Str) -> Ending? {
+  var among = @nearby_ends(file, at)
+  below = next_numbered(file, at)
+  if among.has(below) and @intact_ending(file, below) is not none {
+    among.retain(line => line < below)
+  }
+
+  stops = @stops(file, at, first, among)
+  marks =
+    stops.filter(end => file[end.line].text[..end.offset].ends_with("?") and ends_word(file, end))
+
+  // Looking for a fit is slow.
+  if marks.all(end => text_after(file, end).is_empty() or @is_above_answer(file, end)) {
+    return none
+  }
+
+  fits = stops.map(end => @closest(end.line, wording_to(file, at, first, end)))
+  best = try fits.find_min_by(fit => -(fit?.likeness else 0))
+  fit = fits[best] else return Ending { place: past_last_question(file, marks[0]), fit: none }
+
+  // An answer makes the fit better if it has words that were taken out of the question.
+  passed = marks.filter(end => stops[..best + 1].has(end))
+  is_complete = fit.original.ends_with("?") and passed.size >= fit.original.count("?")
+  if passed.last() is some(place) and (is_complete or place == stops[best]) {
+    return Ending { place: past_last_question(file, place), fit }
+  }
+
+  Ending { place: line_end(file, fit.last), fit }
+}
+
+fn Guide.ending(
+  self,
+  file: [Line],
+  at: Size,
+  first: Str,
+  intact: Ending?,
+  missing: Guide,
+) -> Ending? {
+  fit = intact?.fit else return @changed_ending(file, at, first)
+  if fit.original.has('?') and @starts_longer(file, at, first, fit, missing) {
+    missing.changed_ending(file, at, first)
+  } else {
+    intact
+  }
+}
+
 // Returns the cuts that are worth a try, by the number of their line.
 fn Guide.possible_cuts(self, file: [Line]) -> Map<Int, Cut> {
   intact = List.filled_by(file.size, at => @intact_ending(file, at))
-  missing = @without(intact.filter_map(ending => ending?.fit.original))
+  missing = @without(intact.filter_map(ending => ending?.fit?.original))
   var cuts = Map<Int, Cut>(), next = 0
   for at, line in file {
     heading = lines.read_heading(line.text) else continue
     if at < next or heading.number is none or @hints.has(line.text) { continue }
-    Ending { place, fit } = intact[at] else continue
-    next = place.line + 1
-    if fit.original.has('?')
-        and @entry(fit).is_question
-        and may_start_answer(file, place)
-        and not @starts_longer(file, at, heading.wording, fit, missing) {
-      cuts[file[place.line].number] = Cut { place, rows: @entry(fit).rows }
+    Ending { place, fit } = @ending(file, at, heading.wording, intact[at], missing) else continue
+    if fit is not none { next = place.line + 1 }
+    is_title = fit is some(found) and not @entry(found).is_question
+    if is_title
+        or not may_start_answer(file, place)
+        or not wording_to(file, at, heading.wording, place).has('?') {
+      continue
     }
+
+    rows = fit.map(found => @entry(found).rows) else []
+    cuts[file[place.line].number] = Cut { place: past_added_question(file, place), rows }
   }
 
   cuts
@@ -102,6 +204,17 @@ fn Guide.has_other_answer(self, file: [Line], item: outline.Item, cut: Cut) -> B
     and cut.rows.all(row => hints.unwrapped(@original[row].answer_lines()) != block)
 }
 
+// Says whether the lines read as a condition or a further question, and then the real answer.
+fn starts_with_addition(answer: [Text]) -> Bool {
+  texts = answer.filter(text => not text.is_empty())
+  last = texts[1..].find_where(
+    text => is_plain_answer(text) or not lines.starts_in_lower_case(text)
+  ) else return false
+  not is_plain_answer(texts[0])
+    and (texts[last].ends_with("?")
+      or is_plain_answer(texts[last + 1]) and not texts[last].ends_with(":"))
+}
+
 // Returns the cuts that turned out to part a numbered question from its only answer.
 fn Guide.confirmed(self, file: [Line], items: Outline, cuts: Map<Int, Cut>) -> Map<Int, Cut> {
   var kept = Map<Int, Cut>()
@@ -109,7 +222,8 @@ fn Guide.confirmed(self, file: [Line], items: Outline, cuts: Map<Int, Cut>) -> M
     if item.opening != :typed or item.number is none { continue }
     number = file[item.span.answer_start].number
     cut = cuts.get(number) else panic("only a cut starts a typed answer")
-    if not @has_other_answer(file, item, cut) { kept[number] = cut }
+    if @has_other_answer(file, item, cut) or starts_with_addition(item.answer_lines()) { continue }
+    kept[number] = cut
   }
 
   kept

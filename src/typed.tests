@@ -92,3 +92,87 @@ test "a question that starts like a shorter one isn't cut where that one ends" {
   expect items_in("1. Are you insured? See limit and excess\n2. {longer} 5m", asked)
     == ["1.|Are you insured? <See limit and excess>", "2.|{longer} <5m>"]
 }
+
+test "a condition or a further question is a rewording if the real answer follows it" {
+  (added, answer) = each(
+    ("Where practical.\n", "Yes"),
+    ("(UK only)\n\n", "no, not yet"),
+    ("No later than May.\n", "N/A"),
+    ("Or will you be?\n", "With Aviva"),
+    ("Or will you be? ", "Yes we will"),
+  )
+  asked = "Will you report a breach within 24 hours?"
+  expect items_in("2.1 {asked} {added}{answer}")
+    == ["2.1|{asked} {added.trim().replace("\n", " ")} <{answer}>"]
+}
+
+test "a wrapped condition is a rewording as far as the line that fits best, like any other" {
+  asked = "Will you report a breach within 24 hours?"
+  expect items_in("2.1 {asked} No later than\nnext May.\nN/A")
+    == ["2.1|{asked} No later than <next May./N/A>"]
+  expect items_in("2.1 {asked} Or will\nyou be?\nWith Aviva")
+    == ["2.1|{asked} Or will <you be?/With Aviva>"]
+}
+
+test "a typed answer may run on below, and have question marks of its own" {
+  answer = each(
+    "Yes.\nNo, not for floods.",
+    "With Aviva, for\nten years.",
+    "With Aviva.\n\nNo claims so far.",
+    "In Paris:\nYes\nIn Rome:\nNo",
+    "Yes, do you need proof?\nWe can send it.",
+    "With Aviva. For floods? No.",
+    "See example.com/?page=2",
+  )
+  expect items_in("1.1 Are you insured? {answer}{each("", "\nAnswer:")}")
+    == ["1.1|Are you insured? <{answer.replace("\n", "/")}>"]
+}
+
+test "a reworded or added question ends at its question mark too" {
+  asked = each(
+    "Will you report a breach within 72 hours?",
+    "Will you report a\nbreach?",
+    "In the UK:\nAre you insured?",
+    "Do you ever test the plan? How often?",
+    "Do you encrypt data?",
+    "Do you sell pens?",
+    "Do you sell\npens?",
+    "Do you sell {"very ".repeat(30)}long pens?",
+  )
+  answer = each("Yes", "Blue", "Within 24 hours, unless our lawyers happen to advise us otherwise.")
+  expect items_in("7.1 {asked} {answer}{each("", "\nAnswer:")}")
+    == ["7.1|{asked.replace("\n", " ")} <{answer}>"]
+}
+
+test "a reworded or added question's later sentences aren't its answer" {
+  asked = each(
+    "Do you encrypt data? Name any cipher.",
+    "Do you ever encrypt data? Name the\ncipher.",
+    "Do you test the plan? Say how often.",
+    "Do you sell pens? Which colours?",
+    "Do you sell pens? Which\ncolours?",
+  )
+  (below, answer) = each(("\nAnswer:", ""), ("\nOften", "Often"))
+  expect items_in("7.1 {asked}{below}") == ["7.1|{asked.replace("\n", " ")} <{answer}>"]
+}
+
+test "an added question with a typed answer is found below another" {
+  expect items_in("1.1 Are you insured? Yes\n1.2 Pens? Blue\n2. Extras\n2.1 Ink? Red")
+    == ["1.1|Are you insured? <Yes>", "1.2|Pens? <Blue>", "2.|Extras", "2.1|Ink? <Red>"]
+}
+
+test "an answer's own questions and answers stay whole in it" {
+  answer = each(
+    "1. Is it safe? Yes\n2. Is it fast? No",
+    "(a) Is it safe? Yes",
+    "4. FAQ\n4.1 Is it safe? Yes",
+  )
+  start = each(" ", "\n", "\nAnswer: ")
+  expect items_in("1.1 Are you insured?{start}See:\n{answer}")
+    == ["1.1|Are you insured? <See:/{answer.replace("\n", "/")}>"]
+}
+
+test "a typed answer's list may end just above its empty marker" {
+  expect items_in("1.1 Are you insured? For:\n1. Fire\n2. Theft\nAnswer:")
+    == ["1.1|Are you insured? <For:/1. Fire/2. Theft>"]
+}
