@@ -22,14 +22,17 @@ fn wording_to(file: [Line], at: Size, first: Str, end: Place) -> Text {
   joined(file, at, first, end.line).trim_suffix(text_after(file, end))
 }
 
-// Lists the ends of the lines in `among`, and of the sentences in them.
+const closing_marks = ascii_set(`?!.,:;*)]"'`)
+
+// Lists the places in the lines `among` where a wording could end, which is after punctuation or at
+// a line's end.
 fn Guide.stops(self, file: [Line], at: Size, first: Str, among: [Size]) -> List<Place> {
   var found = List<Place>()
   for line in among {
     text = file[line].text
     start = if line == at { text.size - first.size } else { 0 }
     for offset in start + 1..text.size {
-      if text[offset - 1] == '?' or text[offset] == ' ' and lines.ends_sentence(text[..offset]) {
+      if text[offset - 1] == '?' or text[offset] == ' ' and closing_marks.has(text[offset - 1]) {
         found.push(Place { line, offset })
 
         // Past this, nothing fits a wording of the original.
@@ -53,15 +56,13 @@ fn Guide.intact_ending(self, file: [Line], at: Size) -> Ending? {
   }
 
   place = try @stops(file, at, first, among)
-    .last_where(end => { @entries.has(wording_to(file, at, first, end)) })
+    .last_where(end => @entries.has(wording_to(file, at, first, end)))
 
   original = wording_to(file, at, first, place)
   Ending { place, fit: Fit { last: place.line, original, likeness: 100, is_exact: true } }
 }
 
-// These belong to the question if they're all that follows it, as in "Are you insured?*".
-const closing_marks = ascii_set(`?!.,:;*)]"'`)
-
+// Closing marks alone are no answer, as in "Are you insured?*".
 fn may_start_answer(file: [Line], place: Place) -> Bool {
   rest = text_after(file, place)
   has_marker = file.get(place.line + 1)?.number == file[place.line].number
@@ -155,20 +156,31 @@ fn Guide.changed_ending(self, file: [Line], at: Size, first: Str) -> Ending? {
   Ending { place: line_end(file, fit.last), fit }
 }
 
+// Finds where a numbered line's wording ends. `intact` is the longest of the original's in it.
 fn Guide.ending(
   self,
   file: [Line],
   at: Size,
-  first: Str,
+  heading: Heading,
   intact: Ending?,
   missing: Guide,
 ) -> Ending? {
-  fit = intact?.fit else return @changed_ending(file, at, first)
-  if fit.original.has('?') and @starts_longer(file, at, first, fit, missing) {
-    missing.changed_ending(file, at, first)
+  fit = intact?.fit else return @changed_ending(file, at, heading.wording)
+  if fit.original.has('?')
+      and not @signs(heading, fit, Setting {}).is_own
+      and @starts_longer(file, at, heading.wording, fit, missing) {
+    missing.changed_ending(file, at, heading.wording)
   } else {
     intact
   }
+}
+
+// Where a title and a question have the same wording, the kind of number tells them apart.
+fn Guide.asks_for_answer(self, fit: Fit, number: Number) -> Bool {
+  entry = @entry(fit)
+  if entry.is_question { return true }
+  alike = entry.rows.filter(row => @original[row].number?.is_like(number) == true)
+  not alike.is_empty() and alike.all(row => @original[row].answer is not none)
 }
 
 // Returns the cuts that are worth a try, by the number of their line.
@@ -178,10 +190,11 @@ fn Guide.possible_cuts(self, file: [Line]) -> Map<Int, Cut> {
   var cuts = Map<Int, Cut>(), next = 0
   for at, line in file {
     heading = lines.read_heading(line.text) else continue
-    if at < next or heading.number is none or @hints.has(line.text) { continue }
-    Ending { place, fit } = @ending(file, at, heading.wording, intact[at], missing) else continue
+    number = heading.number else continue
+    if at < next or @hints.has(line.text) { continue }
+    Ending { place, fit } = @ending(file, at, heading, intact[at], missing) else continue
     if fit is not none { next = place.line + 1 }
-    is_title = fit is some(found) and not @entry(found).is_question
+    is_title = fit is some(found) and not @asks_for_answer(found, number)
     if is_title
         or not may_start_answer(file, place)
         or not wording_to(file, at, heading.wording, place).has('?') {
@@ -196,17 +209,19 @@ fn Guide.possible_cuts(self, file: [Line]) -> Map<Int, Cut> {
 }
 
 // If a question has an answer under its marker, what's typed beside it is a rewording.
-fn Guide.has_other_answer(self, file: [Line], item: outline.Item, cut: Cut) -> Bool {
-  marker = item.span.marker else return false
+fn Guide.has_other_answer(self, file: [Line], span: outline.Span, cut: Cut) -> Bool {
+  marker = span.marker else return false
   :marker(first) = file[marker].role else panic("a span's marker is on a marker's line")
-  block = joined(file, marker, first, item.span.end - 1)
+  block = joined(file, marker, first, span.end - 1)
   not block.is_empty()
     and cut.rows.all(row => hints.unwrapped(@original[row].answer_lines()) != block)
 }
 
-// Says whether the lines read as a condition or a further question, and then the real answer.
-fn starts_with_addition(answer: [Text]) -> Bool {
-  texts = answer.filter(text => not text.is_empty())
+// Says whether a typed answer reads as a condition or a further question, and then the real answer.
+fn Guide.starts_with_addition(self, file: [Line], span: outline.Span) -> Bool {
+  below = file[span.answer_start + 1..(span.marker else span.end)].map(line => line.text)
+  texts = [file[span.answer_start].text]
+    + below.filter(text => not text.is_empty() and not @hints.has(text))
   last = texts[1..].find_where(
     text => is_plain_answer(text) or not lines.starts_in_lower_case(text)
   ) else return false
@@ -222,7 +237,10 @@ fn Guide.confirmed(self, file: [Line], items: Outline, cuts: Map<Int, Cut>) -> M
     if item.opening != :typed or item.number is none { continue }
     number = file[item.span.answer_start].number
     cut = cuts.get(number) else panic("only a cut starts a typed answer")
-    if @has_other_answer(file, item, cut) or starts_with_addition(item.answer_lines()) { continue }
+    if @has_other_answer(file, item.span, cut) or @starts_with_addition(file, item.span) {
+      continue
+    }
+
     kept[number] = cut
   }
 

@@ -176,3 +176,26 @@ test "a typed answer's list may end just above its empty marker" {
   expect items_in("1.1 Are you insured? For:\n1. Fire\n2. Theft\nAnswer:")
     == ["1.1|Are you insured? <For:/1. Fire/2. Theft>"]
 }
+
+test "a hint that starts with Yes isn't the real answer" {
+  expect items_in(
+    "1. Insured? Partly\n{each("", "Answer: ")}Yes / No",
+    "1. Insured?\nAnswer: Yes / No",
+  ) == ["1.|Insured? <Partly/Yes / No>"]
+}
+
+test "an intact question may end in a quote, a bracket or a footnote's mark" {
+  asked = each(`Do you ask "Why?"`, "Insured? [Y/N]", "Insured?*")
+  expect items_in("1. {asked} Y", "1. {asked}\nAnswer:") == ["1.|{asked} <Y>"]
+}
+
+test "a question may have the words of its title" {
+  expect items_in("3. Insured? UK\n3.1 Insured? Yes", "1. Insured?\n1.1 Insured?\nAnswer:")
+    == ["3.|Insured? UK", "3.1|Insured? <Yes>"]
+}
+
+test "under its own number, a question's answer may have the words of a longer question" {
+  asked = "1. Are you insured?\nAnswer:\n2. Are you insured? State the limit.\nAnswer:"
+  expect items_in("1. Are you insured? To the limit", asked)
+    == ["1.|Are you insured? <To the limit>"]
+}
