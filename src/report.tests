@@ -134,6 +134,8 @@ table Scrap  | text: Str {
   asking     | "Why #?"
   empty      | "  Answer:"
   answer     | "Answer: #"
+  typed      | "1.1 Do you encrypt all customer data at rest? #"
+  typed_item | "1. Why? #"
 }
 
 fn scrap_text(scraps: [Scrap]) -> Text {

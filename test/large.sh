@@ -96,3 +96,24 @@ test "$(grep -c '"1","check"' sheet)" -eq 2000
 test "$(grep -c '"1","leftover"' sheet)" -eq 2100
 test "$(grep -o '^"[0-9][0-9]*"' sheet | uniq -d | wc -l)" -eq 2000
 test "$(grep -o 'reply[0-9]*' sheet | sort | uniq -u | wc -l)" -eq 2000
+
+# 2,000 answers that are typed after their questions. A tenth of those are softened, and another
+# tenth have a list with a question and an answer of its own.
+awk 'BEGIN {
+  for (s = 1; s <= 100; s++) {
+    print s ". Area " s > "original"
+    print s ". Area " s > "copy"
+    for (q = 1; q <= 20; q++) {
+      n = 20 * s + q
+      text = "review control " n " of standard " (n + 5000) "?"
+      print s "." q " Do you " text "\nAnswer:" > "original"
+      print s "." q " Do you " (q % 10 == 0 ? "usually " : "") text " reply" n > "copy"
+      if (q % 10 == 2) print "1. Is it safe? Yes" > "copy"
+      if (q % 2 == 1) print "Answer:" > "copy"
+    }
+  }
+}'
+"$PROGRAM" original copy > out
+expect_summary '2000 of 2000 answered, 200 reworded, 0 moved, 0 removed, 0 to place, 0 left over'
+test "$(grep -o '> reply[0-9]*' out | sort | uniq -u | wc -l)" -eq 2000
+test "$(grep -cF '> 1. Is it safe? Yes' out)" -eq 200
