@@ -65,8 +65,11 @@ fn Guide.intact_ending(self, file: [Line], at: Size) -> Ending? {
 // Closing marks alone are no answer, as in "Are you insured?*".
 fn may_start_answer(file: [Line], place: Place) -> Bool {
   rest = text_after(file, place)
-  has_marker = file.get(place.line + 1)?.number == file[place.line].number
-    or lines.after_marker(rest) is not none
+
+  // A line with a marker in it has been split already, and its halves have the same number.
+  has_marker = [place.line - 1, place.line + 1].any(
+    other => file.get(other)?.number == file[place.line].number
+  ) or lines.after_marker(rest) is not none
   not has_marker and not rest.trim_chars(closing_marks).is_empty()
 }
 

@@ -199,3 +199,8 @@ test "under its own number, a question's answer may have the words of a longer q
   expect items_in("1. Are you insured? To the limit", asked)
     == ["1.|Are you insured? <To the limit>"]
 }
+
+test "a line that has a short marker isn't cut again" {
+  expect items_in("Answer:\n7.1 Pens. A: Which do you mean? Blue\nAnswer:")
+    == ["7.1|Pens. A: Which do you mean? Blue <>"]
+}
