@@ -270,8 +270,13 @@ fn ends_answer(
       return is_asking or is_known or heading.tag is not none
     }
 
-    is_spare_marker = open.awaits_marker and next == :marker("")
-    return not continues_list or continues_outline and not is_spare_marker or is_asking or is_known
+    // The marker below a list that's typed after a question is that question's.
+    starts_list = number.is_first() and file[at - 1].text.ends_with(":")
+    if open.awaits_marker and (starts_list or continues_list) {
+      return is_asking or is_known or heading.tag is not none
+    }
+
+    return not continues_list or continues_outline or is_asking or is_known
   }
 
   // The title of a new section is followed by its first question.

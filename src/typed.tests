@@ -173,8 +173,15 @@ test "an answer's own questions and answers stay whole in it" {
 }
 
 test "a typed answer's list may end just above its empty marker" {
-  expect items_in("1.1 Are you insured? For:\n1. Fire\n2. Theft\nAnswer:")
-    == ["1.1|Are you insured? <For:/1. Fire/2. Theft>"]
+  listed = each("1. Fire\n2. Theft", "(a) Fire")
+  expect items_in("1.1 Are you insured? For:\n{listed}\nAnswer:")
+    == ["1.1|Are you insured? <For:/{listed.replace("\n", "/")}>"]
+}
+
+test "a list of exceptions above a marked answer is still a rewording" {
+  listed = each("1. Fire\n2. Theft", "(a) Fire")
+  expect items_in("1.1 Are you insured? Except for:\n{listed}\nAnswer: Yes")[0]
+    == "1.1|Are you insured? Except for: <{if listed == "(a) Fire" { "" } else { "1. Fire" }}>"
 }
 
 test "a hint that starts with Yes isn't the real answer" {
