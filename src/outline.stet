@@ -422,7 +422,9 @@ fn Reader.add_marker(edit self, file: [Line], at: Size, text: Str) {
 
   @start_answer(file[at], :marked)
   @item.span.marker = at
-  @item.add(text)
+
+  // A bare marker is no paragraph break.
+  if text.is_empty() { @item.span.end += 1 } else { @item.add(text) }
 }
 
 // An answer can have a line such as "99.9 percent", so only lines with answers of their own count.

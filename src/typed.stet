@@ -111,13 +111,18 @@ fn ends_word(file: [Line], place: Place) -> Bool {
   text_after(file, place).get(0) is none | some(' ' | 'A'..='Z')
 }
 
-// Says whether the next line has a marker and then something other than a hint.
-fn Guide.is_above_answer(self, file: [Line], place: Place) -> Bool {
-  next_role(file, place.line) is some(:marker(text))
-    and not text.is_empty()
-    and not @hints.any(
-      hint => hint.starts_with(text) or not hint.is_empty() and text.starts_with(hint)
-    )
+// Says whether the heading has a marker of its own, followed by text that's no hint's.
+fn Guide.is_above_answer(self, file: [Line], at: Size) -> Bool {
+  gap = file[at + 1..next_numbered(file, at)].find_where(line => line.role is :marker(_))
+    else return false
+  marker = at + 1 + gap
+  text = match (file[marker].role, file.get(marker + 1)?.role) {
+    (:marker(rest), _) if not rest.is_empty() => rest
+    (_, some(:prose)) if @intact_at(file, marker + 1) is none => file[marker + 1].text
+    else => return false
+  }
+
+  @intact_below(file, at) is none and not @hints.any(hint => has_same_start(hint, text))
 }
 
 // Says whether an intact wording is only the start of a longer one, which was reworded.
@@ -141,7 +146,7 @@ fn Guide.changed_ending(self, file: [Line], at: Size, first: Str) -> Ending? {
     stops.filter(end => file[end.line].text[..end.offset].ends_with("?") and ends_word(file, end))
 
   // Looking for a fit is slow.
-  if marks.all(end => text_after(file, end).is_empty() or @is_above_answer(file, end)) {
+  if marks.all(end => text_after(file, end).is_empty()) or @is_above_answer(file, at) {
     return none
   }
 

@@ -211,3 +211,12 @@ test "a line that has a short marker isn't cut again" {
   expect items_in("Answer:\n7.1 Pens. A: Which do you mean? Blue\nAnswer:")
     == ["7.1|Pens. A: Which do you mean? Blue <>"]
 }
+
+test "a reworded question's typed answer may be above its hint, or an unnumbered question" {
+  asked = "Do you ever test the plan? How often?"
+  expect items_in("1.2 {asked} Daily\nAnswer:{each(" ", "\n")}(at\nleast yearly)")
+    == ["1.2|{asked} <Daily/(at/least yearly)>"]
+  expect items_in(
+    "1.2 {asked} Daily\n{each("", "Answer:\n")}List your data centres.\nAnswer: Leeds"
+  ) == ["1.2|{asked} <Daily>", "|List your data centres. <Leeds>"]
+}
