@@ -396,10 +396,12 @@ fn Reader.start_answer(edit self, line: Line, opening: Opening) {
 
   @nest.note_answer()
   is_numbered = @item.number is not none
+  first_item = if opening == :typed { lines.read_heading(line.text)?.number } else { none }
   @answer = OpenAnswer {
     marker: marker_word(line),
     indent: line.indent,
     is_numbered,
+    listed: if first_item is some(number) and number.is_first() { [number] } else { [] },
     awaits_marker: opening == :typed,
   }
 }

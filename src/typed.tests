@@ -173,9 +173,9 @@ test "an answer's own questions and answers stay whole in it" {
 }
 
 test "a typed answer's list may end just above its empty marker" {
-  listed = each("1. Fire\n2. Theft", "(a) Fire")
-  expect items_in("1.1 Are you insured? For:\n{listed}\nAnswer:")
-    == ["1.1|Are you insured? <For:/{listed.replace("\n", "/")}>"]
+  listed = each("For:\n1. Fire\n2. Theft", "For:\n(a) Fire", "1. Fire\n2. Theft")
+  expect items_in("1.1 Are you insured? {listed}\nAnswer:")
+    == ["1.1|Are you insured? <{listed.replace("\n", "/")}>"]
 }
 
 test "a list of exceptions above a marked answer is still a rewording" {
