@@ -121,6 +121,14 @@ spec fn passage(file: [Line], start: Int, end: Int, lead: Size?) -> [Text] {
   passage(file, start, end - 1, lead) + if text.size == 0 { [] } else { [text] }
 }
 
+proof fn later_lead_changes_nothing(file: [Line], start: Int, end: Int, lead: Size) {
+  require end <= lead
+  claim passage(file, start, end, lead) == passage(file, start, end, none)
+  decreases end
+
+  if 0 <= start < end { later_lead_changes_nothing(file, start, end - 1, lead) }
+}
+
 // The item has all the text of its span, in order, and no other.
 spec fn Item.is_read_from(self, file: [Line], is_root: Bool) -> Bool {
   Span { start, answer_start, end, marker } = @span
@@ -134,6 +142,11 @@ spec fn Item.is_read_from(self, file: [Line], is_root: Bool) -> Bool {
         and heading.number == @number
         and heading.tag == @tag)
     and (if marker is some(at) { answer_start <= at < end and file[at].role is :marker(_) })
+    and match @opening {
+      :marked => @answer is none or marker == answer_start
+      :unmarked => marker is none
+      :typed => true
+    }
 }
 
 // Each line before `end` is in exactly one of the items, which are in the file's order.
@@ -422,6 +435,7 @@ fn Reader.add_marker(edit self, file: [Line], at: Size, text: Str) {
     })
   }
 
+  proof later_lead_changes_nothing(file, @item.span.answer_start, at, at)
   @start_answer(file[at], :marked)
   @item.span.marker = at
 
