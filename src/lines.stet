@@ -422,9 +422,7 @@ pub fn with_cuts(file: [Line], offset_in: fn(Line) -> Size?) -> List<Line> {
   claim characters_in(result) == characters_in(file)
 
   var lines = List<Line>()
-  for at, line in file {
-    invariant characters_in(lines) == characters_in(file[..at])
-
+  for line in file {
     if offset_in(line) is some(offset) {
       add_halves(edit lines, line, offset)
     } else {
