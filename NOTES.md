@@ -6,6 +6,8 @@
    answer (see "Typed answers"), and otherwise for an answer that's "not marked as an answer".
 2. Should `1.1 Do you subcontract? Yes` be an answer where the original has no answer block for 1.1, but
    only for the sub-questions or options inside it? It's still a rewording, since it could soften those.
+3. Should an answer between a question's sentences be read, as in `Insured? Yes Give the limit.`? That
+   question isn't intact, so it's still shown as reworded, with no answer.
 
 ## Rules that must always hold
 1. An answer to a reworded question is always shown with that change, even if only a tag like
@@ -102,7 +104,8 @@ Typed answers, which start on a numbered question's own line
   plain "Yes", "No" or "N/A", if the line after it does. A further question is a rewording if any answer
   is below it, or a plain one is after it.
 - It's "not marked as an answer" even if the original has no markers, where an answer below isn't.
-- An item of an answer's own list, such as `1. Is it safe? Yes`, stays whole in that answer.
+- An item of an answer's own list, such as `1. Is it safe? Yes`, stays whole in that answer, unless it's
+  a question that the copy otherwise lacks.
 
 Matching
 - A tag such as `[SEC-4]` is a strong identifier, and a number is a weak one. A tag that several
