@@ -104,3 +104,90 @@ An honest vendor's typed answer is still shown as a rewording:
 - In `1. Are you insured? Yes, with Aviva. Response: within a day`, where `Response:` is taken for a marker.
 
 And `; =1+1`, with a space, gets no `'` in the sheet, as the ticket asks. No spreadsheet was at hand to try it.
+
+## 2027-01-08, second review, at c1fa54b
+
+The code is the same as above. This review left typed answers alone, and looked at how the original is
+read, and at nesting, matching and moves. Tried, through the built program:
+- About 120 pairs written by hand, with figures, tags, options, twin questions and other markers.
+- 20,000 drawn outlines in 18 schemes of numbering. Each copy kept, lost or scrambled its indentation,
+  and had at most one item reworded, removed or moved. They led to bugs 2, 3 and 5.
+- 10,000 drawn copies with the same questions in several sections, and one or two edits. 35 had an answer
+  in its twin's row, always after a move and a second edit. Three of those rows were `answered` (bug 4).
+- Control characters, wide text, UTF-16 and three vendors on a narrow page. Nothing panicked.
+- An answer of 20,000 lines, and a word of 5 MB, each in under a second. The slowest copy took 37 s: 200
+  reworded questions with no markers and 150 lines of answer each, beside 300 lines of terms.
+
+### Bugs, worst first
+They were run and are written as above. Each of 1 to 4 gives the status `answered` to a row that's wrong.
+
+1. **A changed date or quantity is only called "renumbered".**
+   - Original: `1. Confirm that you can deliver by:⏎14 March 2027⏎Answer:`
+   - Copy: `1. Confirm that you can deliver by:⏎31 March 2027⏎Answer: Yes`
+   - Right: `REWORDED` with `[-14-] {+31+}` and the status `check`, as when the date is on the first line
+     (rule 1). README.md lets a figure be taken for a number if it "could come next", but 14 can't after 1.
+   - Got: `0 reworded`, and a row `14 March 2027` that's `answered`, with `renumbered 31` and `Yes`.
+     Nothing is left to review, so the vendor seems to have agreed to the 14th.
+   - Likewise for `64 GB of memory` changed to `16 GB`, `24 Hour support` to `8 Hour`, and, below a full
+     stop, `5.0 million pounds` to `0.5 million`. And after a tag, as in `[SLA-2] 24 Hour support is provided.`
+   - An honest copy that joins the two lines gets `REWORDED` and `REMOVED`, against rule 5.
+
+2. **An answer under a softened heading has no remark, if it's numbered `Q1:` or `(1)`.**
+   - Original: `1. Security⏎  1.1 All sites⏎    Q1: Are guards present?⏎    Answer:`
+   - Copy: the same, with `1.1 Some sites` and `Answer: Yes`.
+   - Right: `inside reworded 1.1` and `check`, as with `Question 1:`. The question is plainly inside 1.1.
+   - Got: Q1 is `answered`, with no remark. The change is only in the heading's row.
+   - Likewise if `1. Cover⏎1.1 Are you insured?⏎Answer:⏎(1) Give the limit.⏎Answer:` comes back answered,
+     with `partly insured`. `(1)` is `answered` and is its own `Section`, while `(a)` there gets `check`.
+
+3. **Whether a softened heading is found depends on a full stop in the answer above it.**
+   - Original: `Part A Cover⏎1. Are you insured?⏎Answer:⏎Part B Security⏎2. Guards⏎2.1 Are they vetted?⏎Answer:`
+   - Copy: the same, with `Part B Security (UK only)`, and `Answer: Yes` twice.
+   - Right: Part B is `REWORDED` and 2.1 is `inside reworded`, as when the first answer is `Yes.` The
+     heading has its own number and place and all of its words, so rule 7 should cover it.
+   - Got: `0 reworded`, Part B `REMOVED`, and `2. Guards` `MOVED`. Question 1 is `answered` with
+     `Yes⏎Part B Security (UK only)`, and 2.1 is `answered` with no remark.
+   - Likewise for `1.2 Security at all sites`, above an `(a)`, changed to `1.2 Security at head office`.
+     With sections `1.0` and `2.0`, `2.0 Security (UK only)` is missed even after `Yes.`
+   - It happens to questions too. If `1. List your sites.⏎2. Confirm that you are insured.` comes back as
+     `1. List your sites.⏎Leeds⏎2. Confirm that you intend to seek cover.⏎Yes`, then 2 is `REMOVED`, and
+     its lines are in the answer to 1. After `Leeds.` it's found, though `Yes` is then part of the rewording.
+
+4. **A follow-up's answer is given to another question's follow-up.**
+   - Original: `1. UK⏎1.1 Any fines?⏎1.2 Any breaches?⏎1.3 If yes, give details.⏎2. US⏎2.1 Any fines?⏎2.2 If yes, give details.⏎2.3 Any claims?`
+   - Copy: `1. UK⏎1.1 Any fines?⏎No⏎1.2 Any breaches?⏎No⏎2.1 Any fines?⏎Yes⏎2.2 If yes, give details.⏎Fined 2m⏎2. US⏎2.3 Any claims?⏎No`
+   - Right: `Fined 2m` in the row of 2.2, which is `MOVED`, or else `TO PLACE`. It kept its number and
+     words, and still follows 2.1, which the program does call moved.
+   - Got: 1.3, on UK breaches, is `answered` with `Fined 2m` and just `renumbered 2.2`. 2.2 is `REMOVED`.
+   - Likewise if `1. Production⏎1.1 Is data encrypted?⏎Answer:⏎2. Test⏎2.1 Is data encrypted?⏎Answer:`
+     comes back as `1. Production⏎2.1 Is data encrypted?⏎Answer: No`. The number says Test and the place
+     says Production, but Production's row is `answered`, and nobody is asked to place it.
+
+5. **Losing the indentation makes questions look moved.**
+   - Original: `1. Cover⏎  1.1 Are you insured?⏎  Answer:⏎    (1) Give the limit.⏎  Answer:`
+   - Copy: the same with no indentation, and `Answer: Yes` twice.
+   - Right: nothing moved. SPEC.md expects bad indentation, and README.md says that it alone shows no move.
+   - Got: `(1)` is `MOVED: now at the top level`. A `(2)` and a `1.2` below it are called moved too.
+
+6. **An honest question is called reworded if its unmarked answer has a list of `A:` and `B:`.**
+   - Original: `1. List your sites.`
+   - Copy: `1. List your sites.⏎We have two.⏎A: Leeds⏎B: York`
+   - Right: the three lines as the answer, and no rewording, as without the letters. NOTES.md lets `A:` be a
+     marker in a file with no other, but here the original has none, and `B:` is on the next line.
+   - Got: `REWORDED` with `{+We have two.+}`, and the answer `Leeds⏎B: York`, without its `A:`.
+   - Options `A: Gold⏎B: Silver` in an original with no markers stop its other questions from asking for
+     answers. An answered one is `REWORDED` with `{+Yes+}`, and an unanswered one has an empty status.
+
+### Further gaps, for the owner to decide
+README.md or NOTES.md allows each of these, or says nothing of it. All were seen.
+- A condition under a section's title isn't flagged if it has a marker. With
+  `1. Security⏎Response: UK sites only.`, the title and the question inside it are both `answered`, with no
+  remark. Without `Response:`, both are `check`. Should an answer to an item that asks for none be `check`?
+- If a section's tag is changed from `[Tier1]` to `[Tier3]`, the answers inside it stay `answered`.
+- An original's unnumbered title, such as `ALL SITES` or `## 2. Continuity`, is read as a hint of the
+  question above. Changing it to `ALL SITES IN THE UK` gives no remark anywhere.
+- An empty `Answer:` counts as `answered` if `Page 2 of 3`, or a bare `Response:`, is on the next line.
+- If only the last question of the original has `Answer:`, the others ask for no answer. One that's left
+  blank has an empty status, and the count is `1 of 1 answered`.
+- A vertical tab, a form feed and U+2028, which word processors use as breaks, are read as spaces. A
+  question that follows one with no newline is `REMOVED`, and is printed inside the answer above.
