@@ -1077,3 +1077,46 @@ test "a typed answer is in the sheet's answer cell, and is to check" with scenar
     """
   expect_sheet([company.replace("Answer:", each("Answer:", "")), acme], expected)
 }
+
+test "a changed date or quantity on a line of its own is a rewording" with scenarios {
+  original = """
+    1. Confirm that you can deliver by:
+    14 March 2027
+    Answer:
+    2. Confirm that each server has:
+    64 GB of memory
+    Answer:
+    3. Confirm your cover.
+    5.0 million pounds
+    Answer:
+    """
+  returned = """
+    1. Confirm that you can deliver by:
+    31 March 2027
+    Answer: Yes
+    2. Confirm that each server has: 64 GB of memory
+    Answer: Yes
+    3. Confirm your cover.
+    0.5 million pounds
+    Answer: Yes
+    """
+  expected = """
+    copy.txt: 3 of 3 answered, 2 reworded, 0 moved, 0 removed, 0 to place, 0 left over
+
+    Original │ copy.txt
+    1. Confirm that you can deliver by: 14 March 2027 │ ! REWORDED: Confirm that you can deliver by: [-14-] \{+31+} March 2027
+    │ > Yes
+    2. Confirm that each server has: 64 GB of memory │ > Yes
+    3. Confirm your cover. 5.0 million pounds │ ! REWORDED: Confirm your cover. [-5.0-] \{+0.5+} million pounds
+    │ > Yes
+    """
+  expect_unpadded(original, returned, expected)
+}
+
+test "a changed figure after a tag is a rewording" with scenarios {
+  asked = "[SLA-2] 24 Hour support is provided."
+  returned = "[SLA-2] 8 Hour support is provided.\nAnswer: Yes"
+  expect_report("{asked}\nAnswer:", returned, "1 of 1 answered, 1 reworded", [
+    [asked, `! REWORDED: [-24-] {+8+} Hour support is provided.`, "> Yes"],
+  ])
+}
