@@ -1,0 +1,118 @@
+// Questions whose wordings have figures that look like an outline's numbers.
+import ./guide
+import ./reconcile
+
+// Each has a `#` for the bank's figure and then the vendor's.
+table Requirement | text: Str                                         | asked: Str   | given: Str {
+  date            | "Confirm that you can deliver by: # March 2027"   | "14"         | "31"
+  early_date      | "Can you deliver all of it by: # March 2027?"     | "21"         | "2"
+  first_date      | "Confirm that you can start work on: # May"       | "1"          | "30"
+  dotted_date     | "Confirm that you can deliver by: #"              | "14.03.2027" | "31.03.2027"
+  year            | "Confirm that you will be certified by: #"        | "2027."      | "2030."
+  memory          | "Confirm that each server has: # GB of memory"    | "64"         | "16"
+  speed           | "Confirm that each server runs at # GHz"          | "3.5"        | "2.4"
+  cover           | "Confirm your cover. # million pounds"            | "5.0"        | "0.5"
+  near_cover      | "Confirm your cover. # million pounds is needed." | "2.5"        | "1.5"
+  short_cover     | "Do you have this much cover? # GBP a claim"      | "5m"         | "3m"
+  days            | "Confirm that you report within: # working days"  | "(12)"       | "(30)"
+  support         | "# Hour support is provided."                     | "24"         | "8"
+}
+
+// The labels of a title and its three questions.
+table Scheme | labels: Str {
+  dotted     | "1.|1.1|1.2|1.3"
+  straight   | "Part A|1.|2.|3."
+  skipping   | "4.|4.2|4.5|4.9"
+  bare       | "Section A|1|2|3"
+  lettered   | "1.|(a)|(b)|(c)"
+  worded     | "Section 1:|Q1:|Q2:|Q3:"
+  tagged     | "[SLA-0]|[SLA-1]|[SLA-2]|[SLA-3]"
+  both       | "1.|1.1 [SLA-1]|1.2 [SLA-2]|1.3 [SLA-3]"
+}
+
+fn wordings(question: Str) -> List<Text> {
+  ["Service", "Who owns the company?", question, "Are you insured?"]
+}
+
+fn wrapped(text: Str, at: Int, gap: Str) -> Text {
+  words = text.words().list()
+  "{words[..at].join(" ")}{gap}{words[at..].join(" ")}".trim()
+}
+
+fn file_text(scheme: Scheme, question: Str, block: Str) -> Text {
+  var file = ""
+  for at, label in scheme.labels.split('|').list() {
+    file.add("{label} {wordings(question)[at]}\n{if at == 0 { "" } else { block }}\n")
+  }
+
+  file
+}
+
+test "a changed figure is the only change that's shown, wherever either file is wrapped" {
+  requirement = each(Requirement.all)
+  scheme = each(Scheme.all)
+  (hint, block) = each(("Answer:", "Answer: Yes"), ("Answer:", "Yes"), ("", "Yes"))
+  gap = each("\n", "\n\n")
+  asked = requirement.text.replace("#", requirement.asked)
+  given = requirement.text.replace("#", requirement.given)
+  change = requirement.text.replace("#", "[-{requirement.asked}-] \{+{requirement.given}+}")
+  size = asked.words().count()
+  for asked_at in 1..=size {
+    form = file_text(scheme, wrapped(asked, asked_at, gap), hint)
+    original = guide.read_original(form)
+    expect (form, original[1..].map(item => item.wording)) == (form, wordings(asked))
+  }
+
+  original = guide.read_original(file_text(scheme, asked, hint))
+  reader = guide.Guide.new(original)
+  for given_at in 1..=size {
+    file = file_text(scheme, wrapped(given, given_at, gap), block)
+    returned = reader.read_copy(file)
+    expect (file, returned[1..].map(item => item.wording)) == (file, wordings(given))
+    :found(reply) = reconcile.reconcile(original, returned).outcomes[3] else panic("{file}")
+    expect (file, reply.rewording, reply.answer) == (file, change, ["Yes"])
+  }
+}
+
+test "a figure that a vendor adds above the marker is part of the wording" {
+  scheme = each(Scheme.all)
+  added = each("31 March 2027", "16 GB", "0.5 million pounds", "31.03.2027")
+  asked = each("Confirm that you can deliver.", "Can you deliver?", "Confirm the following:")
+  reader = guide.Guide.new(guide.read_original(file_text(scheme, asked, "Answer:")))
+  file = file_text(scheme, "{asked}\n{added}", "Answer: Yes")
+  expect (file, reader.read_copy(file)[1..].map(item => item.wording))
+    == (file, wordings("{asked} {added}"))
+}
+
+test "a question that has no number may start with a figure, or have one on its last line" {
+  (asked, given) = each(
+    ("24 Hour support is provided.", "8 Hour support is provided."),
+    ("Confirm your cover.\n5.0 million pounds", "Confirm your cover.\n0.5 million pounds"),
+  )
+
+  number = each("", "2. ")
+  reader = guide.Guide.new(guide.read_original("1. Who?\nAnswer:\n\n{number}{asked}\nAnswer:"))
+  returned = reader.read_copy("1. Who?\nAnswer: Us\n\n{given}\nAnswer: Yes")
+  expect returned[1..].map(item => item.wording) == ["Who?", given.replace("\n", " ")]
+}
+
+test "an original's numbers may skip" {
+  labels = each(
+    "1.|5.|9.|20.",
+    "1|5|9|20",
+    "10|20|30|40",
+    "1.|1.3|1.7|4.",
+    "1.1|1.5|4.1|4.3",
+    "1.0|1.2|5.0|5.4",
+    "Section A|10|20|30",
+    "[T-1] 1|[T-2] 2|[T-3] 9|[T-4] 20",
+    "[T-1] 3.2|[T-2] 3.7|[T-3] 5.1|[T-4] 5.4",
+  )
+    .split('|')
+    .list()
+  ending = each("?", ".", ":")
+  block = each("", "\n", "Answer:\n")
+  texts = ["Name", "Your address", "Main sites", "Staff"].map(text => "{text}{ending}")
+  file = List.filled_by(4, at => "{labels[at]} {texts[at]}\n{block}").join("")
+  expect (file, guide.read_original(file)[1..].map(item => item.wording)) == (file, texts)
+}
