@@ -39,6 +39,7 @@
     with `=`, `+`, `-` or `@`, even if the sheet is split at semicolons. README.md gives the limits.
 13. A numbered question that comes back intact, with just its answer typed after its question mark, is
     never called reworded or unanswered.
+14. A changed figure in a question's wording is shown as a rewording, unless it fits the outline's numbering.
 
 ## Other rules
 Reading
@@ -55,6 +56,11 @@ Reading
 - In the original's answer blocks, a numbered line is a heading unless it's a figure or in a list of
   options. So is a tag with a digit in it, and the text above a second marker.
 - A number that has no neighbor in the outline, and reads on from the line above, is part of a wording.
+- A figure at the start of a line, or after a tag, fits the outline if it comes next and is written like
+  the others, or if the next number only makes sense after it. One that's written like the others may also
+  skip, unless the next number goes back, or it's a phrase between a colon and a marker. Any other figure
+  is wording, even below a full stop or a blank line. An added question may still have any number.
+- In a copy, a figure is also wording if the original has one between the same two words.
 - In an original with no markers, an item asks for an answer if it has nothing inside it, or ends in
   a question mark.
 - A recognizable line that could also be an item of the answer's list, or the rest of a wrapped

@@ -51,6 +51,9 @@ fn file_text(scheme: Scheme, question: Str, block: Str) -> Text {
 test "a changed figure is the only change that's shown, wherever either file is wrapped" {
   requirement = each(Requirement.all)
   scheme = each(Scheme.all)
+
+  // A bare number is only a number before a capital.
+  if scheme == :bare and requirement == :support { return }
   (hint, block) = each(("Answer:", "Answer: Yes"), ("Answer:", "Yes"), ("", "Yes"))
   gap = each("\n", "\n\n")
   asked = requirement.text.replace("#", requirement.asked)
@@ -96,6 +99,16 @@ test "a question that has no number may start with a figure, or have one on its 
   expect returned[1..].map(item => item.wording) == ["Who?", given.replace("\n", " ")]
 }
 
+test "a wording may have several figures in a row, and the introduction may have one" {
+  (above, below) = each(
+    ("1. Each server has:", "3 Disks\nAnswer:"),
+    ("1. Confirm the stock.", "Do you agree?\nAnswer:"),
+    ("Each server has:", "\n1. Who?\nAnswer:"),
+  )
+
+  expect guide.read_original("{above}\n2 CPUs\n{below}").size == 2
+}
+
 test "an original's numbers may skip" {
   labels = each(
     "1.|5.|9.|20.",
@@ -105,6 +118,8 @@ test "an original's numbers may skip" {
     "1.1|1.5|4.1|4.3",
     "1.0|1.2|5.0|5.4",
     "Section A|10|20|30",
+    "Part A|1.1|Part B|5.2",
+    "1.|2|3.|7.",
     "[T-1] 1|[T-2] 2|[T-3] 9|[T-4] 20",
     "[T-1] 3.2|[T-2] 3.7|[T-3] 5.1|[T-4] 5.4",
   )

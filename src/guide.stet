@@ -1,5 +1,5 @@
 // Uses the original to read a copy whose layout has been damaged.
-part intact, numbered, overlooked, typed, wrapped
+part figured, intact, numbered, overlooked, typed, wrapped
 
 import fnv
 import ./hints
@@ -24,6 +24,7 @@ pub type Guide {
   original: Outline,
   entries: Map<Text, Entry>,  // by wording
   beginnings: Set<u64>,  // the hash of each wording's first word, its first two, and so on
+  figures: Set<Text>,  // each figure in a wording, with the words beside it
   hints: Set<Text>,  // the lines in the original's own answer blocks, which aren't headings
   longest: Int,  // the size of the longest wording
 }
@@ -61,7 +62,8 @@ pub fn Guide.new(original: Outline) -> Guide {
   }
 
   hints = Set.of(original.flat_map(item => item.answer_lines()))
-  Guide { original, entries, beginnings, hints, longest }
+  figures = Set.of(original.flat_map(item => figures_in(item.wording)))
+  Guide { original, entries, beginnings, figures, hints, longest }
 }
 
 // Lists the lines at which a wording that starts at `at` could end.
@@ -129,6 +131,30 @@ fn Guide.best_fit(self, file: [Line], at: Size, first: Str, ends: [Size]) -> Fit
   fits.max_by(fit => (fit.likeness, fit.last))
 }
 
+// Says whether a changed wording is only wrapped at the end of `text`, since the original has the
+// words on both sides of the break side by side.
+fn runs_on(text: Str, next: Str, original: Str) -> Bool {
+  last_word = masked(text.words().last() else "")
+  asked = " {masked(original)} "
+  masked(next).has('#')
+    and (not lines.ends_sentence(text) or numbering.starts_with_figure(next))
+    and not asked.ends_with(" {last_word} ")
+    and asked.contains(" {last_word} {masked(next.cut(' ').0)} ")
+}
+
+// Finds the last line of a changed wording that has no marker below it. That may be past the line
+// that fits best, since what was changed makes a line fit worse.
+fn wording_end(file: [Line], fit: Fit, ends: [Size]) -> Size {
+  var last = fit.last
+  for next in ends {
+    if next <= last { continue }
+    if fit.is_exact or not runs_on(file[last].text, file[next].text, fit.original) { break }
+    last = next
+  }
+
+  last
+}
+
 // Says whether the original goes straight from this wording to the items inside it, so that a
 // numbered line below it starts no answer.
 fn Guide.is_unmarked_parent(self, entry: Entry) -> Bool {
@@ -164,7 +190,7 @@ fn Guide.annotate(self, edit file: List<Line>, intact: Map<Size, Fit>) -> List<F
 
       is_answered = entry.is_question
         and (not @is_unmarked_parent(entry) or next_role(file, found.last) == :prose)
-      last_line = if is_answered { found.last } else { none }
+      last_line = if is_answered { wording_end(file, found, ends) } else { none }
     }
 
     has_opening = has_marker or outline.has_typed_answer(file[at + 1..])
@@ -263,7 +289,12 @@ fn Guide.find_headings(self, edit file: List<Line>) -> Map<Size, Fit> {
   claim lines.has_same_text(file, old file)
 
   for at in 0..file.size {
-    if @is_mid_question(file, at) { file[at].make_prose() }
+    if @has_number_after_tag(file[at]) { file[at].restore_role() }
+    match @figure_at(file, at) {
+      some(:first_word) => file[at].keep_figure()
+      some(:later_word) => file[at].make_prose()
+      none => if @is_mid_question(file, at) { file[at].make_prose() }
+    }
   }
 
   missing = @missing_from(file)
@@ -281,6 +312,7 @@ fn Guide.find_headings(self, edit file: List<Line>) -> Map<Size, Fit> {
     if file[at].role is :prose {
       if lines.read_heading(file[at].text) is some(heading)
           and standing is none
+          and @figure_at(file, at) is none
           and @starts_numbered(file, at, heading, setting, missing) {
         file[at].restore_role()
       } else if may_start
@@ -368,7 +400,7 @@ fn unnumbered_questions(file: [Line]) -> List<Size> {
 pub fn read_original(text: Str) -> Outline {
   claim outline.has_all_of(result, text)
 
-  var file = lines.read(text)
+  var file = lines.read(text, is_original: true)
   for at in unnumbered_questions(file) { file[at].make_unnumbered_heading() }
   outline.read(file, is_original: true)
 }

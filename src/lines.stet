@@ -1,5 +1,6 @@
 // Says what each line of a file looks like. Whether a numbered line really starts a question
 // depends on the lines around it, and is left to the outline module.
+import ./figures
 import ./numbering { Number }
 
 // The start of a section or a question, as in `2.1 [SEC-4] Do you encrypt backups?`.
@@ -70,6 +71,14 @@ pub fn Line.restore_role(edit self) { @role = role_of(@text) }
 
 pub fn Line.make_unnumbered_heading(edit self, drops_bullet: Bool = false) {
   @role = :heading(Heading { wording: if drops_bullet { without_bullet(@text) } else { @text } })
+}
+
+// Makes what was taken for a heading's number the first word of its wording.
+pub fn Line.keep_figure(edit self) {
+  @role = :heading(match split_tag(@text) {
+    some((tag, wording)) => Heading { tag, wording }
+    none => Heading { wording: @text }
+  })
 }
 
 // The line's text without its number and tag, its bullet or its marker.
@@ -181,6 +190,19 @@ pub fn ends_sentence(text: Str) -> Bool {
   text.bytes.last() is some('?' | '.' | ':' | ';' | '!' | ')')
 }
 
+// Returns the last line of the sentence that starts at `at`, as far as it plainly runs on.
+pub fn sentence_end(file: [Line], at: Size) -> Str {
+  var last = at
+  while not ends_sentence(file[last].text)
+      and file.get(last + 1) is some(next)
+      and next.role is :prose
+      and (starts_in_lower_case(next.text) or file[last].text.size >= long_line) {
+    last += 1
+  }
+
+  file[last].text
+}
+
 // Returns the role of the next heading or marker.
 pub fn next_landmark(rest: [Line]) -> Role? {
   rest.first_where(line => line.role is :heading(_) | :marker(_))?.role
@@ -249,12 +271,21 @@ fn is_out_of_sequence(lines: [Line], at: Size, heading: Heading, earlier: [Numbe
 }
 
 // Turns the numbers that only start a line because a question was wrapped there into prose.
-fn rejoin_wrapped(edit lines: List<Line>) {
+fn rejoin_wrapped(edit lines: List<Line>, is_original: Bool) {
   claim has_same_text(lines, old lines)
 
   var latest: Number? = none, earlier = List<Number>(), is_in_answer = false
+  var above: Heading? = none
   for at in 0..lines.size {
     if lines[at].role is :marker(_) { is_in_answer = true }
+    if figures.Context.of(lines, at, above, earlier) is some(context) {
+      if lines[at].text.starts_with("[") {
+        if context.is_figure_after_tag() { lines[at].keep_figure() }
+      } else if context.is_figure(is_in_answer, is_original) {
+        lines[at].make_prose()
+      }
+    }
+
     :heading(heading) = lines[at].role else continue
     if not is_in_answer
         and at > 0
@@ -266,10 +297,11 @@ fn rejoin_wrapped(edit lines: List<Line>) {
     }
 
     is_in_answer = false
+    above = heading
     number = heading.number else continue
     if number.starts_with_digit() { latest = number }
     earlier.retain(other => {
-      not other.is_like(number) or other.is_in_parentheses() != number.is_in_parentheses()
+      not other.is_written_like(number) or other.is_in_parentheses() != number.is_in_parentheses()
     })
 
     earlier.push(number)
@@ -397,7 +429,7 @@ fn with_plain_endings(file: Str) -> Text {
   without_pairs.replace("\r", "\n")
 }
 
-pub fn read(file: Str) -> List<Line> {
+pub fn read(file: Str, is_original: Bool = false) -> List<Line> {
   claim characters_in(result) == characters(file)
 
   plain = with_plain_endings(file)
@@ -412,7 +444,7 @@ pub fn read(file: Str) -> List<Line> {
   proof utf8_chars_lines(plain, code => is_printing(code))
   spec split = lines
   accept_short_markers(edit lines)
-  rejoin_wrapped(edit lines)
+  rejoin_wrapped(edit lines, is_original)
   proof same_text_same_characters(lines, split)
   lines
 }

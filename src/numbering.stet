@@ -115,6 +115,21 @@ pub fn Number.is_bare(self) -> Bool { is_digits(@written) }
 
 pub fn Number.starts_with_digit(self) -> Bool { @written.get(0) is some('0'..='9') }
 
+pub fn Number.starts_with_figure(self) -> Bool { starts_with_figure(@written) }
+
+pub fn starts_with_figure(text: Str) -> Bool { text.trim_prefix("(").get(0) is some('0'..='9') }
+
+// Says whether it has no punctuation around it, like the figures `14`, `5.0` and `5m`.
+pub fn Number.is_plain(self) -> Bool { @starts_with_digit() and @written.ends_with(@last()) }
+
+// Says whether it's a kind that titles have, as `Part 2`, `B.` and `IV.` are.
+pub fn Number.is_title(self) -> Bool {
+  @word is "section" | "part"
+    or @word.is_empty()
+      and @parts.size == 1
+      and style_of(@last()) is some(:upper_letter | :upper_roman)
+}
+
 // Says whether it can start a simple list, as `1.`, `(a)` and `i)` can.
 pub fn Number.is_first(self) -> Bool { @parts.size == 1 and @ends_in_first() }
 
@@ -147,6 +162,24 @@ pub fn Number.is_punctuated_like(self, other: Number) -> Bool {
 }
 
 fn Number.punctuation(self) -> List<u8> { @written.bytes.filter(byte => byte is '(' | ')' | ':') }
+
+// Says whether one list could have both numbers, which `1.`, `2)` and a bare 3 couldn't.
+pub fn Number.is_in_series_with(self, other: Number) -> Bool {
+  @is_written_like(other) and @is_punctuated_like(other)
+}
+
+fn Number.values(self) -> List<u64> { @parts.filter_map(part => part.to_u64()) }
+
+// Says whether its digits put it further down an outline than `earlier`.
+pub fn Number.is_after(self, earlier: Number) -> Bool { @values() > earlier.values() }
+
+// Says whether a list that leaves out numbers could go from `earlier` to it, as from 2.3 to 2.7 or
+// to 4.1.
+pub fn Number.could_skip_from(self, earlier: Number) -> Bool {
+  is_sibling = @parts[..@parts.size - 1] == earlier.parts[..earlier.parts.size - 1]
+  not earlier.is_after(self)
+    and (is_sibling or @ends_in_first() or @ends_in_zero() and earlier.ends_in_zero())
+}
 
 // Says whether it comes next after `earlier` or one of its sections, as 2.4 and 3 do after 2.3.
 pub fn Number.follows(self, earlier: Number) -> Bool {

@@ -77,11 +77,7 @@ test "an unnumbered question of the original is whole, however it ends and is wr
   hint = each(Hint.all)
   above = "Answer:{hint.text}{each("\n", "\n\n")}"
   file = "7. Who?\n{above}{words[..wrapped_at].join(" ")}\n{words[wrapped_at..].join(" ")}\nAnswer:"
-
-  // With a marker below it, the 2.5 of "2.5 million" can't be told from the question's number.
-  lead = if hint == :wrapped { "million) " } else { "" }
-  expect guide.read_original(file)[1..].map(item => item.wording)
-    == ["Who?", lead + words.join(" ")]
+  expect guide.read_original(file)[1..].map(item => item.wording) == ["Who?", words.join(" ")]
 }
 
 // Each has a `#` for the bank's figure and then the vendor's.

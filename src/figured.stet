@@ -1,0 +1,63 @@
+// Knows the original's figures by the words beside them, so that a changed one is still wording
+// when a copy has it at the start of a line, even if it could be a number there.
+part of guide
+
+// Puts a `#` for each run of digits, so that "by: 14 March" and "by: 31 March" are the same.
+fn masked(text: Str) -> Text {
+  runs = text.bytes.chunks_by(byte => byte.is_digit())
+  runs.map(run => if run[0].is_digit() { "#" } else { run.utf8_lossy() }).join("")
+}
+
+fn figure_key(before: Str, figure: Str, after: Str) -> Text { masked("{before} {figure} {after}") }
+
+fn figures_in(text: Str) -> List<Text> {
+  words = " {text} ".split(' ').map(word => copy word)
+  var keys = List<Text>()
+  for at in 1..words.size - 1 {
+    if numbering.starts_with_figure(words[at]) {
+      keys.push(figure_key(words[at - 1], words[at], words[at + 1]))
+    }
+  }
+
+  keys
+}
+
+type Figure = first_word | later_word
+
+// Says which word of a wording the number at the start of a line is, if it's a figure after all.
+fn Guide.figure_at(self, file: [Line], at: Size) -> Figure? {
+  heading = try lines.read_heading(file[at].text)
+  figure = (try heading.number).written
+  after = heading.wording.cut(' ').0
+  before = match file[..at].last_where(line => line.role is not :blank) {
+    some(Line { role: :heading(above), .. }) => above.wording.words().last() else ""
+    some(line) => line.text.words().last() else ""
+    none => ""
+  }
+
+  is_after_tag = file[at].text.starts_with("[")
+  found: Figure = if heading.tag is none
+      and at > 0
+      and @figures.has(figure_key(before, figure, after)) {
+    :later_word
+  } else if file[at].role is :heading(_)
+      and (is_after_tag or heading.tag is none and is_marked(file, at))
+      and @figures.has(figure_key("", figure, after)) {
+    :first_word
+  } else {
+    return none
+  }
+
+  if @nearby_fit(file, at, heading) is some(fit) and starts_alike(heading, fit) {
+    none
+  } else {
+    found
+  }
+}
+
+// A copy may have too few numbers left to show that the one after a tag is no figure.
+fn Guide.has_number_after_tag(self, line: Line) -> Bool {
+  line.role is :heading(Heading { number: none, tag: some(tag), .. })
+    and lines.read_heading(line.text)?.number is not none
+    and @original.any(item => item.tag == tag and item.number is not none)
+}

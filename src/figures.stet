@@ -1,0 +1,160 @@
+// Tells a figure at the start of a line, as in "14 March 2027", from a number of the outline. A
+// change to a number is only called renumbering, so it takes evidence for a line to have one.
+import ./lines { Heading, Line }
+import ./numbering { Number }
+
+// A line that starts with a number or a figure, and what's around it.
+pub type Context {
+  number: Number,
+  heading: Heading,
+  is_asking: Bool,        // whether it starts a sentence that ends in a question mark
+  is_fragment: Bool,      // whether it has no sentence, as a date or a title hasn't
+  before: Text,           // the nearest line above that isn't blank
+  above: Heading?,        // the latest heading
+  earlier: List<Number>,  // the latest number of each kind among the headings
+  next: Number?,          // that of the next line that looks like a heading
+  is_marked: Bool,        // whether a marker comes before that line
+}
+
+pub fn Context.of(file: [Line], at: Size, above: Heading?, earlier: [Number]) -> Context? {
+  :heading(heading) = file[at].role else return none
+  below = file[at + 1..].first_where(line => line.role is :heading(_))?.role
+  end = lines.sentence_end(file, at)
+  Context {
+    number: try heading.number,
+    heading,
+    is_asking: end.ends_with("?"),
+    is_fragment: heading.wording.is_empty() or not lines.ends_sentence(end),
+    before: file[..at].last_where(line => line.role is not :blank)?.text else "",
+    above,
+    earlier,
+    next: if below is some(:heading(next)) { next.number } else { none },
+    is_marked: lines.next_landmark(file[at + 1..]) is some(:marker(_)),
+  }
+}
+
+fn Context.is_led_into(self) -> Bool { @before.ends_with(":") }
+
+// Says whether the outline has a number that's written like this one, or that it's inside.
+fn Context.has_kin(self) -> Bool {
+  @earlier.any(other => @number.is_in_series_with(other) or @number.is_inside(other))
+}
+
+// Says whether it follows an earlier number, however the two are written.
+fn Context.comes_next(self) -> Bool { @earlier.any(other => @number.follows(other)) }
+
+fn Context.starts_series(self) -> Bool {
+  @next is some(next) and next.is_in_series_with(@number) and next.is_after(@number)
+}
+
+// Says whether the next number goes on from the earlier ones as if this one weren't there.
+fn Context.is_passed_over(self) -> Bool {
+  next = @next else return false
+  not next.is_after(@number) and @earlier.any(other => {
+    @number.is_in_series_with(other)
+      and (next.is_in_series_with(other) or next.is_inside(other))
+      and next.is_after(other)
+  })
+}
+
+// Says whether the next number only makes sense after this one.
+fn Context.is_confirmed(self) -> Bool {
+  next = @next else return false
+  if not next.continues(@number)
+      or @earlier.any(other => next.continues(other) and not other.is_title()) {
+    return false
+  }
+
+  // The lines of "Each server has:", "2 CPUs" and "3 Disks" are no list.
+  is_quantity = @is_led_into() and @is_fragment and not @is_marked and not @number.ends_in_first()
+  next.is_inside(@number) or (@comes_next() or @starts_series()) and (@has_kin() or not is_quantity)
+}
+
+fn Context.is_in_sequence(self) -> Bool {
+  @earlier.any(other => @number.continues(other)) and not @is_passed_over() or @is_confirmed()
+}
+
+// Says whether the outline could have skipped to it, or have started again under a new heading.
+fn Context.is_in_order(self) -> Bool {
+  starts_again = @number.is_first() and @above?.number?.is_in_series_with(@number) == false
+  not @is_passed_over() and @earlier.any(other => {
+    @number.is_inside(other) and (not @number.ends_in_zero() or @starts_series())
+      or @number.is_in_series_with(other) and (starts_again or @number.could_skip_from(other))
+  })
+}
+
+// Says whether it could be the first number under a title such as `Section B Staff`.
+fn Context.is_under_title(self) -> Bool {
+  @above?.number?.is_title() == true
+    and (@number.ends_in_first()
+      or @has_kin()
+      or not @is_fragment
+      or not lines.ends_sentence(@before))
+}
+
+// Says whether the line goes on with the wording above it, whatever that ends with.
+fn Context.goes_on_with_wording(self, is_original: Bool) -> Bool {
+  above = @above else return @is_in_introduction()
+  if @heading.tag is not none or not @number.starts_with_figure() or @is_in_sequence() {
+    return false
+  }
+
+  if @heading.starts_in_lower_case() and (@number.is_plain() or @number.is_in_parentheses()) {
+    return not (@has_kin() and (@is_asking or above.starts_in_lower_case()))
+  }
+
+  has_words = not @heading.wording.is_empty()
+  if has_words and not @number.is_plain() {
+    return @is_led_into() and @is_fragment and @is_passed_over()
+  }
+
+  if @is_under_title() { return false }
+  if @is_in_order() {
+    // A form's fields may end in colons, but then each has its own marker, if any has.
+    is_field = has_words and not @is_marked
+    is_inside = above.number is some(outer) and @number.is_inside(outer)
+    return @is_led_into() and @is_fragment and not is_field and not is_inside
+  }
+
+  if @has_kin() { return @is_fragment or @is_led_into() and @is_passed_over() }
+  if @starts_series() and not lines.ends_sentence(@before) { return false }
+  if not @number.is_bare() { return @is_fragment or @is_led_into() }
+
+  // A vendor may number an added question anyhow.
+  @is_led_into() or not @is_asking or is_original and not @comes_next()
+}
+
+// Says whether it's part of the text above the first heading, which comes next.
+fn Context.is_in_introduction(self) -> Bool {
+  next = @next else return false
+  is_first_next = next.ends_in_first() and (next.starts_with_digit() or next.is_title())
+  is_first_next
+    and not next.is_after(@number)
+    and @number.is_plain()
+    and not @number.ends_in_first()
+    and @heading.tag is none
+    and @is_fragment
+    and not @is_marked
+    and not @before.is_empty()
+}
+
+// Says whether a line with no tag in front starts with a figure, and so is no heading by itself.
+pub fn Context.is_figure(self, is_in_answer: Bool, is_original: Bool) -> Bool {
+  if not is_in_answer { return @goes_on_with_wording(is_original) }
+
+  // It may start a question that has no number. In a copy, that's for the guide to say.
+  is_original
+    and @is_marked
+    and not (@has_kin() or @comes_next() or @starts_series())
+    and @goes_on_with_wording(is_original: false)
+}
+
+// The same for what follows a tag, as in "[SLA-2] 24 Hour support is provided."
+pub fn Context.is_figure_after_tag(self) -> Bool {
+  if not @number.is_plain() or @is_in_sequence() or @is_in_order() { return false }
+
+  // Failing that, it takes two signs of a number.
+  is_dotted = @number.is_numeric() and not @number.is_bare()
+  is_placed = @number.ends_in_first() or @starts_series()
+  [is_dotted, @is_asking, is_placed].count(sign => sign) < 2
+}
