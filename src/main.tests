@@ -1120,3 +1120,56 @@ test "a changed figure after a tag is a rewording" with scenarios {
     [asked, `! REWORDED: [-24-] {+8+} Hour support is provided.`, "> Yes"],
   ])
 }
+
+test "a question isn't joined to the title above it" with scenarios {
+  original = """
+    Section A Cover
+    1 Are you insured?
+    Answer:
+    2 Do you subcontract?
+    Answer:
+    Section B Staff
+    3 Are they vetted?
+    Answer:
+    4 Storage
+    (a) Do you encrypt (a) disks and (b) tapes?
+    Answer:
+    """
+  returned = """
+    Section A Cover
+    1 Are you insured?
+    Answer: Yes
+    2 Do you subcontract?
+    Answer: No
+    Section B Staff
+    3 Are they vetted?
+    Answer: Always
+    4 Storage
+    (a) Do you encrypt (a) disks and (b) tapes?
+    Answer: Both
+    """
+  expected = """
+    copy.txt: 4 of 4 answered, 0 reworded, 0 moved, 0 removed, 0 to place, 0 left over
+
+    Original │ copy.txt
+    Section A Cover │
+      1 Are you insured? │ > Yes
+      2 Do you subcontract? │ > No
+    Section B Staff │
+      3 Are they vetted? │ > Always
+      4 Storage │
+        (a) Do you encrypt (a) disks and (b) tapes? │ > Both
+    """
+  expect_unpadded(original, returned, expected)
+}
+
+test "a title and the question below it are two items" with scenarios {
+  (title, question) = each(
+    ("1 Security", "2 Are you insured?"),
+    ("1. Security", "(a) Do you encrypt (a) disks and (b) tapes?"),
+  )
+
+  asked = "{title}\n{question}\nAnswer:"
+  row = if question.starts_with("(") { "  {question}" } else { question }
+  expect_report(asked, "{asked} Yes", "1 of 1 answered, 0 reworded", [[title, ""], [row, "> Yes"]])
+}
