@@ -138,12 +138,7 @@ test "each question keeps its own wording and answer, however the answer above i
     wrap_after: 0,
   }
 
-  var asked = file_text(original_numbers, [blank; 6])
-
-  // An original has no guide, so a bare number in mid-sentence is read as a wrapped line
-  // (NOTES.md).
-  if original_numbers == :bare { asked = asked.replace("\n", "\n\n") }
-  original = guide.read_original(asked)
+  original = guide.read_original(file_text(original_numbers, [blank; 6]))
   file = file_text(numbers, treatments)
   returned = guide.Guide.new(original).read_copy(file)
   outcomes = reconcile.reconcile(original, returned).outcomes

@@ -131,3 +131,46 @@ test "an original's numbers may skip" {
   file = List.filled_by(4, at => "{labels[at]} {texts[at]}\n{block}").join("")
   expect (file, guide.read_original(file)[1..].map(item => item.wording)) == (file, texts)
 }
+
+test "an item whose number fits the outline is never joined to the line above" {
+  labels = each(
+    "Section A|1|2|Section B|3|4",
+    "Section A|1|2|Section B|1|2",
+    "Part 1|1|2|Part 2|7|8",
+    "A.|1|2|B.|3|4",
+    "1|2|3|4|5|6",
+    "1.|1|2|2.|1|2",
+    "1|1.1|1.2|2|2.1|2.2",
+    "1.0|1.1|1.2|2.0|2.1|2.2",
+    "1|(a)|(b)|2|(a)|(b)",
+    "1.|(1)|(2)|2.|(1)|(2)",
+  )
+    .split('|')
+    .list()
+  title = each("Staff", "Staff and contractors who have access to the premises of the bank")
+  first = each(
+    "Are they vetted?",
+    "Do you vet (a) guards and (b) drivers?",
+    "Do you vet (1) guards and (2) drivers?",
+  )
+  last =
+    each("Who pays?", "List your sites", "List all the sites at which you keep records of the bank")
+  texts = ["Cover", "Are you insured?", last, title, first, "Why not?"]
+  (hint, block) = each(("Answer:\n", "Answer: Yes\n"), ("", "Yes\n"))
+  var form = "", file = ""
+  for at, label in labels {
+    form.add("{label} {texts[at]}\n{if at % 3 == 0 { "" } else { hint }}")
+    file.add("{label} {texts[at]}\n{if at % 3 == 0 { "" } else { block }}")
+  }
+
+  original = guide.read_original(form)
+  expect (form, original[1..].map(item => item.wording[..])) == (form, texts[..])
+  returned = guide.Guide.new(original).read_copy(file)
+  expect (file, returned[1..].map(item => item.wording[..])) == (file, texts[..])
+}
+
+test "a bare figure that could come next is wording if the outline has that number anyway" {
+  next = each("2 Who?", "1.1 Who?")
+  original = guide.read_original("1 Do you hold a SOC\n2 Type II report?\nAnswer:\n{next}\nAnswer:")
+  expect original[1..].map(item => item.wording) == ["Do you hold a SOC 2 Type II report?", "Who?"]
+}
