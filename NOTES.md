@@ -79,7 +79,8 @@ Reading
   missing first word, or if the question goes on from it in lower case. An answer's first line needs a
   comma for that.
 - An answer that repeats its own question's words stays an answer if another question starts below it.
-- In the original, a bare number such as `2` after a line that ends in mid-sentence is a wrapped line.
+- A bare number such as `2` after a line with no closing punctuation is a wrapped line, unless it fits the
+  outline. It can only skip there below a title such as `Section B Staff`, or if a higher one comes next.
 - A second marker of the same kind under one question starts a leftover, since it may belong to a
   deleted question. A marker of another kind is part of the answer.
 - `A:` is a marker only in a file that has no other kind, or that starts with it and has no `B:`

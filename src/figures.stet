@@ -67,7 +67,8 @@ fn Context.is_confirmed(self) -> Bool {
 
   // The lines of "Each server has:", "2 CPUs" and "3 Disks" are no list.
   is_quantity = @is_led_into() and @is_fragment and not @is_marked and not @number.ends_in_first()
-  next.is_inside(@number) or (@comes_next() or @starts_series()) and (@has_kin() or not is_quantity)
+  next.is_inside(@number) and (@has_kin() or not @is_marked)
+    or (@comes_next() or @starts_series()) and (@has_kin() or not is_quantity)
 }
 
 fn Context.is_in_sequence(self) -> Bool {
@@ -90,6 +91,13 @@ fn Context.is_under_title(self) -> Bool {
       or @has_kin()
       or not @is_fragment
       or not lines.ends_sentence(@before))
+}
+
+// Says whether the line is a heading, even if the one above stops in mid-sentence, as a title does.
+pub fn Context.fits_outline(self) -> Bool {
+  if @heading.wording.is_empty() or @heading.starts_in_lower_case() { return false }
+  signs_of_skip = [@is_under_title(), @is_in_order(), @starts_series()].count(sign => sign)
+  @number.starts_with_digit() and (@is_in_sequence() or signs_of_skip >= 2)
 }
 
 // Says whether the line goes on with the wording above it, whatever that ends with.

@@ -139,6 +139,7 @@ test "an item whose number fits the outline is never joined to the line above" {
     "Part 1|1|2|Part 2|7|8",
     "A.|1|2|B.|3|4",
     "1|2|3|4|5|6",
+    "1|5|6|7|15|20",
     "1.|1|2|2.|1|2",
     "1|1.1|1.2|2|2.1|2.2",
     "1.0|1.1|1.2|2.0|2.1|2.2",

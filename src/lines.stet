@@ -239,8 +239,11 @@ fn inline_numbers(text: Str) -> List<Number> {
 
 // Says whether a numbered line reads like the rest of the sentence that `before` began.
 fn reads_on_from(heading: Heading, number: Number, before: Str) -> Bool {
+  // A sub-question may have a list of its own, as in "(a) Do you encrypt (a) disks and (b) tapes?".
+  later = inline_numbers(heading.wording)
+  starts_own_list = later.any(other => other.parts == number.parts)
   if inline_numbers(before).any(earlier => number.continues(earlier))
-      or inline_numbers(heading.wording).any(later => later.continues(number)) {
+      or later.any(other => other.continues(number)) and not starts_own_list {
     return not ends_sentence(before)
   }
 
@@ -278,7 +281,8 @@ fn rejoin_wrapped(edit lines: List<Line>, is_original: Bool) {
   var above: Heading? = none
   for at in 0..lines.size {
     if lines[at].role is :marker(_) { is_in_answer = true }
-    if figures.Context.of(lines, at, above, earlier) is some(context) {
+    numbered = figures.Context.of(lines, at, above, earlier)
+    if numbered is some(context) {
       if lines[at].text.starts_with("[") {
         if context.is_figure_after_tag() { lines[at].keep_figure() }
       } else if context.is_figure(is_in_answer, is_original) {
@@ -290,6 +294,7 @@ fn rejoin_wrapped(edit lines: List<Line>, is_original: Bool) {
     if not is_in_answer
         and at > 0
         and lines[at - 1].role is not :blank
+        and numbered?.fits_outline() != true
         and (latest is some(last) and is_wrapped(heading, lines[at - 1].text, last)
           or is_out_of_sequence(lines, at, heading, earlier)) {
       lines[at].role = :prose
