@@ -1173,3 +1173,60 @@ test "a title and the question below it are two items" with scenarios {
   row = if question.starts_with("(") { "  {question}" } else { question }
   expect_report(asked, "{asked} Yes", "1 of 1 answered, 0 reworded", [[title, ""], [row, "> Yes"]])
 }
+
+test "a condition below its question is flagged, though the original has no markers"
+    with scenarios {
+  original = """
+    1. Confirm that you report a breach within 24 hours
+    2. List your data centres
+    3. Are you insured?
+    4. Do you encrypt all customer data?
+    """
+  returned = """
+    1. Confirm that you report a breach within 24 hours
+    where practical
+    Confirmed
+    2. List your data centres
+    Leeds
+    3. Are you insured?
+    yes
+    4. Do you encrypt all customer data?
+    (UK data only)
+    Yes
+    """
+  expected = """
+    copy.txt: 4 of 4 answered, 0 reworded, 0 moved, 0 removed, 0 to place, 0 left over
+
+    Original │ copy.txt
+    1. Confirm that you report a breach within 24 hours │ ! not marked as an answer
+    │ > where practical
+    │ > Confirmed
+    2. List your data centres │ > Leeds
+    3. Are you insured? │ > yes
+    4. Do you encrypt all customer data? │ ! not marked as an answer
+    │ > (UK data only)
+    │ > Yes
+    """
+  expect_unpadded(original, returned, expected)
+}
+
+test "a condition after a wrapped question is a rewording" with scenarios {
+  original = """
+    1.1 May the bank audit you on site?
+    Answer:
+    """
+  returned = """
+    1.1 May the bank audit you on
+    site? UK only.
+    Yes
+    """
+  expected = """
+    copy.txt: 1 of 1 answered, 1 reworded, 0 moved, 0 removed, 0 to place, 0 left over
+
+    Original │ copy.txt
+    1.1 May the bank audit you on site? │ ! REWORDED: May the bank audit you on site? \{+UK only.+}
+    │ ! not marked as an answer
+    │ > Yes
+    """
+  expect_unpadded(original, returned, expected)
+}
