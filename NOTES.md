@@ -16,7 +16,8 @@
    - A line such as "In the UK:" above an unnumbered question, with no blank line above it, can stay in
      the answer before.
    - A reworded question that has no number and no marker can be read as part of an answer.
-   - Words that are added after a question mark can be read as the start of an unmarked answer.
+   - Words that are added after a question mark, or on the line below a question, can be read as the
+     start of an unmarked answer.
    - An `ADDED` leftover that's as close to several matched items shows no change from them.
 2. A question with two equally good matches is left for a person to place.
 3. Every answer's text appears exactly once, either matched or in the leftovers.
@@ -89,6 +90,10 @@ Reading
 - If a copy's question has no marker, the lines after its wording are its answer, with the remark
   "not marked as an answer". Unmarked text on the question's own line counts as a rewording, unless
   it's a typed answer.
+- If the original has no markers, such an answer only has that remark if it starts with a small letter of
+  any script, or with `(`, and isn't just "yes", "no" or "n/a". So `yes.` and `(a) Leeds` have it.
+- A changed wording goes on to the next line if the original has the words on both sides of the break in
+  a row, whatever their digits. After a sentence's end that takes three words, or a figure.
 - Text in the original's own answer blocks is a hint. A block that holds just its words counts as
   unanswered.
 - A hint's words end at white space, so a change of case, or a full stop added to the last, loses the
@@ -110,7 +115,7 @@ Typed answers, which start on a numbered question's own line
 - The text is a rewording if the marker below has anything else. So is text that doesn't start with a
   plain "Yes", "No" or "N/A", if the line after it does. A further question is a rewording if any answer
   is below it, or a plain one is after it.
-- It's "not marked as an answer" even if the original has no markers, where an answer below isn't.
+- It's "not marked as an answer" however it starts, even if the original has no markers.
 - An item of an answer's own list, such as `1. Is it safe? Yes`, stays whole in that answer, unless it's
   a question that the copy otherwise lacks.
 

@@ -15,6 +15,7 @@ const recognizable = 60
 
 data Entry {
   profile: wording.Profile,
+  masked: Text,           // without its digits, and with a space at each end
   depth: Int?,            // none if the wording occurs at several depths
   is_question: Bool,      // whether it asks for an answer wherever it occurs
   rows: List<Size> = [],  // where the original has it
@@ -45,6 +46,7 @@ pub fn Guide.new(original: Outline) -> Guide {
     if at == 0 or item.wording.is_empty() { continue }
     edit entry = entries.get_or_insert(item.wording, Entry {
       profile: wording.profile(item.wording),
+      masked: masked(" {item.wording} "),
       depth: item.depth,
       is_question: is_question[at],
     })
@@ -131,24 +133,29 @@ fn Guide.best_fit(self, file: [Line], at: Size, first: Str, ends: [Size]) -> Fit
   fits.max_by(fit => (fit.likeness, fit.last))
 }
 
-// Says whether a changed wording is only wrapped at the end of `text`, since the original has the
-// words on both sides of the break side by side.
-fn runs_on(text: Str, next: Str, original: Str) -> Bool {
-  last_word = masked(text.words().last() else "")
-  asked = " {masked(original)} "
-  masked(next).has('#')
-    and (not lines.ends_sentence(text) or numbering.starts_with_figure(next))
-    and not asked.ends_with(" {last_word} ")
-    and asked.contains(" {last_word} {masked(next.cut(' ').0)} ")
+// Says whether a changed wording is only wrapped between `text` and `next`, since the original has
+// the words on both sides of the break in a row. `fit` may name a twin that ends another way.
+fn Guide.runs_on(self, text: Str, next: Str, fit: Fit) -> Bool {
+  last_word = text.words().last() else return false
+  if @entry(fit).masked.ends_with(masked(" {last_word} ")) { return false }
+
+  // An answer may well start with the same word as a sentence that was deleted.
+  count = if lines.ends_sentence(text) and not numbering.starts_with_figure(next) { 3 } else { 1 }
+  passage = masked(" {last_word} {next.words().list().first_items(count).join(" ")} ")
+  @entries.any((original, entry) => {
+    entry.masked.contains(passage)
+      and (original == fit.original
+        or wording.likeness(wording.profile(text), entry.profile) >= recognizable)
+  })
 }
 
-// Finds the last line of a changed wording that has no marker below it. That may be past the line
-// that fits best, since what was changed makes a line fit worse.
-fn wording_end(file: [Line], fit: Fit, ends: [Size]) -> Size {
+// Finds the last line of a wording that has no marker below it. That may be past the line that fits
+// best, since added words make a line fit worse.
+fn Guide.wording_end(self, file: [Line], at: Size, first: Str, fit: Fit) -> Size {
+  if fit.is_exact { return fit.last }
   var last = fit.last
-  for next in ends {
-    if next <= last { continue }
-    if fit.is_exact or not runs_on(file[last].text, file[next].text, fit.original) { break }
+  for next in @possible_ends(file, last)[1..] {
+    if not @runs_on(joined(file, at, first, last), file[next].text, fit) { break }
     last = next
   }
 
@@ -190,7 +197,11 @@ fn Guide.annotate(self, edit file: List<Line>, intact: Map<Size, Fit>) -> List<F
 
       is_answered = entry.is_question
         and (not @is_unmarked_parent(entry) or next_role(file, found.last) == :prose)
-      last_line = if is_answered { wording_end(file, found, ends) } else { none }
+      last_line = if is_answered and not has_marker {
+        @wording_end(file, at, heading.wording, found)
+      } else {
+        none
+      }
     }
 
     has_opening = has_marker or outline.has_typed_answer(file[at + 1..])

@@ -229,6 +229,25 @@ pub fn is_answered(asked: Item, reply: Reply) -> Bool {
     and hints.unwrapped(reply.answer) != hints.unwrapped(asked.answer_lines())
 }
 
+fn starts_like_condition(answer: [Text]) -> Bool {
+  text = hints.unwrapped(answer)
+  text.chars.first() is some(c)
+    and (c == '(' or unicode.is_lower(c))
+    and text.lower_ascii() is not "yes" | "no" | "n/a"
+}
+
+// Without its marker, an answer's first lines could be an addition to the question. If the original
+// has no markers, that's so of every answer, so it's only said of the likely ones.
+fn may_be_addition(original: Outline, row: Size, returned: Item) -> Bool {
+  match returned.opening {
+    :marked => false
+    :typed => true
+    :unmarked => original[row].answer is not none
+      or starts_like_condition(returned.answer_lines())
+        and original.all(item => item.answer is none)
+  }
+}
+
 // Points to the leftovers that may answer the item at `row` too.
 fn other_answers(vendor: Reconciled, row: Size, reply: Reply) -> Cell {
   claim every paragraph in result { is_remark(paragraph) }
@@ -274,12 +293,7 @@ fn reply_cell(
   cell.append(hint_remarks(reply.hints_not_kept))
   if is_answered(original[row], reply) {
     cell.append(reworded_headings(original, vendor, reply.source, row, medium))
-
-    // Without its marker, the answer's first lines could be an addition to the question.
-    if returned.opening == :typed
-        or returned.opening == :unmarked and original[row].answer is not none {
-      cell.push(remark("not marked as an answer"))
-    }
+    if may_be_addition(original, row, returned) { cell.push(remark("not marked as an answer")) }
   } else if is_question {
     cell.push(remark("no answer"))
   }
