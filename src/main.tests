@@ -1230,3 +1230,47 @@ test "a condition after a wrapped question is a rewording" with scenarios {
     """
   expect_unpadded(original, returned, expected)
 }
+
+test "an address or a date stays in its answer" with scenarios {
+  original = """
+    1. Cover
+    1.1 What is your address?
+    Answer:
+    1.2 Are you insured?
+    Answer:
+    2. When was your last audit?
+    Answer:
+    """
+  returned = """
+    1. Cover
+    1.1 What is your address?
+    Answer: Acme Ltd.
+    2 High Street
+    Leeds
+    1.2 Are you insured?
+    Answer: Yes
+    2. When was your last audit?
+    Answer:
+    3 March 2026
+    3. May we invoice monthly?
+    Answer: We assume so
+    """
+  expected = """
+    copy.txt: 3 of 3 answered, 0 reworded, 0 moved, 0 removed, 0 to place, 1 left over
+
+    Original │ copy.txt
+    1. Cover │
+      1.1 What is your address? │ > Acme Ltd.
+    │ > 2 High Street
+    │ > Leeds
+      1.2 Are you insured? │ > Yes
+    2. When was your last audit? │ > 3 March 2026
+
+    Leftovers from copy.txt
+
+    * line 11: 3. May we invoice monthly?
+    ! ADDED at the top level
+    > We assume so
+    """
+  expect_unpadded(original, returned, expected)
+}
