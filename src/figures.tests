@@ -175,3 +175,68 @@ test "a bare figure that could come next is wording if the outline has that numb
   original = guide.read_original("1 Do you hold a SOC\n2 Type II report?\nAnswer:\n{next}\nAnswer:")
   expect original[1..].map(item => item.wording) == ["Do you hold a SOC 2 Type II report?", "Who?"]
 }
+
+// Lists a title and two questions, and then a question with nothing inside it, and one more.
+const outlines: List<Text> = [
+  "1.|1.1|1.2|2.|3.",
+  "1.|(a)|(b)|2.|3.",
+  "Section 1:|Q1:|Q2:|Q3:|Q4:",
+  "Part 1|1)|2)|3)|4)",
+  "1|1.1|1.2|2|3",
+]
+
+const details: List<Text> = [
+  "Security",
+  "What is your address?",
+  "Are you insured?",
+  "When was your last audit?",
+  "Who did it?",
+]
+
+// Returns the wordings and answers of a copy in which the question at `at` is followed by `block`.
+fn read_with(labels: Str, at: Size, block: Str) -> List<(Text, Text)> {
+  var form = "", file = ""
+  for index, label in labels.split('|').list() {
+    heading = "{label} {details[index]}"
+    form.add("{heading}\n{if index == 0 { "" } else { "Answer:" }}\n")
+    given = if index == at { block } else if index == 0 { "\n" } else { "\nAnswer: Yes" }
+    file.add("{heading}{given}\n")
+  }
+
+  returned = guide.Guide.new(guide.read_original(form)).read_copy(file)
+  returned[1..].map(item => (item.wording, item.answer_lines().join("\n")))
+}
+
+fn details_with(at: Size, answer: Str) -> List<(Text, Text)> {
+  List.filled_by(details.size, index => {
+    (details[index], if index == at { copy answer } else if index == 0 { "" } else { "Yes" })
+  })
+}
+
+test "an answer is whole, whatever figures start its lines" {
+  labels = outlines[each(0..outlines.size)]
+  at = each(1, 3)
+  opening = each("\nAnswer: ", "\nAnswer:\n", "\n", " ")
+  above = each("", "Acme Ltd.\n", "Acme Ltd\n", "It's:\n\n")
+  shape =
+    each("# High Street\nLeeds", "# March 2026", "# Security House", "#.3.2026", "#.5 Million")
+  for figure in 1..=5 {
+    answer = above + shape.replace("#", "{figure}")
+    expect (answer, read_with(labels, at, opening + answer)) == (answer, details_with(at, answer))
+  }
+}
+
+test "an added question is found below an answer, however it's numbered" {
+  (added, wording) = each(
+    ("3 May we invoice monthly?\nPlease", "May we invoice monthly?"),
+    ("3 May we invoice\nmonthly?\nPlease", "May we invoice monthly?"),
+    ("3 May we invoice monthly? Please", "May we invoice monthly?"),
+    ("3 Monthly invoices\nAnswer: Please", "Monthly invoices"),
+    ("3 Extras\n3.1 Pens?\nAnswer: Blue", "Extras"),
+    ("3. Monthly invoices", "Monthly invoices"),
+    ("2.1 Monthly invoices", "Monthly invoices"),
+  )
+
+  found = read_with("1.|1.1|1.2|2.|4.", 3, "\n{each("", "Answer: ")}In May.\n{added}")
+  expect found[3].1 == "In May." and found[4].0 == wording
+}
