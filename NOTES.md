@@ -54,6 +54,8 @@ Reading
 - Lettered options above a marker are read as questions, so the answer appears beside the last one.
 - A numbered line inside an answer is a heading only with evidence: it has its own marker, a question
   inside it or a wording from the original, or it stands apart and has the outline's next number.
+  A figure such as the `2` of `2 High Street` only has that if it's written like the outline's, and the
+  next number doesn't go back, or else if its line asks a question.
 - In the original's answer blocks, a numbered line is a heading unless it's a figure or in a list of
   options. So is a tag with a digit in it, and the text above a second marker.
 - A number that has no neighbor in the outline, and reads on from the line above, is part of a wording.

@@ -237,6 +237,8 @@ test "an added question is found below an answer, however it's numbered" {
     ("2.1 Monthly invoices", "Monthly invoices"),
   )
 
-  found = read_with("1.|1.1|1.2|2.|4.", 3, "\n{each("", "Answer: ")}In May.\n{added}")
-  expect found[3].1 == "In May." and found[4].0 == wording
+  // A bare 3 would go on with the answer's own bare 2, but a "3." wouldn't.
+  answer = if added.starts_with("3 ") { "In May." } else { each("In May.", "On:\n2 May 2026.") }
+  found = read_with("1.|1.1|1.2|2.|4.", 3, "\n{each("", "Answer: ")}{answer}\n{added}")
+  expect found[3].1 == answer and found[4].0 == wording
 }

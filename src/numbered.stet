@@ -254,7 +254,9 @@ fn Guide.verdict(
   } else if reads_on(heading, fit) {
     signs.is_expected and is_answered and @starts_at(file, at, heading, fit)
   } else {
-    if signs.is_expected or signs.is_alike and missing.entries.has(fit.original) {
+    // An address such as "2 Security House" may have a title's words.
+    if signs.is_expected and (is_wanted or not number.is_bare())
+        or signs.is_alike and missing.entries.has(fit.original) {
       return :question
     }
 

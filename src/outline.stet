@@ -1,4 +1,5 @@
 // Recovers the tree of sections, questions and answers from a file's lines.
+import ./figures
 import ./lines { Heading, Line }
 import ./nesting
 import ./numbering { Number }
@@ -273,7 +274,10 @@ fn ends_answer(
   is_asking = heading.wording.ends_with("?")
   continues_outline = around.any(outer => number.follows(outer))
     or around.last() is some(question) and number.is_inside(question)
-  continues_list = open.listed.any(listed => number.follows(listed))
+  continues_list = open.listed.any(listed => {
+    number.follows(listed) and (number.is_bare() or not listed.is_bare())
+  })
+
   if has_own_answer {
     // In a list of incidents, each item may have its "Response:".
     if not is_original
@@ -329,6 +333,10 @@ fn ends_answer(
   before = file[at - 1].text
   stands_apart = before.is_empty() or lines.ends_sentence(before) or is_asking
   if not stands_apart or heading.starts_in_lower_case() { return false }
+  if figures.Context.of(file, at, none, around)?.is_figure_in_answer(is_known) == true {
+    return false
+  }
+
   is_known or not is_indented and (continues_outline or not number.word.is_empty())
 }
 
