@@ -1274,3 +1274,61 @@ test "an address or a date stays in its answer" with scenarios {
     """
   expect_unpadded(original, returned, expected)
 }
+
+test "an answer numbered Q1 is inside the softened heading above it" with scenarios {
+  original = """
+    1. Security
+      1.1 All sites
+        Q1: Are guards present?
+        Answer:
+    """
+  returned = """
+    1. Security
+      1.1 Some sites
+        Q1: Are guards present?
+        Answer: Yes
+    """
+  expected = """
+    copy.txt: 1 of 1 answered, 1 reworded, 0 moved, 0 removed, 0 to place, 0 left over
+
+    Original │ copy.txt
+    1. Security │
+      1.1 All sites │ ! REWORDED: [-All-] \{+Some+} sites
+        Q1: Are guards present? │ ! inside reworded 1.1 (line 2)
+    │ > Yes
+    """
+  expect_unpadded(original, returned, expected)
+}
+
+test "an answer numbered (1) is inside the softened question above it" with scenarios {
+  original = """
+    1. Cover
+      1.1 Are you insured?
+      Answer:
+        (1) Give the limit.
+        Answer:
+      1.2 Do you subcontract?
+      Answer:
+    """
+  returned = """
+    1. Cover
+    1.1 Are you partly insured?
+    Answer: Yes
+    (1) Give the limit.
+    Answer: 5m
+    1.2 Do you subcontract?
+    Answer: No
+    """
+  expected = """
+    copy.txt: 3 of 3 answered, 1 reworded, 0 moved, 0 removed, 0 to place, 0 left over
+
+    Original │ copy.txt
+    1. Cover │
+      1.1 Are you insured? │ ! REWORDED: Are you \{+partly+} insured?
+    │ > Yes
+        (1) Give the limit. │ ! inside reworded 1.1 (line 2)
+    │ > 5m
+      1.2 Do you subcontract? │ > No
+    """
+  expect_unpadded(original, returned, expected)
+}
