@@ -305,10 +305,7 @@ fn rejoin_wrapped(edit lines: List<Line>, is_original: Bool) {
     above = heading
     number = heading.number else continue
     if number.starts_with_digit() { latest = number }
-    earlier.retain(other => {
-      not other.is_written_like(number) or other.is_in_parentheses() != number.is_in_parentheses()
-    })
-
+    earlier.retain(other => not other.is_in_series_with(number))
     earlier.push(number)
   }
 }

@@ -34,6 +34,30 @@ fn closest(open: [Clues], indent: Int, fits: fn(Number) -> Bool) -> Size? {
   best
 }
 
+fn is_count(number: Number) -> Bool { number.counts_questions() or number.is_bracketed_count() }
+
+// Says whether an open heading is numbered this way. `1.` and `(1)` aren't, nor are `1.1` and `Q1`.
+fn has_same_kind(open: [Clues], number: Number) -> Bool {
+  deepest(open, outer => {
+    if number.counts_questions() {
+      outer.counts_questions()
+    } else {
+      number.is_in_series_with(outer)
+    }
+  }) is not none
+}
+
+fn first_dotted(open: [Clues]) -> Size? {
+  open.find_where(outer => outer.number is some(n) and n.parts.size > 1 and not is_count(n))
+}
+
+// Leaves out the `(1)` or `Q1` below a 1.1, since a 1.2 is neither inside it nor beside it.
+fn above_counts(open: [Clues]) -> [Clues] {
+  dotted = first_dotted(open) else return open
+  gap = open[dotted..].find_where(outer => outer.number is some(n) and is_count(n)) else return open
+  open[..dotted + gap]
+}
+
 // For a number such as 2.3, which may have been left over from where the question used to be.
 fn level_of_dotted(open: [Clues], number: Number) -> Int {
   if deepest(open, outer => number.is_inside(outer)) is some(at) {
@@ -47,7 +71,8 @@ fn level_of_dotted(open: [Clues], number: Number) -> Int {
   }
 
   // Where sections are numbered 1.0 and 2.0, a 2.1 goes inside one.
-  if deepest(open, outer => number.is_like(outer) and outer.ends_in_zero()) is some(at) {
+  if deepest(open, outer => number.is_like(outer) and outer.ends_in_zero()) is some(at)
+      and not (is_count(number) and has_same_kind(open, number)) {
     return if number.ends_in_zero() { at } else { at + 1 }
   }
 
@@ -62,13 +87,22 @@ fn level_of_simple(open: [Clues], number: Number, indent: Int, has_dotted: Bool)
   is_indented_under_title = not latest.has_answer and indent > latest.indent + 1
   if is_indented_under_title and not has_dotted { return open.size }
 
+  // A `2.` only goes on from a `(1)` if no heading is written its own way.
+  may_differ = not has_same_kind(open, number)
   previous = closest(open, indent, outer => {
-    outer.parts.size == 1 and outer.word == number.word and number.follows(outer)
+    outer.parts.size == 1
+      and outer.word == number.word
+      and number.follows(outer)
+      and (may_differ or number.is_punctuated_like(outer))
   })
 
   if previous is some(at) { return at }
   if number.is_first() and not latest.has_answer { return open.size }
-  if closest(open, indent, outer => number.is_like(outer)) is some(at) {
+  alike = closest(open, indent, outer => {
+    number.is_like(outer) and (may_differ or number.is_punctuated_like(outer))
+  })
+
+  if alike is some(at) {
     return if number.is_first() and indent > latest.indent { open.size } else { at }
   }
 
@@ -99,17 +133,34 @@ fn level_by_indent(open: [Clues], indent: Int) -> Int {
 // The headings that are open at some point in a file.
 pub type Nest {
   open: List<Clues> = [],
-  has_dotted: Bool,  // whether the file has numbers such as 2.3
+  has_dotted: Bool,          // whether the file has numbers such as 2.3
+  has_counts: Bool = false,  // whether it has had one such as Q2 or (2)
 }
 
 pub fn Nest.new(has_dotted: Bool) -> Nest { Nest { has_dotted } }
+
+// Says whether a number such as Q1 or (1) starts a level below a dotted one, as (a) would. Such a
+// count may also run on from an earlier section.
+fn Nest.starts_level(self, number: Number, depth: Int?) -> Bool {
+  latest = @open.last() else return false
+  if not is_count(number) or has_same_kind(@open, number) or first_dotted(@open) is none {
+    return false
+  }
+
+  number.ends_in_first()
+    or @has_counts
+    or depth is some(known) and known > @open.size
+    or number.counts_questions() and not latest.has_answer
+}
 
 // Opens a heading. Returns the item that it's inside, or 0 for none, and its depth, from 1.
 pub fn Nest.enter(edit self, heading: Clues) -> (Size, Int) {
   level = match (heading.number, heading.depth) {
     (none, some(depth)) => depth - 1
     (none, none) => level_by_indent(@open, heading.indent)
-    (some(number), _) if number.parts.size > 1 => level_of_dotted(@open, number)
+    (some(number), depth) if depth != 1 and @starts_level(number, depth) => @open.size
+    (some(number), _) if number.parts.size > 1 =>
+      level_of_dotted(if is_count(number) { @open[..] } else { above_counts(@open) }, number)
     // A copy that's numbered 1, 2, 3 throughout says nothing about depth.
     (some(number), some(depth)) if number.starts_with_digit() and not @has_dotted => depth - 1
     (some(number), some(1)) if is_moved_section(@open, number) => 0
@@ -118,6 +169,7 @@ pub fn Nest.enter(edit self, heading: Clues) -> (Size, Int) {
 
   // A question that's added after (a) with no number stands in for it, so that (b) comes beside it.
   number = heading.number else @open.get(level)?.number
+  if number is some(own) and is_count(own) { @has_counts = true }
   @open.truncate(level)
   parent = @open.last()?.item else 0
   @open.push(Clues { ..heading, number })

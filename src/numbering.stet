@@ -130,6 +130,16 @@ pub fn Number.is_title(self) -> Bool {
       and style_of(@last()) is some(:upper_letter | :upper_roman)
 }
 
+// Says whether it counts questions, as `Q2` and `Question 2` do, and so names no section.
+pub fn Number.counts_questions(self) -> Bool {
+  @word == "question" or @parts.size > 1 and @parts[0].equals_no_case_ascii("q")
+}
+
+// Says whether it's a count with a bracket, as `(2)` and `2)` are.
+pub fn Number.is_bracketed_count(self) -> Bool {
+  @is_numeric() and @parts.size == 1 and @written.ends_with(")")
+}
+
 // Says whether it can start a simple list, as `1.`, `(a)` and `i)` can.
 pub fn Number.is_first(self) -> Bool { @parts.size == 1 and @ends_in_first() }
 
@@ -165,7 +175,9 @@ fn Number.punctuation(self) -> List<u8> { @written.bytes.filter(byte => byte is 
 
 // Says whether one list could have both numbers, which `1.`, `2)` and a bare 3 couldn't.
 pub fn Number.is_in_series_with(self, other: Number) -> Bool {
-  @is_written_like(other) and @is_punctuated_like(other)
+  @is_written_like(other)
+    and @is_punctuated_like(other)
+    and @counts_questions() == other.counts_questions()
 }
 
 fn Number.values(self) -> List<u64> { @parts.filter_map(part => part.to_u64()) }
