@@ -103,8 +103,8 @@ Reading
 - A prompt's brackets may have other pairs inside them. `[Yes] [No]`, `Y/N` and `N / A` aren't prompts.
 - Where a copy has no dotted numbers, a question that's recognized keeps the original's depth.
 - A section that's recognized stays at the top level if it's numbered like the others, as `1.` after `3.2`.
-- `Q1`, `Question 1`, `(1)` and `1)` start a level below a dotted number, as `(a)` does, even if their
-  count runs on from an earlier section.
+- `Q1`, `Question 1`, `(1)` and `1)` start a level below any other kind of number, as `(a)` does, even
+  if their count runs on from an earlier section.
 - A dotted number is under the shorter one above it even if they don't agree, as `2.1.1` is after `2.2`.
 - One file that isn't UTF-8, or an original with no numbers or tags, stops the whole run.
 

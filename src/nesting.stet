@@ -47,13 +47,11 @@ fn has_same_kind(open: [Clues], number: Number) -> Bool {
   }) is not none
 }
 
-fn first_dotted(open: [Clues]) -> Size? {
-  open.find_where(outer => outer.number is some(n) and n.parts.size > 1 and not is_count(n))
-}
-
 // Leaves out the `(1)` or `Q1` below a 1.1, since a 1.2 is neither inside it nor beside it.
 fn above_counts(open: [Clues]) -> [Clues] {
-  dotted = first_dotted(open) else return open
+  dotted = open.find_where(
+    outer => outer.number is some(n) and n.parts.size > 1 and not is_count(n)
+  ) else return open
   gap = open[dotted..].find_where(outer => outer.number is some(n) and is_count(n)) else return open
   open[..dotted + gap]
 }
@@ -134,19 +132,16 @@ fn level_by_indent(open: [Clues], indent: Int) -> Int {
 pub type Nest {
   open: List<Clues> = [],
   has_dotted: Bool,          // whether the file has numbers such as 2.3
-  has_counts: Bool = false,  // whether it has had one such as Q2 or (2)
+  has_counts: Bool = false,  // whether one such as Q1 or (1) has started a level
 }
 
 pub fn Nest.new(has_dotted: Bool) -> Nest { Nest { has_dotted } }
 
-// Says whether a number such as Q1 or (1) starts a level below a dotted one, as (a) would. Such a
-// count may also run on from an earlier section.
+// Says whether a number such as Q1 or (1) starts a level of its own, as (a) would. Such a count may
+// also run on from an earlier section.
 fn Nest.starts_level(self, number: Number, depth: Int?) -> Bool {
   latest = @open.last() else return false
-  if not is_count(number) or has_same_kind(@open, number) or first_dotted(@open) is none {
-    return false
-  }
-
+  if not is_count(number) or has_same_kind(@open, number) { return false }
   number.ends_in_first()
     or @has_counts
     or depth is some(known) and known > @open.size
@@ -155,21 +150,22 @@ fn Nest.starts_level(self, number: Number, depth: Int?) -> Bool {
 
 // Opens a heading. Returns the item that it's inside, or 0 for none, and its depth, from 1.
 pub fn Nest.enter(edit self, heading: Clues) -> (Size, Int) {
+  starts_level = heading.number is some(own) and @starts_level(own, heading.depth)
+  if starts_level { @has_counts = true }
   level = match (heading.number, heading.depth) {
     (none, some(depth)) => depth - 1
     (none, none) => level_by_indent(@open, heading.indent)
-    (some(number), depth) if depth != 1 and @starts_level(number, depth) => @open.size
-    (some(number), _) if number.parts.size > 1 =>
+    (some(number), _) if number.parts.size > 1 and not starts_level =>
       level_of_dotted(if is_count(number) { @open[..] } else { above_counts(@open) }, number)
     // A copy that's numbered 1, 2, 3 throughout says nothing about depth.
     (some(number), some(depth)) if number.starts_with_digit() and not @has_dotted => depth - 1
     (some(number), some(1)) if is_moved_section(@open, number) => 0
+    _ if starts_level => @open.size
     (some(number), _) => level_of_simple(@open, number, heading.indent, @has_dotted)
   }
 
   // A question that's added after (a) with no number stands in for it, so that (b) comes beside it.
   number = heading.number else @open.get(level)?.number
-  if number is some(own) and is_count(own) { @has_counts = true }
   @open.truncate(level)
   parent = @open.last()?.item else 0
   @open.push(Clues { ..heading, number })

@@ -39,3 +39,9 @@ test "headings with no number nest by indentation" {
 }
 
 test "a section may be numbered 1.0" { expect depths_of("1.0|1.1?|1.2?|2.0|2.1?") == "1 2 2 1 2" }
+
+test "a count starts a level below any other kind of number, unless it's only a slip" {
+  expect depths_of("1.|Q1?|(1)?|(2)?|Q2?|(1)?|2.") == "1 2 3 3 2 3 1"
+  expect depths_of("1.?|2)?|3.?|4)?") == "1 1 1 1"
+  expect depths_of("1.|1.1?|Q2?|1.3?") == "1 2 2 2"
+}

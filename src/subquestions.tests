@@ -23,6 +23,7 @@ table Outer | labels: Str {
   zeros     | "1.0|1.1|1.2|2.0|2.1"
   worded    | "Section 1|1.1|1.2|Section 2|2.1"
   lettered  | "A.|A.1|A.2|B.|B.1"
+  straight  | "Part A|1.|2.|Part B|3."
   deep      | "1.1|1.1.1|1.1.2|1.2|1.2.1"
 }
 
