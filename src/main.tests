@@ -1332,3 +1332,62 @@ test "an answer numbered (1) is inside the softened question above it" with scen
     """
   expect_unpadded(original, returned, expected)
 }
+
+test "a softened heading is found below an answer with no full stop" with scenarios {
+  original = """
+    Part A Cover
+    1. Are you insured?
+    Answer:
+    Part B Security
+    2. Guards
+    2.1 Are they vetted?
+    Answer:
+    """
+  returned = """
+    Part A Cover
+    1. Are you insured?
+    Answer: Yes
+    Part B Security (UK only)
+    2. Guards
+    2.1 Are they vetted?
+    Answer: Always
+    """
+  expected = """
+    copy.txt: 2 of 2 answered, 1 reworded, 0 moved, 0 removed, 0 to place, 0 left over
+
+    Original │ copy.txt
+    Part A Cover │
+      1. Are you insured? │ > Yes
+    Part B Security │ ! REWORDED: Security \{+(UK only)+}
+      2. Guards │
+        2.1 Are they vetted? │ ! inside reworded Part B (line 4)
+    │ > Always
+    """
+  expect_unpadded(original, returned, expected)
+}
+
+test "a heading or question that keeps only some of its words is found below any answer"
+    with scenarios {
+  (original, returned, change) = each(
+    (
+      "1.1 Insured?\nAnswer:\n1.2 Security at all sites\n(a) Who guards them?\nAnswer:",
+      "1.1 Insured?\nAnswer: #\n1.2 Security at head office\n(a) Who guards them?\nAnswer: Us",
+      `Security at [-all sites-] {+head office+}`,
+    ),
+    (
+      "1.0 Cover\n1.1 Insured?\nAnswer:\n2.0 Security\n2.1 Who guards it?\nAnswer:",
+      "1.0 Cover\n1.1 Insured?\nAnswer: #\n2.0 Security (UK only)\n2.1 Who guards it?\nAnswer: Us",
+      `Security {+(UK only)+}`,
+    ),
+    (
+      "1. List your sites.\n2. Confirm that you are insured.",
+      "1. List your sites.\n#\n2. Confirm that you intend to seek cover.",
+      `Confirm that you [-are insured.-] {+intend to seek cover.+}`,
+    ),
+  )
+
+  expect_in_report(original, returned.replace("#", each("Leeds", "Leeds.")), [
+    "1 reworded, 0 moved, 0 removed, 0 to place, 0 left over",
+    "! REWORDED: {change}",
+  ])
+}
