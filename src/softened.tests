@@ -1,0 +1,99 @@
+// Headings and questions that have lost or gained many words, below answers that end in every way.
+import ./guide
+import ./reconcile
+
+// The labels of a title, its question, the changed item, and a question that's inside or after it.
+table Scheme | asked: Str                      | given: Str {
+  parts      | "Part A|1.|Part B|2."           | ""
+  dotted     | "1.|1.1|2.|2.1"                 | ""
+  lettered   | "1.|1.1|1.2|(a)"                | ""
+  zeros      | "1.0|1.1|2.0|2.1"               | ""
+  bare       | "1|1.1|2|2.1"                   | ""
+  skipping   | "1.|1.1|1.5|(a)"                | ""
+  worded     | "Section 1:|Q1:|Section 2:|Q2:" | ""
+  clauses    | "1.|(a)|(b)|(i)"                | ""
+  shifted    | "1.|1.1|1.2|(a)"                | "4.|4.1|4.2|(a)"
+  relettered | "Part A|1.|Part B|2."           | "Part C|7.|Part D|8."
+  new_zeros  | "1.0|1.1|2.0|2.1"               | "3.0|3.1|4.0|4.1"
+}
+
+table Ending | text: Str {
+  nothing    | ""
+  word       | "Yes"
+  sentence   | "Yes."
+  blank_line | "Yes\n"
+  long_line  | "We have done so at each of our offices for more than ten years now"
+  address    | "Acme Ltd.\n1 High Street"
+  one_item   | "1. Paris"
+  two_items  | "These:\n1. Paris\n2. Rome"
+}
+
+fn file_text(labels: Str, texts: [Text]) -> Text {
+  all_labels = labels.split('|').list()
+  List.filled_by(texts.size, at => "{all_labels[at]} {texts[at]}\n").join("")
+}
+
+// Expects the third item to be found, with its change, and the answer above it to be whole.
+fn expect_found(asked: Str, given: Str, is_question: Bool) {
+  scheme = each(Scheme.all)
+  ending = each(Ending.all)
+  (hint, marker) = each(("\nAnswer:", "\nAnswer:\n"), ("\nAnswer:", "\n"), ("", "\n"))
+  indent = each("", "    ")
+  own_hint = if is_question { hint } else { "" }
+  original = guide.read_original(file_text(scheme.asked, [
+    "Cover",
+    "Are you insured?{hint}",
+    "{asked}{own_hint}",
+    "Who are the guards?{hint}",
+  ]))
+
+  labels = if scheme.given.is_empty() { scheme.asked } else { scheme.given }
+  label = labels.split('|').list()[2]
+  file = file_text(labels, [
+    "Cover",
+    "Are you insured?{marker}{ending.text}",
+    given,
+    "Who are the guards?{marker}Us",
+  ]).replace("\n{label} {given}", "\n{indent}{label} {given}")
+  returned = guide.Guide.new(original).read_copy(file)
+  expect (file, returned[1..].map(item => item.wording))
+    == (file, ["Cover", "Are you insured?", copy given.replace("\n", " "), "Who are the guards?"])
+  expect returned[2].answer_lines().join("\n") == ending.text.trim()
+  expect (file, returned[4].parent) == (file, original[4].parent)
+  outcomes = reconcile.reconcile(original, returned).outcomes
+  expect (file, outcomes[3] is :found(reply) and reply.rewording is not none) == (file, true)
+}
+
+test "a softened title is found however the answer above it ends" {
+  (asked, given) = each(
+    ("Security", "Security (UK only)"),
+    ("Security", "Physical security of the London head office"),
+    ("Security at all sites", "Security at\nhead office"),
+    ("All sites", "Head office"),
+  )
+
+  expect_found(asked, given, is_question: false)
+}
+
+test "a softened question is found however the answer above it ends" {
+  (asked, given) = each(
+    ("Confirm that you are licensed.", "Confirm that you intend to seek approval."),
+    ("Are all sites guarded?", "Are there plans to have guards one day?"),
+  )
+
+  expect_found(asked, given, is_question: true)
+}
+
+test "an answer's line isn't taken for a question just because it has its number" {
+  original = guide.read_original("1.1 Who?\nAnswer:\n1.2 Describe your security policy.\nAnswer:")
+  (answer, below) = each(
+    ("We use TLS\n1.2 Suite B", ""),
+    ("We spend GBP\n1.2 million on security", ""),
+    ("See our\n1.2 Security handbook", "1.2 Describe your main security policy.\nAnswer: Strict"),
+    ("See our\n1.2 Security handbook", "1.2 Sell pens?\nAnswer: Blue"),
+    ("These:\n1. Security guards\n2. Policy staff", ""),
+  )
+
+  returned = guide.Guide.new(original).read_copy("1.1 Who?\nAnswer: {answer}\n{below}")
+  expect returned[1].answer_lines().join("\n") == answer
+}
