@@ -27,8 +27,8 @@
 5. Renumbering, indenting or rewrapping a copy doesn't make a question look reworded.
 6. Nothing that a vendor writes can pass for the program's own remarks, or control the terminal. The
    exception is a lookalike of a mark that isn't listed below, such as `➕}` or `⁺}`, which isn't escaped.
-7. Whether a numbered, recognizable question is found, and its rewording shown, never depends on how
-   the answer above it ends.
+7. Whether a numbered, recognizable heading or question is found, and its change shown with the answers
+   inside it, never depends on how the answer above it ends.
 8. A question of three words or more that comes back word for word, on lines of its own, is never
    called removed.
 9. A matched answer that lacks a paragraph of its hint, other than a prompt, always says so.
@@ -66,6 +66,9 @@ Reading
 - In a copy, a figure is also wording if the original has one between the same two words.
 - In an original with no markers, an item asks for an answer if it has nothing inside it, or ends in
   a question mark.
+- A line is recognizable if it's 60% like a wording of the original. If the copy otherwise lacks that
+  wording, and the line has its number or the copy's next, it only needs a third of its words, its first
+  word, or its first question below it. As a list's item, it also has to follow the same heading as before.
 - A recognizable line that could also be an item of the answer's list, or the rest of a wrapped
   sentence, is a question only if its number suits one and nothing else in the copy matches that
   question. An item that lines up with its indented list stays there.

@@ -19,7 +19,7 @@ pub type Context {
 pub fn Context.of(file: [Line], at: Size, above: Heading?, earlier: [Number]) -> Context? {
   :heading(heading) = file[at].role else return none
   below = file[at + 1..].first_where(line => line.role is :heading(_))?.role
-  end = lines.sentence_end(file, at)
+  end = file[lines.sentence_end(file, at)].text
   Context {
     number: try heading.number,
     heading,

@@ -1,5 +1,5 @@
 // Uses the original to read a copy whose layout has been damaged.
-part figured, intact, numbered, overlooked, typed, wrapped
+part faint, figured, intact, numbered, overlooked, typed, wrapped
 
 import fnv
 import ./hints

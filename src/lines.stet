@@ -190,8 +190,8 @@ pub fn ends_sentence(text: Str) -> Bool {
   text.bytes.last() is some('?' | '.' | ':' | ';' | '!' | ')')
 }
 
-// Returns the last line of the sentence that starts at `at`, as far as it plainly runs on.
-pub fn sentence_end(file: [Line], at: Size) -> Str {
+// Finds the last line of the sentence that starts at `at`, as far as it plainly runs on.
+pub fn sentence_end(file: [Line], at: Size) -> Size {
   var last = at
   while not ends_sentence(file[last].text)
       and file.get(last + 1) is some(next)
@@ -200,7 +200,7 @@ pub fn sentence_end(file: [Line], at: Size) -> Str {
     last += 1
   }
 
-  file[last].text
+  last
 }
 
 // Returns the role of the next heading or marker.

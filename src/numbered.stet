@@ -26,7 +26,7 @@ fn Setting.note_heading(edit self, file: [Line], at: Size) {
   }
 
   number = number_of(file[at]) else return
-  @outline.retain(earlier => not earlier.is_like(number))
+  @outline.retain(earlier => not earlier.is_in_series_with(number))
   @outline.push(number)
 }
 
@@ -45,7 +45,12 @@ fn Setting.listed_before(self, number: Number) -> Listed? {
     number.parts.size == listed.number.parts.size
       and number.follows(listed.number)
       and number.is_punctuated_like(listed.number)
+      and (number.is_bare() or not listed.number.is_bare())
   })
+}
+
+fn Setting.is_list_item(self, number: Number) -> Bool {
+  number.is_first() or @listed_before(number) is not none
 }
 
 // What a heading's number says for its being the question that it fits.
@@ -141,7 +146,11 @@ fn Guide.starts_numbered(
   setting: Setting,
   missing: Guide,
 ) -> Bool {
-  fit = @nearby_fit(file, at, heading) else return false
+  fit = @nearby_fit(file, at, heading) else {
+    faint = @faint_fit(file, at, heading, setting, missing) else return false
+    return @is_past_wording(file, at, faint, setting)
+  }
+
   signs = @signs(heading, fit, setting)
   is_likely = if @starts_at(file, at, heading, fit) {
     signs.is_alike
@@ -153,9 +162,11 @@ fn Guide.starts_numbered(
       and (not reads_on(heading, fit) or signs.is_expected and introduces(heading))
   }
 
-  if not is_likely { return false }
+  is_likely and @is_past_wording(file, at, fit, setting)
+}
 
-  // The wording above may really run on to here.
+// The wording above a line may really run on to it, and then fits better than the line's own.
+fn Guide.is_past_wording(self, file: [Line], at: Size, fit: Fit, setting: Setting) -> Bool {
   above = setting.heading else return true
   :heading(outer) = file[above].role else return true
   rival = @best_fit(file, above, outer.wording, @possible_ends(file, above)) else return true
@@ -165,9 +176,7 @@ fn Guide.starts_numbered(
 // Says whether a numbered line in an answer is part of it, and starts no question.
 fn Guide.is_answer_text(self, file: [Line], at: Size, heading: Heading, setting: Setting) -> Bool {
   number = heading.number else return false
-  if not number.is_first() and setting.listed_before(number) is none {
-    return @is_wrapped_text(file, at, heading, setting)
-  }
+  if not setting.is_list_item(number) { return @is_wrapped_text(file, at, heading, setting) }
 
   question = setting.number else return true
   is_next = number.is_like(question) and number.follows(question)

@@ -180,6 +180,10 @@ pub fn Number.is_in_series_with(self, other: Number) -> Bool {
     and @counts_questions() == other.counts_questions()
 }
 
+pub fn Number.is_same_as(self, other: Number) -> Bool {
+  @parts == other.parts and @is_written_like(other)
+}
+
 fn Number.values(self) -> List<u64> { @parts.filter_map(part => part.to_u64()) }
 
 // Says whether its digits put it further down an outline than `earlier`.

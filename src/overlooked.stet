@@ -74,10 +74,15 @@ fn Doubt.is_repeated_by(self, file: [Line], at: Size, fit: Fit) -> Bool {
   @fit.original == fit.original and first.is_like(second)
 }
 
+fn Guide.follows_in_original(self, fit: Fit, previous: Str) -> Bool {
+  @entry(fit).rows.any(row => @original[row - 1].wording == previous)
+}
+
 // Returns the lines that are in the answers of `items`, but should start questions.
 fn Guide.overlooked(self, file: [Line], fits: [Fit?], items: Outline) -> List<Size> {
   missing = @missing_from(file)
   starts = Set.of(items[1..].filter(item => not item.is_stray_answer()).map(item => item.line))
+  unfound = @without(items[1..].filter_map(item => fits[item.span.start]?.original))
   var questions = List<Size>(), doubts = List<Doubt>(), setting = Setting {}
   var previous = copy @original[0].wording
   for at, line in file {
@@ -88,7 +93,7 @@ fn Guide.overlooked(self, file: [Line], fits: [Fit?], items: Outline) -> List<Si
         match @verdict(file, at, heading, fit, setting, missing) {
           :answer => {}
           :doubtful => {
-            is_in_place = @entry(fit).rows.any(row => @original[row - 1].wording == previous)
+            is_in_place = @follows_in_original(fit, previous)
               or doubts.last() is some(last)
                 and last.is_in_place
                 and last.is_repeated_by(file, at, fit)
@@ -102,6 +107,15 @@ fn Guide.overlooked(self, file: [Line], fits: [Fit?], items: Outline) -> List<Si
       }
 
       previous = fit.original
+    } else if not is_heading and @faint_fit(file, at, heading, setting, unfound) is some(fit) {
+      is_in_place = @follows_in_original(fit, previous)
+      is_listed = heading.number is some(number) and setting.is_list_item(number)
+      if not is_listed
+          or is_in_place and @verdict(file, at, heading, fit, setting, missing) != :answer {
+        doubts.push(Doubt { at, fit, is_in_place })
+        previous = fit.original
+        is_heading = not is_listed
+      }
     }
 
     if is_heading { setting.note_heading(file, at) } else { setting.note_listed(line) }

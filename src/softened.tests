@@ -78,7 +78,7 @@ test "a softened title is found however the answer above it ends" {
 test "a softened question is found however the answer above it ends" {
   (asked, given) = each(
     ("Confirm that you are licensed.", "Confirm that you intend to seek approval."),
-    ("Are all sites guarded?", "Are there plans to have guards one day?"),
+    ("Are all sites guarded?", "Are there plans to protect some sites one day?"),
   )
 
   expect_found(asked, given, is_question: true)

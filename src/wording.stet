@@ -61,8 +61,7 @@ pub fn profile(wording: Str) -> Profile {
   Profile { weight: terms.sum(term => Int(term.weight)), terms }
 }
 
-// Returns the share of the two wordings' words that they have in common, in any order.
-pub fn likeness(a: Profile, b: Profile) -> Percent {
+fn shared_weight(a: Profile, b: Profile) -> Int {
   var i = 0, j = 0, shared = 0
   while i < a.terms.size and j < b.terms.size {
     left = a.terms[i].hash
@@ -72,5 +71,17 @@ pub fn likeness(a: Profile, b: Profile) -> Percent {
     if right <= left { j += 1 }
   }
 
+  shared
+}
+
+// Returns the share of the two wordings' words that they have in common, in any order.
+pub fn likeness(a: Profile, b: Profile) -> Percent {
+  shared = shared_weight(a, b)
   if shared == 0 { 0 } else { 200 * shared / (a.weight + b.weight) }
+}
+
+// Returns the share of the original's words that `changed` still has, however many it adds.
+pub fn kept(original: Profile, changed: Profile) -> Percent {
+  shared = shared_weight(original, changed)
+  if shared == 0 { 0 } else { 100 * shared / original.weight }
 }
