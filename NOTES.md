@@ -68,7 +68,8 @@ Reading
   a question mark.
 - A line is recognizable if it's 60% like a wording of the original. If the copy otherwise lacks that
   wording, and the line has its number or the copy's next, it only needs a third of its words, its first
-  word, or its first question below it. As a list's item, it also has to follow the same heading as before.
+  word, or its first question below it. If it could be a list's item, it needs the words, and has to follow
+  the same heading as in the original.
 - A recognizable line that could also be an item of the answer's list, or the rest of a wrapped
   sentence, is a question only if its number suits one and nothing else in the copy matches that
   question. An item that lines up with its indented list stays there.

@@ -5,10 +5,11 @@ part of guide
 // With the right number, it's enough to keep this much of the original's words.
 const faintly_recognizable = 33
 
-// Says whether a number is the next of its own kind in the copy's outline, or the first inside one.
+// Says whether a number comes next in the copy's outline, or opens the section that `next` is in.
 fn Setting.expects(self, number: Number, next: Number?) -> Bool {
-  is_zero_section = number.ends_in_zero() and next?.follows(number) == true
-  is_zero_section or @outline.any(outer => number.continues(outer))
+  @outline.any(outer => number.continues(outer))
+    or next is some(inner)
+      and (inner.is_inside(number) or number.ends_in_zero() and inner.follows(number))
 }
 
 // Says whether the line at `at` is followed by the first question of the original's item at `row`.
@@ -16,8 +17,10 @@ fn Guide.is_above_first_question(self, file: [Line], at: Size, row: Size) -> Boo
   if @original.get(row + 1)?.parent != row or is_marked(file, at) { return false }
   below = next_numbered(file, at)
   heading = lines.read_heading(file.get(below)?.text else "") else return false
-  text = joined(file, below, heading.wording, lines.sentence_end(file, below))
-  wording.kept(wording.profile(@original[row + 1].wording), wording.profile(text)) >= recognizable
+
+  // The line may have just the start of the question, or words that were added to it.
+  (asked, given) = (wording.profile(@original[row + 1].wording), wording.profile(heading.wording))
+  max(wording.kept(asked, given), wording.kept(given, asked)) >= recognizable
 }
 
 // Finds the wording among the `missing` ones that a numbered line is a version of.

@@ -14,14 +14,27 @@ pub type Context {
   earlier: List<Number>,  // the latest number of each kind among the headings
   next: Number?,          // that of the next line that looks like a heading
   is_marked: Bool,        // whether a marker comes before that line
+  next_digits: Number?,   // the next number that starts with a digit, past any titles
+}
+
+fn next_with_digits(below: [Line]) -> Number? {
+  for line in below {
+    :heading(heading) = line.role else continue
+    number = heading.number else continue
+    is_quantity = number.is_plain() and heading.starts_in_lower_case()
+    if number.starts_with_digit() and not is_quantity { return number }
+  }
+
+  none
 }
 
 pub fn Context.of(file: [Line], at: Size, above: Heading?, earlier: [Number]) -> Context? {
   :heading(heading) = file[at].role else return none
+  number = try heading.number
   below = file[at + 1..].first_where(line => line.role is :heading(_))?.role
   end = file[lines.sentence_end(file, at)].text
   Context {
-    number: try heading.number,
+    number,
     heading,
     is_asking: end.ends_with("?"),
     is_fragment: heading.wording.is_empty() or not lines.ends_sentence(end),
@@ -29,6 +42,7 @@ pub fn Context.of(file: [Line], at: Size, above: Heading?, earlier: [Number]) ->
     above,
     earlier,
     next: if below is some(:heading(next)) { next.number } else { none },
+    next_digits: if number.starts_with_digit() { next_with_digits(file[at + 1..]) } else { none },
     is_marked: lines.next_landmark(file[at + 1..]) is some(:marker(_)),
   }
 }
@@ -44,12 +58,14 @@ fn Context.has_kin(self) -> Bool {
 fn Context.comes_next(self) -> Bool { @earlier.any(other => @number.follows(other)) }
 
 fn Context.starts_series(self) -> Bool {
-  @next is some(next) and next.is_in_series_with(@number) and next.is_after(@number)
+  (@next_digits else @next) is some(next)
+    and next.is_in_series_with(@number)
+    and next.is_after(@number)
 }
 
 // Says whether the next number goes on from the earlier ones as if this one weren't there.
 fn Context.is_passed_over(self) -> Bool {
-  next = @next else return false
+  next = @next_digits else return false
   not next.is_after(@number) and @earlier.any(other => {
     @number.is_in_series_with(other)
       and (next.is_in_series_with(other) or next.is_inside(other))
@@ -96,8 +112,15 @@ fn Context.is_under_title(self) -> Bool {
 // Says whether the line is a heading, even if the one above stops in mid-sentence, as a title does.
 pub fn Context.fits_outline(self) -> Bool {
   if @heading.wording.is_empty() or @heading.starts_in_lower_case() { return false }
-  signs_of_skip = [@is_under_title(), @is_in_order(), @starts_series()].count(sign => sign)
-  @number.starts_with_digit() and (@is_in_sequence() or signs_of_skip >= 2)
+  if not @number.starts_with_digit() { return false }
+  if @is_in_sequence()
+      or @is_under_title()
+        and (@is_in_order() or @starts_series() or @has_kin() and @comes_next()) {
+    return true
+  }
+
+  @starts_series()
+    and @earlier.any(other => @number.is_in_series_with(other) and @number.is_after(other))
 }
 
 // Says whether the line goes on with the wording above it, whatever that ends with.
@@ -119,7 +142,7 @@ fn Context.goes_on_with_wording(self, is_original: Bool) -> Bool {
   if @is_under_title() { return false }
   if @is_in_order() {
     // A form's fields may end in colons, but then each has its own marker, if any has.
-    is_field = has_words and not @is_marked
+    is_field = has_words and not @is_marked and (@starts_series() or not @number.is_bare())
     is_inside = above.number is some(outer) and @number.is_inside(outer)
     return @is_led_into() and @is_fragment and not is_field and not is_inside
   }

@@ -242,3 +242,14 @@ test "an added question is found below an answer, however it's numbered" {
   found = read_with("1.|1.1|1.2|2.|4.", 3, "\n{each("", "Answer: ")}{answer}\n{added}")
   expect found[3].1 == answer and found[4].0 == wording
 }
+
+test "a figure among bare numbers is wording if the outline doesn't need it" {
+  file = each(
+    "2 Audit\n2.1 Do you hold a SOC\n2 Type II report?\nAnswer:\n3 Staff",
+    "Section A Audit\n1 Do you hold a SOC\n2 Type II report?\nAnswer:\nSection B Staff\n2 Who?",
+    "Section A Dates\n1 Confirm delivery by:\n14 March 2027\nSection B Staff\n2 Who?",
+    "Section A Dates\n1 Confirm delivery by:\n14 March 2027",
+  )
+
+  expect guide.read_original(file)[2].wording == file.lines()[1..3].join(" ").cut(' ').1
+}

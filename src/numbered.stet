@@ -248,7 +248,9 @@ fn Guide.verdict(
   is_answered = next is some(:prose | :typed)
 
   // An answer's list may well name a section, so a title needs its first question below it.
-  is_wanted = is_question or next is some(:heading(inner)) and inner.number?.is_first() == true
+  is_wanted = is_question
+    or next is some(:heading(inner)) and inner.number?.is_first() == true
+    or @entry(fit).rows.any(row => @is_above_first_question(file, at, row))
   is_possible = if setting.listed_before(number) is some(listed) {
     is_in_indented_list = file[at].indent == listed.indent and listed.indent > setting.indent
     is_wanted and signs.is_expected and not is_in_indented_list
@@ -270,7 +272,9 @@ fn Guide.verdict(
     }
 
     // A title that was moved to another depth has a number unlike its own.
-    (is_question or signs.is_next and not number.is_bare()) and @starts_at(file, at, heading, fit)
+    has_place = signs.is_next and not number.is_bare()
+      or setting.outline.any(outer => number.is_in_series_with(outer) and number.is_after(outer))
+    (is_question or has_place) and @starts_at(file, at, heading, fit)
   }
 
   if is_possible or file[at].intact is not none { :doubtful } else { :answer }

@@ -181,7 +181,9 @@ pub fn Number.is_in_series_with(self, other: Number) -> Bool {
 }
 
 pub fn Number.is_same_as(self, other: Number) -> Bool {
-  @parts == other.parts and @is_written_like(other)
+  @parts == other.parts
+    and @is_written_like(other)
+    and @is_in_parentheses() == other.is_in_parentheses()
 }
 
 fn Number.values(self) -> List<u64> { @parts.filter_map(part => part.to_u64()) }

@@ -11,8 +11,12 @@ table Scheme | asked: Str                      | given: Str {
   bare       | "1|1.1|2|2.1"                   | ""
   skipping   | "1.|1.1|1.5|(a)"                | ""
   worded     | "Section 1:|Q1:|Section 2:|Q2:" | ""
+  tagged     | "1.|[T-1]|2.|[T-2]"             | ""
+  running    | "1.|Q1:|2.|Q2:"                 | ""
+  counted    | "1.|(1)|2.|(1)"                 | ""
   clauses    | "1.|(a)|(b)|(i)"                | ""
   shifted    | "1.|1.1|1.2|(a)"                | "4.|4.1|4.2|(a)"
+  new_gaps   | "1.|1.1|2.|2.1"                 | "3.|3.2|7.|7.4"
   relettered | "Part A|1.|Part B|2."           | "Part C|7.|Part D|8."
   new_zeros  | "1.0|1.1|2.0|2.1"               | "3.0|3.1|4.0|4.1"
 }
@@ -37,6 +41,10 @@ fn file_text(labels: Str, texts: [Text]) -> Text {
 fn expect_found(asked: Str, given: Str, is_question: Bool) {
   scheme = each(Scheme.all)
   ending = each(Ending.all)
+
+  // With none of its words and no 2.1 below it, a "2." goes on with the answer's list (README.md).
+  is_undotted = scheme is :tagged | :running | :counted
+  if given == "Head office" and ending == :one_item and is_undotted { return }
   (hint, marker) = each(("\nAnswer:", "\nAnswer:\n"), ("\nAnswer:", "\n"), ("", "\n"))
   indent = each("", "    ")
   own_hint = if is_question { hint } else { "" }
@@ -96,4 +104,12 @@ test "an answer's line isn't taken for a question just because it has its number
 
   returned = guide.Guide.new(original).read_copy("1.1 Who?\nAnswer: {answer}\n{below}")
   expect returned[1].answer_lines().join("\n") == answer
+}
+
+test "a softened title that has lost its questions is found in the copy's own numbering" {
+  original =
+    guide.read_original("Part A Cover\n1. Who?\nAnswer:\nPart B Audit rights\n2. When?\nAnswer:")
+  (first, second) = each(("1", "2"), ("3.", "7."))
+  file = "{first} Cover\n(a) Who?\nAnswer: {each("Us", "Us.")}\n{second} Limited audit rights"
+  expect guide.Guide.new(original).read_copy(file).last()?.wording == "Limited audit rights"
 }
