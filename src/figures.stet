@@ -17,12 +17,19 @@ pub type Context {
   next_digits: Number?,   // the next number that starts with a digit, past any titles
 }
 
-fn next_with_digits(below: [Line]) -> Number? {
+// Says whether it starts as "5.0 million pounds" does.
+fn is_quantity(heading: Heading) -> Bool {
+  heading.number?.is_plain() == true and heading.starts_in_lower_case()
+}
+
+// Only a line that's no quantity looks past those, or a long table of them would be slow.
+fn next_with_digits(from: Heading, below: [Line]) -> Number? {
   for line in below {
     :heading(heading) = line.role else continue
     number = heading.number else continue
-    is_quantity = number.is_plain() and heading.starts_in_lower_case()
-    if number.starts_with_digit() and not is_quantity { return number }
+    if number.starts_with_digit() and (is_quantity(from) or not is_quantity(heading)) {
+      return number
+    }
   }
 
   none
@@ -42,7 +49,11 @@ pub fn Context.of(file: [Line], at: Size, above: Heading?, earlier: [Number]) ->
     above,
     earlier,
     next: if below is some(:heading(next)) { next.number } else { none },
-    next_digits: if number.starts_with_digit() { next_with_digits(file[at + 1..]) } else { none },
+    next_digits: if number.starts_with_digit() {
+      next_with_digits(heading, file[at + 1..])
+    } else {
+      none
+    },
     is_marked: lines.next_landmark(file[at + 1..]) is some(:marker(_)),
   }
 }
@@ -82,9 +93,9 @@ fn Context.is_confirmed(self) -> Bool {
   }
 
   // The lines of "Each server has:", "2 CPUs" and "3 Disks" are no list.
-  is_quantity = @is_led_into() and @is_fragment and not @is_marked and not @number.ends_in_first()
+  is_specified = @is_led_into() and @is_fragment and not @is_marked and not @number.ends_in_first()
   next.is_inside(@number) and (@has_kin() or not @is_marked)
-    or (@comes_next() or @starts_series()) and (@has_kin() or not is_quantity)
+    or (@comes_next() or @starts_series()) and (@has_kin() or not is_specified)
 }
 
 fn Context.is_in_sequence(self) -> Bool {
@@ -111,12 +122,15 @@ fn Context.is_under_title(self) -> Bool {
 
 // Says whether the line is a heading, even if the one above stops in mid-sentence, as a title does.
 pub fn Context.fits_outline(self) -> Bool {
-  if @heading.wording.is_empty() or @heading.starts_in_lower_case() { return false }
-  if not @number.starts_with_digit() { return false }
-  if @is_in_sequence()
-      or @is_under_title()
-        and (@is_in_order() or @starts_series() or @has_kin() and @comes_next()) {
-    return true
+  if @heading.wording.is_empty()
+      or @heading.starts_in_lower_case()
+      or not @number.starts_with_digit() {
+    return false
+  }
+
+  if @is_in_sequence() { return true }
+  if @is_under_title() {
+    return @is_in_order() or @starts_series() or @has_kin() and @comes_next()
   }
 
   @starts_series()

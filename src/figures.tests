@@ -253,3 +253,9 @@ test "a figure among bare numbers is wording if the outline doesn't need it" {
 
   expect guide.read_original(file)[2].wording == file.lines()[1..3].join(" ").cut(' ').1
 }
+
+test "a section numbered 5.0 may follow a 1.1, though nothing after it says so" {
+  file = "1.0 Cover\n1.1 Who?\n5.0 Staff\n{each("5.4", "(a)")} Head count"
+  expect guide.read_original(file)[1..].map(item => item.wording)
+    == ["Cover", "Who?", "Staff", "Head count"]
+}

@@ -305,7 +305,10 @@ fn rejoin_wrapped(edit lines: List<Line>, is_original: Bool) {
     above = heading
     number = heading.number else continue
     if number.starts_with_digit() { latest = number }
-    earlier.retain(other => not other.is_in_series_with(number))
+    earlier.retain(other => {
+      not other.is_in_series_with(number) or other.ends_in_zero() != number.ends_in_zero()
+    })
+
     earlier.push(number)
   }
 }

@@ -117,3 +117,22 @@ awk 'BEGIN {
 expect_summary '2000 of 2000 answered, 200 reworded, 0 moved, 0 removed, 0 to place, 0 left over'
 test "$(grep -o '> reply[0-9]*' out | sort | uniq -u | wc -l)" -eq 2000
 test "$(grep -cF '> 1. Is it safe? Yes' out)" -eq 200
+
+# 2,000 questions with a date on a line of its own. The copy changes each date, answers with an
+# address that has the next section's number, and softens the titles.
+awk 'BEGIN {
+  for (s = 1; s <= 100; s++) {
+    print s ". Area " s > "original"
+    print s ". Area " s " (head office and UK branches only)" > "copy"
+    for (q = 1; q <= 20; q++) {
+      n = 20 * s + q
+      print s "." q " Deliver lot " n " by:\n14 March 2027\nAnswer:" > "original"
+      print s "." q " Deliver lot " n " by:\n31 March 2027\nAnswer: reply" n "." > "copy"
+      print (s + 1) " High Street" > "copy"
+    }
+  }
+  for (n = 0; n < 50000; n++) print (n % 90) ".5 units sold" > "copy"
+}'
+"$PROGRAM" original copy > out
+expect_summary '2000 of 2000 answered, 2100 reworded, 0 moved, 0 removed, 0 to place, 0 left over'
+test "$(grep -c '> [0-9]* High Street' out)" -eq 2000
