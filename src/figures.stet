@@ -74,6 +74,12 @@ fn Context.starts_series(self) -> Bool {
     and next.is_after(@number)
 }
 
+// Says whether it's between two numbers of its own kind, in order.
+fn Context.is_between_items(self) -> Bool {
+  @starts_series()
+    and @earlier.any(other => @number.is_in_series_with(other) and @number.is_after(other))
+}
+
 // Says whether the next number goes on from the earlier ones as if this one weren't there.
 fn Context.is_passed_over(self) -> Bool {
   next = @next_digits else return false
@@ -87,10 +93,9 @@ fn Context.is_passed_over(self) -> Bool {
 // Says whether the next number only makes sense after this one.
 fn Context.is_confirmed(self) -> Bool {
   next = @next else return false
-  if not next.continues(@number)
-      or @earlier.any(other => next.continues(other) and not other.is_title()) {
-    return false
-  }
+  is_explained =
+    @earlier.any(other => not other.is_title() and (next.continues(other) or next.is_inside(other)))
+  if is_explained or not (next.continues(@number) or next.is_inside(@number)) { return false }
 
   // The lines of "Each server has:", "2 CPUs" and "3 Disks" are no list.
   is_specified = @is_led_into() and @is_fragment and not @is_marked and not @number.ends_in_first()
@@ -133,8 +138,17 @@ pub fn Context.fits_outline(self) -> Bool {
     return @is_in_order() or @starts_series() or @has_kin() and @comes_next()
   }
 
-  @starts_series()
-    and @earlier.any(other => @number.is_in_series_with(other) and @number.is_after(other))
+  @is_between_items()
+}
+
+// A colon may also end a title, or a field of a form that has no markers.
+fn Context.is_item_after_colon(self) -> Bool {
+  if @heading.wording.is_empty() { return false }
+  is_in_title = @above?.number is some(outer)
+    and (@number.is_inside(outer) or outer.ends_in_zero() and @number.parts[0] == outer.parts[0])
+  has_items_below =
+    @starts_series() or @next?.is_first() == true and @above?.number?.is_bare() == false
+  is_in_title or not @is_marked and (has_items_below or not @number.is_bare())
 }
 
 // Says whether the line goes on with the wording above it, whatever that ends with.
@@ -155,13 +169,14 @@ fn Context.goes_on_with_wording(self, is_original: Bool) -> Bool {
 
   if @is_under_title() { return false }
   if @is_in_order() {
-    // A form's fields may end in colons, but then each has its own marker, if any has.
-    is_field = has_words and not @is_marked and (@starts_series() or not @number.is_bare())
-    is_inside = above.number is some(outer) and @number.is_inside(outer)
-    return @is_led_into() and @is_fragment and not is_field and not is_inside
+    return @is_led_into() and @is_fragment and not @is_item_after_colon()
   }
 
-  if @has_kin() { return @is_fragment or @is_led_into() and @is_passed_over() }
+  if @has_kin() {
+    return @is_fragment and (@is_marked or not @is_between_items())
+      or @is_led_into() and @is_passed_over()
+  }
+
   if @starts_series() and not lines.ends_sentence(@before) { return false }
   if not @number.is_bare() { return @is_fragment or @is_led_into() }
 

@@ -259,3 +259,17 @@ test "a section numbered 5.0 may follow a 1.1, though nothing after it says so" 
   expect guide.read_original(file)[1..].map(item => item.wording)
     == ["Cover", "Who?", "Staff", "Head count"]
 }
+
+test "a skip is kept before a phrase, if the items around it show that it's one" {
+  file = each(
+    "1.0 Security:\n1.2 Head count\nAnswer:",
+    "[S-1] 5 Security\n[T-1] 5.5 Head count",
+    "1 Details\n1.1 Address:\n7 Staff\n7.2 Head count",
+    "1 Details\n(a) Address:\n7 Staff\n(a) Head count",
+    "1.1 Name\n2.5 Head count\n2.6 Sites",
+  )
+
+  items = guide.read_original(file)
+  expect items[1..].all(item => item.number is not none)
+  expect items.size - 1 == file.lines().count(line => line != "Answer:")
+}
