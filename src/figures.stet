@@ -210,11 +210,12 @@ pub fn Context.is_figure(self, is_in_answer: Bool, is_original: Bool) -> Bool {
 }
 
 // The same for a line of a vendor's answer that has no marker or questions below it. `is_known` is
-// whether its words are like one of the original's wordings.
-pub fn Context.is_figure_in_answer(self, is_known: Bool) -> Bool {
+// whether its words are like one of the original's wordings, and `is_usual` whether any heading
+// above has its kind of number.
+pub fn Context.is_figure_in_answer(self, is_known: Bool, is_usual: Bool) -> Bool {
   if not @number.is_plain() or @heading.tag is not none or @is_asking { return false }
   if is_known and not @number.is_bare() { return false }
-  not @earlier.any(other => @number.continues(other)) or @is_passed_over()
+  not is_usual or not @earlier.any(other => @number.continues(other)) or @is_passed_over()
 }
 
 // The same for what follows a tag, as in "[SLA-2] 24 Hour support is provided."

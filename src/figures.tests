@@ -273,3 +273,8 @@ test "a skip is kept before a phrase, if the items around it show that it's one"
   expect items[1..].all(item => item.number is not none)
   expect items.size - 1 == file.lines().count(line => line != "Answer:")
 }
+
+test "a figure isn't a first sub-question's number in an outline that has none like it" {
+  answer = each("2.1 Million", "2.1.2026", "Acme Ltd.\n2a High Street")
+  expect read_with("Part A|1.|2.|3.|4.", 2, "\nAnswer:\n{answer}") == details_with(2, answer)
+}

@@ -131,6 +131,7 @@ fn level_by_indent(open: [Clues], indent: Int) -> Int {
 // The headings that are open at some point in a file.
 pub type Nest {
   open: List<Clues> = [],
+  kinds: List<Number> = [],  // the first number of each kind that it has had
   has_dotted: Bool,          // whether the file has numbers such as 2.3
   has_counts: Bool = false,  // whether one such as Q1 or (1) has started a level
 }
@@ -166,6 +167,7 @@ pub fn Nest.enter(edit self, heading: Clues) -> (Size, Int) {
 
   // A question that's added after (a) with no number stands in for it, so that (b) comes beside it.
   number = heading.number else @open.get(level)?.number
+  if number is some(own) and not @has_had_kind(own) { @kinds.push(own) }
   @open.truncate(level)
   parent = @open.last()?.item else 0
   @open.push(Clues { ..heading, number })
@@ -175,6 +177,10 @@ pub fn Nest.enter(edit self, heading: Clues) -> (Size, Int) {
 // Records that the latest heading has an answer, and so isn't just a title.
 pub fn Nest.note_answer(edit self) {
   if not @open.is_empty() { @open[@open.size - 1].has_answer = true }
+}
+
+pub fn Nest.has_had_kind(self, number: Number) -> Bool {
+  @kinds.any(kind => number.is_in_series_with(kind))
 }
 
 pub fn Nest.numbers(self) -> List<Number> { @open.filter_map(heading => heading.number) }

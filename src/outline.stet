@@ -243,7 +243,6 @@ fn opens_section(heading: Heading, next: lines.Role?) -> Bool {
 }
 
 // Says whether the numbered line at `at` ends the open answer, or is just part of its text.
-// `around` has the numbers of the answer's question and of the headings that it's inside.
 // An original's answer blocks only hold hints, whose changes aren't shown word by word, so there a
 // line in doubt is a heading.
 fn ends_answer(
@@ -251,7 +250,7 @@ fn ends_answer(
   at: Size,
   heading: Heading,
   open: OpenAnswer,
-  around: [Number],
+  nest: nesting.Nest,
   is_original: Bool,
 ) -> Bool {
   if file[at].starts_item { return true }
@@ -271,6 +270,8 @@ fn ends_answer(
     return is_identified or (has_own_answer or is_exact) and not may_be_quoted
   }
 
+  // These are the numbers of the answer's question and of the headings that it's inside.
+  around = nest.numbers()
   is_asking = heading.wording.ends_with("?")
   continues_outline = around.any(outer => number.follows(outer))
     or around.last() is some(question) and number.is_inside(question)
@@ -333,7 +334,9 @@ fn ends_answer(
   before = file[at - 1].text
   stands_apart = before.is_empty() or lines.ends_sentence(before) or is_asking
   if not stands_apart or heading.starts_in_lower_case() { return false }
-  if figures.Context.of(file, at, none, around)?.is_figure_in_answer(is_known) == true {
+  if figures.Context.of(file, at, none, around)
+        ?.is_figure_in_answer(is_known, nest.has_had_kind(number))
+      == true {
     return false
   }
 
@@ -488,7 +491,7 @@ pub fn read(file: [Line], is_original: Bool = false) -> Outline {
       }
       :heading(heading) => {
         if edit reader.answer is some(open)
-            and not ends_answer(file, at, heading, open, reader.nest.numbers(), is_original) {
+            and not ends_answer(file, at, heading, open, reader.nest, is_original) {
           if heading.number is some(number) { open.note_listed(number) }
           reader.add_line(file, at)
         } else {
