@@ -121,7 +121,7 @@ fn Context.is_under_title(self) -> Bool {
   @above?.number?.is_title() == true
     and (@number.ends_in_first()
       or @has_kin()
-      or not @is_fragment
+      or not @is_fragment and (not @is_led_into() or @starts_series())
       or not lines.ends_sentence(@before))
 }
 
@@ -169,7 +169,11 @@ fn Context.goes_on_with_wording(self, is_original: Bool) -> Bool {
 
   if @is_under_title() { return false }
   if @is_in_order() {
-    return @is_led_into() and @is_fragment and not @is_item_after_colon()
+    // A 2.5 below question 2 is no skip if the outline has nothing else like it.
+    is_alone = not @starts_series() and not @earlier.any(other => @number.is_in_series_with(other))
+    return @is_fragment
+      and (is_alone and lines.ends_sentence(@before)
+        or @is_led_into() and not @is_item_after_colon())
   }
 
   if @has_kin() {

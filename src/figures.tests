@@ -278,3 +278,13 @@ test "a figure isn't a first sub-question's number in an outline that has none l
   answer = each("2.1 Million", "2.1.2026", "Acme Ltd.\n2a High Street")
   expect read_with("Part A|1.|2.|3.|4.", 2, "\nAnswer:\n{answer}") == details_with(2, answer)
 }
+
+test "a figure isn't a sub-question just because it could be inside the question above" {
+  file = each(
+    "2. Each server runs at:\n2.5 GHz",
+    "1. Confirm your cover.\n1.5 Million pounds",
+    "A. Can you deliver by:\n14 March 2027?",
+  )
+
+  expect guide.read_original("{file}{each("", "\nAnswer:")}").size == 2
+}
