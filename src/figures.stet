@@ -7,14 +7,15 @@ import ./numbering { Number }
 pub type Context {
   number: Number,
   heading: Heading,
-  is_asking: Bool,        // whether it starts a sentence that ends in a question mark
-  is_fragment: Bool,      // whether it has no sentence, as a date or a title hasn't
-  before: Text,           // the nearest line above that isn't blank
-  above: Heading?,        // the latest heading
+  is_asking: Bool,  // whether it starts a sentence that ends in a question mark
+  is_fragment: Bool,  // whether it has no sentence, as a date or a title hasn't
+  before: Text,  // the nearest line above that isn't blank
+  above: Heading?,  // the latest heading
   earlier: List<Number>,  // the latest number of each kind among the headings
-  next: Number?,          // that of the next line that looks like a heading
-  is_marked: Bool,        // whether a marker comes before that line
-  next_digits: Number?,   // the next number that starts with a digit, past any titles
+  next: Number?,  // that of the next line that looks like a heading
+  is_marked: Bool,  // whether a marker comes before that line
+  next_digits: Number?,  // the next number that starts with a digit, past any titles
+  is_alone: Bool,  // whether it's inside the latest heading's, but no other heading has its kind
 }
 
 // Says whether it starts as "5.0 million pounds" does.
@@ -33,6 +34,13 @@ fn next_with_digits(from: Heading, below: [Line]) -> Number? {
   }
 
   none
+}
+
+// Says whether a line plainly starts an item with this kind of number, as "2.5 GHz" doesn't.
+fn is_item_like(line: Line, number: Number) -> Bool {
+  line.role is :heading(Heading { number: some(other), wording, .. })
+    and other.is_in_series_with(number)
+    and (other.ends_in_first() or lines.ends_sentence(wording))
 }
 
 pub fn Context.of(file: [Line], at: Size, above: Heading?, earlier: [Number]) -> Context? {
@@ -54,6 +62,10 @@ pub fn Context.of(file: [Line], at: Size, above: Heading?, earlier: [Number]) ->
     } else {
       none
     },
+    is_alone: above?.number is some(outer)
+      and number.is_inside(outer)
+      and not earlier.any(other => other.is_in_series_with(number))
+      and not file[at + 1..].any(line => is_item_like(line, number)),
     is_marked: lines.next_landmark(file[at + 1..]) is some(:marker(_)),
   }
 }
@@ -169,11 +181,8 @@ fn Context.goes_on_with_wording(self, is_original: Bool) -> Bool {
 
   if @is_under_title() { return false }
   if @is_in_order() {
-    // A 2.5 below question 2 is no skip if the outline has nothing else like it.
-    is_alone = not @starts_series() and not @earlier.any(other => @number.is_in_series_with(other))
-    return @is_fragment
-      and (is_alone and lines.ends_sentence(@before)
-        or @is_led_into() and not @is_item_after_colon())
+    is_stray = @is_alone and not @starts_series() and lines.ends_sentence(@before)
+    return @is_fragment and (is_stray or @is_led_into() and not @is_item_after_colon())
   }
 
   if @has_kin() {

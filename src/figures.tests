@@ -267,6 +267,7 @@ test "a skip is kept before a phrase, if the items around it show that it's one"
     "1 Details\n1.1 Address:\n7 Staff\n7.2 Head count",
     "1 Details\n(a) Address:\n7 Staff\n(a) Head count",
     "1.1 Name\n2.5 Head count\n2.6 Sites",
+    "1. Security:\n1.3 Head count\n2. Staff\n2.1 Sites",
   )
 
   items = guide.read_original(file)
