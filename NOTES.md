@@ -1,13 +1,7 @@
 # Notes
 
 ## Open questions
-1. Is `Are you insured? Where practical.` an answer or a softened question? The file can't say, and
-   rules 1 and 13 pull opposite ways. It's taken for a rewording if the question clearly has another
-   answer (see "Typed answers"), and otherwise for an answer that's "not marked as an answer".
-2. Should `1.1 Do you subcontract? Yes` be an answer where the original has no answer block for 1.1, but
-   only for the sub-questions or options inside it? It's still a rewording, since it could soften those.
-3. Should an answer between a question's sentences be read, as in `Insured? Yes Give the limit.`? That
-   question isn't intact, so it's still shown as reworded, with no answer.
+None.
 
 ## Rules that must always hold
 1. An answer to a reworded question is always shown with that change, even if only a tag like
@@ -19,18 +13,23 @@
    - Words that are added after a question mark, or on the line below a question, can be read as the
      start of an unmarked answer.
    - An `ADDED` leftover that's as close to several matched items shows no change from them.
-2. A question with two equally good matches is left for a person to place.
+   - The other ways that README.md lists under "A softened requirement can still pass".
+2. A question with two equally good matches is left for a person to place. Position is part of a match,
+   so a twin question that was moved can be given its twin's row.
 3. Every answer's text appears exactly once, either matched or in the leftovers.
 4. Every question of the original is printed, in its order, and one that a vendor moved or removed
    is marked. But indentation alone shows no move to another depth, and a lone `1. Security` under an
-   answer can be read as that answer's list, so that the section is called removed.
-5. Renumbering, indenting or rewrapping a copy doesn't make a question look reworded.
+   answer can be read as that answer's list, so that the section is called removed. A moved twin can be
+   called removed too, and an unnumbered title below an answer block is printed as a hint.
+5. Renumbering, indenting or rewrapping a copy doesn't make a question look reworded, unless it moves the
+   line break in or before a typed answer.
 6. Nothing that a vendor writes can pass for the program's own remarks, or control the terminal. The
    exception is a lookalike of a mark that isn't listed below, such as `➕}` or `⁺}`, which isn't escaped.
 7. Whether a numbered, recognizable heading or question is found, and its change shown with the answers
-   inside it, never depends on how the answer above it ends.
+   inside it, never depends on how the answer above it ends. "Reading" says what's recognizable, which
+   takes more where the line could be the next item of that answer's list.
 8. A question of three words or more that comes back word for word, on lines of its own, is never
-   called removed.
+   called removed, unless the original has it twice and it's given to its twin.
 9. A matched answer that lacks a paragraph of its hint, other than a prompt, always says so.
 10. The sheet has every question and remark of the report, and every answer's text exactly once, under
     its own vendor.
@@ -39,8 +38,9 @@
 12. Nothing that a vendor writes can leave its cell in the sheet, or run as a formula. No cell starts
     with `=`, `+`, `-` or `@`, even if the sheet is split at semicolons. README.md gives the limits.
 13. A numbered question that comes back intact, with just its answer typed after its question mark, is
-    never called reworded or unanswered.
-14. A changed figure in a question's wording is shown as a rewording, unless it fits the outline's numbering.
+    never called reworded or unanswered, apart from the cases in README.md under "Typed answers".
+14. A changed figure in a question's wording is shown as a rewording, unless it fits the outline's
+    numbering. README.md says which figures do.
 
 ## Other rules
 Reading
@@ -59,10 +59,8 @@ Reading
 - In the original's answer blocks, a numbered line is a heading unless it's a figure or in a list of
   options. So is a tag with a digit in it, and the text above a second marker.
 - A number that has no neighbor in the outline, and reads on from the line above, is part of a wording.
-- A figure at the start of a line, or after a tag, fits the outline if it comes next and is written like
-  the others, or if the next number only makes sense after it. One that's written like the others may also
-  skip, unless the next number goes back, or it's a phrase between a colon and a marker. Any other figure
-  is wording, even below a full stop or a blank line. An added question may still have any number.
+- A figure that doesn't fit the outline is wording, even below a full stop or a blank line, after a tag or
+  in the introduction. A question that a vendor adds may still have any number.
 - In a copy, a figure is also wording if the original has one between the same two words.
 - In an original with no markers, an item asks for an answer if it has nothing inside it, or ends in
   a question mark.
@@ -118,11 +116,14 @@ Typed answers, which start on a numbered question's own line
   as in `Insured? Give the limit. 5m`. Text between its sentences is a rewording. No space is needed
   before the answer, but punctuation alone, as in `Insured??`, is a rewording.
 - A reworded question ends at the question mark that fits the original best, and an added one at its
-  first. Either keeps a further question that ends its line.
-- A marker below it that's empty, or has just the question's hint, is part of the same answer.
+  first. Either keeps a further question that ends its line. README.md gives two exceptions.
+- A marker below it that's empty, or has just the question's hint, is part of the same answer, unless a
+  list with no colon before it comes between them.
 - The text is a rewording if the marker below has anything else. So is text that doesn't start with a
   plain "Yes", "No" or "N/A", if the line after it does. A further question is a rewording if any answer
   is below it, or a plain one is after it.
+- `Insured? Where practical.` is an answer unless the question clearly has another, as above. After a
+  heading that only has its sub-questions' answer blocks, any text is a rewording.
 - It's "not marked as an answer" however it starts, even if the original has no markers.
 - An item of an answer's own list, such as `1. Is it safe? Yes`, stays whole in that answer, unless it's
   a question that the copy otherwise lacks.

@@ -1,5 +1,8 @@
 # Reviews
 
+Each review describes the program as it was then. The first one's bugs 1 and 2, and the second's 1, 2, 3 and 5,
+have since been mended. The owner chose to keep the rest as built, and README.md gives them as limits.
+
 ## 2027-01-08, at 61ebf8f
 
 Tried, through the built program:
