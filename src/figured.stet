@@ -35,6 +35,14 @@ fn Guide.figure_at(self, file: [Line], at: Size) -> Figure? {
     none => ""
   }
 
+  // A hint such as "2.5 million)" isn't the number of the unnumbered question below it.
+  if @hints.has(file[at].text)
+      and heading.number?.is_plain() == true
+      and is_marked(file, at)
+      and @exact_fit(file, at, heading.wording) is none {
+    return :later_word
+  }
+
   is_after_tag = file[at].text.starts_with("[")
   found: Figure = if heading.tag is none
       and at > 0

@@ -218,7 +218,7 @@ pub fn Context.is_figure(self, is_in_answer: Bool, is_original: Bool) -> Bool {
   // It may start a question that has no number. In a copy, that's for the guide to say.
   is_original
     and @is_marked
-    and not (@has_kin() or @comes_next() or @starts_series())
+    and not (@has_kin() or @comes_next() or @starts_series() or @heading.wording.has('?'))
     and @goes_on_with_wording(is_original: false)
 }
 
