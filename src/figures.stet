@@ -176,7 +176,9 @@ fn Context.goes_on_with_wording(self, is_original: Bool) -> Bool {
 
   has_words = not @heading.wording.is_empty()
   if has_words and not @number.is_plain() {
-    return @is_led_into() and @is_fragment and @is_passed_over()
+    is_lone_count =
+      @number.is_in_parentheses() and not (@has_kin() or @number.is_first() or @starts_series())
+    return @is_led_into() and @is_fragment and (@is_passed_over() or is_lone_count)
   }
 
   if @is_under_title() { return false }
@@ -185,13 +187,19 @@ fn Context.goes_on_with_wording(self, is_original: Bool) -> Bool {
     return @is_fragment and (is_stray or @is_led_into() and not @is_item_after_colon())
   }
 
+  // A copy's own sentence may be a question that was moved or added, and an original's can't.
+  is_out_of_place = is_original
+    and lines.ends_sentence(@before)
+    and not @number.ends_in_first()
+    and not @starts_series()
   if @has_kin() {
     return @is_fragment and (@is_marked or not @is_between_items())
       or @is_led_into() and @is_passed_over()
+      or is_out_of_place and not @number.is_bare() and (@is_marked or @is_passed_over())
   }
 
   if @starts_series() and not lines.ends_sentence(@before) { return false }
-  if not @number.is_bare() { return @is_fragment or @is_led_into() }
+  if not @number.is_bare() { return @is_fragment or @is_led_into() or is_out_of_place }
 
   // A vendor may number an added question anyhow.
   @is_led_into() or not @is_asking or is_original and not @comes_next()

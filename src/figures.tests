@@ -15,6 +15,8 @@ table Requirement | text: Str                                         | asked: S
   near_cover      | "Confirm your cover. # million pounds is needed." | "2.5"        | "1.5"
   short_cover     | "Do you have this much cover? # GBP a claim"      | "5m"         | "3m"
   days            | "Confirm that you report within: # working days"  | "(12)"       | "(30)"
+  uptime          | "Confirm the level. # Percent uptime is required." | "99.9"      | "95.0"
+  count           | "Confirm that you report within: # Working days"  | "(12)"       | "(30)"
   support         | "# Hour support is provided."                     | "24"         | "8"
 }
 
