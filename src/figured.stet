@@ -35,10 +35,9 @@ fn Guide.figure_at(self, file: [Line], at: Size) -> Figure? {
     none => ""
   }
 
-  // A hint such as "2.5 million)" isn't the number of the unnumbered question below it.
+  // A line that's a hint in the original, such as "2.5 million)", has no number here either.
   if @hints.has(file[at].text)
       and heading.number?.is_plain() == true
-      and is_marked(file, at)
       and @exact_fit(file, at, heading.wording) is none {
     return :later_word
   }

@@ -189,6 +189,7 @@ fn Context.goes_on_with_wording(self, is_original: Bool) -> Bool {
 
   // A copy's own sentence may be a question that was moved or added, and an original's can't.
   is_out_of_place = is_original
+    and not @is_asking
     and lines.ends_sentence(@before)
     and not @number.ends_in_first()
     and not @starts_series()

@@ -318,9 +318,10 @@ test "an original's empty slots and lists stay hints in an untouched copy" {
   expect printed(file, file).contains("0 reworded, 0 moved, 0 removed, 0 to place, 0 left over")
 }
 
-test "an untouched copy has no changes where a figure is above an unnumbered question" {
+test "an untouched copy has no changes where a hint has a figure, or seems to" {
   file = each(
     scrap_text([:second, :answer, :unnumbered, :typed, :unnumbered, :empty]),
+    scrap_text([:typed_item, :empty, :title, :second, :asking, :reworded]),
     "1. Who?\nAnswer: (above GBP\n2.5 million)\nConfirm that you report breaches.\nAnswer:",
   )
   expect printed(file, file).contains("0 reworded, 0 moved, 0 removed, 0 to place, 0 left over")
