@@ -1391,3 +1391,141 @@ test "a heading or question that keeps only some of its words is found below any
     "! REWORDED: {change}",
   ])
 }
+
+test "part I has a row after part H" with scenarios {
+  original = """
+    Part H Suppliers
+    8. Do you subcontract?
+    Answer:
+    Part I Security
+    9. Are guards vetted?
+    Answer:
+    """
+  returned = """
+    Part H Suppliers
+    8. Do you subcontract?
+    Answer: Yes
+    Part I Security
+    9. Are guards vetted?
+    Answer: Yes
+    """
+  expected = """
+    copy.txt: 2 of 2 answered, 0 reworded, 0 moved, 0 removed, 0 to place, 0 left over
+
+    Original │ copy.txt
+    Part H Suppliers │
+      8. Do you subcontract? │ > Yes
+    Part I Security │
+      9. Are guards vetted? │ > Yes
+    """
+  expect_unpadded(original, returned, expected)
+}
+
+test "a change to part I is shown with the answer inside it" with scenarios {
+  original = """
+    Part H Suppliers
+    8. Do you subcontract?
+    Answer:
+    Part I Security
+    9. Are guards vetted?
+    Answer:
+    """
+  returned = """
+    Part H Suppliers
+    8. Do you subcontract?
+    Answer: Yes
+    Part I Security (UK only)
+    9. Are guards vetted?
+    Answer: Yes
+    """
+  expected = """
+    copy.txt: 2 of 2 answered, 1 reworded, 0 moved, 0 removed, 0 to place, 0 left over
+
+    Original │ copy.txt
+    Part H Suppliers │
+      8. Do you subcontract? │ > Yes
+    Part I Security │ ! REWORDED: Security \{+(UK only)+}
+      9. Are guards vetted? │ ! inside reworded Part I (line 4)
+    │ > Yes
+    """
+  expect_unpadded(original, returned, expected)
+}
+
+test "a vendor's I. and II. stay in their answer in part H" with scenarios {
+  original = """
+    H. Insurance
+    Q15: Which risks are covered?
+    Answer:
+    Q16: Who is your broker?
+    Answer:
+    I. Controls at all sites
+    Q17: Are guards vetted?
+    Answer:
+    """
+  returned = """
+    H. Insurance
+    Q15: Which risks are covered?
+    Answer: These:
+    I. Fire
+    II. Theft
+    Q16: Who is your broker?
+    Answer: An outside firm
+    I. Controls at some sites
+    Q17: Are guards vetted?
+    Answer: Always
+    """
+  expected = """
+    copy.txt: 3 of 3 answered, 1 reworded, 0 moved, 0 removed, 0 to place, 0 left over
+
+    Original │ copy.txt
+    H. Insurance │
+      Q15: Which risks are covered? │ > These:
+    │ > I. Fire
+    │ > II. Theft
+      Q16: Who is your broker? │ > An outside firm
+    I. Controls at all sites │ ! REWORDED: Controls at [-all-] \{+some+} sites
+      Q17: Are guards vetted? │ ! inside reworded I (line 6)
+    │ > Always
+    """
+  expect_unpadded(original, returned, expected)
+}
+
+test "lettered options are still a hint" with scenarios {
+  original = """
+    1. Which tier do you offer?
+    Answer:
+    A. Gold
+    B. Silver
+    2. What does each part cost?
+    Answer:
+    Part A: ____
+    Part B: ____
+    3. Are you insured?
+    Answer:
+    """
+  returned = """
+    1. Which tier do you offer?
+    Answer: The first
+    A. Gold
+    B. Silver
+    2. What does each part cost?
+    Answer: Nothing
+    Part A: ____
+    Part B: ____
+    3. Are you insured?
+    Answer: Yes
+    """
+  expected = """
+    copy.txt: 3 of 3 answered, 0 reworded, 0 moved, 0 removed, 0 to place, 0 left over
+
+    Original │ copy.txt
+    1. Which tier do you offer? │ > The first
+    > A. Gold │ > A. Gold
+    > B. Silver │ > B. Silver
+    2. What does each part cost? │ > Nothing
+    > Part A: ____ │ > Part A: ____
+    > Part B: ____ │ > Part B: ____
+    3. Are you insured? │ > Yes
+    """
+  expect_unpadded(original, returned, expected)
+}
