@@ -41,6 +41,10 @@ None.
     never called reworded or unanswered, apart from the cases in README.md under "Typed answers".
 14. A changed figure in a question's wording is shown as a rewording, unless it fits the outline's
     numbering. README.md says which figures do.
+15. A lettered title is read the same way whichever letter it has, if the title with the letter before it
+    is in the outline. The exception is a line that could just as well be a list's item, as README.md
+    says under "Titles".
+16. A change to such a title is shown in its row and with every answer inside it.
 
 ## Other rules
 Reading
@@ -108,6 +112,9 @@ Reading
 - `Q1`, `Question 1`, `(1)` and `1)` start a level below any other kind of number, as `(a)` does, even
   if their count runs on from an earlier section.
 - A dotted number is under the shorter one above it even if they don't agree, as `2.1.1` is after `2.2`.
+- A title's `I`, `V` or `X` is a letter below a title with `H`, `U` or `W`, unless the next Roman numeral
+  comes before the next letter. In a copy it stays one if it keeps some of its words or its first question.
+- A small letter such as `(h)` only counts as a title's if a question with digits is next below it.
 - One file that isn't UTF-8, or an original with no numbers or tags, stops the whole run.
 
 Typed answers, which start on a numbered question's own line

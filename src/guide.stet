@@ -1,8 +1,9 @@
 // Uses the original to read a copy whose layout has been damaged.
-part faint, figured, intact, numbered, overlooked, typed, wrapped
+part faint, figured, intact, numbered, overlooked, titled, typed, wrapped
 
 import fnv
 import ./hints
+import ./lettering
 import ./lines { Heading, Known, Line }
 import ./matching
 import ./numbering { Number }
@@ -419,6 +420,7 @@ pub fn read_original(text: Str) -> Outline {
 fn Guide.read_items(self, edit file: List<Line>) -> Outline {
   claim lines.has_same_text(file, old file) and outline.accounts_for(result, file, file.size)
 
+  @restore_letters(edit file)
   intact = @find_headings(edit file)
   for at in lines.asking_paragraphs(file) {
     start = @after_full_stop(file, at) else at

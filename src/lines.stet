@@ -1,6 +1,7 @@
 // Says what each line of a file looks like. Whether a numbered line really starts a question
 // depends on the lines around it, and is left to the outline module.
 import ./figures
+import ./lettering
 import ./numbering { Number }
 
 // The start of a section or a question, as in `2.1 [SEC-4] Do you encrypt backups?`.
@@ -64,6 +65,10 @@ pub fn without_bullet(text: Str) -> Str {
   text.strip_prefix("- ") else text.strip_prefix("* ") else text.strip_prefix("• ") else text
 }
 
+pub fn Line.heading_number(self) -> Number? {
+  if @role is :heading(heading) { heading.number } else { none }
+}
+
 pub fn Line.make_prose(edit self) { @role = :prose }
 
 // Gives a line that was taken for prose the role that it has by itself.
@@ -71,6 +76,12 @@ pub fn Line.restore_role(edit self) { @role = role_of(@text) }
 
 pub fn Line.make_unnumbered_heading(edit self, drops_bullet: Bool = false) {
   @role = :heading(Heading { wording: if drops_bullet { without_bullet(@text) } else { @text } })
+}
+
+pub fn Line.read_as_letter(edit self) {
+  if @role is :heading(heading) and heading.number is some(number) {
+    @role = :heading(Heading { ..heading, number: Number { ..number, is_letter: true } })
+  }
 }
 
 // Makes what was taken for a heading's number the first word of its wording.
@@ -206,6 +217,11 @@ pub fn sentence_end(file: [Line], at: Size) -> Size {
 // Returns the role of the next heading or marker.
 pub fn next_landmark(rest: [Line]) -> Role? {
   rest.first_where(line => line.role is :heading(_) | :marker(_))?.role
+}
+
+// Returns the next heading's number, unless a marker comes first.
+pub fn next_number(rest: [Line]) -> Number? {
+  if next_landmark(rest) is some(:heading(heading)) { heading.number } else { none }
 }
 
 pub fn starts_in_lower_case(text: Str) -> Bool { text.get(0) is some('a'..='z') }
@@ -449,6 +465,7 @@ pub fn read(file: Str, is_original: Bool = false) -> List<Line> {
   proof utf8_chars_lines(plain, code => is_printing(code))
   spec split = lines
   accept_short_markers(edit lines)
+  for at in lettering.find_letters(lines) { lines[at].read_as_letter() }
   rejoin_wrapped(edit lines, is_original)
   proof same_text_same_characters(lines, split)
   lines

@@ -13,19 +13,15 @@ data Setting {
   listed: List<Listed> = [],   // the latest of each kind in the answer's own lists
 }
 
-fn number_of(line: Line) -> Number? {
-  if line.role is :heading(heading) { heading.number } else { none }
-}
-
 fn Setting.note_heading(edit self, file: [Line], at: Size) {
   self = Setting {
     heading: at,
-    number: number_of(file[at]),
+    number: file[at].heading_number(),
     indent: file[at].indent,
     outline: @outline,
   }
 
-  number = number_of(file[at]) else return
+  number = file[at].heading_number() else return
   @outline.retain(earlier => not earlier.is_in_series_with(number))
   @outline.push(number)
 }

@@ -5,9 +5,10 @@ pub type Style = digits | lower_roman | upper_roman | lower_letter | upper_lette
 type Parts = List<Text> where it.size > 0
 
 pub data Number {
-  written: Text,  // as it stands in the file
-  word: Text,     // "section" for `Section 2`, and otherwise empty
-  parts: Parts,   // ["3", "1", "a"] for `3.1(a)`
+  written: Text,            // as it stands in the file
+  word: Text,               // "section" for `Section 2`, and otherwise empty
+  parts: Parts,             // ["3", "1", "a"] for `3.1(a)`
+  is_letter: Bool = false,  // whether it's an I, V or X that's known to be no Roman numeral
 }
 
 const number_words: List<Text> = ["section", "part", "question"]
@@ -107,6 +108,19 @@ pub fn split_number(line: Str) -> (Number, Str)? {
 
 fn Number.last(self) -> Str { @parts[@parts.size - 1] }
 
+fn Number.style(self) -> Style? {
+  Style.all.first_where(style => @value_of(@parts.size - 1, style) is not none)
+}
+
+fn Number.value_of(self, part: Size, style: Style) -> Int? {
+  if @is_letter and style is :lower_roman | :upper_roman { return none }
+  value_in(style, @parts[part])
+}
+
+pub fn Number.is_roman(self) -> Bool { @style() is some(:lower_roman | :upper_roman) }
+
+pub fn Number.ends_in_digits(self) -> Bool { is_digits(@last()) }
+
 // The number without its closing punctuation, for use in a sentence.
 pub fn Number.name(self) -> Str { @written.trim_end_chars(ascii_set(".:")) }
 
@@ -122,9 +136,11 @@ pub fn starts_with_figure(text: Str) -> Bool { text.trim_prefix("(").get(0) is s
 // Says whether it has no punctuation around it, like the figures `14`, `5.0` and `5m`.
 pub fn Number.is_plain(self) -> Bool { @starts_with_digit() and @written.ends_with(@last()) }
 
+pub fn Number.names_part(self) -> Bool { @word is "section" | "part" }
+
 // Says whether it's a kind that titles have, as `Part 2`, `B.` and `IV.` are.
 pub fn Number.is_title(self) -> Bool {
-  @word is "section" | "part"
+  @names_part()
     or @word.is_empty()
       and @parts.size == 1
       and style_of(@last()) is some(:upper_letter | :upper_roman)
@@ -144,7 +160,9 @@ pub fn Number.is_bracketed_count(self) -> Bool {
 pub fn Number.is_first(self) -> Bool { @parts.size == 1 and @ends_in_first() }
 
 // Says whether it's the first at its depth, as `(a)`, `2.1` and `Q1` are.
-pub fn Number.ends_in_first(self) -> Bool { Style.all.any(style => value_in(style, @last()) == 1) }
+pub fn Number.ends_in_first(self) -> Bool {
+  Style.all.any(style => @value_of(@parts.size - 1, style) == 1)
+}
 
 // Says whether it's a section's own number, as 2.0 is.
 pub fn Number.ends_in_zero(self) -> Bool { @last() == "0" }
@@ -155,10 +173,11 @@ pub fn Number.is_numeric(self) -> Bool { @word.is_empty() and @parts.all(part =>
 pub fn Number.is_in_parentheses(self) -> Bool { @written.starts_with("(") }
 
 // Says whether two numbers are written alike, as `(b)` and `(f)` are.
+// Two `I.` are alike, even if only one is known to be a letter.
 pub fn Number.is_like(self, other: Number) -> Bool {
   @word == other.word
     and @parts.size == other.parts.size
-    and style_of(@last()) == style_of(other.last())
+    and (@last() == other.last() or @style() == other.style())
 }
 
 // Like `is_like`, but also tells the `2.` of a heading from a bare 2.
@@ -204,8 +223,14 @@ pub fn Number.follows(self, earlier: Number) -> Bool {
   last = @parts.size - 1
   if last >= earlier.parts.size or @parts[..last] != earlier.parts[..last] { return false }
   Style.all.any(style => {
-    value_in(style, earlier.parts[last]) is some(value) and value_in(style, @last()) == value + 1
+    earlier.value_of(last, style) is some(value) and value_in(style, @last()) == value + 1
   })
+}
+
+// Says whether it has the next letter of the alphabet, as `Part I` has after `Part H`.
+pub fn Number.is_letter_after(self, earlier: Number) -> Bool {
+  (@names_part() and @word == earlier.word or @is_punctuated_like(earlier))
+    and @follows(Number { ..earlier, is_letter: true })
 }
 
 // Says whether it extends `outer`, as 2.3 extends 2.

@@ -1,5 +1,6 @@
 // Recovers the tree of sections, questions and answers from a file's lines.
 import ./figures
+import ./lettering
 import ./lines { Heading, Line }
 import ./nesting
 import ./numbering { Number }
@@ -186,6 +187,7 @@ data OpenAnswer {
   indent: Int,
   is_numbered: Bool,               // whether its question is
   listed: List<Number> = [],       // the latest number of each kind in the answer's own lists
+  first_item: Number?,             // the number that it starts with, as in "Answer: I. Fire"
   has_other_marker: Bool = false,  // whether a line of it starts with a marker of another kind
   awaits_marker: Bool,             // whether it's a typed answer, whose marker may be yet to come
 }
@@ -273,8 +275,12 @@ fn ends_answer(
   // These are the numbers of the answer's question and of the headings that it's inside.
   around = nest.numbers()
   is_asking = heading.wording.ends_with("?")
-  continues_outline = around.any(outer => number.follows(outer))
-    or around.last() is some(question) and number.is_inside(question)
+
+  // After "Answer: I. Fire", a `II.` doesn't go on from `Part I` or `I.1`.
+  is_second_item = open.first_item is some(first) and number.follows(first)
+  continues_outline = around.any(
+    outer => number.follows(outer) and (not is_second_item or number.is_like(outer))
+  ) or around.last() is some(question) and number.is_inside(question)
   continues_list = open.listed.any(listed => {
     number.follows(listed) and (number.is_bare() or not listed.is_bare())
   })
@@ -337,6 +343,12 @@ fn ends_answer(
   if figures.Context.of(file, at, none, around)
         ?.is_figure_in_answer(is_known, nest.has_had_kind(number))
       == true {
+    return false
+  }
+
+  if number.is_letter
+      and not is_known
+      and (not continues_outline or lettering.is_list_of_one(file, at, number)) {
     return false
   }
 
@@ -420,12 +432,19 @@ fn Reader.start_answer(edit self, line: Line, opening: Opening) {
 
   @nest.note_answer()
   is_numbered = @item.number is not none
-  first_item = if opening == :typed { lines.read_heading(line.text)?.number } else { none }
+  start = match line.role {
+    :marker(text) => lines.read_heading(text)?.number
+    :typed => lines.read_heading(line.text)?.number
+    else => none
+  }
+
+  first_item = if start?.is_first() == true { start } else { none }
   @answer = OpenAnswer {
     marker: marker_word(line),
     indent: line.indent,
     is_numbered,
-    listed: if first_item is some(number) and number.is_first() { [number] } else { [] },
+    listed: if first_item is some(number) and opening == :typed { [number] } else { [] },
+    first_item,
     awaits_marker: opening == :typed,
   }
 }

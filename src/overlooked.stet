@@ -70,7 +70,8 @@ fn Guide.fit_by_tag(self, file: [Line], at: Size, heading: Heading) -> Fit? {
 
 // Says whether a line repeats a doubtful one, number and all, and so has as good a place.
 fn Doubt.is_repeated_by(self, file: [Line], at: Size, fit: Fit) -> Bool {
-  (some(first), some(second)) = (number_of(file[@at]), number_of(file[at])) else return false
+  (some(first), some(second)) =
+    (file[@at].heading_number(), file[at].heading_number()) else return false
   @fit.original == fit.original and first.is_like(second)
 }
 

@@ -1,0 +1,69 @@
+// Tells the letters I, V and X from Roman numerals. As a numeral, the I of `Part I` would start a
+// list, and be of another kind than the H and the J around it.
+import ./lines { Line }
+import ./numbering { Number }
+
+// A small letter such as `(h)` is seldom a title's, so it needs questions on both sides.
+fn may_be_title(number: Number, above: Number?, below: [Line]) -> Bool {
+  number.is_title()
+    or lines.next_number(below)?.ends_in_digits() == true
+      and not (above is some(earlier) and number.follows(earlier))
+}
+
+fn is_same_or_next(line: Line, number: Number) -> Bool {
+  line.heading_number() is some(other)
+    and other.is_punctuated_like(number)
+    and (other.parts == number.parts or other.follows(number))
+}
+
+// Says whether the next Roman numeral comes below it, before its own number or the next letter.
+pub fn goes_on_in_numerals(number: Number, below: [Line]) -> Bool {
+  for line in below {
+    // Another list may start in mid-line, as in "Answer: I. Fire".
+    if line.text.contains(" {number.written} ") { return false }
+
+    // `H.` may have sections `I.` and `II.`, but in `Part H` a `Part II` can only be a list's.
+    if line.role is :marker(_) and number.names_part() { return false }
+    if is_same_or_next(line, number) and line.heading_number() is some(next) {
+      return next.follows(number) and not next.is_letter_after(number)
+    }
+  }
+
+  false
+}
+
+// Lists the titles whose I, V or X is a letter, since one above has the letter before it.
+pub fn find_letters(file: [Line]) -> List<Size> {
+  var found = List<Size>(), titles = List<Number>(), above: Number? = none
+  for at, line in file {
+    number = line.heading_number() else continue
+    if not number.ends_in_digits() and may_be_title(number, above, file[at + 1..]) {
+      // A blank such as "I. ____" is an option.
+      if number.is_roman()
+          and not line.text.contains("__")
+          and titles.any(title => number.is_letter_after(title))
+          and not goes_on_in_numerals(number, file[at + 1..]) {
+        found.push(at)
+      }
+
+      titles.push_unique(number)
+    }
+
+    above = number
+  }
+
+  found
+}
+
+// Says whether a vendor's own `I.` in part H is a list of one item, and no part that was added.
+pub fn is_list_of_one(file: [Line], at: Size, number: Number) -> Bool {
+  below = file[at + 1..]
+  if below.first_where(line => line.heading_number()?.is_letter == true) is some(title)
+      and title.heading_number()?.is_same_as(number) == true {
+    return true
+  }
+
+  has_new_question =
+    below.first_where(line => line.role is :heading(_)) is some(next) and next.known is none
+  file[at - 1].text.ends_with(":") and not number.names_part() and not has_new_question
+}
