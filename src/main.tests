@@ -1529,3 +1529,21 @@ test "lettered options are still a hint" with scenarios {
     """
   expect_unpadded(original, returned, expected)
 }
+
+test "a change to Part C is shown below the options A. and B." with scenarios {
+  original = """
+    Part B Cover
+    2. Which tier do you offer?
+    Answer:
+    A. Gold
+    B. Silver
+    Part C Security
+    3. Are guards vetted?
+    Answer:
+    """
+  returned = original.replace("Answer:", "Answer: Yes").replace("Security", "Security (UK only)")
+  expect_in_report(original, returned, [
+    `! REWORDED: Security {+(UK only)+}`,
+    "! inside reworded Part C (line 6)",
+  ])
+}
