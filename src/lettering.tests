@@ -63,3 +63,27 @@ test "Roman sections keep their level beside lettered ones" {
   expect original_levels("IV. Cover|  U. Fire|    8. Who?@|V. Staff|  9. When?@")
     == "IV. >U. >>8. V. >9."
 }
+
+test "a title is found below options, whichever letter it has" (style: Style) {
+  set_time_limit(120s)
+  for title in [Title.worded, Title.with_colon] {
+    for hint in ["\nA. Gold", "\nA. Gold\nB. Silver", "\nA) Gold\nB) Silver\nC) Bronze"] {
+      for start in 0..4 {
+        Form { style, labels: title.labels(start, 3), hint }.expect_read()
+      }
+    }
+  }
+}
+
+test "a C. below the options A. and B. is a title only if something shows that" {
+  start = "B. Cover|2. Tier?@"
+  expect original_levels("{start}|  A. Gold|  B. Silver|C. Staff|3. Who?@") == "B. >2. C. >3."
+  expect original_levels("{start}|A. Gold|B. Silver||C. Staff|3. Who?@") == "B. >2. C. >3."
+  expect original_levels("{start}|A. Gold|B. Silver|C. Staff|1. Who?@|D. Law|1. Why?@")
+    == "B. >2. C. >1. D. >1."
+
+  options = "{start}|A. Gold|B. Silver|C. Bronze|3. Who?@".replace("|", each("|", "||"))
+  expect original_levels(options) == "B. >2. >3."
+  expect original_levels("{options}|C. Staff|4. When?@|D. Law|5. Why?@")
+    == "B. >2. >3. C. >4. D. >5."
+}
