@@ -67,3 +67,32 @@ pub fn is_list_of_one(file: [Line], at: Size, number: Number) -> Bool {
     below.first_where(line => line.role is :heading(_)) is some(next) and next.known is none
   file[at - 1].text.ends_with(":") and not number.names_part() and not has_new_question
 }
+
+// Says whether a line is the next title, though its number also follows a list's, as `Part C` does
+// after the options `A.` and `B.`. `around` has the numbers of the headings that the list is in.
+pub fn is_title_below_list(
+  file: [Line],
+  at: Size,
+  listed: Number,
+  around: [Number],
+  is_original: Bool,
+) -> Bool {
+  number = file[at].heading_number() else return false
+  number.is_title()
+    and around.any(outer => number.follows(outer) and number.is_in_series_with(outer))
+    and (not number.is_punctuated_like(listed) or is_original and is_past_options(file, at, number))
+}
+
+// A `C.` below `A.` and `B.` needs a question below it. It also has to be set apart from them, or
+// be the last `C.` before `D.`.
+fn is_past_options(file: [Line], at: Size, number: Number) -> Bool {
+  below = file[at + 1..]
+  if lines.next_number(below)?.is_like(number) != false { return false }
+  option = file[..at].find_last_where(
+    line => line.heading_number() is some(item) and number.follows(item)
+  ) else return false
+  next = below.first_where(line => is_same_or_next(line, number))?.heading_number()
+  file[at].indent < file[option].indent
+    or file[at - 1].role is :blank and file[option - 1].role is not :blank
+    or next?.follows(number) == true
+}

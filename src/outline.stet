@@ -202,14 +202,22 @@ fn OpenAnswer.note_listed(edit self, number: Number) {
 }
 
 // Says whether the numbered lines below `number` run on from it, or open lists inside it, until one
-// of them has a marker.
-fn leads_to_marker(number: Number, below: [Line]) -> Bool {
+// of them has a marker. A title ends the run, since the marker is then its question's.
+fn leads_to_marker(
+  file: [Line],
+  at: Size,
+  number: Number,
+  around: [Number],
+  is_original: Bool,
+) -> Bool {
   var latest = copy number
-  for line in below {
+  for below in at + 1..file.size {
+    line = file[below]
     if line.role is :marker(_) { return true }
     :heading(heading) = line.role else continue
     next = heading.number else return false
     if not next.is_first() and not next.follows(latest) { return false }
+    if lettering.is_title_below_list(file, below, latest, around, is_original) { return false }
     latest = next
   }
 
@@ -282,7 +290,9 @@ fn ends_answer(
     outer => number.follows(outer) and (not is_second_item or number.is_like(outer))
   ) or around.last() is some(question) and number.is_inside(question)
   continues_list = open.listed.any(listed => {
-    number.follows(listed) and (number.is_bare() or not listed.is_bare())
+    number.follows(listed)
+      and (number.is_bare() or not listed.is_bare())
+      and not lettering.is_title_below_list(file, at, listed, around, is_original)
   })
 
   if has_own_answer {
@@ -320,7 +330,7 @@ fn ends_answer(
     if has_typed_answer(file[at + 1..]) { return false }
     if (is_original or is_exact)
         and not number.starts_with_digit()
-        and leads_to_marker(number, file[at + 1..]) {
+        and leads_to_marker(file, at, number, around, is_original) {
       return true
     }
 
