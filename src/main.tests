@@ -1547,3 +1547,104 @@ test "a change to Part C is shown below the options A. and B." with scenarios {
     "! inside reworded Part C (line 6)",
   ])
 }
+
+test "a softened Part A is shown, though a question comes before it" with scenarios {
+  original = """
+    1. What is your name?
+    Answer:
+    Part A Security
+    2. Are guards vetted?
+    Answer:
+    Part B Finance
+    3. Are you insured?
+    Answer:
+    """
+  returned = """
+    1. What is your name?
+    Answer: Acme
+    Part A Security (UK only)
+    2. Are guards vetted?
+    Answer: Always
+    Part B Finance
+    3. Are you insured?
+    Answer: Yes
+    """
+  expected = """
+    copy.txt: 3 of 3 answered, 1 reworded, 0 moved, 0 removed, 0 to place, 0 left over
+
+    Original │ copy.txt
+    1. What is your name? │ > Acme
+    Part A Security │ ! REWORDED: Security \{+(UK only)+}
+      2. Are guards vetted? │ ! inside reworded Part A (line 3)
+    │ > Always
+    Part B Finance │
+      3. Are you insured? │ > Yes
+    """
+  expect_unpadded(original, returned, expected)
+}
+
+test "a softened Section 1 is shown, though a question comes before it" with scenarios {
+  original = """
+    1. What is your name?
+    Answer:
+    Section 1 Security
+    2. Are guards vetted?
+    Answer:
+    Section 2 Finance
+    3. Are you insured?
+    Answer:
+    """
+  returned = """
+    1. What is your name?
+    Answer: Acme
+    Section 1 Security (UK only)
+    2. Are guards vetted?
+    Answer: Always
+    Section 2 Finance
+    3. Are you insured?
+    Answer: Yes
+    """
+  expected = """
+    copy.txt: 3 of 3 answered, 1 reworded, 0 moved, 0 removed, 0 to place, 0 left over
+
+    Original │ copy.txt
+    1. What is your name? │ > Acme
+    Section 1 Security │ ! REWORDED: Security \{+(UK only)+}
+      2. Are guards vetted? │ ! inside reworded Section 1 (line 3)
+    │ > Always
+    Section 2 Finance │
+      3. Are you insured? │ > Yes
+    """
+  expect_unpadded(original, returned, expected)
+}
+
+test "titles below a question ask for no answer in an original with no markers" with scenarios {
+  original = """
+    1. What is your name?
+    Part I Security
+    2. Are guards vetted?
+    Part II Finance
+    3. Are you insured?
+    """
+  returned = """
+    1. What is your name?
+    Acme
+    Part I Security
+    2. Are guards vetted?
+    Always
+    Part II Finance
+    3. Are you insured?
+    Yes
+    """
+  expected = """
+    copy.txt: 3 of 3 answered, 0 reworded, 0 moved, 0 removed, 0 to place, 0 left over
+
+    Original │ copy.txt
+    1. What is your name? │ > Acme
+    Part I Security │
+      2. Are guards vetted? │ > Always
+    Part II Finance │
+      3. Are you insured? │ > Yes
+    """
+  expect_unpadded(original, returned, expected)
+}
