@@ -44,7 +44,8 @@ None.
 15. A lettered title is read the same way whichever letter it has, if the title with the letter before it
     is in the outline. The exception is a line that could just as well be a list's item, as README.md
     says under "Titles".
-16. A change to such a title is shown in its row and with every answer inside it.
+16. A change to such a title, or to a first title under README.md's rule, is shown in its row and with
+    every answer inside it.
 
 ## Other rules
 Reading
@@ -115,6 +116,14 @@ Reading
 - A title's `I`, `V` or `X` is a letter below a title with `H`, `U` or `W`, unless the next Roman numeral
   comes before the next letter. In a copy it stays one if it keeps some of its words or its first question.
 - A small letter such as `(h)` only counts as a title's if a question with digits is next below it.
+- The item below a first title counts as a question if it asks for an answer, has a question mark, or ends
+  in a full stop or a colon and has sub-questions.
+- If two lines could be the same first title, it's the first that's punctuated like the next title, or else
+  just the first.
+- A first title goes beside the question above it. It stays inside that question if its own questions are
+  numbered another way, as `(a)`, and that question's numbering goes on further down.
+- In a copy, a line is a first title if it has a first title's number, and some of its words, its first
+  question or its place. With any other title's number, it needs both the words and the question.
 - One file that isn't UTF-8, or an original with no numbers or tags, stops the whole run.
 
 Typed answers, which start on a numbered question's own line

@@ -2,10 +2,12 @@
 part faint, figured, intact, numbered, overlooked, titled, typed, wrapped
 
 import fnv
+import ./first_titles
 import ./hints
 import ./lettering
 import ./lines { Heading, Known, Line }
 import ./matching
+import ./nesting
 import ./numbering { Number }
 import ./outline { Outline }
 import ./pairing
@@ -28,6 +30,7 @@ pub type Guide {
   beginnings: Set<u64>,  // the hash of each wording's first word, its first two, and so on
   figures: Set<Text>,  // each figure in a wording, with the words beside it
   hints: Set<Text>,  // the lines in the original's own answer blocks, which aren't headings
+  first_titles: List<Size>,  // their rows
   longest: Int,  // the size of the longest wording
 }
 
@@ -43,7 +46,9 @@ fn with_words(hash: u64, text: Str) -> u64 {
 pub fn Guide.new(original: Outline) -> Guide {
   is_question = outline.which_are_questions(original)
   var entries = Map<Text, Entry>(), beginnings = Set<u64>(), longest = 0
+  var title_rows = List<Size>()
   for at, item in original {
+    if item.is_first_title { title_rows.push(at) }
     if at == 0 or item.wording.is_empty() { continue }
     edit entry = entries.get_or_insert(item.wording, Entry {
       profile: wording.profile(item.wording),
@@ -66,7 +71,7 @@ pub fn Guide.new(original: Outline) -> Guide {
 
   hints = Set.of(original.flat_map(item => item.answer_lines()))
   figures = Set.of(original.flat_map(item => figures_in(item.wording)))
-  Guide { original, entries, beginnings, figures, hints, longest }
+  Guide { original, entries, beginnings, figures, hints, first_titles: title_rows, longest }
 }
 
 // Lists the lines at which a wording that starts at `at` could end.
@@ -208,6 +213,7 @@ fn Guide.annotate(self, edit file: List<Line>, intact: Map<Size, Fit>) -> List<F
     has_opening = has_marker or outline.has_typed_answer(file[at + 1..])
     if not has_opening and last_line is some(last) { file[last].ends_wording = true }
     fits[at] = fit
+    file[at].first_title = @first_title_place(file, at, fit)
     if (intact.get(at) else @exact_fit(file, at, heading.wording)) is some(found)
         and is_distinctive(found) {
       file[at].intact = found.original
@@ -414,6 +420,7 @@ pub fn read_original(text: Str) -> Outline {
 
   var file = lines.read(text, is_original: true)
   for at in unnumbered_questions(file) { file[at].make_unnumbered_heading() }
+  first_titles.mark(edit file)
   outline.read(file, is_original: true)
 }
 

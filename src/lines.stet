@@ -2,6 +2,7 @@
 // depends on the lines around it, and is left to the outline module.
 import ./figures
 import ./lettering
+import ./nesting
 import ./numbering { Number }
 
 // The start of a section or a question, as in `2.1 [SEC-4] Do you encrypt backups?`.
@@ -32,6 +33,7 @@ pub type Line {
   pub intact: Text? = none,
   pub ends_wording: Bool = false,  // whether what follows is an answer, though it has no marker
   pub starts_item: Bool = false,  // whether it's a heading, whatever the answer above it looks like
+  pub first_title: nesting.Place? = none,  // where it belongs, if it's the first title of a series
 }
   // Whatever a line is taken for, it loses only its number and tag, a bullet or a marker.
   claim suits(@role, @text)

@@ -2,12 +2,18 @@
 // spoils.
 import ./numbering { Number }
 
+// Where the first title of a series goes, since it has no earlier one to go beside.
+pub type Place =
+  | ending(count: Int)  // in an original, it ends this many of the open headings
+  | at_depth(Int)       // in a copy, it's as deep as in the original
+
 // What there is to go by for one heading.
 pub data Clues {
   item: Size,
   number: Number?,
   indent: Int,
   depth: Int? = none,  // that of the same heading in the original
+  first_title: Place? = none,
   has_answer: Bool = false,
 }
 
@@ -131,9 +137,10 @@ fn level_by_indent(open: [Clues], indent: Int) -> Int {
 // The headings that are open at some point in a file.
 pub type Nest {
   open: List<Clues> = [],
-  kinds: List<Number> = [],  // the first number of each kind that it has had
-  has_dotted: Bool,          // whether the file has numbers such as 2.3
-  has_counts: Bool = false,  // whether one such as Q1 or (1) has started a level
+  kinds: List<Number> = [],       // the first number of each kind that it has had
+  has_dotted: Bool,               // whether the file has numbers such as 2.3
+  has_counts: Bool = false,       // whether one such as Q1 or (1) has started a level
+  has_inner_parts: Bool = false,  // whether a first title has gone inside another heading
 }
 
 pub fn Nest.new(has_dotted: Bool) -> Nest { Nest { has_dotted } }
@@ -149,15 +156,31 @@ fn Nest.starts_level(self, number: Number, depth: Int?) -> Bool {
     or number.counts_questions() and not latest.has_answer
 }
 
+fn Nest.is_below_title(self) -> Bool {
+  @open.last() is some(latest) and not latest.has_answer and latest.number?.names_part() == true
+}
+
+// A 1.2 that would be directly inside section 1 is inside that section's open part, if it has
+// parts.
+fn Nest.past_part(self, level: Int, heading: Clues) -> Int {
+  is_part = level > 0 and @open.get(level)?.number?.names_part() == true
+  has_parts = @has_inner_parts or heading.depth is some(depth) and depth > level + 1
+  if is_part and has_parts and heading.number?.names_part() == false { level + 1 } else { level }
+}
+
 // Opens a heading. Returns the item that it's inside, or 0 for none, and its depth, from 1.
 pub fn Nest.enter(edit self, heading: Clues) -> (Size, Int) {
   starts_level = heading.number is some(own) and @starts_level(own, heading.depth)
   if starts_level { @has_counts = true }
   level = match (heading.number, heading.depth) {
+    _ if heading.first_title is some(:ending(count)) => max(@open.size - count, 0)
+    _ if heading.first_title is some(:at_depth(depth)) and not @is_below_title() => depth - 1
     (none, some(depth)) => depth - 1
     (none, none) => level_by_indent(@open, heading.indent)
-    (some(number), _) if number.parts.size > 1 and not starts_level =>
-      level_of_dotted(if is_count(number) { @open[..] } else { above_counts(@open) }, number)
+    (some(number), _) if number.parts.size > 1 and not starts_level => @past_part(
+      level_of_dotted(if is_count(number) { @open[..] } else { above_counts(@open) }, number),
+      heading,
+    )
     // A copy that's numbered 1, 2, 3 throughout says nothing about depth.
     (some(number), some(depth)) if number.starts_with_digit() and not @has_dotted => depth - 1
     (some(number), some(1)) if is_moved_section(@open, number) => 0
@@ -168,6 +191,7 @@ pub fn Nest.enter(edit self, heading: Clues) -> (Size, Int) {
   // A question that's added after (a) with no number stands in for it, so that (b) comes beside it.
   number = heading.number else @open.get(level)?.number
   if number is some(own) and not @has_had_kind(own) { @kinds.push(own) }
+  if heading.first_title is not none and level > 0 { @has_inner_parts = true }
   @open.truncate(level)
   parent = @open.last()?.item else 0
   @open.push(Clues { ..heading, number })

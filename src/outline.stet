@@ -23,6 +23,7 @@ pub data Item {
   intact: Text? = none,        // a wording of the original that's intact in it, between added lines
   answer: List<Text>? = none,  // its lines, or none if the item has no answer block
   opening: Opening = :marked,
+  is_first_title: Bool = false,  // as `Part A` is, above a question and `Part B`
   depth: Int = 0,
   parent: Size = 0,
   span: Span = Span { start: 0, answer_start: 0, end: 0 },
@@ -218,6 +219,7 @@ fn leads_to_marker(
     next = heading.number else return false
     if not next.is_first() and not next.follows(latest) { return false }
     if lettering.is_title_below_list(file, below, latest, around, is_original) { return false }
+    if line.starts_item and next.names_part() { return false }
     latest = next
   }
 
@@ -411,6 +413,7 @@ fn Reader.start_item(edit self, file: [Line], at: Size, heading: Heading) {
     number,
     indent: line.indent,
     depth: line.known?.depth,
+    first_title: line.first_title,
   }
 
   (parent, depth) = @nest.enter(clues)
@@ -421,6 +424,7 @@ fn Reader.start_item(edit self, file: [Line], at: Size, heading: Heading) {
     tag,
     wording,
     intact: line.intact,
+    is_first_title: line.first_title is not none,
     parent,
     depth,
     span,

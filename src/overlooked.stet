@@ -19,7 +19,7 @@ fn Guide.wording_for(self, file: [Line], doubt: Doubt) -> Text? {
 }
 
 // The part of the guide that `items` has no match for. A match by position alone may be an added
-// question, so it only counts if the doubtful line is in its own answer.
+// question, so it only counts if the doubtful line is in its own answer. A title has none.
 fn Guide.unmatched(self, file: [Line], doubts: [Doubt], items: Outline) -> Guide {
   paired = pairing.settle(matching.scores(@original, items), items.size)
   var matched = List<Text>()
@@ -27,9 +27,11 @@ fn Guide.unmatched(self, file: [Line], doubts: [Doubt], items: Outline) -> Guide
     column = paired.column_of[row] else continue
     asked = @original[row]
     item = items[column]
-    is_quoted = doubts.any(
-      doubt => doubt.fit.original == asked.wording and item.answer_lines().has(file[doubt.at].text)
-    )
+    is_quoted = not asked.is_first_title
+      and doubts.any(
+        doubt => doubt.fit.original == asked.wording
+          and item.answer_lines().has(file[doubt.at].text)
+      )
     if is_quoted or matching.matches_by_text(@original, row, item) { matched.push(asked.wording) }
   }
 
@@ -83,13 +85,18 @@ fn Guide.follows_in_original(self, fit: Fit, previous: Str) -> Bool {
 fn Guide.overlooked(self, file: [Line], fits: [Fit?], items: Outline) -> List<Size> {
   missing = @missing_from(file)
   starts = Set.of(items[1..].filter(item => not item.is_stray_answer()).map(item => item.line))
-  unfound = @without(items[1..].filter_map(item => fits[item.span.start]?.original))
+  unfound = @without(
+    items[1..].filter_map(item => fits[item.span.start]?.original else @title_wording(file, item))
+  )
   var questions = List<Size>(), doubts = List<Doubt>(), setting = Setting {}
   var previous = copy @original[0].wording
   for at, line in file {
     :heading(heading) = line.role else continue
     var is_heading = line.starts_item or starts.has(line.number)
-    if (fits[at] else @fit_by_tag(file, at, heading)) is some(fit) {
+    if not is_heading and @doubt_first_title(file, at, previous, unfound) is some(doubt) {
+      doubts.push(doubt)
+      previous = doubt.fit.original
+    } else if (fits[at] else @fit_by_tag(file, at, heading)) is some(fit) {
       if not is_heading {
         match @verdict(file, at, heading, fit, setting, missing) {
           :answer => {}
