@@ -136,3 +136,27 @@ awk 'BEGIN {
 "$PROGRAM" original copy > out
 expect_summary '2000 of 2000 answered, 2100 reworded, 0 moved, 0 removed, 0 to place, 0 left over'
 test "$(grep -c '> [0-9]* High Street' out)" -eq 2000
+
+# 2,000 questions in 20 sections, each with a question above its parts A to Y. The copy softens each
+# part's title, and answers with Roman lists.
+awk 'BEGIN {
+  for (s = 1; s <= 20; s++) {
+    print "Section " s " Area " s > "original"
+    print "Section " s " Area " s > "copy"
+    for (q = 0; q < 100; q++) {
+      n++
+      if (q % 4 == 1) {
+        title = sprintf("Part %c Topic %d", 65 + int(q / 4), n)
+        print title > "original"
+        print title " (UK only)" > "copy"
+      }
+      text = n ". Do you review control " n " of standard " (n + 5000) "?\nAnswer:"
+      print text > "original"
+      print text "\nI. Fire\nII. Theft" > "copy"
+    }
+  }
+}'
+"$PROGRAM" original copy > out
+expect_summary '2000 of 2000 answered, 500 reworded, 0 moved, 0 removed, 0 to place, 0 left over'
+test "$(grep -c '! inside reworded Part' out)" -eq 1980
+test "$(grep -c '> II. Theft' out)" -eq 2000
