@@ -95,3 +95,9 @@ test "a softened first title is found whatever else the vendor changed" {
 
   expect copy_levels(asked, given.replace(from, to)) == expected
 }
+
+test "a first title that's just a number is known by its first question" {
+  asked = "1. Name?@|Part A|2. Are guards vetted?@|Part B Finance|3. Insured?@"
+  given = asked.replace("@", "@ Yes").replace("Part A", each("Part A", "Part A UK only"))
+  expect copy_levels(asked, given) == "1. Part A >2. Part B >3."
+}

@@ -94,7 +94,8 @@ fn Guide.overlooked(self, file: [Line], fits: [Fit?], items: Outline) -> List<Si
     :heading(heading) = line.role else continue
     var is_heading = line.starts_item or starts.has(line.number)
     if not is_heading and @doubt_first_title(file, at, previous, unfound) is some(doubt) {
-      doubts.push(doubt)
+      // A title with no words can't be matched by them somewhere else.
+      if doubt.fit.original.is_empty() { questions.push(at) } else { doubts.push(doubt) }
       previous = doubt.fit.original
     } else if (fits[at] else @fit_by_tag(file, at, heading)) is some(fit) {
       if not is_heading {

@@ -80,7 +80,13 @@ fn Guide.doubt_first_title(self, file: [Line], at: Size, previous: Str, unfound:
   number = try file[at].heading_number()
   next = lines.next_number(file[at + 1..])
   title = @original[signs.row]
-  if next?.is_same_as(number) == true or not unfound.entries.has(title.wording) { return none }
+  is_wanted = if title.wording.is_empty() {
+    signs.has_first_question
+  } else {
+    unfound.entries.has(title.wording)
+  }
+
+  if next?.is_same_as(number) == true or not is_wanted { return none }
 
   // Just above a `Part B`, it's most likely a list's first item.
   is_in_place = @original[signs.row - 1].wording == previous
