@@ -1,59 +1,39 @@
 # Notes
 
-## Open questions
-None.
-
 ## Rules that must always hold
-1. An answer to a reworded question is always shown with that change, even if only a tag like
-   `[Mandatory]` changed. The exceptions are:
-   - A change to the introduction, or to an option above the answer's own, is only in that text's row.
-   - A line such as "In the UK:" above an unnumbered question, with no blank line above it, can stay in
-     the answer before.
-   - A reworded question that has no number and no marker can be read as part of an answer.
-   - Words that are added after a question mark, or on the line below a question, can be read as the
-     start of an unmarked answer.
-   - An `ADDED` leftover that's as close to several matched items shows no change from them.
-   - The other ways that README.md lists under "A softened requirement can still pass".
+1. A change to a question or a title is shown in its own row, and with every answer to it or inside it.
+   That goes for a changed figure or a tag like `[Mandatory]`, and for lettered titles and first titles.
+   The exceptions are in README.md, under "A softened requirement can still pass".
 2. A question with two equally good matches is left for a person to place. Position is part of a match,
    so a twin question that was moved can be given its twin's row.
-3. Every answer's text appears exactly once, either matched or in the leftovers.
-4. Every question of the original is printed, in its order, and one that a vendor moved or removed
-   is marked. But indentation alone shows no move to another depth, and a lone `1. Security` under an
-   answer can be read as that answer's list, so that the section is called removed. A moved twin can be
-   called removed too, and an unnumbered title below an answer block is printed as a hint.
-5. Renumbering, indenting or rewrapping a copy doesn't make a question look reworded, unless it moves the
-   line break in or before a typed answer.
-6. Nothing that a vendor writes can pass for the program's own remarks, or control the terminal. The
-   exception is a lookalike of a mark that isn't listed below, such as `➕}` or `⁺}`, which isn't escaped.
-7. Whether a numbered, recognizable heading or question is found, and its change shown with the answers
-   inside it, never depends on how the answer above it ends. "Reading" says what's recognizable, which
-   takes more where the line could be the next item of that answer's list.
-8. A question of three words or more that comes back word for word, on lines of its own, is never
-   called removed, unless the original has it twice and it's given to its twin.
+3. Every answer's text appears exactly once, under its own vendor, either matched or in the leftovers.
+   That goes for both the report and the sheet.
+4. Every question of the original is printed, in its order, and one that a vendor moved or removed is
+   marked. One of three words or more that comes back word for word, on lines of its own, is never called
+   removed, unless it's given to its twin. README.md's "Limits" has the moves that go unseen, and the
+   other items that can be called removed or printed as hints.
+5. Renumbering, indenting or rewrapping a copy doesn't make a question look reworded, and typing its answer
+   after an intact, numbered question's question mark doesn't make it look reworded or unanswered. The
+   exceptions are in README.md, under "Typed answers".
+6. Nothing that a vendor writes can pass for the program's own remarks, control the terminal, leave its
+   cell in the sheet or run as a formula. No cell starts with `=`, `+`, `-` or `@`, even if the sheet is
+   split at semicolons. The exceptions are in README.md, under "Marks and spreadsheets".
+7. Whether a numbered, recognizable heading or question is found never depends on how the answer above it
+   ends. "Reading" says what's recognizable, which takes more where the line could be the next item of
+   that answer's list.
+8. A lettered title is read the same way whichever letter it has, if the title with the letter before it
+   is in the outline. The exception is a line that could just as well be a list's item, as README.md
+   says under "Titles".
 9. A matched answer that lacks a paragraph of its hint, other than a prompt, always says so.
-10. The sheet has every question and remark of the report, and every answer's text exactly once, under
-    its own vendor.
-11. An answer's row in the sheet shows, by itself, each rewording that the report shows or points to
-    beside that answer. Its status is then never `answered`. A repeat's own change is in the repeat's row.
-12. Nothing that a vendor writes can leave its cell in the sheet, or run as a formula. No cell starts
-    with `=`, `+`, `-` or `@`, even if the sheet is split at semicolons. README.md gives the limits.
-13. A numbered question that comes back intact, with just its answer typed after its question mark, is
-    never called reworded or unanswered, apart from the cases in README.md under "Typed answers".
-14. A changed figure in a question's wording is shown as a rewording, unless it fits the outline's
-    numbering. README.md says which figures do.
-15. A lettered title is read the same way whichever letter it has, if the title with the letter before it
-    is in the outline. The exception is a line that could just as well be a list's item, as README.md
-    says under "Titles".
-16. A change to such a title, or to a first title under README.md's rule, is shown in its row and with
-    every answer inside it.
+10. The sheet has every question and remark of the report. An answer's row shows, by itself, each rewording
+    that the report shows or points to beside that answer, and its status is then never `answered`. A
+    repeat's own change is in the repeat's row.
 
 ## Other rules
 Reading
-- The files are UTF-8 text with numbered lines, where a marker such as `Answer:` opens an answer block.
 - A question's wording runs from its number to its marker or the next heading. Any difference but
   white space is a rewording, even one of case or punctuation.
-- A tag with no digit is compared as the wording's first word, but is still a tag in matching. "tag is
-  now" and "tag removed" are only said if either tag has a digit.
+- "tag is now" and "tag removed" are only said if either tag has a digit.
 - Zero-width spaces, word joiners, byte-order marks and the two plain direction marks are dropped.
 - The text above the first heading is compared as if it were a question.
 - Lettered options above a marker are read as questions, so the answer appears beside the last one.
@@ -64,8 +44,10 @@ Reading
 - In the original's answer blocks, a numbered line is a heading unless it's a figure or in a list of
   options. So is a tag with a digit in it, and the text above a second marker.
 - A number that has no neighbor in the outline, and reads on from the line above, is part of a wording.
-- A figure that doesn't fit the outline is wording, even below a full stop or a blank line, after a tag or
-  in the introduction. A question that a vendor adds may still have any number.
+  So is a bare number such as `2` after a line with no closing punctuation, unless it fits the outline. It
+  can only skip there below a title such as `Section B Staff`, or if a higher one comes next.
+- A figure that doesn't fit the outline is wording in a copy too, and even below a full stop or a blank line
+  or in the introduction. A question that a vendor adds may still have any number.
 - In a copy, a figure is also wording if the original has one between the same two words.
 - In an original with no markers, an item asks for an answer if it has nothing inside it, or ends in
   a question mark.
@@ -89,8 +71,6 @@ Reading
   missing first word, or if the question goes on from it in lower case. An answer's first line needs a
   comma for that.
 - An answer that repeats its own question's words stays an answer if another question starts below it.
-- A bare number such as `2` after a line with no closing punctuation is a wrapped line, unless it fits the
-  outline. It can only skip there below a title such as `Section B Staff`, or if a higher one comes next.
 - A second marker of the same kind under one question starts a leftover, since it may belong to a
   deleted question. A marker of another kind is part of the answer.
 - `A:` is a marker only in a file that has no other kind, or that starts with it and has no `B:`
@@ -103,8 +83,6 @@ Reading
   any script, or with `(`, and isn't just "yes", "no" or "n/a". So `yes.` and `(a) Leeds` have it.
 - A changed wording goes on to the next line if the original has the words on both sides of the break in
   a row, whatever their digits. After a sentence's end that takes three words, or a figure.
-- Text in the original's own answer blocks is a hint. A block that holds just its words counts as
-  unanswered.
 - A hint's words end at white space, so a change of case, or a full stop added to the last, loses the
   paragraph. Its paragraphs may come back in any order.
 - A prompt's brackets may have other pairs inside them. `[Yes] [No]`, `Y/N` and `N / A` aren't prompts.
@@ -129,27 +107,22 @@ Reading
 Typed answers, which start on a numbered question's own line
 - One starts after a `?`, and not a wide `？`. It runs on to the next heading, like any other.
 - An intact question keeps all of its own sentences and question marks, so the answer follows the last,
-  as in `Insured? Give the limit. 5m`. Text between its sentences is a rewording. No space is needed
-  before the answer, but punctuation alone, as in `Insured??`, is a rewording.
+  as in `Insured? Give the limit. 5m`. No space is needed before the answer, but punctuation alone, as in
+  `Insured??`, is a rewording.
 - A reworded question ends at the question mark that fits the original best, and an added one at its
   first. Either keeps a further question that ends its line. README.md gives two exceptions.
 - A marker below it that's empty, or has just the question's hint, is part of the same answer, unless a
   list with no colon before it comes between them.
-- The text is a rewording if the marker below has anything else. So is text that doesn't start with a
-  plain "Yes", "No" or "N/A", if the line after it does. A further question is a rewording if any answer
-  is below it, or a plain one is after it.
-- `Insured? Where practical.` is an answer unless the question clearly has another, as above. After a
-  heading that only has its sub-questions' answer blocks, any text is a rewording.
-- It's "not marked as an answer" however it starts, even if the original has no markers.
+- Text that doesn't start with a plain "Yes", "No" or "N/A" is a rewording if the line after it does. A
+  further question is a rewording if any answer is below it, or a plain one is after it.
+- It's "not marked as an answer" even if the original has no markers, however it starts.
 - An item of an answer's own list, such as `1. Is it safe? Yes`, stays whole in that answer, unless it's
   a question that the copy otherwise lacks.
 
 Matching
-- A tag such as `[SEC-4]` is a strong identifier, and a number is a weak one. A tag that several
-  items share only counts where the wordings are alike.
-- A near tie, which is two scores within 4 points, counts as a tie.
-- An intact wording outweighs a tag, and a tag outweighs position. A number counts only where the
-  neighboring questions kept theirs.
+- A tag that several items share only counts where the wordings are alike.
+- An intact wording outweighs a tag, and a tag outweighs position. A number is a weak identifier, which
+  counts only where the neighboring questions kept theirs.
 - An intact question of three words or more matches however many lines are added around it.
 - A wholly different question with the same number and place is shown as reworded.
 - A renamed section is known by its first question, unless its title matches another item.
