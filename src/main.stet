@@ -124,7 +124,7 @@ fn report_error(exit_code: u8, message: Str) -> u8 {
   io.report(exit_code, "reconcile: {system.unquoted_line(message)}")
 }
 
-fn main() -> u8 {
+pub fn main() -> u8 {
   options = cli.read<Options>("reconcile") catch e { return cli.report(e) }
   run(options) catch failure {
     return match failure {

@@ -1,16 +1,17 @@
 // These tests run the real main on a simulated machine.
 import server/scenarios { CommandResult, run_command, start_command }
+import ./test_helpers/command { expect_in_report, expect_report, expect_sheet }
 
 const latin_1: [u8] = ['1', '.', '\n', 'c', 'a', 'f', 0xe9]
 
-fn with_tool(scene: fn()) {
+fn with_samples(scene: fn()) {
   files: List<(Str, [u8])> = [
     ("asked", "1. Data\n  1.1 Is all data encrypted?\n      Answer:\n".bytes),
     ("acme", "1. Data\n1.1 Is most data encrypted?\nAnswer: Yes\n1.2 Pens?\nAnswer: Blue\n".bytes),
     ("empty", "".bytes),
     ("latin", latin_1),
   ]
-  scenarios.run(main, autostart: false, files: files, scene)
+  command.with_files(files, scene)
 }
 
 test "prints the summary, the table and the leftovers" with scenarios {
@@ -35,7 +36,7 @@ test "prints the summary, the table and the leftovers" with scenarios {
     > Blue
 
     """
-  with_tool(() => {
+  with_samples(() => {
     expect run_command("asked acme empty -w 80") == CommandResult { stdout: expected }
   })
 }
@@ -45,7 +46,7 @@ fn refusal(message: Str) -> CommandResult {
 }
 
 test "input that can't be used is refused before anything is printed" with scenarios {
-  with_tool(() => {
+  with_samples(() => {
     expect run_command("asked acme gone") == refusal("gone: no such file or folder")
     expect run_command("asked latin")
       == refusal("latin: line 2 isn't UTF-8; save the file as UTF-8 text")
@@ -58,7 +59,7 @@ test "input that can't be used is refused before anything is printed" with scena
 }
 
 test "a reader that goes away ends the tool with 141" with scenarios {
-  with_tool(() => {
+  with_samples(() => {
     process = start_command("asked acme")
     process.close_output()
     expect process.wait_for_exit(1m) == 141
@@ -75,36 +76,6 @@ const insurance = """
          Answer:
   """
 
-// Expects the whole report. Each row has the original's item and then the vendor's lines.
-fn expect_report(original: Str, returned: Str, counts: Str, rows: [List<Text>]) {
-  rule = "{"─".repeat(91)}┼{"─".repeat(91)}\n"
-  var expected = "copy.txt: {counts}, 0 moved, 0 removed, 0 to place, 0 left over\n\n"
-  expected.add("{"Original".pad_end(90)} │ copy.txt\n{rule}")
-  for row in rows {
-    for at, right in row[1..] {
-      left = if at == 0 { row[0][..] } else { "" }
-      expected.add("{left.pad_end(90)} │ {right}".trim_end() + "\n")
-    }
-
-    expected.add(rule)
-  }
-
-  files: List<(Str, [u8])> = [("original.txt", original.bytes), ("copy.txt", returned.bytes)]
-  scenarios.run(main, autostart: false, files: files, () => {
-    expect run_command("original.txt copy.txt --width 183") == CommandResult { stdout: expected }
-  })
-}
-
-fn expect_in_report(original: Str, returned: Str, pieces: [Str]) {
-  files: List<(Str, [u8])> = [("original.txt", original.bytes), ("copy.txt", returned.bytes)]
-  scenarios.run(main, autostart: false, files: files, () => {
-    printed = run_command("original.txt copy.txt --width 300").stdout
-    for piece in pieces { expect printed.contains(piece) }
-  })
-}
-
-const unmarked = "! not marked as an answer"
-
 test "a softened question is shown after an answer with no full stop" with scenarios {
   returned = """
     1. Security
@@ -113,12 +84,18 @@ test "a softened question is shown after an answer with no full stop" with scena
        1.2 Confirm that you report all breaches within 72 hours.
            Confirmed
     """
-  change = `! REWORDED: Confirm that you report all breaches within [-24-] {+72+} hours.`
-  expect_report(insurance, returned, "2 of 2 answered, 1 reworded", [
-    ["1. Security", ""],
-    ["  1.1 Are you insured?", unmarked, "> Yes"],
-    ["  1.2 {breaches}", change, unmarked, "> Confirmed"],
-  ])
+  expected = """
+    copy.txt: 2 of 2 answered, 1 reworded, 0 moved, 0 removed, 0 to place, 0 left over
+
+    Original │ copy.txt
+    1. Security │
+      1.1 Are you insured? │ ! not marked as an answer
+    │ > Yes
+      1.2 {breaches} │ ! REWORDED: Confirm that you report all breaches within [-24-] \{+72+} hours.
+    │ ! not marked as an answer
+    │ > Confirmed
+    """
+  expect_report(insurance, returned, expected)
 }
 
 test "a softened question is shown if it's wrapped and the original has no markers" with scenarios {
@@ -138,13 +115,17 @@ test "a softened question is shown if it's wrapped and the original has no marke
     1.3 List your data centres.
     Leeds
     """
-  change = `! REWORDED: Is [-all-] {+most+} bank data encrypted at rest?`
-  expect_report(original, returned, "3 of 3 answered, 1 reworded", [
-    ["1. Security", ""],
-    ["  1.1 Are you insured?", "> Yes"],
-    ["  1.2 Is all bank data encrypted at rest?", change, "> It is"],
-    ["  1.3 List your data centres.", "> Leeds"],
-  ])
+  expected = """
+    copy.txt: 3 of 3 answered, 1 reworded, 0 moved, 0 removed, 0 to place, 0 left over
+
+    Original │ copy.txt
+    1. Security │
+      1.1 Are you insured? │ > Yes
+      1.2 Is all bank data encrypted at rest? │ ! REWORDED: Is [-all-] \{+most+} bank data encrypted at rest?
+    │ > It is
+      1.3 List your data centres. │ > Leeds
+    """
+  expect_report(original, returned, expected)
 }
 
 test "a line that's wrapped before the next question's number stays in its answer" with scenarios {
@@ -156,22 +137,35 @@ test "a line that's wrapped before the next question's number stays in its answe
     1.2 {breaches}
     Confirmed
     """
-  expect_report(insurance, returned, "2 of 2 answered, 0 reworded", [
-    ["1. Security", ""],
-    ["  1.1 Are you insured?", unmarked, "> Yes, for up to GBP", "> 1.2 million a claim"],
-    ["  1.2 {breaches}", unmarked, "> Confirmed"],
-  ])
-}
+  expected = """
+    copy.txt: 2 of 2 answered, 0 reworded, 0 moved, 0 removed, 0 to place, 0 left over
 
-const unnumbered = "! number removed"
+    Original │ copy.txt
+    1. Security │
+      1.1 Are you insured? │ ! not marked as an answer
+    │ > Yes, for up to GBP
+    │ > 1.2 million a claim
+      1.2 {breaches} │ ! not marked as an answer
+    │ > Confirmed
+    """
+  expect_report(insurance, returned, expected)
+}
 
 test "an untouched question is found with no number, marker or question mark" with scenarios {
   returned = "Security\nAre you insured?\nYes\n{breaches}\nConfirmed\n"
-  expect_report(insurance, returned, "2 of 2 answered, 0 reworded", [
-    ["1. Security", unnumbered],
-    ["  1.1 Are you insured?", unnumbered, unmarked, "> Yes"],
-    ["  1.2 {breaches}", unnumbered, unmarked, "> Confirmed"],
-  ])
+  expected = """
+    copy.txt: 2 of 2 answered, 0 reworded, 0 moved, 0 removed, 0 to place, 0 left over
+
+    Original │ copy.txt
+    1. Security │ ! number removed
+      1.1 Are you insured? │ ! number removed
+    │ ! not marked as an answer
+    │ > Yes
+      1.2 {breaches} │ ! number removed
+    │ ! not marked as an answer
+    │ > Confirmed
+    """
+  expect_report(insurance, returned, expected)
 }
 
 test "an answer keeps its last paragraph above an unnumbered question" with scenarios {
@@ -184,11 +178,19 @@ test "an answer keeps its last paragraph above an unnumbered question" with scen
     {breaches}
     Answer: Confirmed
     """
-  expect_report(insurance, returned, "2 of 2 answered, 0 reworded", [
-    ["1. Security", unnumbered],
-    ["  1.1 Are you insured?", unnumbered, "> Yes.", ">", "> Cyber losses are excluded."],
-    ["  1.2 {breaches}", unnumbered, "> Confirmed"],
-  ])
+  expected = """
+    copy.txt: 2 of 2 answered, 0 reworded, 0 moved, 0 removed, 0 to place, 0 left over
+
+    Original │ copy.txt
+    1. Security │ ! number removed
+      1.1 Are you insured? │ ! number removed
+    │ > Yes.
+    │ >
+    │ > Cyber losses are excluded.
+      1.2 {breaches} │ ! number removed
+    │ > Confirmed
+    """
+  expect_report(insurance, returned, expected)
 }
 
 test "a sentence between a question's number and its wording is a rewording" with scenarios {
@@ -200,37 +202,48 @@ test "a sentence between a question's number and its wording is a rewording" wit
     {breaches}
     Answer: Confirmed
     """
-  expect_report(insurance, returned, "2 of 2 answered, 1 reworded", [
-    ["1. Security", ""],
-    ["  1.1 Are you insured?", "> Yes."],
-    ["  1.2 {breaches}", "! REWORDED: \{+UK sites only.+} {breaches}", "> Confirmed"],
-  ])
+  expected = """
+    copy.txt: 2 of 2 answered, 1 reworded, 0 moved, 0 removed, 0 to place, 0 left over
+
+    Original │ copy.txt
+    1. Security │
+      1.1 Are you insured? │ > Yes.
+      1.2 {breaches} │ ! REWORDED: \{+UK sites only.+} {breaches}
+    │ > Confirmed
+    """
+  expect_report(insurance, returned, expected)
 }
 
 test "a vendor can't make added words look unchanged" with scenarios {
   asked = "1. Will you report all breaches within 24 hours?"
   returned = `1. Will you report +} if convenient {+ all breaches within 24 hours?`
-  change = `! REWORDED: Will you report {++\} if convenient {\++} all breaches within 24 hours?`
-  expect_report("{asked}\nAnswer:", "{returned}\nAnswer: Yes", "1 of 1 answered, 1 reworded", [
-    [asked, change, "> Yes"],
-  ])
+  expected = """
+    copy.txt: 1 of 1 answered, 1 reworded, 0 moved, 0 removed, 0 to place, 0 left over
+
+    Original │ copy.txt
+    {asked} │ ! REWORDED: Will you report \{++\\} if convenient \{\\++} all breaches within 24 hours?
+    │ > Yes
+    """
+  expect_report("{asked}\nAnswer:", "{returned}\nAnswer: Yes", expected)
 }
 
 test "a softened question is shown though its last line looks like a title" with scenarios {
   start = "Will you obtain the bank's written consent before adding any"
   original = "1. Subcontractors\n1.1 Who?\nAnswer:\n1.2 {start} subcontractor?\nAnswer:"
   returned = "Subcontractors\nWho?\nAnswer: Nobody\n{start} material\nsubcontractor?\nAnswer: Yes"
-  expect_report(original, returned, "2 of 2 answered, 1 reworded", [
-    ["1. Subcontractors", unnumbered],
-    ["  1.1 Who?", unnumbered, "> Nobody"],
-    [
-      "  1.2 {start} subcontractor?",
-      unnumbered,
-      "! REWORDED: {start} \{+material+}",
-      "  subcontractor?",
-      "> Yes",
-    ],
-  ])
+  expected = """
+    copy.txt: 2 of 2 answered, 1 reworded, 0 moved, 0 removed, 0 to place, 0 left over
+
+    Original │ copy.txt
+    1. Subcontractors │ ! number removed
+      1.1 Who? │ ! number removed
+    │ > Nobody
+      1.2 {start} subcontractor? │ ! number removed
+    │ ! REWORDED: {start} \{+material+}
+    │   subcontractor?
+    │ > Yes
+    """
+  expect_report(original, returned, expected)
 }
 
 test "a softened heading is shown though the original has a blank to fill above it" with scenarios {
@@ -264,22 +277,28 @@ test "a changed figure at the start of a line is a rewording, not a new number" 
 
 test "any kind of marker may follow a question on its line" with scenarios {
   marker = each("Response:", "ANSWER:", "Vendor Answer:")
-  expect_report(
-    "1. Insured?\n{marker}",
-    "1. Insured? {marker} Yes",
-    "1 of 1 answered, 0 reworded",
-    [["1. Insured?", "> Yes"]],
-  )
+  expected = """
+    copy.txt: 1 of 1 answered, 0 reworded, 0 moved, 0 removed, 0 to place, 0 left over
+
+    Original │ copy.txt
+    1. Insured? │ > Yes
+    """
+  expect_report("1. Insured?\n{marker}", "1. Insured? {marker} Yes", expected)
 }
 
 test "a Response: inside an answer doesn't cut it" with scenarios {
   marker = each("Answer:", "A:")
   original = "Q1: Incidents?\n{marker}\nQ2: Who?\n{marker}"
   returned = "Q1: Incidents?\n{marker}\n1. Phishing\nResponse: reset\nQ2: Who?\n{marker} Us"
-  expect_report(original, returned, "2 of 2 answered, 0 reworded", [
-    ["Q1: Incidents?", "> 1. Phishing", "> Response: reset"],
-    ["Q2: Who?", "> Us"],
-  ])
+  expected = """
+    copy.txt: 2 of 2 answered, 0 reworded, 0 moved, 0 removed, 0 to place, 0 left over
+
+    Original │ copy.txt
+    Q1: Incidents? │ > 1. Phishing
+    │ > Response: reset
+    Q2: Who? │ > Us
+    """
+  expect_report(original, returned, expected)
 }
 
 test "an invisible character in front of its number doesn't hide a question" with scenarios {
@@ -318,27 +337,14 @@ test "a condition in front of an unnumbered question is shown as its change" wit
 
 test "a question with a follow-up has an answer, though the original has no markers"
     with scenarios {
-  expect_report(
-    "1. Tested?\n(a) When?",
-    "1. Tested?\nYes\n(a) When?\nMay",
-    "2 of 2 answered, 0 reworded",
-    [["1. Tested?", "> Yes"], ["  (a) When?", "> May"]],
-  )
-}
+  expected = """
+    copy.txt: 2 of 2 answered, 0 reworded, 0 moved, 0 removed, 0 to place, 0 left over
 
-// Expects the whole report, less the table's rules and padding.
-fn expect_unpadded(original: Str, returned: Str, expected: Str) {
-  files: List<(Str, [u8])> = [("original.txt", original.bytes), ("copy.txt", returned.bytes)]
-  scenarios.run(main, autostart: false, files: files, () => {
-    run = run_command("original.txt copy.txt --width 183")
-    expect run.exit_code == 0 and run.stderr == ""
-    unpadded = run.stdout.lines().filter(line => not line.starts_with("─")).map(line => {
-      (left, some(right)) = line.cut_text("│") else return copy line
-      if left.is_blank() { "│{right}" } else { "{left.trim_end()} │{right}" }
-    })
-
-    expect unpadded.join("\n") == expected
-  })
+    Original │ copy.txt
+    1. Tested? │ > Yes
+      (a) When? │ > May
+    """
+  expect_report("1. Tested?\n(a) When?", "1. Tested?\nYes\n(a) When?\nMay", expected)
 }
 
 test "a softened hint or closing declaration is marked" with scenarios {
@@ -374,7 +380,7 @@ test "a softened hint or closing declaration is marked" with scenarios {
     > │ >
     > We warrant that these answers are true. │ > We believe that most answers are true.
     """
-  expect_unpadded(original, returned, expected)
+  expect_report(original, returned, expected)
 }
 
 test "a prompt may be typed over, and a hint may be rewrapped" with scenarios {
@@ -415,7 +421,7 @@ test "a prompt may be typed over, and a hint may be rewrapped" with scenarios {
       1.4 Where is your head office? │ > Leeds
     > ________ │
     """
-  expect_unpadded(original, returned, expected)
+  expect_report(original, returned, expected)
 }
 
 test "each paragraph of a hint has to be kept, in whole words" with scenarios {
@@ -449,7 +455,7 @@ test "each paragraph of a hint has to be kept, in whole words" with scenarios {
       1.2 How many copies do you keep? │ ! HINT NOT KEPT: At least 3
     > At least 3 │ > At least 30
     """
-  expect_unpadded(original, returned, expected)
+  expect_report(original, returned, expected)
 }
 
 test "a leftover is checked against the hint of the item that it may be" with scenarios {
@@ -500,7 +506,7 @@ test "a leftover is checked against the hint of the item that it may be" with sc
     > Include those at subcontractors.
     > Yes
     """
-  expect_unpadded(original, returned, expected)
+  expect_report(original, returned, expected)
 }
 
 test "a softened tag is a rewording, and the answers inside it say so" with scenarios {
@@ -544,7 +550,7 @@ test "a softened tag is a rewording, and the answers inside it say so" with scen
       2.3 Is every visitor escorted? │ ! REWORDED: \{+[Optional]+} Is every visitor escorted?
     │ > Mostly
     """
-  expect_unpadded(original, returned, expected)
+  expect_report(original, returned, expected)
 }
 
 test "a question's row and a second answer to it point to each other" with scenarios {
@@ -588,7 +594,7 @@ test "a question's row and a second answer to it point to each other" with scena
     ! repeats the original's 1.1 (line 2), in the same words
     > Yes, in 2025
     """
-  expect_unpadded(original, returned, expected)
+  expect_report(original, returned, expected)
 }
 
 test "a repeat that lost the row to a better match shows its change" with scenarios {
@@ -634,7 +640,7 @@ test "a repeat that lost the row to a better match shows its change" with scenar
     ! repeats the original's 1.1 (line 2), REWORDED: Have you had a \{+major+} data breach?
     > No
     """
-  expect_unpadded(original, returned, expected)
+  expect_report(original, returned, expected)
 }
 
 test "a leftover that's as close to two items repeats neither" with scenarios {
@@ -681,11 +687,11 @@ test "a leftover that's as close to two items repeats neither" with scenarios {
     ! ADDED under "3. Any awards won lately?"
     > Two for service
     """
-  expect_unpadded(original, returned, expected)
+  expect_report(original, returned, expected)
 }
 
 test "with a sheet, the counts go to standard error, on one line for each vendor" with scenarios {
-  with_tool(() => {
+  with_samples(() => {
     expect run_command("asked acme empty --csv").stderr == """
       acme: 1 of 1 answered, 1 reworded, 0 moved, 0 removed, 0 to place, 1 left over
       empty: 0 of 1 answered, 0 reworded, 0 moved, 2 removed, 0 to place, 0 left over
@@ -695,23 +701,13 @@ test "with a sheet, the counts go to standard error, on one line for each vendor
 }
 
 test "a run that's refused prints no sheet" with scenarios {
-  with_tool(() => {
+  with_samples(() => {
     expect run_command("asked acme gone --csv") == refusal("gone: no such file or folder")
     for options in ["--csv --width 100", "-w 100 --csv"] {
       refused = run_command("asked acme {options}")
       expect refused.exit_code == 2 and refused.stdout == ""
       expect refused.stderr.contains("--width can't be used with --csv")
     }
-  })
-}
-
-// Expects the whole sheet for an original and one or two copies.
-fn expect_sheet(texts: [Text], expected: Str) {
-  names = ["original.txt", "acme.txt", "globex.txt"]
-  files: List<(Str, [u8])> = List.filled_by(texts.size, at => (names[at][..], texts[at].bytes))
-  scenarios.run(main, autostart: false, files: files, () => {
-    printed = run_command("{names[..texts.size].join(" ")} --csv")
-    expect printed.exit_code == 0 and printed.stdout == "\u{feff}{expected}\n"
   })
 }
 
@@ -1001,11 +997,17 @@ test "an answer that's typed after its question is read as its answer" with scen
     1.1 Are you insured? Yes
     1.2 Will you report a breach within 24 hours? No, within 72.
     """
-  expect_report(company, returned, "2 of 2 answered, 0 reworded", [
-    ["1. Company", ""],
-    ["  1.1 Are you insured?", unmarked, "> Yes"],
-    ["  1.2 Will you report a breach within 24 hours?", unmarked, "> No, within 72."],
-  ])
+  expected = """
+    copy.txt: 2 of 2 answered, 0 reworded, 0 moved, 0 removed, 0 to place, 0 left over
+
+    Original │ copy.txt
+    1. Company │
+      1.1 Are you insured? │ ! not marked as an answer
+    │ > Yes
+      1.2 Will you report a breach within 24 hours? │ ! not marked as an answer
+    │ > No, within 72.
+    """
+  expect_report(company, returned, expected)
 }
 
 test "a typed answer's question may be renumbered or wrapped, above an empty marker"
@@ -1018,11 +1020,19 @@ test "a typed answer's question may be renumbered or wrapped, above an empty mar
         within 24 hours? N/A
         Answer:
     """
-  expect_report(company, returned, "2 of 2 answered, 0 reworded", [
-    ["1. Company", "! renumbered 2"],
-    ["  1.1 Are you insured?", "! renumbered 2.1", unmarked, "> Yes"],
-    ["  1.2 Will you report a breach within 24 hours?", "! renumbered 2.2", unmarked, "> N/A"],
-  ])
+  expected = """
+    copy.txt: 2 of 2 answered, 0 reworded, 0 moved, 0 removed, 0 to place, 0 left over
+
+    Original │ copy.txt
+    1. Company │ ! renumbered 2
+      1.1 Are you insured? │ ! renumbered 2.1
+    │ ! not marked as an answer
+    │ > Yes
+      1.2 Will you report a breach within 24 hours? │ ! renumbered 2.2
+    │ ! not marked as an answer
+    │ > N/A
+    """
+  expect_report(company, returned, expected)
 }
 
 test "a marker on the question's line still marks its answer" with scenarios {
@@ -1031,11 +1041,16 @@ test "a marker on the question's line still marks its answer" with scenarios {
     1.1 Are you insured? Answer: Yes
     1.2 Will you report a breach within 24 hours?   No
     """
-  expect_report(company, returned, "2 of 2 answered, 0 reworded", [
-    ["1. Company", ""],
-    ["  1.1 Are you insured?", "> Yes"],
-    ["  1.2 Will you report a breach within 24 hours?", unmarked, "> No"],
-  ])
+  expected = """
+    copy.txt: 2 of 2 answered, 0 reworded, 0 moved, 0 removed, 0 to place, 0 left over
+
+    Original │ copy.txt
+    1. Company │
+      1.1 Are you insured? │ > Yes
+      1.2 Will you report a breach within 24 hours? │ ! not marked as an answer
+    │ > No
+    """
+  expect_report(company, returned, expected)
 }
 
 test "a typed answer is checked against its hint" with scenarios {
@@ -1059,7 +1074,7 @@ test "a typed answer is checked against its hint" with scenarios {
     2. [BC-2] Is the plan tested every year? │ ! not marked as an answer
     > [Yes or No] │ > Yes
     """
-  expect_unpadded(original, returned, expected)
+  expect_report(original, returned, expected)
 }
 
 test "a typed answer is in the sheet's answer cell, and is to check" with scenarios {
@@ -1110,15 +1125,20 @@ test "a changed date or quantity on a line of its own is a rewording" with scena
     3. Confirm your cover. 5.0 million pounds │ ! REWORDED: Confirm your cover. [-5.0-] \{+0.5+} million pounds
     │ > Yes
     """
-  expect_unpadded(original, returned, expected)
+  expect_report(original, returned, expected)
 }
 
 test "a changed figure after a tag is a rewording" with scenarios {
   asked = "[SLA-2] 24 Hour support is provided."
   returned = "[SLA-2] 8 Hour support is provided.\nAnswer: Yes"
-  expect_report("{asked}\nAnswer:", returned, "1 of 1 answered, 1 reworded", [
-    [asked, `! REWORDED: [-24-] {+8+} Hour support is provided.`, "> Yes"],
-  ])
+  expected = """
+    copy.txt: 1 of 1 answered, 1 reworded, 0 moved, 0 removed, 0 to place, 0 left over
+
+    Original │ copy.txt
+    {asked} │ ! REWORDED: [-24-] \{+8+} Hour support is provided.
+    │ > Yes
+    """
+  expect_report("{asked}\nAnswer:", returned, expected)
 }
 
 test "a question isn't joined to the title above it" with scenarios {
@@ -1160,7 +1180,7 @@ test "a question isn't joined to the title above it" with scenarios {
       4 Storage │
         (a) Do you encrypt (a) disks and (b) tapes? │ > Both
     """
-  expect_unpadded(original, returned, expected)
+  expect_report(original, returned, expected)
 }
 
 test "a title and the question below it are two items" with scenarios {
@@ -1171,7 +1191,14 @@ test "a title and the question below it are two items" with scenarios {
 
   asked = "{title}\n{question}\nAnswer:"
   row = if question.starts_with("(") { "  {question}" } else { question }
-  expect_report(asked, "{asked} Yes", "1 of 1 answered, 0 reworded", [[title, ""], [row, "> Yes"]])
+  expected = """
+    copy.txt: 1 of 1 answered, 0 reworded, 0 moved, 0 removed, 0 to place, 0 left over
+
+    Original │ copy.txt
+    {title} │
+    {row} │ > Yes
+    """
+  expect_report(asked, "{asked} Yes", expected)
 }
 
 test "a condition below its question is flagged, though the original has no markers"
@@ -1207,7 +1234,7 @@ test "a condition below its question is flagged, though the original has no mark
     │ > (UK data only)
     │ > Yes
     """
-  expect_unpadded(original, returned, expected)
+  expect_report(original, returned, expected)
 }
 
 test "a condition after a wrapped question is a rewording" with scenarios {
@@ -1228,7 +1255,7 @@ test "a condition after a wrapped question is a rewording" with scenarios {
     │ ! not marked as an answer
     │ > Yes
     """
-  expect_unpadded(original, returned, expected)
+  expect_report(original, returned, expected)
 }
 
 test "an address or a date stays in its answer" with scenarios {
@@ -1272,7 +1299,7 @@ test "an address or a date stays in its answer" with scenarios {
     ! ADDED at the top level
     > We assume so
     """
-  expect_unpadded(original, returned, expected)
+  expect_report(original, returned, expected)
 }
 
 test "an answer numbered Q1 is inside the softened heading above it" with scenarios {
@@ -1297,7 +1324,7 @@ test "an answer numbered Q1 is inside the softened heading above it" with scenar
         Q1: Are guards present? │ ! inside reworded 1.1 (line 2)
     │ > Yes
     """
-  expect_unpadded(original, returned, expected)
+  expect_report(original, returned, expected)
 }
 
 test "an answer numbered (1) is inside the softened question above it" with scenarios {
@@ -1330,7 +1357,7 @@ test "an answer numbered (1) is inside the softened question above it" with scen
     │ > 5m
       1.2 Do you subcontract? │ > No
     """
-  expect_unpadded(original, returned, expected)
+  expect_report(original, returned, expected)
 }
 
 test "a softened heading is found below an answer with no full stop" with scenarios {
@@ -1363,7 +1390,7 @@ test "a softened heading is found below an answer with no full stop" with scenar
         2.1 Are they vetted? │ ! inside reworded Part B (line 4)
     │ > Always
     """
-  expect_unpadded(original, returned, expected)
+  expect_report(original, returned, expected)
 }
 
 test "a heading or question that keeps only some of its words is found below any answer"
@@ -1418,7 +1445,7 @@ test "part I has a row after part H" with scenarios {
     Part I Security │
       9. Are guards vetted? │ > Yes
     """
-  expect_unpadded(original, returned, expected)
+  expect_report(original, returned, expected)
 }
 
 test "a change to part I is shown with the answer inside it" with scenarios {
@@ -1448,7 +1475,7 @@ test "a change to part I is shown with the answer inside it" with scenarios {
       9. Are guards vetted? │ ! inside reworded Part I (line 4)
     │ > Yes
     """
-  expect_unpadded(original, returned, expected)
+  expect_report(original, returned, expected)
 }
 
 test "a vendor's I. and II. stay in their answer in part H" with scenarios {
@@ -1487,7 +1514,7 @@ test "a vendor's I. and II. stay in their answer in part H" with scenarios {
       Q17: Are guards vetted? │ ! inside reworded I (line 6)
     │ > Always
     """
-  expect_unpadded(original, returned, expected)
+  expect_report(original, returned, expected)
 }
 
 test "lettered options are still a hint" with scenarios {
@@ -1527,7 +1554,7 @@ test "lettered options are still a hint" with scenarios {
     > Part B: ____ │ > Part B: ____
     3. Are you insured? │ > Yes
     """
-  expect_unpadded(original, returned, expected)
+  expect_report(original, returned, expected)
 }
 
 test "a change to Part C is shown below the options A. and B." with scenarios {
@@ -1580,7 +1607,7 @@ test "a softened Part A is shown, though a question comes before it" with scenar
     Part B Finance │
       3. Are you insured? │ > Yes
     """
-  expect_unpadded(original, returned, expected)
+  expect_report(original, returned, expected)
 }
 
 test "a softened Section 1 is shown, though a question comes before it" with scenarios {
@@ -1615,7 +1642,7 @@ test "a softened Section 1 is shown, though a question comes before it" with sce
     Section 2 Finance │
       3. Are you insured? │ > Yes
     """
-  expect_unpadded(original, returned, expected)
+  expect_report(original, returned, expected)
 }
 
 test "titles below a question ask for no answer in an original with no markers" with scenarios {
@@ -1646,5 +1673,5 @@ test "titles below a question ask for no answer in an original with no markers" 
     Part II Finance │
       3. Are you insured? │ > Yes
     """
-  expect_unpadded(original, returned, expected)
+  expect_report(original, returned, expected)
 }
