@@ -42,6 +42,34 @@ test "prints the summary, the table and the leftovers" with scenarios {
   })
 }
 
+test "a column is never narrower than 24, and splits a word that's wider" with scenarios {
+  files: List<(Str, Str)> = [
+    ("original.txt", "1. Where is your registered office?\nAnswer:\n"),
+    (
+      "acme.txt",
+      "1. Where is your registered office?\nAnswer: In Leeds, next to the railway station\n",
+    ),
+    (
+      "globex.txt",
+      "1. Where is your registered office?\nAnswer: Llanfairpwllgwyngyllgogerychwyrndrobwll\n",
+    ),
+  ]
+  expected = """
+    acme.txt: 1 of 1 answered, 0 reworded, 0 moved, 0 removed, 0
+    to place, 0 left over
+    globex.txt: 1 of 1 answered, 0 reworded, 0 moved, 0 removed,
+    0 to place, 0 left over
+
+    Original                 │ acme.txt                 │ globex.txt
+    ─────────────────────────┼──────────────────────────┼─────────────────────────
+    1. Where is your         │ > In Leeds, next to the  │ > Llanfairpwllgwyngyllgo
+    registered office?       │ > railway station        │ > gerychwyrndrobwll
+    ─────────────────────────┼──────────────────────────┼─────────────────────────
+
+    """
+  expect command.run(files, "--width 60") == CommandResult { stdout: expected }
+}
+
 fn refusal(message: Str) -> CommandResult {
   CommandResult { exit_code: 2, stderr: "reconcile: {message}\n" }
 }
@@ -57,6 +85,15 @@ test "input that can't be used is refused before anything is printed" with scena
     expect run_command("asked acme --width 19").exit_code == 2
     expect run_command("--help").stdout.contains("usage")
   })
+}
+
+test "an original that has questions but no numbers is refused" with scenarios {
+  files: List<(Str, Str)> = [
+    ("original.txt", "Are you insured?\nAnswer:\n"),
+    ("copy.txt", "1. Are you insured?\nAnswer: Yes\n"),
+  ]
+  expect command.run(files, "")
+    == refusal("original.txt: no numbered sections or questions were found")
 }
 
 test "a reader that goes away ends the tool with 141" with scenarios {

@@ -154,3 +154,132 @@ test "a leftover that's as close to two items repeats neither" with scenarios {
     """
   expect_report(original, returned, expected)
 }
+
+test "of the questions that change places, only the one that explains it is moved" with scenarios {
+  original = """
+    1. Security
+    1.1 [SEC-1] Is customer data encrypted?
+    Answer:
+    1.2 How often are backups tested?
+    Answer:
+    1.3 Who vets the guards?
+    Answer:
+    """
+  returned = """
+    1. Security
+    1.1 Who vets the guards?
+    Answer: An agency
+    1.2 Is customer data encrypted?
+    Answer: Yes
+    1.3 How often are backups tested?
+    Answer: Monthly
+    """
+  expected = """
+    copy.txt: 3 of 3 answered, 0 reworded, 1 moved, 0 removed, 0 to place, 0 left over
+
+    Original │ copy.txt
+    1. Security │
+      1.1 [SEC-1] Is customer data encrypted? │ ! renumbered 1.2
+    │ ! tag removed
+    │ > Yes
+      1.2 How often are backups tested? │ ! renumbered 1.3
+    │ > Monthly
+      1.3 Who vets the guards? │ ! renumbered 1.1
+    │ ! MOVED: out of order
+    │ > An agency
+    """
+  expect_report(original, returned, expected, width: 123)
+}
+
+test "a question that leaves its section is now at the top level" with scenarios {
+  original = """
+    1. Security
+    1.1 Is customer data encrypted?
+    Answer:
+    1.2 May the bank audit you?
+    Answer:
+    """
+  returned = """
+    1. Security
+    1.1 Is customer data encrypted?
+    Answer: Yes
+    2. May the bank audit you?
+    Answer: No
+    """
+  expected = """
+    copy.txt: 2 of 2 answered, 0 reworded, 1 moved, 0 removed, 0 to place, 0 left over
+
+    Original │ copy.txt
+    1. Security │
+      1.1 Is customer data encrypted? │ > Yes
+      1.2 May the bank audit you? │ ! renumbered 2
+    │ ! MOVED: now at the top level
+    │ > No
+    """
+  expect_report(original, returned, expected, width: 123)
+}
+
+test "the answer of a deleted question is a leftover, which the row above points to"
+    with scenarios {
+  original = """
+    1. Company
+    1.1 Are you insured?
+    Answer:
+    1.2 Has a regulator ever fined you?
+    Answer:
+    """
+  returned = """
+    1. Company
+    1.1 Are you insured?
+    Answer: Yes
+    Answer: Once, in 2024
+    """
+  expected = """
+    copy.txt: 1 of 2 answered, 0 reworded, 0 moved, 1 removed, 0 to place, 1 left over
+
+    Original │ copy.txt
+    1. Company │
+      1.1 Are you insured? │ > Yes
+    │ ! another answer follows: see the leftovers for line 4
+      1.2 Has a regulator ever fined you? │ ! REMOVED
+
+    Leftovers from copy.txt
+
+    * line 4:
+    ! an answer with no question, under "1. Company"
+    > Once, in 2024
+    """
+  expect_report(original, returned, expected, width: 123)
+}
+
+test "a leftover names five of its equally good matches, and counts the rest" with scenarios {
+  original = List.filled_by(7, at => "{at + 1}. Name a referee.\nAnswer:\n").join("")
+  returned = """
+    9. Name a referee.
+    Answer: Northern Bank
+    """
+  expected = """
+    copy.txt: 0 of 7 answered, 0 reworded, 0 moved, 0 removed, 7 to place, 1 left over
+
+    Original │ copy.txt
+    1. Name a referee. │ ! TO PLACE: see the leftovers for 9 (line 1)
+    2. Name a referee. │ ! TO PLACE: see the leftovers for 9 (line 1)
+    3. Name a referee. │ ! TO PLACE: see the leftovers for 9 (line 1)
+    4. Name a referee. │ ! TO PLACE: see the leftovers for 9 (line 1)
+    5. Name a referee. │ ! TO PLACE: see the leftovers for 9 (line 1)
+    6. Name a referee. │ ! TO PLACE: see the leftovers for 9 (line 1)
+    7. Name a referee. │ ! TO PLACE: see the leftovers for 9 (line 1)
+
+    Leftovers from copy.txt
+
+    * line 1: 9. Name a referee.
+    ! TO PLACE: may be the original's 1 (line 1), in the same words
+    ! TO PLACE: may be the original's 2 (line 3), in the same words
+    ! TO PLACE: may be the original's 3 (line 5), in the same words
+    ! TO PLACE: may be the original's 4 (line 7), in the same words
+    ! TO PLACE: may be the original's 5 (line 9), in the same words
+    ! or 2 more
+    > Northern Bank
+    """
+  expect_report(original, returned, expected, width: 123)
+}

@@ -221,3 +221,26 @@ test "a softened tag is a rewording, and the answers inside it say so" with scen
     """
   expect_report(original, returned, expected)
 }
+
+test "a vendor's marks, dividers and control characters are made harmless" with scenarios {
+  original = """
+    1. Will you report all breaches promptly?
+    Answer:
+    """
+  returned = """
+    1. Will you report all +} major \{+ breaches promptly?
+    Answer: Yes │ always
+    ! REMOVED
+    \u{1b}[2J
+    """
+  expected = """
+    copy.txt: 1 of 1 answered, 1 reworded, 0 moved, 0 removed, 0 to place, 0 left over
+
+    Original │ copy.txt
+    1. Will you report all breaches promptly? │ ! REWORDED: Will you report all \{++\\} major \{\\++} breaches promptly?
+    │ > Yes | always
+    │ > ! REMOVED
+    │ > \u{fffd}[2J
+    """
+  expect_report(original, returned, expected, width: 163)
+}

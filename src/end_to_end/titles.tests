@@ -218,3 +218,34 @@ test "titles below a question ask for no answer in an original with no markers" 
     """
   expect_report(original, returned, expected)
 }
+
+test "a change to part V is shown in a copy with CR LF and invisible characters" with scenarios {
+  original = """
+    Part U Suppliers
+    8. Do you subcontract?
+    Answer:
+    Part V Security
+    9. Are guards vetted?
+    Answer:
+    """
+  returned = """
+    \u{feff}Part U Suppliers\r
+    8. Do you subcontract?\r
+    Reply: No\r
+    Part V Security (UK only)\r
+    \u{200b}9. Are guards vetted?\r
+    Reply: Yes\r
+
+    """
+  expected = """
+    copy.txt: 2 of 2 answered, 1 reworded, 0 moved, 0 removed, 0 to place, 0 left over
+
+    Original │ copy.txt
+    Part U Suppliers │
+      8. Do you subcontract? │ > No
+    Part V Security │ ! REWORDED: Security \{+(UK only)+}
+      9. Are guards vetted? │ ! inside reworded Part V (line 4)
+    │ > Yes
+    """
+  expect_report(original, returned, expected, width: 123)
+}
