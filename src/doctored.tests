@@ -1,7 +1,7 @@
 // A vendor doctors a return without touching the words of its questions. The report is read back,
 // and has to say just what was done.
 import ./guide
-import ./printouts { Cell, Printout, squeezed }
+import ./test_helpers/printouts { Cell, Printout, squeezed }
 import ./reconcile
 import ./report
 

@@ -1,4 +1,4 @@
-import ./parts { Form, Style, copy_levels, original_levels }
+import ./test_helpers/parts { Form, Style, copy_levels, original_levels }
 
 table Series | labels: Str {
   letters    | "Part A|Part B|Part C"

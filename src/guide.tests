@@ -1,4 +1,4 @@
-import ./sketches
+import ./test_helpers/sketches
 
 const original = """
   1. Security

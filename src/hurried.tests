@@ -1,6 +1,6 @@
 // Generated copies from vendors who type some of their answers on the questions' own lines.
 import ./guide
-import ./printouts { squeezed }
+import ./test_helpers/printouts { squeezed }
 import ./reconcile
 import ./report
 

@@ -1,4 +1,4 @@
-import ./parts { Form, Style, copy_levels, original_levels }
+import ./test_helpers/parts { Form, Style, copy_levels, original_levels }
 
 table Title  | pattern: Str | alphabet: Str {
   worded     | "Part #"     | "ABCDEFGHIJKLMNOPQRSTUVWXYZ"

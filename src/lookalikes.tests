@@ -1,7 +1,7 @@
 // Questions that are wrapped at every word, so that some of their lines look like other headings.
 import ./guide
 import ./reconcile
-import ./sketches
+import ./test_helpers/sketches
 
 const titles: List<Text> = ["Subcontractors", "Information Security"]
 

@@ -1,4 +1,4 @@
-import ./sketches
+import ./test_helpers/sketches
 
 fn sketch(file: Str) -> List<Text> { sketches.of(read(lines.read(file))) }
 

@@ -1,6 +1,6 @@
 // Generated copies, checked against what was done to them by reading the printed report.
 import ./guide
-import ./printouts
+import ./test_helpers/printouts
 
 fn printed(original_text: Str, copy_text: Str) -> Text {
   original = guide.read_original(original_text)

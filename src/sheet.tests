@@ -1,6 +1,6 @@
 import csv
 import ./guide
-import ./printouts { squeezed }
+import ./test_helpers/printouts { squeezed }
 
 fn vendors_of(original: Outline, copies: [Text]) -> List<Vendor> {
   reader = guide.Guide.new(original)

@@ -1,4 +1,4 @@
-import ./sketches
+import ./test_helpers/sketches
 
 const form = """
   1. Company

@@ -1,7 +1,7 @@
 // Several vendors edit and rearrange a questionnaire that's four levels deep. The report is printed
 // at any width, read back, and compared with what each of them did.
 import ./guide
-import ./printouts { Cell, squeezed }
+import ./test_helpers/printouts { Cell, squeezed }
 import ./reconcile
 import ./report
 

@@ -1,4 +1,4 @@
-import ./outline
+import ../outline
 
 // Shows each item as its parent's index, its label, its wording, and its answer in angle brackets.
 pub fn of(items: outline.Outline) -> List<Text> {

@@ -1,7 +1,7 @@
 // Writes forms whose question numbers run on through their parts, and checks how they're read.
-import ./guide
-import ./outline
-import ./reconcile
+import ../guide
+import ../outline
+import ../reconcile
 
 pub table Numbering | pattern: Str {
   plain             | "#."
