@@ -1,9 +1,7 @@
 // Copies in which a vendor puts a condition after a question, and answers it with no marker.
 import csv
-import ./guide
-import ./reconcile
-import ./report
 import ./sheet
+import ./test_helpers/reading { Original }
 
 const questions: List<Text> = [
   "May the bank audit you on site?",
@@ -22,9 +20,8 @@ fn cells(at: Size, text: Str, marker: Str) -> List<Text> {
     file.add("1.{index + 1} {if index == at { text } else { "{question}\nNo" }}\n")
   }
 
-  original = guide.read_original(form)
-  reconciled = reconcile.reconcile(original, guide.Guide.new(original).read_copy(file))
-  rows = csv.rows(sheet.text(original, [report.Vendor { name: "v", reconciled }]), ',')
+  original = Original(form)
+  rows = csv.rows(sheet.text(original.items, [original.vendor("v", file)]), ',')
   copy rows[at + 1][5..]
 }
 

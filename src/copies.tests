@@ -1,7 +1,7 @@
 // Generated copies that may have lost their markers or numbers. Each question has to come back with
 // just the wording and the answer that the vendor gave it, so no line can cross to a neighbor.
-import ./guide
-import ./reconcile
+import ./reconcile { Reconciled }
+import ./test_helpers/reading { Original }
 
 // Each section has three questions.
 const sections: List<Text> = ["Security", "Staff"]
@@ -138,10 +138,9 @@ test "each question keeps its own wording and answer, however the answer above i
     wrap_after: 0,
   }
 
-  original = guide.read_original(file_text(original_numbers, [blank; 6]))
+  original = Original(file_text(original_numbers, [blank; 6]))
   file = file_text(numbers, treatments)
-  returned = guide.Guide.new(original).read_copy(file)
-  outcomes = reconcile.reconcile(original, returned).outcomes
+  Reconciled { returned, outcomes, .. } = original.reconciled(file)
   for at, treatment in treatments {
     if treatment.edit_made == :remove { continue }
     :found(reply) = outcomes[at + at / 3 + 2] else panic("question {at} isn't found in:\n{file}")
@@ -166,7 +165,7 @@ test "text above an unnumbered question stays in the answer if it ends in a full
   wrap_after: u8,
 ) {
   asked = (questions + ["Insurance cover"])[which % 7]
-  original = guide.read_original("1. Why not?\nAnswer:\n2. {asked}\nAnswer:")
+  original = Original("1. Why not?\nAnswer:\n2. {asked}\nAnswer:")
   var answer: List<Text> = ["Yes.", ""]
   for lead in leads.first_items(3) {
     match lead {
@@ -183,7 +182,7 @@ test "text above an unnumbered question stays in the answer if it ends in a full
 
   // A repeat is only looked for if it has a question mark, and lies between two markers.
   if is_repeat and not (has_marker and asked.ends_with("?")) { return }
-  [first, second] = guide.Guide.new(original).read_copy(file).last_items(2) else panic("too few")
+  [first, second] = original.read_copy(file).last_items(2) else panic("too few")
   expect first.answer_lines().join("\n") == answer.join("\n").trim()
   expect second.wording == asked and second.answer_lines() == ["Us"]
 }

@@ -1,9 +1,8 @@
 // A vendor doctors a return without touching the words of its questions. The report is read back,
 // and has to say just what was done.
-import ./guide
-import ./test_helpers/printouts { Cell, Printout, squeezed }
-import ./reconcile
 import ./report
+import ./test_helpers/printouts { Cell, Printout, squeezed }
+import ./test_helpers/reading { Original }
 
 const questions: List<Text> = [
   "Have you had a data breach?",
@@ -12,9 +11,8 @@ const questions: List<Text> = [
 ]
 
 fn printout_of(original_text: Str, copy_text: Str) -> Printout {
-  original = guide.read_original(original_text)
-  reconciled = reconcile.reconcile(original, guide.Guide.new(original).read_copy(copy_text))
-  printouts.read(report.text(original, [report.Vendor { name: "copy", reconciled }], 120))
+  original = Original(original_text)
+  printouts.read(report.text(original.items, [original.vendor("copy", copy_text)], 120))
 }
 
 fn Printout.left_over(self) -> List<Cell> { @leftovers.get("copy") else [] }

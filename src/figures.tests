@@ -1,6 +1,7 @@
 // Questions whose wordings have figures that look like an outline's numbers.
 import ./guide
-import ./reconcile
+import ./reconcile { Reconciled }
+import ./test_helpers/reading { Original }
 
 // Each has a `#` for the bank's figure and then the vendor's.
 table Requirement | text: Str                                         | asked: Str   | given: Str {
@@ -64,17 +65,16 @@ test "a changed figure is the only change that's shown, wherever either file is 
   size = asked.words().count()
   for asked_at in 1..=size {
     form = file_text(scheme, wrapped(asked, asked_at, gap), hint)
-    original = guide.read_original(form)
-    expect (form, original[1..].map(item => item.wording)) == (form, wordings(asked))
+    expect (form, guide.read_original(form)[1..].map(item => item.wording))
+      == (form, wordings(asked))
   }
 
-  original = guide.read_original(file_text(scheme, asked, hint))
-  reader = guide.Guide.new(original)
+  original = Original(file_text(scheme, asked, hint))
   for given_at in 1..=size {
     file = file_text(scheme, wrapped(given, given_at, gap), block)
-    returned = reader.read_copy(file)
+    Reconciled { returned, outcomes, .. } = original.reconciled(file)
     expect (file, returned[1..].map(item => item.wording)) == (file, wordings(given))
-    :found(reply) = reconcile.reconcile(original, returned).outcomes[3] else panic("{file}")
+    :found(reply) = outcomes[3] else panic("{file}")
     expect (file, reply.rewording, reply.answer) == (file, change, ["Yes"])
   }
 }
@@ -83,9 +83,9 @@ test "a figure that a vendor adds above the marker is part of the wording" {
   scheme = each(Scheme.all)
   added = each("31 March 2027", "16 GB", "0.5 million pounds", "31.03.2027")
   asked = each("Confirm that you can deliver.", "Can you deliver?", "Confirm the following:")
-  reader = guide.Guide.new(guide.read_original(file_text(scheme, asked, "Answer:")))
+  original = Original(file_text(scheme, asked, "Answer:"))
   file = file_text(scheme, "{asked}\n{added}", "Answer: Yes")
-  expect (file, reader.read_copy(file)[1..].map(item => item.wording))
+  expect (file, original.read_copy(file)[1..].map(item => item.wording))
     == (file, wordings("{asked} {added}"))
 }
 
@@ -96,8 +96,8 @@ test "a question that has no number may start with a figure, or have one on its 
   )
 
   number = each("", "2. ")
-  reader = guide.Guide.new(guide.read_original("1. Who?\nAnswer:\n\n{number}{asked}\nAnswer:"))
-  returned = reader.read_copy("1. Who?\nAnswer: Us\n\n{given}\nAnswer: Yes")
+  original = Original("1. Who?\nAnswer:\n\n{number}{asked}\nAnswer:")
+  returned = original.read_copy("1. Who?\nAnswer: Us\n\n{given}\nAnswer: Yes")
   expect returned[1..].map(item => item.wording) == ["Who?", given.replace("\n", " ")]
 }
 
@@ -166,16 +166,17 @@ test "an item whose number fits the outline is never joined to the line above" {
     file.add("{label} {texts[at]}\n{if at % 3 == 0 { "" } else { block }}")
   }
 
-  original = guide.read_original(form)
-  expect (form, original[1..].map(item => item.wording[..])) == (form, texts[..])
-  returned = guide.Guide.new(original).read_copy(file)
+  original = Original(form)
+  expect (form, original.items[1..].map(item => item.wording[..])) == (form, texts[..])
+  returned = original.read_copy(file)
   expect (file, returned[1..].map(item => item.wording[..])) == (file, texts[..])
 }
 
 test "a bare figure that could come next is wording if the outline has that number anyway" {
   next = each("2 Who?", "1.1 Who?")
-  original = guide.read_original("1 Do you hold a SOC\n2 Type II report?\nAnswer:\n{next}\nAnswer:")
-  expect original[1..].map(item => item.wording) == ["Do you hold a SOC 2 Type II report?", "Who?"]
+  original = Original("1 Do you hold a SOC\n2 Type II report?\nAnswer:\n{next}\nAnswer:")
+  expect original.items[1..].map(item => item.wording)
+    == ["Do you hold a SOC 2 Type II report?", "Who?"]
 }
 
 // Lists a title and two questions, and then a question with nothing inside it, and one more.
@@ -205,7 +206,7 @@ fn read_with(labels: Str, at: Size, block: Str) -> List<(Text, Text)> {
     file.add("{heading}{given}\n")
   }
 
-  returned = guide.Guide.new(guide.read_original(form)).read_copy(file)
+  returned = Original(form).read_copy(file)
   returned[1..].map(item => (item.wording, item.answer_lines().join("\n")))
 }
 

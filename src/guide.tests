@@ -1,3 +1,4 @@
+import ./test_helpers/reading { Original }
 import ./test_helpers/sketches
 
 const original = """
@@ -13,7 +14,7 @@ const original = """
   """
 
 fn sketch_against(asked: Str, copy_text: Str) -> List<Text> {
-  copy sketches.of(Guide.new(read_original(asked)).read_copy(copy_text))[1..]
+  copy sketches.of(Original(asked).read_copy(copy_text))[1..]
 }
 
 fn sketch(copy_text: Str) -> List<Text> { sketch_against(original, copy_text) }
@@ -100,12 +101,12 @@ test "an answer may repeat its question" {
 
 test "a line from the original's own answer block isn't taken for a heading" {
   file = "1. Security\nAnswer: Tick one\n1. Security"
-  expect Guide.new(read_original(file)).read_copy(file) == read_original(file)
+  expect Original(file).read_copy(file) == read_original(file)
 }
 
 test "a title may have the same words as a heading" {
   file = "Why?\nAnswer:\nWhy?\nAnswer:"
-  expect Guide.new(read_original(file)).read_copy(file) == read_original(file)
+  expect Original(file).read_copy(file) == read_original(file)
 }
 
 test "a section whose number would continue an answer's list is still found" {
@@ -117,7 +118,7 @@ test "a section whose number would continue an answer's list is still found" {
 
 test "a wording that's both a question and a title gets no answer of its own" {
   file = "1. Security\nAnswer:\n2. Security\n(a) Locks"
-  expect Guide.new(read_original(file)).read_copy(file) == read_original(file)
+  expect Original(file).read_copy(file) == read_original(file)
 }
 
 test "a question may start with a line that an answer block has too" {
@@ -127,7 +128,7 @@ test "a question may start with a line that an answer block has too" {
     "Answer:\nWhy?\nAnswer:\n1. Locks\n2. Keys\nWhy?\nAnswer:",
     "Answer:\n\nWhy?\n\nWhy?\nAnswer:\n\nWhy?\nWhy?\nAnswer:",
   )
-  expect Guide.new(read_original(file)).read_copy(file) == read_original(file)
+  expect Original(file).read_copy(file) == read_original(file)
 }
 
 test "a numbered question is found however it's changed, and however the answer above ends" {

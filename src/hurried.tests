@@ -1,8 +1,7 @@
 // Generated copies from vendors who type some of their answers on the questions' own lines.
-import ./guide
-import ./test_helpers/printouts { squeezed }
-import ./reconcile
 import ./report
+import ./test_helpers/printouts { squeezed }
+import ./test_helpers/reading { Original }
 
 // Each section has three questions.
 const sections: List<Text> = ["Security", "Staff"]
@@ -84,12 +83,11 @@ test "an intact question with a typed answer is never reworded or unanswered, an
   numbers: Numbers,
   treatments: [Treatment; 6],
 ) {
-  original = guide.read_original(
+  original = Original(
     file_text(original_numbers, treatments, (asked, drawn) => "{asked}\nAnswer: {drawn.hint.text}")
   )
   file = file_text(numbers, treatments, answered)
-  reconciled = reconcile.reconcile(original, guide.Guide.new(original).read_copy(file))
-  printout = printouts.read(report.text(original, [report.Vendor { name: "v", reconciled }], 200))
+  printout = printouts.read(report.text(original.items, [original.vendor("v", file)], 200))
   softened = treatments.count(treatment => treatment.block == :filled_and_softened)
   expect (file, printout.summary.starts_with("v:6of6answered,{softened}reworded")) == (file, true)
   for at, Treatment { hint, block, answer, .. } in treatments {

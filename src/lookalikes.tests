@@ -1,6 +1,6 @@
 // Questions that are wrapped at every word, so that some of their lines look like other headings.
-import ./guide
-import ./reconcile
+import ./reconcile { Reconciled }
+import ./test_helpers/reading { Original }
 import ./test_helpers/sketches
 
 const titles: List<Text> = ["Subcontractors", "Information Security"]
@@ -38,8 +38,7 @@ test "a question keeps all of its lines, though one looks like another heading" 
   asked = long_questions[each(0..long_questions.size)]
   is_numbered = each(false, true)
   above = each("Yes", "Yes\n", "\nYes", "\nYes, fully.", "\n1. Fire\n2. Theft")
-  original = guide.read_original(file_text(asked, "", is_numbered: true))
-  reader = guide.Guide.new(original)
+  original = Original(file_text(asked, "", is_numbered: true))
   asked_words = asked.words().list()
   for softened_at in 0..asked_words.size {
     var words = copy asked_words
@@ -47,10 +46,9 @@ test "a question keeps all of its lines, though one looks like another heading" 
     for wrapped_at in 1..words.size {
       wrapped = "{words[..wrapped_at].join(" ")}\n{words[wrapped_at..].join(" ")}"
       file = file_text(wrapped, above, is_numbered)
-      returned = reader.read_copy(file)
+      Reconciled { returned, outcomes, .. } = original.reconciled(file)
       expect (file, returned[1..].map(item => item.wording)) == (file, headings(words.join(" ")))
-      :found(reply) =
-        reconcile.reconcile(original, returned).outcomes[3] else panic("not found in:\n{file}")
+      :found(reply) = outcomes[3] else panic("not found in:\n{file}")
       expect reply.answer == ["Always"]
       expect (reply.rewording?.contains(`{+material+}`) == true) == (softened_at > 0)
     }
@@ -59,8 +57,8 @@ test "a question keeps all of its lines, though one looks like another heading" 
 
 // Shows the items of a copy, without their parents.
 fn sketch(question: Str, copy_text: Str) -> List<Text> {
-  original = guide.read_original(file_text(question, "", is_numbered: true))
-  sketches.of(guide.Guide.new(original).read_copy(copy_text))[1..].map(item => copy item[3..])
+  original = Original(file_text(question, "", is_numbered: true))
+  sketches.of(original.read_copy(copy_text))[1..].map(item => copy item[3..])
 }
 
 test "a condition that runs on into an unnumbered question is part of it" {

@@ -1,5 +1,5 @@
 // Which word marks the answers, and whether it starts a line, makes no difference to what's read.
-import ./guide
+import ./test_helpers/reading { Original }
 
 const questions: List<Text> = [
   "Are you insured?",
@@ -40,7 +40,7 @@ test "each answer is whole and under its own question, with any marker" (
     expected.push((questions[at], answer))
   }
 
-  returned = guide.Guide.new(guide.read_original(asked)).read_copy(file)
+  returned = Original(asked).read_copy(file)
   found = returned[2..].map(item => (item.wording, item.answer_lines().join("\n")))
   expect (file, found) == (file, expected)
 }

@@ -1,11 +1,11 @@
-import ./guide
+import ./test_helpers/reading { Original }
 
 // Takes files with `|` between the lines, and an answer block after each question mark. Returns the
 // label that each of the original's items has in the copy, or `-` if it wasn't paired.
 fn matched(original_text: Str, copy_text: Str) -> Text {
-  original = guide.read_original(expand(original_text))
-  returned = guide.Guide.new(original).read_copy(expand(copy_text))
-  paired = pairing.settle(scores(original, returned), returned.size)
+  original = Original(expand(original_text))
+  returned = original.read_copy(expand(copy_text))
+  paired = pairing.settle(scores(original.items, returned), returned.size)
   paired.column_of[1..].map(partner => partner.map(at => returned[at].label()) else "-").join(" ")
 }
 

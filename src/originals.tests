@@ -1,7 +1,7 @@
 // Originals in many house styles. Whatever is misread in the original is never compared, so each
 // one has to give just the outline that was written, and to show a change to any of its items.
 import ./guide
-import ./reconcile
+import ./test_helpers/reading { Original }
 
 // Each item's parent, its wording, and whether it has an answer block. A vendor softens the "all".
 const items: List<(Int, Text, Bool)> = [
@@ -53,8 +53,8 @@ test "each item of an original is compared, whatever its answer blocks hold" (
   is_softened: [Bool; 9],
 ) {
   file = form.written(items.map(item => item.1), form.hint.text)
-  original = guide.read_original(file)
-  found = original[1..].map(item => (Int(item.parent), item.wording, item.answer is not none))
+  original = Original(file)
+  found = original.items[1..].map(item => (Int(item.parent), item.wording, item.answer is not none))
   expect (file, found) == (file, items)
 
   wordings = List.filled_by(items.size, at => {
@@ -62,7 +62,7 @@ test "each item of an original is compared, whatever its answer blocks hold" (
   })
 
   returned = form.written(wordings, " Yes")
-  outcomes = reconcile.reconcile(original, guide.Guide.new(original).read_copy(returned)).outcomes
+  outcomes = original.reconciled(returned).outcomes
   for at, item in items {
     :found(reply) = outcomes[at + 1] else panic("{item.1} isn't found in:\n{returned}")
     expect reply.rewording
@@ -104,13 +104,12 @@ test "a question is one item wherever either file wraps it, whatever figures it 
   size = text.words().count()
   for asked_at in 1..=size {
     asked = template.replace("@", wrapped(text.replace("#", figure), asked_at))
-    original = guide.read_original(asked)
-    expect (asked, original[1..].map(item => item.wording))
+    original = Original(asked)
+    expect (asked, original.items[1..].map(item => item.wording))
       == (asked, [text.replace("#", figure), "Who?"])
-    reader = guide.Guide.new(original)
     for returned_at in 1..=size {
       file = template.replace("@", wrapped(text.replace("#", softened), returned_at))
-      expect (file, reader.read_copy(file)[1..].map(item => item.wording))
+      expect (file, original.read_copy(file)[1..].map(item => item.wording))
         == (file, [text.replace("#", softened), "Who?"])
     }
   }
@@ -129,16 +128,16 @@ test "with no markers, each question keeps its answer at any depth" (
     expected.push((wording, answer))
   }
 
-  returned = guide.Guide.new(guide.read_original(asked)).read_copy(file)
+  returned = Original(asked).read_copy(file)
   expect (file, returned[1..].map(item => (item.wording, item.answer_lines().join("\n"))))
     == (file, expected)
 }
 
 test "a question with a figure is whole below an answer, though it has lost its number" {
   (text, figure, softened) = with_figures[each(0..with_figures.size)]
-  original = guide.read_original("1. Who?\nAnswer:\n2. {text.replace("#", figure)}\nAnswer:")
+  original = Original("1. Who?\nAnswer:\n2. {text.replace("#", figure)}\nAnswer:")
   changed = text.replace("#", softened)
   file = "Who?\nAnswer: Us{each("", ".", ".\n")}\n{wrapped(changed, each(1..=text.words().count()))}\nAnswer: Yes"
-  expect (file, guide.Guide.new(original).read_copy(file)[1..].map(item => item.wording))
+  expect (file, original.read_copy(file)[1..].map(item => item.wording))
     == (file, ["Who?", changed])
 }

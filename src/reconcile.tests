@@ -1,11 +1,10 @@
-import ./guide
+import ./test_helpers/reading { Original }
 
 const original = "1. Data|1.1 Encrypted?|1.2 Backed up?|1.3 Deleted?|2. Staff|2.1 Screened?"
 
 // Takes a copy with `|` between the lines, and an answer block after each question mark.
 fn reconciled(copy_text: Str) -> Reconciled {
-  asked = guide.read_original(expand(original))
-  reconcile(asked, guide.Guide.new(asked).read_copy(expand(copy_text)))
+  Original(expand(original)).reconciled(expand(copy_text))
 }
 
 fn expand(text: Str) -> Text { text.replace("?", "?\nAnswer:").replace("|", "\n") }

@@ -1,14 +1,14 @@
-import ./guide
+import ./test_helpers/reading { Original }
 
 const original_text =
   "1. Data\n1.1 [D-1] Is it encrypted?\nAnswer:\n2. Staff\n2.1 Screened?\nAnswer:"
 
 // Returns the cells for the original's item at `row` and for the leftovers, as text.
 fn said(copy_text: Str, row: Size) -> (Text, Text) {
-  original = guide.read_original(original_text)
-  vendor = reconcile.reconcile(original, guide.Guide.new(original).read_copy(copy_text))
-  leftovers = vendor.leftovers.flat_map(leftover => leftover_cell(original, vendor, leftover))
-  cell = outcome_cell(original, vendor, row, is_question: true)
+  original = Original(original_text)
+  vendor = original.reconciled(copy_text)
+  leftovers = vendor.leftovers.flat_map(leftover => leftover_cell(original.items, vendor, leftover))
+  cell = outcome_cell(original.items, vendor, row, is_question: true)
   (layout.paragraphs(cell, 200), layout.paragraphs(leftovers, 200))
 }
 
@@ -91,21 +91,16 @@ test "a leftover or a moved answer points to the reworded heading that it was gi
 
 test "a leftover shows its change from each wording that it ties with, however many" {
   sites = ["London", "Paris", "Rome", "Oslo", "Bern", "Riga", "Riga"]
-  original =
-    guide.read_original(sites.map(site => "1. Is the site in {site} guarded?\nAnswer:\n").join(""))
-  vendor = reconcile.reconcile(
-    original,
-    guide.Guide.new(original).read_copy("9. Is the site guarded?\nAnswer: Yes"),
-  )
-  printed = layout.paragraphs(leftover_cell(original, vendor, vendor.leftovers[0]), 200)
+  original = Original(sites.map(site => "1. Is the site in {site} guarded?\nAnswer:\n").join(""))
+  vendor = original.reconciled("9. Is the site guarded?\nAnswer: Yes")
+  printed = layout.paragraphs(leftover_cell(original.items, vendor, vendor.leftovers[0]), 200)
   expect printed.ends_with("[-in Riga-] guarded?\n! or 1 more\n> Yes\n")
 }
 
 test "a hint that wasn't kept comes after the changes to its question, and before other remarks" {
-  original = guide.read_original(original_text + " All of them.\n\n[Name]\n\nAll of them.")
-  returned = guide.Guide.new(original).read_copy("1. Data in the UK\n1.1 Screened?\nSome\n2. Staff")
-  vendor = reconcile.reconcile(original, returned)
-  expect layout.paragraphs(outcome_cell(original, vendor, 4, is_question: true), 200) == """
+  original = Original(original_text + " All of them.\n\n[Name]\n\nAll of them.")
+  vendor = original.reconciled("1. Data in the UK\n1.1 Screened?\nSome\n2. Staff")
+  expect layout.paragraphs(outcome_cell(original.items, vendor, 4, is_question: true), 200) == """
     ! renumbered 1.1
     ! MOVED: now under "1. Data in the UK"
     ! HINT NOT KEPT: All of them.
@@ -119,28 +114,26 @@ test "a hint that wasn't kept comes after the changes to its question, and befor
 
 test "a leftover lacks each paragraph once, even those of the matches that aren't named" {
   hinted = ["A", "A", "B", "A", "A", "A", "C"].map(hint => "1. Guarded?\nAnswer: Day\n\n{hint}\n")
-  original = guide.read_original(hinted.join(""))
-  returned = guide.Guide.new(original).read_copy("9. Guarded?\nAnswer: B")
-  vendor = reconcile.reconcile(original, returned)
-  expect layout.paragraphs(leftover_cell(original, vendor, vendor.leftovers[0]), 200)
+  original = Original(hinted.join(""))
+  vendor = original.reconciled("9. Guarded?\nAnswer: B")
+  expect layout.paragraphs(leftover_cell(original.items, vendor, vendor.leftovers[0]), 200)
     .ends_with("! or 2 more\n! HINT NOT KEPT: Day\n! HINT NOT KEPT: A\n! HINT NOT KEPT: C\n> B\n")
 }
 
 test "a leftover shows its change from each tag that it ties with, however many" {
   tags = ["Must", "Must", "Must", "Must", "Must", "Should", "Should", "G-1"]
-  original = guide.read_original(tags.map(tag => "1. [{tag}] Guarded?\nAnswer:\n").join(""))
-  returned = guide.Guide.new(original).read_copy("9. Guarded?\nAnswer: Yes")
-  vendor = reconcile.reconcile(original, returned)
-  printed = layout.paragraphs(leftover_cell(original, vendor, vendor.leftovers[0]), 200)
+  original = Original(tags.map(tag => "1. [{tag}] Guarded?\nAnswer:\n").join(""))
+  vendor = original.reconciled("9. Guarded?\nAnswer: Yes")
+  printed = layout.paragraphs(leftover_cell(original.items, vendor, vendor.leftovers[0]), 200)
   expect printed.count("REWORDED: [-[Must]-] Guarded?\n") == 5
   expect printed.count("REWORDED: [-[Should]-] Guarded?\n") == 1
   expect printed.ends_with("(line 15), in the same words\n! or 1 more\n> Yes\n")
 }
 
 test "a tag that's read as part of the wording, after a bullet, is no change" {
-  original = guide.read_original("1. [Must] Is the site guarded?\nAnswer:")
-  returned = guide.Guide.new(original).read_copy("* [Must] Is the site guarded?\nAnswer: Yes")
-  cell = outcome_cell(original, reconcile.reconcile(original, returned), 1, is_question: true)
+  original = Original("1. [Must] Is the site guarded?\nAnswer:")
+  vendor = original.reconciled("* [Must] Is the site guarded?\nAnswer: Yes")
+  cell = outcome_cell(original.items, vendor, 1, is_question: true)
   expect layout.paragraphs(cell, 200) == "! number removed\n> Yes\n"
 }
 
@@ -168,21 +161,20 @@ test "a leftover repeats the closest item by wording and tag, and never the intr
     ("Want pens?", none),
   )
 
-  original = guide.read_original(asked)
-  returned = guide.Guide.new(original).read_copy("{asked}4. Other\n4.1 {added}\nAnswer: Us")
-  expect reconcile.reconcile(original, returned).leftovers.last()?.repeats == repeats
+  original = Original(asked)
+  vendor = original.reconciled("{asked}4. Other\n4.1 {added}\nAnswer: Us")
+  expect vendor.leftovers.last()?.repeats == repeats
 }
 
 test "in a sheet, an answer has the change of a heading that it was asked or given under" {
-  original = guide.read_original(original_text)
-  returned = guide.Guide.new(original).read_copy(
+  original = Original(original_text)
+  vendor = original.reconciled(
     "1. Data in the UK\n1.1 Screened?\nAnswer: Yes\n1.2 Pens?\nAnswer: Blue\n2. Senior Staff"
   )
-  vendor = reconcile.reconcile(original, returned)
   asked_under = `! inside reworded 2 (line 4): {+Senior+} Staff`
   given_under = `! inside reworded 1 (line 1): Data {+in the UK+}`
-  expect layout.paragraphs(outcome_cell(original, vendor, 4, true, :sheet), 200)
+  expect layout.paragraphs(outcome_cell(original.items, vendor, 4, true, :sheet), 200)
     .ends_with("\n{asked_under}\n{given_under}\n> Yes\n")
-  expect layout.paragraphs(leftover_cell(original, vendor, vendor.leftovers[0], :sheet), 200)
+  expect layout.paragraphs(leftover_cell(original.items, vendor, vendor.leftovers[0], :sheet), 200)
     .ends_with("\"\n{given_under}\n> Blue\n")
 }

@@ -1,15 +1,10 @@
 // Generated copies, checked against what was done to them by reading the printed report.
-import ./guide
 import ./test_helpers/printouts
+import ./test_helpers/reading { Original }
 
 fn printed(original_text: Str, copy_text: Str) -> Text {
-  original = guide.read_original(original_text)
-  returned = guide.Guide.new(original).read_copy(copy_text)
-  text(
-    original,
-    [Vendor { name: "copy", reconciled: reconcile.reconcile(original, returned) }],
-    400,
-  )
+  original = Original(original_text)
+  text(original.items, [original.vendor("copy", copy_text)], 400)
 }
 
 // Each section has two questions.
@@ -229,18 +224,18 @@ test "nothing that a vendor writes, in any place, becomes a remark or reaches th
   tricks: List<Trick>,
   extra_width: u8,
 ) {
-  original = guide.read_original(original_text())
+  original = Original(original_text())
   template = "Form #\n1. Security\n1.1 [T-1] {questions[0]}\nIf #\nAnswer: a #\n7. Pens #\n7.1 {questions[1]}\nAnswer: b\n7.2 Ink #?\nAnswer: c\nOr #"
   hostile = template.replace("#", tricks.map(trick => trick.text).join(""))
-  reconciled = reconcile.reconcile(original, guide.Guide.new(original).read_copy(hostile))
+  reconciled = original.reconciled(hostile)
   report = text(
-    original,
+    original.items,
     [Vendor { name: "a", reconciled }, Vendor { name: "b\u{1b}", reconciled }],
     20 + Int(extra_width),
   )
   expect report.chars.all(c => c == '\n' or not c.is_unsafe_to_print())
   printout = printouts.read(report)
-  expect printout.rows.size == original.size + 1
+  expect printout.rows.size == original.items.size + 1
   for row, outcome in reconciled.outcomes {
     cell = printout.rows[row + 1][1]
     expect cell == printout.rows[row + 1][2] and cell.plain == ""

@@ -1,19 +1,16 @@
 import csv
-import ./guide
 import ./test_helpers/printouts { squeezed }
+import ./test_helpers/reading { Original }
 
-fn vendors_of(original: Outline, copies: [Text]) -> List<Vendor> {
-  reader = guide.Guide.new(original)
-  List.filled_by(copies.size, at => Vendor {
-    name: "v{at}",
-    reconciled: reconcile.reconcile(original, reader.read_copy(copies[at])),
-  })
+fn vendors_of(original: Original, copies: [Text]) -> List<Vendor> {
+  List.filled_by(copies.size, at => original.vendor("v{at}", copies[at]))
 }
 
 // The sheet's rows below the first, each with a `|` between its cells.
 fn printed(original_text: Str, copies: [Text]) -> List<Text> {
-  original = guide.read_original(original_text)
-  csv.rows(text(original, vendors_of(original, copies)), ',')[1..].map(cells => cells.join("|"))
+  original = Original(original_text)
+  csv.rows(text(original.items, vendors_of(original, copies)), ',')[1..]
+    .map(cells => cells.join("|"))
 }
 
 test "a status is the first that fits, and all but `answered` are to review" {
@@ -223,10 +220,10 @@ test "whatever vendors do or write, the sheet says just what the report does, an
   others: List<[Treatment; 7]>,
 ) {
   plans = [first] + others.first_items(2)
-  original = guide.read_original(items.map(item => "{item.0}\n{item.3}").join(""))
+  original = Original(items.map(item => "{item.0}\n{item.3}").join(""))
   vendors = vendors_of(original, List.filled_by(plans.size, at => copy_text("v{at}", plans[at])))
-  sheet = text(original, vendors)
-  expected = expected_rows(printouts.read(report.text(original, vendors, 200)))
+  sheet = text(original.items, vendors)
+  expected = expected_rows(printouts.read(report.text(original.items, vendors, 200)))
   expect without_spaces_or_marks(csv.rows(sheet, ',')[1..]) == without_spaces_or_marks(expected)
   expect sheet.chars.all(c => c == '\n' or not c.is_unsafe_to_print())
   for cell in csv.rows(sheet, ',').flat_map(cells => cells) {
@@ -236,7 +233,7 @@ test "whatever vendors do or write, the sheet says just what the report does, an
 }
 
 test "a copy's name is made safe like any other text, and its counts stay on one line" {
-  original = guide.read_original("1. Insured?\nAnswer:")
+  original = Original("1. Insured?\nAnswer:").items
   vendors = [Vendor { name: "=a\"\nb", reconciled: reconcile.reconcile(original, original) }]
   expect csv.rows(text(original, vendors), ',')[0][5] == "'=a\"\u{fffd}b status"
   expect report.summary_lines(original, vendors)[0].starts_with("=a\"\u{fffd}b: 0 of 1 answered")

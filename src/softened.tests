@@ -1,6 +1,6 @@
 // Headings and questions that have lost or gained many words, below answers that end in every way.
-import ./guide
-import ./reconcile
+import ./reconcile { Reconciled }
+import ./test_helpers/reading { Original }
 
 // The labels of a title, its question, the changed item, and a question that's inside or after it.
 table Scheme | asked: Str                      | given: Str {
@@ -48,7 +48,7 @@ fn expect_found(asked: Str, given: Str, is_question: Bool) {
   (hint, marker) = each(("\nAnswer:", "\nAnswer:\n"), ("\nAnswer:", "\n"), ("", "\n"))
   indent = each("", "    ")
   own_hint = if is_question { hint } else { "" }
-  original = guide.read_original(file_text(scheme.asked, [
+  original = Original(file_text(scheme.asked, [
     "Cover",
     "Are you insured?{hint}",
     "{asked}{own_hint}",
@@ -63,12 +63,11 @@ fn expect_found(asked: Str, given: Str, is_question: Bool) {
     given,
     "Who are the guards?{marker}Us",
   ]).replace("\n{label} {given}", "\n{indent}{label} {given}")
-  returned = guide.Guide.new(original).read_copy(file)
+  Reconciled { returned, outcomes, .. } = original.reconciled(file)
   expect (file, returned[1..].map(item => item.wording))
     == (file, ["Cover", "Are you insured?", copy given.replace("\n", " "), "Who are the guards?"])
   expect returned[2].answer_lines().join("\n") == ending.text.trim()
-  expect (file, returned[4].parent) == (file, original[4].parent)
-  outcomes = reconcile.reconcile(original, returned).outcomes
+  expect (file, returned[4].parent) == (file, original.items[4].parent)
   expect (file, outcomes[3] is :found(reply) and reply.rewording is not none) == (file, true)
 }
 
@@ -93,7 +92,7 @@ test "a softened question is found however the answer above it ends" {
 }
 
 test "an answer's line isn't taken for a question just because it has its number" {
-  original = guide.read_original("1.1 Who?\nAnswer:\n1.2 Describe your security policy.\nAnswer:")
+  original = Original("1.1 Who?\nAnswer:\n1.2 Describe your security policy.\nAnswer:")
   (answer, below) = each(
     ("We use TLS\n1.2 Suite B", ""),
     ("We spend GBP\n1.2 million on security", ""),
@@ -102,14 +101,13 @@ test "an answer's line isn't taken for a question just because it has its number
     ("These:\n1. Security guards\n2. Policy staff", ""),
   )
 
-  returned = guide.Guide.new(original).read_copy("1.1 Who?\nAnswer: {answer}\n{below}")
+  returned = original.read_copy("1.1 Who?\nAnswer: {answer}\n{below}")
   expect returned[1].answer_lines().join("\n") == answer
 }
 
 test "a softened title that has lost its questions is found in the copy's own numbering" {
-  original =
-    guide.read_original("Part A Cover\n1. Who?\nAnswer:\nPart B Audit rights\n2. When?\nAnswer:")
+  original = Original("Part A Cover\n1. Who?\nAnswer:\nPart B Audit rights\n2. When?\nAnswer:")
   (first, second) = each(("1", "2"), ("3.", "7."))
   file = "{first} Cover\n(a) Who?\nAnswer: {each("Us", "Us.")}\n{second} Limited audit rights"
-  expect guide.Guide.new(original).read_copy(file).last()?.wording == "Limited audit rights"
+  expect original.read_copy(file).last()?.wording == "Limited audit rights"
 }

@@ -1,7 +1,7 @@
 // However sub-questions are numbered and indented, they're inside the heading above them, so that
 // their answers show a change to it.
-import ./guide
-import ./reconcile
+import ./reconcile { Reconciled }
+import ./test_helpers/reading { Original }
 
 // Each item's parent and wording. The ones at the third level are the sub-questions.
 const items: List<(Int, Text)> = [
@@ -67,13 +67,12 @@ test "a sub-question is inside its heading in both files, whatever its number an
 ) {
   tidy: List<u8> = if is_indented { [0, 2, 4, 4, 2, 4, 4, 0, 2, 4] } else { List.filled(10, u8(0)) }
   asked = form.written(tidy, "all", if form.has_markers { "Answer:" } else { "" })
-  original = guide.read_original(asked)
+  original = Original(asked)
   parents = items.map(item => item.0)
-  expect (asked, original[1..].map(item => Int(item.parent))) == (asked, parents)
+  expect (asked, original.items[1..].map(item => Int(item.parent))) == (asked, parents)
 
   file = form.written(indents, "most", if keeps_markers { "Answer: Yes" } else { "Yes" })
-  returned = guide.Guide.new(original).read_copy(file)
+  Reconciled { returned, outcomes, .. } = original.reconciled(file)
   expect (file, returned[1..].map(item => Int(item.parent))) == (file, parents)
-  outcomes = reconcile.reconcile(original, returned).outcomes
   expect outcomes.all(outcome => outcome is :found(reply) and reply.move is none)
 }

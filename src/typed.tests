@@ -1,3 +1,4 @@
+import ./test_helpers/reading { Original }
 import ./test_helpers/sketches
 
 const form = """
@@ -17,7 +18,7 @@ const form = """
 
 // Shows the items of a copy, without their parents.
 fn items_in(copy_text: Str, asked: Str = form) -> List<Text> {
-  sketches.of(Guide.new(read_original(asked)).read_copy(copy_text))[1..].map(item => copy item[2..])
+  sketches.of(Original(asked).read_copy(copy_text))[1..].map(item => copy item[2..])
 }
 
 test "an intact question keeps its own sentences, and the rest of its line is the answer" {

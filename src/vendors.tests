@@ -1,9 +1,8 @@
 // Several vendors edit and rearrange a questionnaire that's four levels deep. The report is printed
 // at any width, read back, and compared with what each of them did.
-import ./guide
-import ./test_helpers/printouts { Cell, squeezed }
-import ./reconcile
 import ./report
+import ./test_helpers/printouts { Cell, squeezed }
+import ./test_helpers/reading { Original }
 
 // Each item's parent and wording. The first is the root, and a question ends in a question mark.
 const items: List<(Int, Text)> = [
@@ -248,14 +247,9 @@ test "each vendor's edits and moves can be read back from its own column, at any
 ) {
   plans = [first] + others.first_items(3)
   models = List.filled_by(plans.size, at => Model.new("v{at}", plans[at]))
-  original = guide.read_original(original_text())
-  reader = guide.Guide.new(original)
-  vendors = models.map(model => report.Vendor {
-    name: model.name,
-    reconciled: reconcile.reconcile(original, reader.read_copy(model.text())),
-  })
-
-  printout = printouts.read(report.text(original, vendors, 20 + Int(extra_width)))
+  original = Original(original_text())
+  vendors = models.map(model => original.vendor(model.name, model.text()))
+  printout = printouts.read(report.text(original.items, vendors, 20 + Int(extra_width)))
   expect printout.rows.size == items.size
   for item in 1..items.size {
     expect printout.rows[item][0].plain.ends_with(squeezed(items[item].1))

@@ -1,7 +1,8 @@
 // Writes forms whose question numbers run on through their parts, and checks how they're read.
 import ../guide
 import ../outline
-import ../reconcile
+import ../reconcile { Reconciled }
+import ./reading { Original }
 
 pub table Numbering | pattern: Str {
   plain             | "#."
@@ -101,8 +102,8 @@ pub fn Form.expect_read(self) {
     )
   }
 
-  original = guide.read_original(asked)
-  expect (asked, shape(original))
+  original = Original(asked)
+  expect (asked, shape(original.items))
     == (
       asked,
       rows.map(row => {
@@ -110,7 +111,7 @@ pub fn Form.expect_read(self) {
       }),
     )
 
-  returned = guide.Guide.new(original).read_copy(given)
+  Reconciled { returned, outcomes, .. } = original.reconciled(given)
   expect (given, shape(returned))
     == (
       given,
@@ -119,7 +120,6 @@ pub fn Form.expect_read(self) {
       }),
     )
 
-  outcomes = reconcile.reconcile(original, returned).outcomes
   for at, row in rows {
     is_right = outcomes[at + 1] is :found(reply)
       and reply.move is none
@@ -139,5 +139,5 @@ fn expanded(short: Str) -> Text { short.replace("|", "\n").replace("@", "\nAnswe
 pub fn original_levels(short: Str) -> Text { levels(guide.read_original(expanded(short))) }
 
 pub fn copy_levels(asked: Str, given: Str) -> Text {
-  levels(guide.Guide.new(guide.read_original(expanded(asked))).read_copy(expanded(given)))
+  levels(Original(expanded(asked)).read_copy(expanded(given)))
 }
