@@ -2,6 +2,7 @@
 import csv
 import ./sheet
 import ./test_helpers/reading { Original }
+import ./test_helpers/writing { wrappings }
 
 const questions: List<Text> = [
   "May the bank audit you on site?",
@@ -23,12 +24,6 @@ fn cells(at: Size, text: Str, marker: Str) -> List<Text> {
   original = Original(form)
   rows = csv.rows(sheet.text(original.items, [original.vendor("v", file)]), ',')
   copy rows[at + 1][5..]
-}
-
-// Lists each way to break the text once, with at least one word on each line.
-fn wrappings(text: Str) -> List<Text> {
-  words = text.words().list()
-  List.filled_by(words.size - 1, at => "{words[..at + 1].join(" ")}\n{words[at + 1..].join(" ")}")
 }
 
 test "a row with a condition is never plainly answered, wherever the line breaks" {

@@ -2,6 +2,7 @@
 // just the wording and the answer that the vendor gave it, so no line can cross to a neighbor.
 import ./reconcile { Reconciled }
 import ./test_helpers/reading { Original }
+import ./test_helpers/writing { wrapped }
 
 // Each section has three questions.
 const sections: List<Text> = ["Security", "Staff"]
@@ -61,12 +62,6 @@ fn wording(numbers: Numbers, at: Size, edit_made: Edit) -> Text {
     :lower_case if numbers != :bare => questions[at].lower_ascii()
     :soften | :lower_case => questions[at].replace_first(" ", " normally ")
   }
-}
-
-fn wrapped(text: Str, after: Int) -> Text {
-  words = text.words().list()
-  if not (0 < after < words.size) { return text }
-  "{words[..after].join(" ")}\n{words[after..].join(" ")}"
 }
 
 fn file_text(numbers: Numbers, treatments: [Treatment]) -> Text {

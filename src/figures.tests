@@ -2,6 +2,7 @@
 import ./guide
 import ./reconcile { Reconciled }
 import ./test_helpers/reading { Original }
+import ./test_helpers/writing { wrapped }
 
 // Each has a `#` for the bank's figure and then the vendor's.
 table Requirement | text: Str                                         | asked: Str   | given: Str {
@@ -35,11 +36,6 @@ table Scheme | labels: Str {
 
 fn wordings(question: Str) -> List<Text> {
   ["Service", "Who owns the company?", question, "Are you insured?"]
-}
-
-fn wrapped(text: Str, at: Int, gap: Str) -> Text {
-  words = text.words().list()
-  "{words[..at].join(" ")}{gap}{words[at..].join(" ")}".trim()
 }
 
 fn file_text(scheme: Scheme, question: Str, block: Str) -> Text {

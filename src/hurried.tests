@@ -2,6 +2,7 @@
 import ./report
 import ./test_helpers/printouts { squeezed }
 import ./test_helpers/reading { Original }
+import ./test_helpers/writing { wrapped }
 
 // Each section has three questions.
 const sections: List<Text> = ["Security", "Staff"]
@@ -65,9 +66,7 @@ fn file_text(numbers: Numbers, treatments: [Treatment], body: fn(Str, Treatment)
 }
 
 fn answered(question: Str, treatment: Treatment) -> Text {
-  words = question.words().list()
-  after = treatment.wrap_after % words.size
-  asked = "{words[..after].join(" ")}\n{words[after..].join(" ")}".trim()
+  asked = wrapped(question, treatment.wrap_after % question.words().count())
   answer = treatment.answer.text
   match treatment.block {
     :deleted => "{asked} {answer}"

@@ -2,6 +2,7 @@
 import ./reconcile { Reconciled }
 import ./test_helpers/reading { Original }
 import ./test_helpers/sketches
+import ./test_helpers/writing { wrappings }
 
 const titles: List<Text> = ["Subcontractors", "Information Security"]
 
@@ -43,8 +44,7 @@ test "a question keeps all of its lines, though one looks like another heading" 
   for softened_at in 0..asked_words.size {
     var words = copy asked_words
     if softened_at > 0 { words.insert(softened_at, "material") }
-    for wrapped_at in 1..words.size {
-      wrapped = "{words[..wrapped_at].join(" ")}\n{words[wrapped_at..].join(" ")}"
+    for wrapped in wrappings(words.join(" ")) {
       file = file_text(wrapped, above, is_numbered)
       Reconciled { returned, outcomes, .. } = original.reconciled(file)
       expect (file, returned[1..].map(item => item.wording)) == (file, headings(words.join(" ")))

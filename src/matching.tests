@@ -1,15 +1,14 @@
 import ./test_helpers/reading { Original }
+import ./test_helpers/writing { with_markers }
 
 // Takes files with `|` between the lines, and an answer block after each question mark. Returns the
 // label that each of the original's items has in the copy, or `-` if it wasn't paired.
 fn matched(original_text: Str, copy_text: Str) -> Text {
-  original = Original(expand(original_text))
-  returned = original.read_copy(expand(copy_text))
+  original = Original(with_markers(original_text))
+  returned = original.read_copy(with_markers(copy_text))
   paired = pairing.settle(scores(original.items, returned), returned.size)
   paired.column_of[1..].map(partner => partner.map(at => returned[at].label()) else "-").join(" ")
 }
-
-fn expand(text: Str) -> Text { text.replace("?", "?\nAnswer:").replace("|", "\n") }
 
 test "wording counts for more than a number" {
   expect matched("1. Who audits you?|2. Where is data held?", "1. Where is your data held?")

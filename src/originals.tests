@@ -2,6 +2,7 @@
 // one has to give just the outline that was written, and to show a change to any of its items.
 import ./guide
 import ./test_helpers/reading { Original }
+import ./test_helpers/writing { broken }
 
 // Each item's parent, its wording, and whether it has an answer block. A vendor softens the "all".
 const items: List<(Int, Text, Bool)> = [
@@ -72,12 +73,12 @@ test "each item of an original is compared, whatever its answer blocks hold" (
 }
 
 test "an unnumbered question of the original is whole, however it ends and is wrapped" {
-  words = "Confirm that you report all breaches{each("", ".", ":", "?")}".words().map(w => copy w)
+  asked = "Confirm that you report all breaches{each("", ".", ":", "?")}"
   wrapped_at = each(1..=6)
   hint = each(Hint.all)
   above = "Answer:{hint.text}{each("\n", "\n\n")}"
-  file = "7. Who?\n{above}{words[..wrapped_at].join(" ")}\n{words[wrapped_at..].join(" ")}\nAnswer:"
-  expect guide.read_original(file)[1..].map(item => item.wording) == ["Who?", words.join(" ")]
+  file = "7. Who?\n{above}{broken(asked, wrapped_at)}\nAnswer:"
+  expect guide.read_original(file)[1..].map(item => item.wording) == ["Who?", asked]
 }
 
 // Each has a `#` for the bank's figure and then the vendor's.
@@ -92,23 +93,18 @@ const with_figures: List<(Text, Text, Text)> = [
   ("Confirm that you accept each of the terms that are in Annex # Say why not.", "B.", "D."),
 ]
 
-fn wrapped(text: Str, at: Int) -> Text {
-  words = text.words().list()
-  "{words[..at].join(" ")}\n{words[at..].join(" ")}"
-}
-
 test "a question is one item wherever either file wraps it, whatever figures it has" {
   (text, figure, softened) = with_figures[each(0..with_figures.size)]
   (first, second) = each(("1.", "2."), ("3.1", "3.2"), ("Q1:", "Q2:"), ("[T-1]", "[T-2]"))
   template = "{first} @\nAnswer: Yes\n{second} Who?\nAnswer: Us"
   size = text.words().count()
   for asked_at in 1..=size {
-    asked = template.replace("@", wrapped(text.replace("#", figure), asked_at))
+    asked = template.replace("@", broken(text.replace("#", figure), asked_at))
     original = Original(asked)
     expect (asked, original.items[1..].map(item => item.wording))
       == (asked, [text.replace("#", figure), "Who?"])
     for returned_at in 1..=size {
-      file = template.replace("@", wrapped(text.replace("#", softened), returned_at))
+      file = template.replace("@", broken(text.replace("#", softened), returned_at))
       expect (file, original.read_copy(file)[1..].map(item => item.wording))
         == (file, [text.replace("#", softened), "Who?"])
     }
@@ -137,7 +133,7 @@ test "a question with a figure is whole below an answer, though it has lost its 
   (text, figure, softened) = with_figures[each(0..with_figures.size)]
   original = Original("1. Who?\nAnswer:\n2. {text.replace("#", figure)}\nAnswer:")
   changed = text.replace("#", softened)
-  file = "Who?\nAnswer: Us{each("", ".", ".\n")}\n{wrapped(changed, each(1..=text.words().count()))}\nAnswer: Yes"
+  file = "Who?\nAnswer: Us{each("", ".", ".\n")}\n{broken(changed, each(1..=text.words().count()))}\nAnswer: Yes"
   expect (file, original.read_copy(file)[1..].map(item => item.wording))
     == (file, ["Who?", changed])
 }

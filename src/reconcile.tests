@@ -1,13 +1,12 @@
 import ./test_helpers/reading { Original }
+import ./test_helpers/writing { with_markers }
 
 const original = "1. Data|1.1 Encrypted?|1.2 Backed up?|1.3 Deleted?|2. Staff|2.1 Screened?"
 
 // Takes a copy with `|` between the lines, and an answer block after each question mark.
 fn reconciled(copy_text: Str) -> Reconciled {
-  Original(expand(original)).reconciled(expand(copy_text))
+  Original(with_markers(original)).reconciled(with_markers(copy_text))
 }
-
-fn expand(text: Str) -> Text { text.replace("?", "?\nAnswer:").replace("|", "\n") }
 
 fn summary(copy_text: Str) -> Text {
   reconciled(copy_text).outcomes[1..]

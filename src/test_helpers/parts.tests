@@ -3,6 +3,7 @@ import ../guide
 import ../outline
 import ../reconcile { Reconciled }
 import ./reading { Original }
+import ./writing { expanded }
 
 pub table Numbering | pattern: Str {
   plain             | "#."
@@ -132,9 +133,6 @@ pub fn Form.expect_read(self) {
 fn levels(items: outline.Outline) -> Text {
   items[1..].map(item => "{">".repeat(item.depth - 1)}{item.label()}").join(" ")
 }
-
-// Expands a file that has `|` for a line break, and `@` for a marker on the next line.
-fn expanded(short: Str) -> Text { short.replace("|", "\n").replace("@", "\nAnswer:") }
 
 pub fn original_levels(short: Str) -> Text { levels(guide.read_original(expanded(short))) }
 
