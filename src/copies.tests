@@ -1,6 +1,7 @@
 // Generated copies that may have lost their markers or numbers. Each question has to come back with
 // just the wording and the answer that the vendor gave it, so no line can cross to a neighbor.
 import ./reconcile { Reconciled }
+import ./test_helpers/labels { Labeling, label }
 import ./test_helpers/reading { Original }
 import ./test_helpers/writing { wrapped }
 
@@ -16,7 +17,9 @@ const questions: List<Text> = [
   "Describe how you test the recovery plan. Give the last date.",
 ]
 
-type Numbers = dotted | shifted | scattered | straight | bare | lettered | titles_only | lost
+type Numbers = Labeling
+  where it is :dotted | :shifted | :scattered | :straight | :bare | :lettered | :titles_only | :lost
+
 type Numbered = Numbers where it is not :titles_only | :lost
 type Edit = keep | unnumber | soften | condition | lower_case | remove
 
@@ -37,21 +40,6 @@ table Ending | text: Str {
 
 data Treatment { edit_made: Edit, ending: Ending, has_marker: Bool, indent: u8, wrap_after: u8 }
 
-// `place` is 0 for a section's title, and `count` is the number of headings so far.
-fn label(numbers: Numbers, section: Int, place: Int, count: Int) -> Text {
-  first = if numbers == :shifted { section + 5 } else { section + 1 }
-  match numbers {
-    :lost => ""
-    :straight => "{count + 1}. "
-    :bare => "{count + 1} "
-    _ if place == 0 => "{first}. "
-    :titles_only => ""
-    :lettered => "({["a", "b", "c"][place - 1]}) "
-    :scattered => "{first}.{3 * place} "
-    :dotted | :shifted => "{first}.{place} "
-  }
-}
-
 fn wording(numbers: Numbers, at: Size, edit_made: Edit) -> Text {
   // A changed question with no number can't be told from an answer.
   if numbers is :titles_only | :lost { return questions[at] }
@@ -68,24 +56,24 @@ fn file_text(numbers: Numbers, treatments: [Treatment]) -> Text {
   var file = "", count = 0, place = 0
   for at, treatment in treatments {
     if at % 3 == 0 {
-      file.add("{label(numbers, at / 3, 0, count)}{sections[at / 3]}\n")
+      file.add("{label(numbers, [at / 3], count)}{sections[at / 3]}\n")
       count += 1
       place = 0
     }
 
     if treatment.edit_made == :remove { continue }
-    place += 1
     words = wrapped(wording(numbers, at, treatment.edit_made), treatment.wrap_after % 9)
     number = if treatment.edit_made == :unnumber {
       ""
     } else {
-      label(numbers, at / 3, place, count)
+      label(numbers, [at / 3, place], count)
     }
 
     file.add("{" ".repeat(treatment.indent % 9)}{number}{words}\n")
     answer = "{if treatment.has_marker { "Answer:\n" } else { "" }}{treatment.ending.text}"
     if not answer.is_empty() { file.add("{answer}\n") }
     count += 1
+    place += 1
   }
 
   file

@@ -1,5 +1,6 @@
 // Generated copies from vendors who type some of their answers on the questions' own lines.
 import ./report
+import ./test_helpers/labels { Labeling, label }
 import ./test_helpers/printouts { squeezed }
 import ./test_helpers/reading { Original }
 import ./test_helpers/writing { wrapped }
@@ -16,7 +17,7 @@ const questions: List<Text> = [
   "Do you hold a SOC 2 Type II report? Give its date.",
 ]
 
-type Numbers = dotted | shifted | straight | lettered | restarted
+type Numbers = Labeling where it is :dotted | :shifted | :straight | :lettered | :restarted
 
 // What the vendor does with the question's answer block.
 type Block = deleted | emptied | untouched | filled | filled_and_softened
@@ -42,24 +43,17 @@ table Answer | text: Str {
 
 data Treatment { has_tag: Bool, hint: Hint, block: Block, answer: Answer, wrap_after: u8 }
 
-// `place` is 0 for a section's title.
-fn label(numbers: Numbers, section: Int, place: Int) -> Text {
-  first = if numbers == :shifted { section + 5 } else { section + 1 }
-  match numbers {
-    :straight => "{4 * section + place + 1}."
-    _ if place == 0 => "{first}."
-    :lettered => "({["a", "b", "c"][place - 1]})"
-    :restarted => "{place})"
-    :dotted | :shifted => "{first}.{place}"
-  }
-}
-
 fn file_text(numbers: Numbers, treatments: [Treatment], body: fn(Str, Treatment) -> Text) -> Text {
   var file = ""
   for at, treatment in treatments {
-    if at % 3 == 0 { file.add("{label(numbers, at / 3, 0)} {sections[at / 3]}\n") }
+    (section, place) = (at / 3, at % 3)
+    if place == 0 {
+      file.add("{label(numbers, [section], at + section)}{sections[section]}\n")
+    }
+
     tag = if treatment.has_tag { "[T-{at}] " } else { "" }
-    file.add("{label(numbers, at / 3, at % 3 + 1)} {tag}{body(questions[at], treatment)}\n")
+    number = label(numbers, [section, place], at + section + 1)
+    file.add("{number}{tag}{body(questions[at], treatment)}\n")
   }
 
   file

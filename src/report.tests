@@ -1,4 +1,5 @@
 // Generated copies, checked against what was done to them by reading the printed report.
+import ./test_helpers/labels { Labeling, label }
 import ./test_helpers/printouts
 import ./test_helpers/reading { Original }
 
@@ -20,7 +21,7 @@ const questions: List<Text> = [
 ]
 
 type Edit = keep | soften | remove | repeat
-type Numbers = dotted | shifted | straight | lettered | lost
+type Numbers = Labeling where it is :dotted | :shifted_by_one | :straight | :lettered | :lost
 type Shape = one_line | below | paragraphs | list
 
 data Treatment { edit_made: Edit, shape: Shape, indent: u8, is_wrapped: Bool }
@@ -33,18 +34,6 @@ fn original_text() -> Text {
   }
 
   file
-}
-
-// `place` is 0 for a section's title, and `count` is the number of headings so far.
-fn label(numbers: Numbers, section: Int, place: Int, count: Int) -> Text {
-  first = if numbers == :shifted { section + 2 } else { section + 1 }
-  match numbers {
-    :lost => ""
-    :straight => "{count + 1}. "
-    _ if place == 0 => "{first}. "
-    :lettered => "({["a", "b", "c", "d"][place - 1]}) "
-    :dotted | :shifted => "{first}.{place} "
-  }
 }
 
 fn answer_text(shape: Shape, token: Str) -> Text {
@@ -61,7 +50,7 @@ fn copy_text(numbers: Numbers, treatments: [Treatment]) -> Text {
   for at, treatment in treatments {
     indent = " ".repeat(treatment.indent % 9)
     if at % 2 == 0 {
-      file.add("{indent}{label(numbers, at / 2, 0, count)}{sections[at / 2]}\n")
+      file.add("{indent}{label(numbers, [at / 2], count)}{sections[at / 2]}\n")
       count += 1
       place = 0
     }
@@ -75,13 +64,15 @@ fn copy_text(numbers: Numbers, treatments: [Treatment]) -> Text {
       :keep | :soften => 1
     }
 
-    if copies > 0 { place += 1 }
     for which in 0..copies {
-      file.add("{indent}{label(numbers, at / 2, place, count)}{words}\n")
+      file.add("{indent}{label(numbers, [at / 2, place], count)}{words}\n")
       file.add("{answer_text(treatment.shape, "reply{at}{which}")}\n")
     }
 
-    if copies > 0 { count += 1 }
+    if copies > 0 {
+      count += 1
+      place += 1
+    }
   }
 
   file
@@ -268,7 +259,7 @@ test "the invisible characters that pasting leaves make no difference, wherever 
 }
 
 test "an added question or a quoted clause changes nothing else, wherever it's put" {
-  numbers = each(Numbers.all)
+  numbers = Numbers.of(each(Labeling.all)) else return
   plain = Treatment { edit_made: :keep, shape: :one_line, indent: 0, is_wrapped: false }
   (added, leftovers) = each(
     ("\nWant pens?\nAnswer: Blue", 1),

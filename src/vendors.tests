@@ -1,6 +1,7 @@
 // Several vendors edit and rearrange a questionnaire that's four levels deep. The report is printed
 // at any width, read back, and compared with what each of them did.
 import ./report
+import ./test_helpers/labels { Labeling, label }
 import ./test_helpers/printouts { Cell, squeezed }
 import ./test_helpers/reading { Original }
 
@@ -26,7 +27,15 @@ const items: List<(Int, Text)> = [
 ]
 
 type Edit = keep | soften | remove | repeat
-type Numbers = dotted | shifted | lettered | straight | lost | unchanged
+
+table Numbers | labeling: Labeling {
+  dotted      | :deep
+  shifted     | :deep_shifted
+  lettered    | :deep_lettered
+  straight    | :straight
+  lost        | :lost
+  unchanged   | :deep
+}
 
 // A `#` is replaced by a word that no other answer has. A last paragraph is followed by a blank
 // line, or it could be read as the start of an unnumbered question (README.md).
@@ -125,19 +134,6 @@ fn Model.answers(self, item: Int) -> List<Text> {
   List.filled_by(count, which => text.replace("#", "{@name}i{item}n{which}"))
 }
 
-// `path` has the item's place at each depth, and `count` is the number of headings so far.
-fn label(numbers: Numbers, path: [Int], count: Int) -> Text {
-  place = path[path.size - 1]
-  first = if numbers == :shifted { 5 } else { 1 }
-  match numbers {
-    :lost => ""
-    :straight => "{count + 1}. "
-    :lettered if path.size == 3 => "({"abcdefgh"[place..place + 1]}) "
-    :lettered if path.size == 4 => "({["i", "ii"][place]}) "
-    else => path.map(part => "{first + part}.").join("") + " "
-  }
-}
-
 fn Model.write(self, parent: Int, path: [Int], edit headings: List<Text>) {
   var place = 0
   for item in @children[parent] {
@@ -145,7 +141,7 @@ fn Model.write(self, parent: Int, path: [Int], edit headings: List<Text>) {
     words = @wording(item, "UK").replace_first(" ", if treatment.is_wrapped { "\n" } else { " " })
     for answer in @answers(item) {
       shown_path = if @plan.numbers == :unchanged { original_path(item) } else { path + [place] }
-      number = label(@plan.numbers, shown_path, headings.size)
+      number = label(@plan.numbers.labeling, shown_path, headings.size)
       block = if is_question(item) { "Answer: {answer}\n" } else { "" }
       headings.push("{" ".repeat(treatment.indent % 9)}{number}{words}\n{block}")
     }
