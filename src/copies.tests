@@ -3,7 +3,7 @@
 import ./reconcile { Reconciled }
 import ./test_helpers/labels { Labeling, label }
 import ./test_helpers/reading { Original }
-import ./test_helpers/writing { wrapped }
+import ./test_helpers/writing { Ending, wrapped }
 
 // Each section has three questions.
 const sections: List<Text> = ["Security", "Staff"]
@@ -22,23 +22,15 @@ type Numbers = Labeling
 
 type Numbered = Numbers where it is not :titles_only | :lost
 type Edit = keep | unnumber | soften | condition | lower_case | remove
+type DrawnEnding = Ending where it != :address
 
-table Ending | text: Str {
-  nothing    | ""
-  word       | "Yes"
-  sentence   | "Yes."
-  blank_line | "Yes\n"
-  paragraphs | "Yes.\n\nLosses are excluded."
-  long_line  | "We have done so at each of our offices for more than ten years now"
-  wrapped    | "Yes, for up to GBP\n1.2 million a claim"
-  figure     | "2.5 million"
-  one_item   | "1. Paris"
-  two_items  | "These:\n1. Paris\n2. Rome"
-  letters    | "(a) Paris"
-  deep_list  | "These:\n          1. Paris\n          (a) North\n          2. Rome"
+data Treatment {
+  edit_made: Edit,
+  ending: DrawnEnding,
+  has_marker: Bool,
+  indent: u8,
+  wrap_after: u8,
 }
-
-data Treatment { edit_made: Edit, ending: Ending, has_marker: Bool, indent: u8, wrap_after: u8 }
 
 fn wording(numbers: Numbers, at: Size, edit_made: Edit) -> Text {
   // A changed question with no number can't be told from an answer.

@@ -1,6 +1,7 @@
 // Headings and questions that have lost or gained many words, below answers that end in every way.
 import ./reconcile { Reconciled }
 import ./test_helpers/reading { Original }
+import ./test_helpers/writing { Ending }
 
 // The labels of a title, its question, the changed item, and a question that's inside or after it.
 table Scheme | asked: Str                      | given: Str {
@@ -21,16 +22,16 @@ table Scheme | asked: Str                      | given: Str {
   new_zeros  | "1.0|1.1|2.0|2.1"               | "3.0|3.1|4.0|4.1"
 }
 
-table Ending | text: Str {
-  nothing    | ""
-  word       | "Yes"
-  sentence   | "Yes."
-  blank_line | "Yes\n"
-  long_line  | "We have done so at each of our offices for more than ten years now"
-  address    | "Acme Ltd.\n1 High Street"
-  one_item   | "1. Paris"
-  two_items  | "These:\n1. Paris\n2. Rome"
-}
+const endings: List<Ending> = [
+  :nothing,
+  :word,
+  :sentence,
+  :blank_line,
+  :long_line,
+  :address,
+  :one_item,
+  :two_items,
+]
 
 fn file_text(labels: Str, texts: [Text]) -> Text {
   all_labels = labels.split('|').list()
@@ -40,7 +41,7 @@ fn file_text(labels: Str, texts: [Text]) -> Text {
 // Expects the third item to be found, with its change, and the answer above it to be whole.
 fn expect_found(asked: Str, given: Str, is_question: Bool) {
   scheme = each(Scheme.all)
-  ending = each(Ending.all)
+  ending = endings[each(0..endings.size)]
 
   // With none of its words and no 2.1 below it, a "2." goes on with the answer's list (README.md).
   is_undotted = scheme is :tagged | :running | :counted
