@@ -150,7 +150,7 @@ fn copy_text(name: Str, treatments: [Treatment]) -> Text {
   file + end
 }
 
-// What the ticket makes of a cell of the report, as a status, remarks and an answer with no spaces.
+// What README.md makes of a cell of the report, as a status, remarks and an answer with no spaces.
 // `column` has the vendor's cell for each item.
 fn expected_entry(cell: printouts.Cell, column: [printouts.Cell]) -> List<Text> {
   var said = copy cell.plain

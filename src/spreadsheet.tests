@@ -58,7 +58,7 @@ table Piece  | text: Str {
   space      | " "
 }
 
-// The ticket's rules, for text that's made of those pieces.
+// README.md's rules for apostrophes, for text that's made of those pieces.
 fn expected_value(lines: [Text]) -> Text {
   text = lines.join("\n")
   var marked = "\n{text}"
@@ -78,7 +78,7 @@ fn expected_value(lines: [Text]) -> Text {
   }
 }
 
-test "whatever the cells hold, a CSV reader finds each in its place with just the ticket's marks" (
+test "whatever the cells hold, a CSV reader finds each in its place with just the marks that it needs" (
   drawn: List<[List<List<Piece>>; 2]>,
 ) {
   rows = drawn.map(cells => cells.map(lines => lines.map(line => line.map(p => p.text).join(""))))
