@@ -1,5 +1,12 @@
 // Uses the original to read a copy whose layout has been damaged.
-part faint, figured, intact, numbered, overlooked, titled, typed, wrapped
+part guide/faint
+part guide/known_figures
+part guide/intact
+part guide/question_or_answer
+part guide/overlooked
+part guide/known_titles
+part guide/typed
+part guide/wrapped
 
 import fnv
 import ./first_titles

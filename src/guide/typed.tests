@@ -1,5 +1,5 @@
-import ./test_helpers/reading { Original }
-import ./test_helpers/sketches
+import ../test_helpers/reading { Original }
+import ../test_helpers/sketches
 
 const form = """
   1. Company
