@@ -1,5 +1,5 @@
 // Questions whose wordings have figures that look like an outline's numbers.
-import ./guide
+import ./originals
 import ./reconcile { Reconciled }
 import ./test_helpers/reading { Original }
 import ./test_helpers/writing { wrapped }
@@ -61,8 +61,7 @@ test "a changed figure is the only change that's shown, wherever either file is 
   size = asked.words().count()
   for asked_at in 1..=size {
     form = file_text(scheme, wrapped(asked, asked_at, gap), hint)
-    expect (form, guide.read_original(form)[1..].map(item => item.wording))
-      == (form, wordings(asked))
+    expect (form, originals.read(form)[1..].map(item => item.wording)) == (form, wordings(asked))
   }
 
   original = Original(file_text(scheme, asked, hint))
@@ -104,7 +103,7 @@ test "a wording may have several figures in a row, and the introduction may have
     ("Each server has:", "\n1. Who?\nAnswer:"),
   )
 
-  expect guide.read_original("{above}\n2 CPUs\n{below}").size == 2
+  expect originals.read("{above}\n2 CPUs\n{below}").size == 2
 }
 
 test "an original's numbers may skip" {
@@ -127,7 +126,7 @@ test "an original's numbers may skip" {
   block = each("", "\n", "Answer:\n")
   texts = ["Name", "Your address", "Main sites", "Staff"].map(text => "{text}{ending}")
   file = List.filled_by(4, at => "{labels[at]} {texts[at]}\n{block}").join("")
-  expect (file, guide.read_original(file)[1..].map(item => item.wording)) == (file, texts)
+  expect (file, originals.read(file)[1..].map(item => item.wording)) == (file, texts)
 }
 
 test "an item whose number fits the outline is never joined to the line above" {
@@ -250,12 +249,12 @@ test "a figure among bare numbers is wording if the outline doesn't need it" {
     "Section A Dates\n1 Confirm delivery by:\n14 March 2027",
   )
 
-  expect guide.read_original(file)[2].wording == file.lines()[1..3].join(" ").cut(' ').1
+  expect originals.read(file)[2].wording == file.lines()[1..3].join(" ").cut(' ').1
 }
 
 test "a section numbered 5.0 may follow a 1.1, though nothing after it says so" {
   file = "1.0 Cover\n1.1 Who?\n5.0 Staff\n{each("5.4", "(a)")} Head count"
-  expect guide.read_original(file)[1..].map(item => item.wording)
+  expect originals.read(file)[1..].map(item => item.wording)
     == ["Cover", "Who?", "Staff", "Head count"]
 }
 
@@ -269,7 +268,7 @@ test "a skip is kept before a phrase, if the items around it show that it's one"
     "1. Security:\n1.3 Head count\n2. Staff\n2.1 Sites",
   )
 
-  items = guide.read_original(file)
+  items = originals.read(file)
   expect items[1..].all(item => item.number is not none)
   expect items.size - 1 == file.lines().count(line => line != "Answer:")
 }
@@ -286,5 +285,5 @@ test "a figure isn't a sub-question just because it could be inside the question
     "A. Can you deliver by:\n14 March 2027?",
   )
 
-  expect guide.read_original("{file}{each("", "\nAnswer:")}").size == 2
+  expect originals.read("{file}{each("", "\nAnswer:")}").size == 2
 }

@@ -101,12 +101,12 @@ test "an answer may repeat its question" {
 
 test "a line from the original's own answer block isn't taken for a heading" {
   file = "1. Security\nAnswer: Tick one\n1. Security"
-  expect Original(file).read_copy(file) == read_original(file)
+  expect Original(file).read_copy(file) == originals.read(file)
 }
 
 test "a title may have the same words as a heading" {
   file = "Why?\nAnswer:\nWhy?\nAnswer:"
-  expect Original(file).read_copy(file) == read_original(file)
+  expect Original(file).read_copy(file) == originals.read(file)
 }
 
 test "a section whose number would continue an answer's list is still found" {
@@ -118,7 +118,7 @@ test "a section whose number would continue an answer's list is still found" {
 
 test "a wording that's both a question and a title gets no answer of its own" {
   file = "1. Security\nAnswer:\n2. Security\n(a) Locks"
-  expect Original(file).read_copy(file) == read_original(file)
+  expect Original(file).read_copy(file) == originals.read(file)
 }
 
 test "a question may start with a line that an answer block has too" {
@@ -128,7 +128,7 @@ test "a question may start with a line that an answer block has too" {
     "Answer:\nWhy?\nAnswer:\n1. Locks\n2. Keys\nWhy?\nAnswer:",
     "Answer:\n\nWhy?\n\nWhy?\nAnswer:\n\nWhy?\nWhy?\nAnswer:",
   )
-  expect Original(file).read_copy(file) == read_original(file)
+  expect Original(file).read_copy(file) == originals.read(file)
 }
 
 test "a numbered question is found however it's changed, and however the answer above ends" {
@@ -273,7 +273,7 @@ test "a hint may have the words of a question" {
     "Answer:\nQ\n\nQ\nQ\nAnswer:",
     "Answer:\n1.2 Why?\n2. Other\nQ\nAnswer:\nQ\nAnswer:",
   ).replace("Q", "Who are you?")
-  expect sketch_against(file, file) == sketches.of(read_original(file))[1..]
+  expect sketch_against(file, file) == sketches.of(originals.read(file))[1..]
 }
 
 test "a sentence under a title is no answer's, so it's a change to the question below" {

@@ -27,11 +27,11 @@ pub type Line {
   pub indent: Int,
   pub readonly text: Text,  // with single spaces between its words
   pub readonly role: Role,
-  // The guide module fills these in for a vendor's copy.
+  // The guide module fills in these three, and only for a vendor's copy.
   pub known: Known? = none,
-  // a wording of the original that the heading's lines have word for word
-  pub intact: Text? = none,
+  pub intact: Text? = none,  // a wording of the original that the heading has word for word
   pub ends_wording: Bool = false,  // whether what follows is an answer, though it has no marker
+  // These two are set by the first_titles module for an original, and by the guide for a copy.
   pub starts_item: Bool = false,  // whether it's a heading, whatever the answer above it looks like
   pub first_title: nesting.Place? = none,  // where it belongs, if it's the first title of a series
 }

@@ -3,6 +3,7 @@ import cli
 import io
 import system
 import ./guide
+import ./originals
 import ./outline
 import ./reconcile
 import ./report
@@ -96,7 +97,7 @@ fn run(options: Options) {
     }
   }
 
-  original = guide.read_original(read_text(options.original))
+  original = originals.read(read_text(options.original))
   if original.all(item => item.label().is_empty()) {
     fail Failure.bad_input(
       "{options.original.text()}: no numbered sections or questions were found"

@@ -1,6 +1,5 @@
 // Originals in many house styles. Whatever is misread in the original is never compared, so each
 // one has to give just the outline that was written, and to show a change to any of its items.
-import ./guide
 import ./test_helpers/reading { Original }
 import ./test_helpers/writing { broken }
 
@@ -78,7 +77,7 @@ test "an unnumbered question of the original is whole, however it ends and is wr
   hint = each(Hint.all)
   above = "Answer:{hint.text}{each("\n", "\n\n")}"
   file = "7. Who?\n{above}{broken(asked, wrapped_at)}\nAnswer:"
-  expect guide.read_original(file)[1..].map(item => item.wording) == ["Who?", asked]
+  expect read(file)[1..].map(item => item.wording) == ["Who?", asked]
 }
 
 // Each has a `#` for the bank's figure and then the vendor's.

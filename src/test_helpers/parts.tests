@@ -1,5 +1,5 @@
 // Writes forms whose question numbers run on through their parts, and checks how they're read.
-import ../guide
+import ../originals
 import ../outline
 import ../reconcile { Reconciled }
 import ./reading { Original }
@@ -134,7 +134,7 @@ fn levels(items: outline.Outline) -> Text {
   items[1..].map(item => "{">".repeat(item.depth - 1)}{item.label()}").join(" ")
 }
 
-pub fn original_levels(short: Str) -> Text { levels(guide.read_original(expanded(short))) }
+pub fn original_levels(short: Str) -> Text { levels(originals.read(expanded(short))) }
 
 pub fn copy_levels(asked: Str, given: Str) -> Text {
   levels(Original(expanded(asked)).read_copy(expanded(given)))

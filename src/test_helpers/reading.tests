@@ -1,5 +1,6 @@
 // Reads an original and its copies, as the command does.
 import ../guide
+import ../originals
 import ../outline { Outline }
 import ../reconcile { Reconciled }
 import ../report { Vendor }
@@ -7,7 +8,7 @@ import ../report { Vendor }
 pub type Original { pub readonly items: Outline, reader: guide.Guide }
 
 pub fn Original.new(text: Str) -> Original {
-  items = guide.read_original(text)
+  items = originals.read(text)
   Original { reader: guide.Guide.new(items), items }
 }
 
