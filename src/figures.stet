@@ -1,6 +1,7 @@
 // Tells a figure at the start of a line, as in "14 March 2027", from a number of the outline. A
 // change to a number is only called renumbering, so it takes evidence for a line to have one.
 import ./lines { Heading, Line }
+import ./nearby
 import ./numbering { Number }
 
 // A line that starts with a number or a figure, and what's around it.
@@ -46,17 +47,16 @@ fn is_item_like(line: Line, number: Number) -> Bool {
 pub fn Context.of(file: [Line], at: Size, above: Heading?, earlier: [Number]) -> Context? {
   :heading(heading) = file[at].role else return none
   number = try heading.number
-  below = file[at + 1..].first_where(line => line.role is :heading(_))?.role
   end = file[lines.sentence_end(file, at)].text
   Context {
     number,
     heading,
     is_asking: end.ends_with("?"),
     is_fragment: heading.wording.is_empty() or not lines.ends_sentence(end),
-    before: file[..at].last_where(line => line.role is not :blank)?.text else "",
+    before: nearby.line_above(file, at).map(line => file[line].text) else "",
     above,
     earlier,
-    next: if below is some(:heading(next)) { next.number } else { none },
+    next: nearby.next_heading(file, at)?.heading_number(),
     next_digits: if number.starts_with_digit() {
       next_with_digits(heading, file[at + 1..])
     } else {
@@ -66,7 +66,7 @@ pub fn Context.of(file: [Line], at: Size, above: Heading?, earlier: [Number]) ->
       and number.is_inside(outer)
       and not earlier.any(other => other.is_in_series_with(number))
       and not file[at + 1..].any(line => is_item_like(line, number)),
-    is_marked: lines.next_landmark(file[at + 1..]) is some(:marker(_)),
+    is_marked: nearby.has_marker(file, at),
   }
 }
 

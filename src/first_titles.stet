@@ -1,6 +1,7 @@
 // Finds the first title of a series in an original, such as `Part A` before `Part B`. Below a
 // question, its number alone would make it the start of a list.
 import ./lines { Line }
+import ./nearby
 import ./nesting
 import ./numbering { Number }
 import ./outline { Item, Outline }
@@ -18,7 +19,7 @@ fn is_worth_trying(file: [Line], at: Size) -> Bool {
   file[at].heading_number() is some(number)
     and number.names_part()
     and number.is_first()
-    and lines.next_number(file[at + 1..])?.names_part() == false
+    and nearby.number_below(file, at)?.names_part() == false
 }
 
 // A question may leave the answers to its sub-questions, but then it isn't just a phrase. `asks`

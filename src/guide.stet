@@ -13,6 +13,7 @@ import ./hints
 import ./lettering
 import ./lines { Heading, Known, Line }
 import ./matching
+import ./nearby
 import ./nesting
 import ./numbering { Number }
 import ./originals
@@ -192,7 +193,7 @@ fn Guide.annotate(self, edit file: List<Line>, intact: Map<Size, Fit>) -> List<F
     is_hint = @hints.has(file[at].text)
     if is_hint and not intact.has(at) { continue }
     ends = @possible_ends(file, at)
-    has_marker = is_marked(file, at)
+    has_marker = nearby.has_marker(file, at)
     fit = intact.get(at) else @best_fit(
       file,
       at,
@@ -209,7 +210,7 @@ fn Guide.annotate(self, edit file: List<Line>, intact: Map<Size, Fit>) -> List<F
       }
 
       is_answered = entry.is_question
-        and (not @is_unmarked_parent(entry) or next_role(file, found.last) == :prose)
+        and (not @is_unmarked_parent(entry) or nearby.role_below(file, found.last) == :prose)
       last_line = if is_answered and not has_marker {
         @wording_end(file, at, heading.wording, found)
       } else {
@@ -217,7 +218,7 @@ fn Guide.annotate(self, edit file: List<Line>, intact: Map<Size, Fit>) -> List<F
       }
     }
 
-    has_opening = has_marker or outline.has_typed_answer(file[at + 1..])
+    has_opening = has_marker or nearby.has_typed_answer(file, at)
     if not has_opening and last_line is some(last) { file[last].ends_wording = true }
     fits[at] = fit
     file[at].first_title = @first_title_place(file, at, fit)
@@ -250,18 +251,6 @@ fn Guide.missing_from(self, file: [Line]) -> Guide {
   @without(present)
 }
 
-// Returns the role of the first line below `last` that isn't blank.
-fn next_role(file: [Line], last: Size) -> lines.Role? {
-  file[last + 1..].first_where(line => line.role is not :blank)?.role
-}
-
-// Says whether a marker comes before the next heading.
-fn is_marked(file: [Line], at: Size) -> Bool {
-  lines.next_landmark(file[at + 1..]) is some(:marker(_))
-}
-
-fn is_before_marker(file: [Line], last: Size) -> Bool { next_role(file, last) is some(:marker(_)) }
-
 // A bullet stays if it's part of one of the original's wordings.
 fn Guide.drops_bullet(self, text: Str) -> Bool { not @beginnings.has(with_words(no_words, text)) }
 
@@ -283,7 +272,9 @@ fn Guide.starts_heading(
   if @exact_fit(file, at, @without_bullet(file[at].text)) is some(fit) {
     // A short question such as "Other" could well be an answer too.
     is_title = not @entry(fit).is_question
-    if is_title or fit.original.has('?') or is_before_marker(file, fit.last) { return true }
+    if is_title or fit.original.has('?') or nearby.is_just_above_marker(file, fit.last) {
+      return true
+    }
   }
 
   // If in doubt, start early. Words that are taken for part of the question get marked as a

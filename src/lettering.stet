@@ -1,12 +1,13 @@
 // Tells the letters I, V and X from Roman numerals. As a numeral, the I of `Part I` would start a
 // list, and be of another kind than the H and the J around it.
 import ./lines { Line }
+import ./nearby
 import ./numbering { Number }
 
 // A small letter such as `(h)` is seldom a title's, so it needs questions on both sides.
-fn may_be_title(number: Number, above: Number?, below: [Line]) -> Bool {
+fn may_be_title(file: [Line], at: Size, number: Number, above: Number?) -> Bool {
   number.is_title()
-    or lines.next_number(below)?.ends_in_digits() == true
+    or nearby.number_below(file, at)?.ends_in_digits() == true
       and not (above is some(earlier) and number.follows(earlier))
 }
 
@@ -37,7 +38,7 @@ pub fn find_letters(file: [Line]) -> List<Size> {
   var found = List<Size>(), titles = List<Number>(), above: Number? = none
   for at, line in file {
     number = line.heading_number() else continue
-    if not number.ends_in_digits() and may_be_title(number, above, file[at + 1..]) {
+    if not number.ends_in_digits() and may_be_title(file, at, number, above) {
       // A blank such as "I. ____" is an option.
       if number.is_roman()
           and not line.text.contains("__")
@@ -63,8 +64,7 @@ pub fn is_list_of_one(file: [Line], at: Size, number: Number) -> Bool {
     return true
   }
 
-  has_new_question =
-    below.first_where(line => line.role is :heading(_)) is some(next) and next.known is none
+  has_new_question = nearby.next_heading(file, at) is some(next) and next.known is none
   file[at - 1].text.ends_with(":") and not number.names_part() and not has_new_question
 }
 
@@ -87,7 +87,7 @@ pub fn is_title_below_list(
 // be the last `C.` before `D.`.
 fn is_past_options(file: [Line], at: Size, number: Number) -> Bool {
   below = file[at + 1..]
-  if lines.next_number(below)?.is_like(number) != false { return false }
+  if nearby.number_below(file, at)?.is_like(number) != false { return false }
   option = file[..at].find_last_where(
     line => line.heading_number() is some(item) and number.follows(item)
   ) else return false

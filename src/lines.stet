@@ -2,6 +2,7 @@
 // depends on the lines around it, and is left to the outline module.
 import ./figures
 import ./lettering
+import ./nearby
 import ./nesting
 import ./numbering { Number }
 
@@ -216,16 +217,6 @@ pub fn sentence_end(file: [Line], at: Size) -> Size {
   last
 }
 
-// Returns the role of the next heading or marker.
-pub fn next_landmark(rest: [Line]) -> Role? {
-  rest.first_where(line => line.role is :heading(_) | :marker(_))?.role
-}
-
-// Returns the next heading's number, unless a marker comes first.
-pub fn next_number(rest: [Line]) -> Number? {
-  if next_landmark(rest) is some(:heading(heading)) { heading.number } else { none }
-}
-
 pub fn starts_in_lower_case(text: Str) -> Bool { text.get(0) is some('a'..='z') }
 
 pub fn Heading.starts_in_lower_case(self) -> Bool { starts_in_lower_case(@wording) }
@@ -286,8 +277,7 @@ fn is_out_of_sequence(lines: [Line], at: Size, heading: Heading, earlier: [Numbe
     return false
   }
 
-  below = lines[at + 1..].first_where(line => line.role is :heading(_))?.role
-  some(:heading(Heading { number: some(next), .. })) = below else return true
+  next = nearby.next_heading(lines, at)?.heading_number() else return true
   next.parts.size < number.parts.size or not next.continues(number)
 }
 

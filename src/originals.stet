@@ -1,6 +1,7 @@
 // Reads the original, which has only its own layout to go by. The guide module reads the copies.
 import ./first_titles
 import ./lines { Line }
+import ./nearby
 import ./outline { Outline }
 
 // Finds the first line of an unnumbered question that goes on to `last`. That's the start of its
@@ -19,7 +20,7 @@ pub fn unnumbered_questions(file: [Line]) -> List<Size> {
   var found = lines.asking_paragraphs(file)
   for item in outline.read(file, is_original: true) {
     if item.is_stray_answer()
-        and file[..item.span.start].find_last_where(line => line.role is not :blank) is some(last)
+        and nearby.line_above(file, item.span.start) is some(last)
         and file[last].role is :prose {
       found.push(last)
     }

@@ -2,6 +2,7 @@
 import ./figures
 import ./lettering
 import ./lines { Heading, Line }
+import ./nearby
 import ./nesting
 import ./numbering { Number }
 
@@ -226,11 +227,6 @@ fn leads_to_marker(
   false
 }
 
-// Says whether the heading above these lines has an answer typed after its wording.
-pub fn has_typed_answer(below: [Line]) -> Bool {
-  below.first_where(line => line.role is not :blank | :prose)?.role == :typed
-}
-
 // Says whether a question is among the lines that are numbered inside `section`. If not, they may
 // be clauses that an answer quotes. `is_next` is whether the section has the outline's next number.
 fn holds_question(section: Number, is_next: Bool, below: [Line]) -> Bool {
@@ -239,17 +235,17 @@ fn holds_question(section: Number, is_next: Bool, below: [Line]) -> Bool {
     :heading(heading) = line.role else continue
     if heading.number?.is_inside(section) != true { return false }
     is_asking =
-      heading.wording.ends_with("?") and (is_next or not has_typed_answer(below[at + 1..]))
+      heading.wording.ends_with("?") and (is_next or not nearby.has_typed_answer(below, at))
     if line.known is not none or heading.tag is not none or is_asking { return true }
   }
 
   false
 }
 
-// Says whether the next heading is numbered inside this one.
-fn opens_section(heading: Heading, next: lines.Role?) -> Bool {
-  heading.number is some(number)
-    and next is some(:heading(Heading { number: some(inner), .. }))
+// Says whether the next heading is numbered inside this one, with no marker between them.
+fn opens_section(file: [Line], at: Size) -> Bool {
+  file[at].heading_number() is some(number)
+    and nearby.number_below(file, at) is some(inner)
     and inner.is_inside(number)
     and not inner.ends_in_zero()
 }
@@ -266,13 +262,12 @@ fn ends_answer(
   is_original: Bool,
 ) -> Bool {
   if file[at].starts_item { return true }
-  next = lines.next_landmark(file[at + 1..])
-  has_own_answer = next is some(:marker(_))
+  has_own_answer = nearby.has_marker(file, at)
   is_known = file[at].known is not none
   is_exact = file[at].known?.is_exact == true
   may_be_quoted = file[at].known?.may_be_quoted == true
   is_empty_slot = heading.wording.is_empty() and file.get(at + 1)?.role != :prose
-  if is_original and is_empty_slot and not has_own_answer and not opens_section(heading, next) {
+  if is_original and is_empty_slot and not has_own_answer and not opens_section(file, at) {
     return false
   }
 
@@ -320,7 +315,7 @@ fn ends_answer(
     outer.is_inside(number) or outer.parts == number.parts and not open.is_numbered and not is_known
   })
 
-  if opens_section(heading, next)
+  if opens_section(file, at)
       and not is_open_section
       and (is_original or is_known or holds_question(number, continues_outline, file[at + 1..])) {
     return true
@@ -329,15 +324,15 @@ fn ends_answer(
   is_indented = file[at].indent > open.indent
   if continues_list or number.is_first() {
     // A list may quote a question along with its answer. The guide takes a second look at those.
-    if has_typed_answer(file[at + 1..]) { return false }
+    if nearby.has_typed_answer(file, at) { return false }
     if (is_original or is_exact)
         and not number.starts_with_digit()
         and leads_to_marker(file, at, number, around, is_original) {
       return true
     }
 
-    leads_on = next is some(:heading(Heading { number: some(inner), .. }))
-      and (inner.is_first() or inner.follows(number))
+    leads_on =
+      nearby.number_below(file, at) is some(inner) and (inner.is_first() or inner.follows(number))
     return is_exact and (is_asking or not is_indented or continues_outline and leads_on)
   }
 
@@ -492,7 +487,7 @@ fn has_dotted_questions(file: [Line]) -> Bool {
   has_markers = file.any(line => line.role is :marker(_))
   for at, line in file {
     :heading(Heading { number: some(number), .. }) = line.role else continue
-    is_question = not has_markers or lines.next_landmark(file[at + 1..]) is some(:marker(_))
+    is_question = not has_markers or nearby.has_marker(file, at)
     if number.parts.size > 1 and is_question { return true }
   }
 

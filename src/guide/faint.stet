@@ -14,8 +14,8 @@ fn Setting.expects(self, number: Number, next: Number?) -> Bool {
 
 // Says whether the line at `at` is followed by the first question of the original's item at `row`.
 fn Guide.is_above_first_question(self, file: [Line], at: Size, row: Size) -> Bool {
-  if @original.get(row + 1)?.parent != row or is_marked(file, at) { return false }
-  below = next_numbered(file, at)
+  if @original.get(row + 1)?.parent != row or nearby.has_marker(file, at) { return false }
+  below = nearby.next_numbered(file, at)
   heading = lines.read_heading(file.get(below)?.text else "") else return false
 
   // The line may have just the start of the question, or words that were added to it.
@@ -33,7 +33,7 @@ fn Guide.faint_fit(
   missing: Guide,
 ) -> Fit? {
   number = try heading.number
-  next = lines.read_heading(file.get(next_numbered(file, at))?.text else "")?.number
+  next = lines.read_heading(file.get(nearby.next_numbered(file, at))?.text else "")?.number
   is_taken = setting.number?.is_same_as(number) == true or next?.is_same_as(number) == true
   if is_taken or missing.entries.is_empty() or @hints.has(file[at].text) { return none }
 

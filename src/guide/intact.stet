@@ -25,7 +25,7 @@ fn Guide.standing_at(self, file: [Line], at: Size, asking: Set<Size>) -> Fit? {
 
 // Finds an intact wording in the text under a heading, however much comes before it.
 fn Guide.intact_below(self, file: [Line], at: Size) -> Fit? {
-  for next in at + 1..next_numbered(file, at) {
+  for next in at + 1..nearby.next_numbered(file, at) {
     if file[next].role is :marker(_) { break }
     if @intact_at(file, next) is some(fit) { return Fit { ..fit, likeness: 0, is_exact: false } }
   }
@@ -79,7 +79,10 @@ fn Guide.relation(self, file: [Line], start: Size, at: Size, fit: Fit, missing: 
 
   is_own = @signs(heading, fit, Setting {}).is_own
   if @best_fit(file, start, heading.wording, @possible_ends(file[..at], start)) is some(above) {
-    if above.original == fit.original and is_marked(file, fit.last) { return :own_wording(start) }
+    if above.original == fit.original and nearby.has_marker(file, fit.last) {
+      return :own_wording(start)
+    }
+
     if not is_own or missing.entries.has(above.original) { return :separate }
   }
 

@@ -29,9 +29,9 @@ fn Guide.figure_at(self, file: [Line], at: Size) -> Figure? {
   heading = try lines.read_heading(file[at].text)
   figure = (try heading.number).written
   after = heading.wording.cut(' ').0
-  before = match file[..at].last_where(line => line.role is not :blank) {
-    some(Line { role: :heading(above), .. }) => above.wording.words().last() else ""
-    some(line) => line.text.words().last() else ""
+  before = match nearby.line_above(file, at) {
+    some(line) if file[line].role is :heading(above) => above.wording.words().last() else ""
+    some(line) => file[line].text.words().last() else ""
     none => ""
   }
 
@@ -48,7 +48,7 @@ fn Guide.figure_at(self, file: [Line], at: Size) -> Figure? {
       and @figures.has(figure_key(before, figure, after)) {
     :later_word
   } else if file[at].role is :heading(_)
-      and (is_after_tag or heading.tag is none and is_marked(file, at))
+      and (is_after_tag or heading.tag is none and nearby.has_marker(file, at))
       and @figures.has(figure_key("", figure, after)) {
     :first_word
   } else {

@@ -78,7 +78,7 @@ fn Guide.doubt_first_title(self, file: [Line], at: Size, previous: Str, unfound:
   if file[at].first_title is none { return none }
   signs = try @first_title_signs(file, at)
   number = try file[at].heading_number()
-  next = lines.next_number(file[at + 1..])
+  next = nearby.number_below(file, at)
   title = @original[signs.row]
   is_wanted = if title.wording.is_empty() {
     signs.has_first_question

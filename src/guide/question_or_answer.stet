@@ -110,19 +110,10 @@ fn reads_on(heading: Heading, fit: Fit) -> Bool {
 // Says whether it leads into the line below, as "where practical," does.
 fn introduces(heading: Heading) -> Bool { heading.wording.bytes.last() is some(',' | ':') }
 
-// Finds the next line that starts like a heading, or else the file's end.
-fn next_numbered(file: [Line], at: Size) -> Size {
-  for next in at + 1..file.size {
-    if lines.read_heading(file[next].text) is not none { return next }
-  }
-
-  file.size
-}
-
 // A changed wording may be wrapped before one number, since looking past more of them would be slow
 // in a long table.
 fn Guide.nearby_ends(self, file: [Line], at: Size) -> List<Size> {
-  @possible_ends(file[..next_numbered(file, next_numbered(file, at))], at)
+  @possible_ends(file[..nearby.next_numbered(file, nearby.next_numbered(file, at))], at)
 }
 
 // Finds a heading's best fit.
@@ -154,7 +145,7 @@ fn Guide.starts_numbered(
         and (not setting.outline.is_empty() or @entry(fit).is_question)
   } else {
     signs.is_alike
-      and (fit.last < next_numbered(file, at) or signs.is_expected)
+      and (fit.last < nearby.next_numbered(file, at) or signs.is_expected)
       and (not reads_on(heading, fit) or signs.is_expected and introduces(heading))
   }
 
@@ -178,21 +169,21 @@ fn Guide.is_answer_text(self, file: [Line], at: Size, heading: Heading, setting:
   is_next = number.is_like(question) and number.follows(question)
 
   // Looking for a fit is slow, and most items of a list have nothing below them to split off.
-  may_run_on = next_role(file, at) == :prose
+  may_run_on = nearby.role_below(file, at) == :prose
     and (not number.starts_with_digit()
-      or is_marked(file, at)
+      or nearby.has_marker(file, at)
       or @intact_below(file, at) is not none)
   if not is_next and not may_run_on { return true }
   fit = @nearby_fit(file, at, heading) else return true
   signs = @signs(heading, fit, setting)
   if not @starts_at(file, at, heading, fit)
-      and (fit.last >= next_numbered(file, at) or not is_next and not signs.is_own) {
+      and (fit.last >= nearby.next_numbered(file, at) or not is_next and not signs.is_own) {
     return true
   }
 
   // Whatever its number, the first half of a marked question's sentence is no list's item.
   if fit.last > at
-      and is_before_marker(file, fit.last)
+      and nearby.is_just_above_marker(file, fit.last)
       and not lines.ends_sentence(heading.wording)
       and @is_first_line(file, at, heading.wording, fit) {
     return false
@@ -206,11 +197,11 @@ fn Guide.is_wrapped_text(self, file: [Line], at: Size, heading: Heading, setting
   is_numbered = setting.number is not none
   fit = @nearby_fit(file, at, heading) else return heading.starts_in_lower_case() or not is_numbered
   if @starts_at(file, at, heading, fit) { return false }
-  if reads_on(heading, fit) and fit.last >= next_numbered(file, at) { return true }
+  if reads_on(heading, fit) and fit.last >= nearby.next_numbered(file, at) { return true }
 
   // It stands above a question's wording. If in doubt, it's shown as a change to that question.
   signs = @signs(heading, fit, setting)
-  has_marker = is_before_marker(file, fit.last)
+  has_marker = nearby.is_just_above_marker(file, fit.last)
   is_sentence = (file[at - 1].text.is_empty() or lines.ends_sentence(file[at - 1].text))
     and (lines.ends_sentence(heading.wording) or introduces(heading))
   is_condition = if reads_on(heading, fit) {
@@ -240,7 +231,7 @@ fn Guide.verdict(
   number = heading.number else return :doubtful
   signs = @signs(heading, fit, setting)
   is_question = @entry(fit).is_question
-  next = next_role(file, fit.last)
+  next = nearby.role_below(file, fit.last)
   is_answered = next is some(:prose | :typed)
 
   // An answer's list may well name a section, so a title needs its first question below it.

@@ -50,10 +50,8 @@ fn Guide.stops(self, file: [Line], at: Size, first: Str, among: [Size]) -> List<
 fn Guide.intact_ending(self, file: [Line], at: Size) -> Ending? {
   first = (try lines.read_heading(file[at].text)).wording
   var among = @exact_ends(file, at, first)
-  next = among.last().map(last => last + 1) else at
-  if file[next..].find_where(line => line.role is not :blank) is some(gap) {
-    among.push(next + gap)
-  }
+  next = if among.last() is some(last) { nearby.line_below(file, last) } else { at }
+  if next is some(line) { among.push(line) }
 
   place = try @stops(file, at, first, among)
     .last_where(end => @entries.has(wording_to(file, at, first, end)))
@@ -113,7 +111,7 @@ fn ends_word(file: [Line], place: Place) -> Bool {
 
 // Says whether the heading has a marker of its own, followed by text that's no hint's.
 fn Guide.is_above_answer(self, file: [Line], at: Size) -> Bool {
-  gap = file[at + 1..next_numbered(file, at)].find_where(line => line.role is :marker(_))
+  gap = file[at + 1..nearby.next_numbered(file, at)].find_where(line => line.role is :marker(_))
     else return false
   marker = at + 1 + gap
   text = match (file[marker].role, file.get(marker + 1)?.role) {
@@ -136,7 +134,7 @@ fn Guide.starts_longer(self, file: [Line], at: Size, first: Str, fit: Fit, missi
 // Finds the end of a question that was reworded or added, if it has a question mark in mid-line.
 fn Guide.changed_ending(self, file: [Line], at: Size, first: Str) -> Ending? {
   var among = @nearby_ends(file, at)
-  below = next_numbered(file, at)
+  below = nearby.next_numbered(file, at)
   if among.has(below) and @intact_ending(file, below) is not none {
     among.retain(line => line < below)
   }

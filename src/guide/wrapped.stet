@@ -7,7 +7,7 @@ fn Guide.fit_above_marker(self, file: [Line], at: Size, first: Str) -> Fit? {
   ends = @possible_ends(file, at)
   last = ends[ends.size - 1]
   is_one_paragraph = ends.size == last - at + 1
-  if not is_one_paragraph or not is_before_marker(file, last) { return none }
+  if not is_one_paragraph or not nearby.is_just_above_marker(file, last) { return none }
   @closest(last, joined(file, at, first, last))
 }
 
@@ -59,7 +59,7 @@ fn Guide.is_first_line(self, file: [Line], at: Size, first: Str, whole: Fit) -> 
 fn Guide.leads_into_question(self, file: [Line], at: Size) -> Bool {
   above = file.get(at - 1) else return false
   is_after_answer = match above.role {
-    :blank => file[..at].last_where(line => line.role is not :blank)?.role != :marker("")
+    :blank => nearby.line_above(file, at).map(line => file[line].role) != :marker("")
     :marker(answer) => not answer.is_empty()
     :prose | :typed => above.text.ends_with(".")
     :heading(_) => false
