@@ -40,7 +40,7 @@ fn next_with_digits(from: Heading, below: [Line]) -> Number? {
 // Says whether a line plainly starts an item with this kind of number, as "2.5 GHz" doesn't.
 fn is_item_like(line: Line, number: Number) -> Bool {
   line.role is :heading(Heading { number: some(other), wording, .. })
-    and other.is_in_series_with(number)
+    and other.has_same(:series, number)
     and (other.ends_in_first() or lines.ends_sentence(wording))
 }
 
@@ -64,7 +64,7 @@ pub fn Context.of(file: [Line], at: Size, above: Heading?, earlier: [Number]) ->
     },
     is_alone: above?.number is some(outer)
       and number.is_inside(outer)
-      and not earlier.any(other => other.is_in_series_with(number))
+      and not earlier.any(other => other.has_same(:series, number))
       and not file[at + 1..].any(line => is_item_like(line, number)),
     is_marked: nearby.has_marker(file, at),
   }
@@ -74,7 +74,7 @@ fn Context.is_led_into(self) -> Bool { @before.ends_with(":") }
 
 // Says whether the outline has a number that's written like this one, or that it's inside.
 fn Context.has_kin(self) -> Bool {
-  @earlier.any(other => @number.is_in_series_with(other) or @number.is_inside(other))
+  @earlier.any(other => @number.has_same(:series, other) or @number.is_inside(other))
 }
 
 // Says whether it follows an earlier number, however the two are written.
@@ -82,22 +82,22 @@ fn Context.comes_next(self) -> Bool { @earlier.any(other => @number.follows(othe
 
 fn Context.starts_series(self) -> Bool {
   (@next_digits else @next) is some(next)
-    and next.is_in_series_with(@number)
+    and next.has_same(:series, @number)
     and next.is_after(@number)
 }
 
 // Says whether it's between two numbers of its own kind, in order.
 fn Context.is_between_items(self) -> Bool {
   @starts_series()
-    and @earlier.any(other => @number.is_in_series_with(other) and @number.is_after(other))
+    and @earlier.any(other => @number.has_same(:series, other) and @number.is_after(other))
 }
 
 // Says whether the next number goes on from the earlier ones as if this one weren't there.
 fn Context.is_passed_over(self) -> Bool {
   next = @next_digits else return false
   not next.is_after(@number) and @earlier.any(other => {
-    @number.is_in_series_with(other)
-      and (next.is_in_series_with(other) or next.is_inside(other))
+    @number.has_same(:series, other)
+      and (next.has_same(:series, other) or next.is_inside(other))
       and next.is_after(other)
   })
 }
@@ -121,10 +121,10 @@ fn Context.is_in_sequence(self) -> Bool {
 
 // Says whether the outline could have skipped to it, or have started again under a new heading.
 fn Context.is_in_order(self) -> Bool {
-  starts_again = @number.is_first() and @above?.number?.is_in_series_with(@number) == false
+  starts_again = @number.is_first() and @above?.number?.has_same(:series, @number) == false
   not @is_passed_over() and @earlier.any(other => {
     @number.is_inside(other) and (not @number.ends_in_zero() or @starts_series())
-      or @number.is_in_series_with(other) and (starts_again or @number.could_skip_from(other))
+      or @number.has_same(:series, other) and (starts_again or @number.could_skip_from(other))
   })
 }
 

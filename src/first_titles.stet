@@ -6,12 +6,15 @@ import ./nesting
 import ./numbering { Number }
 import ./outline { Item, Outline }
 
-fn is_same_series(a: Number, b: Number) -> Bool {
-  a.word == b.word and (a.is_like(b) or a.follows(b) or b.follows(a))
+// Says whether two numbers could be those of titles at one level. Their word says most of that, so
+// this asks less than any `Kind`: they may be punctuated apart, and `Part I` may be beside
+// `Part J`.
+fn are_fellow_titles(a: Number, b: Number) -> Bool {
+  a.word == b.word and (a.has_same(:style, b) or a.follows(b) or b.follows(a))
 }
 
-fn is_other_of_series(item: Item, number: Number) -> Bool {
-  item.number is some(other) and other.parts != number.parts and is_same_series(other, number)
+fn is_other_fellow(item: Item, number: Number) -> Bool {
+  item.number is some(other) and other.parts != number.parts and are_fellow_titles(other, number)
 }
 
 // Says whether a line that could start a list is worth reading as an item, to see if it's a title.
@@ -38,8 +41,8 @@ data FirstTitle { number: Number, question: Number, next_title: Size }
 fn FirstTitle.at(items: Outline, asks: [Bool], at: Size) -> FirstTitle? {
   number = try items[at].number
   if not number.names_part() or not is_above_question(items, asks, at) { return none }
-  previous = items[..at].find_last_where(item => is_other_of_series(item, number))
-  next_title = at + try items[at..].find_where(item => is_other_of_series(item, number))
+  previous = items[..at].find_last_where(item => is_other_fellow(item, number))
+  next_title = at + try items[at..].find_where(item => is_other_fellow(item, number))
   next = try items[next_title].number
   if not next.follows(number) or previous is not none and not number.is_first() { return none }
 
@@ -48,7 +51,7 @@ fn FirstTitle.at(items: Outline, asks: [Bool], at: Size) -> FirstTitle? {
   is_alike = number.is_punctuated_like(next)
   for other in (previous else 0)..next_title {
     rival = items[other].number else continue
-    if rival.is_same_as(number)
+    if rival.is_same_number(number)
         and (other < at or is_above_question(items, asks, other))
         and (rival.is_punctuated_like(next), other < at) > (is_alike, false) {
       return none
@@ -66,11 +69,11 @@ fn FirstTitle.ends(self, item: Item, is_question: Bool, later: [Item]) -> Bool {
     and (@question.follows(outer) or outer.ends_in_digits() and @question.is_after(outer))
     and not @question.is_inside(outer)
     and not outer.ends_in_zero()
-  if runs_on or is_same_series(@number, outer) { return true }
+  if runs_on or are_fellow_titles(@number, outer) { return true }
   if not is_question { return false }
 
   // The parts are a question's own if they're numbered apart from it, and its numbering goes on.
-  @question.is_in_series_with(outer) or not later.any(other => {
+  @question.has_same(:series, outer) or not later.any(other => {
     other.number is some(number) and number.word == outer.word and number.continues(outer)
   })
 }
@@ -91,7 +94,7 @@ fn places(file: [Line]) -> Map<Size, nesting.Place> {
       is_indented = file[item.span.start].indent > file[above.span.start].indent + 1
       is_other_title = above.number is some(number)
         and number.names_part()
-        and not is_same_series(number, title.number)
+        and not are_fellow_titles(number, title.number)
       if not is_question and (is_indented or is_other_title) { break }
       if title.ends(above, is_question, items[title.next_title..]) {
         depth = min(depth, above.depth)

@@ -60,7 +60,7 @@ pub fn find_letters(file: [Line]) -> List<Size> {
 pub fn is_list_of_one(file: [Line], at: Size, number: Number) -> Bool {
   below = file[at + 1..]
   if below.first_where(line => line.heading_number()?.is_letter == true) is some(title)
-      and title.heading_number()?.is_same_as(number) == true {
+      and title.heading_number()?.is_same_number(number) == true {
     return true
   }
 
@@ -79,7 +79,7 @@ pub fn is_title_below_list(
 ) -> Bool {
   number = file[at].heading_number() else return false
   number.is_title()
-    and around.any(outer => number.follows(outer) and number.is_in_series_with(outer))
+    and around.any(outer => number.follows(outer) and number.has_same(:series, outer))
     and (not number.is_punctuated_like(listed) or is_original and is_past_options(file, at, number))
 }
 
@@ -87,7 +87,7 @@ pub fn is_title_below_list(
 // be the last `C.` before `D.`.
 fn is_past_options(file: [Line], at: Size, number: Number) -> Bool {
   below = file[at + 1..]
-  if nearby.number_below(file, at)?.is_like(number) != false { return false }
+  if nearby.number_below(file, at)?.has_same(:style, number) != false { return false }
   option = file[..at].find_last_where(
     line => line.heading_number() is some(item) and number.follows(item)
   ) else return false

@@ -314,7 +314,7 @@ fn rejoin_wrapped(edit lines: List<Line>, is_original: Bool) {
     number = heading.number else continue
     if number.starts_with_digit() { latest = number }
     earlier.retain(other => {
-      not other.is_in_series_with(number) or other.ends_in_zero() != number.ends_in_zero()
+      not other.has_same(:series, number) or other.ends_in_zero() != number.ends_in_zero()
     })
 
     earlier.push(number)

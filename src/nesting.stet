@@ -43,12 +43,12 @@ fn closest(open: [Clues], indent: Int, fits: fn(Number) -> Bool) -> Size? {
 fn is_count(number: Number) -> Bool { number.counts_questions() or number.is_bracketed_count() }
 
 // Says whether an open heading is numbered this way. `1.` and `(1)` aren't, nor are `1.1` and `Q1`.
-fn has_same_kind(open: [Clues], number: Number) -> Bool {
+fn has_open_series(open: [Clues], number: Number) -> Bool {
   deepest(open, outer => {
     if number.counts_questions() {
       outer.counts_questions()
     } else {
-      number.is_in_series_with(outer)
+      number.has_same(:series, outer)
     }
   }) is not none
 }
@@ -75,12 +75,12 @@ fn level_of_dotted(open: [Clues], number: Number) -> Int {
   }
 
   // Where sections are numbered 1.0 and 2.0, a 2.1 goes inside one.
-  if deepest(open, outer => number.is_like(outer) and outer.ends_in_zero()) is some(at)
-      and not (is_count(number) and has_same_kind(open, number)) {
+  if deepest(open, outer => number.has_same(:style, outer) and outer.ends_in_zero()) is some(at)
+      and not (is_count(number) and has_open_series(open, number)) {
     return if number.ends_in_zero() { at } else { at + 1 }
   }
 
-  if deepest(open, outer => number.is_like(outer)) is some(at) { return at }
+  if deepest(open, outer => number.has_same(:style, outer)) is some(at) { return at }
   open.find_where(outer => outer.number is some(n) and n.parts.size > number.parts.size)
     else open.size
 }
@@ -92,7 +92,7 @@ fn level_of_simple(open: [Clues], number: Number, indent: Int, has_dotted: Bool)
   if is_indented_under_title and not has_dotted { return open.size }
 
   // A `2.` only goes on from a `(1)` if no heading is written its own way.
-  may_differ = not has_same_kind(open, number)
+  may_differ = not has_open_series(open, number)
   previous = closest(open, indent, outer => {
     outer.parts.size == 1
       and outer.word == number.word
@@ -103,7 +103,7 @@ fn level_of_simple(open: [Clues], number: Number, indent: Int, has_dotted: Bool)
   if previous is some(at) { return at }
   if number.is_first() and not latest.has_answer { return open.size }
   alike = closest(open, indent, outer => {
-    number.is_like(outer) and (may_differ or number.is_punctuated_like(outer))
+    number.has_same(:style, outer) and (may_differ or number.is_punctuated_like(outer))
   })
 
   if alike is some(at) {
@@ -120,7 +120,7 @@ fn level_of_simple(open: [Clues], number: Number, indent: Int, has_dotted: Bool)
 
 // Says whether one of the original's sections is still at the top level, as "1." is after "3.2".
 fn is_moved_section(open: [Clues], number: Number) -> Bool {
-  open.first()?.number?.is_like(number) == true
+  open.first()?.number?.has_same(:style, number) == true
 }
 
 // For a heading with no number. At the same indentation, it's still inside a numbered title. If
@@ -137,7 +137,7 @@ fn level_by_indent(open: [Clues], indent: Int) -> Int {
 // The headings that are open at some point in a file.
 pub type Nest {
   open: List<Clues> = [],
-  kinds: List<Number> = [],       // the first number of each kind that it has had
+  series: List<Number> = [],      // the first number of each series that it has had
   has_dotted: Bool,               // whether the file has numbers such as 2.3
   has_counts: Bool = false,       // whether one such as Q1 or (1) has started a level
   has_inner_parts: Bool = false,  // whether a first title has gone inside another heading
@@ -149,7 +149,7 @@ pub fn Nest.new(has_dotted: Bool) -> Nest { Nest { has_dotted } }
 // also run on from an earlier section.
 fn Nest.starts_level(self, number: Number, depth: Int?) -> Bool {
   latest = @open.last() else return false
-  if not is_count(number) or has_same_kind(@open, number) { return false }
+  if not is_count(number) or has_open_series(@open, number) { return false }
   number.ends_in_first()
     or @has_counts
     or depth is some(known) and known > @open.size
@@ -190,7 +190,7 @@ pub fn Nest.enter(edit self, heading: Clues) -> (Size, Int) {
 
   // A question that's added after (a) with no number stands in for it, so that (b) comes beside it.
   number = heading.number else @open.get(level)?.number
-  if number is some(own) and not @has_had_kind(own) { @kinds.push(own) }
+  if number is some(own) and not @has_had_series(own) { @series.push(own) }
   if heading.first_title is not none and level > 0 { @has_inner_parts = true }
   @open.truncate(level)
   parent = @open.last()?.item else 0
@@ -203,8 +203,8 @@ pub fn Nest.note_answer(edit self) {
   if not @open.is_empty() { @open[@open.size - 1].has_answer = true }
 }
 
-pub fn Nest.has_had_kind(self, number: Number) -> Bool {
-  @kinds.any(kind => number.is_in_series_with(kind))
+pub fn Nest.has_had_series(self, number: Number) -> Bool {
+  @series.any(first => number.has_same(:series, first))
 }
 
 pub fn Nest.numbers(self) -> List<Number> { @open.filter_map(heading => heading.number) }

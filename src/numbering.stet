@@ -172,36 +172,47 @@ pub fn Number.is_numeric(self) -> Bool { @word.is_empty() and @parts.all(part =>
 
 pub fn Number.is_in_parentheses(self) -> Bool { @written.starts_with("(") }
 
-// Says whether two numbers are written alike, as `(b)` and `(f)` are.
-// Two `I.` are alike, even if only one is known to be a letter.
-pub fn Number.is_like(self, other: Number) -> Bool {
-  @word == other.word
-    and @parts.size == other.parts.size
-    and (@last() == other.last() or @style() == other.style())
-}
+// The ways in which two numbers can be of one kind. Each asks for more than the one above it.
+pub type Kind =
+  // They have the same word and depth, and end in the same sort of digits or letters, as `(b)` and
+  // `f.` do. It suits numbers that a vendor may have punctuated anew.
+  | style
+  // Both or neither are bare. It keeps the 2 of "2 High Street" from passing for a `2.`.
+  | form
+  // One list could have both, which `1.` and `2)` couldn't, nor `Q1` and `1.1`. It tells the levels
+  // of one file's outline apart.
+  | series
+  // Both or neither end in zero. Sections 1.0 and 2.0 are in series with their own questions, but
+  // the step to 2.0 has to be judged from 1.0 too, and not just from 1.4.
+  | rank
 
-// Like `is_like`, but also tells the `2.` of a heading from a bare 2.
-pub fn Number.is_written_like(self, other: Number) -> Bool {
-  @is_like(other) and @is_bare() == other.is_bare()
+pub fn Number.has_same(self, kind: Kind, other: Number) -> Bool {
+  match kind {
+    // Two `I.` have one style, even if only one is known to be a letter.
+    :style => @word == other.word
+      and @parts.size == other.parts.size
+      and (@last() == other.last() or @style() == other.style())
+    :form => @has_same(:style, other) and @is_bare() == other.is_bare()
+    :series => @has_same(:form, other)
+      and @is_punctuated_like(other)
+      and @counts_questions() == other.counts_questions()
+    :rank => @has_same(:series, other) and @ends_in_zero() == other.ends_in_zero()
+  }
 }
 
 // Says whether two numbers have the same word and brackets around them, as `2)` and `3.` don't.
+// Unlike a kind, it leaves their styles to `follows`, since `(i)` may come after `(h)`.
 pub fn Number.is_punctuated_like(self, other: Number) -> Bool {
   @word == other.word and @punctuation() == other.punctuation()
 }
 
 fn Number.punctuation(self) -> List<u8> { @written.bytes.filter(byte => byte is '(' | ')' | ':') }
 
-// Says whether one list could have both numbers, which `1.`, `2)` and a bare 3 couldn't.
-pub fn Number.is_in_series_with(self, other: Number) -> Bool {
-  @is_written_like(other)
-    and @is_punctuated_like(other)
-    and @counts_questions() == other.counts_questions()
-}
-
-pub fn Number.is_same_as(self, other: Number) -> Bool {
+// Says whether they're one and the same number, though it may be closed another way, as `2.` and
+// `2:` are. A `(2)` is some other item's, and a bare 2 may be a figure.
+pub fn Number.is_same_number(self, other: Number) -> Bool {
   @parts == other.parts
-    and @is_written_like(other)
+    and @has_same(:form, other)
     and @is_in_parentheses() == other.is_in_parentheses()
 }
 

@@ -46,7 +46,21 @@ test "knows which number comes next" {
   expect number("XX.").follows(number("XIX.")) and not number("B.").follows(number("a."))
   expect number("2.3").is_inside(number("2.")) and not number("2.").is_inside(number("2."))
   expect number("(a)").is_first() and number("i.").is_first() and not number("2.1").is_first()
-  expect number("(b)").is_like(number("f.")) and not number("1.").is_like(number("Section 1"))
+  expect number("(b)").has_same(:style, number("f."))
+    and not number("1.").has_same(:style, number("Section 1"))
+}
+
+fn shared_kinds(a: Str, b: Str) -> Text {
+  Kind.all.filter(kind => number(a).has_same(kind, number(b))).map(kind => kind.name).join(" ")
+}
+
+test shared_kinds {
+  "1.", "(a)"     => ""
+  "1.", "2 March" => "style"
+  "1.", "2)"      => "style form"
+  "Q1.", "1.1"    => "style form"
+  "1.0", "1.1"    => "style form series"
+  "1.1", "2.3"    => "style form series rank"
 }
 
 test "the number and the rest make up the line" (start: u8, text: Text) {

@@ -199,7 +199,7 @@ fn OpenAnswer.is_other_marker(self, line: Line) -> Bool {
 }
 
 fn OpenAnswer.note_listed(edit self, number: Number) {
-  @listed.retain(earlier => not earlier.is_like(number))
+  @listed.retain(earlier => not earlier.has_same(:style, number))
   @listed.push(number)
 }
 
@@ -284,7 +284,7 @@ fn ends_answer(
   // After "Answer: I. Fire", a `II.` doesn't go on from `Part I` or `I.1`.
   is_second_item = open.first_item is some(first) and number.follows(first)
   continues_outline = around.any(
-    outer => number.follows(outer) and (not is_second_item or number.is_like(outer))
+    outer => number.follows(outer) and (not is_second_item or number.has_same(:style, outer))
   ) or around.last() is some(question) and number.is_inside(question)
   continues_list = open.listed.any(listed => {
     number.follows(listed)
@@ -348,7 +348,7 @@ fn ends_answer(
   stands_apart = before.is_empty() or lines.ends_sentence(before) or is_asking
   if not stands_apart or heading.starts_in_lower_case() { return false }
   if figures.Context.of(file, at, none, around)
-        ?.is_figure_in_answer(is_known, nest.has_had_kind(number))
+        ?.is_figure_in_answer(is_known, nest.has_had_series(number))
       == true {
     return false
   }

@@ -34,7 +34,7 @@ fn Guide.faint_fit(
 ) -> Fit? {
   number = try heading.number
   next = lines.read_heading(file.get(nearby.next_numbered(file, at))?.text else "")?.number
-  is_taken = setting.number?.is_same_as(number) == true or next?.is_same_as(number) == true
+  is_taken = setting.number?.is_same_number(number) == true or next?.is_same_number(number) == true
   if is_taken or missing.entries.is_empty() or @hints.has(file[at].text) { return none }
 
   is_expected = setting.expects(number, next)
@@ -43,7 +43,7 @@ fn Guide.faint_fit(
   profile = wording.profile(joined(file, at, heading.wording, last))
   var best: Fit? = none, best_rank = (false, -1)
   for original, entry in missing.entries {
-    is_own = entry.rows.any(row => @original[row].number?.is_same_as(number) == true)
+    is_own = entry.rows.any(row => @original[row].number?.is_same_number(number) == true)
     if not is_own and not is_expected { continue }
     kept: Int = wording.kept(entry.profile, profile)
     is_version = has_same_start(heading.wording, original)

@@ -19,7 +19,7 @@ fn Guide.restore_letters(self, edit file: List<Line>) {
     for at in 0..file.size {
       heading = lines.read_heading(file[at].text) else continue
       number = heading.number else continue
-      if file[at].role is :typed or not number.is_same_as(own) { continue }
+      if file[at].role is :typed or not number.is_same_number(own) { continue }
       if @is_above_first_question(file, at, row)
           or @keeps_some_words(heading, wording.profile(heading.wording), row)
             and not lettering.goes_on_in_numerals(number, file[at + 1..]) {
@@ -42,7 +42,7 @@ fn Guide.first_title_signs(self, file: [Line], at: Size) -> TitleSigns? {
   profile = wording.profile(heading.wording)
   starts_series = number.names_part() and number.is_first()
   found = @first_titles.filter_map(row => {
-    has_number = starts_series or @original[row].number?.is_same_as(number) == true
+    has_number = starts_series or @original[row].number?.is_same_number(number) == true
     has_words = @keeps_some_words(heading, profile, row)
     has_first_question = (has_number or has_words) and @is_above_first_question(file, at, row)
     if not has_number and not has_first_question { return none }
@@ -86,11 +86,11 @@ fn Guide.doubt_first_title(self, file: [Line], at: Size, previous: Str, unfound:
     unfound.entries.has(title.wording)
   }
 
-  if next?.is_same_as(number) == true or not is_wanted { return none }
+  if next?.is_same_number(number) == true or not is_wanted { return none }
 
   // Just above a `Part B`, it's most likely a list's first item.
   is_in_place = @original[signs.row - 1].wording == previous
-  is_likely = if next is some(item) and item.is_like(number) and item.follows(number) {
+  is_likely = if next is some(item) and item.has_same(:style, number) and item.follows(number) {
     signs.has_words and is_in_place
   } else {
     signs.has_words or signs.has_first_question or is_in_place

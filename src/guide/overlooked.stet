@@ -74,7 +74,7 @@ fn Guide.fit_by_tag(self, file: [Line], at: Size, heading: Heading) -> Fit? {
 fn Doubt.is_repeated_by(self, file: [Line], at: Size, fit: Fit) -> Bool {
   (some(first), some(second)) =
     (file[@at].heading_number(), file[at].heading_number()) else return false
-  @fit.original == fit.original and first.is_like(second)
+  @fit.original == fit.original and first.has_same(:style, second)
 }
 
 fn Guide.follows_in_original(self, fit: Fit, previous: Str) -> Bool {

@@ -22,7 +22,7 @@ fn Setting.note_heading(edit self, file: [Line], at: Size) {
   }
 
   number = file[at].heading_number() else return
-  @outline.retain(earlier => not earlier.is_in_series_with(number))
+  @outline.retain(earlier => not earlier.has_same(:series, number))
   @outline.push(number)
 }
 
@@ -32,7 +32,7 @@ fn Setting.note_listed(edit self, line: Line) {
 
   // A figure such as "2.5 million" starts no list.
   if number.parts.size > 1 and heading.starts_in_lower_case() { return }
-  @listed.retain(earlier => not earlier.number.is_like(number))
+  @listed.retain(earlier => not earlier.number.has_same(:style, number))
   @listed.push(Listed { number, indent: line.indent })
 }
 
@@ -64,14 +64,14 @@ fn Guide.signs(self, heading: Heading, fit: Fit, setting: Setting) -> Signs {
   number = heading.number
     else return Signs { is_own: has_own_tag, is_alike: has_own_tag, is_expected: has_own_tag }
   like_own =
-    rows.filter_map(row => @original[row].number).filter(own => own.is_written_like(number))
+    rows.filter_map(row => @original[row].number).filter(own => own.has_same(:form, number))
   is_own = has_own_tag or like_own.any(own => own.parts == number.parts)
   is_like_own = not like_own.is_empty()
-  is_like_question = is_like_own or setting.number?.is_written_like(number) == true
+  is_like_question = is_like_own or setting.number?.has_same(:form, number) == true
 
   // Under an unnumbered question most numbers are the answer's, so there it takes a whole sentence.
   suits_outline = not number.starts_with_digit()
-    or setting.outline.any(outer => outer.is_written_like(number) or number.is_inside(outer))
+    or setting.outline.any(outer => outer.has_same(:form, number) or number.is_inside(outer))
   is_alike = is_own
     or is_like_question and setting.number is not none
     or suits_outline and setting.number is none and lines.ends_sentence(heading.wording)
@@ -166,7 +166,7 @@ fn Guide.is_answer_text(self, file: [Line], at: Size, heading: Heading, setting:
   if not setting.is_list_item(number) { return @is_wrapped_text(file, at, heading, setting) }
 
   question = setting.number else return true
-  is_next = number.is_like(question) and number.follows(question)
+  is_next = number.has_same(:style, question) and number.follows(question)
 
   // Looking for a fit is slow, and most items of a list have nothing below them to split off.
   may_run_on = nearby.role_below(file, at) == :prose
@@ -245,7 +245,9 @@ fn Guide.verdict(
     is_moved_section = signs.is_own
       and next is some(:heading(Heading { number: some(below), .. }))
       and below.parts.size > 1
-      and setting.outline.any(outer => outer.is_like(number) and outer.parts != number.parts)
+      and setting.outline.any(
+        outer => outer.has_same(:style, number) and outer.parts != number.parts
+      )
     is_moved_section
       or is_wanted
         and (signs.is_like_own and is_answered or signs.is_own and not number.starts_with_digit())
@@ -260,7 +262,7 @@ fn Guide.verdict(
 
     // A title that was moved to another depth has a number unlike its own.
     has_place = signs.is_next and not number.is_bare()
-      or setting.outline.any(outer => number.is_in_series_with(outer) and number.is_after(outer))
+      or setting.outline.any(outer => number.has_same(:series, outer) and number.is_after(outer))
     (is_question or has_place) and @starts_at(file, at, heading, fit)
   }
 

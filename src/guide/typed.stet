@@ -185,7 +185,7 @@ fn Guide.ending(
 fn Guide.asks_for_answer(self, fit: Fit, number: Number) -> Bool {
   entry = @entry(fit)
   if entry.is_question { return true }
-  alike = entry.rows.filter(row => @original[row].number?.is_like(number) == true)
+  alike = entry.rows.filter(row => @original[row].number?.has_same(:style, number) == true)
   not alike.is_empty() and alike.all(row => @original[row].answer is not none)
 }
 
