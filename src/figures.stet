@@ -44,7 +44,7 @@ fn is_item_like(line: Line, number: Number) -> Bool {
     and (other.ends_in_first() or lines.ends_sentence(wording))
 }
 
-pub fn Context.of(file: [Line], at: Size, above: Heading?, earlier: [Number]) -> Context? {
+pub fn Context.of(file: [Line], at: Size, above: Heading?, take earlier: List<Number>) -> Context? {
   :heading(heading) = file[at].role else return none
   number = try heading.number
   end = file[lines.sentence_end(file, at)].text

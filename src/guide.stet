@@ -10,6 +10,7 @@ part guide/wrapped
 
 import fnv
 import ./hints
+import ./latest { Latest }
 import ./lettering
 import ./lines { Heading, Known, Line }
 import ./matching
@@ -345,7 +346,7 @@ fn Guide.find_headings(self, edit file: List<Line>) -> Map<Size, Fit> {
       latest = at
       exact = @whole_exact_fit(file, at, heading.wording)
       if exact is none and is_in_answer and missing.is_answer_text(file, at, heading, setting) {
-        setting.note_listed(file[at])
+        setting.note_listed(file, at)
       } else {
         setting.note_heading(file, at)
         may_start = exact is not none or @hints.has(file[at].text)

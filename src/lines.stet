@@ -1,6 +1,7 @@
 // Says what each line of a file looks like. Whether a numbered line really starts a question
 // depends on the lines around it, and is left to the outline module.
 import ./figures
+import ./latest { Latest }
 import ./lettering
 import ./nearby
 import ./nesting
@@ -269,7 +270,7 @@ fn reads_on_from(heading: Heading, number: Number, before: Str) -> Bool {
 
 // Like `is_wrapped`, for a number of any kind that has no place in the outline. `earlier` has the
 // latest number of each kind among the headings.
-fn is_out_of_sequence(lines: [Line], at: Size, heading: Heading, earlier: [Number]) -> Bool {
+fn is_out_of_sequence(lines: [Line], at: Size, heading: Heading, earlier: Latest) -> Bool {
   number = heading.number else return false
   if heading.tag is not none
       or earlier.any(other => number.continues(other))
@@ -285,11 +286,11 @@ fn is_out_of_sequence(lines: [Line], at: Size, heading: Heading, earlier: [Numbe
 fn rejoin_wrapped(edit lines: List<Line>, is_original: Bool) {
   claim has_same_text(lines, old lines)
 
-  var latest: Number? = none, earlier = List<Number>(), is_in_answer = false
+  var latest: Number? = none, earlier = Latest.of_each(:rank), is_in_answer = false
   var above: Heading? = none
   for at in 0..lines.size {
     if lines[at].role is :marker(_) { is_in_answer = true }
-    numbered = figures.Context.of(lines, at, above, earlier)
+    numbered = figures.Context.of(lines, at, above, earlier.numbers())
     if numbered is some(context) {
       if lines[at].text.starts_with("[") {
         if context.is_figure_after_tag() { lines[at].keep_figure() }
@@ -313,11 +314,7 @@ fn rejoin_wrapped(edit lines: List<Line>, is_original: Bool) {
     above = heading
     number = heading.number else continue
     if number.starts_with_digit() { latest = number }
-    earlier.retain(other => {
-      not other.has_same(:series, number) or other.ends_in_zero() != number.ends_in_zero()
-    })
-
-    earlier.push(number)
+    earlier.note(number, at)
   }
 }
 

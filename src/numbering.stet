@@ -238,6 +238,12 @@ pub fn Number.follows(self, earlier: Number) -> Bool {
   })
 }
 
+// Like `follows`, for an answer's own list. A `3.` doesn't go on from a bare 2, which is more
+// likely a figure.
+pub fn Number.is_next_item_after(self, listed: Number) -> Bool {
+  @follows(listed) and (@is_bare() or not listed.is_bare())
+}
+
 // Says whether it has the next letter of the alphabet, as `Part I` has after `Part H`.
 pub fn Number.is_letter_after(self, earlier: Number) -> Bool {
   (@names_part() and @word == earlier.word or @is_punctuated_like(earlier))

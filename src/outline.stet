@@ -1,5 +1,6 @@
 // Recovers the tree of sections, questions and answers from a file's lines.
 import ./figures
+import ./latest { Latest }
 import ./lettering
 import ./lines { Heading, Line }
 import ./nearby
@@ -188,7 +189,7 @@ data OpenAnswer {
   marker: Text?,  // the word that opened it, in lower case
   indent: Int,
   is_numbered: Bool,               // whether its question is
-  listed: List<Number> = [],       // the latest number of each kind in the answer's own lists
+  listed: Latest,                  // the numbers in the answer's own lists
   first_item: Number?,             // the number that it starts with, as in "Answer: I. Fire"
   has_other_marker: Bool = false,  // whether a line of it starts with a marker of another kind
   awaits_marker: Bool,             // whether it's a typed answer, whose marker may be yet to come
@@ -196,11 +197,6 @@ data OpenAnswer {
 
 fn OpenAnswer.is_other_marker(self, line: Line) -> Bool {
   line.role is :marker(_) and @marker is some(word) and marker_word(line) != word
-}
-
-fn OpenAnswer.note_listed(edit self, number: Number) {
-  @listed.retain(earlier => not earlier.has_same(:style, number))
-  @listed.push(number)
 }
 
 // Says whether the numbered lines below `number` run on from it, or open lists inside it, until one
@@ -287,8 +283,7 @@ fn ends_answer(
     outer => number.follows(outer) and (not is_second_item or number.has_same(:style, outer))
   ) or around.last() is some(question) and number.is_inside(question)
   continues_list = open.listed.any(listed => {
-    number.follows(listed)
-      and (number.is_bare() or not listed.is_bare())
+    number.is_next_item_after(listed)
       and not lettering.is_title_below_list(file, at, listed, around, is_original)
   })
 
@@ -432,7 +427,7 @@ fn marker_word(line: Line) -> Text? {
   if line.role is :marker(_) { line.text.cut(':').0.trim_end().lower_ascii() } else { none }
 }
 
-fn Reader.start_answer(edit self, line: Line, opening: Opening) {
+fn Reader.start_answer(edit self, file: [Line], at: Size, opening: Opening) {
   // The marker below a typed answer goes on with it.
   if @item.answer is none {
     @item.answer = []
@@ -440,6 +435,7 @@ fn Reader.start_answer(edit self, line: Line, opening: Opening) {
   }
 
   @nest.note_answer()
+  line = file[at]
   is_numbered = @item.number is not none
   start = match line.role {
     :marker(text) => lines.read_heading(text)?.number
@@ -448,11 +444,13 @@ fn Reader.start_answer(edit self, line: Line, opening: Opening) {
   }
 
   first_item = if start?.is_first() == true { start } else { none }
+  var listed = Latest.of_each(:style)
+  if first_item is some(number) and opening == :typed { listed.note(number, at) }
   @answer = OpenAnswer {
     marker: marker_word(line),
     indent: line.indent,
     is_numbered,
-    listed: if first_item is some(number) and opening == :typed { [number] } else { [] },
+    listed,
     first_item,
     awaits_marker: opening == :typed,
   }
@@ -475,7 +473,7 @@ fn Reader.add_marker(edit self, file: [Line], at: Size, text: Str) {
   }
 
   proof later_lead_changes_nothing(file, @item.span.answer_start, at, at)
-  @start_answer(file[at], :marked)
+  @start_answer(file, at, :marked)
   @item.span.marker = at
 
   // A bare marker is no paragraph break.
@@ -505,7 +503,7 @@ pub fn read(file: [Line], is_original: Bool = false) -> Outline {
     match line.role {
       :blank | :prose => reader.add_line(file, at)
       :typed => {
-        if reader.answer is none { reader.start_answer(line, :typed) }
+        if reader.answer is none { reader.start_answer(file, at, :typed) }
         reader.add_line(file, at)
       }
       // An answer about incidents may well have a line that starts with "Response:".
@@ -520,7 +518,7 @@ pub fn read(file: [Line], is_original: Bool = false) -> Outline {
       :heading(heading) => {
         if edit reader.answer is some(open)
             and not ends_answer(file, at, heading, open, reader.nest, is_original) {
-          if heading.number is some(number) { open.note_listed(number) }
+          if heading.number is some(number) { open.listed.note(number, at) }
           reader.add_line(file, at)
         } else {
           reader.start_item(file, at, heading)
@@ -528,7 +526,7 @@ pub fn read(file: [Line], is_original: Bool = false) -> Outline {
       }
     }
 
-    if line.ends_wording and reader.answer is none { reader.start_answer(line, :unmarked) }
+    if line.ends_wording and reader.answer is none { reader.start_answer(file, at, :unmarked) }
   }
 
   reader.finish_item(file, Item { line: 0 })

@@ -127,7 +127,7 @@ fn Guide.overlooked(self, file: [Line], fits: [Fit?], items: Outline) -> List<Si
       }
     }
 
-    if is_heading { setting.note_heading(file, at) } else { setting.note_listed(line) }
+    if is_heading { setting.note_heading(file, at) } else { setting.note_listed(file, at) }
   }
 
   if questions.is_empty() { @needed(file, doubts, items) } else { questions }

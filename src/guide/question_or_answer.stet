@@ -2,15 +2,13 @@
 // never refused for the words or the punctuation that the answer ends with.
 part of guide
 
-data Listed { number: Number, indent: Int }
-
 // What comes before a line.
 data Setting {
-  heading: Size? = none,       // the line of the latest heading
-  number: Number? = none,      // that heading's
-  indent: Int = 0,             // that heading's
-  outline: List<Number> = [],  // the latest number of each kind among the headings
-  listed: List<Listed> = [],   // the latest of each kind in the answer's own lists
+  heading: Size? = none,                      // the line of the latest heading
+  number: Number? = none,                     // that heading's
+  indent: Int = 0,                            // that heading's
+  outline: Latest = Latest.of_each(:series),  // the headings' numbers
+  listed: Latest = Latest.of_each(:style),    // the numbers in the answer's own lists
 }
 
 fn Setting.note_heading(edit self, file: [Line], at: Size) {
@@ -22,26 +20,24 @@ fn Setting.note_heading(edit self, file: [Line], at: Size) {
   }
 
   number = file[at].heading_number() else return
-  @outline.retain(earlier => not earlier.has_same(:series, number))
-  @outline.push(number)
+  @outline.note(number, at)
 }
 
-fn Setting.note_listed(edit self, line: Line) {
-  :heading(heading) = line.role else return
+fn Setting.note_listed(edit self, file: [Line], at: Size) {
+  :heading(heading) = file[at].role else return
   number = heading.number else return
 
   // A figure such as "2.5 million" starts no list.
   if number.parts.size > 1 and heading.starts_in_lower_case() { return }
-  @listed.retain(earlier => not earlier.number.has_same(:style, number))
-  @listed.push(Listed { number, indent: line.indent })
+  @listed.note(number, at)
 }
 
-fn Setting.listed_before(self, number: Number) -> Listed? {
-  @listed.first_where(listed => {
-    number.parts.size == listed.number.parts.size
-      and number.follows(listed.number)
-      and number.is_punctuated_like(listed.number)
-      and (number.is_bare() or not listed.number.is_bare())
+// Finds the line of the list's item that a number goes on from.
+fn Setting.listed_before(self, number: Number) -> Size? {
+  @listed.line_where(listed => {
+    number.parts.size == listed.parts.size
+      and number.is_next_item_after(listed)
+      and number.is_punctuated_like(listed)
   })
 }
 
@@ -239,7 +235,8 @@ fn Guide.verdict(
     or next is some(:heading(inner)) and inner.number?.is_first() == true
     or @entry(fit).rows.any(row => @is_above_first_question(file, at, row))
   is_possible = if setting.listed_before(number) is some(listed) {
-    is_in_indented_list = file[at].indent == listed.indent and listed.indent > setting.indent
+    is_in_indented_list =
+      file[at].indent == file[listed].indent and file[listed].indent > setting.indent
     is_wanted and signs.is_expected and not is_in_indented_list
   } else if number.is_first() {
     is_moved_section = signs.is_own
