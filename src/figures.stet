@@ -1,144 +1,62 @@
 // Tells a figure at the start of a line, as in "14 March 2027", from a number of the outline. A
 // change to a number is only called renumbering, so it takes evidence for a line to have one.
+part figures/context, figures/mid_sentence
+
+import ./latest { Latest }
 import ./lines { Heading, Line }
 import ./nearby
 import ./numbering { Number }
 
-// A line that starts with a number or a figure, and what's around it.
-pub type Context {
-  number: Number,
-  heading: Heading,
-  is_asking: Bool,  // whether it starts a sentence that ends in a question mark
-  is_fragment: Bool,  // whether it has no sentence, as a date or a title hasn't
-  before: Text,  // the nearest line above that isn't blank
-  above: Heading?,  // the latest heading
-  earlier: List<Number>,  // the latest number of each kind among the headings
-  next: Number?,  // that of the next line that looks like a heading
-  is_marked: Bool,  // whether a marker comes before that line
-  next_digits: Number?,  // the next number that starts with a digit, past any titles
-  is_alone: Bool,  // whether it's inside the latest heading's, but no other heading has its kind
+// What comes before a line.
+data Above {
+  heading: Heading? = none,  // the latest one
+  numbers: Latest = Latest.of_each(:rank),  // the headings' numbers
+  digits: Number? = none,  // the last of those to start with a digit, even if an `A.1` replaced it
+  is_in_answer: Bool = false,  // whether there's a marker below that heading
 }
 
-// Says whether it starts as "5.0 million pounds" does.
-fn is_quantity(heading: Heading) -> Bool {
-  heading.number?.is_plain() == true and heading.starts_in_lower_case()
-}
+// Makes wording of each number that's only a figure, as far as the file itself shows.
+pub fn mark(edit file: List<Line>, is_original: Bool) {
+  claim lines.has_same_text(file, old file)
 
-// Only a line that's no quantity looks past those, or a long table of them would be slow.
-fn next_with_digits(from: Heading, below: [Line]) -> Number? {
-  for line in below {
-    :heading(heading) = line.role else continue
-    number = heading.number else continue
-    if number.starts_with_digit() and (is_quantity(from) or not is_quantity(heading)) {
-      return number
+  var above = Above {}
+  for at in 0..file.size {
+    if file[at].role is :marker(_) { above.is_in_answer = true }
+    if is_figure(file, at, above, is_original) {
+      if file[at].starts_with_tag() { file[at].keep_figure() } else { file[at].make_prose() }
     }
-  }
 
-  none
-}
-
-// Says whether a line plainly starts an item with this kind of number, as "2.5 GHz" doesn't.
-fn is_item_like(line: Line, number: Number) -> Bool {
-  line.role is :heading(Heading { number: some(other), wording, .. })
-    and other.has_same(:series, number)
-    and (other.ends_in_first() or lines.ends_sentence(wording))
-}
-
-pub fn Context.of(file: [Line], at: Size, above: Heading?, take earlier: List<Number>) -> Context? {
-  :heading(heading) = file[at].role else return none
-  number = try heading.number
-  end = file[lines.sentence_end(file, at)].text
-  Context {
-    number,
-    heading,
-    is_asking: end.ends_with("?"),
-    is_fragment: heading.wording.is_empty() or not lines.ends_sentence(end),
-    before: nearby.line_above(file, at).map(line => file[line].text) else "",
-    above,
-    earlier,
-    next: nearby.next_heading(file, at)?.heading_number(),
-    next_digits: if number.starts_with_digit() {
-      next_with_digits(heading, file[at + 1..])
-    } else {
-      none
-    },
-    is_alone: above?.number is some(outer)
-      and number.is_inside(outer)
-      and not earlier.any(other => other.has_same(:series, number))
-      and not file[at + 1..].any(line => is_item_like(line, number)),
-    is_marked: nearby.has_marker(file, at),
+    :heading(heading) = file[at].role else continue
+    above.is_in_answer = false
+    above.heading = heading
+    number = heading.number else continue
+    if number.starts_with_digit() { above.digits = number }
+    above.numbers.note(number, at)
   }
 }
 
-fn Context.is_led_into(self) -> Bool { @before.ends_with(":") }
+// The first of these rules that applies decides.
+fn is_figure(file: [Line], at: Size, above: Above, is_original: Bool) -> Bool {
+  if file[at].role is not :heading(_) { return false }
+  context = Context.of(file, at, above.heading, above.numbers.numbers()) else return false
+  if file[at].starts_with_tag() { return context.is_figure_after_tag() }
 
-// Says whether the outline has a number that's written like this one, or that it's inside.
-fn Context.has_kin(self) -> Bool {
-  @earlier.any(other => @number.has_same(:series, other) or @number.is_inside(other))
+  // In a copy's answer, it's left to the later steps.
+  if above.is_in_answer { return is_original and context.starts_unnumbered_question() }
+  if context.goes_on_with_wording(is_original) { return true }
+  if context.fits_outline() { return false }
+  at > 0 and file[at - 1].role is not :blank and context.is_mid_sentence(above.digits)
 }
 
-// Says whether it follows an earlier number, however the two are written.
-fn Context.comes_next(self) -> Bool { @earlier.any(other => @number.follows(other)) }
-
-fn Context.starts_series(self) -> Bool {
-  (@next_digits else @next) is some(next)
-    and next.has_same(:series, @number)
-    and next.is_after(@number)
+// Says whether a figure below one of the original's markers starts a question that has no number,
+// as in "24 Hour support is provided."
+fn Context.starts_unnumbered_question(self) -> Bool {
+  @is_marked
+    and not (@has_kin() or @comes_next() or @starts_series() or @heading.wording.has('?'))
+    and @goes_on_with_wording(is_original: false)
 }
 
-// Says whether it's between two numbers of its own kind, in order.
-fn Context.is_between_items(self) -> Bool {
-  @starts_series()
-    and @earlier.any(other => @number.has_same(:series, other) and @number.is_after(other))
-}
-
-// Says whether the next number goes on from the earlier ones as if this one weren't there.
-fn Context.is_passed_over(self) -> Bool {
-  next = @next_digits else return false
-  not next.is_after(@number) and @earlier.any(other => {
-    @number.has_same(:series, other)
-      and (next.has_same(:series, other) or next.is_inside(other))
-      and next.is_after(other)
-  })
-}
-
-// Says whether the next number only makes sense after this one.
-fn Context.is_confirmed(self) -> Bool {
-  next = @next else return false
-  is_explained =
-    @earlier.any(other => not other.is_title() and (next.continues(other) or next.is_inside(other)))
-  if is_explained or not (next.continues(@number) or next.is_inside(@number)) { return false }
-
-  // The lines of "Each server has:", "2 CPUs" and "3 Disks" are no list.
-  is_specified = @is_led_into() and @is_fragment and not @is_marked and not @number.ends_in_first()
-  next.is_inside(@number) and (@has_kin() or not @is_marked)
-    or (@comes_next() or @starts_series()) and (@has_kin() or not is_specified)
-}
-
-fn Context.is_in_sequence(self) -> Bool {
-  @earlier.any(other => @number.continues(other)) and not @is_passed_over() or @is_confirmed()
-}
-
-// Says whether the outline could have skipped to it, or have started again under a new heading.
-fn Context.is_in_order(self) -> Bool {
-  starts_again = @number.is_first() and @above?.number?.has_same(:series, @number) == false
-  not @is_passed_over() and @earlier.any(other => {
-    @number.is_inside(other) and (not @number.ends_in_zero() or @starts_series())
-      or @number.has_same(:series, other) and (starts_again or @number.could_skip_from(other))
-  })
-}
-
-// Says whether it could be the first number under a title such as `Section B Staff`.
-fn Context.is_under_title(self) -> Bool {
-  @above?.number?.is_title() == true
-    and (@number.ends_in_first()
-      or @has_kin()
-      or not @is_fragment and (not @is_led_into() or @starts_series())
-      or not lines.ends_sentence(@before))
-}
-
-// Says whether the line is a heading, even if the one above stops in mid-sentence, as a title does.
-pub fn Context.fits_outline(self) -> Bool {
+fn Context.fits_outline(self) -> Bool {
   if @heading.wording.is_empty()
       or @heading.starts_in_lower_case()
       or not @number.starts_with_digit() {
@@ -153,6 +71,7 @@ pub fn Context.fits_outline(self) -> Bool {
   @is_between_items()
 }
 
+// Says whether the line is a heading, even if the one above stops in mid-sentence, as a title does.
 // A colon may also end a title, or a field of a form that has no markers.
 fn Context.is_item_after_colon(self) -> Bool {
   if @heading.wording.is_empty() { return false }
@@ -220,32 +139,29 @@ fn Context.is_in_introduction(self) -> Bool {
     and not @before.is_empty()
 }
 
-// Says whether a line with no tag in front starts with a figure, and so is no heading by itself.
-pub fn Context.is_figure(self, is_in_answer: Bool, is_original: Bool) -> Bool {
-  if not is_in_answer { return @goes_on_with_wording(is_original) }
-
-  // It may start a question that has no number. In a copy, that's for the guide to say.
-  is_original
-    and @is_marked
-    and not (@has_kin() or @comes_next() or @starts_series() or @heading.wording.has('?'))
-    and @goes_on_with_wording(is_original: false)
-}
-
-// The same for a line of a vendor's answer that has no marker or questions below it. `is_known` is
-// whether its words are like one of the original's wordings, and `is_usual` whether any heading
-// above has its kind of number.
-pub fn Context.is_figure_in_answer(self, is_known: Bool, is_usual: Bool) -> Bool {
-  if not @number.is_plain() or @heading.tag is not none or @is_asking { return false }
-  if is_known and not @number.is_bare() { return false }
-  not is_usual or not @earlier.any(other => @number.continues(other)) or @is_passed_over()
-}
-
-// The same for what follows a tag, as in "[SLA-2] 24 Hour support is provided."
-pub fn Context.is_figure_after_tag(self) -> Bool {
+// Says whether what follows a tag is a figure, as in "[SLA-2] 24 Hour support is provided."
+fn Context.is_figure_after_tag(self) -> Bool {
   if not @number.is_plain() or @is_in_sequence() or @is_in_order() { return false }
 
   // Failing that, it takes two signs of a number.
   is_dotted = @number.is_numeric() and not @number.is_bare()
   is_placed = @number.ends_in_first() or @starts_series()
   [is_dotted, @is_asking, is_placed].count(sign => sign) < 2
+}
+
+// Judges a line of a vendor's answer that has no marker or questions below it. `around` has the
+// numbers of the headings that it's inside, and `is_usual` is whether any heading above is in
+// series with it.
+pub fn is_figure_in_answer(file: [Line], at: Size, around: [Number], is_usual: Bool) -> Bool {
+  context = Context.of(file, at, none, around) else return false
+  number = context.number
+  if not number.is_plain() or context.heading.tag is not none or context.is_asking { return false }
+  if file[at].known is not none and not number.is_bare() { return false }
+  not is_usual or not around.any(other => number.continues(other)) or context.is_passed_over()
+}
+
+// The same for a line of one of the original's hints, such as "2.5 million)".
+pub fn is_figure_in_hint(heading: Heading) -> Bool {
+  heading.number is some(number)
+    and (number.is_bare() or number.starts_with_digit() and heading.starts_in_lower_case())
 }

@@ -1,9 +1,7 @@
 // Says what each line of a file looks like. Whether a numbered line really starts a question
 // depends on the lines around it, and is left to the outline module.
 import ./figures
-import ./latest { Latest }
 import ./lettering
-import ./nearby
 import ./nesting
 import ./numbering { Number }
 
@@ -73,6 +71,9 @@ pub fn Line.heading_number(self) -> Number? {
   if @role is :heading(heading) { heading.number } else { none }
 }
 
+// Says whether a heading has its tag in front of any number.
+pub fn Line.starts_with_tag(self) -> Bool { @text.starts_with("[") }
+
 pub fn Line.make_prose(edit self) { @role = :prose }
 
 // Gives a line that was taken for prose the role that it has by itself.
@@ -108,7 +109,7 @@ pub spec fn Line.after_lead(self) -> Text {
 const tab_width = 8
 
 // A line this long that stops in mid-sentence was probably wrapped.
-const long_line = 50
+pub const long_line = 50
 
 const markers: List<Text> = ["answer", "response", "reply", "vendor answer", "vendor response"]
 const longest_marker = "vendor response :".size
@@ -221,102 +222,6 @@ pub fn sentence_end(file: [Line], at: Size) -> Size {
 pub fn starts_in_lower_case(text: Str) -> Bool { text.get(0) is some('a'..='z') }
 
 pub fn Heading.starts_in_lower_case(self) -> Bool { starts_in_lower_case(@wording) }
-
-// Says whether a number is the middle of a sentence that `before` began, as in "Do you hold a SOC"
-// and then "2 Type II report?". `latest` is the number of the last heading that had digits.
-fn is_wrapped(heading: Heading, before: Str, latest: Number) -> Bool {
-  number = heading.number else return false
-  if ends_sentence(before) or not number.starts_with_digit() or heading.tag is not none {
-    return false
-  }
-
-  is_list_item =
-    number.written != number.parts.join(".") and (number.is_first() or number.follows(latest))
-  if is_list_item or number.is_inside(latest) { return false }
-  if number.is_bare() or heading.starts_in_lower_case() or heading.wording.is_empty() {
-    return true
-  }
-
-  before.size >= long_line and not number.follows(latest)
-}
-
-// Lists the numbers that stand inside a text, as in "on (a) disks and (b) tapes".
-fn inline_numbers(text: Str) -> List<Number> {
-  text.words()
-    .filter_map(word => numbering.split_number(word)?.0)
-    .filter(number => number.is_in_parentheses())
-}
-
-// Says whether a numbered line reads like the rest of the sentence that `before` began.
-fn reads_on_from(heading: Heading, number: Number, before: Str) -> Bool {
-  // A sub-question may have a list of its own, as in "(a) Do you encrypt (a) disks and (b) tapes?".
-  later = inline_numbers(heading.wording)
-  starts_own_list = later.any(other => other.parts == number.parts)
-  if inline_numbers(before).any(earlier => number.continues(earlier))
-      or later.any(other => other.continues(number)) and not starts_own_list {
-    return not ends_sentence(before)
-  }
-
-  is_quantity = number.is_numeric()
-    and heading.starts_in_lower_case()
-    and (number.parts.size > 1 or number.is_in_parentheses())
-  if is_quantity { return not ends_sentence(before) or before.ends_with(":") }
-  if ends_sentence(before) or number.ends_in_first() { return false }
-  number.is_bare()
-    or heading.starts_in_lower_case()
-    or heading.wording.is_empty()
-    or before.size >= long_line
-}
-
-// Like `is_wrapped`, for a number of any kind that has no place in the outline. `earlier` has the
-// latest number of each kind among the headings.
-fn is_out_of_sequence(lines: [Line], at: Size, heading: Heading, earlier: Latest) -> Bool {
-  number = heading.number else return false
-  if heading.tag is not none
-      or earlier.any(other => number.continues(other))
-      or not reads_on_from(heading, number, lines[at - 1].text) {
-    return false
-  }
-
-  next = nearby.next_heading(lines, at)?.heading_number() else return true
-  next.parts.size < number.parts.size or not next.continues(number)
-}
-
-// Turns the numbers that only start a line because a question was wrapped there into prose.
-fn rejoin_wrapped(edit lines: List<Line>, is_original: Bool) {
-  claim has_same_text(lines, old lines)
-
-  var latest: Number? = none, earlier = Latest.of_each(:rank), is_in_answer = false
-  var above: Heading? = none
-  for at in 0..lines.size {
-    if lines[at].role is :marker(_) { is_in_answer = true }
-    numbered = figures.Context.of(lines, at, above, earlier.numbers())
-    if numbered is some(context) {
-      if lines[at].text.starts_with("[") {
-        if context.is_figure_after_tag() { lines[at].keep_figure() }
-      } else if context.is_figure(is_in_answer, is_original) {
-        lines[at].make_prose()
-      }
-    }
-
-    :heading(heading) = lines[at].role else continue
-    if not is_in_answer
-        and at > 0
-        and lines[at - 1].role is not :blank
-        and numbered?.fits_outline() != true
-        and (latest is some(last) and is_wrapped(heading, lines[at - 1].text, last)
-          or is_out_of_sequence(lines, at, heading, earlier)) {
-      lines[at].role = :prose
-      continue
-    }
-
-    is_in_answer = false
-    above = heading
-    number = heading.number else continue
-    if number.starts_with_digit() { latest = number }
-    earlier.note(number, at)
-  }
-}
 
 // `A:` is too common inside answers to count as a marker, unless the file has no other kind, or
 // starts with it and has no `B:` to make it an option.
@@ -455,7 +360,7 @@ pub fn read(file: Str, is_original: Bool = false) -> List<Line> {
   spec split = lines
   accept_short_markers(edit lines)
   for at in lettering.find_letters(lines) { lines[at].read_as_letter() }
-  rejoin_wrapped(edit lines, is_original)
+  figures.mark(edit lines, is_original)
   proof same_text_same_characters(lines, split)
   lines
 }

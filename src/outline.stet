@@ -335,18 +335,13 @@ fn ends_answer(
 
   // What's left may be a sentence of the answer that was wrapped just before a number.
   if is_original {
-    is_figure = number.starts_with_digit() and heading.starts_in_lower_case()
-    return continues_outline or not (is_figure or number.is_bare())
+    return continues_outline or not figures.is_figure_in_hint(heading)
   }
 
   before = file[at - 1].text
   stands_apart = before.is_empty() or lines.ends_sentence(before) or is_asking
   if not stands_apart or heading.starts_in_lower_case() { return false }
-  if figures.Context.of(file, at, none, around)
-        ?.is_figure_in_answer(is_known, nest.has_had_series(number))
-      == true {
-    return false
-  }
+  if figures.is_figure_in_answer(file, at, around, nest.has_had_series(number)) { return false }
 
   if number.is_letter
       and not is_known

@@ -42,13 +42,12 @@ fn Guide.figure_at(self, file: [Line], at: Size) -> Figure? {
     return :later_word
   }
 
-  is_after_tag = file[at].text.starts_with("[")
   found: Figure = if heading.tag is none
       and at > 0
       and @figures.has(figure_key(before, figure, after)) {
     :later_word
   } else if file[at].role is :heading(_)
-      and (is_after_tag or heading.tag is none and nearby.has_marker(file, at))
+      and (file[at].starts_with_tag() or heading.tag is none and nearby.has_marker(file, at))
       and @figures.has(figure_key("", figure, after)) {
     :first_word
   } else {
