@@ -1,5 +1,12 @@
 // Tells a figure at the start of a line, as in "14 March 2027", from a number of the outline. A
 // change to a number is only called renumbering, so it takes evidence for a line to have one.
+//
+// It's decided in three steps, and a later one overrules an earlier:
+// 1. `mark` goes by the file's own numbering, as its lines are read.
+// 2. For a copy, the guide then goes by the original's wordings, and may decide either way. That's
+//    in guide/known_figures.stet.
+// 3. As the outline is built, a number that's left in an answer block may still be a figure.
+//    `is_figure_in_answer` and `is_figure_in_hint` are asked if nothing else makes it a heading.
 part figures/context, figures/mid_sentence
 
 import ./latest { Latest }
@@ -43,17 +50,18 @@ fn is_figure(file: [Line], at: Size, above: Above, is_original: Bool) -> Bool {
 
   // In a copy's answer, it's left to the later steps.
   if above.is_in_answer { return is_original and context.starts_unnumbered_question() }
-  if context.goes_on_with_wording(is_original) { return true }
+  if context.goes_on_with_wording(if is_original { :strict } else { :loose }) { return true }
   if context.fits_outline() { return false }
   at > 0 and file[at - 1].role is not :blank and context.is_mid_sentence(above.digits)
 }
 
 // Says whether a figure below one of the original's markers starts a question that has no number,
-// as in "24 Hour support is provided."
+// as in "24 Hour support is provided." The marker has ended the wording above, so a sentence here
+// is an item either way, and being out of order isn't enough to cost it its number.
 fn Context.starts_unnumbered_question(self) -> Bool {
   @is_marked
     and not (@has_kin() or @comes_next() or @starts_series() or @heading.wording.has('?'))
-    and @goes_on_with_wording(is_original: false)
+    and @goes_on_with_wording(:loose)
 }
 
 fn Context.fits_outline(self) -> Bool {
@@ -82,47 +90,73 @@ fn Context.is_item_after_colon(self) -> Bool {
   is_in_title or not @is_marked and (has_items_below or not @number.is_bare())
 }
 
-// Says whether the line goes on with the wording above it, whatever that ends with.
-fn Context.goes_on_with_wording(self, is_original: Bool) -> Bool {
-  above = @above else return @is_in_introduction()
-  if @heading.tag is not none or not @number.starts_with_figure() or @is_in_sequence() {
-    return false
-  }
+// How far a file's numbers can be trusted to be in order. If they can, even a whole sentence is
+// wording when its number is out of place. If not, it may be a question that was moved or added.
+type Order = strict | loose
 
+// Says whether the line goes on with the wording above it, whatever that ends with.
+fn Context.goes_on_with_wording(self, order: Order) -> Bool {
+  above = @above else return @is_in_introduction()
+  is_plainly_item =
+    @heading.tag is not none or not @number.starts_with_figure() or @is_in_sequence()
+  if is_plainly_item { return false }
+
+  // "5.0 million" and "(12) working days" are wording, unless the outline has items like them.
   if @heading.starts_in_lower_case() and (@number.is_plain() or @number.is_in_parentheses()) {
     return not (@has_kin() and (@is_asking or above.starts_in_lower_case()))
   }
 
-  has_words = not @heading.wording.is_empty()
-  if has_words and not @number.is_plain() {
-    is_lone_count =
-      @number.is_in_parentheses() and not (@has_kin() or @number.is_first() or @starts_series())
-    return @is_led_into() and @is_fragment and (@is_passed_over() or is_lone_count)
-  }
+  if not @number.is_plain() and not @heading.wording.is_empty() { return @is_punctuated_figure() }
 
+  // What's left is a plain figure before a capital, as in "14 March", or one that's alone on its
+  // line. The better its place in the outline, the more it takes to make it wording.
   if @is_under_title() { return false }
-  if @is_in_order() {
-    is_stray = @is_alone and not @starts_series() and lines.ends_sentence(@before)
-    return @is_fragment and (is_stray or @is_led_into() and not @is_item_after_colon())
-  }
+  if @is_in_order() { return @is_figure_despite_order() }
+  if @has_kin() { @is_figure_despite_kin(order) } else { @is_figure_without_kin(order) }
+}
 
-  // A copy's own sentence may be a question that was moved or added, and an original's can't.
-  is_out_of_place = is_original
+// With a number's own punctuation, as in "(12) Working days", it's only wording if it's a phrase
+// after a colon, and the numbers around it rule it out.
+fn Context.is_punctuated_figure(self) -> Bool {
+  is_lone_count =
+    @number.is_in_parentheses() and not (@has_kin() or @number.is_first() or @starts_series())
+  @is_led_into() and @is_fragment and (@is_passed_over() or is_lone_count)
+}
+
+// A number that the outline could skip to is only wording in a phrase, such as "2.5 GHz" below
+// "2. Each server runs at:".
+fn Context.is_figure_despite_order(self) -> Bool {
+  is_stray = @is_alone and not @starts_series() and lines.ends_sentence(@before)
+  @is_fragment and (is_stray or @is_led_into() and not @is_item_after_colon())
+}
+
+// Says whether it follows a whole sentence, and nothing but its look makes it a number.
+fn Context.is_out_of_place(self, order: Order) -> Bool {
+  order == :strict
     and not @is_asking
     and lines.ends_sentence(@before)
     and not @number.ends_in_first()
     and not @starts_series()
-  if @has_kin() {
-    return @is_fragment and (@is_marked or not @is_between_items())
-      or @is_led_into() and @is_passed_over()
-      or is_out_of_place and not @number.is_bare() and (@is_marked or @is_passed_over())
+}
+
+// Judges a number that's written like the outline's, but that the outline couldn't skip to, as in
+// "99.9 Percent uptime is required." below 1.2.
+fn Context.is_figure_despite_kin(self, order: Order) -> Bool {
+  @is_fragment and (@is_marked or not @is_between_items())
+    or @is_led_into() and @is_passed_over()
+    or @is_out_of_place(order) and not @number.is_bare() and (@is_marked or @is_passed_over())
+}
+
+// Judges a number that's like none of the outline's so far.
+fn Context.is_figure_without_kin(self, order: Order) -> Bool {
+  // It may start a new level below a title.
+  if @starts_series() and not lines.ends_sentence(@before) { return false }
+  if not @number.is_bare() {
+    return @is_fragment or @is_led_into() or @is_out_of_place(order)
   }
 
-  if @starts_series() and not lines.ends_sentence(@before) { return false }
-  if not @number.is_bare() { return @is_fragment or @is_led_into() or is_out_of_place }
-
-  // A vendor may number an added question anyhow.
-  @is_led_into() or not @is_asking or is_original and not @comes_next()
+  // A bare one needs a question after it, which a vendor may number anyhow.
+  @is_led_into() or not @is_asking or order == :strict and not @comes_next()
 }
 
 // Says whether it's part of the text above the first heading, which comes next.

@@ -246,7 +246,7 @@ fn Guide.missing_from(self, file: [Line]) -> Guide {
   for at, line in file {
     :heading(heading) = line.role else continue
     fit = @exact_fit(file, at, heading.wording) else continue
-    if not @is_figure(file, at, Setting {}) { present.push(fit.original) }
+    if not @is_lone_figure(file, at, Setting {}) { present.push(fit.original) }
   }
 
   @without(present)
@@ -305,15 +305,6 @@ fn Guide.introduction_end(self, file: [Line]) -> Int {
 fn Guide.find_headings(self, edit file: List<Line>) -> Map<Size, Fit> {
   claim lines.has_same_text(file, old file)
 
-  for at in 0..file.size {
-    if @has_number_after_tag(file[at]) { file[at].restore_role() }
-    match @figure_at(file, at) {
-      some(:first_word) => file[at].keep_figure()
-      some(:later_word) => file[at].make_prose()
-      none => if @is_mid_question(file, at) { file[at].make_prose() }
-    }
-  }
-
   missing = @missing_from(file)
   asking = Set.of(originals.unnumbered_questions(file))
   var at = @introduction_end(file), setting = Setting {}, intact = Map<Size, Fit>()
@@ -322,7 +313,7 @@ fn Guide.find_headings(self, edit file: List<Line>) -> Map<Size, Fit> {
   var latest: Size? = none  // the line that a marker here would belong to
   while at < file.size {
     standing = missing.standing_at(file, at, asking)
-    if standing is not none or is_in_answer and @is_figure(file, at, setting) {
+    if standing is not none or is_in_answer and @is_lone_figure(file, at, setting) {
       file[at].make_prose()
     }
 
@@ -393,6 +384,7 @@ fn Guide.read_items(self, edit file: List<Line>) -> Outline {
   claim lines.has_same_text(file, old file) and outline.accounts_for(result, file, file.size)
 
   @restore_letters(edit file)
+  @correct_figures(edit file)
   intact = @find_headings(edit file)
   for at in lines.asking_paragraphs(file) {
     start = @after_full_stop(file, at) else at

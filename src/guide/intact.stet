@@ -47,16 +47,6 @@ fn Guide.after_full_stop(self, file: [Line], at: Size) -> Size? {
   none
 }
 
-// Says whether a lone figure such as "99.9" is an answer, and not the next question's number.
-fn Guide.is_figure(self, file: [Line], at: Size, setting: Setting) -> Bool {
-  :heading(heading) = file[at].role else return false
-  if setting.number is not none or heading.tag is not none or not heading.wording.is_empty() {
-    return false
-  }
-
-  @exact_fit(file, at, "") is some(fit) and not @signs(heading, fit, setting).is_own
-}
-
 // Says whether the lines from `start` on are a version of a longer wording that has the fit's in
 // it.
 fn Guide.is_part_of_other(self, file: [Line], start: Size, first: Str, fit: Fit) -> Bool {

@@ -1,5 +1,6 @@
 // Knows the original's figures by the words beside them, so that a changed one is still wording
-// when a copy has it at the start of a line, even if it could be a number there.
+// when a copy has it at the start of a line, even if it could be a number there. This overrules
+// what the figures module made of the copy alone.
 part of guide
 
 // Puts a `#` for each run of digits, so that "by: 14 March" and "by: 31 March" are the same.
@@ -66,4 +67,29 @@ fn Guide.has_number_after_tag(self, line: Line) -> Bool {
   line.role is :heading(Heading { number: none, tag: some(tag), .. })
     and lines.read_heading(line.text)?.number is not none
     and @original.any(item => item.tag == tag and item.number is not none)
+}
+
+// Says whether a lone figure such as "99.9" is an answer, and not the next question's number.
+fn Guide.is_lone_figure(self, file: [Line], at: Size, setting: Setting) -> Bool {
+  :heading(heading) = file[at].role else return false
+  if setting.number is not none or heading.tag is not none or not heading.wording.is_empty() {
+    return false
+  }
+
+  @exact_fit(file, at, "") is some(fit) and not @signs(heading, fit, setting).is_own
+}
+
+// Makes wording of the numbers that the original shows to be figures. A figure that it shows to be
+// a number is mostly left to `find_headings`, which knows the outline so far.
+fn Guide.correct_figures(self, edit file: List<Line>) {
+  claim lines.has_same_text(file, old file)
+
+  for at in 0..file.size {
+    if @has_number_after_tag(file[at]) { file[at].restore_role() }
+    match @figure_at(file, at) {
+      some(:first_word) => file[at].keep_figure()
+      some(:later_word) => file[at].make_prose()
+      none => if @is_mid_question(file, at) { file[at].make_prose() }
+    }
+  }
 }
