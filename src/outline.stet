@@ -1,4 +1,6 @@
 // Recovers the tree of sections, questions and answers from a file's lines.
+part outline/answer_end
+
 import ./figures
 import ./latest { Latest }
 import ./lettering
@@ -184,174 +186,6 @@ fn Item.add(edit self, text: Str) {
   }
 }
 
-// What's known of the answer that is being read.
-data OpenAnswer {
-  marker: Text?,  // the word that opened it, in lower case
-  indent: Int,
-  is_numbered: Bool,               // whether its question is
-  listed: Latest,                  // the numbers in the answer's own lists
-  first_item: Number?,             // the number that it starts with, as in "Answer: I. Fire"
-  has_other_marker: Bool = false,  // whether a line of it starts with a marker of another kind
-  awaits_marker: Bool,             // whether it's a typed answer, whose marker may be yet to come
-}
-
-fn OpenAnswer.is_other_marker(self, line: Line) -> Bool {
-  line.role is :marker(_) and @marker is some(word) and marker_word(line) != word
-}
-
-// Says whether the numbered lines below `number` run on from it, or open lists inside it, until one
-// of them has a marker. A title ends the run, since the marker is then its question's.
-fn leads_to_marker(
-  file: [Line],
-  at: Size,
-  number: Number,
-  around: [Number],
-  is_original: Bool,
-) -> Bool {
-  var latest = copy number
-  for below in at + 1..file.size {
-    line = file[below]
-    if line.role is :marker(_) { return true }
-    :heading(heading) = line.role else continue
-    next = heading.number else return false
-    if not next.is_first() and not next.follows(latest) { return false }
-    if lettering.is_title_below_list(file, below, latest, around, is_original) { return false }
-    if line.starts_item and next.names_part() { return false }
-    latest = next
-  }
-
-  false
-}
-
-// Says whether a question is among the lines that are numbered inside `section`. If not, they may
-// be clauses that an answer quotes. `is_next` is whether the section has the outline's next number.
-fn holds_question(section: Number, is_next: Bool, below: [Line]) -> Bool {
-  for at, line in below {
-    if line.role is :marker(_) { return true }
-    :heading(heading) = line.role else continue
-    if heading.number?.is_inside(section) != true { return false }
-    is_asking =
-      heading.wording.ends_with("?") and (is_next or not nearby.has_typed_answer(below, at))
-    if line.known is not none or heading.tag is not none or is_asking { return true }
-  }
-
-  false
-}
-
-// Says whether the next heading is numbered inside this one, with no marker between them.
-fn opens_section(file: [Line], at: Size) -> Bool {
-  file[at].heading_number() is some(number)
-    and nearby.number_below(file, at) is some(inner)
-    and inner.is_inside(number)
-    and not inner.ends_in_zero()
-}
-
-// Says whether the numbered line at `at` ends the open answer, or is just part of its text.
-// An original's answer blocks only hold hints, whose changes aren't shown word by word, so there a
-// line in doubt is a heading.
-fn ends_answer(
-  file: [Line],
-  at: Size,
-  heading: Heading,
-  open: OpenAnswer,
-  nest: nesting.Nest,
-  is_original: Bool,
-) -> Bool {
-  if file[at].starts_item { return true }
-  has_own_answer = nearby.has_marker(file, at)
-  is_known = file[at].known is not none
-  is_exact = file[at].known?.is_exact == true
-  may_be_quoted = file[at].known?.may_be_quoted == true
-  is_empty_slot = heading.wording.is_empty() and file.get(at + 1)?.role != :prose
-  if is_original and is_empty_slot and not has_own_answer and not opens_section(file, at) {
-    return false
-  }
-
-  number = heading.number else {
-    // A hint such as "[Yes] [No]" has no digit.
-    is_identified = is_original and is_identifier(heading.tag)
-    return is_identified or (has_own_answer or is_exact) and not may_be_quoted
-  }
-
-  // These are the numbers of the answer's question and of the headings that it's inside.
-  around = nest.numbers()
-  is_asking = heading.wording.ends_with("?")
-
-  // After "Answer: I. Fire", a `II.` doesn't go on from `Part I` or `I.1`.
-  is_second_item = open.first_item is some(first) and number.follows(first)
-  continues_outline = around.any(
-    outer => number.follows(outer) and (not is_second_item or number.has_same(:style, outer))
-  ) or around.last() is some(question) and number.is_inside(question)
-  continues_list = open.listed.any(listed => {
-    number.is_next_item_after(listed)
-      and not lettering.is_title_below_list(file, at, listed, around, is_original)
-  })
-
-  if has_own_answer {
-    // In a list of incidents, each item may have its "Response:".
-    if not is_original
-        and (number.is_first() or continues_list and open.has_other_marker)
-        and file[at + 1..].first_where(line => line.role is :marker(_)) is some(marker)
-        and open.is_other_marker(marker) {
-      return is_asking or is_known or heading.tag is not none
-    }
-
-    // The marker below a list that's typed after a question is that question's.
-    starts_list = number.is_first() and file[at - 1].text.ends_with(":")
-    if open.awaits_marker and (starts_list or continues_list) {
-      return is_asking or is_known or heading.tag is not none
-    }
-
-    return not continues_list or continues_outline or is_asking or is_known
-  }
-
-  // The title of a new section is followed by its first question.
-  is_open_section = around.any(outer => {
-    outer.is_inside(number) or outer.parts == number.parts and not open.is_numbered and not is_known
-  })
-
-  if opens_section(file, at)
-      and not is_open_section
-      and (is_original or is_known or holds_question(number, continues_outline, file[at + 1..])) {
-    return true
-  }
-
-  is_indented = file[at].indent > open.indent
-  if continues_list or number.is_first() {
-    // A list may quote a question along with its answer. The guide takes a second look at those.
-    if nearby.has_typed_answer(file, at) { return false }
-    if (is_original or is_exact)
-        and not number.starts_with_digit()
-        and leads_to_marker(file, at, number, around, is_original) {
-      return true
-    }
-
-    leads_on =
-      nearby.number_below(file, at) is some(inner) and (inner.is_first() or inner.follows(number))
-    return is_exact and (is_asking or not is_indented or continues_outline and leads_on)
-  }
-
-  if is_exact { return true }
-
-  // What's left may be a sentence of the answer that was wrapped just before a number.
-  if is_original {
-    return continues_outline or not figures.is_figure_in_hint(heading)
-  }
-
-  before = file[at - 1].text
-  stands_apart = before.is_empty() or lines.ends_sentence(before) or is_asking
-  if not stands_apart or heading.starts_in_lower_case() { return false }
-  if figures.is_figure_in_answer(file, at, around, nest.has_had_series(number)) { return false }
-
-  if number.is_letter
-      and not is_known
-      and (not continues_outline or lettering.is_list_of_one(file, at, number)) {
-    return false
-  }
-
-  is_known or not is_indented and (continues_outline or not number.word.is_empty())
-}
-
 // The outline as far as it has been read.
 type Reader {
   finished: List<Item> = [],
@@ -416,10 +250,6 @@ fn Reader.start_item(edit self, file: [Line], at: Size, heading: Heading) {
   })
 
   @answer = none
-}
-
-fn marker_word(line: Line) -> Text? {
-  if line.role is :marker(_) { line.text.cut(':').0.trim_end().lower_ascii() } else { none }
 }
 
 fn Reader.start_answer(edit self, file: [Line], at: Size, opening: Opening) {
@@ -512,7 +342,7 @@ pub fn read(file: [Line], is_original: Bool = false) -> Outline {
       }
       :heading(heading) => {
         if edit reader.answer is some(open)
-            and not ends_answer(file, at, heading, open, reader.nest, is_original) {
+            and not open.is_ended_by(file, at, heading, reader.nest, is_original) {
           if heading.number is some(number) { open.listed.note(number, at) }
           reader.add_line(file, at)
         } else {
