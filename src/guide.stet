@@ -1,10 +1,11 @@
 // Uses the original to read a copy whose layout has been damaged.
 part guide/faint
-part guide/known_figures
 part guide/intact
-part guide/question_or_answer
-part guide/overlooked
+part guide/known_figures
 part guide/known_titles
+part guide/lost_headings
+part guide/overlooked
+part guide/question_or_answer
 part guide/typed
 part guide/wrapped
 
@@ -257,127 +258,6 @@ fn Guide.drops_bullet(self, text: Str) -> Bool { not @beginnings.has(with_words(
 
 fn Guide.without_bullet(self, text: Str) -> Str {
   if @drops_bullet(text) { lines.without_bullet(text) } else { text }
-}
-
-// Says whether the prose at `at` is a heading that has lost its number. `is_asking` is whether the
-// original would have read it as one.
-fn Guide.starts_heading(
-  self,
-  file: [Line],
-  at: Size,
-  is_asking: Bool,
-  is_in_answer: Bool,
-  setting: Setting,
-) -> Bool {
-  if @hints.has(file[at].text) and not is_asking { return false }
-  if @exact_fit(file, at, @without_bullet(file[at].text)) is some(fit) {
-    // A short question such as "Other" could well be an answer too.
-    is_title = not @entry(fit).is_question
-    if is_title or fit.original.has('?') or nearby.is_just_above_marker(file, fit.last) {
-      return true
-    }
-  }
-
-  // If in doubt, start early. Words that are taken for part of the question get marked as a
-  // change, while a condition that's left in the answer above would go unnoticed.
-  if @leads_into_question(file, at) { return true }
-  whole = @fit_above_marker(file, at, file[at].text) else return false
-  starts_paragraph = at == 0 or file[at - 1].role is :blank
-  (starts_paragraph or @is_first_line(file, at, file[at].text, whole))
-    and not @is_echo(file, at, whole, setting)
-    and not (is_in_answer and @after_full_stop(file, at) is not none)
-}
-
-// Returns how many of the file's first lines repeat the original's introduction.
-fn Guide.introduction_end(self, file: [Line]) -> Int {
-  var rest = @original[0].wording[..]
-  for at, line in file {
-    if line.role is :heading(_) | :marker(_) { return at }
-    rest = (rest.strip_prefix(line.text) else return at).trim_start()
-  }
-
-  file.size
-}
-
-// Finds the headings that were read as prose, as when a word processor's numbering is lost in
-// pasting. Only an intact question ends a wording that's been changed, since splitting it could
-// hide the change. Returns the fits that rest on an intact wording alone, by their first lines.
-fn Guide.find_headings(self, edit file: List<Line>) -> Map<Size, Fit> {
-  claim lines.has_same_text(file, old file)
-
-  missing = @missing_from(file)
-  asking = Set.of(originals.unnumbered_questions(file))
-  var at = @introduction_end(file), setting = Setting {}, intact = Map<Size, Fit>()
-  var may_start = true  // false while a changed wording may be running on
-  var is_in_answer = false
-  var latest: Size? = none  // the line that a marker here would belong to
-  while at < file.size {
-    standing = missing.standing_at(file, at, asking)
-    if standing is not none or is_in_answer and @is_lone_figure(file, at, setting) {
-      file[at].make_prose()
-    }
-
-    if file[at].role is :prose {
-      if lines.read_heading(file[at].text) is some(heading)
-          and standing is none
-          and @figure_at(file, at) is none
-          and @starts_numbered(file, at, heading, setting, missing) {
-        file[at].restore_role()
-      } else if may_start
-          and missing.starts_heading(file, at, asking.has(at), is_in_answer, setting) {
-        file[at].make_unnumbered_heading(@drops_bullet(file[at].text))
-      }
-    }
-
-    if file[at].role is :marker(_) {
-      may_start = true
-      is_in_answer = true
-      if latest.take() is some(question) { setting.note_heading(file, question) }
-    } else if file[at].role is :heading(heading) {
-      latest = at
-      exact = @whole_exact_fit(file, at, heading.wording)
-      if exact is none and is_in_answer and missing.is_answer_text(file, at, heading, setting) {
-        setting.note_listed(file, at)
-      } else {
-        setting.note_heading(file, at)
-        may_start = exact is not none or @hints.has(file[at].text)
-
-        // What follows a question may be its answer, with or without a marker.
-        is_in_answer = exact.map(fit => @entry(fit).is_question) else true
-        if exact is some(fit) { at = pass_wording(edit file, at, fit) }
-      }
-    } else if standing is some(fit) {
-      changed = if not may_start and latest == setting.heading { latest } else { none }
-      match changed.map(start => @relation(file, start, at, fit, missing)) else :separate {
-        :part_of_other => {}
-        :own_wording(start) => intact[start] = Fit { ..fit, is_exact: false }
-        :separate => {
-          intact[at] = fit
-          latest = none
-          setting.note_heading(file, at)
-        }
-      }
-
-      may_start = true
-      is_in_answer = @entry(fit).is_question
-      at = pass_wording(edit file, at, fit)
-    }
-
-    at += 1
-  }
-
-  intact
-}
-
-// Makes prose of the rest of a wording, whose lines may start like numbers. Returns its last line.
-fn pass_wording(edit file: List<Line>, at: Size, fit: Fit) -> Size {
-  claim lines.has_same_text(file, old file)
-
-  for next in at + 1..=fit.last {
-    if file[next].role is not :blank { file[next].make_prose() }
-  }
-
-  fit.last
 }
 
 fn Guide.read_items(self, edit file: List<Line>) -> Outline {
