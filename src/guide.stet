@@ -44,8 +44,29 @@ pub type Guide {
   longest: Int,  // the size of the longest wording
 }
 
+// How a fit was found.
+type Basis =
+  | exact                // its lines have just that wording
+  | prefixed             // they have it intact, after text that was put in front of it
+  | alike(percent: Int)  // they have some of its words
+  | intact_below         // it's intact further down, and the first line may be no part of it
+  | tag                  // by its tag, whatever the words
+  | first_title          // by a first title's number, place or first question
+
 // Says that the lines from a heading's own to `last` are a version of one of the guide's wordings.
-data Fit { last: Size, original: Text, likeness: Int, is_exact: Bool }
+data Fit { last: Size, original: Text, basis: Basis }
+
+fn Fit.is_exact(self) -> Bool { @basis is :exact }
+
+// Says how strongly the heading's own words speak for the fit, as a percentage. One that was found
+// without them loses to any that wasn't.
+fn Fit.likeness(self) -> Int {
+  match @basis {
+    :exact | :prefixed => 100
+    :alike(percent) => percent
+    :intact_below | :tag | :first_title => 0
+  }
+}
 
 const no_words: u64 = fnv.hash_64("")
 
@@ -108,8 +129,8 @@ fn Guide.closest(self, last: Size, text: Str) -> Fit? {
   var best: Fit? = none
   for original, entry in @entries {
     likeness = wording.likeness(profile, entry.profile)
-    if likeness >= recognizable and likeness > (best?.likeness else 0) {
-      best = Fit { last, original, likeness, is_exact: false }
+    if likeness >= recognizable and likeness > (best?.likeness() else 0) {
+      best = Fit { last, original, basis: :alike(likeness) }
     }
   }
 
@@ -139,14 +160,14 @@ fn Guide.exact_ends(self, file: [Line], at: Size, first: Str) -> List<Size> {
 fn Guide.exact_fit(self, file: [Line], at: Size, first: Str) -> Fit? {
   ends = @exact_ends(file, at, first)
   last = try ends.last_where(end => @entries.has(joined(file, at, first, end)))
-  Fit { last, original: joined(file, at, first, last), likeness: 100, is_exact: true }
+  Fit { last, original: joined(file, at, first, last), basis: :exact }
 }
 
 // Finds the best fit for a wording that has to stop at one of `ends`.
 fn Guide.best_fit(self, file: [Line], at: Size, first: Str, ends: [Size]) -> Fit? {
   if @exact_fit(file, at, first) is some(fit) and ends.has(fit.last) { return fit }
   fits = ends.filter_map(last => @closest(last, joined(file, at, first, last)))
-  fits.max_by(fit => (fit.likeness, fit.last))
+  fits.max_by(fit => (fit.likeness(), fit.last))
 }
 
 // Says whether a changed wording is only wrapped between `text` and `next`, since the original has
@@ -168,7 +189,7 @@ fn Guide.runs_on(self, text: Str, next: Str, fit: Fit) -> Bool {
 // Finds the last line of a wording that has no marker below it. That may be past the line that fits
 // best, since added words make a line fit worse.
 fn Guide.wording_end(self, file: [Line], at: Size, first: Str, fit: Fit) -> Size {
-  if fit.is_exact { return fit.last }
+  if fit.is_exact() { return fit.last }
   var last = fit.last
   for next in @possible_ends(file, last)[1..] {
     if not @runs_on(joined(file, at, first, last), file[next].text, fit) { break }
@@ -206,7 +227,7 @@ fn Guide.annotate(self, edit file: List<Line>, intact: Map<Size, Fit>) -> List<F
     if fit is some(found) {
       entry = @entry(found)
       file[at].known = Known {
-        is_exact: found.is_exact,
+        is_exact: found.is_exact(),
         may_be_quoted: intact.has(at) and (is_hint or not has_marker),
         depth: entry.depth,
       }
@@ -273,7 +294,7 @@ fn Guide.read_items(self, edit file: List<Line>) -> Outline {
 
   // These come last, so that they don't hide an added question from the step above.
   for at, fit in intact {
-    if not fit.is_exact { continue }
+    if not fit.is_exact() { continue }
     file[at].make_unnumbered_heading(@drops_bullet(file[at].text))
     _ = pass_wording(edit file, at, fit)
   }

@@ -52,7 +52,7 @@ fn Guide.faint_fit(
       or may_be_title and entry.rows.any(row => @is_above_first_question(file, at, row))
     if is_version and (is_own, kept) > best_rank {
       likeness = wording.likeness(entry.profile, profile)
-      best = Fit { last, original, likeness, is_exact: false }
+      best = Fit { last, original, basis: :alike(likeness) }
       best_rank = (is_own, kept)
     }
   }

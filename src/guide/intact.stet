@@ -27,7 +27,7 @@ fn Guide.standing_at(self, file: [Line], at: Size, asking: Set<Size>) -> Fit? {
 fn Guide.intact_below(self, file: [Line], at: Size) -> Fit? {
   for next in at + 1..nearby.next_numbered(file, at) {
     if file[next].role is :marker(_) { break }
-    if @intact_at(file, next) is some(fit) { return Fit { ..fit, likeness: 0, is_exact: false } }
+    if @intact_at(file, next) is some(fit) { return Fit { ..fit, basis: :intact_below } }
   }
 
   none

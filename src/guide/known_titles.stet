@@ -61,7 +61,7 @@ fn Guide.first_title_place(self, file: [Line], at: Size, fit: Fit?) -> nesting.P
   signs = try @first_title_signs(file, at)
   title = @original[signs.row]
   is_other = fit is some(found)
-    and (found.is_exact or not signs.has_first_question)
+    and (found.is_exact() or not signs.has_first_question)
     and not @entry(found).rows.any(row => @original[row].is_first_title)
   if is_other { none } else { :at_depth(title.depth) }
 }
@@ -97,6 +97,6 @@ fn Guide.doubt_first_title(self, file: [Line], at: Size, previous: Str, unfound:
   }
 
   if not is_likely { return none }
-  fit = Fit { last: at, original: title.wording, likeness: 0, is_exact: false }
+  fit = Fit { last: at, original: title.wording, basis: :first_title }
   Doubt { at, fit, is_in_place: signs.has_first_question }
 }

@@ -103,7 +103,7 @@ fn Guide.note_standing(self, file: [Line], at: Size, fit: Fit, edit search: Sear
   relation = search.changed_heading().map(start => @relation(file, start, at, fit, search.missing))
   match relation else :separate {
     :part_of_other => {}
-    :own_wording(start) => search.intact[start] = Fit { ..fit, is_exact: false }
+    :own_wording(start) => search.intact[start] = Fit { ..fit, basis: :prefixed }
     :separate => {
       search.intact[at] = fit
       search.marker_owner = none

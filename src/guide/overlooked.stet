@@ -67,7 +67,7 @@ fn Guide.needed(self, file: [Line], doubts: [Doubt], items: Outline) -> List<Siz
 fn Guide.fit_by_tag(self, file: [Line], at: Size, heading: Heading) -> Fit? {
   if heading.number is none or heading.tag is none or @hints.has(file[at].text) { return none }
   item = try @original.first_where(item => item.tag == heading.tag and not item.wording.is_empty())
-  Fit { last: at, original: item.wording, likeness: 0, is_exact: false }
+  Fit { last: at, original: item.wording, basis: :tag }
 }
 
 // Says whether a line repeats a doubtful one, number and all, and so has as good a place.

@@ -93,7 +93,7 @@ fn Guide.starts_at(self, file: [Line], at: Size, heading: Heading, fit: Fit) -> 
     and file[at + 1..fit.last + 1].all(line => lines.starts_in_lower_case(line.text))
   is_one_sentence
     or starts_alike(heading, fit)
-    or wording.likeness(rest, @entry(fit).profile) < fit.likeness
+    or wording.likeness(rest, @entry(fit).profile) < fit.likeness()
 }
 
 // Says whether the words after a number read like the middle of a sentence, as in "1.2 million".
@@ -153,7 +153,7 @@ fn Guide.is_past_wording(self, file: [Line], at: Size, fit: Fit, setting: Settin
   above = setting.heading else return true
   :heading(outer) = file[above].role else return true
   rival = @best_fit(file, above, outer.wording, @possible_ends(file, above)) else return true
-  rival.last < at or rival.likeness <= fit.likeness
+  rival.last < at or rival.likeness() <= fit.likeness()
 }
 
 // Says whether a numbered line in an answer is part of it, and starts no question.

@@ -57,7 +57,7 @@ fn Guide.intact_ending(self, file: [Line], at: Size) -> Ending? {
     .last_where(end => @entries.has(wording_to(file, at, first, end)))
 
   original = wording_to(file, at, first, place)
-  Ending { place, fit: Fit { last: place.line, original, likeness: 100, is_exact: true } }
+  Ending { place, fit: Fit { last: place.line, original, basis: :exact } }
 }
 
 // Closing marks alone are no answer, as in "Are you insured?*".
@@ -128,7 +128,7 @@ fn Guide.starts_longer(self, file: [Line], at: Size, first: Str, fit: Fit, missi
   if not missing.entries.any((original, _) => original.starts_with(fit.original)) { return false }
   whole = missing.best_fit(file, at, first, @nearby_ends(file, at)) else return false
   whole.original.starts_with(fit.original)
-    and whole.likeness > @likeness_to(fit, joined(file, at, first, whole.last))
+    and whole.likeness() > @likeness_to(fit, joined(file, at, first, whole.last))
 }
 
 // Finds the end of a question that was reworded or added, if it has a question mark in mid-line.
@@ -149,7 +149,7 @@ fn Guide.changed_ending(self, file: [Line], at: Size, first: Str) -> Ending? {
   }
 
   fits = stops.map(end => @closest(end.line, wording_to(file, at, first, end)))
-  best = try fits.find_min_by(fit => -(fit?.likeness else 0))
+  best = try fits.find_min_by(fit => -(fit?.likeness() else 0))
   fit = fits[best] else return Ending { place: past_last_question(file, marks[0]), fit: none }
 
   // An answer makes the fit better if it has words that were taken out of the question.

@@ -25,7 +25,7 @@ fn has_same_start(a: Str, b: Str) -> Bool { a.cut(' ').0.equals_no_case_ascii(b.
 // Says whether the wording that `whole` fits starts with `first`, and not on the line below.
 fn Guide.is_first_line(self, file: [Line], at: Size, first: Str, whole: Fit) -> Bool {
   rival = @fit_of_rest(file, at, whole) else return true
-  if whole.likeness >= rival.likeness { return true }
+  if whole.likeness() >= rival.likeness() { return true }
 
   rest = joined(file, at, "", whole.last)
   has_first_word =
@@ -44,7 +44,7 @@ fn Guide.is_first_line(self, file: [Line], at: Size, first: Str, whole: Fit) -> 
   if not is_title and rest == rival.original and not whole.original.contains(rest) { return false }
   first_likeness = @likeness_to(whole, first)
   rest_likeness = @likeness_to(whole, rest)
-  if max(first_likeness, rest_likeness) < whole.likeness {
+  if max(first_likeness, rest_likeness) < whole.likeness() {
     return is_title or runs_on or has_first_word or first_likeness >= recognizable
   }
 
@@ -94,7 +94,7 @@ fn Guide.is_mid_question(self, file: [Line], at: Size) -> Bool {
     and not starts_alike(heading, whole)
     and @likeness_to(whole, joined(file, at, "{above.text} {heading.wording}", whole.last))
       >= @likeness_to(whole, above.text)
-    and whole.likeness > (@fit_above_marker(file, at, heading.wording)?.likeness else 0)
+    and whole.likeness() > (@fit_above_marker(file, at, heading.wording)?.likeness() else 0)
 }
 
 // Says whether `whole` only fits because an answer repeats the words of its own question, and
@@ -108,7 +108,7 @@ fn Guide.is_echo(self, file: [Line], at: Size, whole: Fit, setting: Setting) -> 
     rival = @fit_of_rest(file, next - 1, whole) else continue
     if rival.original != whole.original
         and has_same_start(file[next].text, rival.original)
-        and @likeness_to(whole, joined(file, at, file[at].text, next - 1)) > whole.likeness {
+        and @likeness_to(whole, joined(file, at, file[at].text, next - 1)) > whole.likeness() {
       return true
     }
   }
@@ -128,7 +128,7 @@ fn Guide.whole_exact_fit(self, file: [Line], at: Size, first: Str) -> Fit? {
 
   whole = @fit_above_marker(file, at, first) else return fit
   is_longer = whole.original != fit.original and whole.original.starts_with(fit.original)
-  if is_longer and whole.likeness > (@fit_of_rest(file, fit.last, whole)?.likeness else 0) {
+  if is_longer and whole.likeness() > (@fit_of_rest(file, fit.last, whole)?.likeness() else 0) {
     none
   } else {
     fit
