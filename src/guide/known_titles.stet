@@ -72,9 +72,8 @@ fn Guide.title_wording(self, file: [Line], item: outline.Item) -> Text? {
   @original[(try @first_title_signs(file, item.span.start)).row].wording
 }
 
-// Judges a line of an answer that may be a first title. `previous` is the original's wording of the
-// heading above it.
-fn Guide.doubt_first_title(self, file: [Line], at: Size, previous: Str, unfound: Guide) -> Doubt? {
+// Judges a line of an answer that may be a first title.
+fn Guide.judge_first_title(self, file: [Line], at: Size, review: Review) -> Finding? {
   if file[at].first_title is none { return none }
   signs = try @first_title_signs(file, at)
   number = try file[at].heading_number()
@@ -83,13 +82,13 @@ fn Guide.doubt_first_title(self, file: [Line], at: Size, previous: Str, unfound:
   is_wanted = if title.wording.is_empty() {
     signs.has_first_question
   } else {
-    unfound.entries.has(title.wording)
+    review.unfound.entries.has(title.wording)
   }
 
   if next?.is_same_number(number) == true or not is_wanted { return none }
 
   // Just above a `Part B`, it's most likely a list's first item.
-  is_in_place = @original[signs.row - 1].wording == previous
+  is_in_place = @original[signs.row - 1].wording == review.previous
   is_likely = if next is some(item) and item.has_same(:style, number) and item.follows(number) {
     signs.has_words and is_in_place
   } else {
@@ -97,6 +96,11 @@ fn Guide.doubt_first_title(self, file: [Line], at: Size, previous: Str, unfound:
   }
 
   if not is_likely { return none }
-  fit = Fit { last: at, original: title.wording, basis: :first_title }
-  Doubt { at, fit, is_in_place: signs.has_first_question }
+  Finding {
+    fit: Fit { last: at, original: title.wording, basis: :first_title },
+    // A title with no words can't be matched by them somewhere else.
+    verdict: if title.wording.is_empty() { :question } else { :doubtful },
+    is_in_place: signs.has_first_question,
+    joins_outline: false,
+  }
 }

@@ -81,54 +81,90 @@ fn Guide.follows_in_original(self, fit: Fit, previous: Str) -> Bool {
   @entry(fit).rows.any(row => @original[row - 1].wording == previous)
 }
 
+// What's known partway through the second look.
+data Review {
+  missing: Guide,  // the wordings that no numbered line has word for word
+  unfound: Guide,  // those that no item has any version of
+  setting: Setting = Setting {},
+  previous: Text,  // the original's wording for the latest line that fit one
+  doubts: List<Doubt> = [],
+}
+
+// What's made of a line in an answer that fits one of the original's wordings.
+data Finding {
+  fit: Fit,
+  verdict: Verdict,
+  is_in_place: Bool,    // as for a `Doubt`
+  joins_outline: Bool,  // whether the lines below take its number for a heading's, and not a list's
+}
+
+// Judges a line that's recognizable by its words or its tag.
+fn Guide.judge_recognizable(
+  self,
+  file: [Line],
+  at: Size,
+  heading: Heading,
+  fit: Fit,
+  review: Review,
+) -> Finding {
+  verdict = @verdict(file, at, heading, fit, review.setting, review.missing)
+  is_in_place = @follows_in_original(fit, review.previous)
+    or review.doubts.last() is some(last)
+      and last.is_in_place
+      and last.is_repeated_by(file, at, fit)
+  Finding { fit, verdict, is_in_place, joins_outline: verdict == :question }
+}
+
+// Judges a line that keeps few of its words. If it could be a list's item, it has to be in place.
+fn Guide.judge_faint(self, file: [Line], at: Size, heading: Heading, review: Review) -> Finding? {
+  Review { missing, unfound, setting, previous, .. } = review
+  fit = try @faint_fit(file, at, heading, setting, unfound)
+  is_in_place = @follows_in_original(fit, previous)
+  is_listed = heading.number is some(number) and setting.is_list_item(number)
+  if is_listed
+      and (not is_in_place or @verdict(file, at, heading, fit, setting, missing) == :answer) {
+    return none
+  }
+
+  Finding { fit, verdict: :doubtful, is_in_place, joins_outline: not is_listed }
+}
+
 // Returns the lines that are in the answers of `items`, but should start questions.
 fn Guide.overlooked(self, file: [Line], fits: [Fit?], items: Outline) -> List<Size> {
-  missing = @missing_from(file)
   starts = Set.of(items[1..].filter(item => not item.is_stray_answer()).map(item => item.line))
   unfound = @without(
     items[1..].filter_map(item => fits[item.span.start]?.original else @title_wording(file, item))
   )
-  var questions = List<Size>(), doubts = List<Doubt>(), setting = Setting {}
-  var previous = copy @original[0].wording
+  var review = Review { missing: @missing_from(file), unfound, previous: @original[0].wording }
+  var questions = List<Size>()
   for at, line in file {
     :heading(heading) = line.role else continue
-    var is_heading = line.starts_item or starts.has(line.number)
-    if not is_heading and @doubt_first_title(file, at, previous, unfound) is some(doubt) {
-      // A title with no words can't be matched by them somewhere else.
-      if doubt.fit.original.is_empty() { questions.push(at) } else { doubts.push(doubt) }
-      previous = doubt.fit.original
-    } else if (fits[at] else @fit_by_tag(file, at, heading)) is some(fit) {
-      if not is_heading {
-        match @verdict(file, at, heading, fit, setting, missing) {
-          :answer => {}
-          :doubtful => {
-            is_in_place = @follows_in_original(fit, previous)
-              or doubts.last() is some(last)
-                and last.is_in_place
-                and last.is_repeated_by(file, at, fit)
-            doubts.push(Doubt { at, fit, is_in_place })
-          }
-          :question => {
-            questions.push(at)
-            is_heading = true
-          }
-        }
-      }
-
-      previous = fit.original
-    } else if not is_heading and @faint_fit(file, at, heading, setting, unfound) is some(fit) {
-      is_in_place = @follows_in_original(fit, previous)
-      is_listed = heading.number is some(number) and setting.is_list_item(number)
-      if not is_listed
-          or is_in_place and @verdict(file, at, heading, fit, setting, missing) != :answer {
-        doubts.push(Doubt { at, fit, is_in_place })
-        previous = fit.original
-        is_heading = not is_listed
-      }
+    recognized = fits[at] else @fit_by_tag(file, at, heading)
+    if line.starts_item or starts.has(line.number) {
+      if recognized is some(fit) { review.previous = fit.original }
+      review.setting.note_heading(file, at)
+      continue
     }
 
-    if is_heading { setting.note_heading(file, at) } else { setting.note_listed(file, at) }
+    finding = @judge_first_title(file, at, review)
+      else recognized.map(fit => @judge_recognizable(file, at, heading, fit, review))
+      else @judge_faint(file, at, heading, review)
+    if finding?.verdict == :question { questions.push(at) }
+    review.note(file, at, finding)
   }
 
-  if questions.is_empty() { @needed(file, doubts, items) } else { questions }
+  // The sure ones go first, since they may settle the doubts.
+  if questions.is_empty() { @needed(file, review.doubts, items) } else { questions }
+}
+
+fn Review.note(edit self, file: [Line], at: Size, finding: Finding?) {
+  if finding?.joins_outline == true {
+    @setting.note_heading(file, at)
+  } else {
+    @setting.note_listed(file, at)
+  }
+
+  Finding { fit, verdict, is_in_place, .. } = finding else return
+  @previous = fit.original
+  if verdict == :doubtful { @doubts.push(Doubt { at, fit, is_in_place }) }
 }
