@@ -45,11 +45,14 @@ pub fn mark(edit file: List<Line>, is_original: Bool) {
 // The first of these rules that applies decides.
 fn is_figure(file: [Line], at: Size, above: Above, is_original: Bool) -> Bool {
   if file[at].role is not :heading(_) { return false }
-  context = Context.of(file, at, above.heading, above.numbers.numbers()) else return false
-  if file[at].starts_with_tag() { return context.is_figure_after_tag() }
 
   // In a copy's answer, it's left to the later steps.
-  if above.is_in_answer { return is_original and context.starts_unnumbered_question() }
+  is_after_tag = file[at].starts_with_tag()
+  if above.is_in_answer and not is_original and not is_after_tag { return false }
+
+  context = Context.of(file, at, above.heading, above.numbers.numbers()) else return false
+  if is_after_tag { return context.is_figure_after_tag() }
+  if above.is_in_answer { return context.starts_unnumbered_question() }
   if context.goes_on_with_wording(if is_original { :strict } else { :loose }) { return true }
   if context.fits_outline() { return false }
   at > 0 and file[at - 1].role is not :blank and context.is_mid_sentence(above.digits)
@@ -64,6 +67,7 @@ fn Context.starts_unnumbered_question(self) -> Bool {
     and @goes_on_with_wording(:loose)
 }
 
+// Says whether the line is a heading, even if the one above stops in mid-sentence, as a title does.
 fn Context.fits_outline(self) -> Bool {
   if @heading.wording.is_empty()
       or @heading.starts_in_lower_case()
@@ -79,7 +83,6 @@ fn Context.fits_outline(self) -> Bool {
   @is_between_items()
 }
 
-// Says whether the line is a heading, even if the one above stops in mid-sentence, as a title does.
 // A colon may also end a title, or a field of a form that has no markers.
 fn Context.is_item_after_colon(self) -> Bool {
   if @heading.wording.is_empty() { return false }
