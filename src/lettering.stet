@@ -93,6 +93,6 @@ fn is_past_options(file: [Line], at: Size, number: Number) -> Bool {
   ) else return false
   next = below.first_where(line => is_same_or_next(line, number))?.heading_number()
   file[at].indent < file[option].indent
-    or file[at - 1].role is :blank and file[option - 1].role is not :blank
+    or file[at - 1].role is :blank and option > 0 and file[option - 1].role is not :blank
     or next?.follows(number) == true
 }

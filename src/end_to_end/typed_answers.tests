@@ -104,3 +104,34 @@ test "a marker on the question's line still marks its answer" with scenarios {
     """
   expect_report(company, returned, expected)
 }
+
+test "a typed answer may have a spaced list below a lettered title on the file's first line"
+    with scenarios {
+  original = """
+    A. Suppliers
+    1. Which tiers do you offer?
+    Answer:
+    2. Are you insured?
+    Answer:
+    """
+  returned = """
+    A. Suppliers
+    1. Which tiers do you offer? A. Gold
+
+    B. Silver
+    2. Are you insured? Yes
+    """
+  expected = """
+    copy.txt: 2 of 2 answered, 0 reworded, 0 moved, 0 removed, 0 to place, 0 left over
+
+    Original │ copy.txt
+    A. Suppliers │
+      1. Which tiers do you offer? │ ! not marked as an answer
+    │ > A. Gold
+    │ >
+    │ > B. Silver
+      2. Are you insured? │ ! not marked as an answer
+    │ > Yes
+    """
+  expect_report(original, returned, expected)
+}
